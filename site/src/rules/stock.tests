@@ -1,0 +1,31 @@
+const first = Source { invoice: 1, position: 0 }
+const second = Source { invoice: 2, position: 0 }
+
+fn march(day: Int) -> Date { Date.of(2026, 3, day) else panic("that's a day in March") }
+
+fn Stock.drawn_by_note(self) -> List<Text> {
+  @lots.map(lot => "{lot.note} {lot.draws.sum(it => it.pieces)}")
+}
+
+test "the oldest delivery is drawn on first, whenever it was entered" {
+  var stock = Stock(100)
+  stock.receive("newer", march(9), 40, 0)
+  stock.receive("older", march(2), 30, 0)
+  stock.receive("same day", march(9), 30, 0)
+  expect stock.draw(first, 45) == 45
+  expect stock.drawn_by_note() == ["older 30", "newer 15", "same day 0"]
+}
+
+test "pieces that are rejected or already drawn can't be drawn" {
+  var stock = Stock(100)
+  stock.receive("only", march(2), 50, 8)
+  expect stock.draw(first, 30) == 30
+  expect stock.draw(second, 30) == 12
+  expect stock.draw(second, 18) == 0
+}
+
+test "pieces beyond the order can't be drawn" {
+  var stock = Stock(100)
+  stock.receive("too many", march(2), 120, 0)
+  expect stock.draw(first, 120) == 100
+}
