@@ -1,0 +1,123 @@
+// One invoice line set against one line of an order, and the arithmetic of its price.
+import ./documents { Item, Line, Pieces }
+import ./money { Money, Percent }
+import ./stock { Source }
+
+// A hundred percent, in the hundredths of a percent that a `Percent` counts.
+const whole = 10_000
+
+// What an invoice line asks for, and what the order says about that item.
+pub data Terms { line: Line, item: Item, percent: Percent }
+
+pub fn Terms.pieces(self) -> Pieces { @line.quantity * @item.pieces_in(@line.unit) }
+
+// The two prices may be in different units, so each is multiplied by the size of the other's.
+fn Terms.prices(self) -> (Int, Int) {
+  (@line.price.units * @item.pieces_in(@item.unit), @item.price.units * @item.pieces_in(@line.unit))
+}
+
+pub fn Terms.is_price_tolerated(self) -> Bool {
+  (asked, agreed) = @prices()
+  asked * whole <= agreed * (whole + @percent.units)
+}
+
+// The part of the line's amount that's for this many of its pieces.
+pub fn Terms.asked(self, pieces: Pieces) -> Money {
+  require pieces <= @pieces()
+
+  Money.units(Int(i128(@line.amount().units) * pieces / @pieces()))
+}
+
+// What this many pieces cost at the order's price.
+pub fn Terms.agreed(self, pieces: Pieces) -> Money { worth(@item, pieces, 0) }
+
+// What can be paid for this many pieces with no tolerance at all.
+pub fn Terms.undisputed(self, pieces: Pieces) -> Money {
+  require pieces <= @pieces()
+
+  min(@asked(pieces), @agreed(pieces))
+}
+
+// The most that the percentage test lets through. A price that fails it gets no part of the margin.
+pub fn Terms.ceiling(self, pieces: Pieces) -> Money {
+  require pieces <= @pieces()
+
+  margin: Percent = if @is_price_tolerated() { @percent } else { 0 }
+  min(@asked(pieces), worth(@item, pieces, margin))
+}
+
+// Pieces at the order's price and a margin on top. It rounds down, so that many small invoices
+// can't each gain a fraction of a cent.
+fn worth(item: Item, pieces: Pieces, margin: Percent) -> Money {
+  exact = i128(pieces) * item.price.units * (whole + margin.units)
+  Money.units(Int(exact / (item.pieces_in(item.unit) * whole * 100)))
+}
+
+pub type Charge {
+  pub readonly source: Source,
+  pub readonly place: Size,  // This is the item's position on the order.
+  pub readonly terms: Terms,
+  pub readonly matched: Pieces = 0,
+  pub readonly payable: Money = 0,
+}
+  claim @matched <= @terms.pieces()
+  // Matched pieces are paid for, but never at more than was asked or the percentage allows.
+  claim @terms.undisputed(@matched) <= @payable <= @terms.ceiling(@matched)
+
+pub fn Charge.new(source: Source, place: Size, terms: Terms) -> Charge {
+  claim result.source == source and result.place == place and result.terms == terms
+  claim result.matched == 0 and result.payable == 0
+
+  Charge { source, place, terms }
+}
+
+pub fn Charge.unmatched(self) -> Pieces { @terms.pieces() - @matched }
+
+// How much of the order's cash tolerance this line has used.
+pub fn Charge.overcharge(self) -> Money { max(0, @payable - @terms.agreed(@matched)) }
+
+// The overcharge that has passed the percentage test, and is held only by the cash tolerance.
+pub fn Charge.over_cash(self) -> Money { @terms.ceiling(@matched) - @payable }
+
+pub spec fn Charge.is_later_than(self, earlier: Charge) -> Bool {
+  @source == earlier.source
+    and @place == earlier.place
+    and @terms == earlier.terms
+    and @matched >= earlier.matched
+    and @payable >= earlier.payable
+}
+
+// Makes more pieces payable, at no more than the order's price.
+pub fn Charge.add_pieces(edit self, pieces: Pieces) {
+  require pieces <= @unmatched()
+  claim @is_later_than(old self) and @matched == old @matched + pieces
+  claim @overcharge() <= old @overcharge()
+
+  matched: Pieces = @matched + pieces
+  @payable = max(@payable, @terms.undisputed(matched))
+  @matched = matched
+}
+
+// Lets as much of the overcharge through as there's room for, and returns how much that was.
+pub fn Charge.allow(edit self, room: Money) -> Money {
+  require room >= 0
+  claim result == min(room, old @over_cash())
+  claim @is_later_than(old self) and @matched == old @matched
+  claim @overcharge() == old @overcharge() + result and @payable == old @payable + result
+
+  allowed = min(room, @over_cash())
+  @payable += allowed
+  allowed
+}
+
+// The harm that must never happen, in exact arithmetic that doesn't lean on the functions above. A
+// price counts in hundredths of a cent, and `per` is the number of pieces that it's for.
+pub proof fn never_overpays(charge: Charge) {
+  spec item = charge.terms.item
+  spec per = if item.unit == :box { item.box_size } else { 1 }
+  spec at_order_price = charge.matched * item.price.units
+  claim 0 <= charge.payable <= charge.terms.line.amount()
+  claim (charge.payable - charge.overcharge()).units * 100 * per <= at_order_price
+  claim charge.payable.units * 100 * per * 10_000
+    <= at_order_price * (10_000 + charge.terms.percent.units)
+}

@@ -1,0 +1,62 @@
+import ./documents { Quantity, Unit }
+import ./money { Price }
+
+// Gloves are $30 for a box of 12, which is $2.50 a piece, and may be 2% dearer.
+fn gloves(quantity: Quantity, unit: Unit, price: Price) -> Terms {
+  Terms {
+    line: Line { order: "PO-1", item: "G", quantity, unit, price },
+    item: Item { code: "G", name: "Gloves", box_size: 12, quantity: 50, unit: :box, price: 30 },
+    percent: 2,
+  }
+}
+
+fn matched(terms: Terms, pieces: Pieces) -> Charge {
+  var charge = Charge(Source { invoice: 1, position: 0 }, 0, terms)
+  charge.add_pieces(pieces)
+  charge
+}
+
+test "a price is tested in whichever unit it's billed" {
+  expect gloves(1, :box, 30.60).is_price_tolerated()
+  expect not gloves(1, :box, 30.6001).is_price_tolerated()
+  expect gloves(1, :piece, 2.55).is_price_tolerated()
+  expect not gloves(1, :piece, 2.5501).is_price_tolerated()
+}
+
+test "part of a box is payable by the piece" {
+  charge = matched(gloves(2, :box, 30), 17)
+  expect charge.payable == 42.50 and charge.unmatched() == 7
+}
+
+test "a lower price is paid as it's billed, and earns no credit" {
+  charge = matched(gloves(10, :piece, 2), 10)
+  expect charge.payable == 20 and charge.overcharge() == 0
+}
+
+test "a small overcharge passes as far as there's room" {
+  var charge = matched(gloves(10, :box, 30.50), 120)
+  expect charge.allow(3) == 3
+  expect charge.payable == 303 and charge.over_cash() == 2
+}
+
+test "none of an overcharge passes if it fails the percentage test" {
+  var charge = matched(gloves(10, :box, 31), 120)
+  expect charge.allow(100) == 0 and charge.payable == 300
+}
+
+test "the largest line doesn't overflow" {
+  terms = Terms {
+    line: Line { order: "", item: "", quantity: 1_000_000, unit: :box, price: 1_000_000 },
+    item: Item {
+      code: "",
+      name: "",
+      box_size: 10_000,
+      quantity: 1,
+      unit: :piece,
+      price: 1_000_000,
+    },
+    percent: 100,
+  }
+
+  expect matched(terms, 10_000_000_000).payable == 1_000_000_000_000
+}
