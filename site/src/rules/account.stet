@@ -1,0 +1,167 @@
+// One order, with everything that has been delivered and billed against it.
+import time { Date }
+import ./charge { Charge, Terms }
+import ./documents { Line, Order, Pieces }
+import ./money { Money }
+import ./stock { Source, Stock, accepted_in, drawn_from }
+
+// `stocks` has one entry for each of the order's items. `charges` is in the order of posting, which
+// is also the order in which they get pieces and tolerance.
+pub type Account {
+  pub readonly order: Order,
+  pub readonly stocks: List<Stock>,
+  pub readonly charges: List<Charge>,
+}
+  claim @stocks.size == @order.items.size
+  claim every place, stock in @stocks { stock.ordered == @order.items[place].pieces() }
+  claim every charge in @charges {
+    charge.place < @stocks.size
+      and charge.terms.item == @order.items[charge.place]
+      and charge.terms.percent == @order.tolerance.percent
+  }
+  // The pieces that are payable, on all the invoices together, are those that have been drawn.
+  claim every place, stock in @stocks { matched_of(@charges, place) == drawn_from(stock.lots) }
+  // However they're split among invoices, the overcharges stay within the cash tolerance.
+  claim overcharge_of(@charges) <= @order.tolerance.cash.units
+  // Nothing is held that could be paid.
+  claim every charge in @charges {
+    charge.unmatched() == 0 or @stocks[charge.place].spare() == 0
+  }
+  claim overcharge_of(@charges) == @order.tolerance.cash.units
+    or every charge in @charges { charge.over_cash() == 0 }
+
+spec fn matched_of(charges: [Charge], place: Int) -> Int {
+  charges.sum(charge => if charge.place == place { charge.matched } else { 0 })
+}
+
+spec fn overcharge_of(charges: [Charge]) -> Int { charges.sum(charge => charge.overcharge().units) }
+
+spec fn are_later(charges: [Charge], earlier: [Charge]) -> Bool {
+  charges.size >= earlier.size and every i, charge in earlier { charges[i].is_later_than(charge) }
+}
+
+pub fn Account.new(order: Order) -> Account {
+  Account { order, stocks: order.items.map(item => Stock(item.pieces())), charges: [] }
+}
+
+pub fn Account.tolerance_used(self) -> Money { @charges.sum(charge => charge.overcharge()) }
+
+// The pieces of an item that have been billed, whether they're payable or held.
+pub fn Account.billed(self, place: Size) -> Int {
+  @charges.sum(charge => if charge.place == place { charge.terms.pieces() } else { 0 })
+}
+
+pub fn Account.receive(
+  edit self,
+  place: Size,
+  note: Str,
+  date: Date,
+  received: Pieces,
+  rejected: Pieces,
+) {
+  require place < @stocks.size and rejected <= received
+  claim accepted_in(@stocks[place].lots)
+    == accepted_in((old @stocks)[place].lots) + received - rejected
+
+  // What was payable stays payable.
+  claim are_later(@charges, old @charges)
+
+  @stocks[place].receive(note, date, received, rejected)
+  share_pieces(edit @charges, edit @stocks[place], place)
+  share_tolerance(edit @charges, @order.tolerance.cash)
+}
+
+pub fn Account.bill(edit self, place: Size, source: Source, line: Line) {
+  require place < @stocks.size
+
+  // A new line takes nothing from those before it.
+  claim are_later(@charges, old @charges)
+
+  terms = Terms { line, item: @order.items[place], percent: @order.tolerance.percent }
+  @charges.push(Charge(source, place, terms))
+  share_pieces(edit @charges, edit @stocks[place], place)
+  share_tolerance(edit @charges, @order.tolerance.cash)
+}
+
+// Gives an item's unbilled pieces to the lines that are waiting for it.
+fn share_pieces(edit charges: List<Charge>, edit stock: Stock, place: Size) {
+  claim charges.size == old charges.size and are_later(charges, old charges)
+  claim every i, charge in charges { charge.place == place or identical(charge, (old charges)[i]) }
+  claim every charge in charges {
+    charge.place != place or charge.unmatched() == 0 or stock.spare() == 0
+  }
+
+  claim matched_of(charges, place) - drawn_from(stock.lots)
+    == old (matched_of(charges, place) - drawn_from(stock.lots))
+  claim every other: Int {
+    other == place or matched_of(charges, other) == matched_of(old charges, other)
+  }
+
+  claim overcharge_of(charges) <= overcharge_of(old charges)
+  claim stock.ordered == old stock.ordered
+    and accepted_in(stock.lots) == accepted_in(old stock.lots)
+
+  for at in 0..charges.size {
+    invariant charges.size == old charges.size and are_later(charges, old charges)
+    invariant every i, charge in charges {
+      charge.place == place or identical(charge, (old charges)[i])
+    }
+
+    invariant every i in 0..at {
+      charges[i].place != place or charges[i].unmatched() == 0 or stock.spare() == 0
+    }
+
+    invariant matched_of(charges, place) - drawn_from(stock.lots)
+      == old (matched_of(charges, place) - drawn_from(stock.lots))
+    invariant every other: Int {
+      other == place or matched_of(charges, other) == matched_of(old charges, other)
+    }
+
+    invariant overcharge_of(charges) <= overcharge_of(old charges)
+    invariant stock.ordered == old stock.ordered
+      and accepted_in(stock.lots) == accepted_in(old stock.lots)
+
+    edit charge = charges[at]
+    if charge.place == place and charge.unmatched() > 0 {
+      charge.add_pieces(stock.draw(charge.source, charge.unmatched()))
+    }
+  }
+}
+
+// Gives what's left of the cash tolerance to the overcharges that passed the percentage test.
+fn share_tolerance(edit charges: List<Charge>, cash: Money) {
+  proved require overcharge_of(charges) <= cash.units
+  claim charges.size == old charges.size and are_later(charges, old charges)
+  claim every i, charge in charges { charge.matched == (old charges)[i].matched }
+  claim every place: Int { matched_of(charges, place) == matched_of(old charges, place) }
+  claim overcharge_of(charges) <= cash.units
+  claim overcharge_of(charges) == cash.units or every charge in charges { charge.over_cash() == 0 }
+
+  var room = cash - Money.units(charges.sum(charge => charge.overcharge().units))
+  for at in 0..charges.size {
+    invariant charges.size == old charges.size and are_later(charges, old charges)
+    invariant every i, charge in charges { charge.matched == (old charges)[i].matched }
+    invariant every place: Int { matched_of(charges, place) == matched_of(old charges, place) }
+    invariant room >= 0 and overcharge_of(charges) + room.units == cash.units
+    invariant room == 0 or every i in 0..at { charges[i].over_cash() == 0 }
+
+    room -= charges[at].allow(room)
+  }
+}
+
+// The harm that must never happen: paying for more pieces than were ordered, or than were kept.
+pub proof fn pays_only_for_kept_pieces(account: Account, place: Size) {
+  require place < account.stocks.size
+
+  spec paid_for =
+    account.charges.sum(charge => if charge.place == place { charge.matched } else { 0 })
+  claim paid_for <= account.stocks[place].lots.sum(lot => lot.received - lot.rejected)
+  claim paid_for <= account.order.items[place].pieces()
+}
+
+// Nor may the invoices together get more than those pieces' agreed price and the cash tolerance.
+pub proof fn pays_within_tolerance(account: Account) {
+  claim account.charges.sum(charge => charge.payable.units)
+    <= account.charges.sum(charge => charge.terms.agreed(charge.matched).units)
+      + account.order.tolerance.cash.units
+}
