@@ -1,0 +1,67 @@
+// Whether an invoice is probably one that has been posted before.
+import time { Date }
+import ./documents { Invoice, name_key }
+import ./money { Money }
+
+const close_days = 7
+
+// The strongest sign comes first.
+pub table Likeness | description: Str {
+  same_number      | "the same number"
+  similar_number   | "the same total and nearly the same number"
+  close_date       | "the same total and a date within a week"
+}
+
+// What's compared. It's worked out once for each invoice, since each is compared with many.
+pub type Fingerprint { supplier: Text, number: Text, digits: Text, date: Date, total: Money }
+
+pub fn Fingerprint.new(invoice: Invoice) -> Fingerprint {
+  Fingerprint {
+    supplier: name_key(invoice.supplier),
+    number: number_key(invoice.number),
+    digits: digits_of(invoice.number),
+    date: invoice.date,
+    total: invoice.total(),
+  }
+}
+
+pub fn Fingerprint.likeness(self, other: Fingerprint) -> Likeness? {
+  if @supplier != other.supplier { return none }
+  if @number == other.number { return :same_number }
+  if @total != other.total { return none }
+  if are_alike(@digits, other.digits) { return :similar_number }
+  if time.days_between(@date, other.date).abs() <= close_days { return :close_date }
+  none
+}
+
+// Evens out the ways to key one number: punctuation, leading zeros, O for 0, and I or L for 1.
+fn number_key(number: Str) -> Text {
+  var key = "", is_after_digit = false
+  for c in name_key(number).replace("o", "0").chars {
+    if c == '0' and not is_after_digit { continue }
+    is_after_digit = c is '0'..='9' or (is_after_digit and c is 'i' | 'l')
+    key.push_char(if c is 'i' | 'l' { '1' } else { c })
+  }
+
+  key
+}
+
+// A number's digits, which survive a dropped prefix or an added "COPY".
+fn digits_of(number: Str) -> Text {
+  var digits = ""
+  for c in number.chars {
+    if c is '1'..='9' or (c == '0' and not digits.is_empty()) { digits.push_char(c) }
+  }
+
+  digits
+}
+
+// They're the same, or two neighbors are swapped. One changed digit doesn't count, since that's how
+// a supplier numbers a regular bill.
+fn are_alike(a: [u8], b: [u8]) -> Bool {
+  if a.is_empty() or a.size != b.size { return false }
+  var at = 0
+  while at < a.size and a[at] == b[at] { at += 1 }
+  if at == a.size { return true }
+  at + 1 < a.size and a[at] == b[at + 1] and a[at + 1] == b[at] and a[at + 2..] == b[at + 2..]
+}
