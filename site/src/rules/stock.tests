@@ -1,7 +1,7 @@
+import ./helpers { march }
+
 const first = Source { invoice: 1, position: 0 }
 const second = Source { invoice: 2, position: 0 }
-
-fn march(day: Int) -> Date { Date.of(2026, 3, day) else panic("that's a day in March") }
 
 fn Stock.drawn_by_note(self) -> List<Text> {
   @lots.map(lot => "{lot.note} {lot.draws.sum(it => it.pieces)}")

@@ -1,0 +1,55 @@
+import ./helpers { acme_invoice, glove_delivery, glove_line, glove_order }
+
+fn with_order() -> Ledger {
+  var ledger = Ledger()
+  ledger.open(glove_order())
+  ledger
+}
+
+fn Ledger.matched(self) -> List<(Int, Int)> {
+  @accounts["PO-1"].charges.map(charge => (charge.source.invoice, Int(charge.matched)))
+}
+
+test "an order, an item or a delivery note can't be entered twice" {
+  var ledger = with_order()
+  expect ledger.open(glove_order()) fails Refusal.repeated_order("PO-1")
+  doubled = Order {
+    ..glove_order(),
+    number: "PO-2",
+    items: glove_order().items + glove_order().items,
+  }
+
+  expect ledger.open(doubled) fails Refusal.repeated_item("G")
+  ledger.receive(glove_delivery("DN-1", 2, 10))
+  expect ledger.receive(glove_delivery("dn 1", 3, 10)) fails Refusal.repeated_note("dn 1", "PO-1")
+}
+
+test "a probable duplicate draws nothing until it's released, and then joins the back" {
+  var ledger = with_order()
+  ledger.receive(glove_delivery("DN-1", 2, 70))
+  ledger.post(1, acme_invoice("A-1", 3, [glove_line(3, :box, 20)]))
+  ledger.post(2, acme_invoice("A-2", 4, [glove_line(3, :box, 20)]))
+  ledger.post(3, acme_invoice("A-3", 5, [glove_line(2, :box, 20)]))
+  expect ledger.matched() == [(1, 30), (3, 20)]
+
+  ledger.release(2, 3)
+  expect ledger.matched() == [(1, 30), (3, 20)]
+  ledger.release(2, 1)
+  ledger.release(2, 1)
+  expect ledger.matched() == [(1, 30), (3, 20), (2, 20)]
+}
+
+test "the twin is the invoice with the strongest likeness" {
+  var ledger = with_order()
+  ledger.post(1, acme_invoice("A-1", 3, [glove_line(3, :box, 20)]))
+  ledger.post(2, acme_invoice("A-2", 20, [glove_line(1, :box, 20)]))
+  ledger.post(3, acme_invoice("A-2", 4, [glove_line(3, :box, 20)]))
+  expect ledger.invoices[3].suspicion == Suspicion { twin: 2, likeness: :same_number }
+}
+
+test "one supplier can't draw on another's order" {
+  var ledger = with_order()
+  ledger.receive(glove_delivery("DN-1", 2, 70))
+  ledger.post(1, Invoice { ..acme_invoice("A-1", 3, [glove_line(3, :box, 20)]), supplier: "Apex" })
+  expect ledger.matched() == []
+}

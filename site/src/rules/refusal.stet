@@ -1,0 +1,26 @@
+// Why the books won't take a change.
+import ./money { Money, dollars }
+
+pub type Refusal =
+  | repeated_order(order: Text)
+  | repeated_item(item: Text)
+  | repeated_note(note: Text, order: Text)
+  | delivered_without_order(note: Text, order: Text)
+  | delivered_without_item(note: Text, item: Text)
+  | overpaid(invoice: Text, paid: Money, payable: Money)
+  | paid_invoice_changed(invoice: Text)
+  | missing
+
+pub fn Refusal.message(self) -> Text {
+  match self {
+    :repeated_order(order) => "There's already an order {order}."
+    :repeated_item(item) => "{item} is on the order twice."
+    :repeated_note(note, order) => "Delivery note {note} has already been entered for {order}."
+    :delivered_without_order(note, order) => "Delivery note {note} needs the order {order}."
+    :delivered_without_item(note, item) => "Delivery note {note} needs {item} to be on the order."
+    :overpaid(invoice, paid, payable) => "{dollars(paid)} has been paid on {invoice}, and this would leave only {dollars(payable)} payable."
+    :paid_invoice_changed(invoice) =>
+      "A payment has been made on {invoice}, so it has to stay, with the same supplier."
+    :missing => "That's no longer in the books."
+  }
+}
