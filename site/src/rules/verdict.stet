@@ -1,0 +1,156 @@
+// What can be paid on an invoice, and why the rest is held.
+import ./account { Account }
+import ./charge { Charge }
+import ./documents { Invoice, Line, Pieces }
+import ./ledger { Ledger, Posted, Suspicion, placement }
+import ./money { Money }
+import ./stock { Source }
+
+pub table Reason | label: Str {
+  duplicate      | "Probable duplicate"
+  no_order       | "No such order"
+  other_supplier | "Another supplier’s order"
+  no_item        | "Not on the order"
+  rejected       | "Rejected"
+  undelivered    | "Not delivered"
+  beyond_order   | "More than ordered"
+  over_percent   | "Price too high"
+  over_cash      | "Tolerance used up"
+}
+
+// `pieces` is 0 unless the hold is about a quantity.
+pub data Hold { reason: Reason, amount: Money, pieces: Pieces = 0 }
+
+// `charge` is none if the line isn't matched against any order.
+pub type LineVerdict {
+  pub readonly line: Line,
+  pub readonly charge: Charge?,
+  pub readonly payable: Money,
+  pub readonly holds: List<Hold>,
+}
+  claim @payable.units + held_by(@holds) == @line.amount().units
+  claim @payable >= 0 and every hold in @holds { hold.amount > 0 }
+  claim @payable == (@charge?.payable else 0)
+
+pub type Verdict {
+  pub readonly id: Int,
+  pub readonly invoice: Invoice,
+  pub readonly suspicion: Suspicion?,
+  pub readonly lines: List<LineVerdict>,
+}
+  claim @lines.map(verdict => verdict.line) == @invoice.lines
+
+spec fn held_by(holds: [Hold]) -> Int { holds.sum(hold => hold.amount.units) }
+
+pub fn LineVerdict.held(self) -> Money { Money.units(@holds.sum(hold => hold.amount.units)) }
+
+pub fn Verdict.payable(self) -> Money { @lines.sum(line => line.payable) }
+
+pub fn Verdict.held(self) -> Money {
+  // Payable and held add up to the invoice, to the cent.
+  claim result.units + @lines.sum(line => line.payable.units)
+    == @invoice.lines.sum(line => line.amount().units)
+
+  @lines.sum(line => line.held())
+}
+
+// Each reason that the invoice has a hold for, once.
+pub fn Verdict.reasons(self) -> List<Reason> {
+  Reason.all.filter(reason => @lines.any(line => line.holds.any(hold => hold.reason == reason)))
+}
+
+pub fn judge(ledger: Ledger, id: Int, posted: Posted) -> Verdict {
+  claim result.id == id and result.invoice == posted.invoice
+
+  // Nothing is payable on a probable duplicate.
+  claim posted.suspicion is none or every line in result.lines { line.payable == 0 }
+
+  lines = List.filled_by(posted.invoice.lines.size, position => {
+    judge_line(ledger, posted, Source { invoice: id, position })
+  })
+
+  Verdict { id, invoice: posted.invoice, suspicion: posted.suspicion, lines }
+}
+
+fn judge_line(ledger: Ledger, posted: Posted, source: Source) -> LineVerdict {
+  require source.position < posted.invoice.lines.size
+  claim result.line == posted.invoice.lines[source.position]
+  claim posted.suspicion is none or result.payable == 0
+
+  // A line is only payable by its own charge in its order's account.
+  claim if result.charge is some(charge) {
+    charge.source == source and ledger.accounts[result.line.order].charges.has(charge)
+  }
+
+  line = posted.invoice.lines[source.position]
+  if posted.suspicion is not none { return held_whole(line, :duplicate) }
+  match placement(ledger.accounts, posted.invoice.supplier, line) {
+    :no_order => held_whole(line, :no_order)
+    :other_supplier => held_whole(line, :other_supplier)
+    :no_item => held_whole(line, :no_item)
+    :at(_) => {
+      account = ledger.accounts[line.order]
+      turn = account.charges.find_where(it => it.source == source and it.terms.line == line)
+        else panic("a line that has a place on an order is billed to it")
+      judge_charge(account.charges[turn], shortfall(account, turn))
+    }
+  }
+}
+
+fn held_whole(line: Line, reason: Reason) -> LineVerdict {
+  holds = with_amounts([Hold { reason, amount: line.amount() }])
+  LineVerdict { line, charge: none, payable: 0, holds }
+}
+
+// Why a line's unmatched pieces aren't matched. Any others are beyond the order.
+data Shortfall { rejected: Pieces, undelivered: Pieces }
+
+// Think of an item's pieces as a row: those accepted, those rejected, and those still to come, up
+// to the number ordered. The lines that are waiting take their places along it in turn.
+fn shortfall(account: Account, turn: Size) -> Shortfall {
+  require turn < account.charges.size
+  claim result.rejected + result.undelivered <= account.charges[turn].unmatched()
+
+  charge = account.charges[turn]
+  if charge.unmatched() == 0 { return Shortfall { rejected: 0, undelivered: 0 } }
+
+  stock = account.stocks[charge.place]
+  waiting = account.charges[..turn].filter(earlier => earlier.place == charge.place)
+  ahead = stock.drawn() + waiting.sum(earlier => earlier.unmatched())
+  on_order = (stock.ordered - ahead).clamp(0, charge.unmatched())
+  rejected = (stock.received() - ahead).clamp(0, on_order)
+  Shortfall { rejected, undelivered: on_order - rejected }
+}
+
+// Each hold is the step between two running amounts, so that no cent is lost to rounding.
+fn judge_charge(charge: Charge, short: Shortfall) -> LineVerdict {
+  require short.rejected + short.undelivered <= charge.unmatched()
+  claim result.line == charge.terms.line and result.charge == charge
+
+  terms = charge.terms
+  arrived = charge.matched + short.rejected
+  ordered = arrived + short.undelivered
+  for_matched = terms.asked(charge.matched)
+  for_arrived = terms.asked(arrived)
+  for_ordered = terms.asked(ordered)
+  holds = with_amounts([
+    Hold { reason: :rejected, amount: for_arrived - for_matched, pieces: short.rejected },
+    Hold { reason: :undelivered, amount: for_ordered - for_arrived, pieces: short.undelivered },
+    Hold {
+      reason: :beyond_order,
+      amount: terms.line.amount() - for_ordered,
+      pieces: terms.pieces() - ordered,
+    },
+    Hold { reason: :over_percent, amount: for_matched - terms.ceiling(charge.matched) },
+    Hold { reason: :over_cash, amount: charge.over_cash() },
+  ])
+  LineVerdict { line: terms.line, charge, payable: charge.payable, holds }
+}
+
+// Leaves out the holds that come to nothing.
+fn with_amounts(holds: [Hold]) -> List<Hold> {
+  proved require every hold in holds { hold.amount >= 0 }
+  claim held_by(result) == held_by(holds) and every hold in result { hold.amount > 0 }
+
+  holds.filter(hold => hold.amount > 0)
+}
