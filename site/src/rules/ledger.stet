@@ -1,4 +1,5 @@
 // Every order's account, and the invoices that have been posted to them.
+import json { Json }
 import ./account { Account }
 import ./documents { Delivery, Invoice, Line, Order, is_same_name, name_key }
 import ./duplicates { Fingerprint, Likeness }
@@ -6,7 +7,7 @@ import ./refusal { Refusal }
 import ./stock { Source }
 
 // `twin` is the id of the earlier invoice that this one looks like.
-pub data Suspicion { twin: Int, likeness: Likeness }
+pub data Suspicion is Json { twin: Int, likeness: Likeness }
 
 pub data Posted { invoice: Invoice, fingerprint: Fingerprint, suspicion: Suspicion? }
 
@@ -56,11 +57,13 @@ pub fn Ledger.post(edit self, id: Int, invoice: Invoice) {
   if suspicion is none { bill(edit @accounts, id, invoice) }
 }
 
-// The clerk has compared the invoice with its twin, and found that it's a different one. It joins
-// the back of the queue. If it has since come to look like some other invoice, it stays held.
-pub fn Ledger.release(edit self, id: Int, twin: Int) {
+// The clerk has looked into a suspicion, and found that the invoice is a different one. It joins
+// the back of the queue. If a correction has since raised a new or stronger suspicion, it stays
+// held.
+pub fn Ledger.release(edit self, id: Int, dismissed: Suspicion) {
   edit posted = @invoices.get(id) else return
-  if posted.suspicion?.twin != twin { return }
+  Suspicion { twin, likeness } = copy (posted.suspicion else return)
+  if twin != dismissed.twin or Int(likeness) < Int(dismissed.likeness) { return }
   posted.suspicion = none
   bill(edit @accounts, id, posted.invoice)
 }

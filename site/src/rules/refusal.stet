@@ -10,10 +10,11 @@ pub type Refusal =
   | overpaid(invoice: Text, paid: Money, payable: Money)
   | paid_invoice_changed(invoice: Text)
   | missing
+  | damaged
 
 pub fn Refusal.message(self) -> Text {
   match self {
-    :repeated_order(order) => "There's already an order {order}."
+    :repeated_order(order) => "There’s already an order {order}."
     :repeated_item(item) => "{item} is on the order twice."
     :repeated_note(note, order) => "Delivery note {note} has already been entered for {order}."
     :delivered_without_order(note, order) => "Delivery note {note} needs the order {order}."
@@ -21,6 +22,7 @@ pub fn Refusal.message(self) -> Text {
     :overpaid(invoice, paid, payable) => "{dollars(paid)} has been paid on {invoice}, and this would leave only {dollars(payable)} payable."
     :paid_invoice_changed(invoice) =>
       "A payment has been made on {invoice}, so it has to stay, with the same supplier."
-    :missing => "That's no longer in the books."
+    :missing => "That’s no longer in the books."
+    :damaged => "These books are damaged."
   }
 }

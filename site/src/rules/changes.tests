@@ -1,0 +1,86 @@
+import ./documents { Quantity }
+import ./helpers { acme_invoice, glove_delivery, glove_line, glove_order, march }
+import ./journal { Release }
+import ./ledger { Suspicion }
+import ./money { Money }
+
+fn boxes(number: Str, day: Int, quantity: Quantity) -> Event {
+  :invoice(acme_invoice(number, day, [glove_line(quantity, :box, 20)]))
+}
+
+// Entry 1 delivers 50 gloves, and entry 2 bills 70.
+fn part_delivered() -> Journal {
+  var journal = Journal.empty()
+  apply(edit journal, :add_order(glove_order()))
+  apply(edit journal, :enter(:delivery(glove_delivery("DN-1", 2, 50))))
+  apply(edit journal, :enter(boxes("A-1", 3, 7)))
+  journal
+}
+
+fn part_paid() -> Journal {
+  var journal = part_delivered()
+  apply(edit journal, :pay([2], march(4)))
+  journal
+}
+
+fn due_and_held(journal: Journal) -> (Money, Money) {
+  books = Books.of(journal)
+  (books.due(), books.held())
+}
+
+test "paying again only pays what has cleared since" {
+  var journal = part_paid()
+  apply(edit journal, :pay([2, 2], march(4)))
+  apply(edit journal, :enter(:delivery(glove_delivery("DN-2", 5, 50))))
+  apply(edit journal, :pay([2], march(6)))
+  expect journal.payments.map(payment => payment.amount) == [100, 40]
+  expect due_and_held(journal) == (0, 0)
+}
+
+test "nothing can take away the pieces that were paid for" {
+  var journal = part_paid()
+  rejected_late = Event.delivery(glove_delivery("DN-1", 2, 50, rejected: 1))
+  expect apply(edit journal, :correct(1, rejected_late)) fails Refusal.overpaid("A-1", 100, 98)
+  expect apply(edit journal, :remove(1)) fails Refusal.overpaid("A-1", 100, 0)
+  expect apply(edit journal, :correct(2, boxes("A-1", 3, 4))) fails Refusal.overpaid("A-1", 100, 80)
+  expect apply(edit journal, :remove(2)) fails Refusal.paid_invoice_changed("A-1")
+  expect apply(edit journal, :remove_order("PO-1")) fails Refusal.delivered_without_order(
+    "DN-1",
+    "PO-1",
+  )
+  expect journal == part_paid()
+}
+
+test "removing an unpaid invoice frees its pieces for the next" {
+  var journal = part_delivered()
+  apply(edit journal, :enter(boxes("A-2", 3, 3)))
+  apply(edit journal, :remove(2))
+  expect due_and_held(journal) == (60, 0)
+}
+
+test "a correction goes behind an invoice that has been paid" {
+  var journal = part_delivered()
+  apply(edit journal, :correct(2, boxes("A-1", 3, 2)))
+  apply(edit journal, :enter(boxes("A-2", 3, 3)))
+  apply(edit journal, :pay([3], march(4)))
+  apply(edit journal, :correct(2, boxes("A-1", 3, 4)))
+  expect due_and_held(journal) == (40, 40)
+}
+
+test "a released invoice is held again if it's corrected to its twin's number" {
+  var journal = part_delivered()
+  apply(edit journal, :enter(boxes("A-2", 4, 7)))
+  dismissed = Suspicion { twin: 2, likeness: :close_date }
+  apply(edit journal, :enter(:release(Release { invoice: 3, dismissed })))
+  expect Books.of(journal).standings[3].verdict.suspicion is none
+  apply(edit journal, :correct(3, boxes("A-1", 4, 7)))
+  expect Books.of(journal).standings[3].verdict.suspicion is not none
+}
+
+test "an invoice that came before its order is matched once that's entered" {
+  var journal = Journal.empty()
+  apply(edit journal, :enter(boxes("A-1", 3, 7)))
+  apply(edit journal, :add_order(glove_order()))
+  apply(edit journal, :enter(:delivery(glove_delivery("DN-1", 2, 50))))
+  expect due_and_held(journal) == (100, 40)
+}
