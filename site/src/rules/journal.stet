@@ -25,6 +25,7 @@ pub data Journal is Json {
   events: Map<Int, Event>,
   payments: List<Payment>,
   next_id: Int,
+  is_sample: Bool = false,
 }
 
 pub fn Journal.empty() -> Journal {

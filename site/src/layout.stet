@@ -1,0 +1,21 @@
+// The frame round every screen.
+import icons { Icon }
+import router
+
+pub view Layout(children: view()) {
+  <div class="shell">
+    <header>
+      <a class="brand" href="/"><Icon name={icons.list_checks}/>"Matchbook"</a>
+      <nav>
+        <a href="/invoices" aria-current={current("invoices")}>
+          <Icon name={icons.receipt_text}/>"Invoices"
+        </a>
+      </nav>
+    </header>
+    <main class="flow">children()</main>
+  </div>
+}
+
+fn current(section: Str) -> Literal? {
+  if (router.segments().first() else "") == section { "page" } else { none }
+}

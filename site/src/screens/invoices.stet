@@ -1,0 +1,105 @@
+// Every invoice that has been posted.
+import fields
+import time { Date }
+import extra/data_table { DataTable, column }
+import ../layout { Layout }
+import ../parts/figures { Amount, ReasonBadge, SplitBar }
+import ../rules/books { Standing }
+import ../rules/money { Money, dollars }
+import ../store
+
+data InvoiceRow {
+  id: Int,
+  number: Text,
+  supplier: Text,
+  date: Date,
+  total: Money,
+  paid: Money,
+  due: Money,
+  held: Money,
+  status: Text,
+}
+
+InvoiceRow is fields.Fields
+
+fn row_of(standing: Standing) -> InvoiceRow {
+  verdict = standing.verdict
+  InvoiceRow {
+    id: verdict.id,
+    number: verdict.invoice.number,
+    supplier: verdict.invoice.supplier,
+    date: verdict.invoice.date,
+    total: verdict.invoice.total(),
+    paid: standing.paid,
+    due: standing.due(),
+    held: verdict.held(),
+    status: if verdict.held() > 0 {
+      "Held"
+    } else if standing.due() > 0 {
+      "Ready to pay"
+    } else {
+      "Paid"
+    },
+  }
+}
+
+pub view Invoices() at "/invoices" in Layout {
+  live rows = store.books.standings.values().reversed().map(row_of)
+  live columns = [
+    column("number", "Invoice"),
+    column("supplier", "Supplier", filter: true),
+    column("date", "Date"),
+    column("total", "Total"),
+    column("paid", "Paid"),
+    column("due", "Payable now"),
+    column("held", "Held"),
+    column("status", "Status", filter: true, cell_class: "wrap"),
+  ]
+  live table = data_table.table(@rows, row => "{row.id}", @columns)
+
+  <title>"Invoices · Matchbook"</title>
+  <header>
+    <hgroup><h1>"Invoices"</h1><p>"Each is matched again whenever a delivery comes in."</p></hgroup>
+  </header>
+  <Totals rows={@rows}/>
+  <DataTable table={@table} label="Invoices" empty="No invoices have been posted yet.">
+    view cell(row, field) {
+      match field {
+        "number" => <a class="row-link code" href="/invoices/{row.id}">{row.number}</a>
+        "total" => <Amount amount={row.total}/>
+        "paid" => <Amount amount={row.paid}/>
+        "due" => <Amount amount={row.due} tone="success"/>
+        "held" => <Amount amount={row.held} tone="warning"/>
+        "status" => <Status row={row}/>
+        else => "{@table.cell_text(row, field)}"
+      }
+    }
+  </DataTable>
+}
+
+view Totals(rows: [InvoiceRow]) {
+  live paid = rows.sum(row => row.paid)
+  live due = rows.sum(row => row.due)
+  live held = rows.sum(row => row.held)
+
+  <div class="totals card">
+    <dl>
+      <div><dt>"Invoiced"</dt><dd>{dollars(rows.sum(row => row.total))}</dd></div>
+      <div class="paid"><dt>"Paid"</dt><dd>{dollars(@paid)}</dd></div>
+      <div class="due"><dt>"Payable now"</dt><dd>{dollars(@due)}</dd></div>
+      <div class="held"><dt>"Held"</dt><dd>{dollars(@held)}</dd></div>
+    </dl>
+    <SplitBar paid={@paid} due={@due} held={@held}/>
+  </div>
+}
+
+view Status(row: InvoiceRow) {
+  live reasons = store.books.standings.get(row.id)?.verdict.reasons() else []
+
+  <span class="badges">
+    if @reasons.is_empty() {
+      <span class="badge" class.success={row.due > 0}>{row.status}</span>
+    }
+    for reason in @reasons key reason.name { <ReasonBadge reason={reason}/> }
+  </span>
+}
