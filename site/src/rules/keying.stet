@@ -1,0 +1,103 @@
+// Turns the few keys that a clerk presses into a whole cell, and fills in what follows from it.
+import text_search
+import ./documents { Item, Order, Unit, is_same_name, name_key }
+import ./draft { Draft, Field, KeyedLine, read_quantity }
+import ./money { price_text, read_price }
+
+pub fn key_cell(edit draft: Draft, orders: [Order], row: Size, field: Field, typed: Str) {
+  while draft.lines.size <= row { draft.lines.push(KeyedLine {}) }
+  text = typed.trim()
+  var line = draft.lines[row]
+  match field {
+    :order => line.order = order_number(orders, text)
+    :item => key_item(edit line, orders, order_at(draft, row), text)
+    :quantity => line.quantity = read_quantity(text).map(it => it.with_commas()) else text
+    :unit => line.unit = read_unit(text)?.name else text
+    :price => line.price = read_price(text).map(price_text) else text
+  }
+
+  if draft.supplier.is_blank() {
+    draft.supplier = find_order(orders, line.order)?.supplier else ""
+  }
+
+  draft.lines[row] = line
+  drop_blank_end(edit draft)
+}
+
+pub fn remove_row(edit draft: Draft, row: Size) {
+  if row < draft.lines.size { _ = draft.lines.remove(row) }
+  drop_blank_end(edit draft)
+}
+
+fn drop_blank_end(edit draft: Draft) {
+  while draft.lines.last()?.is_blank() == true { _ = draft.lines.pop() }
+}
+
+// The price is never filled in from the order, since it's the invoice's price that's being tested.
+fn key_item(edit line: KeyedLine, orders: [Order], order: Str, text: Str) {
+  line.item = text.upper_ascii()
+  if text.is_empty() { return }
+  line.order = order
+  item = find_item(find_order(orders, order) else return, text) else return
+  line.item = item.code
+  if line.unit.is_empty() { line.unit = item.unit.name }
+}
+
+// A row's own order number, or else the nearest above it.
+pub fn order_at(draft: Draft, row: Size) -> Text {
+  above = draft.lines[..min(row + 1, draft.lines.size)]
+  above.last_where(line => not line.order.is_empty())?.order else ""
+}
+
+pub fn find_order(orders: [Order], number: Str) -> read Order? {
+  orders.first_where(order => order.number == number)
+}
+
+// "1041" is enough for PO-1041, but "104" isn't, as that could be an order that hasn't been
+// entered.
+fn order_number(orders: [Order], typed: Str) -> Text {
+  if name_key(typed).is_empty() { return typed }
+  if orders.first_where(order => is_same_name(order.number, typed)) is some(order) {
+    return order.number
+  }
+
+  match orders.filter(order => without_prefix(order.number) == name_key(typed)) {
+    [only] => only.number
+    else => typed.upper_ascii()
+  }
+}
+
+fn without_prefix(number: Str) -> Text {
+  key = name_key(number)
+  key[key.bytes.find_where(c => c.is_digit()) else 0..]
+}
+
+// Takes a whole code, or a few letters that fit only one item. Text with a digit in it has to be a
+// whole code, or else CTN-4 would be paid for as CTN-40.
+fn find_item(order: Order, typed: Str) -> Item? {
+  if order.items.first_where(item => is_same_name(item.code, typed)) is some(item) { return item }
+  if typed.bytes.any(c => c.is_digit()) { return none }
+  [only] = items_like(order, typed) else return none
+  only
+}
+
+pub fn items_like(order: Order, typed: Str) -> List<Item> {
+  order.items.filter(item => {
+    name_key(item.code).starts_with(name_key(typed))
+      or text_search.contains(item.name, typed.trim())
+  })
+}
+
+// The supplier's own orders come first.
+pub fn orders_like(orders: [Order], supplier: Str, typed: Str) -> List<Order> {
+  found = orders.reversed().filter(order => name_key(order.number).contains(name_key(typed)))
+  found.sorted_by(order => not is_same_name(order.supplier, supplier))
+}
+
+fn read_unit(typed: Str) -> Unit? {
+  match name_key(typed)[..] {
+    "b" | "bo" | "bx" | "box" | "boxes" | "case" | "cases" | "cs" => :box
+    "p" | "pc" | "pcs" | "piece" | "pieces" | "e" | "ea" | "each" => :piece
+    else => none
+  }
+}

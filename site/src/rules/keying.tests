@@ -1,0 +1,43 @@
+import ./helpers { glove_order }
+
+fn orders() -> List<Order> {
+  gloves = glove_order().items[0]
+  items: List<Item> = [
+    Item { ..gloves, code: "GLV-40", name: "Work gloves" },
+    Item { ..gloves, code: "GOG-7", name: "Work goggles", unit: :piece },
+  ]
+  [Order { ..glove_order(), number: "PO-1041", items }]
+}
+
+fn keyed(cells: [(Size, Field, Str)]) -> Draft {
+  var draft = Draft {}
+  for (row, field, typed) in cells { key_cell(edit draft, orders(), row, field, typed) }
+  draft
+}
+
+test "an order is found by its digits, and brings its supplier" {
+  draft = keyed([(0, :order, each("1041", " po1041 "))])
+  expect draft.lines[0].order == "PO-1041" and draft.supplier == "Acme"
+  expect keyed([(0, :order, "po-104")]).lines[0].order == "PO-104"
+}
+
+test "an item takes the order above it and the order's unit, but not its price" {
+  draft = keyed([(0, :order, "1041"), (2, :item, "gogg")])
+  expect draft.lines[2] == KeyedLine { order: "PO-1041", item: "GOG-7", unit: "piece" }
+}
+
+test "an item isn't guessed at" {
+  typed = each("WORK", "GLV-4", "G")
+  expect keyed([(0, :order, "1041"), (0, :item, typed)]).lines[0].item == typed
+}
+
+test "cells are tidied, and what can't be read is kept as it was typed" {
+  expect keyed([(0, :quantity, "1200"), (0, :unit, "EA"), (0, :price, "$.5")]).lines
+    == [KeyedLine { quantity: "1,200", unit: "piece", price: "0.50" }]
+  expect keyed([(0, :quantity, "1o"), (0, :unit, "kg"), (0, :price, "1,5")]).lines
+    == [KeyedLine { quantity: "1o", unit: "kg", price: "1,5" }]
+}
+
+test "clearing the last row drops it" {
+  expect keyed([(3, :price, "2"), (3, :price, "")]).lines.is_empty()
+}
