@@ -40,6 +40,56 @@ main.flow { max-width: 84rem }
   background: var(--fill);
 }
 
+/* The grid has ruled cells, and the columns that the page works out are shaded. */
+.lines {
+  position: relative;
+  max-height: max(15rem, 42vh);
+  overflow: auto;
+  scroll-padding-block-start: 2.25rem;
+  border: 1px solid var(--border);
+  border-radius: var(--radius);
+}
+.lines table { width: 100%; min-width: 76rem; table-layout: fixed; border-collapse: separate; border-spacing: 0 }
+.lines table:focus { outline: 0 }
+.lines :is(th, td) {
+  box-sizing: border-box;
+  height: 2.25rem;
+  padding: 0 0.6rem;
+  border: solid var(--border);
+  border-width: 0 1px 1px 0;
+  overflow: hidden;
+  text-overflow: ellipsis;
+  white-space: nowrap;
+  vertical-align: middle;
+}
+.lines :is(th, td):last-child { border-inline-end: 0 }
+.lines tbody tr:last-of-type td { border-bottom: 0 }
+.lines th { position: sticky; top: 0; z-index: 2 }
+.lines th, .lines td.worked { background-color: var(--muted) }
+.lines .numeric { text-align: end; font-variant-numeric: tabular-nums }
+.lines td { position: relative; cursor: cell; user-select: none }
+.lines:focus-within td[aria-selected="true"] { background-color: var(--selected) }
+.lines td.is-current { outline: 1px solid var(--input); outline-offset: -1px }
+.lines:focus-within td.is-current { outline: 2px solid var(--ring); outline-offset: -2px }
+.lines td input {
+  position: absolute;
+  inset: 2px;
+  width: calc(100% - 4px);
+  height: auto;
+  min-height: 0;
+  padding: 0 calc(0.6rem - 2px);
+  border: 0;
+  border-radius: 0;
+  outline: 0;
+  box-shadow: none;
+  background: var(--card);
+  text-align: inherit;
+}
+.lines .badges { flex-wrap: nowrap }
+.lines .badge { margin: 0 }
+.lines .hint { color: var(--muted-foreground); font-style: italic }
+.lines .slip { color: var(--destructive); text-decoration: underline wavy }
+
 @media (prefers-reduced-motion: reduce) {
   .bar > * { transition: none }
 }

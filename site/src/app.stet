@@ -2,6 +2,7 @@
 import calls { CallError }
 import ./layout { Layout }
 import ./screens/invoices
+import ./screens/key_invoice
 
 view NotFound(error: CallError) at else in Layout {
   <title>"Not found · Matchbook"</title>

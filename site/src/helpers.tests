@@ -10,3 +10,14 @@ pub fn rows(tab: BrowserTab, table: Str) -> List<Text> {
 }
 
 pub fn totals(tab: BrowserTab) -> List<Text> { tab.texts(css(".totals dd")) }
+
+// Presses a key for each character, where a bar stands for Enter.
+pub fn key_in(tab: BrowserTab, keys: Str) {
+  for c in keys.chars {
+    tab.press(if c == '|' { "enter" } else { "{c}" })
+  }
+}
+
+pub fn grid_cell(line: Int, column: Int) -> Text {
+  css(".lines tbody tr:nth-child({line} of :has(td)) td:nth-child({column})")
+}

@@ -7,6 +7,7 @@ pub view Layout(children: view()) {
     <header>
       <a class="brand" href="/"><Icon name={icons.list_checks}/>"Matchbook"</a>
       <nav>
+        <a href="/" aria-current={current("")}><Icon name={icons.keyboard}/>"Key"</a>
         <a href="/invoices" aria-current={current("invoices")}>
           <Icon name={icons.receipt_text}/>"Invoices"
         </a>

@@ -4,6 +4,7 @@ import ./rules/changes { Change, apply }
 import ./rules/documents {
   BoxSize, Delivery, Invoice, Item, Line, Order, Pieces, Quantity, Receipt, Tolerance, Unit,
 }
+import ./rules/draft { Draft }
 import ./rules/journal { Journal }
 import ./rules/money { Price }
 
@@ -18,6 +19,17 @@ pub fn journal(today: Date) -> Journal {
   }
 
   sample
+}
+
+// The invoice that's waiting in the grid. Each of its lines has a different outcome.
+pub fn short_delivery(today: Date) -> Draft {
+  lines: List<Line> = [
+    line("PO-1041", "CTN-40", 36, :box, 31.25),
+    line("PO-1041", "LBL-A6", 15_000, :piece, 0.048),
+    line("PO-1041", "WRAP-50", 12, :box, 74.40),
+    line("PO-1041", "TAPE-48", 5, :box, 64.80),
+  ]
+  Draft.of(Invoice { supplier: harbor, number: "HP-20934", date: ago(today, 1), lines }, none)
 }
 
 fn orders() -> List<Order> {

@@ -26,13 +26,23 @@ pub fn share(part: Int, whole: Int) -> F64 {
   if whole <= 0 { 0.0 } else { (F64(part) * 10_000.0 / F64(whole)).round() / 100.0 }
 }
 
-// An invoice's amount, split by what has become of it.
-pub view SplitBar(paid: Money, due: Money, held: Money) {
-  live whole = (paid + due + held).units
+// What has been invoiced, split by what has become of it.
+pub view Totals(paid: Money, due: Money, held: Money) {
+  live whole = paid + due + held
 
-  <span class="bar split-bar" aria-hidden="true">
-    <span class="paid" style.width="{share(paid.units, @whole)}%"></span>
-    <span class="due" style.width="{share(due.units, @whole)}%"></span>
-    <span class="held" style.width="{share(held.units, @whole)}%"></span>
-  </span>
+  <div class="totals">
+    <dl>
+      <div><dt>"Invoiced"</dt><dd>{dollars(@whole)}</dd></div>
+      if paid > 0 {
+        <div class="paid"><dt>"Paid"</dt><dd>{dollars(paid)}</dd></div>
+      }
+      <div class="due"><dt>"Payable now"</dt><dd>{dollars(due)}</dd></div>
+      <div class="held"><dt>"Held"</dt><dd>{dollars(held)}</dd></div>
+    </dl>
+    <div class="bar" aria-hidden="true">
+      <span class="paid" style.width="{share(paid.units, @whole.units)}%"></span>
+      <span class="due" style.width="{share(due.units, @whole.units)}%"></span>
+      <span class="held" style.width="{share(held.units, @whole.units)}%"></span>
+    </div>
+  </div>
 }

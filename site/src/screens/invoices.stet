@@ -3,9 +3,9 @@ import fields
 import time { Date }
 import extra/data_table { DataTable, column }
 import ../layout { Layout }
-import ../parts/figures { Amount, ReasonBadge, SplitBar }
+import ../parts/figures { Amount, ReasonBadge, Totals }
 import ../rules/books { Standing }
-import ../rules/money { Money, dollars }
+import ../rules/money { Money }
 import ../store
 
 data InvoiceRow {
@@ -61,36 +61,24 @@ pub view Invoices() at "/invoices" in Layout {
   <header>
     <hgroup><h1>"Invoices"</h1><p>"Each is matched again whenever a delivery comes in."</p></hgroup>
   </header>
-  <Totals rows={@rows}/>
-  <DataTable table={@table} label="Invoices" empty="No invoices have been posted yet.">
-    view cell(row, field) {
-      match field {
-        "number" => <a class="row-link code" href="/invoices/{row.id}">{row.number}</a>
-        "total" => <Amount amount={row.total}/>
-        "paid" => <Amount amount={row.paid}/>
-        "due" => <Amount amount={row.due} tone="success"/>
-        "held" => <Amount amount={row.held} tone="warning"/>
-        "status" => <Status row={row}/>
-        else => "{@table.cell_text(row, field)}"
+  <section class="card">
+    <Totals paid={@rows.sum(row => row.paid)} due={store.books.due()} held={store.books.held()}/>
+  </section>
+  <section class="card">
+    <DataTable table={@table} label="Invoices" empty="No invoices have been posted yet.">
+      view cell(row, field) {
+        match field {
+          "number" => <a class="row-link code" href="/invoices/{row.id}">{row.number}</a>
+          "total" => <Amount amount={row.total}/>
+          "paid" => <Amount amount={row.paid}/>
+          "due" => <Amount amount={row.due} tone="success"/>
+          "held" => <Amount amount={row.held} tone="warning"/>
+          "status" => <Status row={row}/>
+          else => "{@table.cell_text(row, field)}"
+        }
       }
-    }
-  </DataTable>
-}
-
-view Totals(rows: [InvoiceRow]) {
-  live paid = rows.sum(row => row.paid)
-  live due = rows.sum(row => row.due)
-  live held = rows.sum(row => row.held)
-
-  <div class="totals card">
-    <dl>
-      <div><dt>"Invoiced"</dt><dd>{dollars(rows.sum(row => row.total))}</dd></div>
-      <div class="paid"><dt>"Paid"</dt><dd>{dollars(@paid)}</dd></div>
-      <div class="due"><dt>"Payable now"</dt><dd>{dollars(@due)}</dd></div>
-      <div class="held"><dt>"Held"</dt><dd>{dollars(@held)}</dd></div>
-    </dl>
-    <SplitBar paid={@paid} due={@due} held={@held}/>
-  </div>
+    </DataTable>
+  </section>
 }
 
 view Status(row: InvoiceRow) {

@@ -1,0 +1,56 @@
+// What would become of a draft if it were posted now.
+import time { Date }
+import ./books { Books }
+import ./changes { Change, apply }
+import ./draft { Draft }
+import ./journal { Journal }
+import ./ledger { Ledger }
+import ./money { Money }
+import ./refusal { Refusal }
+import ./verdict { Verdict, judge }
+
+// `paid` and `refusal` can only come up when the draft corrects an invoice.
+pub data Trial { ledger: Ledger, verdict: Verdict, paid: Money = 0, refusal: Refusal? = none }
+
+// The invoice that a draft corrects may have been removed since, and the draft is then a new one.
+pub fn corrected_id(journal: Journal, draft: Draft) -> Int? {
+  id = try draft.corrects
+  if journal.invoice(id) is none { none } else { id }
+}
+
+pub fn posting(journal: Journal, draft: Draft, today: Date) -> Change {
+  match corrected_id(journal, draft) {
+    some(id) => :correct(id, :invoice(draft.invoice(today)))
+    none => :enter(:invoice(draft.invoice(today)))
+  }
+}
+
+pub fn try_out(journal: Journal, books: Books, draft: Draft, today: Date) -> Trial {
+  if corrected_id(journal, draft) is some(id) {
+    return try_correction(journal, id, posting(journal, draft, today))
+  }
+
+  // A new invoice changes nothing before it, so the journal needn't be played again.
+  var ledger = copy books.ledger
+  id = journal.next_id
+  ledger.post(id, draft.invoice(today))
+  Trial { verdict: judge(ledger, id, ledger.invoices[id]), ledger }
+}
+
+// If the payments stand in the way, the clerk still sees how the lines would match without them.
+fn try_correction(journal: Journal, id: Int, change: Change) -> Trial {
+  matched(journal, id, change) catch refusal {
+    unpaid = matched(Journal { ..journal, payments: [] }, id, change) catch _ {
+      panic("only a payment can stop an invoice from being corrected")
+    }
+
+    Trial { ..unpaid, refusal }
+  }
+}
+
+fn matched(take journal: Journal, id: Int, change: Change) -> Trial {
+  apply(edit journal, change)
+  books = Books.of(journal)
+  standing = books.standings[id]
+  Trial { ledger: books.ledger, verdict: standing.verdict, paid: standing.paid }
+}
