@@ -40,6 +40,18 @@ main.flow { max-width: 84rem }
   background: var(--fill);
 }
 
+.numeric { text-align: end; font-variant-numeric: tabular-nums }
+
+.invoice-header { display: grid; grid-template-columns: 2fr 1fr 1fr 1fr; gap: 0.75rem 1rem }
+.invoice-header :is(label, input) { min-width: 0; width: 100%; max-width: none; margin: 0 }
+
+.outcome { display: flex; flex-wrap: wrap; align-items: end; gap: 1rem 3rem }
+.outcome .totals { flex: 1 1 26rem }
+.posting { display: grid; flex: 0 1 27rem; justify-items: end; gap: 0.5rem; margin-inline-start: auto }
+.posting p { margin: 0; text-align: end }
+.posting p:not(.danger) { color: var(--muted-foreground) }
+button.primary kbd { color: inherit; background: none; border-color: currentColor; box-shadow: none; opacity: 0.85 }
+
 /* The grid has ruled cells, and the columns that the page works out are shaded. */
 .lines {
   position: relative;
@@ -66,7 +78,6 @@ main.flow { max-width: 84rem }
 .lines tbody tr:last-of-type td { border-bottom: 0 }
 .lines th { position: sticky; top: 0; z-index: 2 }
 .lines th, .lines td.worked { background-color: var(--muted) }
-.lines .numeric { text-align: end; font-variant-numeric: tabular-nums }
 .lines td { position: relative; cursor: cell; user-select: none }
 .lines:focus-within td[aria-selected="true"] { background-color: var(--selected) }
 .lines td.is-current { outline: 1px solid var(--input); outline-offset: -1px }

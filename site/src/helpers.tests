@@ -21,3 +21,5 @@ pub fn key_in(tab: BrowserTab, keys: Str) {
 pub fn grid_cell(line: Int, column: Int) -> Text {
   css(".lines tbody tr:nth-child({line} of :has(td)) td:nth-child({column})")
 }
+
+pub fn last_toast(tab: BrowserTab) -> Text { tab.texts(css(".toast")).last() else "" }

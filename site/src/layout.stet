@@ -1,6 +1,7 @@
 // The frame round every screen.
 import icons { Icon }
 import router
+import widgets/toasts { ToastList }
 
 pub view Layout(children: view()) {
   <div class="shell">
@@ -14,6 +15,7 @@ pub view Layout(children: view()) {
       </nav>
     </header>
     <main class="flow">children()</main>
+    <ToastList/>
   </div>
 }
 

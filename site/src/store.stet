@@ -7,6 +7,7 @@ import ./rules/books { Books }
 import ./rules/changes { Change, apply }
 import ./rules/draft { Draft }
 import ./rules/journal { Journal }
+import ./rules/trial { posting }
 import ./sample
 
 pub var opened_on = today()
@@ -33,3 +34,10 @@ pub fn commit(change: Change) { @saved.change(it => apply(edit it, change)) }
 pub fn set_draft(next: Draft) { @saved_draft.set(next) }
 
 pub fn blank_draft() -> Draft { Draft { date: today() } }
+
+pub fn post(finished: Draft) {
+  require finished.problem() is none
+
+  commit(posting(@journal, finished, today()))
+  set_draft(blank_draft())
+}

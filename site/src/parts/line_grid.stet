@@ -12,7 +12,7 @@ const fewest_rows = 5
 
 // The grid's state. `on.finish` is called at a step through an empty line, and `on.back_out` at a
 // step back from the first cell.
-pub helper sheet(verdict: Verdict, on.finish, on.back_out) {
+pub helper sheet(verdict: Verdict, on.finish, on.back_out, on.post) {
   pub live table = data_table.table(
     rows_of(store.draft.lines, verdict),
     row => "{row.position}",
@@ -38,8 +38,18 @@ pub helper sheet(verdict: Verdict, on.finish, on.back_out) {
     go_to(max(0, line + lines), Field.all.get(column) else :price)
   }
 
+  // Returns whether the key was one of the sheet's own. It keeps any edit first.
+  pub fn press(key: KeyEvent) -> Bool {
+    if not is_step(key) and not is_post_key(key) { return false }
+    key.prevent_default()
+    key.stop_propagation()
+    if @cursor.editing is not none and not @cursor.keep() { return true }
+    if is_post_key(key) { on.post() } else { step(key.shift) }
+    true
+  }
+
   // Enter and Tab run along a line and on to the next, so that an invoice is keyed without a pause.
-  pub fn step(is_back: Bool) {
+  fn step(is_back: Bool) {
     Cell { line, column } = copy (@cursor.cell else return)
     is_blank = store.draft.lines.get(line)?.is_blank() else true
     if not is_back and is_blank and column >= Int(Field.item) { return on.finish() }
@@ -50,6 +60,8 @@ pub helper sheet(verdict: Verdict, on.finish, on.back_out) {
     go_to(place / width, Field.all[place % width])
   }
 }
+
+pub fn is_post_key(key: KeyEvent) -> Bool { key.key == "Enter" and (key.ctrl or key.meta) }
 
 fn is_step(key: KeyEvent) -> Bool {
   key.key is "Enter" | "Tab" and not (key.ctrl or key.meta or key.alt)
@@ -91,13 +103,7 @@ fn save(edits: [Edit<LineRow>]) {
 // This stands in for `grid.Grid`, in which Enter would begin an edit and Tab would leave.
 pub view LineGrid(sheet: sheet) {
   fn press(key: KeyEvent) {
-    if not key.target_is_self { return }
-    if is_step(key) {
-      key.prevent_default()
-      sheet.step(key.shift)
-    } else {
-      _ = sheet.cursor.press(key)
-    }
+    if key.target_is_self and not sheet.press(key) { _ = sheet.cursor.press(key) }
   }
 
   <div class="lines">
@@ -148,15 +154,10 @@ view GridCell(row: LineRow, field: Str) {
 
 view CellEditor(sheet: sheet, editing: Editing<LineRow>) {
   fn press(key: KeyEvent) {
-    if is_step(key) {
-      key.prevent_default()
-      key.stop_propagation()
-      if sheet.cursor.keep() { sheet.step(key.shift) }
-    } else if key.key is "ArrowUp" | "ArrowDown" {
-      key.prevent_default()
-      if sheet.cursor.keep() {
-        sheet.move_by(if key.key == "ArrowUp" { -1 } else { 1 })
-      }
+    if sheet.press(key) or key.key is not "ArrowUp" | "ArrowDown" { return }
+    key.prevent_default()
+    if sheet.cursor.keep() {
+      sheet.move_by(if key.key == "ArrowUp" { -1 } else { 1 })
     }
   }
 

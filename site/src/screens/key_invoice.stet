@@ -1,25 +1,98 @@
 // The main screen, where an invoice is keyed and matched as it goes.
+import icons { Icon }
+import widgets/shortcuts { KeyCaps }
+import widgets/toasts
 import ../layout { Layout }
 import ../parts/figures { Totals }
-import ../parts/line_grid { LineGrid }
+import ../parts/invoice_header { InvoiceHeader }
+import ../parts/line_grid { LineGrid, is_post_key }
+import ../rules/draft { Problem }
+import ../rules/money { dollars }
 import ../rules/trial { try_out }
 import ../store
 
 pub view KeyInvoice() at "/" in Layout {
+  // A problem is only shown as an error once the clerk has tried to post.
+  var has_tried = false
   live trial = try_out(store.journal, store.books, store.draft, store.opened_on)
+  live problem = store.draft.problem()
   live sheet = line_grid.sheet(
     @trial.verdict,
     on.finish: Window.focus("post"),
     on.back_out: Window.focus("total"),
+    on.post: post(),
   )
 
+  fn post() {
+    @has_tried = true
+    if @problem is some(problem) { return go_to_problem(problem) }
+    verdict = copy @trial.verdict
+    store.post(copy store.draft) catch refusal {
+      return toasts.show(refusal.message(), kind: :error)
+    }
+
+    outcome = "{dollars(verdict.payable())} payable, {dollars(verdict.held())} held"
+    toasts.show("Posted {verdict.invoice.number}: {outcome}.", kind: :success)
+    start_over()
+  }
+
+  fn start_over() {
+    @has_tried = false
+    @sheet.go_to(0, :order)
+    Window.focus("supplier")
+  }
+
+  fn go_to_problem(problem: Problem) {
+    match problem {
+      :no_supplier => Window.focus("supplier")
+      :no_number => Window.focus("number")
+      :no_date => Window.focus("date")
+      :no_total | :unbalanced(_, _) => Window.focus("total")
+      :no_lines => @sheet.go_to(0, :order)
+      :unfinished(row, field) => @sheet.go_to(row, field)
+    }
+  }
+
   <title>"Key an invoice · Matchbook"</title>
-  <section class="card">
+  <h1 class="sr-only">"Key an invoice"</h1>
+  <section class="card stack" on.keydown={if is_post_key(event) { post() }}>
+    <InvoiceHeader on.done={@sheet.go_to(store.draft.lines.size, :order)}/>
     <LineGrid sheet={@sheet}/>
-    <Totals
-      paid={@trial.paid}
-      due={@trial.verdict.payable() - @trial.paid}
-      held={@trial.verdict.held()}
-    />
+    <div class="outcome">
+      <Totals
+        paid={@trial.paid}
+        due={@trial.verdict.payable() - @trial.paid}
+        held={@trial.verdict.held()}
+      />
+      <div class="posting">
+        <Readiness problem={@problem} is_error={@has_tried}/>
+        <div class="row">
+          <button
+            class="ghost"
+            disabled={store.draft.is_blank()}
+            on.click={
+              store.set_draft(store.blank_draft())
+              start_over()
+            }
+          >
+            "Clear"
+          </button>
+          <button id="post" class="primary" aria-label="Post invoice" on.click={post()}>
+            "Post invoice" <KeyCaps keys="mod+enter"/>
+          </button>
+        </div>
+      </div>
+    </div>
   </section>
+}
+
+view Readiness(problem: Problem?, is_error: Bool) {
+  <p id="readiness" role="status" class.danger={is_error and problem is not none}>
+    match problem {
+      some(found) => "{found.message()}"
+      none => <span class="success">
+        <Icon name={icons.check}/>" The lines add up to the printed total."
+      </span>
+    }
+  </p>
 }
