@@ -13,7 +13,8 @@
 }
 
 body { background: var(--sidebar) }
-main.flow { max-width: 84rem }
+main.flow { max-width: 84rem; padding-top: 1.25rem }
+main.flow > * { margin-block: 0 1rem }
 
 .code { font-weight: 600; white-space: nowrap }
 .amount { font-variant-numeric: tabular-nums; white-space: nowrap }
@@ -100,6 +101,16 @@ button.primary kbd { color: inherit; background: none; border-color: currentColo
 .lines .badge { margin: 0 }
 .lines .hint { color: var(--muted-foreground); font-style: italic }
 .lines .slip { color: var(--destructive); text-decoration: underline wavy }
+
+.panels { display: grid; grid-template-columns: minmax(0, 2fr) minmax(0, 1fr); align-items: start; gap: 1rem }
+.panels h2 { margin: 0; font-size: 1.05rem }
+
+.holds ul { display: grid; margin: 0; padding: 0; list-style: none }
+.holds li { display: grid; gap: 0.3rem; margin: 0; padding-block: 0.7rem; border-top: 1px solid var(--border) }
+.holds li:last-child { padding-bottom: 0 }
+.holds li > div { display: flex; align-items: center; gap: 0.5rem }
+.holds li .amount { margin-inline-start: auto; font-weight: 600 }
+.holds li p { margin: 0; color: var(--muted-foreground) }
 
 @media (prefers-reduced-motion: reduce) {
   .bar > * { transition: none }

@@ -1,5 +1,5 @@
 import test_tabs { css, open_tab }
-import ./helpers { grid_cell, key_in, last_toast, rows, totals }
+import ./helpers { grid_cell, holds, key_in, last_toast, rows, totals }
 
 with test_tabs
 
@@ -100,4 +100,42 @@ test "pressing Post twice posts once" {
   tab.double_click("Post invoice")
   tab.click("Invoices")
   expect rows(tab, "main").size == 6
+}
+
+test "each hold says why, and how much" {
+  tab = open_tab("/")
+  tab.click(grid_cell(1, 3))
+  key_in(tab, "60||32|")
+  tab.click(grid_cell(5, 1))
+  key_in(tab, "|glue|1|b|5|1042|nut|1||11|9|x|1|p|2|")
+  expect holds(tab) == [
+    "CTN-40 Not delivered $640.00 500 pieces billed, and not yet delivered. The price is also too high.",
+    "CTN-40 More than ordered $128.00 100 pieces beyond the 2,000 ordered, counting other invoices.",
+    "CTN-40 Price too high $27.00 $32.00 a box is 2.4% above the order’s $31.25 a box. The limit is 2%.",
+    "WRAP-50 Rejected $148.80 12 pieces rejected on delivery, and not yet replaced.",
+    "TAPE-48 Not delivered $324.00 180 pieces billed, and not yet delivered.",
+    "GLUE Not on the order $5.00 PO-1041 has no item GLUE.",
+    "NUT-M8 Another supplier’s order $11.00 PO-1042 was placed with Keystone Fasteners.",
+    "X No such order $2.00 9 hasn’t been entered.",
+  ]
+  expect totals(tab) == ["$3,874.80", "$2,589.00", "$1,285.80"]
+}
+
+test "a third small overcharge runs out of tolerance" {
+  tab = open_tab("/")
+  tab.click("Clear")
+  key_in(tab, "||||1042|bolt|14||42.70|")
+  expect holds(tab) == [
+    "BOLT-M8 Tolerance used up $5.20 It’s $9.80 over the order’s price, and only $4.60 of the order’s $20.00 tolerance was left.",
+  ]
+}
+
+test "a duplicate is caught as soon as its number is typed" {
+  tab = open_tab("/")
+  expect tab.count(css(".alert.danger")) == 0
+  tab.type("Invoice number", "hp 2O871")
+  expect tab.texts(css(".alert.danger")) == [
+    "Probably a duplicate. This supplier’s invoice HP-20871 (2027-02-07, $1,398.00) has the same number. Open that one",
+  ]
+  expect totals(tab) == ["$3,061.80", "$0.00", "$3,061.80"] and holds(tab).size == 1
 }

@@ -23,3 +23,5 @@ pub fn grid_cell(line: Int, column: Int) -> Text {
 }
 
 pub fn last_toast(tab: BrowserTab) -> Text { tab.texts(css(".toast")).last() else "" }
+
+pub fn holds(tab: BrowserTab) -> List<Text> { tab.texts(css(".holds li")) }

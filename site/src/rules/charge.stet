@@ -1,6 +1,6 @@
 // One invoice line set against one line of an order, and the arithmetic of its price.
 import ./documents { Item, Line, Pieces }
-import ./money { Money, Percent }
+import ./money { Hundredths, Money, Percent }
 import ./stock { Source }
 
 // A hundred percent, in the hundredths of a percent that a `Percent` counts.
@@ -19,6 +19,14 @@ fn Terms.prices(self) -> (Int, Int) {
 pub fn Terms.is_price_tolerated(self) -> Bool {
   (asked, agreed) = @prices()
   asked * whole <= agreed * (whole + @percent.units)
+}
+
+// How many percent the price is above the order's, or none if that's too many to say. It rounds up,
+// so that a price that's only just too high doesn't read as being at the limit.
+pub fn Terms.markup(self) -> Hundredths? {
+  (asked, agreed) = @prices()
+  if agreed == 0 or asked > agreed * 100 { return none }
+  Hundredths.units(((asked - agreed) * whole).ceil_div(agreed))
 }
 
 // The part of the line's amount that's for this many of its pieces.

@@ -4,6 +4,7 @@ import widgets/shortcuts { KeyCaps }
 import widgets/toasts
 import ../layout { Layout }
 import ../parts/figures { Totals }
+import ../parts/holds { DuplicateAlert, Holds }
 import ../parts/invoice_header { InvoiceHeader }
 import ../parts/line_grid { LineGrid, is_post_key }
 import ../rules/draft { Problem }
@@ -57,6 +58,7 @@ pub view KeyInvoice() at "/" in Layout {
   <h1 class="sr-only">"Key an invoice"</h1>
   <section class="card stack" on.keydown={if is_post_key(event) { post() }}>
     <InvoiceHeader on.done={@sheet.go_to(store.draft.lines.size, :order)}/>
+    <DuplicateAlert ledger={@trial.ledger} verdict={@trial.verdict}/>
     <LineGrid sheet={@sheet}/>
     <div class="outcome">
       <Totals
@@ -84,6 +86,9 @@ pub view KeyInvoice() at "/" in Layout {
       </div>
     </div>
   </section>
+  <div class="panels">
+    <Holds ledger={@trial.ledger} verdict={@trial.verdict}/>
+  </div>
 }
 
 view Readiness(problem: Problem?, is_error: Bool) {

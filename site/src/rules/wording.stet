@@ -1,0 +1,65 @@
+// Says in a sentence why something is held.
+import ./charge { Charge, Terms }
+import ./documents { Unit }
+import ./ledger { Ledger, Suspicion }
+import ./money { Money, Price, dollars, percent_text, price_text }
+import ./verdict { Hold, LineVerdict }
+
+pub fn pieces_text(count: Int) -> Text {
+  if count == 1 { "1 piece" } else { "{count.with_commas()} pieces" }
+}
+
+pub fn rate_text(price: Price, unit: Unit) -> Text { "${price_text(price)} a {unit.name}" }
+
+pub fn explain_suspicion(ledger: Ledger, suspicion: Suspicion) -> Text {
+  twin = ledger.invoices[suspicion.twin].invoice
+  paper = "{twin.number} ({twin.date}, {dollars(twin.total())})"
+  "This supplier’s invoice {paper} has {suspicion.likeness.description}."
+}
+
+pub fn explain(ledger: Ledger, verdict: LineVerdict, hold: Hold) -> Text {
+  line = verdict.line
+  order = ledger.accounts.get(line.order)?.order else return "{line.order} hasn’t been entered."
+  charge = verdict.charge else return match hold.reason {
+    :other_supplier => "{line.order} was placed with {order.supplier}."
+    :no_item => "{line.order} has no item {line.item}."
+    else => "It may have been billed before."
+  }
+
+  terms = charge.terms
+  count = pieces_text(hold.pieces)
+  match hold.reason {
+    :rejected => "{count} rejected on delivery, and not yet replaced.{price_warning(terms)}"
+    :undelivered => "{count} billed, and not yet delivered.{price_warning(terms)}"
+    :beyond_order =>
+      "{count} beyond the {terms.item.pieces().with_commas()} ordered, counting other invoices."
+    :over_percent => explain_percent(terms)
+    else => explain_cash(charge, order.tolerance.cash)
+  }
+}
+
+// A price is only held on pieces that have come, so the clerk is told what a delivery won't clear.
+fn price_warning(terms: Terms) -> Str {
+  if terms.is_price_tolerated() { "" } else { " The price is also too high." }
+}
+
+fn explain_percent(terms: Terms) -> Text {
+  limit = percent_text(terms.percent)
+  if terms.is_price_tolerated() {
+    return "Rounding up to a cent takes it past the {limit} allowed."
+  }
+
+  asked = rate_text(terms.line.price, terms.line.unit)
+  agreed = rate_text(terms.item.price, terms.item.unit)
+  match terms.markup() {
+    some(markup) =>
+      "{asked} is {percent_text(markup)} above the order’s {agreed}. The limit is {limit}."
+    none => "{asked} is far above the order’s {agreed}."
+  }
+}
+
+fn explain_cash(charge: Charge, cash: Money) -> Text {
+  over = dollars(charge.overcharge() + charge.over_cash())
+  left = if charge.overcharge() == 0 { "none" } else { "only {dollars(charge.overcharge())}" }
+  "It’s {over} over the order’s price, and {left} of the order’s {dollars(cash)} tolerance was left."
+}
