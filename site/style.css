@@ -9,6 +9,7 @@
   --due: var(--success-mark);
   --held: light-dark(#eba63a, #e2a84b);
   --rejected: light-dark(#d4503f, #ef7b6b);
+  --unbilled: light-dark(#a9dcbb, #35624a);
   --track: var(--accent);
 }
 
@@ -31,7 +32,7 @@ main.flow > * { margin-block: 0 1rem }
 .totals dl { display: flex; flex-wrap: wrap; gap: 0.5rem 2.75rem; margin: 0 }
 .totals dt { color: var(--muted-foreground); font-size: 0.85rem }
 .totals dd { margin: 0; font-size: 1.5rem; font-weight: 650; font-variant-numeric: tabular-nums }
-.totals :is(.paid, .due, .held) dt::before {
+.totals :is(.paid, .due, .held) dt::before, .uses > *::before {
   content: "";
   display: inline-block;
   width: 0.6rem;
@@ -103,7 +104,27 @@ button.primary kbd { color: inherit; background: none; border-color: currentColo
 .lines .slip { color: var(--destructive); text-decoration: underline wavy }
 
 .panels { display: grid; grid-template-columns: minmax(0, 2fr) minmax(0, 1fr); align-items: start; gap: 1rem }
+.panels .card { --gap: 0.65rem }
+.panels > .stack { --gap: 1rem }
 .panels h2 { margin: 0; font-size: 1.05rem }
+
+.order h2 a { color: inherit }
+.panels :is(h2, h3) .muted { font-size: 0.9rem; font-weight: 400 }
+.order h3 { margin: 0 0 0.5rem; font-size: 0.95rem }
+.panels .bar > * { box-shadow: inset -1px 0 var(--card) }
+.others { --fill: var(--paid) }
+.own { --fill: var(--due) }
+.unbilled { --fill: var(--unbilled) }
+.rejected { --fill: var(--rejected) }
+
+.items tr:has(.is-keyed) { --row-background: var(--selected) }
+.items .bar { min-width: 5rem }
+
+.lots ul { display: grid; grid-template-columns: auto auto minmax(6rem, 13rem) 1fr; gap: 0.35rem 1rem; margin: 0; padding: 0 }
+.lots li { display: grid; grid-column: 1 / -1; grid-template-columns: subgrid; align-items: center; margin: 0 }
+.lots li .bar { background: none }
+.panels p { margin: 0 }
+.uses { display: flex; flex-wrap: wrap; gap: 0 1rem }
 
 .holds ul { display: grid; margin: 0; padding: 0; list-style: none }
 .holds li { display: grid; gap: 0.3rem; margin: 0; padding-block: 0.7rem; border-top: 1px solid var(--border) }

@@ -1,5 +1,5 @@
 import test_tabs { css, open_tab }
-import ./helpers { grid_cell, holds, key_in, last_toast, rows, totals }
+import ./helpers { grid_cell, holds, key_in, last_toast, lengths, rows, totals }
 
 with test_tabs
 
@@ -138,4 +138,39 @@ test "a duplicate is caught as soon as its number is typed" {
     "Probably a duplicate. This supplier’s invoice HP-20871 (2027-02-07, $1,398.00) has the same number. Open that one",
   ]
   expect totals(tab) == ["$3,061.80", "$0.00", "$3,061.80"] and holds(tab).size == 1
+}
+
+test "the order number brings up what was ordered, delivered, rejected and billed" {
+  tab = open_tab("/")
+  expect rows(tab, ".items") == [
+    "CTN-40 box of 25, $31.25 a box | 2,000 | 1,500 | – | 600 | 900 | ",
+    "LBL-A6 box of 500, $23.75 a box | 20,000 | 15,000 | – | – | 15,000 | ",
+    "WRAP-50 box of 6, $12.40 a piece | 120 | 72 | 12 | – | 72 | ",
+    "TAPE-48 box of 36, $64.80 a box | 720 | 360 | – | 360 | 180 | ",
+  ]
+  expect lengths(tab, ".items tr:has(.is-keyed) .bar") == ["30%", "45%", "0%", "0%"]
+  expect lengths(tab, ".totals .bar") == ["0%", "84.56%", "15.44%"]
+}
+
+test "the current line shows the deliveries that it draws on" {
+  tab = open_tab("/")
+  tab.click(grid_cell(1, 3))
+  key_in(tab, "10|")
+  expect tab.texts(css(".lots li")) == [
+    "DN-5512 2027-02-05 600 to HP-20871 150 to this invoice",
+    "DN-5547 2027-02-16 100 to this invoice 400 unbilled",
+    "DN-5580 2027-02-25 250 unbilled",
+  ]
+  tab.click(grid_cell(3, 3))
+  expect tab.texts(css(".lots li")) == ["DN-5547 2027-02-16 60 to this invoice 12 rejected"]
+  expect lengths(tab, ".lots .bar") == ["0%", "83.33%", "0%", "16.67%"]
+}
+
+test "the meter shows which invoices have used the tolerance" {
+  tab = open_tab("/")
+  tab.click("Clear")
+  key_in(tab, "||||1042|bolt|2||42.70|")
+  expect tab.texts(css(".tolerance p"))
+    == ["Used: $7.00 by KF-7702, $8.40 by KF-7745, $1.40 by this invoice. $3.20 is left."]
+  expect lengths(tab, ".tolerance .bar") == ["35%", "42%", "7%"]
 }

@@ -25,3 +25,11 @@ pub fn grid_cell(line: Int, column: Int) -> Text {
 pub fn last_toast(tab: BrowserTab) -> Text { tab.texts(css(".toast")).last() else "" }
 
 pub fn holds(tab: BrowserTab) -> List<Text> { tab.texts(css(".holds li")) }
+
+// The widths of the colored lengths along a bar.
+pub fn lengths(tab: BrowserTab, bar: Str) -> List<Text> {
+  List.filled_by(tab.count(css("{bar} > span")), at => {
+    style = tab.attribute(css("{bar} > span:nth-child({at + 1})"), "style") else ""
+    style.replace("width:", "").replace(";", "").trim()
+  })
+}

@@ -1,4 +1,5 @@
 // Small pieces that several screens show in the same way.
+import extra/data_table { Query }
 import ../rules/money { Money, dollars }
 import ../rules/verdict { Reason }
 
@@ -46,3 +47,6 @@ pub view Totals(paid: Money, due: Money, held: Money) {
     </div>
   </div>
 }
+
+// For a short table that has no footer to turn its pages with.
+pub fn every_row() -> Query { Query { page_size: 10_000 } }

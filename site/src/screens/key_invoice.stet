@@ -4,10 +4,12 @@ import widgets/shortcuts { KeyCaps }
 import widgets/toasts
 import ../layout { Layout }
 import ../parts/figures { Totals }
-import ../parts/holds { DuplicateAlert, Holds }
+import ../parts/holds { DuplicateAlert }
 import ../parts/invoice_header { InvoiceHeader }
 import ../parts/line_grid { LineGrid, is_post_key }
+import ../parts/workings { Workings }
 import ../rules/draft { Problem }
+import ../rules/keying { order_at }
 import ../rules/money { dollars }
 import ../rules/trial { try_out }
 import ../store
@@ -86,9 +88,12 @@ pub view KeyInvoice() at "/" in Layout {
       </div>
     </div>
   </section>
-  <div class="panels">
-    <Holds ledger={@trial.ledger} verdict={@trial.verdict}/>
-  </div>
+  <Workings
+    ledger={@trial.ledger}
+    verdict={@trial.verdict}
+    order={order_at(store.draft, @sheet.row)}
+    item={store.draft.lines.get(@sheet.row)?.item else ""}
+  />
 }
 
 view Readiness(problem: Problem?, is_error: Bool) {
