@@ -100,6 +100,7 @@ button.primary kbd { color: inherit; background: none; border-color: currentColo
 }
 .lines .badges { flex-wrap: nowrap }
 .lines .badge { margin: 0 }
+.offers { min-width: 17rem; text-align: start; white-space: nowrap }
 .lines .hint { color: var(--muted-foreground); font-style: italic }
 .lines .slip { color: var(--destructive); text-decoration: underline wavy }
 

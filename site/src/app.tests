@@ -1,4 +1,4 @@
-import test_tabs { css, open_tab }
+import test_tabs { css, open_tab, role }
 import ./helpers { grid_cell, holds, key_in, last_toast, lengths, rows, totals }
 
 with test_tabs
@@ -173,4 +173,49 @@ test "the meter shows which invoices have used the tolerance" {
   expect tab.texts(css(".tolerance p"))
     == ["Used: $7.00 by KF-7702, $8.40 by KF-7745, $1.40 by this invoice. $3.20 is left."]
   expect lengths(tab, ".tolerance .bar") == ["35%", "42%", "7%"]
+}
+
+test "an item is picked from the order's own, by the arrows or by a click" {
+  tab = open_tab("/")
+  tab.click(grid_cell(5, 2))
+  key_in(tab, "ship")
+  expect tab.texts(role(:option)) == ["CTN-40 Shipping carton, 40 cm", "LBL-A6 Shipping label, A6"]
+  tab.press("down")
+  tab.press("down")
+  key_in(tab, "|2||23.75|10")
+  tab.click(css("[role=option]", text: "PO-1044 Harbor Packaging"))
+  key_in(tab, "strap|")
+  expect rows(tab, ".lines")[4]
+    .starts_with("PO-1041 | LBL-A6 Shipping label, A6 | 2 | box | 23.75 | 1,000")
+  expect rows(tab, ".lines")[5].starts_with("PO-1044 | STRAP-12 |  | box")
+}
+
+test "lines are pasted from a spreadsheet, and the grid grows to take them" {
+  tab = open_tab("/")
+  tab.click(grid_cell(5, 1))
+  tab.paste(
+    css("[role=grid]"),
+    "1041\tctn-40\t1\tBX\t$31.25\t31.25\n\ttape\t36\tea\t1.80\n1044\tstrap\t1\t\t88\n",
+  )
+  expect tab.texts(css(".lines td:nth-child(7)"))[4..] == ["$31.25", "$64.80", "$88.00", ""]
+}
+
+test "a line is removed whole, and Delete clears a block" {
+  tab = open_tab("/")
+  tab.click(grid_cell(2, 4))
+  tab.press("ctrl+delete")
+  expect tab.texts(css(".lines td:nth-child(3)")) == ["36", "12", "5", "", ""]
+  tab.click(grid_cell(1, 3))
+  tab.press("shift+down")
+  tab.press("delete")
+  expect tab.texts(css(".lines td:nth-child(3)")) == ["", "", "5", "", ""]
+}
+
+test "a half-typed cell is kept when the clerk clicks away" {
+  tab = open_tab("/")
+  tab.click(grid_cell(1, 3))
+  key_in(tab, "12")
+  tab.click("Invoices")
+  tab.click("Key")
+  expect tab.texts(grid_cell(1, 3)) == ["12"]
 }

@@ -33,6 +33,12 @@ pub fn commit(change: Change) { @saved.change(it => apply(edit it, change)) }
 
 pub fn set_draft(next: Draft) { @saved_draft.set(next) }
 
+pub fn change_draft(make_change: fn(edit Draft)) {
+  var next = copy @draft
+  make_change(edit next)
+  set_draft(next)
+}
+
 pub fn blank_draft() -> Draft { Draft { date: today() } }
 
 pub fn post(finished: Draft) {

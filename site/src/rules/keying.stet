@@ -24,6 +24,20 @@ pub fn key_cell(edit draft: Draft, orders: [Order], row: Size, field: Field, typ
   drop_blank_end(edit draft)
 }
 
+// Keys each cell of a block, whose first goes in the row `top` and the column `left`. Cells that
+// fall beyond the price are left out, since the page works those columns out.
+pub fn paste_rows(edit draft: Draft, orders: [Order], top: Size, left: Size, rows: [List<Text>]) {
+  for down, cells in rows {
+    for across, typed in cells {
+      field = Field.all.get(left + across) else break
+
+      // A blank unit leaves the one that the order has filled in.
+      if field == :unit and typed.is_blank() { continue }
+      key_cell(edit draft, orders, top + down, field, typed)
+    }
+  }
+}
+
 pub fn remove_row(edit draft: Draft, row: Size) {
   if row < draft.lines.size { _ = draft.lines.remove(row) }
   drop_blank_end(edit draft)

@@ -6,7 +6,8 @@ import ../layout { Layout }
 import ../parts/figures { Totals }
 import ../parts/holds { DuplicateAlert }
 import ../parts/invoice_header { InvoiceHeader }
-import ../parts/line_grid { LineGrid, is_post_key }
+import ../parts/line_grid { LineGrid }
+import ../parts/line_sheet { is_post_key }
 import ../parts/workings { Workings }
 import ../rules/draft { Problem }
 import ../rules/keying { order_at }
@@ -19,7 +20,7 @@ pub view KeyInvoice() at "/" in Layout {
   var has_tried = false
   live trial = try_out(store.journal, store.books, store.draft, store.opened_on)
   live problem = store.draft.problem()
-  live sheet = line_grid.sheet(
+  live sheet = line_sheet.sheet(
     @trial.verdict,
     on.finish: Window.focus("post"),
     on.back_out: Window.focus("total"),

@@ -1,0 +1,121 @@
+// The state of the grid in which an invoice's lines are keyed, and what its keys do.
+import extra/data_table
+import extra/data_table/cells { Cell }
+import extra/data_table/clipboard_text
+import extra/data_table/grid { Edit }
+import ../rules/draft { Field, KeyedLine }
+import ../rules/keying { key_cell, paste_rows, remove_row }
+import ../rules/verdict { Verdict }
+import ../store
+import ./line_rows { LineRow, line_columns }
+
+const fewest_rows = 5
+
+// `on.finish` is called at a step through an empty line, and `on.back_out` at a
+// step back from the first cell.
+pub helper sheet(verdict: Verdict, on.finish, on.back_out, on.post) {
+  pub live table = data_table.table(
+    rows_of(store.draft.lines, verdict),
+    row => "{row.position}",
+    line_columns(),
+    is_paged: false,
+  )
+
+  pub live cursor = grid.cursor(
+    @table,
+    can_edit: (_, field) => Field.from_name(field) is not none,
+    on.edit: save(value),
+  )
+
+  pub live row: Size = @cursor.cell?.line else 0
+
+  pub fn go_to(line: Size, field: Field) {
+    @cursor.go_to(Cell { line: min(line, @cursor.lines.size - 1), column: Int(field) })
+    Window.focus(@cursor.id)
+  }
+
+  fn keep_edit() -> Bool { @cursor.editing is none or @cursor.keep() }
+
+  pub fn move_by(lines: Int) {
+    Cell { line, column } = copy (@cursor.cell else return)
+    if keep_edit() {
+      go_to(max(0, line + lines), Field.all.get(column) else :price)
+    }
+  }
+
+  // Returns whether the key was one of the sheet's own.
+  pub fn press(key: KeyEvent) -> Bool {
+    if is_step(key) {
+      step(key.shift)
+    } else if is_post_key(key) {
+      if keep_edit() { on.post() }
+    } else if is_remove_key(key) and @cursor.editing is none {
+      store.change_draft(draft => remove_row(edit draft, @row))
+    } else {
+      return false
+    }
+
+    key.prevent_default()
+    key.stop_propagation()
+    true
+  }
+
+  // The grid's own paste needs the rows to be there already, and this adds them.
+  pub fn paste(text: Str) {
+    block = copy (@cursor.block else return)
+    rows = clipboard_text.read(text)
+    store.change_draft(
+      draft => paste_rows(edit draft, store.journal.orders, block.top, block.left, rows)
+    )
+  }
+
+  // Enter and Tab run along a line and on to the next, so that an invoice is keyed without a pause.
+  pub fn step(is_back: Bool) {
+    Cell { line, column } = copy (@cursor.cell else return)
+    if not keep_edit() { return }
+    is_blank = store.draft.lines.get(line)?.is_blank() else true
+    if not is_back and is_blank and column >= Int(Field.item) { return on.finish() }
+
+    width = Field.all.size
+    place = line * width + (if is_back { min(column, width) - 1 } else { min(column + 1, width) })
+    if place < 0 { return on.back_out() }
+    go_to(place / width, Field.all[place % width])
+  }
+}
+
+pub fn is_post_key(key: KeyEvent) -> Bool { key.key == "Enter" and (key.ctrl or key.meta) }
+
+fn is_remove_key(key: KeyEvent) -> Bool {
+  key.key is "Delete" | "Backspace" and (key.ctrl or key.meta)
+}
+
+fn is_step(key: KeyEvent) -> Bool {
+  key.key is "Enter" | "Tab" and not (key.ctrl or key.meta or key.alt)
+}
+
+// There's always an empty row to go on to. The verdict has only the lines that are complete.
+fn rows_of(lines: [KeyedLine], verdict: Verdict) -> List<LineRow> {
+  var rows = List<LineRow>(), judged = 0
+  for position in 0..max(fewest_rows, lines.size + 1) {
+    keyed = lines.get(position) else KeyedLine {}
+    if keyed.line() is none {
+      rows.push(LineRow.of(position, keyed, none))
+    } else {
+      rows.push(LineRow.of(position, keyed, verdict.lines.get(judged)))
+      judged += 1
+    }
+  }
+
+  rows
+}
+
+fn save(edits: [Edit<LineRow>]) {
+  store.change_draft(draft => {
+    for change in edits {
+      for field in change.fields.filter_map(name => Field.from_name(name)) {
+        typed = change.after.keyed().text(field)
+        key_cell(edit draft, store.journal.orders, change.after.position, field, typed)
+      }
+    }
+  })
+}
