@@ -17,6 +17,8 @@ body { background: var(--sidebar) }
 main.flow { max-width: 84rem; padding-top: 1.25rem }
 main.flow > * { margin-block: 0 1rem }
 
+.tools { --gap: 0.15rem; flex-wrap: nowrap }
+
 .code { font-weight: 600; white-space: nowrap }
 .amount { font-variant-numeric: tabular-nums; white-space: nowrap }
 .badges { display: inline-flex; flex-wrap: wrap; gap: 0.25rem; vertical-align: middle }
@@ -133,6 +135,14 @@ button.primary kbd { color: inherit; background: none; border-color: currentColo
 .holds li > div { display: flex; align-items: center; gap: 0.5rem }
 .holds li .amount { margin-inline-start: auto; font-weight: 600 }
 .holds li p { margin: 0; color: var(--muted-foreground) }
+
+dialog.help { width: min(54rem, 100vw - 2rem); max-width: none }
+.help .columns { --gap: 1rem 3rem }
+.help .stack { --gap: 0.6rem; align-content: start }
+.help :is(h2, p, ol, dl) { margin: 0 }
+.help h2 { font-size: 1.05rem }
+.help h2:not(:first-child) { margin-top: 0.75rem }
+.help li + li { margin-top: 0.5rem }
 
 @media (prefers-reduced-motion: reduce) {
   .bar > * { transition: none }

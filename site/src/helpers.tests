@@ -22,7 +22,10 @@ pub fn grid_cell(line: Int, column: Int) -> Text {
   css(".lines tbody tr:nth-child({line} of :has(td)) td:nth-child({column})")
 }
 
-pub fn last_toast(tab: BrowserTab) -> Text { tab.texts(css(".toast")).last() else "" }
+// The newest toast is drawn first.
+pub fn last_toast(tab: BrowserTab) -> Text {
+  (tab.texts(css(".toast")).first() else "").replace(" ×", "")
+}
 
 pub fn holds(tab: BrowserTab) -> List<Text> { tab.texts(css(".holds li")) }
 

@@ -1,10 +1,19 @@
 // The frame round every screen.
 import icons { Icon }
 import router
+import widgets/shortcuts { Listener, Palette }
 import widgets/toasts { ToastList }
+import ./commands { run }
+import ./parts/help { Help }
+import ./store
 
 pub view Layout(children: view()) {
-  <div class="shell">
+  var listener = Listener(alt_in_fields: true)
+
+  <div
+    class="shell"
+    on.keydown={if @listener.press(event, commands.commands) is some(id) { run(id) }}
+  >
     <header>
       <a class="brand" href="/"><Icon name={icons.list_checks}/>"Matchbook"</a>
       <nav>
@@ -13,12 +22,50 @@ pub view Layout(children: view()) {
           <Icon name={icons.receipt_text}/>"Invoices"
         </a>
       </nav>
+      <Tools/>
     </header>
     <main class="flow">children()</main>
+    <Overlays/>
     <ToastList/>
   </div>
 }
 
 fn current(section: Str) -> Literal? {
   if (router.segments().first() else "") == section { "page" } else { none }
+}
+
+view Tools() {
+  <div class="row tools">
+    <button
+      class="ghost icon"
+      aria-label="Undo"
+      title="Undo"
+      disabled={not store.can_undo}
+      on.click={run(:undo)}
+    >
+      <Icon name={icons.undo_2}/>
+    </button>
+    <button
+      class="ghost icon"
+      aria-label="Redo"
+      title="Redo"
+      disabled={not store.can_redo}
+      on.click={run(:redo)}
+    >
+      <Icon name={icons.redo_2}/>
+    </button>
+    <button class="ghost" on.click={run(:help)}><Icon name={icons.circle_help}/>"Help"</button>
+  </div>
+}
+
+view Overlays() {
+  match commands.overlay {
+    some(:palette) => <Palette
+      commands={commands.commands}
+      on.run={run(value)}
+      on.close={commands.close_overlay()}
+    />
+    some(:help) => <Help on.close={commands.close_overlay()}/>
+    none => {}
+  }
 }

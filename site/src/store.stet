@@ -1,8 +1,9 @@
-// The saved journal and draft, and the only code that changes them.
+// The saved journal and draft, and the only code that changes them. Every change can be undone.
 import json
 import locale
 import storage
 import time { Date }
+import extra/undo { History }
 import ./rules/books { Books }
 import ./rules/changes { Change, apply }
 import ./rules/draft { Draft }
@@ -10,16 +11,37 @@ import ./rules/journal { Journal }
 import ./rules/trial { posting }
 import ./sample
 
+// `deed` says what led to this state, in words that can follow "Undid".
+data Snapshot { journal: Frozen<Journal>, draft: Draft, deed: Text }
+
 pub var opened_on = today()
+var history = History<Snapshot>.new(max_steps: 200)
+var last_deed = ""
+var is_typing = false
 
-live saved = storage.slot("journal", sample.journal(@opened_on), from_text: read_journal)
-live saved_draft = storage.slot("draft", sample.short_delivery(@opened_on))
+// Undo would erase another tab's work, so the history ends when that tab saves.
+live saved = storage.slot(
+  "journal",
+  sample.journal(@opened_on),
+  from_text: read_journal,
+  on.outside_change: @history.clear(),
+)
 
-pub live draft = @saved_draft.value
+live saved_draft =
+  storage.slot("draft", sample.short_delivery(@opened_on), on.outside_change: @history.clear())
+
 pub live journal = @saved.value
+pub live draft = @saved_draft.value
 pub live books = Books.of(@journal) catch _ { panic("only a journal that stands is ever loaded") }
+pub live can_undo = @history.can_undo()
+pub live can_redo = @history.can_redo()
+
+// The steps that only change the draft all share one copy of the journal.
+live shared_journal = Frozen.of(@journal)
 
 pub fn today() -> Date { locale.local_date(Clock.now()) else time.date(Clock.now()) }
+
+pub fn blank_draft() -> Draft { Draft { date: today() } }
 
 // Gives none for text that isn't a journal, and for a journal that breaks a rule.
 pub fn read_journal(text: Str) -> Journal? {
@@ -29,21 +51,67 @@ pub fn read_journal(text: Str) -> Journal? {
 }
 
 // Fails with a Refusal if the books won't take the change.
-pub fn commit(change: Change) { @saved.change(it => apply(edit it, change)) }
-
-pub fn set_draft(next: Draft) { @saved_draft.set(next) }
-
-pub fn change_draft(make_change: fn(edit Draft)) {
-  var next = copy @draft
-  make_change(edit next)
-  set_draft(next)
+pub fn commit(change: Change, deed: Str) {
+  before = snapshot()
+  @saved.change(it => apply(edit it, change))
+  record(before, deed)
 }
-
-pub fn blank_draft() -> Draft { Draft { date: today() } }
 
 pub fn post(finished: Draft) {
   require finished.problem() is none
 
-  commit(posting(@journal, finished, today()))
-  set_draft(blank_draft())
+  commit(posting(@journal, finished, today()), "posting {finished.number}")
+  @saved_draft.set(blank_draft())
+}
+
+pub fn set_draft(next: Draft, deed: Str) {
+  if next == @draft { return }
+  record(snapshot(), deed)
+  @saved_draft.set(next)
+}
+
+pub fn change_lines(make_change: fn(edit Draft)) {
+  var next = copy @draft
+  make_change(edit next)
+  set_draft(next, "keying a line")
+}
+
+// A run of typing above the grid is one step.
+pub fn type_in_header(next: Draft) {
+  if not @is_typing { record(snapshot(), "typing") }
+  @is_typing = true
+  @saved_draft.set(next)
+}
+
+// These two return the deed that was undone or redone, if there was one.
+pub fn undo() -> Text? {
+  var state = snapshot()
+  deed = copy state.deed
+  if not @history.undo(edit state) { return none }
+  restore(state)
+  deed
+}
+
+pub fn redo() -> Text? {
+  var state = snapshot()
+  if not @history.redo(edit state) { return none }
+  restore(state)
+  state.deed
+}
+
+fn snapshot() -> Snapshot {
+  Snapshot { journal: @shared_journal, draft: @draft, deed: @last_deed }
+}
+
+fn record(before: Snapshot, deed: Str) {
+  @history.record(before)
+  @last_deed = deed
+  @is_typing = false
+}
+
+fn restore(state: Snapshot) {
+  if state.journal.value != @journal { @saved.set(state.journal.value) }
+  @saved_draft.set(state.draft)
+  @last_deed = state.deed
+  @is_typing = false
 }

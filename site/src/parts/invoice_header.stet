@@ -12,7 +12,7 @@ pub view InvoiceHeader(on.done) {
     <SupplierField
       id="supplier"
       name={@draft.supplier}
-      on.input={store.set_draft(Draft { ..store.draft, supplier: value })}
+      on.input={store.type_in_header(Draft { ..store.draft, supplier: value })}
       on.done={Window.focus("number")}
     />
     <label>
@@ -21,7 +21,7 @@ pub view InvoiceHeader(on.done) {
         id="number"
         autocomplete="off"
         value={@draft.number}
-        on.input={store.set_draft(Draft { ..store.draft, number: value })}
+        on.input={store.type_in_header(Draft { ..store.draft, number: value })}
         on.keydown={if is_enter(event) { Window.focus("date") }}
       />
     </label>
@@ -31,7 +31,7 @@ pub view InvoiceHeader(on.done) {
         id="date"
         type="date"
         value={@draft.date}
-        on.change={store.set_draft(Draft { ..store.draft, date: value })}
+        on.change={store.type_in_header(Draft { ..store.draft, date: value })}
         on.keydown={if is_enter(event) { Window.focus("total") }}
       />
     </label>
@@ -44,7 +44,7 @@ pub view InvoiceHeader(on.done) {
         autocomplete="off"
         placeholder="0.00"
         value={@draft.total}
-        on.input={store.set_draft(Draft { ..store.draft, total: value })}
+        on.input={store.type_in_header(Draft { ..store.draft, total: value })}
         on.keydown={if is_enter(event) { on.done() }}
       />
     </label>

@@ -10,7 +10,9 @@ import ./line_sheet { sheet }
 // This stands in for `grid.Grid`, in which Enter would begin an edit and Tab would leave.
 pub view LineGrid(sheet: sheet) {
   fn press(key: KeyEvent) {
-    if key.target_is_self and not sheet.press(key) { _ = sheet.cursor.press(key) }
+    // The cursor would take a shortcut with Alt for typing.
+    if not key.target_is_self or (key.alt and not key.ctrl) { return }
+    if not sheet.press(key) { _ = sheet.cursor.press(key) }
   }
 
   <div class="lines">

@@ -50,7 +50,7 @@ pub helper sheet(verdict: Verdict, on.finish, on.back_out, on.post) {
     } else if is_post_key(key) {
       if keep_edit() { on.post() }
     } else if is_remove_key(key) and @cursor.editing is none {
-      store.change_draft(draft => remove_row(edit draft, @row))
+      store.change_lines(draft => remove_row(edit draft, @row))
     } else {
       return false
     }
@@ -64,7 +64,7 @@ pub helper sheet(verdict: Verdict, on.finish, on.back_out, on.post) {
   pub fn paste(text: Str) {
     block = copy (@cursor.block else return)
     rows = clipboard_text.read(text)
-    store.change_draft(
+    store.change_lines(
       draft => paste_rows(edit draft, store.journal.orders, block.top, block.left, rows)
     )
   }
@@ -110,7 +110,7 @@ fn rows_of(lines: [KeyedLine], verdict: Verdict) -> List<LineRow> {
 }
 
 fn save(edits: [Edit<LineRow>]) {
-  store.change_draft(draft => {
+  store.change_lines(draft => {
     for change in edits {
       for field in change.fields.filter_map(name => Field.from_name(name)) {
         typed = change.after.keyed().text(field)

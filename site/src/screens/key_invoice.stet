@@ -76,7 +76,7 @@ pub view KeyInvoice() at "/" in Layout {
             class="ghost"
             disabled={store.draft.is_blank()}
             on.click={
-              store.set_draft(store.blank_draft())
+              store.set_draft(store.blank_draft(), "clearing the grid")
               start_over()
             }
           >

@@ -9,7 +9,7 @@ test "a whole invoice is keyed and posted without the mouse" {
   key_in(tab, "keys|KF-7790||597.80|1042|bolt|14||42.70|||")
   expect tab.value("Supplier") == "Keystone Fasteners" and tab.is_focused("Post invoice")
   tab.press("enter")
-  expect last_toast(tab).contains("Posted KF-7790: $592.60 payable, $5.20 held.")
+  expect last_toast(tab) == "Posted KF-7790: $592.60 payable, $5.20 held."
   expect tab.is_focused("Supplier") and totals(tab) == ["$0.00", "$0.00", "$0.00"]
   tab.click("Invoices")
   expect rows(tab, "main")[0]
@@ -25,7 +25,7 @@ test "an invoice that doesn't add up isn't posted, and the shortcut keeps the op
   expect tab.is_focused("Printed total") and tab.count(css(".toast")) == 0
   tab.type("Printed total", "3,030.55")
   tab.press("ctrl+enter")
-  expect last_toast(tab).contains("Posted HP-20934: $2,557.75 payable, $472.80 held.")
+  expect last_toast(tab) == "Posted HP-20934: $2,557.75 payable, $472.80 held."
 }
 
 test "posting goes to a half-keyed line" {

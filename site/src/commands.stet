@@ -1,0 +1,37 @@
+// What can be done from anywhere, by a shortcut or from the palette.
+import router
+import widgets/shortcuts { Command }
+import widgets/toasts
+import ./store
+
+pub type Action = key | invoices | undo | redo | palette | help
+
+pub const commands: List<Command<Action>> = [
+  Command { id: :key, label: "Key an invoice", keys: "alt+k" },
+  Command { id: :invoices, label: "Go to the invoices", keys: "alt+i" },
+  Command { id: :undo, label: "Undo", keys: "mod+z" },
+  Command { id: :redo, label: "Redo", keys: "mod+shift+z" },
+  Command { id: :palette, label: "Find a command", keys: "mod+k" },
+  Command { id: :help, label: "Show the keys and the rules", keys: "f1" },
+]
+
+pub type Overlay = palette | help
+
+pub var overlay: Overlay? = none
+
+pub fn close_overlay() { @overlay = none }
+
+pub fn run(action: Action) {
+  match action {
+    :key => router.push("/")
+    :invoices => router.push("/invoices")
+    :undo => announce("Undid", store.undo())
+    :redo => announce("Redid", store.redo())
+    :palette => @overlay = :palette
+    :help => @overlay = :help
+  }
+}
+
+fn announce(verb: Str, deed: Text?) {
+  if deed is some(done) { toasts.show("{verb} {done}.", duration: 3s) }
+}

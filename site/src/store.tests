@@ -1,0 +1,47 @@
+import test_tabs { css, open_tab }
+import ./helpers { grid_cell, key_in, last_toast, rows, totals }
+
+with test_tabs
+
+test "undo takes back a cell at a time, and redo puts it back" {
+  tab = open_tab("/")
+  expect tab.is_disabled("Undo")
+  tab.click(grid_cell(1, 3))
+  key_in(tab, "20||30|")
+  tab.press("ctrl+z")
+  expect tab.texts(grid_cell(1, 7)) == ["$625.00"]
+  tab.press("ctrl+z")
+  expect tab.texts(grid_cell(1, 7)) == ["$1,125.00"]
+  tab.press("ctrl+shift+z")
+  expect tab.texts(grid_cell(1, 7)) == ["$625.00"]
+}
+
+test "undoing a posting takes the invoice out of the books and back to the grid" {
+  tab = open_tab("/")
+  tab.click("Post invoice")
+  tab.click("Undo")
+  expect last_toast(tab) == "Undid posting HP-20934."
+  expect totals(tab) == ["$3,061.80", "$2,589.00", "$472.80"]
+  tab.visit("/invoices")
+  expect rows(tab, "main").size == 5
+}
+
+test "a run of typing is one step" {
+  tab = open_tab("/")
+  tab.focus("Invoice number")
+  key_in(tab, "77")
+  tab.click("Undo")
+  expect tab.value("Invoice number") == "HP-20934" and tab.is_disabled("Undo")
+}
+
+test "two tabs keep one set of books, and neither can undo the other's work" {
+  first = open_tab("/")
+  second = open_tab("/")
+  first.type("Invoice number", "HP-1")
+  expect not first.is_disabled("Undo")
+  second.click("Post invoice")
+  first.click("Post invoice")
+  expect first.is_disabled("Undo")
+  first.click("Invoices")
+  expect rows(first, "main").size == 6 and rows(first, "main")[0].starts_with("HP-1 |")
+}
