@@ -1,6 +1,7 @@
 // The frame round every screen.
 import icons { Icon }
 import router
+import widgets/dialog { ConfirmDialog }
 import widgets/shortcuts { Listener, Palette }
 import widgets/toasts { ToastList }
 import ./commands { run }
@@ -26,6 +27,7 @@ pub view Layout(children: view()) {
     </header>
     <main class="flow">children()</main>
     <Overlays/>
+    <ConfirmDialog/>
     <ToastList/>
   </div>
 }

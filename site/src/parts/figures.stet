@@ -50,3 +50,8 @@ pub view Totals(paid: Money, due: Money, held: Money) {
 
 // For a short table that has no footer to turn its pages with.
 pub fn every_row() -> Query { Query { page_size: 10_000 } }
+
+pub view Missing(what: Str) {
+  <title>"Not found · Matchbook"</title>
+  <div class="empty"><h1>"{what} isn’t in the books"</h1><a href="/">"Key an invoice"</a></div>
+}

@@ -1,5 +1,6 @@
 // The main screen, where an invoice is keyed and matched as it goes.
 import icons { Icon }
+import router
 import widgets/shortcuts { KeyCaps }
 import widgets/toasts
 import ../layout { Layout }
@@ -12,13 +13,16 @@ import ../parts/workings { Workings }
 import ../rules/draft { Problem }
 import ../rules/keying { order_at }
 import ../rules/money { dollars }
-import ../rules/trial { try_out }
+import ../rules/refusal { Refusal }
+import ../rules/trial { corrected_id, try_out }
 import ../store
 
 pub view KeyInvoice() at "/" in Layout {
   // A problem is only shown as an error once the clerk has tried to post.
   var has_tried = false
   live trial = try_out(store.journal, store.books, store.draft, store.opened_on)
+  live corrected = corrected_id(store.journal, store.draft)
+  live verb = if @corrected is none { "Post invoice" } else { "Post correction" }
   live problem = store.draft.problem()
   live sheet = line_sheet.sheet(
     @trial.verdict,
@@ -30,14 +34,14 @@ pub view KeyInvoice() at "/" in Layout {
   fn post() {
     @has_tried = true
     if @problem is some(problem) { return go_to_problem(problem) }
-    verdict = copy @trial.verdict
+    (verdict, was_correction) = (copy @trial.verdict, @corrected is not none)
     store.post(copy store.draft) catch refusal {
       return toasts.show(refusal.message(), kind: :error)
     }
 
     outcome = "{dollars(verdict.payable())} payable, {dollars(verdict.held())} held"
     toasts.show("Posted {verdict.invoice.number}: {outcome}.", kind: :success)
-    start_over()
+    if was_correction { router.push("/invoices/{verdict.id}") } else { start_over() }
   }
 
   fn start_over() {
@@ -60,6 +64,7 @@ pub view KeyInvoice() at "/" in Layout {
   <title>"Key an invoice · Matchbook"</title>
   <h1 class="sr-only">"Key an invoice"</h1>
   <section class="card stack" on.keydown={if is_post_key(event) { post() }}>
+    if @corrected is some(id) { <Correcting id={id} refusal={@trial.refusal}/> }
     <InvoiceHeader on.done={@sheet.go_to(store.draft.lines.size, :order)}/>
     <DuplicateAlert ledger={@trial.ledger} verdict={@trial.verdict}/>
     <LineGrid sheet={@sheet}/>
@@ -82,8 +87,8 @@ pub view KeyInvoice() at "/" in Layout {
           >
             "Clear"
           </button>
-          <button id="post" class="primary" aria-label="Post invoice" on.click={post()}>
-            "Post invoice" <KeyCaps keys="mod+enter"/>
+          <button id="post" class="primary" aria-label={@verb} on.click={post()}>
+            {@verb} <KeyCaps keys="mod+enter"/>
           </button>
         </div>
       </div>
@@ -95,6 +100,16 @@ pub view KeyInvoice() at "/" in Layout {
     order={order_at(store.draft, @sheet.row)}
     item={store.draft.lines.get(@sheet.row)?.item else ""}
   />
+}
+
+view Correcting(id: Int, refusal: Refusal?) {
+  <p class="alert correcting" class.danger={refusal is not none}>
+    <span>
+      "You’re correcting "
+      <a href="/invoices/{id}">{store.journal.invoice(id)?.number else ""}</a> ". "
+      {refusal?.message() else "It stays as it was until you post this."}
+    </span>
+  </p>
 }
 
 view Readiness(problem: Problem?, is_error: Bool) {

@@ -1,0 +1,36 @@
+// Changes that are made at the press of a button, and what the clerk is told of each.
+import widgets/dialog
+import widgets/toasts
+import ./rules/changes { Change }
+import ./rules/money { dollars }
+import ./store
+
+// Returns whether the books took the change. `deed` names it for Undo.
+pub fn attempt(change: Change, deed: Str, news: Str) -> ignorable Bool {
+  store.commit(change, deed) catch refusal {
+    toasts.show(refusal.message(), kind: :error, duration: 10s)
+    return false
+  }
+
+  toasts.show(news, kind: :success)
+  true
+}
+
+pub fn pay(invoices: List<Int>) {
+  amount = invoices.sum(id => store.books.standings.get(id)?.due() else 0)
+  if amount == 0 { return }
+  attempt(
+    :pay(invoices, store.today()),
+    "paying {dollars(amount)}",
+    "Recorded {dollars(amount)} as paid.",
+  )
+}
+
+pub fn may_replace_draft() -> Bool {
+  store.draft.is_blank()
+    or await dialog.confirm(
+      "Replace what’s in the grid?",
+      "That invoice hasn’t been posted.",
+      accept: "Replace",
+    )
+}

@@ -1,0 +1,131 @@
+// One posted invoice, with its lines, its holds and what can be done about them.
+import icons { Icon }
+import router
+import extra/data_table
+import widgets/dialog
+import ../acts
+import ../layout { Layout }
+import ../parts/figures { Missing, Totals, every_row }
+import ../parts/holds { DuplicateAlert }
+import ../parts/line_rows { LineCell, LineRow, line_columns }
+import ../parts/workings { Workings }
+import ../rules/books { Standing }
+import ../rules/draft { Draft, KeyedLine }
+import ../rules/journal { Release }
+import ../rules/money { dollars }
+import ../rules/verdict { Verdict }
+import ../store
+
+pub view InvoiceScreen(id: Int) at "/invoices/{id}" in Layout {
+  if store.books.standings.get(id) is some(standing) {
+    <Posted standing={standing}/>
+  } else {
+    <Missing what="That invoice"/>
+  }
+}
+
+view Posted(standing: Standing) {
+  var chosen: Size = 0
+  live verdict = standing.verdict
+  live invoice = standing.verdict.invoice
+  live line = @invoice.lines.get(@chosen) else @invoice.lines.first()
+
+  <title>"{@invoice.number} · Matchbook"</title>
+  <header>
+    <hgroup>
+      <h1>"Invoice {@invoice.number}"</h1>
+      <p>"{@invoice.supplier}, {@invoice.date}"</p>
+    </hgroup>
+    <Actions standing={standing}/>
+  </header>
+  <section class="card stack">
+    <DuplicateAlert ledger={store.books.ledger} verdict={@verdict}/>
+    <Lines verdict={@verdict} chosen={edit @chosen}/>
+    <Totals paid={standing.paid} due={standing.due()} held={@verdict.held()}/>
+  </section>
+  <Workings
+    ledger={store.books.ledger}
+    verdict={@verdict}
+    order={@line?.order else ""}
+    item={@line?.item else ""}
+  />
+}
+
+view Lines(verdict: Verdict, edit chosen: Size) {
+  live rows = List.filled_by(verdict.lines.size, at => {
+    LineRow.of(at, KeyedLine.of(verdict.lines[at].line), verdict.lines[at])
+  })
+
+  live columns = line_columns().map(column => data_table.Column { ..column, width: none })
+  live table = data_table.table(@rows, row => "{row.position}", @columns, query: every_row())
+
+  <data_table.Table table={@table} label="Invoice lines" class="posted-lines">
+    view cell(row, field) {
+      if field == "order" {
+        <button
+          class="plain row-link"
+          aria-label="Show line {row.position + 1}, on {row.order}"
+          aria-current={if row.position == @chosen { "true" }}
+          on.click={@chosen = row.position}
+        >
+          {row.order}
+        </button>
+      } else {
+        <LineCell row={row} field={field}/>
+      }
+    }
+  </data_table.Table>
+}
+
+view Actions(standing: Standing) {
+  live id = standing.verdict.id
+  live number = standing.verdict.invoice.number
+
+  fn remove() {
+    if acts.attempt(:remove(@id), "removing {@number}", "Removed {@number}.") {
+      router.push("/invoices")
+    }
+  }
+
+  <div class="row">
+    if standing.paid == 0 {
+      <button class="ghost" on.click={remove()}><Icon name={icons.trash_2}/>"Remove"</button>
+    }
+    <button class="ghost" on.click={correct(standing.verdict)}>
+      <Icon name={icons.pencil}/>"Correct"
+    </button>
+    if standing.verdict.suspicion is some(dismissed) {
+      <button on.click={release(@number, Release { invoice: @id, dismissed })}>
+        "Not a duplicate"
+      </button>
+    } else {
+      <button class="primary" disabled={standing.due() == 0} on.click={acts.pay([@id])}>
+        if standing.due() == 0 {
+          "Nothing to pay"
+        } else {
+          "Record {dollars(standing.due())} as paid"
+        }
+      </button>
+    }
+  </div>
+}
+
+action release(number: Text, decision: Release) {
+  skip if running
+
+  detail = "It will draw on deliveries and become payable like any other invoice."
+  if await dialog.confirm("Is {number} a different invoice?", detail, accept: "Release it") {
+    acts.attempt(:enter(:release(decision)), "releasing {number}", "Released {number}.")
+  }
+}
+
+action correct(verdict: Verdict) {
+  skip if running
+
+  if store.draft.corrects != verdict.id {
+    if not await acts.may_replace_draft() { return }
+    store.set_draft(Draft.of(verdict.invoice, verdict.id), "opening {verdict.invoice.number}")
+  }
+
+  router.push("/")
+}

@@ -1,0 +1,75 @@
+import test_tabs { css, open_tab }
+import ../helpers { grid_cell, holds, key_in, last_toast, rows, totals }
+
+with test_tabs
+
+test "a posted invoice shows its lines and holds, and each line's deliveries" {
+  tab = open_tab("/invoices")
+  tab.click("00418")
+  expect rows(tab, ".posted-lines") == [
+    "PO-1043 | GLV-NIT Nitrile work gloves | 40 | box | 30.00 | 480 | $1,200.00 | $690.00 | $510.00 | Rejected Not delivered",
+    "PO-1043 | GOG-CLR Clear goggles | 150 | piece | 6.95 | 150 | $1,042.50 | $960.00 | $82.50 | Price too high",
+  ]
+  expect tab.texts(css(".holds .amount")) == ["$60.00", "$450.00", "$82.50"]
+  expect tab.texts(css(".lots li")) == ["BW-881 2027-02-17 276 to this invoice 24 rejected"]
+  tab.click("Show line 2, on PO-1043")
+  expect tab.texts(css(".lots li")) == ["BW-881 2027-02-17 150 to this invoice"]
+}
+
+test "paying an invoice pays only what's payable, and only once" {
+  tab = open_tab("/invoices")
+  tab.click("00418")
+  tab.click("Record $1,650.00 as paid")
+  expect totals(tab) == ["$2,242.50", "$1,650.00", "$0.00", "$592.50"]
+  expect tab.is_disabled("Nothing to pay") and not tab.is_visible("Remove")
+}
+
+test "a duplicate that's released by mistake still can't be paid for the same pieces" {
+  tab = open_tab("/invoices")
+  tab.click("418-R")
+  tab.click("Not a duplicate")
+  tab.click("Cancel")
+  expect tab.texts(css(".holds .badge")) == ["Probable duplicate"]
+  tab.click("Not a duplicate")
+  tab.click("Release it")
+  expect tab.texts(css(".holds .badge")) == ["More than ordered", "More than ordered"]
+  expect totals(tab) == ["$2,242.50", "$0.00", "$2,242.50"]
+}
+
+test "a duplicate can be removed" {
+  tab = open_tab("/invoices")
+  tab.click("418-R")
+  tab.click("Remove")
+  expect totals(tab) == ["$4,909.90", "$1,825.00", "$2,492.40", "$592.50"]
+  tab.back()
+  expect tab.is_visible("That invoice isn’t in the books")
+}
+
+test "a correction replaces the invoice, and isn't taken for its duplicate" {
+  tab = open_tab("/invoices")
+  tab.click("00418")
+  tab.click("Correct")
+  tab.click("Replace")
+  tab.click(grid_cell(2, 5))
+  key_in(tab, "6.40|")
+  tab.type("Printed total", "2160")
+  expect holds(tab).size == 2
+  tab.click("Post correction")
+  expect tab.is_visible("Invoice 00418") and totals(tab) == ["$2,160.00", "$1,650.00", "$510.00"]
+  tab.click("Invoices")
+  expect rows(tab, "main").size == 5
+}
+
+test "a paid invoice can't be corrected to less than was paid" {
+  tab = open_tab("/invoices")
+  tab.click("KF-7702")
+  tab.click("Correct")
+  tab.click("Replace")
+  tab.click(grid_cell(1, 3))
+  key_in(tab, "9|")
+  tab.type("Printed total", "384.30")
+  reason = "$427.00 has been paid on KF-7702, and this would leave only $384.30 payable."
+  expect tab.has_text(css(".correcting"), reason)
+  tab.click("Post correction")
+  expect last_toast(tab) == reason and tab.address() == "/"
+}
