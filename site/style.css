@@ -136,6 +136,23 @@ button.primary kbd { color: inherit; background: none; border-color: currentColo
 .holds li .amount { margin-inline-start: auto; font-weight: 600 }
 .holds li p { margin: 0; color: var(--muted-foreground) }
 
+.fields { display: grid; grid-template-columns: repeat(auto-fit, minmax(9rem, 1fr)); gap: 0.75rem 1rem }
+.fields :is(label, input, select) { min-width: 0; width: 100%; max-width: none; margin: 0 }
+
+dialog.entry { width: min(46rem, 100vw - 2rem); max-width: none }
+.entry form { max-width: none }
+.entry :is(h2, p, ul) { margin: 0 }
+.entry footer .remove { margin-inline-end: auto }
+
+/* These are rows of fields under one row of headings. */
+.field-rows { display: grid; align-items: center; gap: 0.4rem 0.6rem }
+.field-rows > div { display: grid; grid-column: 1 / -1; grid-template-columns: subgrid; align-items: center }
+.field-rows .headings { color: var(--muted-foreground); font-size: 0.9rem }
+.field-rows :is(input, select) { min-width: 0; width: 100% }
+.field-rows small { display: block }
+.tallies { grid-template-columns: minmax(0, 1fr) 6rem 8.5rem 7rem }
+.clearances { padding: 0; list-style: none }
+
 dialog.help { width: min(54rem, 100vw - 2rem); max-width: none }
 .help .columns { --gap: 1rem 3rem }
 .help .stack { --gap: 0.6rem; align-content: start }

@@ -1,6 +1,7 @@
 // The page is made of these screens, each of which has its own address.
 import calls { CallError }
 import ./layout { Layout }
+import ./screens/deliveries
 import ./screens/invoice
 import ./screens/invoices
 import ./screens/key_invoice

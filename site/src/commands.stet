@@ -4,10 +4,12 @@ import widgets/shortcuts { Command }
 import widgets/toasts
 import ./store
 
-pub type Action = key | invoices | undo | redo | palette | help
+pub type Action = key | new_delivery | invoices | deliveries | undo | redo | palette | help
 
 pub const commands: List<Command<Action>> = [
   Command { id: :key, label: "Key an invoice", keys: "alt+k" },
+  Command { id: :new_delivery, label: "Enter a delivery", keys: "alt+n" },
+  Command { id: :deliveries, label: "Go to the deliveries", keys: "alt+d" },
   Command { id: :invoices, label: "Go to the invoices", keys: "alt+i" },
   Command { id: :undo, label: "Undo", keys: "mod+z" },
   Command { id: :redo, label: "Redo", keys: "mod+shift+z" },
@@ -15,9 +17,11 @@ pub const commands: List<Command<Action>> = [
   Command { id: :help, label: "Show the keys and the rules", keys: "f1" },
 ]
 
-pub type Overlay = palette | help
+pub type Overlay = palette | help | new_delivery(order: Text) | delivery(id: Int)
 
 pub var overlay: Overlay? = none
+
+pub fn open(next: Overlay) { @overlay = next }
 
 pub fn close_overlay() { @overlay = none }
 
@@ -25,6 +29,8 @@ pub fn run(action: Action) {
   match action {
     :key => router.push("/")
     :invoices => router.push("/invoices")
+    :deliveries => router.push("/deliveries")
+    :new_delivery => @overlay = :new_delivery("")
     :undo => announce("Undid", store.undo())
     :redo => announce("Redid", store.redo())
     :palette => @overlay = :palette

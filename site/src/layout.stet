@@ -5,6 +5,7 @@ import widgets/dialog { ConfirmDialog }
 import widgets/shortcuts { Listener, Palette }
 import widgets/toasts { ToastList }
 import ./commands { run }
+import ./parts/delivery_dialog { DeliveryDialog }
 import ./parts/help { Help }
 import ./store
 
@@ -21,6 +22,9 @@ pub view Layout(children: view()) {
         <a href="/" aria-current={current("")}><Icon name={icons.keyboard}/>"Key"</a>
         <a href="/invoices" aria-current={current("invoices")}>
           <Icon name={icons.receipt_text}/>"Invoices"
+        </a>
+        <a href="/deliveries" aria-current={current("deliveries")}>
+          <Icon name={icons.truck}/>"Deliveries"
         </a>
       </nav>
       <Tools/>
@@ -68,6 +72,11 @@ view Overlays() {
       on.close={commands.close_overlay()}
     />
     some(:help) => <Help on.close={commands.close_overlay()}/>
+    some(:new_delivery(order)) => <DeliveryDialog
+      first_order={order}
+      on.close={commands.close_overlay()}
+    />
+    some(:delivery(id)) => <DeliveryDialog corrects={id} on.close={commands.close_overlay()}/>
     none => {}
   }
 }

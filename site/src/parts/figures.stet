@@ -12,6 +12,10 @@ pub view Amount(amount: Money, tone: Literal = "") {
   }
 }
 
+pub view Count(pieces: Int) {
+  if pieces == 0 { <span class="muted">"–"</span> } else { {pieces.with_commas()} }
+}
+
 pub view ReasonBadge(reason: Reason) {
   <span class="badge {tone_of(reason)}">{reason.label}</span>
 }

@@ -1,11 +1,13 @@
 // What an order number brings up: what was ordered, delivered, rejected and billed.
 import fields
+import icons { Icon }
 import extra/data_table { Column, column }
+import ../commands
 import ../rules/account { Account }
 import ../rules/ledger { Ledger }
 import ../rules/overview { billed_by }
 import ../rules/wording { rate_text }
-import ./figures { every_row }
+import ./figures { Count, every_row }
 import ./lots { Lots, UsageBar }
 
 // Every count is in pieces.
@@ -53,10 +55,15 @@ pub view OrderPanel(ledger: Ledger, account: Account, viewer: Int, item: Str) {
   live order = account.order
 
   <section class="card stack order">
-    <h2>
-      <a href="/orders/{@order.number}">{@order.number}</a> " "
-      <span class="muted">{@order.supplier}</span>
-    </h2>
+    <div class="row">
+      <h2>
+        <a href="/orders/{@order.number}">{@order.number}</a> " "
+        <span class="muted">{@order.supplier}</span>
+      </h2>
+      <button class="small end" on.click={commands.open(:new_delivery(@order.number))}>
+        <Icon name={icons.truck}/>"Enter a delivery"
+      </button>
+    </div>
     <Items account={account} viewer={viewer} current={item}/>
     if @order.place_of(item) is some(place) {
       <Lots ledger={ledger} code={item} lots={account.stocks[place].lots} viewer={viewer}/>
@@ -91,8 +98,4 @@ pub view Items(account: Account, viewer: Int? = none, current: Str = "") {
       }
     }
   </data_table.Table>
-}
-
-view Count(pieces: Int) {
-  if pieces == 0 { <span class="muted">"–"</span> } else { {pieces.with_commas()} }
 }

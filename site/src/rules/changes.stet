@@ -24,6 +24,9 @@ pub fn apply(edit journal: Journal, change: Change) {
   journal = changed
 }
 
+// The books as they would be after a change.
+pub fn foresee(journal: Journal, change: Change) -> Books { Books.of(proposed(journal, change)) }
+
 fn proposed(take journal: Journal, change: Change) -> Journal {
   match change {
     :add_order(order) => journal.orders.push(order)

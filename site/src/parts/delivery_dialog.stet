@@ -1,0 +1,190 @@
+// Enters or corrects a delivery note, and shows which holds it will clear.
+import widgets/dialog { AlertDialog }
+import widgets/toasts
+import ../rules/changes { Change, foresee }
+import ../rules/delivery_form { Clearance, DeliveryForm, Slip, Tally, blank_tallies, clearances }
+import ../rules/documents { Delivery, Item, Order }
+import ../rules/money { dollars }
+import ../rules/refusal { Refusal }
+import ../rules/stock { Stock }
+import ../rules/wording { pieces_text }
+import ../store
+
+// `corrects` is the id of a delivery that has been entered already.
+pub view DeliveryDialog(first_order: Str = "", corrects: Int? = none, on.close) {
+  var number: Text = saved(corrects)?.order else first_order
+  var entry = first_entry(@number, corrects)
+  var problem = ""
+  live account = store.books.ledger.accounts.get(@number)
+  live cleared = if @account is some(found) { preview(@entry, found.order, corrects) } else { none }
+
+  fn choose(order: Str) {
+    @number = order
+    @entry.tallies = first_entry(order, none).tallies
+  }
+
+  fn save() {
+    @problem = ""
+    _ = {
+      order = @account?.order else fail Slip { message: "Choose the order." }
+      delivery = @entry.delivery(order)
+      amount = (@cleared else []).sum(it => it.amount)
+      store.commit(change_for(delivery, corrects), "entering {delivery.note}")
+      news = if amount > 0 { " It clears {dollars(amount)} of holds." } else { "" }
+      toasts.show("Entered {delivery.note}.{news}", kind: :success)
+      on.close()
+    } catch e {
+      @problem = match e {
+        Slip(slip) => slip.message
+        Refusal(refusal) => refusal.message()
+      }
+    }
+  }
+
+  fn remove(id: Int) {
+    note = saved(id)?.note else ""
+    store.commit(:remove(id), "removing {note}") catch refusal {
+      @problem = refusal.message()
+      return
+    }
+
+    toasts.show("Removed {note}.", kind: :success)
+    on.close()
+  }
+
+  <AlertDialog role="dialog" aria-label="Delivery" class="entry" on.close={on.close()}>
+    <form on.submit={save()} on.input={@problem = ""}>
+      <h2>
+        if corrects is none { "Enter a delivery" } else { "Correct a delivery" }
+      </h2>
+      <div class="fields">
+        <OrderSelect number={@number} is_fixed={corrects is not none} on.choose={choose(value)}/>
+        <label>
+          "Delivery note"
+          <input
+            autocomplete="off"
+            autofocus={not first_order.is_empty()}
+            value={edit @entry.note}
+          />
+        </label>
+        <label>"Date" <input type="date" value={edit @entry.date}/></label>
+      </div>
+      if @account is some(account) {
+        <div class="field-rows tallies">
+          <div class="headings" aria-hidden="true">
+            <span>"Item"</span>
+            <span>"Received"</span>
+            <span>"Unit"</span>
+            <span>"Pieces rejected"</span>
+          </div>
+          for at, tally in @entry.tallies {
+            place = account.order.place_of(tally.item) else continue
+            <TallyRow
+              item={account.order.items[place]}
+              stock={account.stocks[place]}
+              tally={edit @entry.tallies[at]}
+            />
+          }
+        </div>
+      }
+      if @problem.is_empty() {
+        if @cleared is some(cleared) { <Clearances cleared={cleared}/> }
+      } else {
+        <p class="alert danger" role="alert">{@problem}</p>
+      }
+      <footer>
+        if corrects is some(id) {
+          <button type="button" class="ghost remove" on.click={remove(id)}>
+            "Remove delivery"
+          </button>
+        }
+        <button type="button" class="ghost" on.click={on.close()}>"Cancel"</button>
+        <button class="primary">"Save delivery"</button>
+      </footer>
+    </form>
+  </AlertDialog>
+}
+
+fn saved(id: Int?) -> Delivery? { store.journal.delivery(try id) }
+
+fn first_entry(number: Str, corrects: Int?) -> DeliveryForm {
+  blank = DeliveryForm { note: "", date: store.today(), tallies: [] }
+  order = store.books.ledger.accounts.get(number)?.order else return blank
+  delivery = saved(corrects) else return DeliveryForm { ..blank, tallies: blank_tallies(order) }
+  DeliveryForm.of(delivery, order)
+}
+
+fn change_for(delivery: Delivery, corrects: Int?) -> Change {
+  if corrects is some(id) { :correct(id, :delivery(delivery)) } else { :enter(:delivery(delivery)) }
+}
+
+// This needs only the quantities. It's none while there are none, or while they'd be refused.
+fn preview(entry: DeliveryForm, order: Order, corrects: Int?) -> List<Clearance>? {
+  receipts = entry.receipts(order) catch _ { return none }
+  if receipts.is_empty() { return none }
+  delivery = Delivery {
+    note: entry.note,
+    order: order.number,
+    date: entry.date else store.opened_on,
+    receipts,
+  }
+
+  after = foresee(store.journal, change_for(delivery, corrects)) catch _ { return none }
+  clearances(store.books, after)
+}
+
+view OrderSelect(number: Str, is_fixed: Bool, on.choose: Text) {
+  <label>
+    "Order"
+    <select disabled={is_fixed} value={number} on.change={on.choose(value)}>
+      <option value="">
+        if store.journal.orders.is_empty() { "Enter an order first" } else { "Choose…" }
+      </option>
+      for order in store.journal.orders.reversed() key order.number {
+        <option value={order.number}>"{order.number}, {order.supplier}"</option>
+      }
+    </select>
+  </label>
+}
+
+view TallyRow(item: Item, stock: Stock, edit tally: Tally) {
+  live to_come = max(0, stock.ordered - stock.accepted())
+
+  <div>
+    <span>
+      <span class="code">{item.code}</span> " {item.name}"
+      <small class="muted">"{pieces_text(@to_come)} still to come"</small>
+    </span>
+    <input
+      class="numeric"
+      inputmode="numeric"
+      autocomplete="off"
+      aria-label="{item.code} received"
+      value={edit @tally.received}
+    />
+    <select aria-label="{item.code} unit" value={edit @tally.unit}>
+      <option value="box">"boxes of {item.box_size}"</option>
+      <option value="piece">"pieces"</option>
+    </select>
+    <input
+      class="numeric"
+      inputmode="numeric"
+      autocomplete="off"
+      aria-label="{item.code} rejected"
+      value={edit @tally.rejected}
+    />
+  </div>
+}
+
+view Clearances(cleared: [Clearance]) {
+  <div class="alert" class.success={cleared.any(it => it.amount > 0)} role="status">
+    <ul class="clearances">
+      if cleared.is_empty() { <li>"This changes no hold on a posted invoice."</li> }
+      for it in cleared {
+        verb = if it.amount > 0 { "Clears" } else { "Holds another" }
+        rest = if it.still_held == 0 { "nothing" } else { dollars(it.still_held) }
+        <li>"{verb} {dollars(it.amount.abs())} on {it.number}, which leaves {rest} held."</li>
+      }
+    </ul>
+  </div>
+}

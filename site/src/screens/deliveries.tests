@@ -1,0 +1,80 @@
+import test_tabs { css, open_tab, role }
+import ../helpers { holds, last_toast, rows, totals }
+
+with test_tabs
+
+test "the deliveries are listed, the newest first" {
+  tab = open_tab("/deliveries")
+  expect rows(tab, "main").size == 6
+  expect rows(tab, "main")[2]
+    == "BW-881 | 2027-02-17 | PO-1043 | Brightwell Safety | GLV-NIT, GOG-CLR | 450 | 24"
+}
+
+test "a delivery says what it will clear, and then clears that" {
+  tab = open_tab("/invoices")
+  tab.click("00418")
+  tab.click("Enter a delivery")
+  expect tab.texts(css(".tallies small")) == ["204 pieces still to come", "0 pieces still to come"]
+  tab.type("Delivery note", "BW-902")
+  tab.type("GLV-NIT received", "17")
+  tab.type("GLV-NIT rejected", "4")
+  expect tab.texts(css(".clearances li")) == ["Clears $500.00 on 00418, which leaves $92.50 held."]
+  tab.click("Save delivery")
+  expect last_toast(tab) == "Entered BW-902. It clears $500.00 of holds."
+  expect totals(tab) == ["$2,242.50", "$2,150.00", "$92.50"]
+  expect holds(tab)[0]
+    == "GLV-NIT Rejected $10.00 4 pieces rejected on delivery, and not yet replaced."
+}
+
+test "a delivery clears holds on the invoice that's still in the grid" {
+  tab = open_tab("/")
+  tab.press("alt+n")
+  tab.type("Order", "PO-1041")
+  tab.type("Delivery note", "DN-1")
+  tab.type("WRAP-50 received", "12")
+  tab.type("TAPE-48 received", "5")
+  tab.click("Save delivery")
+  expect totals(tab) == ["$3,061.80", "$3,061.80", "$0.00"] and tab.is_visible("Nothing is held.")
+}
+
+test "each slip is explained, and the same note can't be entered twice" {
+  tab = open_tab("/deliveries")
+  tab.click("Enter a delivery")
+  for (field, typed, complaint) in [
+    ("Delivery note", "bw 881", "Choose the order."),
+    ("Order", "PO-1043", "Enter how much of at least one item came."),
+    ("GLV-NIT received", "1.5", "GLV-NIT needs a whole number received."),
+    ("GLV-NIT received", "1", "Delivery note bw 881 has already been entered for PO-1043."),
+    ("GLV-NIT rejected", "13", "GLV-NIT has more pieces rejected than received."),
+  ] {
+    tab.type(field, typed)
+    tab.click("Save delivery")
+    expect tab.texts(css("dialog [role=alert]")) == [complaint]
+  }
+
+  tab.click("Cancel")
+  expect rows(tab, "main").size == 6
+}
+
+test "pieces that are rejected later go back on hold" {
+  tab = open_tab("/deliveries")
+  tab.click("BW-881")
+  expect tab.value("GLV-NIT received") == "300" and tab.value("GLV-NIT unit") == "piece"
+  tab.type("GLV-NIT rejected", "30")
+  expect tab.texts(css(".clearances li"))
+    == ["Holds another $15.00 on 00418, which leaves $607.50 held."]
+  tab.click("Save delivery")
+  tab.click("Invoices")
+  expect totals(tab) == ["$7,152.40", "$1,825.00", "$2,477.40", "$2,850.00"]
+}
+
+test "a delivery can be removed, unless it has been paid for" {
+  tab = open_tab("/deliveries")
+  tab.click("DN-5580")
+  tab.click("Remove delivery")
+  expect rows(tab, "main").size == 5 and tab.count(role(:dialog)) == 0
+  tab.click("DN-5512")
+  tab.click("Remove delivery")
+  expect tab.texts(css("dialog [role=alert]"))
+    == ["$1,398.00 has been paid on HP-20871, and this would leave only $625.00 payable."]
+}
