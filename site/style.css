@@ -151,6 +151,8 @@ dialog.entry { width: min(46rem, 100vw - 2rem); max-width: none }
 .field-rows :is(input, select) { min-width: 0; width: 100% }
 .field-rows small { display: block }
 .tallies { grid-template-columns: minmax(0, 1fr) 6rem 8.5rem 7rem }
+dialog.wide-entry { width: min(56rem, 100vw - 2rem) }
+.order-items { grid-template-columns: 8rem minmax(0, 1fr) 7rem 6.5rem 6.5rem 6.5rem auto }
 .clearances { padding: 0; list-style: none }
 
 dialog.help { width: min(54rem, 100vw - 2rem); max-width: none }

@@ -5,6 +5,8 @@ import ./screens/deliveries
 import ./screens/invoice
 import ./screens/invoices
 import ./screens/key_invoice
+import ./screens/order
+import ./screens/orders
 
 view NotFound(error: CallError) at else in Layout {
   <title>"Not found · Matchbook"</title>

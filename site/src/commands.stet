@@ -4,20 +4,38 @@ import widgets/shortcuts { Command }
 import widgets/toasts
 import ./store
 
-pub type Action = key | new_delivery | invoices | deliveries | undo | redo | palette | help
+pub type Action =
+  | key
+  | new_delivery
+  | new_order
+  | invoices
+  | deliveries
+  | orders
+  | undo
+  | redo
+  | palette
+  | help
 
 pub const commands: List<Command<Action>> = [
   Command { id: :key, label: "Key an invoice", keys: "alt+k" },
   Command { id: :new_delivery, label: "Enter a delivery", keys: "alt+n" },
-  Command { id: :deliveries, label: "Go to the deliveries", keys: "alt+d" },
+  Command { id: :new_order, label: "Enter an order" },
   Command { id: :invoices, label: "Go to the invoices", keys: "alt+i" },
+  Command { id: :deliveries, label: "Go to the deliveries", keys: "alt+d" },
+  Command { id: :orders, label: "Go to the orders", keys: "alt+o" },
   Command { id: :undo, label: "Undo", keys: "mod+z" },
   Command { id: :redo, label: "Redo", keys: "mod+shift+z" },
   Command { id: :palette, label: "Find a command", keys: "mod+k" },
   Command { id: :help, label: "Show the keys and the rules", keys: "f1" },
 ]
 
-pub type Overlay = palette | help | new_delivery(order: Text) | delivery(id: Int)
+pub type Overlay =
+  | palette
+  | help
+  | new_delivery(order: Text)
+  | delivery(id: Int)
+  | new_order(number: Text)
+  | order(number: Text)
 
 pub var overlay: Overlay? = none
 
@@ -30,6 +48,8 @@ pub fn run(action: Action) {
     :key => router.push("/")
     :invoices => router.push("/invoices")
     :deliveries => router.push("/deliveries")
+    :orders => router.push("/orders")
+    :new_order => @overlay = :new_order("")
     :new_delivery => @overlay = :new_delivery("")
     :undo => announce("Undid", store.undo())
     :redo => announce("Redid", store.redo())

@@ -7,6 +7,7 @@ import widgets/toasts { ToastList }
 import ./commands { run }
 import ./parts/delivery_dialog { DeliveryDialog }
 import ./parts/help { Help }
+import ./parts/order_dialog { OrderDialog }
 import ./store
 
 pub view Layout(children: view()) {
@@ -25,6 +26,9 @@ pub view Layout(children: view()) {
         </a>
         <a href="/deliveries" aria-current={current("deliveries")}>
           <Icon name={icons.truck}/>"Deliveries"
+        </a>
+        <a href="/orders" aria-current={current("orders")}>
+          <Icon name={icons.clipboard_list}/>"Orders"
         </a>
       </nav>
       <Tools/>
@@ -77,6 +81,16 @@ view Overlays() {
       on.close={commands.close_overlay()}
     />
     some(:delivery(id)) => <DeliveryDialog corrects={id} on.close={commands.close_overlay()}/>
+    some(:new_order(number)) => <OrderDialog
+      number={number}
+      is_new={true}
+      on.close={commands.close_overlay()}
+    />
+    some(:order(number)) => <OrderDialog
+      number={number}
+      is_new={false}
+      on.close={commands.close_overlay()}
+    />
     none => {}
   }
 }

@@ -11,6 +11,7 @@ pub view InvoiceHeader(on.done) {
   <div class="invoice-header">
     <SupplierField
       id="supplier"
+      autofocus={true}
       name={@draft.supplier}
       on.input={store.type_in_header(Draft { ..store.draft, supplier: value })}
       on.done={Window.focus("number")}
@@ -52,16 +53,22 @@ pub view InvoiceHeader(on.done) {
 }
 
 // Offers the suppliers that have orders, and takes any other name too.
-pub view SupplierField(id: HtmlName, name: Str, on.input: Text, on.done) {
+pub view SupplierField(id: HtmlName, name: Str, autofocus: Bool = false, on.input: Text, on.done) {
   live known = Set.of(store.journal.orders.map(order => order.supplier)).keys().sorted()
   live found = @known.filter(other => text_search.contains(other, name.trim()))
   live options = @found.sorted_by(other => not is_same_name(other, name))
 
-  <label on.keydown={if is_enter(event) { on.done() }}>
+  fn press(key: KeyEvent) {
+    if not is_enter(key) { return }
+    key.prevent_default()
+    on.done()
+  }
+
+  <label on.keydown={press(event)}>
     "Supplier"
     <Combobox
       id={id}
-      autofocus
+      autofocus={autofocus}
       text={name}
       options={@options}
       mode={:auto_highlight}

@@ -1,6 +1,8 @@
 // How an invoice was matched: the current line's order on one side, and the holds on the other.
+import ../commands
 import ../rules/ledger { Ledger }
 import ../rules/verdict { Verdict }
+import ../store
 import ./holds { Holds }
 import ./order_panel { OrderPanel }
 import ./tolerance { ToleranceMeter }
@@ -32,5 +34,8 @@ view NoOrder(order: Str) {
         "There’s no order {order}. Its lines are held until it’s entered."
       }
     </p>
+    if not order.is_empty() or store.journal.orders.is_empty() {
+      <div><button on.click={commands.open(:new_order(order))}>"Enter the order"</button></div>
+    }
   </section>
 }

@@ -1,0 +1,95 @@
+import test_tabs { BrowserTab, css, open_tab }
+import ../helpers { grid_cell, holds, key_in, rows, totals }
+
+with test_tabs
+
+fn fill(tab: BrowserTab, fields: [(Str, Str)]) {
+  for (label, text) in fields { tab.type(label, text) }
+}
+
+test "each order shows what's ordered, billed and held" {
+  tab = open_tab("/orders")
+  expect rows(tab, "main") == [
+    "PO-1044 | Harbor Packaging | $1,320.00 | – | – | $0.00 of $10.00",
+    "PO-1043 | Brightwell Safety | $2,160.00 | $2,242.50 | $592.50 | $0.00 of $15.00",
+    "PO-1042 | Keystone Fasteners | $2,850.00 | $1,269.40 | – | $15.40 of $20.00",
+    "PO-1041 | Harbor Packaging | $6,234.00 | $1,398.00 | – | $0.00 of $25.00",
+  ]
+  tab.click("PO-1042")
+  expect tab.texts(css(".lots li")) == [
+    "KD-310 2027-01-30 1,000 to KF-7702 1,200 to KF-7745 300 unbilled",
+    "KD-342 2027-02-23 2,000 unbilled",
+    "KD-310 2027-01-30 6,000 to KF-7745",
+  ]
+  expect tab.texts(css(".billed .amount")) == ["$427.00", "$842.40"]
+}
+
+test "an order that's missing is entered from the grid, and its number may have a slash" {
+  tab = open_tab("/")
+  tab.click(grid_cell(5, 1))
+  key_in(tab, "27/5|glue|3|b|9|")
+  tab.click("Enter the order")
+  tab.type(css("#order-supplier"), "Harbor Packaging")
+  fill(tab, [
+    ("Code 1", "glue"), ("Pieces in a box 1", "6"), ("Quantity 1", "2"), ("Unit price 1", "9"),
+  ])
+  tab.click("Save order")
+  expect holds(tab)[2..] == [
+    "GLUE Not delivered $18.00 12 pieces billed, and not yet delivered.",
+    "GLUE More than ordered $9.00 6 pieces beyond the 12 ordered, counting other invoices.",
+  ]
+  tab.click(css(".order h2 a"))
+  expect tab.is_visible("Order 27/5")
+}
+
+test "each slip in an order is explained" {
+  tab = open_tab("/orders")
+  tab.click("Enter an order")
+  for (field, typed, complaint) in [
+    ("Tolerance on a price, %", "200", "Enter the order’s number."),
+    ("Order number", "po 1041", "There’s already an order PO-1041."),
+    ("Order number", "PO-2", "Enter the supplier."),
+    ("Supplier", "Zed", "The price tolerance is a percentage, from 0 to 100."),
+    ("Tolerance on a price, %", "0", "Enter at least one item."),
+    ("Quantity 1", "5", "Item 1 needs a code."),
+    ("Code 1", "a", "A needs the number of pieces in a box, from 1 to 10,000."),
+    ("Pieces in a box 1", "1", "A needs a price, such as 31.25."),
+  ] {
+    tab.type(field, typed)
+    tab.click("Save order")
+    expect tab.texts(css("dialog [role=alert]")) == [complaint]
+  }
+}
+
+test "agreeing a higher price clears a price hold" {
+  tab = open_tab("/orders/PO-1043")
+  tab.click("Amend")
+  tab.type("Unit price 2", "6.95")
+  tab.click("Save order")
+  tab.click("00418")
+  expect totals(tab) == ["$2,242.50", "$1,732.50", "$510.00"]
+}
+
+test "a tolerance can't be cut below what has been paid from it" {
+  tab = open_tab("/orders/PO-1042")
+  tab.click("Amend")
+  tab.type("Tolerance on the order, $", "5")
+  tab.click("Save order")
+  expect tab.texts(css("dialog [role=alert]"))
+    == ["$427.00 has been paid on KF-7702, and this would leave only $425.00 payable."]
+}
+
+test "an order with no deliveries can be removed" {
+  tab = open_tab("/orders/PO-1044")
+  tab.click("Remove")
+  expect rows(tab, "main").size == 3
+}
+
+test "an item can be taken off an order, unless it has been delivered" {
+  tab = open_tab("/orders/PO-1043")
+  tab.click("Amend")
+  tab.click("Clear item 2")
+  tab.click("Save order")
+  expect tab.texts(css("dialog [role=alert]"))
+    == ["Delivery note BW-881 needs GOG-CLR to be on the order."]
+}
