@@ -136,6 +136,13 @@ button.primary kbd { color: inherit; background: none; border-color: currentColo
 .holds li .amount { margin-inline-start: auto; font-weight: 600 }
 .holds li p { margin: 0; color: var(--muted-foreground) }
 
+.run { padding-top: 0.5rem; border-top: 1px solid var(--border) }
+.run .row { --gap: 0.15rem }
+.run h3 { margin: 0; font-size: 1rem }
+.run ul { margin: 0.25rem 0 0; padding: 0 }
+.run li { display: flex; gap: 0.5rem; margin: 0.15rem 0 0 }
+.run li .amount { margin-inline-start: auto }
+
 .fields { display: grid; grid-template-columns: repeat(auto-fit, minmax(9rem, 1fr)); gap: 0.75rem 1rem }
 .fields :is(label, input, select) { min-width: 0; width: 100%; max-width: none; margin: 0 }
 

@@ -7,6 +7,7 @@ import ./screens/invoices
 import ./screens/key_invoice
 import ./screens/order
 import ./screens/orders
+import ./screens/payments
 
 view NotFound(error: CallError) at else in Layout {
   <title>"Not found · Matchbook"</title>

@@ -11,6 +11,7 @@ pub type Action =
   | invoices
   | deliveries
   | orders
+  | payments
   | undo
   | redo
   | palette
@@ -23,6 +24,7 @@ pub const commands: List<Command<Action>> = [
   Command { id: :invoices, label: "Go to the invoices", keys: "alt+i" },
   Command { id: :deliveries, label: "Go to the deliveries", keys: "alt+d" },
   Command { id: :orders, label: "Go to the orders", keys: "alt+o" },
+  Command { id: :payments, label: "Go to the payments", keys: "alt+p" },
   Command { id: :undo, label: "Undo", keys: "mod+z" },
   Command { id: :redo, label: "Redo", keys: "mod+shift+z" },
   Command { id: :palette, label: "Find a command", keys: "mod+k" },
@@ -49,6 +51,7 @@ pub fn run(action: Action) {
     :invoices => router.push("/invoices")
     :deliveries => router.push("/deliveries")
     :orders => router.push("/orders")
+    :payments => router.push("/payments")
     :new_order => @overlay = :new_order("")
     :new_delivery => @overlay = :new_delivery("")
     :undo => announce("Undid", store.undo())

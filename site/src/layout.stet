@@ -30,6 +30,9 @@ pub view Layout(children: view()) {
         <a href="/orders" aria-current={current("orders")}>
           <Icon name={icons.clipboard_list}/>"Orders"
         </a>
+        <a href="/payments" aria-current={current("payments")}>
+          <Icon name={icons.banknote}/>"Payments"
+        </a>
       </nav>
       <Tools/>
     </header>

@@ -8,7 +8,7 @@ import ../rules/books { Standing }
 import ../rules/money { Money }
 import ../store
 
-data InvoiceRow {
+pub data InvoiceRow {
   id: Int,
   number: Text,
   supplier: Text,
@@ -20,7 +20,7 @@ data InvoiceRow {
   status: Text,
 }
 
-InvoiceRow is fields.Fields
+pub InvoiceRow is fields.Fields
 
 fn row_of(standing: Standing) -> InvoiceRow {
   verdict = standing.verdict
@@ -43,8 +43,13 @@ fn row_of(standing: Standing) -> InvoiceRow {
   }
 }
 
+// The newest comes first.
+pub fn invoice_rows() -> List<InvoiceRow> {
+  store.books.standings.map((_, it) => row_of(it)).reversed()
+}
+
 pub view Invoices() at "/invoices" in Layout {
-  live rows = store.books.standings.values().reversed().map(row_of)
+  live rows = invoice_rows()
   live columns = [
     column("number", "Invoice"),
     column("supplier", "Supplier", filter: true),
@@ -66,19 +71,22 @@ pub view Invoices() at "/invoices" in Layout {
   </section>
   <section class="card">
     <DataTable table={@table} label="Invoices" empty="No invoices have been posted yet.">
-      view cell(row, field) {
-        match field {
-          "number" => <a class="row-link code" href="/invoices/{row.id}">{row.number}</a>
-          "total" => <Amount amount={row.total}/>
-          "paid" => <Amount amount={row.paid}/>
-          "due" => <Amount amount={row.due} tone="success"/>
-          "held" => <Amount amount={row.held} tone="warning"/>
-          "status" => <Status row={row}/>
-          else => "{@table.cell_text(row, field)}"
-        }
-      }
+      view cell(row, field) { <InvoiceCell row={row} field={field}/> }
     </DataTable>
   </section>
+}
+
+pub view InvoiceCell(row: InvoiceRow, field: Str) {
+  match field {
+    "number" => <a class="row-link code" href="/invoices/{row.id}">{row.number}</a>
+    "supplier" => "{row.supplier}"
+    "date" => "{row.date}"
+    "total" => <Amount amount={row.total}/>
+    "paid" => <Amount amount={row.paid}/>
+    "due" => <Amount amount={row.due} tone="success"/>
+    "held" => <Amount amount={row.held} tone="warning"/>
+    else => <Status row={row}/>
+  }
 }
 
 view Status(row: InvoiceRow) {
