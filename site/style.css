@@ -46,6 +46,11 @@ main.flow > * { margin-block: 0 1rem }
 
 .numeric { text-align: end; font-variant-numeric: tabular-nums }
 
+.sample-bar { --gap: 0.4rem 0.5rem }
+.sample-bar p { margin: 0 }
+.sample-bar .small { border: 1px solid var(--border); background: var(--card) }
+.sample-bar .small:hover { background: var(--selected) }
+
 .invoice-header { display: grid; grid-template-columns: 2fr 1fr 1fr 1fr; gap: 0.75rem 1rem }
 .invoice-header :is(label, input) { min-width: 0; width: 100%; max-width: none; margin: 0 }
 
@@ -161,6 +166,9 @@ dialog.entry { width: min(46rem, 100vw - 2rem); max-width: none }
 dialog.wide-entry { width: min(56rem, 100vw - 2rem) }
 .order-items { grid-template-columns: 8rem minmax(0, 1fr) 7rem 6.5rem 6.5rem 6.5rem auto }
 .clearances { padding: 0; list-style: none }
+
+.books .choices { display: grid; gap: 0.5rem }
+.books .choices button { justify-content: start }
 
 dialog.help { width: min(54rem, 100vw - 2rem); max-width: none }
 .help .columns { --gap: 1rem 3rem }

@@ -12,6 +12,7 @@ pub type Action =
   | deliveries
   | orders
   | payments
+  | books
   | undo
   | redo
   | palette
@@ -25,6 +26,7 @@ pub const commands: List<Command<Action>> = [
   Command { id: :deliveries, label: "Go to the deliveries", keys: "alt+d" },
   Command { id: :orders, label: "Go to the orders", keys: "alt+o" },
   Command { id: :payments, label: "Go to the payments", keys: "alt+p" },
+  Command { id: :books, label: "Back up, restore or start again" },
   Command { id: :undo, label: "Undo", keys: "mod+z" },
   Command { id: :redo, label: "Redo", keys: "mod+shift+z" },
   Command { id: :palette, label: "Find a command", keys: "mod+k" },
@@ -32,6 +34,7 @@ pub const commands: List<Command<Action>> = [
 ]
 
 pub type Overlay =
+  | books
   | palette
   | help
   | new_delivery(order: Text)
@@ -56,6 +59,7 @@ pub fn run(action: Action) {
     :new_delivery => @overlay = :new_delivery("")
     :undo => announce("Undid", store.undo())
     :redo => announce("Redid", store.redo())
+    :books => @overlay = :books
     :palette => @overlay = :palette
     :help => @overlay = :help
   }

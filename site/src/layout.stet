@@ -5,6 +5,7 @@ import widgets/dialog { ConfirmDialog }
 import widgets/shortcuts { Listener, Palette }
 import widgets/toasts { ToastList }
 import ./commands { run }
+import ./parts/books_dialog { BooksDialog }
 import ./parts/delivery_dialog { DeliveryDialog }
 import ./parts/help { Help }
 import ./parts/order_dialog { OrderDialog }
@@ -36,7 +37,15 @@ pub view Layout(children: view()) {
       </nav>
       <Tools/>
     </header>
-    <main class="flow">children()</main>
+    <main class="flow">
+      if store.is_unreadable {
+        <p class="alert danger" role="alert">
+          "The books that are saved in this browser can’t be read, so these are the sample. "
+          "You can restore a backup from Books."
+        </p>
+      }
+      children()
+    </main>
     <Overlays/>
     <ConfirmDialog/>
     <ToastList/>
@@ -67,7 +76,12 @@ view Tools() {
     >
       <Icon name={icons.redo_2}/>
     </button>
-    <button class="ghost" on.click={run(:help)}><Icon name={icons.circle_help}/>"Help"</button>
+    <button class="ghost" aria-label="Books" on.click={run(:books)}>
+      <Icon name={icons.book}/><span class="wide-only">"Books"</span>
+    </button>
+    <button class="ghost" aria-label="Help" on.click={run(:help)}>
+      <Icon name={icons.circle_help}/><span class="wide-only">"Help"</span>
+    </button>
   </div>
 }
 
@@ -94,6 +108,7 @@ view Overlays() {
       is_new={false}
       on.close={commands.close_overlay()}
     />
+    some(:books) => <BooksDialog on.close={commands.close_overlay()}/>
     none => {}
   }
 }

@@ -32,6 +32,18 @@ pub fn short_delivery(today: Date) -> Draft {
   Draft.of(Invoice { supplier: harbor, number: "HP-20934", date: ago(today, 1), lines }, none)
 }
 
+// This is the third to be a little over the order's price, and the cash tolerance runs out.
+pub fn creeping_price(today: Date) -> Draft {
+  lines: List<Line> = [line("PO-1042", "BOLT-M8", 14, :box, 42.70)]
+  Draft.of(Invoice { supplier: keystone, number: "KF-7790", date: ago(today, 1), lines }, none)
+}
+
+// This has been paid already, under a number whose last two digits are the other way round.
+pub fn sent_twice(today: Date) -> Draft {
+  lines = packing_lines()
+  Draft.of(Invoice { supplier: harbor, number: "HP-20817", date: ago(today, 1), lines }, none)
+}
+
 fn orders() -> List<Order> {
   [
     Order {
@@ -80,10 +92,7 @@ fn history(today: Date) -> List<Change> {
     delivery("DN-5512", "PO-1041", ago(today, 24), [
       got("CTN-40", 750), got("LBL-A6", 10_000), got("TAPE-48", 360),
     ]),
-    invoice(harbor, "HP-20871", ago(today, 22), [
-      line("PO-1041", "CTN-40", 24, :box, 31.25),
-      line("PO-1041", "TAPE-48", 10, :box, 64.80),
-    ]),
+    invoice(harbor, "HP-20871", ago(today, 22), packing_lines()),
     :pay([2, 4], ago(today, 15)),
     delivery("DN-5547", "PO-1041", ago(today, 13), [
       got("CTN-40", 500),
@@ -103,6 +112,10 @@ fn history(today: Date) -> List<Change> {
     delivery("DN-5580", "PO-1041", ago(today, 4), [got("CTN-40", 250)]),
     invoice(brightwell, "418-R", ago(today, 2), safety_lines()),
   ]
+}
+
+fn packing_lines() -> List<Line> {
+  [line("PO-1041", "CTN-40", 24, :box, 31.25), line("PO-1041", "TAPE-48", 10, :box, 64.80)]
 }
 
 fn safety_lines() -> List<Line> {

@@ -33,6 +33,7 @@ live saved_draft =
 pub live journal = @saved.value
 pub live draft = @saved_draft.value
 pub live books = Books.of(@journal) catch _ { panic("only a journal that stands is ever loaded") }
+pub live is_unreadable = @saved.is_unreadable
 pub live can_undo = @history.can_undo()
 pub live can_redo = @history.can_redo()
 
@@ -62,6 +63,12 @@ pub fn post(finished: Draft) {
 
   commit(posting(@journal, finished, today()), "posting {finished.number}")
   @saved_draft.set(blank_draft())
+}
+
+pub fn replace_all(next_journal: Journal, next_draft: Draft, deed: Str) {
+  record(snapshot(), deed)
+  @saved.set(next_journal)
+  @saved_draft.set(next_draft)
 }
 
 pub fn set_draft(next: Draft, deed: Str) {

@@ -9,6 +9,7 @@ import ../parts/holds { DuplicateAlert }
 import ../parts/invoice_header { InvoiceHeader }
 import ../parts/line_grid { LineGrid }
 import ../parts/line_sheet { is_post_key }
+import ../parts/sample_bar { SampleBar }
 import ../parts/workings { Workings }
 import ../rules/draft { Problem }
 import ../rules/keying { order_at }
@@ -63,6 +64,7 @@ pub view KeyInvoice() at "/" in Layout {
 
   <title>"Key an invoice · Matchbook"</title>
   <h1 class="sr-only">"Key an invoice"</h1>
+  if store.journal.is_sample { <SampleBar on.load={@sheet.go_to(0, :quantity)}/> }
   <section class="card stack" on.keydown={if is_post_key(event) { post() }}>
     if @corrected is some(id) { <Correcting id={id} refusal={@trial.refusal}/> }
     <InvoiceHeader on.done={@sheet.go_to(store.draft.lines.size, :order)}/>

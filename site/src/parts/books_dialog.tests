@@ -1,0 +1,83 @@
+import test_tabs { BrowserTab, css, open_tab }
+import ../helpers { holds, last_toast, totals }
+
+with test_tabs
+
+fn restore_from(tab: BrowserTab, text: Str) {
+  tab.add_file("backup.json", "application/json", text.bytes)
+  tab.click("Books")
+  tab.type(css("input[type=file]"), "backup.json")
+}
+
+fn backup_of(tab: BrowserTab) -> Text {
+  tab.click("Books")
+  tab.click("Download a backup")
+  tab.click("Close")
+  tab.downloads()[0].text()
+}
+
+test "each sample invoice shows what its button says" {
+  tab = open_tab("/")
+  tab.click("A creeping price")
+  expect tab.texts(css(".holds .badge")) == ["Tolerance used up"]
+  tab.click("An invoice sent twice")
+  expect tab.has_text(css(".alert"), "the same total and nearly the same number")
+  tab.click("A short delivery")
+  expect holds(tab).size == 2
+}
+
+test "every screen of empty books says what it's for" {
+  tab = open_tab("/")
+  tab.click("Start your own books")
+  tab.reload()
+  expect tab.is_visible("There are no orders yet. Enter one to match invoices against.")
+  tab.click("Deliveries")
+  expect tab.is_visible("Nothing has been delivered yet.")
+  tab.click("Invoices")
+  expect tab.is_visible("No invoices have been posted yet.")
+  tab.click("Payments")
+  expect tab.is_visible("No payment has been recorded.")
+  tab.click("Key")
+  expect tab.value("Supplier") == "" and tab.count(css(".sample-bar")) == 0
+}
+
+test "books that have been worked in are only replaced after a yes, and that can be undone" {
+  tab = open_tab("/")
+  tab.click("Post invoice")
+  tab.click("Start your own books")
+  tab.click("Cancel")
+  expect tab.count(css(".sample-bar")) == 1
+  tab.click("Start your own books")
+  tab.click("Replace")
+  tab.click("Undo")
+  tab.click("Invoices")
+  expect totals(tab)[0] == "$10,214.20"
+}
+
+test "a backup is restored in another browser" {
+  tab = open_tab("/")
+  tab.click("Post invoice")
+  other = open_tab("/", browser: "laptop")
+  restore_from(other, backup_of(tab))
+  expect totals(other) == ["$10,214.20", "$1,825.00", "$5,081.40", "$3,307.80"]
+}
+
+test "a backup that's damaged, or that pays too much, is refused" {
+  tab = open_tab("/invoices")
+  good = backup_of(tab)
+  (right, wrong) = each(
+    ("\{", ""),
+    ("427.00", "427.01"),
+    (`"rejected":24`, `"rejected":301`),
+    (`"next_id":13`, `"next_id":3`),
+  )
+  restore_from(tab, good.replace(right, wrong))
+  expect last_toast(tab) == "That isn’t a backup that can be read. Nothing has changed."
+}
+
+test "saved books that can't be read are said to be so" {
+  tab = open_tab("/invoices")
+  tab.store(:local, "journal", "[1, 2")
+  tab.reload()
+  expect tab.has_text(css(".alert"), "can’t be read")
+}
