@@ -60,7 +60,7 @@ test "an item is picked from the order's own, by the arrows or by a click" {
   key_in(tab, "strap|")
   expect rows(tab, ".lines")[4]
     .starts_with("PO-1041 | LBL-A6 Shipping label, A6 | 2 | box | 23.75 | 1,000")
-  expect rows(tab, ".lines")[5].starts_with("PO-1044 | STRAP-12 |  | box")
+  expect rows(tab, ".lines")[5].starts_with("PO-1044 | STRAP-12 Pallet strap, 12 mm |  | box")
 }
 
 test "lines are pasted from a spreadsheet, and the grid grows to take them" {
@@ -91,4 +91,11 @@ test "a half-typed cell is kept when the clerk clicks away" {
   tab.click("Invoices")
   tab.click("Key")
   expect tab.texts(grid_cell(1, 3)) == ["12"]
+}
+
+test "boxes are shown as pieces before the price is keyed" {
+  tab = open_tab("/")
+  tab.click(grid_cell(5, 2))
+  key_in(tab, "tape|3|")
+  expect tab.texts(grid_cell(5, 6)) == ["108"]
 }

@@ -2,7 +2,9 @@
 import fields
 import icons { Icon }
 import extra/data_table { Column, column }
+import ../rules/documents { Order }
 import ../rules/draft { Field, KeyedLine }
+import ../rules/keying { ordered_item, pieces_of }
 import ../rules/money { Money, dollars }
 import ../rules/verdict { LineVerdict, Reason }
 import ./figures { Amount, ReasonBadge }
@@ -26,17 +28,26 @@ pub data LineRow {
 
 pub LineRow is fields.Fields
 
-pub fn LineRow.of(position: Size, keyed: KeyedLine, verdict: read LineVerdict?) -> LineRow {
+// The item's name and the count of pieces show as soon as they're known, without a verdict.
+pub fn LineRow.of(
+  position: Size,
+  keyed: KeyedLine,
+  orders: [Order],
+  verdict: read LineVerdict?,
+) -> LineRow {
   KeyedLine { order, item, quantity, unit, price } = keyed
-  row = LineRow { position, order, item, quantity, unit, price }
+  var row = LineRow { position, order, item, quantity, unit, price }
+  if ordered_item(orders, keyed) is some(found) {
+    row.name = found.name
+    row.pieces = pieces_of(keyed, found)
+  }
+
   judged = verdict else return row
   LineRow {
     ..row,
-    pieces: judged.charge.map(charge => Int(charge.terms.pieces())),
     amount: judged.line.amount(),
     payable: judged.payable,
     held: judged.held(),
-    name: judged.charge?.terms.item.name else "",
     reasons: judged.holds.map(hold => hold.reason),
     overcharge: judged.charge?.overcharge() else 0,
   }
@@ -66,7 +77,7 @@ pub view LineCell(row: LineRow, field: Str) {
   match field {
     "item" => {
       <span class="code">{row.item}</span>
-      if not row.name.is_empty() { " " <span class="muted">{row.name}</span> }
+      if not row.name.is_empty() { " " <span class="muted wide-only">{row.name}</span> }
     }
     "pieces" => if row.pieces is some(pieces) { {pieces.with_commas()} }
     "amount" => if row.amount is some(amount) { <Amount amount={amount}/> }

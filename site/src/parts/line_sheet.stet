@@ -99,9 +99,9 @@ fn rows_of(lines: [KeyedLine], verdict: Verdict) -> List<LineRow> {
   for position in 0..max(fewest_rows, lines.size + 1) {
     keyed = lines.get(position) else KeyedLine {}
     if keyed.line() is none {
-      rows.push(LineRow.of(position, keyed, none))
+      rows.push(LineRow.of(position, keyed, store.journal.orders, none))
     } else {
-      rows.push(LineRow.of(position, keyed, verdict.lines.get(judged)))
+      rows.push(LineRow.of(position, keyed, store.journal.orders, verdict.lines.get(judged)))
       judged += 1
     }
   }

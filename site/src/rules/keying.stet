@@ -67,6 +67,15 @@ pub fn find_order(orders: [Order], number: Str) -> read Order? {
   orders.first_where(order => order.number == number)
 }
 
+pub fn ordered_item(orders: [Order], keyed: KeyedLine) -> Item? {
+  order = try find_order(orders, keyed.order)
+  order.items[try order.place_of(keyed.item)]
+}
+
+pub fn pieces_of(keyed: KeyedLine, item: Item) -> Int? {
+  (try read_quantity(keyed.quantity)) * item.pieces_in(try Unit.from_name(keyed.unit))
+}
+
 // "1041" is enough for PO-1041, but "104" isn't, as that could be an order that hasn't been
 // entered.
 fn order_number(orders: [Order], typed: Str) -> Text {

@@ -53,7 +53,7 @@ view Posted(standing: Standing) {
 
 view Lines(verdict: Verdict, edit chosen: Size) {
   live rows = List.filled_by(verdict.lines.size, at => {
-    LineRow.of(at, KeyedLine.of(verdict.lines[at].line), verdict.lines[at])
+    LineRow.of(at, KeyedLine.of(verdict.lines[at].line), store.journal.orders, verdict.lines[at])
   })
 
   live columns = line_columns().map(column => data_table.Column { ..column, width: none })
