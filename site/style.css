@@ -5,7 +5,7 @@
 :root {
   --spacing: 3.75px;
   --radius: 7px;
-  --paid: color-mix(in oklab, var(--primary) 60%, var(--background));
+  --paid: light-dark(#7290ae, #6f95bd);
   --due: var(--success-mark);
   --held: light-dark(#eba63a, #e2a84b);
   --rejected: light-dark(#d4503f, #ef7b6b);
@@ -14,7 +14,9 @@
 }
 
 body { background: var(--sidebar) }
-main.flow { max-width: 84rem; padding-top: 1.25rem }
+.shell > header, main.flow { padding-inline: max(1rem, (100vw - 82rem) / 2) }
+main.flow { max-width: none; padding-top: 1.25rem }
+.alert { max-width: none }
 main.flow > * { margin-block: 0 1rem }
 
 .tools { --gap: 0.15rem; flex-wrap: nowrap }
@@ -70,7 +72,7 @@ button.primary kbd { color: inherit; background: none; border-color: currentColo
   border: 1px solid var(--border);
   border-radius: var(--radius);
 }
-.lines table { width: 100%; min-width: 76rem; table-layout: fixed; border-collapse: separate; border-spacing: 0 }
+.lines table { width: 100%; min-width: 68rem; table-layout: fixed; border-collapse: separate; border-spacing: 0 }
 .lines table:focus { outline: 0 }
 .lines :is(th, td) {
   box-sizing: border-box;
@@ -85,7 +87,11 @@ button.primary kbd { color: inherit; background: none; border-color: currentColo
 }
 .lines :is(th, td):last-child { border-inline-end: 0 }
 .lines tbody tr:last-of-type td { border-bottom: 0 }
-.lines th { position: sticky; top: 0; z-index: 2 }
+.lines th { position: sticky; top: 0; z-index: 2; width: 8.5% }
+.lines th:nth-child(2) { width: 21% }
+.lines th:is(:nth-child(3), :nth-child(6)) { width: 7% }
+.lines th:nth-child(4) { width: 5.5% }
+.lines th:last-child { width: auto }
 .lines th, .lines td.worked { background-color: var(--muted) }
 .lines td { position: relative; cursor: cell; user-select: none }
 .lines:focus-within td[aria-selected="true"] { background-color: var(--selected) }
@@ -105,7 +111,7 @@ button.primary kbd { color: inherit; background: none; border-color: currentColo
   background: var(--card);
   text-align: inherit;
 }
-.lines .badges { flex-wrap: nowrap }
+.lines .badges { padding-block: 0.25rem }
 .lines .badge { margin: 0 }
 .offers { min-width: 17rem; text-align: start; white-space: nowrap }
 .lines .hint { color: var(--muted-foreground); font-style: italic }
@@ -177,6 +183,32 @@ dialog.help { width: min(54rem, 100vw - 2rem); max-width: none }
 .help h2 { font-size: 1.05rem }
 .help h2:not(:first-child) { margin-top: 0.75rem }
 .help li + li { margin-top: 0.5rem }
+
+@media (width < 70rem) {
+  .panels { grid-template-columns: minmax(0, 1fr) }
+  .tools .wide-only { display: none }
+}
+
+@media (width < 44rem) {
+  .invoice-header { grid-template-columns: 1fr 1fr }
+  .lines table { min-width: 52rem; font-size: 0.9rem }
+  .lines th { width: 10% }
+  .lines th:nth-child(2) { width: 11% }
+  .lines th:is(:nth-child(3), :nth-child(4), :nth-child(6)) { width: 7.5% }
+  .lines :is(th, td) { padding-inline: 0.3rem }
+  .totals dl { column-gap: 1.25rem }
+  .totals dd { font-size: 1.15rem }
+  .posting kbd.shortcut { display: none }
+  .lots ul { grid-template-columns: auto auto 1fr }
+  .lots .uses { grid-column: 1 / -1 }
+  .tallies { grid-template-columns: 1fr 1.4fr 1fr }
+  .tallies > div > :first-child { grid-column: 1 / -1 }
+  .tallies .headings > :first-child, .order-items > .headings { display: none }
+  .order-items { grid-template-columns: repeat(3, 1fr) auto; row-gap: 1rem }
+  .order-items > div { row-gap: 0.4rem }
+  .order-items > div > :nth-child(2) { grid-column: span 3 }
+  .order-items > div > :nth-child(6) { grid-column: 1 / span 3 }
+}
 
 @media (prefers-reduced-motion: reduce) {
   .bar > * { transition: none }

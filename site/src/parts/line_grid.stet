@@ -34,9 +34,7 @@ pub view LineGrid(sheet: sheet) {
       <thead>
         <tr aria-rowindex="1">
           for column in sheet.table.visible_columns key column.field {
-            <th scope="col" class.numeric={column.numeric} style.width="{column.width else 0}px">
-              {column.label}
-            </th>
+            <th scope="col" class.numeric={column.numeric}>{column.label}</th>
           }
         </tr>
       </thead>

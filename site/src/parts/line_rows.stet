@@ -60,16 +60,16 @@ pub fn LineRow.keyed(self) -> KeyedLine {
 // Lines stay in the paper's order, so no column sorts.
 pub fn line_columns() -> List<Column> {
   [
-    column("order", Field.order.label, sortable: false, width: 104),
-    column("item", Field.item.label, sortable: false, width: 250),
-    column("quantity", Field.quantity.label, sortable: false, width: 88, numeric: true),
-    column("unit", Field.unit.label, sortable: false, width: 72),
-    column("price", Field.price.label, sortable: false, width: 96, numeric: true),
-    column("pieces", "Pieces", sortable: false, width: 84, cell_class: "worked"),
-    column("amount", "Amount", sortable: false, width: 108, cell_class: "worked"),
-    column("payable", "Payable", sortable: false, width: 108, cell_class: "worked"),
-    column("held", "Held", sortable: false, width: 108, cell_class: "worked"),
-    column("match", "Match", width: 214, cell_class: "worked", has_data: false),
+    column("order", Field.order.label, sortable: false),
+    column("item", Field.item.label, sortable: false),
+    column("quantity", Field.quantity.label, sortable: false, numeric: true),
+    column("unit", Field.unit.label, sortable: false),
+    column("price", Field.price.label, sortable: false, numeric: true),
+    column("pieces", "Pieces", sortable: false, cell_class: "worked"),
+    column("amount", "Amount", sortable: false, cell_class: "worked"),
+    column("payable", "Payable", sortable: false, cell_class: "worked"),
+    column("held", "Held", sortable: false, cell_class: "worked"),
+    column("match", "Match", cell_class: "worked", has_data: false),
   ]
 }
 

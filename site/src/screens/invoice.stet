@@ -56,8 +56,7 @@ view Lines(verdict: Verdict, edit chosen: Size) {
     LineRow.of(at, KeyedLine.of(verdict.lines[at].line), store.journal.orders, verdict.lines[at])
   })
 
-  live columns = line_columns().map(column => data_table.Column { ..column, width: none })
-  live table = data_table.table(@rows, row => "{row.position}", @columns, query: every_row())
+  live table = data_table.table(@rows, row => "{row.position}", line_columns(), query: every_row())
 
   <data_table.Table table={@table} label="Invoice lines" class="posted-lines">
     view cell(row, field) {
