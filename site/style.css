@@ -132,7 +132,9 @@ button.primary kbd { color: inherit; background: none; border-color: currentColo
 .rejected { --fill: var(--rejected) }
 
 .items tr:has(.is-keyed) { --row-background: var(--selected) }
-.items .bar { min-width: 5rem }
+.items td:first-child { white-space: normal }
+.items :is(th, td):last-child { padding-inline-start: 1rem }
+.items .bar { min-width: 4.5rem }
 
 .lots ul { display: grid; grid-template-columns: auto auto minmax(6rem, 13rem) 1fr; gap: 0.35rem 1rem; margin: 0; padding: 0 }
 .lots li { display: grid; grid-column: 1 / -1; grid-template-columns: subgrid; align-items: center; margin: 0 }
@@ -186,6 +188,7 @@ dialog.help { width: min(54rem, 100vw - 2rem); max-width: none }
 
 @media (width < 70rem) {
   .panels { grid-template-columns: minmax(0, 1fr) }
+  .panels > .stack:has(.holds) { order: -1 }
   .tools .wide-only { display: none }
 }
 

@@ -10,10 +10,11 @@ test "every screen fits a phone" {
   expect tab.count(css(".card")) > 0 and not tab.overflows_horizontally(css("html"))
 }
 
-test "the whole grid fits a small laptop" {
+test "the whole grid and the order fit a small laptop" {
   tab = open_tab("/")
   tab.resize(1200, 700)
   expect not tab.overflows_horizontally(css(".lines"))
+    and not tab.overflows_horizontally(css(".items"))
 }
 
 test "an address that leads nowhere offers a way back" {
