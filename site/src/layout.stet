@@ -38,12 +38,7 @@ pub view Layout(children: view()) {
       <Tools/>
     </header>
     <main class="flow">
-      if store.is_unreadable {
-        <p class="alert danger" role="alert">
-          "The books that are saved in this browser can’t be read, so these are the sample. "
-          "You can restore a backup from Books."
-        </p>
-      }
+      <StorageTrouble/>
       children()
     </main>
     <Overlays/>
@@ -54,6 +49,19 @@ pub view Layout(children: view()) {
 
 fn current(section: Str) -> Literal? {
   if (router.segments().first() else "") == section { "page" } else { none }
+}
+
+view StorageTrouble() {
+  if store.is_unsaved {
+    <p class="alert danger" role="alert">
+      "This browser wouldn’t save the latest change. Download a backup from Books before you leave."
+    </p>
+  } else if store.is_unreadable {
+    <p class="alert danger" role="alert">
+      "The books that are saved in this browser can’t be read, so these are the sample. "
+      "You can restore a backup from Books."
+    </p>
+  }
 }
 
 view Tools() {

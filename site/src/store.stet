@@ -24,6 +24,7 @@ live saved = storage.slot(
   "journal",
   sample.journal(@opened_on),
   from_text: read_journal,
+  area: :unsent,  // This outlasts a crash, in which a lost payment could be made again.
   on.outside_change: @history.clear(),
 )
 
@@ -34,6 +35,7 @@ pub live journal = @saved.value
 pub live draft = @saved_draft.value
 pub live books = Books.of(@journal) catch _ { panic("only a journal that stands is ever loaded") }
 pub live is_unreadable = @saved.is_unreadable
+pub live is_unsaved = @saved.has_failed
 pub live can_undo = @history.can_undo()
 pub live can_redo = @history.can_redo()
 

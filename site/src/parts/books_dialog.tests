@@ -77,7 +77,15 @@ test "a backup that's damaged, or that pays too much, is refused" {
 
 test "saved books that can't be read are said to be so" {
   tab = open_tab("/invoices")
-  tab.store(:local, "journal", "[1, 2")
+  tab.store(:unsent, "journal", "[1, 2")
   tab.reload()
   expect tab.has_text(css(".alert"), "can’t be read")
+}
+
+test "work that can't be saved is said to be so, and can still be backed up" {
+  tab = open_tab("/")
+  tab.set_storage_full(true)
+  tab.click("Post invoice")
+  expect tab.has_text(css("main .alert"), "wouldn’t save")
+  expect backup_of(tab).contains("HP-20934")
 }
