@@ -62,9 +62,10 @@ pub fn Account.receive(
   require place < @stocks.size and rejected <= received
   claim accepted_in(@stocks[place].lots)
     == accepted_in((old @stocks)[place].lots) + received - rejected
+  claim every at, stock in @stocks { at == place or identical(stock, (old @stocks)[at]) }
 
   // What was payable stays payable.
-  claim are_later(@charges, old @charges)
+  claim are_later(@charges, old @charges) and @order == old @order
 
   @stocks[place].receive(note, date, received, rejected)
   share_pieces(edit @charges, edit @stocks[place], place)
@@ -74,8 +75,14 @@ pub fn Account.receive(
 pub fn Account.bill(edit self, place: Size, source: Source, line: Line) {
   require place < @stocks.size
 
-  // A new line takes nothing from those before it.
+  claim @charges.size == old @charges.size + 1 and @order == old @order
+  claim @charges.last()?.source == source and @charges.last()?.terms.line == line
+
+  // A new line takes nothing from those before it, and brings no pieces with it.
   claim are_later(@charges, old @charges)
+  claim every at, stock in @stocks {
+    accepted_in(stock.lots) == accepted_in((old @stocks)[at].lots)
+  }
 
   terms = Terms { line, item: @order.items[place], percent: @order.tolerance.percent }
   @charges.push(Charge(source, place, terms))

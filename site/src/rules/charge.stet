@@ -124,6 +124,8 @@ pub proof fn never_overpays(charge: Charge) {
   spec item = charge.terms.item
   spec per = if item.unit == :box { item.box_size } else { 1 }
   spec at_order_price = charge.matched * item.price.units
+  spec billed = charge.terms.line
+  claim charge.matched <= billed.quantity * (if billed.unit == :box { item.box_size } else { 1 })
   claim 0 <= charge.payable <= charge.terms.line.amount()
   claim (charge.payable - charge.overcharge()).units * 100 * per <= at_order_price
   claim charge.payable.units * 100 * per * 10_000

@@ -48,8 +48,7 @@ pub fn Verdict.payable(self) -> Money { @lines.sum(line => line.payable) }
 
 pub fn Verdict.held(self) -> Money {
   // Payable and held add up to the invoice, to the cent.
-  claim result.units + @lines.sum(line => line.payable.units)
-    == @invoice.lines.sum(line => line.amount().units)
+  claim @payable() + result == @invoice.total()
 
   @lines.sum(line => line.held())
 }
