@@ -109,25 +109,6 @@ fn share_pieces(edit charges: List<Charge>, edit stock: Stock, place: Size) {
     and accepted_in(stock.lots) == accepted_in(old stock.lots)
 
   for at in 0..charges.size {
-    invariant charges.size == old charges.size and are_later(charges, old charges)
-    invariant every i, charge in charges {
-      charge.place == place or identical(charge, (old charges)[i])
-    }
-
-    invariant every i in 0..at {
-      charges[i].place != place or charges[i].unmatched() == 0 or stock.spare() == 0
-    }
-
-    invariant matched_of(charges, place) - drawn_from(stock.lots)
-      == old (matched_of(charges, place) - drawn_from(stock.lots))
-    invariant every other: Int {
-      other == place or matched_of(charges, other) == matched_of(old charges, other)
-    }
-
-    invariant overcharge_of(charges) <= overcharge_of(old charges)
-    invariant stock.ordered == old stock.ordered
-      and accepted_in(stock.lots) == accepted_in(old stock.lots)
-
     edit charge = charges[at]
     if charge.place == place and charge.unmatched() > 0 {
       charge.add_pieces(stock.draw(charge.source, charge.unmatched()))
@@ -146,9 +127,6 @@ fn share_tolerance(edit charges: List<Charge>, cash: Money) {
 
   var room = cash - Money.units(charges.sum(charge => charge.overcharge().units))
   for at in 0..charges.size {
-    invariant charges.size == old charges.size and are_later(charges, old charges)
-    invariant every i, charge in charges { charge.matched == (old charges)[i].matched }
-    invariant every place: Int { matched_of(charges, place) == matched_of(old charges, place) }
     invariant room >= 0 and overcharge_of(charges) + room.units == cash.units
     invariant room == 0 or every i in 0..at { charges[i].over_cash() == 0 }
 
