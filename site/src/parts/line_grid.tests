@@ -99,3 +99,14 @@ test "boxes are shown as pieces before the price is keyed" {
   key_in(tab, "tape|3|")
   expect tab.texts(grid_cell(5, 6)) == ["108"]
 }
+
+test "on a long invoice, the current cell stays in sight" {
+  tab = open_tab("/")
+  tab.click(grid_cell(5, 1))
+  tab.paste(css("[role=grid]"), "1041\tctn\t1\tp\t1.25\n".repeat(30))
+  for _ in 0..28 { tab.press("down") }
+  key_in(tab, "||2|||||")
+  (cell, box) = (tab.bounding_box(css(".is-current")), tab.bounding_box(css(".lines")))
+  expect box.y <= cell.y and cell.y + cell.height <= box.y + box.height
+  expect tab.texts(grid_cell(33, 7)) == ["$2.50"]
+}

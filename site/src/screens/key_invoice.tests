@@ -44,3 +44,12 @@ test "pressing Post twice posts once" {
   tab.click("Invoices")
   expect rows(tab, "main").size == 6
 }
+
+test "a date is keyed a digit at a time" {
+  tab = open_tab("/")
+  tab.press_in("Invoice number", "enter")
+  key_in(tab, "01052026|")
+  expect tab.is_focused("Printed total")
+  tab.reload()
+  expect tab.value("Invoice date") == "2026-01-05"
+}
