@@ -2,10 +2,10 @@
 import widgets/dialog { AlertDialog }
 import widgets/toasts
 import ../rules/changes { Change, foresee }
-import ../rules/delivery_form { Clearance, DeliveryForm, Slip, Tally, blank_tallies, clearances }
+import ../rules/delivery_form { Clearance, DeliveryForm, Tally, blank_tallies, clearances }
 import ../rules/documents { Delivery, Item, Order }
 import ../rules/money { dollars }
-import ../rules/refusal { Refusal }
+import ../rules/refusal { Refusal, Slip }
 import ../rules/stock { Stock }
 import ../rules/wording { pieces_text }
 import ../store

@@ -1,9 +1,7 @@
 // The fields above the grid. Enter goes on from each to the next.
-import text_search
-import widgets/combobox { Combobox }
-import ../rules/documents { is_same_name }
 import ../rules/draft { Draft }
 import ../store
+import ./supplier_field { SupplierField, is_enter }
 
 pub view InvoiceHeader(on.done) {
   live draft = store.draft
@@ -51,36 +49,3 @@ pub view InvoiceHeader(on.done) {
     </label>
   </div>
 }
-
-// Offers the suppliers that have orders, and takes any other name too.
-pub view SupplierField(id: HtmlName, name: Str, autofocus: Bool = false, on.input: Text, on.done) {
-  live known = Set.of(store.journal.orders.map(order => order.supplier)).keys().sorted()
-  live found = @known.filter(other => text_search.contains(other, name.trim()))
-  live options = @found.sorted_by(other => not is_same_name(other, name))
-
-  fn press(key: KeyEvent) {
-    if not is_enter(key) { return }
-    key.prevent_default()
-    on.done()
-  }
-
-  <label on.keydown={press(event)}>
-    "Supplier"
-    <Combobox
-      id={id}
-      autofocus={autofocus}
-      text={name}
-      options={@options}
-      mode={:auto_highlight}
-      on.input={on.input(value)}
-      on.pick={
-        on.input(value)
-        on.done()
-      }
-    >
-      view row(supplier) { {supplier} }
-    </Combobox>
-  </label>
-}
-
-fn is_enter(key: KeyEvent) -> Bool { key.key == "Enter" and not key.ctrl and not key.meta }

@@ -11,8 +11,8 @@ import ./line_rows { LineRow, line_columns }
 
 const fewest_rows = 5
 
-// `on.finish` is called at a step through an empty line, and `on.back_out` at a
-// step back from the first cell.
+// `on.finish` is called at a step through an empty line, and `on.back_out` at a step back from
+// the first cell.
 pub helper sheet(verdict: Verdict, on.finish, on.back_out, on.post) {
   pub live table = data_table.table(
     rows_of(store.draft.lines, verdict),

@@ -3,12 +3,11 @@ import icons { Icon }
 import widgets/dialog { AlertDialog }
 import widgets/toasts
 import ../rules/changes { Change }
-import ../rules/delivery_form { Slip }
 import ../rules/keying { find_order }
 import ../rules/order_form { ItemForm, OrderForm }
-import ../rules/refusal { Refusal }
+import ../rules/refusal { Refusal, Slip }
 import ../store
-import ./invoice_header { SupplierField }
+import ./supplier_field { SupplierField }
 
 // With `is_new`, `number` is only a suggestion.
 pub view OrderDialog(number: Str, is_new: Bool, on.close) {

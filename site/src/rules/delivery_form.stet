@@ -3,14 +3,12 @@ import time { Date }
 import ./books { Books }
 import ./documents { Delivery, Item, Order, Pieces, Receipt, Unit, name_key }
 import ./money { Money, read_count }
+import ./refusal { Slip }
 
 // `received` is in `unit`. `rejected` is always in pieces, since often only part of a box is bad.
 pub data Tally { key item: Text, received: Text = "", unit: Unit, rejected: Text = "" }
 
 pub data DeliveryForm { note: Text, date: Date?, tallies: List<Tally> }
-
-// Something that's wrong with a form, in words for the clerk.
-pub data Slip { message: Text }
 
 pub fn blank_tallies(order: Order) -> List<Tally> {
   order.items.map(item => Tally { item: item.code, unit: item.unit })

@@ -1,10 +1,10 @@
 // An order as it's being typed.
-import ./delivery_form { Slip }
 import ./documents { BoxSize, Item, Order, Tolerance, Unit, is_same_name, name_key }
 import ./draft { read_quantity }
 import ./money {
   dollars, percent_text, price_text, read_count, read_money, read_percent, read_price,
 }
+import ./refusal { Slip }
 
 pub data ItemForm {
   code: Text = "",

@@ -1,5 +1,8 @@
-// Why the books won't take a change.
+// Why a form can't be read, or the books won't take a change.
 import ./money { Money, dollars }
+
+// Something that's wrong with a form, in words for the clerk.
+pub data Slip { message: Text }
 
 pub type Refusal =
   | repeated_order(order: Text)
