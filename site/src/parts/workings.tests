@@ -62,6 +62,7 @@ test "the current line shows the deliveries that it draws on" {
     "DN-5547 2027-02-16 100 to this invoice 400 unbilled",
     "DN-5580 2027-02-25 250 unbilled",
   ]
+  expect lengths(tab, ".lots li:nth-child(2) .bar") == ["0%", "13.33%", "53.33%", "0%"]
   tab.click(grid_cell(3, 3))
   expect tab.texts(css(".lots li")) == ["DN-5547 2027-02-16 60 to this invoice 12 rejected"]
   expect lengths(tab, ".lots .bar") == ["0%", "83.33%", "0%", "16.67%"]

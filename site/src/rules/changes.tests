@@ -1,4 +1,4 @@
-import ./documents { Quantity }
+import ./documents { Delivery, Invoice, Line, Quantity }
 import ./helpers { acme_invoice, glove_delivery, glove_line, glove_order, march }
 import ./journal { Release }
 import ./ledger { Suspicion }
@@ -83,4 +83,17 @@ test "an invoice that came before its order is matched once that's entered" {
   apply(edit journal, :add_order(glove_order()))
   apply(edit journal, :enter(:delivery(glove_delivery("DN-1", 2, 50))))
   expect due_and_held(journal) == (100, 40)
+}
+
+test "a payment can't be moved to another supplier's invoice" {
+  var journal = part_paid()
+  apply(edit journal, :add_order(Order { ..glove_order(), number: "PO-2", supplier: "Apex" }))
+  apply(edit journal, :enter(:delivery(Delivery {
+    ..glove_delivery("DN-1", 2, 50),
+    order: "PO-2",
+  })))
+
+  lines: List<Line> = [Line { ..glove_line(5, :box, 20), order: "PO-2" }]
+  moved = Event.invoice(Invoice { ..acme_invoice("A-1", 3, lines), supplier: "Apex" })
+  expect apply(edit journal, :correct(2, moved)) fails Refusal.paid_invoice_changed("A-1")
 }

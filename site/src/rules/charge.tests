@@ -60,3 +60,7 @@ test "the largest line doesn't overflow" {
 
   expect matched(terms, 10_000_000_000).payable == 1_000_000_000_000
 }
+
+test "a price that's only just too high doesn't read as being at the limit" {
+  expect gloves(1, :box, 30.6001).markup() == 2.01
+}

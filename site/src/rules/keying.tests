@@ -41,3 +41,8 @@ test "cells are tidied, and what can't be read is kept as it was typed" {
 test "clearing the last row drops it" {
   expect keyed([(3, :price, "2"), (3, :price, "")]).lines.is_empty()
 }
+
+test "the supplier's own orders are offered first" {
+  all = orders() + [Order { ..glove_order(), number: "PO-1042", supplier: "Apex" }]
+  expect orders_like(all, "Acme", "104").map(order => order.number) == ["PO-1041", "PO-1042"]
+}

@@ -53,3 +53,7 @@ test "one supplier can't draw on another's order" {
   ledger.post(1, Invoice { ..acme_invoice("A-1", 3, [glove_line(3, :box, 20)]), supplier: "Apex" })
   expect ledger.matched() == []
 }
+
+test "a supplier is known whatever its case and punctuation" {
+  expect placement(with_order().accounts, "ACME.", glove_line(1, :box, 20)) == :at(0)
+}

@@ -73,3 +73,22 @@ test "a paid invoice can't be corrected to less than was paid" {
   tab.click("Post correction")
   expect last_toast(tab) == reason and tab.address() == "/"
 }
+
+test "a part-paid invoice shows what's paid while it's being corrected" {
+  tab = open_tab("/invoices/9")
+  tab.click("Record $1,650.00 as paid")
+  tab.click("Correct")
+  tab.click("Replace")
+  expect totals(tab) == ["$2,242.50", "$1,650.00", "$0.00", "$592.50"]
+}
+
+test "a correction of an invoice that has since been removed is posted as a new one" {
+  tab = open_tab("/invoices/8")
+  tab.click("Correct")
+  tab.click("Replace")
+  tab.visit("/invoices/8")
+  tab.click("Remove")
+  tab.click("Key")
+  tab.click("Post invoice")
+  expect last_toast(tab) == "Posted KF-7745: $842.40 payable, $0.00 held."
+}
