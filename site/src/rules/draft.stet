@@ -68,6 +68,8 @@ pub fn KeyedLine.gap(self) -> Field? {
 }
 
 pub fn KeyedLine.line(self) -> Line? {
+  claim if @gap() is none { (result is none) == @is_blank() }
+
   if @gap() is not none { return none }
   Line {
     order: @order,
@@ -95,11 +97,17 @@ pub fn Draft.is_blank(self) -> Bool { self == Draft { date: @date } }
 
 // The invoice so far, which has only the lines that are complete.
 pub fn Draft.invoice(self, today: Date) -> Invoice {
-  lines = @lines.filter_map(keyed => keyed.line())
+  lines = @complete_lines()
   Invoice { supplier: @supplier.trim(), number: @number.trim(), date: @date else today, lines }
 }
 
-fn Draft.lines_total(self) -> Money { @lines.filter_map(it => it.line()).sum(it => it.amount()) }
+fn Draft.complete_lines(self) -> List<Line> {
+  claim result.size == @lines.count(keyed => keyed.line() is not none)
+
+  @lines.filter_map(keyed => keyed.line())
+}
+
+fn Draft.lines_total(self) -> Money { @complete_lines().sum(line => line.amount()) }
 
 pub type Problem =
   | no_supplier
@@ -112,6 +120,12 @@ pub type Problem =
 
 // The first thing that keeps the draft from being posted.
 pub fn Draft.problem(self) -> Problem? {
+  spec billed = @complete_lines().sum(line => line.amount().units)
+  claim if result is none { read_money(@total)?.units == billed and @date is not none }
+  claim if result is none {
+    every keyed in @lines { keyed.gap() is none }
+  }
+
   if name_key(@supplier).is_empty() { return :no_supplier }
   if name_key(@number).is_empty() { return :no_number }
   if @date is none { return :no_date }
@@ -123,6 +137,16 @@ pub fn Draft.problem(self) -> Problem? {
   if @lines.all(keyed => keyed.is_blank()) { return :no_lines }
   if @lines_total() != total { return :unbalanced(@lines_total(), total) }
   none
+}
+
+// The harm that must never happen: posting more than the supplier asked for, or losing a line.
+pub proof fn posts_what_is_printed(draft: Draft, today: Date) {
+  require draft.problem() is none
+
+  spec invoice = draft.invoice(today)
+  claim read_money(draft.total)?.units == invoice.lines.sum(line => line.amount().units)
+  claim invoice.date == draft.date
+  claim invoice.lines.size == draft.lines.count(keyed => not keyed.is_blank())
 }
 
 pub fn Problem.message(self) -> Text {

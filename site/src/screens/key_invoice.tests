@@ -28,6 +28,15 @@ test "an invoice that doesn't add up isn't posted, and the shortcut keeps the op
   expect last_toast(tab) == "Posted HP-20934: $2,557.75 payable, $472.80 held."
 }
 
+test "an invoice whose lines come to more than its printed total isn't posted" {
+  tab = open_tab("/")
+  tab.type("Printed total", "3,061.79")
+  tab.click("Post invoice")
+  expect tab.texts(css("#readiness")) == ["The lines come to $0.01 more than the printed total."]
+  tab.click("Invoices")
+  expect rows(tab, "main").size == 5
+}
+
 test "posting goes to a half-keyed line" {
   tab = open_tab("/")
   tab.click(grid_cell(5, 2))
