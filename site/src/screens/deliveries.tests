@@ -56,6 +56,16 @@ test "each slip is explained, and the same note can't be entered twice" {
   expect rows(tab, "main").size == 6
 }
 
+test "a delivery that's opened and saved keeps its rejected pieces on hold" {
+  tab = open_tab("/deliveries")
+  tab.click("BW-881")
+  expect tab.value("GLV-NIT rejected") == "24" and tab.value("GOG-CLR rejected") == ""
+  expect tab.texts(css(".clearances li")) == ["This changes no hold on a posted invoice."]
+  tab.click("Save delivery")
+  tab.click("Invoices")
+  expect totals(tab) == ["$7,152.40", "$1,825.00", "$2,492.40", "$2,835.00"]
+}
+
 test "pieces that are rejected later go back on hold" {
   tab = open_tab("/deliveries")
   tab.click("BW-881")
