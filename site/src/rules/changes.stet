@@ -58,10 +58,14 @@ fn new_id(edit journal: Journal) -> Int {
 fn correct(edit journal: Journal, id: Int, event: Event) {
   if not journal.events.has(id) { fail Refusal.missing }
   journal.events[id] = event
-  _ = Books.of(journal) catch _ {
-    journal.events.retain((other, _) => other != id)
-    journal.events[id] = event
-  }
+  _ = Books.of(journal) catch _ { send_to_back(edit journal.events, id) }
+}
+
+// An invoice's releases go with it, since one that came before the invoice would release nothing.
+fn send_to_back(edit events: Map<Int, Event>, id: Int) {
+  moving = events.filter((other, event) => other == id or event.released() == id)
+  events.retain((other, _) => not moving.has(other))
+  for other, event in moving { events[other] = event }
 }
 
 // Pays whatever is due on each of these invoices.

@@ -77,6 +77,19 @@ test "a released invoice is held again if it's corrected to its twin's number" {
   expect Books.of(journal).standings[3].verdict.suspicion is not none
 }
 
+test "a released invoice stays released when a correction sends it to the back" {
+  var journal = part_delivered()
+  apply(edit journal, :correct(2, boxes("A-1", 3, 1)))
+  apply(edit journal, :enter(boxes("A-1", 4, 1)))
+  dismissed = Suspicion { twin: 2, likeness: :same_number }
+  apply(edit journal, :enter(:release(Release { invoice: 3, dismissed })))
+  apply(edit journal, :enter(boxes("A-2", 20, 3)))
+  apply(edit journal, :pay([2, 3, 5], march(21)))
+  apply(edit journal, :correct(3, boxes("A-1", 4, 2)))
+  expect Books.of(journal).standings[3].verdict.reasons() == [:undelivered]
+  expect due_and_held(journal) == (0, 20)
+}
+
 test "an invoice that came before its order is matched once that's entered" {
   var journal = Journal.empty()
   apply(edit journal, :enter(boxes("A-1", 3, 7)))

@@ -10,6 +10,12 @@ pub type Event is Json = delivery(Delivery) | invoice(Invoice) | release(Release
 
 pub data Release is Json { invoice: Int, dismissed: Suspicion }
 
+// The id of the invoice that this releases.
+pub fn Event.released(self) -> Int? {
+  :release(release) = self else return none
+  release.invoice
+}
+
 // The payments that were recorded together share a `run`.
 pub data Payment is Json {
   run: Int,
