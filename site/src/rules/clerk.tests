@@ -1,0 +1,146 @@
+// A clerk who does anything at random, good or bad, to a few small orders.
+import random { Rng }
+import time { Date }
+import ./books { Books }
+import ./changes { Change }
+import ./documents { Delivery, Invoice, Item, Line, Order, Receipt, Tolerance, Unit }
+import ./helpers { march }
+import ./journal { Event, Journal, Release }
+import ./money { Hundredths, Money, TenThousandths }
+
+const codes: List<Text> = ["A", "B", "C", "D", "E", "F"]
+
+pub type Clerk { rng: Rng }
+
+pub fn Clerk.new(seed: Int) -> Clerk { Clerk { rng: random.new(seed) } }
+
+pub fn Clerk.opening_journal(edit self) -> Journal {
+  orders: List<Order> = [@order("PO-1", "Acme"), @order("PO-2", "Acme"), @order("PO-3", "Apex")]
+  Journal { ..Journal.empty(), orders }
+}
+
+pub fn Clerk.change(edit self, journal: Journal, books: Books) -> Change {
+  @attempt(journal, books) else :enter(:invoice(@invoice(journal)))
+}
+
+// It's none if the books have nothing for the chosen change to be made to.
+fn Clerk.attempt(edit self, journal: Journal, books: Books) -> Change? {
+  invoices = books.standings.keys()
+  deliveries = journal.events.keys().filter(id => journal.delivery(id) is not none)
+  match @rng.below(28) {
+    0..=5 => :enter(:delivery(@delivery(try @rng.choice(journal.orders))))
+    6..=9 => :enter(:invoice(@invoice(journal)))
+    10..=11 => :enter(:invoice(@resent(try journal.invoice(try @rng.choice(invoices)))))
+    12..=13 => {
+      suspects = books.standings.filter_map((id, it) => {
+        Release { invoice: id, dismissed: try it.verdict.suspicion }
+      })
+
+      :enter(:release(try @rng.choice(suspects)))
+    }
+    14..=17 => :pay(invoices.filter(_ => @rng.chance(0.6)), @date(30))
+    18 => :cancel_run((try @rng.choice(journal.payments)).run)
+    19..=22 => {
+      id = try @rng.choice(invoices)
+      :correct(id, :invoice(@corrected(journal, try journal.invoice(id))))
+    }
+    23 => {
+      id = try @rng.choice(deliveries)
+      was = try journal.delivery(id)
+      :correct(id, :delivery(@delivery(books.ledger.accounts[was.order].order)))
+    }
+    24 => :remove(try @rng.choice(journal.events.keys()))
+    25 => :amend_order(@amended(try @rng.choice(journal.orders)))
+    26 => :add_order(@order("PO-{@rng.between(3, 4)}", "Apex"))
+    else => :remove_order("PO-{@rng.between(1, 4)}")
+  }
+}
+
+fn Clerk.pick<T: Copy>(edit self, choices: [T]) -> T {
+  @rng.choice(choices) else panic("there's a choice")
+}
+
+fn Clerk.date(edit self, days: Int) -> Date {
+  march(1).plus_days(@rng.below(days)) else panic("that's a date")
+}
+
+// The orders share their codes, in different places, so that a paper taken to the wrong one shows.
+fn Clerk.order(edit self, number: Str, supplier: Str) -> Order {
+  items = @rng.sample(codes, @pick([1, 2, 2, 6])).map(code => @item(code))
+  Order { number, supplier, tolerance: @tolerance(), items }
+}
+
+fn Clerk.tolerance(edit self) -> Tolerance {
+  percent = Hundredths.units(@pick([0, 250, 400, 400]))
+  Tolerance { percent, cash: Money.units(@pick([0, 30, 100, 500])) }
+}
+
+// A piece costs about $3, and seldom a whole number of cents.
+fn Clerk.item(edit self, code: Str) -> Item {
+  (box_size, unit) = (@pick([3, 4, 7]), @pick(Unit.all))
+  per = if unit == :box { box_size } else { 1 }
+  price = TenThousandths.units(per * 30_000 + @rng.below(100) * 25)
+  Item { code, name: "", box_size, quantity: @rng.between(10, 24) / per, unit, price }
+}
+
+fn Clerk.amended(edit self, take order: Order) -> Order {
+  at = @rng.below(order.items.size)
+  match @rng.below(4) {
+    0 => order.tolerance = @tolerance()
+    1 => order.items[at] = @item(order.items[at].code)
+    2 => order.items.reverse()
+    else => return @order(order.number, @pick(["Acme", "Apex"]))
+  }
+
+  order
+}
+
+// With so few notes, some are entered twice, and often with other items.
+fn Clerk.delivery(edit self, order: Order) -> Delivery {
+  receipts = @rng.sample(order.items, @rng.between(1, order.items.size)).map(item => {
+    received = @rng.between(1, 12)
+    rejected = if @rng.chance(0.5) { @rng.between(0, received) } else { 0 }
+    Receipt { item: item.code, received, rejected }
+  })
+
+  note = "{@pick(["DN-", "dn "])}{@rng.below(12)}"
+  Delivery { note, order: order.number, date: @date(5), receipts }
+}
+
+// Most lines are for an item on one of the supplier's orders, at 2% under its price to 6% over.
+fn Clerk.line(edit self, journal: Journal, supplier: Str) -> Line {
+  own = journal.orders.filter(it => it.supplier.equals_no_case_ascii(supplier))
+  order = (if @rng.chance(0.9) { @rng.choice(own) } else { none })
+    else @order("PO-{@rng.between(1, 4)}", supplier)
+  (item, unit) = (@pick(order.items), @pick(Unit.all))
+  agreed = item.price.units * item.pieces_in(unit) / item.pieces_in(item.unit)
+  price = TenThousandths.units(agreed * @pick([980, 1000, 1000, 1010, 1025, 1040, 1060]) / 1000)
+  quantity = @rng.between(1, if unit == :box { 2 } else { 8 })
+  Line { order: order.number, item: item.code, quantity, unit, price }
+}
+
+pub fn Clerk.invoice(edit self, journal: Journal) -> Invoice {
+  supplier = @pick(["Acme", "Acme", "ACME", "Apex"])
+  lines = List.filled_by(@pick([1, 1, 2, 3, 5]), _ => @line(journal, supplier))
+  Invoice { supplier, number: "N-{@rng.between(11, 99)}", date: @date(30), lines }
+}
+
+// It comes again with the same number, nearly the same number, or another.
+pub fn Clerk.resent(edit self, invoice: Invoice) -> Invoice {
+  digits = invoice.number[2..]
+  number = @pick(["n {digits}", "R-{digits[1..]}{digits[..1]}", "N-{@rng.between(11, 99)}"])
+  Invoice { ..invoice, number, date: @date(30) }
+}
+
+pub fn Clerk.corrected(edit self, journal: Journal, take invoice: Invoice) -> Invoice {
+  at = @rng.below(invoice.lines.size)
+  match @rng.below(6) {
+    0 => return @invoice(journal)
+    1 => return @resent(invoice)
+    2 => invoice.lines[at] = @line(journal, invoice.supplier)
+    3 => invoice.lines.push(@line(journal, invoice.supplier))
+    else => invoice.lines[at].quantity += 3
+  }
+
+  invoice
+}

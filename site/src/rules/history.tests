@@ -1,0 +1,97 @@
+// Whole histories of the books, with every kind of change, compared with the model at each step.
+import ./books { Books, Standing }
+import ./changes { Change, apply }
+import ./clerk { Clerk }
+import ./journal { Journal }
+import ./model { LineOutcome, Outcome }
+import ./verdict { LineVerdict, Reason }
+
+const steps = 50
+
+fn notes_drawn(books: Books, verdict: LineVerdict) -> List<Text> {
+  charge = verdict.charge else return []
+  lots = books.ledger.accounts[verdict.line.order].stocks[charge.place].lots
+  notes = lots.flat_map(lot => {
+    List.filled(
+      lot.draws.sum(it => if it.source == charge.source { it.pieces } else { 0 }),
+      lot.note,
+    )
+  })
+
+  expect notes.size == charge.matched
+  notes.sorted()
+}
+
+fn outcome_of(books: Books, standing: Standing) -> Outcome {
+  verdict = standing.verdict
+  lines = verdict.lines.map(line => LineOutcome {
+    notes: notes_drawn(books, line),
+    payable: line.payable.units,
+    holds: line.holds.map(hold => (hold.reason, hold.amount.units)),
+  })
+
+  Outcome { id: verdict.id, suspicion: verdict.suspicion, paid: standing.paid.units, lines }
+}
+
+test "the books agree with the model after every change" (seed: Int) {
+  var clerk = Clerk(seed)
+  var journal = clerk.opening_journal(), books = Books.of(journal)
+  for _ in 0..steps {
+    change = clerk.change(journal, books)
+    expected = model.after(journal, change)
+    apply(edit journal, change) catch _ {
+      expect expected is none
+      continue
+    }
+
+    expect journal == expected and journal.events.keys() == expected?.events.keys()
+    books = Books.of(journal)
+    expect books.standings.map((_, it) => outcome_of(books, it)) == model.outcomes(journal)
+  }
+}
+
+fn kind_of(change: Change) -> Text {
+  match change {
+    :enter(:release(_)) => "release"
+    else => "{change}".cut('(').0
+  }
+}
+
+// If the clerk never got somewhere, the test above would pass without having looked there.
+test "those histories reach every kind of change, refusal and hold" {
+  var seen = Set<Text>()
+  for seed in 0..40 {
+    var clerk = Clerk(seed)
+    var journal = clerk.opening_journal(), books = Books.of(journal)
+    for _ in 0..steps {
+      (change, before) = (clerk.change(journal, books), copy journal)
+      apply(edit journal, change) catch refusal {
+        seen.add("{refusal}".cut('(').0)
+        continue
+      }
+
+      books = Books.of(journal)
+      if journal != before { seen.add(kind_of(change)) }
+      if change is :correct(_, _) and journal.events.keys() != before.events.keys() {
+        seen.add("sent to the back")
+      }
+
+      if change is :cancel_run(run) and journal.payments.any(it => it.run > run) {
+        seen.add("earlier run taken back")
+      }
+
+      for _, standing in books.standings {
+        for reason in standing.verdict.reasons() { seen.add(reason.name) }
+      }
+    }
+  }
+
+  changes = "add_order amend_order remove_order enter release correct remove pay cancel_run"
+  refusals = """
+    repeated_order repeated_note delivered_without_order delivered_without_item overpaid
+    paid_invoice_changed
+    """
+  for kind in "{changes} {refusals}".words() { expect seen.has(kind) }
+  expect Reason.all.all(reason => seen.has(reason.name))
+  expect seen.has("sent to the back") and seen.has("earlier run taken back")
+}

@@ -1,0 +1,278 @@
+// The README's rules, worked slowly and a piece at a time. This must call none of the code that it
+// checks, or one slip would change both. It only takes the journal's plain data.
+import time { Date }
+import ./changes { Change }
+import ./documents { Delivery, Invoice, Item, Line, Order, Unit }
+import ./duplicates { Likeness }
+import ./journal { Event, Journal, Payment }
+import ./ledger { Suspicion }
+import ./money { Money }
+import ./verdict { Reason }
+
+// `notes` has a delivery note for each piece that's payable. Amounts are in cents.
+pub data LineOutcome { notes: List<Text> = [], payable: Int = 0, holds: List<(Reason, Int)> = [] }
+pub data Outcome { id: Int, suspicion: Suspicion?, paid: Int, lines: List<LineOutcome> }
+
+pub fn Outcome.due(self) -> Int { @lines.sum(line => line.payable) - @paid }
+
+data Piece { item: Text, date: Date, note: Text, is_rejected: Bool, is_taken: Bool = false }
+data Claimant {
+  id: Int,
+  position: Int,
+  line: Line,
+  item: Item,
+  notes: List<Text> = [],
+  payable: Int = 0,
+}
+data Folder {
+  order: Order,
+  notes: List<Text> = [],
+  pieces: List<Piece> = [],
+  queue: List<Claimant> = [],
+}
+data Entry { id: Int, invoice: Invoice, suspicion: Suspicion? }
+
+fn plain(name: Str) -> List<u8> {
+  name.lower_ascii().bytes.filter(c => c is 'a'..='z' | '0'..='9')
+}
+
+fn size_of(unit: Unit, item: Item) -> Int { if unit == :box { item.box_size } else { 1 } }
+
+fn cents(line: Line) -> Int { (line.quantity * line.price.units + 50) / 100 }
+
+fn Claimant.wanted(self) -> Int { @line.quantity * size_of(@line.unit, @item) }
+
+fn Claimant.asked(self, pieces: Int) -> Int { cents(@line) * pieces / @wanted() }
+
+// Its pieces at the order's price, with a margin in hundredths of a percent.
+fn Claimant.worth(self, margin: Int) -> Int {
+  @notes.size * @item.price.units * (10_000 + margin) / (size_of(@item.unit, @item) * 1_000_000)
+}
+
+fn Claimant.most(self, order: Order) -> Int {
+  margin = order.tolerance.percent.units
+  is_tolerated = @line.price.units * size_of(@item.unit, @item) * 10_000
+    <= @item.price.units * size_of(@line.unit, @item) * (10_000 + margin)
+  min(@asked(@notes.size), @worth(if is_tolerated { margin } else { 0 }))
+}
+
+fn Folder.settle(edit self) {
+  @pieces.sort_by(piece => piece.date)
+  for edit claimant in @queue {
+    item = copy claimant.item
+    var room = item.quantity * size_of(item.unit, item)
+      - @pieces.count(piece => piece.item == item.code and piece.is_taken)
+    for edit piece in @pieces {
+      if room == 0 or claimant.notes.size == claimant.wanted() { break }
+      if piece.item != item.code or piece.is_rejected or piece.is_taken { continue }
+      piece.is_taken = true
+      claimant.notes.push(piece.note)
+      room -= 1
+    }
+
+    undisputed = min(claimant.asked(claimant.notes.size), claimant.worth(0))
+    claimant.payable = max(claimant.payable, undisputed)
+  }
+
+  var allowance = @order.tolerance.cash.units - @queue.sum(it => max(0, it.payable - it.worth(0)))
+  for edit claimant in @queue {
+    extra = min(allowance, claimant.most(@order) - claimant.payable)
+    claimant.payable += extra
+    allowance -= extra
+  }
+}
+
+// Returns false if the note can't be taken.
+fn Folder.deliver(edit self, delivery: Delivery) -> Bool {
+  Delivery { note, date, receipts, .. } = delivery
+  if @notes.any(earlier => plain(earlier) == plain(note)) { return false }
+  @notes.push(note)
+  for receipt in receipts {
+    if not @order.items.any(item => item.code == receipt.item) { return false }
+    for at in 0..receipt.received {
+      @pieces.push(Piece { item: receipt.item, date, note, is_rejected: at < receipt.rejected })
+    }
+
+    @settle()
+  }
+
+  true
+}
+
+fn join_queues(edit folders: List<Folder>, id: Int, invoice: Invoice) {
+  for position, line in invoice.lines {
+    for edit folder in folders {
+      if folder.order.number != line.order { continue }
+      if plain(folder.order.supplier) != plain(invoice.supplier) { continue }
+      item = folder.order.items.first_where(item => item.code == line.item) else continue
+      folder.queue.push(Claimant { id, position, line, item })
+      folder.settle()
+    }
+  }
+}
+
+// Leading zeros don't count, so 03 isn't 30 with its digits swapped.
+fn digits_in(number: Str) -> List<u8> {
+  digits = number.bytes.filter(c => c.is_digit())
+  digits[digits.find_where(c => c != '0') else digits.size..]
+}
+
+// Numbers that differ only by look-alike letters or leading zeros are left to duplicates.tests.
+fn likeness(a: Invoice, b: Invoice) -> Likeness? {
+  if plain(a.supplier) != plain(b.supplier) { return none }
+  if plain(a.number) == plain(b.number) { return :same_number }
+  if a.lines.sum(cents) != b.lines.sum(cents) { return none }
+
+  digits = digits_in(a.number)
+  for at in 0..digits.size {
+    var swapped = copy digits
+    swapped.swap(max(0, at - 1), at)
+    if swapped == digits_in(b.number) { return :similar_number }
+  }
+
+  if time.days_between(a.date, b.date).abs() <= 7 { :close_date } else { none }
+}
+
+fn suspicion_of(invoice: Invoice, earlier: [Entry]) -> Suspicion? {
+  for sign in [Likeness.same_number, :similar_number, :close_date] {
+    for entry in earlier {
+      if likeness(invoice, entry.invoice) == sign {
+        return Suspicion { twin: entry.id, likeness: sign }
+      }
+    }
+  }
+
+  none
+}
+
+// What each of a line's waiting pieces is held for, when the lines before it have had their turn.
+fn Folder.waits(self, turn: Int) -> List<Reason> {
+  item = @queue[turn].item
+  came = @pieces.filter(piece => piece.item == item.code)
+  var row = List.filled(came.count(piece => not piece.is_taken), Reason.rejected)
+  row += List.filled(item.quantity * size_of(item.unit, item), Reason.undelivered)
+  row.truncate(item.quantity * size_of(item.unit, item) - came.count(piece => piece.is_taken))
+
+  ahead = @queue[..turn].filter(it => it.item == item).sum(it => it.wanted() - it.notes.size)
+  List.filled_by(@queue[turn].wanted() - @queue[turn].notes.size, at => {
+    row.get(ahead + at) else :beyond_order
+  })
+}
+
+fn Folder.outcome(self, turn: Int) -> LineOutcome {
+  claimant = @queue[turn]
+  var holds = List<(Reason, Int)>(), pieces = claimant.notes.size
+  for reason in [Reason.rejected, :undelivered, :beyond_order] {
+    count = @waits(turn).count(wait => wait == reason)
+    holds.push((reason, claimant.asked(pieces + count) - claimant.asked(pieces)))
+    pieces += count
+  }
+
+  holds.push((:over_percent, claimant.asked(claimant.notes.size) - claimant.most(@order)))
+  holds.push((:over_cash, claimant.most(@order) - claimant.payable))
+  holds.retain(((_, amount)) => amount != 0)
+  LineOutcome { notes: claimant.notes.sorted(), payable: claimant.payable, holds }
+}
+
+fn line_outcome(folders: [Folder], entry: Entry, position: Int) -> LineOutcome {
+  line = entry.invoice.lines[position]
+  if entry.suspicion is not none { return held(line, :duplicate) }
+  folder = folders.first_where(it => it.order.number == line.order) else return held(line, :no_order)
+  if plain(folder.order.supplier) != plain(entry.invoice.supplier) {
+    return held(line, :other_supplier)
+  }
+
+  turn = folder.queue.find_where(it => it.id == entry.id and it.position == position)
+  folder.outcome(turn else return held(line, :no_item))
+}
+
+fn held(line: Line, reason: Reason) -> LineOutcome { LineOutcome { holds: [(reason, cents(line))] } }
+
+// Where each invoice stands, or none if the journal contradicts itself.
+pub fn outcomes(journal: Journal) -> List<Outcome>? {
+  if Set.of(journal.orders.map(order => order.number)).size < journal.orders.size { return none }
+  var folders = journal.orders.map(order => Folder { order }), entries = List<Entry>()
+  for id, event in journal.events {
+    match event {
+      :delivery(delivery) => {
+        at = try folders.find_where(folder => folder.order.number == delivery.order)
+        if not folders[at].deliver(delivery) { return none }
+      }
+      :invoice(invoice) => {
+        suspicion = suspicion_of(invoice, entries)
+        entries.push(Entry { id, invoice, suspicion })
+        if suspicion is none { join_queues(edit folders, id, invoice) }
+      }
+      :release(release) => for edit entry in entries {
+        Suspicion { twin, likeness: sign } = copy (entry.suspicion else continue)
+        if entry.id != release.invoice or twin != release.dismissed.twin { continue }
+        if Int(sign) < Int(release.dismissed.likeness) { continue }
+        entry.suspicion = none
+        join_queues(edit folders, entry.id, entry.invoice)
+      }
+    }
+  }
+
+  for payment in journal.payments {
+    entry = try entries.first_where(entry => entry.id == payment.invoice)
+    if entry.invoice.supplier != payment.supplier { return none }
+  }
+
+  found = entries.map(entry => Outcome {
+    id: entry.id,
+    suspicion: entry.suspicion,
+    paid: journal.payments.sum(it => if it.invoice == entry.id { it.amount.units } else { 0 }),
+    lines: List.filled_by(entry.invoice.lines.size, at => line_outcome(folders, entry, at)),
+  })
+
+  if found.any(outcome => outcome.due() < 0) { none } else { found }
+}
+
+// The journal after a change, or none if the change has to be refused.
+pub fn after(before: Journal, change: Change) -> Journal? {
+  var journal = copy before
+  match change {
+    :add_order(order) => journal.orders.push(order)
+    :amend_order(order) => {
+      at = try before.orders.find_where(it => it.number == order.number)
+      journal.orders[at] = order
+    }
+    :remove_order(number) => journal.orders = before.orders.filter(it => it.number != number)
+    :enter(event) => {
+      journal.events[before.next_id] = event
+      journal.next_id += 1
+    }
+    :correct(id, event) => {
+      if not before.events.has(id) { return none }
+      journal.events[id] = event
+      if outcomes(journal) is none {
+        turns = journal.events.map((other, it) => (other, it))
+        journal.events = Map.of_pairs(turns.sorted_by(((other, it)) => is_about(id, other, it)))
+      }
+    }
+    :remove(id) => journal.events = before.events.filter((other, _) => other != id)
+    :pay(ids, date) => {
+      for outcome in try outcomes(before) {
+        if not ids.has(outcome.id) or outcome.due() == 0 { continue }
+        :invoice(invoice) = before.events[outcome.id] else panic("that's an invoice")
+        journal.payments.push(Payment {
+          run: before.next_id,
+          date,
+          invoice: outcome.id,
+          supplier: invoice.supplier,
+          number: invoice.number,
+          amount: Money.units(outcome.due()),
+        })
+      }
+
+      journal.next_id += 1
+    }
+    :cancel_run(run) => journal.payments = before.payments.filter(it => it.run != run)
+  }
+
+  if outcomes(journal) is none { none } else { journal }
+}
+
+fn is_about(paper: Int, id: Int, event: Event) -> Bool {
+  if event is :release(release) { release.invoice == paper or id == paper } else { id == paper }
+}
