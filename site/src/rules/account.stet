@@ -3,7 +3,7 @@ import time { Date }
 import ./charge { Charge, Terms }
 import ./documents { Line, Order, Pieces }
 import ./money { Money }
-import ./stock { Source, Stock, accepted_in, drawn_from }
+import ./stock { Source, Stock, accepted_in, drawn_from, notes_of }
 
 // `stocks` has one entry for each of the order's items. `charges` is in the order of posting, which
 // is also the order in which they get pieces and tolerance.
@@ -40,7 +40,25 @@ spec fn are_later(charges: [Charge], earlier: [Charge]) -> Bool {
   charges.size >= earlier.size and every i, charge in earlier { charges[i].is_later_than(charge) }
 }
 
+pub spec fn Account.good_pieces(self, item: Str) -> Int {
+  place = @order.place_of(item) else return 0
+  accepted_in(@stocks[place].lots)
+}
+
+pub spec fn Account.has_note(self, note: Str) -> Bool {
+  any stock in @stocks { notes_of(stock.lots).has(note) }
+}
+
+pub spec fn Account.has_deliveries_of(self, other: Account) -> Bool {
+  @order == other.order
+    and (every note: Text { @has_note(note) == other.has_note(note) })
+    and every item: Text { @good_pieces(item) == other.good_pieces(item) }
+}
+
 pub fn Account.new(order: Order) -> Account {
+  claim result.order == order and result.charges.is_empty()
+  claim every stock in result.stocks { stock.lots.is_empty() }
+
   Account { order, stocks: order.items.map(item => Stock(item.pieces())), charges: [] }
 }
 
@@ -63,6 +81,7 @@ pub fn Account.receive(
   claim accepted_in(@stocks[place].lots)
     == accepted_in((old @stocks)[place].lots) + received - rejected
   claim every at, stock in @stocks { at == place or identical(stock, (old @stocks)[at]) }
+  claim every other: Text { @has_note(other) == (other == note or old @has_note(other)) }
 
   // What was payable stays payable.
   claim are_later(@charges, old @charges) and @order == old @order
@@ -83,6 +102,8 @@ pub fn Account.bill(edit self, place: Size, source: Source, line: Line) {
   claim every at, stock in @stocks {
     accepted_in(stock.lots) == accepted_in((old @stocks)[at].lots)
   }
+
+  claim @has_deliveries_of(old self)
 
   terms = Terms { line, item: @order.items[place], percent: @order.tolerance.percent }
   @charges.push(Charge(source, place, terms))
@@ -107,6 +128,7 @@ fn share_pieces(edit charges: List<Charge>, edit stock: Stock, place: Size) {
   claim overcharge_of(charges) <= overcharge_of(old charges)
   claim stock.ordered == old stock.ordered
     and accepted_in(stock.lots) == accepted_in(old stock.lots)
+    and notes_of(stock.lots) == notes_of(old stock.lots)
 
   for at in 0..charges.size {
     edit charge = charges[at]

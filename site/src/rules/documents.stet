@@ -54,6 +54,19 @@ pub fn Order.amount(self) -> Money { @items.sum(item => item.amount()) }
 
 pub fn Order.place_of(self, code: Str) -> Size? { @items.find_where(item => item.code == code) }
 
+// The pieces of one order's item that this note says came and weren't rejected.
+pub spec fn Delivery.good_pieces(self, order: Str, item: Str) -> Int {
+  if @order == order { good_pieces_in(@receipts, item) } else { 0 }
+}
+
+pub spec fn good_pieces_in(receipts: [Receipt], item: Str) -> Int {
+  receipts.sum(receipt => if receipt.item == item {
+    receipt.received - receipt.rejected
+  } else {
+    0
+  })
+}
+
 pub fn Line.amount(self) -> Money { extended(@quantity, @price) }
 
 pub fn Invoice.total(self) -> Money { @lines.sum(line => line.amount()) }

@@ -1,7 +1,7 @@
 // Every order's account, and the invoices that have been posted to them.
 import json { Json }
 import ./account { Account }
-import ./documents { Delivery, Invoice, Line, Order, is_same_name, name_key }
+import ./documents { Delivery, Invoice, Line, Order, good_pieces_in, is_same_name, name_key }
 import ./duplicates { Fingerprint, Likeness }
 import ./refusal { Refusal }
 import ./stock { Source }
@@ -19,10 +19,48 @@ pub type Ledger {
   pub readonly accounts: Map<Text, Account> = Map(),
   pub readonly invoices: Map<Int, Posted> = Map(),
 }
+  claim every number, account in @accounts {
+    account.order.number == number and has_distinct_codes(account.order)
+  }
 
-pub fn Ledger.new() -> Ledger { Ledger {} }
+spec fn has_distinct_codes(order: Order) -> Bool {
+  every place, item in order.items { order.place_of(item.code) == place }
+}
+
+pub spec fn Ledger.order(self, number: Str) -> Order? { @accounts.get(number)?.order }
+
+pub spec fn Ledger.good_pieces(self, order: Str, item: Str) -> Int {
+  @accounts.get(order)?.good_pieces(item) else 0
+}
+
+pub spec fn Ledger.has_note(self, order: Str, note: Str) -> Bool {
+  @accounts.get(order)?.has_note(note) else false
+}
+
+// Billing changes nothing about what was ordered or delivered.
+pub spec fn has_same_deliveries(a: Map<Text, Account>, b: Map<Text, Account>) -> Bool {
+  (every number: Text { a.has(number) == b.has(number) })
+    and every number, account in a { account.has_deliveries_of(b[number]) }
+}
+
+pub fn Ledger.new() -> Ledger {
+  claim result.accounts.is_empty() and result.invoices.is_empty()
+
+  Ledger {}
+}
 
 pub fn Ledger.open(edit self, order: Order) {
+  claim if succeeds {
+    old @order(order.number) is none and @order(order.number) == order
+  }
+
+  claim every other: Text { other == order.number or @order(other) == old @order(other) }
+  claim every number: Text, item: Text {
+    @good_pieces(number, item) == old @good_pieces(number, item)
+  }
+
+  claim identical(@invoices, old @invoices)
+
   if @accounts.has(order.number) { fail Refusal.repeated_order(order.number) }
   for place, item in order.items {
     if order.place_of(item.code) != place { fail Refusal.repeated_item(item.code) }
@@ -33,13 +71,48 @@ pub fn Ledger.open(edit self, order: Order) {
 
 // A note that's entered twice would let its pieces be paid for twice, so it's refused.
 pub fn Ledger.receive(edit self, delivery: Delivery) {
+  // Each item of each order gains the good pieces that the note has for it, and no others.
+  claim if succeeds {
+    every number: Text, item: Text {
+      @good_pieces(number, item)
+        == old @good_pieces(number, item) + delivery.good_pieces(number, item)
+    }
+  }
+
+  // A note is refused if the order has had one of that name, whichever items either was for.
+  claim every note: Text {
+    if succeeds and old @has_note(delivery.order, note) { not is_same_name(note, delivery.note) }
+  }
+
+  claim if succeeds and not delivery.receipts.is_empty() {
+    @has_note(delivery.order, delivery.note)
+  }
+
+  claim every number: Text, note: Text {
+    if old @has_note(number, note) { @has_note(number, note) }
+  }
+
+  claim every number: Text { @order(number) == old @order(number) }
+  claim identical(@invoices, old @invoices)
+
   Delivery { note, order, date, receipts } = delivery
   edit account = @accounts.get(order) else fail Refusal.delivered_without_order(note, order)
   if account.stocks.any(stock => stock.lots.any(lot => is_same_name(lot.note, note))) {
     fail Refusal.repeated_note(note, order)
   }
 
-  for receipt in receipts {
+  spec before = account
+  for at, receipt in receipts {
+    invariant account.order == before.order
+    invariant at == 0 or account.has_note(note)
+    invariant every other: Text {
+      if before.has_note(other) { account.has_note(other) }
+    }
+
+    invariant every item: Text {
+      account.good_pieces(item) == before.good_pieces(item) + good_pieces_in(receipts[..at], item)
+    }
+
     place = account.order.place_of(receipt.item)
       else fail Refusal.delivered_without_item(note, receipt.item)
     account.receive(place, note, date, receipt.received, receipt.rejected)
@@ -48,6 +121,11 @@ pub fn Ledger.receive(edit self, delivery: Delivery) {
 
 pub fn Ledger.post(edit self, id: Int, invoice: Invoice) {
   require not @invoices.has(id)
+  claim has_same_deliveries(@accounts, old @accounts)
+  claim @invoices.get(id)?.invoice == invoice
+  claim every other: Int {
+    other == id or @invoices.get(other) == (old @invoices).get(other)
+  }
 
   fingerprint = Fingerprint(invoice)
   suspicion = @suspicion_of(fingerprint)
@@ -61,6 +139,11 @@ pub fn Ledger.post(edit self, id: Int, invoice: Invoice) {
 // the back of the queue. If a correction has since raised a new or stronger suspicion, it stays
 // held.
 pub fn Ledger.release(edit self, id: Int, dismissed: Suspicion) {
+  claim has_same_deliveries(@accounts, old @accounts)
+  claim every other: Int {
+    @invoices.get(other)?.invoice == (old @invoices).get(other)?.invoice
+  }
+
   edit posted = @invoices.get(id) else return
   Suspicion { twin, likeness } = copy (posted.suspicion else return)
   if twin != dismissed.twin or Int(likeness) < Int(dismissed.likeness) { return }
@@ -87,6 +170,8 @@ pub fn placement(accounts: Map<Text, Account>, supplier: Str, line: Line) -> Pla
 }
 
 fn bill(edit accounts: Map<Text, Account>, id: Int, invoice: Invoice) {
+  claim has_same_deliveries(accounts, old accounts)
+
   for position, line in invoice.lines {
     :at(place) = placement(accounts, invoice.supplier, line) else continue
     accounts[line.order].bill(place, Source { invoice: id, position }, line)

@@ -1,9 +1,22 @@
+import ./documents { Item, Receipt }
 import ./helpers { acme_invoice, glove_delivery, glove_line, glove_order }
 
 fn with_order() -> Ledger {
   var ledger = Ledger()
   ledger.open(glove_order())
   ledger
+}
+
+// The items' codes are their places on the order.
+fn with_items(count: Size) -> Ledger {
+  items = List.filled_by(count, at => Item { ..glove_order().items[0], code: "{at}" })
+  var ledger = Ledger()
+  ledger.open(Order { ..glove_order(), items })
+  ledger
+}
+
+fn delivery_of(receipts: List<Receipt>) -> Delivery {
+  Delivery { ..glove_delivery("DN-1", 2, 0), receipts }
 }
 
 fn Ledger.matched(self) -> List<(Int, Int)> {
@@ -22,6 +35,23 @@ test "an order, an item or a delivery note can't be entered twice" {
   expect ledger.open(doubled) fails Refusal.repeated_item("G")
   ledger.receive(glove_delivery("DN-1", 2, 10))
   expect ledger.receive(glove_delivery("dn 1", 3, 10)) fails Refusal.repeated_note("dn 1", "PO-1")
+}
+
+test "a note can't be entered twice, whichever items it's for each time" {
+  var ledger = with_items(3)
+  ledger.receive(delivery_of([Receipt { item: each("0", "1", "2"), received: 5 }]))
+  again = delivery_of([Receipt { item: each("0", "1", "2"), received: 5 }])
+  expect ledger.receive(again) fails Refusal.repeated_note("DN-1", "PO-1")
+}
+
+test "each item of a long note keeps its own counts" {
+  var ledger = with_items(6)
+  ledger.receive(delivery_of([5, 4, 3, 2, 1, 0].map(at => {
+    Receipt { item: "{at}", received: 20 + at, rejected: 1 + at }
+  })))
+
+  expect ledger.accounts["PO-1"].stocks.map(stock => (stock.received(), stock.rejected()))
+    == [(20, 1), (21, 2), (22, 3), (23, 4), (24, 5), (25, 6)]
 }
 
 test "a probable duplicate draws nothing until it's released, and then joins the back" {

@@ -16,6 +16,7 @@ pub data Outcome { id: Int, suspicion: Suspicion?, paid: Int, lines: List<LineOu
 pub fn Outcome.due(self) -> Int { @lines.sum(line => line.payable) - @paid }
 
 data Piece { item: Text, date: Date, note: Text, is_rejected: Bool, is_taken: Bool = false }
+
 data Claimant {
   id: Int,
   position: Int,
@@ -24,19 +25,23 @@ data Claimant {
   notes: List<Text> = [],
   payable: Int = 0,
 }
+
 data Folder {
   order: Order,
   notes: List<Text> = [],
   pieces: List<Piece> = [],
   queue: List<Claimant> = [],
 }
+
 data Entry { id: Int, invoice: Invoice, suspicion: Suspicion? }
 
 fn plain(name: Str) -> List<u8> {
   name.lower_ascii().bytes.filter(c => c is 'a'..='z' | '0'..='9')
 }
 
-fn size_of(unit: Unit, item: Item) -> Int { if unit == :box { item.box_size } else { 1 } }
+fn size_of(unit: Unit, item: Item) -> Int {
+  if unit == :box { item.box_size } else { 1 }
+}
 
 fn cents(line: Line) -> Int { (line.quantity * line.price.units + 50) / 100 }
 
@@ -177,7 +182,8 @@ fn Folder.outcome(self, turn: Int) -> LineOutcome {
 fn line_outcome(folders: [Folder], entry: Entry, position: Int) -> LineOutcome {
   line = entry.invoice.lines[position]
   if entry.suspicion is not none { return held(line, :duplicate) }
-  folder = folders.first_where(it => it.order.number == line.order) else return held(line, :no_order)
+  folder =
+    folders.first_where(it => it.order.number == line.order) else return held(line, :no_order)
   if plain(folder.order.supplier) != plain(entry.invoice.supplier) {
     return held(line, :other_supplier)
   }
@@ -186,7 +192,9 @@ fn line_outcome(folders: [Folder], entry: Entry, position: Int) -> LineOutcome {
   folder.outcome(turn else return held(line, :no_item))
 }
 
-fn held(line: Line, reason: Reason) -> LineOutcome { LineOutcome { holds: [(reason, cents(line))] } }
+fn held(line: Line, reason: Reason) -> LineOutcome {
+  LineOutcome { holds: [(reason, cents(line))] }
+}
 
 // Where each invoice stands, or none if the journal contradicts itself.
 pub fn outcomes(journal: Journal) -> List<Outcome>? {

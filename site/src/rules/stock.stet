@@ -29,6 +29,8 @@ pub spec fn accepted_in(lots: [Lot]) -> Int { lots.sum(lot => lot.received - lot
 
 pub spec fn drawn_from(lots: [Lot]) -> Int { lots.sum(lot => lot.draws.sum(draw => draw.pieces)) }
 
+pub spec fn notes_of(lots: [Lot]) -> List<Text> { lots.map(lot => lot.note) }
+
 pub spec fn Stock.spare(self) -> Int { min(@ordered, accepted_in(@lots)) - drawn_from(@lots) }
 
 pub type Stock { pub readonly ordered: Pieces, pub readonly lots: List<Lot> }
@@ -61,6 +63,9 @@ pub fn Stock.receive(edit self, note: Str, date: Date, received: Pieces, rejecte
   require rejected <= received
   claim accepted_in(@lots) == accepted_in(old @lots) + received - rejected
   claim drawn_from(@lots) == drawn_from(old @lots) and @ordered == old @ordered
+  claim every other: Text {
+    notes_of(@lots).has(other) == (other == note or notes_of(old @lots).has(other))
+  }
 
   place = @lots.find_where(lot => lot.date > date) else @lots.size
   @lots.insert(place, Lot { note, date, received, rejected })
@@ -71,6 +76,7 @@ pub fn Stock.draw(edit self, source: Source, wanted: Pieces) -> Pieces {
   claim result == min(wanted, old @spare())
   claim drawn_from(@lots) == drawn_from(old @lots) + result
   claim accepted_in(@lots) == accepted_in(old @lots) and @ordered == old @ordered
+  claim notes_of(@lots) == notes_of(old @lots)
 
   count = min(wanted, @available())
   draw_oldest_first(edit @lots, source, count)
@@ -80,7 +86,7 @@ pub fn Stock.draw(edit self, source: Source, wanted: Pieces) -> Pieces {
 fn draw_oldest_first(edit lots: List<Lot>, source: Source, count: Pieces) {
   proved require count <= accepted_in(lots) - drawn_from(lots)
   claim drawn_from(lots) == drawn_from(old lots) + count
-  claim accepted_in(lots) == accepted_in(old lots)
+  claim accepted_in(lots) == accepted_in(old lots) and notes_of(lots) == notes_of(old lots)
   claim lots.size == old lots.size and every i, lot in lots { lot.date == (old lots)[i].date }
 
   // A delivery is only drawn on once every older one is used up.
@@ -93,7 +99,7 @@ fn draw_oldest_first(edit lots: List<Lot>, source: Source, count: Pieces) {
     invariant lots.size == old lots.size and every i, lot in lots { lot.date == (old lots)[i].date }
     invariant every i in at..lots.size { identical(lots[i], (old lots)[i]) }
     invariant every i in 0..at { lots[i].is_used_up() }
-    invariant accepted_in(lots) == accepted_in(old lots)
+    invariant accepted_in(lots) == accepted_in(old lots) and notes_of(lots) == notes_of(old lots)
     invariant drawn_from(lots) + left == drawn_from(old lots) + count
 
     pieces = min(left, lots[at].unbilled())
