@@ -19,6 +19,10 @@ pub type Account {
       and charge.terms.item == @order.items[charge.place]
       and charge.terms.percent == @order.tolerance.percent
   }
+  // No invoice line is in the queue twice.
+  claim every later, charge in @charges {
+    every earlier in 0..later { @charges[earlier].source != charge.source }
+  }
   // The pieces that are payable, on all the invoices together, are those that have been drawn.
   claim every place, stock in @stocks { matched_of(@charges, place) == drawn_from(stock.lots) }
   // However they're split among invoices, the overcharges stay within the cash tolerance.
@@ -36,7 +40,7 @@ spec fn matched_of(charges: [Charge], place: Int) -> Int {
 
 spec fn overcharge_of(charges: [Charge]) -> Int { charges.sum(charge => charge.overcharge().units) }
 
-spec fn are_later(charges: [Charge], earlier: [Charge]) -> Bool {
+pub spec fn are_later(charges: [Charge], earlier: [Charge]) -> Bool {
   charges.size >= earlier.size and every i, charge in earlier { charges[i].is_later_than(charge) }
 }
 
@@ -85,6 +89,7 @@ pub fn Account.receive(
 
   // What was payable stays payable.
   claim are_later(@charges, old @charges) and @order == old @order
+  claim @charges.size == old @charges.size
 
   @stocks[place].receive(note, date, received, rejected)
   share_pieces(edit @charges, edit @stocks[place], place)
@@ -93,8 +98,10 @@ pub fn Account.receive(
 
 pub fn Account.bill(edit self, place: Size, source: Source, line: Line) {
   require place < @stocks.size
+  proved require every charge in @charges { charge.source != source }
 
   claim @charges.size == old @charges.size + 1 and @order == old @order
+  claim @charges.last()?.place == place
   claim @charges.last()?.source == source and @charges.last()?.terms.line == line
 
   // A new line takes nothing from those before it, and brings no pieces with it.

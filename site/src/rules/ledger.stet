@@ -1,6 +1,7 @@
 // Every order's account, and the invoices that have been posted to them.
 import json { Json }
-import ./account { Account }
+import ./account { Account, are_later }
+import ./charge { Charge }
 import ./documents { Delivery, Invoice, Line, Order, good_pieces_in, is_same_name, name_key }
 import ./duplicates { Fingerprint, Likeness }
 import ./refusal { Refusal }
@@ -22,6 +23,24 @@ pub type Ledger {
   claim every number, account in @accounts {
     account.order.number == number and has_distinct_codes(account.order)
   }
+  // An order is only charged for lines of posted invoices, and never for a probable duplicate's.
+  claim every _, account in @accounts {
+    every charge in account.charges { is_owed(@invoices, account.order, charge) }
+  }
+
+spec fn is_owed(invoices: Map<Int, Posted>, order: Order, charge: Charge) -> Bool {
+  posted = invoices.get(charge.source.invoice) else return false
+  posted.suspicion is none and is_line_of(posted.invoice, order, charge)
+}
+
+// The charge is for the line that it names, and that line is for this item of this order.
+pub spec fn is_line_of(invoice: Invoice, order: Order, charge: Charge) -> Bool {
+  line = charge.terms.line
+  invoice.lines.get(charge.source.position) == line
+    and line.order == order.number
+    and line.item == charge.terms.item.code
+    and is_same_name(order.supplier, invoice.supplier)
+}
 
 spec fn has_distinct_codes(order: Order) -> Bool {
   every place, item in order.items { order.place_of(item.code) == place }
@@ -104,6 +123,8 @@ pub fn Ledger.receive(edit self, delivery: Delivery) {
   spec before = account
   for at, receipt in receipts {
     invariant account.order == before.order
+    invariant account.charges.size == before.charges.size
+      and are_later(account.charges, before.charges)
     invariant at == 0 or account.has_note(note)
     invariant every other: Text {
       if before.has_note(other) { account.has_note(other) }
@@ -170,10 +191,40 @@ pub fn placement(accounts: Map<Text, Account>, supplier: Str, line: Line) -> Pla
 }
 
 fn bill(edit accounts: Map<Text, Account>, id: Int, invoice: Invoice) {
+  proved require every number, account in accounts {
+    account.order.number == number
+      and every charge in account.charges { charge.source.invoice != id }
+  }
+
   claim has_same_deliveries(accounts, old accounts)
+  claim has_added_lines(accounts, old accounts, id, invoice, invoice.lines.size)
 
   for position, line in invoice.lines {
+    invariant has_same_deliveries(accounts, old accounts)
+    invariant has_added_lines(accounts, old accounts, id, invoice, position)
+
     :at(place) = placement(accounts, invoice.supplier, line) else continue
     accounts[line.order].bill(place, Source { invoice: id, position }, line)
+  }
+}
+
+// Each account has the charges that it had, and then only some of the invoice's first `count`
+// lines.
+spec fn has_added_lines(
+  accounts: Map<Text, Account>,
+  before: Map<Text, Account>,
+  id: Int,
+  invoice: Invoice,
+  count: Int,
+) -> Bool {
+  every number, account in accounts {
+    before.has(number)
+      and are_later(account.charges, before[number].charges)
+      and every turn in before[number].charges.size..account.charges.size {
+        charge = account.charges[turn]
+        charge.source.invoice == id
+          and charge.source.position < count
+          and is_line_of(invoice, account.order, charge)
+      }
   }
 }
