@@ -1,5 +1,6 @@
 // The journal played through a ledger, with the payments set against what that makes payable.
-import ./journal { Journal, Payment }
+import ./documents { Order, is_same_name }
+import ./journal { Event, Journal, Payment, paid_on }
 import ./ledger { Ledger }
 import ./money { Money }
 import ./refusal { Refusal }
@@ -11,16 +12,37 @@ pub type Standing { pub readonly verdict: Verdict, pub readonly paid: Money }
 
 // What can be paid now.
 pub fn Standing.due(self) -> Money {
-  claim result >= 0
+  claim result >= 0 and @paid + result == @verdict.payable()
 
   @verdict.payable() - @paid
 }
 
 // `standings` has every invoice, by its id.
 pub type Books { pub readonly ledger: Ledger, pub readonly standings: Map<Int, Standing> }
+  claim every id, standing in @standings {
+    standing.verdict.id == id and standing.verdict.is_drawn_from(@ledger)
+  }
+
+// The books have just the journal's orders, good pieces, invoices and payments.
+pub spec fn Books.agree_with(self, journal: Journal) -> Bool {
+  has_orders(@ledger, journal.orders)
+    and (every order: Text, item: Text {
+      @ledger.good_pieces(order, item) == journal.good_pieces(order, item)
+    })
+    and (every id: Int { @standings.get(id)?.verdict.invoice == journal.invoice(id) })
+    and (every id, standing in @standings { standing.paid.units == paid_on(journal.payments, id) })
+    and every payment in journal.payments {
+      @standings.get(payment.invoice)?.verdict.invoice.supplier == payment.supplier
+    }
+}
 
 // Fails if the journal contradicts itself, as when a paid invoice has lost its delivery.
 pub fn Books.of(journal: Journal) -> Books {
+  claim if succeeds { result.agree_with(journal) }
+  claim if succeeds {
+    every id: Int, other: Int { id == other or not journal.is_same_note(id, other) }
+  }
+
   ledger = replay(journal)
   paid = paid_by_invoice(ledger, journal.payments)
   var standings = Map<Int, Standing>()
@@ -35,25 +57,119 @@ pub fn Books.due(self) -> Money { @standings.values().sum(standing => standing.d
 
 pub fn Books.held(self) -> Money { @standings.values().sum(standing => standing.verdict.held()) }
 
+// The ledger has an account for each of these orders, and for no other.
+spec fn has_orders(ledger: Ledger, orders: [Order]) -> Bool {
+  (every order in orders { ledger.order(order.number) == order }) and every number: Text {
+    if ledger.order(number) is some(order) { orders.has(order) }
+  }
+}
+
 // Orders come first, so an invoice that arrived before its order finds it once that's entered.
 fn replay(journal: Journal) -> Ledger {
-  var ledger = Ledger()
-  for order in journal.orders { ledger.open(order) }
-  for id, event in journal.events {
-    if id >= journal.next_id { fail Refusal.damaged }
-    match event {
-      :delivery(delivery) => ledger.receive(delivery)
-      :invoice(invoice) => ledger.post(id, invoice)
-      :release(release) => ledger.release(release.invoice, release.dismissed)
+  claim if succeeds { has_orders(result, journal.orders) }
+  claim if succeeds {
+    every order: Text, item: Text {
+      result.good_pieces(order, item) == journal.good_pieces(order, item)
     }
+  }
+
+  claim if succeeds {
+    every id: Int { result.invoices.get(id)?.invoice == journal.invoice(id) }
+  }
+
+  claim if succeeds {
+    every id: Int, other: Int { id == other or not journal.is_same_note(id, other) }
+  }
+
+  var ledger = Ledger()
+  for at, order in journal.orders {
+    invariant has_orders(ledger, journal.orders[..at]) and ledger.invoices.is_empty()
+    invariant every number: Text, item: Text { ledger.good_pieces(number, item) == 0 }
+
+    ledger.open(order)
+  }
+
+  for id, event in journal.events {
+    invariant has_orders(ledger, journal.orders)
+    invariant every order: Text, item: Text {
+      ledger.good_pieces(order, item)
+          + _rest.entry_list().sum(entry => entry.value.good_pieces(order, item))
+        == journal.good_pieces(order, item)
+    }
+
+    invariant every other: Int {
+      ledger.invoices.get(other)?.invoice
+        == if _rest.has(other) { none } else { journal.invoice(other) }
+    }
+
+    invariant every other: Int {
+      if not _rest.has(other) and journal.delivery(other) is some(it) {
+        it.receipts.is_empty() or ledger.has_note(it.order, it.note)
+      }
+    }
+
+    invariant every a: Int, b: Int {
+      a == b or _rest.has(a) or _rest.has(b) or not journal.is_same_note(a, b)
+    }
+
+    if id >= journal.next_id { fail Refusal.damaged }
+    play(edit ledger, id, event)
   }
 
   ledger
 }
 
+fn play(edit ledger: Ledger, id: Int, event: Event) {
+  proved require not ledger.invoices.has(id)
+  claim every number: Text { ledger.order(number) == old ledger.order(number) }
+  claim if succeeds {
+    every order: Text, item: Text {
+      ledger.good_pieces(order, item)
+        == old ledger.good_pieces(order, item) + event.good_pieces(order, item)
+    }
+  }
+
+  claim every other: Int {
+    ledger.invoices.get(other)?.invoice
+      == if other == id and event is :invoice(invoice) {
+        invoice
+      } else {
+        (old ledger.invoices).get(other)?.invoice
+      }
+  }
+
+  claim every order: Text, note: Text {
+    if old ledger.has_note(order, note) { ledger.has_note(order, note) }
+  }
+
+  claim if succeeds and event is :delivery(it) {
+    (it.receipts.is_empty() or ledger.has_note(it.order, it.note)) and every note: Text {
+      if old ledger.has_note(it.order, note) { not is_same_name(note, it.note) }
+    }
+  }
+
+  match event {
+    :delivery(delivery) => ledger.receive(delivery)
+    :invoice(invoice) => ledger.post(id, invoice)
+    :release(release) => ledger.release(release.invoice, release.dismissed)
+  }
+}
+
 fn paid_by_invoice(ledger: Ledger, payments: [Payment]) -> Map<Int, Money> {
+  claim if succeeds {
+    every id: Int { (result.get(id) else 0).units == paid_on(payments, id) }
+  }
+
+  claim if succeeds {
+    every payment in payments {
+      ledger.invoices.get(payment.invoice)?.invoice.supplier == payment.supplier
+    }
+  }
+
   var paid = Map<Int, Money>()
-  for payment in payments {
+  for at, payment in payments {
+    invariant every id: Int { (paid.get(id) else 0).units == paid_on(payments[..at], id) }
+
     if ledger.invoices.get(payment.invoice)?.invoice.supplier != payment.supplier {
       fail Refusal.paid_invoice_changed(payment.number)
     }
@@ -65,6 +181,8 @@ fn paid_by_invoice(ledger: Ledger, payments: [Payment]) -> Map<Int, Money> {
 }
 
 fn standing(take verdict: Verdict, paid: Money) -> Standing {
+  claim if succeeds { result.verdict == verdict and result.paid == paid }
+
   payable = verdict.payable()
   if paid > payable { fail Refusal.overpaid(verdict.invoice.number, paid, payable) }
   Standing { verdict, paid }

@@ -2,7 +2,7 @@
 // else is worked out from these.
 import json { Json }
 import time { Date }
-import ./documents { Delivery, Invoice, Order }
+import ./documents { Delivery, Invoice, Order, is_same_name }
 import ./ledger { Suspicion }
 import ./money { Money }
 
@@ -46,4 +46,28 @@ pub fn Journal.invoice(self, id: Int) -> Invoice? {
 pub fn Journal.delivery(self, id: Int) -> Delivery? {
   :delivery(delivery) = try @events.get(id) else return none
   delivery
+}
+
+// What the delivery notes say came of one order's item, less what they say was rejected.
+pub spec fn Journal.good_pieces(self, order: Str, item: Str) -> Int {
+  @events.entry_list().sum(entry => entry.value.good_pieces(order, item))
+}
+
+pub spec fn Event.good_pieces(self, order: Str, item: Str) -> Int {
+  if self is :delivery(delivery) { delivery.good_pieces(order, item) } else { 0 }
+}
+
+// Whether two of the papers are the same delivery note, for the same order, with something on it.
+pub spec fn Journal.is_same_note(self, id: Int, other: Int) -> Bool {
+  a = @delivery(id) else return false
+  b = @delivery(other) else return false
+  a.order == b.order
+    and is_same_name(a.note, b.note)
+    and not a.receipts.is_empty()
+    and not b.receipts.is_empty()
+}
+
+// The cents that these payments put toward one invoice.
+pub spec fn paid_on(payments: [Payment], id: Int) -> Int {
+  payments.sum(payment => if payment.invoice == id { payment.amount.units } else { 0 })
 }

@@ -58,8 +58,24 @@ pub fn Verdict.reasons(self) -> List<Reason> {
   Reason.all.filter(reason => @lines.any(line => line.holds.any(hold => hold.reason == reason)))
 }
 
+// A line is only payable by its own charge in its order's account.
+pub spec fn Verdict.is_drawn_from(self, ledger: Ledger) -> Bool {
+  every position, line in @lines { line.is_drawn_from(ledger, @id, position) }
+}
+
+spec fn LineVerdict.is_drawn_from(self, ledger: Ledger, id: Int, position: Int) -> Bool {
+  charge = @charge else return true
+  account = ledger.accounts.get(@line.order) else return false
+  charge.source.invoice == id
+    and charge.source.position == position
+    and charge.terms.line == @line
+    and account.charges.has(charge)
+}
+
 pub fn judge(ledger: Ledger, id: Int, posted: Posted) -> Verdict {
   claim result.id == id and result.invoice == posted.invoice
+
+  claim result.suspicion == posted.suspicion and result.is_drawn_from(ledger)
 
   // Nothing is payable on a probable duplicate.
   claim posted.suspicion is none or every line in result.lines { line.payable == 0 }
@@ -75,11 +91,7 @@ fn judge_line(ledger: Ledger, posted: Posted, source: Source) -> LineVerdict {
   require source.position < posted.invoice.lines.size
   claim result.line == posted.invoice.lines[source.position]
   claim posted.suspicion is none or result.payable == 0
-
-  // A line is only payable by its own charge in its order's account.
-  claim if result.charge is some(charge) {
-    charge.source == source and ledger.accounts[result.line.order].charges.has(charge)
-  }
+  claim result.is_drawn_from(ledger, source.invoice, source.position)
 
   line = posted.invoice.lines[source.position]
   if posted.suspicion is not none { return held_whole(line, :duplicate) }
