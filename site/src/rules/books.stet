@@ -8,11 +8,11 @@ import ./verdict { Verdict, judge }
 
 pub type Standing { pub readonly verdict: Verdict, pub readonly paid: Money }
   // No more has been paid on an invoice than is payable.
-  claim @paid <= @verdict.payable()
+  claim @paid.units <= @verdict.payable_cents()
 
 // What can be paid now.
 pub fn Standing.due(self) -> Money {
-  claim result >= 0 and @paid + result == @verdict.payable()
+  claim result >= 0 and @paid.units + result.units == @verdict.payable_cents()
 
   @verdict.payable() - @paid
 }
@@ -20,7 +20,10 @@ pub fn Standing.due(self) -> Money {
 // `standings` has every invoice, by its id.
 pub type Books { pub readonly ledger: Ledger, pub readonly standings: Map<Int, Standing> }
   claim every id, standing in @standings {
-    standing.verdict.id == id and standing.verdict.is_drawn_from(@ledger)
+    standing.verdict.id == id
+      and standing.verdict.is_drawn_from(@ledger)
+      and @ledger.invoices.get(id)?.invoice == standing.verdict.invoice
+      and @ledger.invoices[id].suspicion == standing.verdict.suspicion
   }
 
 // The books have just the journal's orders, good pieces, invoices and payments.

@@ -69,7 +69,14 @@ pub spec fn good_pieces_in(receipts: [Receipt], item: Str) -> Int {
 
 pub fn Line.amount(self) -> Money { extended(@quantity, @price) }
 
-pub fn Invoice.total(self) -> Money { @lines.sum(line => line.amount()) }
+// Claims use this total, which can't overflow.
+pub spec fn Invoice.cents(self) -> Int { @lines.sum(line => line.amount().units) }
+
+pub fn Invoice.total(self) -> Money {
+  claim result.units == @cents()
+
+  @lines.sum(line => line.amount())
+}
 
 // Quantity times price, to the nearest cent, with half a cent going up.
 fn extended(quantity: Quantity, price: Price) -> Money {

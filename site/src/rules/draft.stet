@@ -144,7 +144,7 @@ pub proof fn posts_what_is_printed(draft: Draft, today: Date) {
   require draft.problem() is none
 
   spec invoice = draft.invoice(today)
-  claim read_money(draft.total)?.units == invoice.lines.sum(line => line.amount().units)
+  claim read_money(draft.total)?.units == invoice.cents()
   claim invoice.date == draft.date
   claim invoice.lines.size == draft.lines.count(keyed => not keyed.is_blank())
 }

@@ -44,11 +44,18 @@ spec fn held_by(holds: [Hold]) -> Int { holds.sum(hold => hold.amount.units) }
 
 pub fn LineVerdict.held(self) -> Money { Money.units(@holds.sum(hold => hold.amount.units)) }
 
-pub fn Verdict.payable(self) -> Money { @lines.sum(line => line.payable) }
+// Claims use this total, which can't overflow.
+pub spec fn Verdict.payable_cents(self) -> Int { @lines.sum(line => line.payable.units) }
+
+pub fn Verdict.payable(self) -> Money {
+  claim result.units == @payable_cents()
+
+  @lines.sum(line => line.payable)
+}
 
 pub fn Verdict.held(self) -> Money {
   // Payable and held add up to the invoice, to the cent.
-  claim @payable() + result == @invoice.total()
+  claim @payable_cents() + result.units == @invoice.cents()
 
   @lines.sum(line => line.held())
 }

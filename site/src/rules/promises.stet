@@ -1,0 +1,138 @@
+// The brief's rules, as the clerk would put them: about the saved papers, and about the figures
+// that the books give for each invoice. They hold of every journal that the books accept.
+import ./account { pays_only_for_kept_pieces }
+import ./books { Books }
+import ./charge { Charge, never_overpays }
+import ./documents { Item, Order, Unit, is_same_name }
+import ./journal { Journal, paid_on }
+import ./verdict { LineVerdict }
+
+part proofs/promises
+
+// Adds something up over all the lines, on any invoice, that name this order.
+spec fn total_on(books: Books, order: Str, amount: fn(LineVerdict) -> Int) -> Int {
+  books.standings.entry_list().sum(entry => total_in(entry.value.verdict.lines, order, amount))
+}
+
+spec fn total_in(lines: [LineVerdict], order: Str, amount: fn(LineVerdict) -> Int) -> Int {
+  lines.sum(verdict => if verdict.line.order == order { amount(verdict) } else { 0 })
+}
+
+spec fn payable_pieces(verdict: LineVerdict) -> Int { verdict.charge?.matched else 0 }
+
+// No delivered piece is paid for twice, and rejected pieces are never payable.
+pub proof fn pays_once_for_good_pieces(journal: Journal, books: Books, order: Order, item: Item) {
+  require books.agree_with(journal)
+  require journal.orders.has(order) and order.items.has(item)
+
+  spec pieces = total_on(books, order.number, it => if it.line.item == item.code {
+    payable_pieces(it)
+  } else {
+    0
+  })
+
+  claim pieces <= journal.good_pieces(order.number, item.code)
+  claim pieces <= item.pieces()
+
+  spec account = books.ledger.accounts[order.number]
+  spec place = order.place_of(item.code) else 0
+  prove order.items[place] == item
+  prove books.ledger.good_pieces(order.number, item.code) == account.good_pieces(item.code)
+  pays_only_for_kept_pieces(account, place)
+  invoices_within_charges(
+    books,
+    books.standings.size,
+    order.number,
+    it => if it.line.item == item.code { payable_pieces(it) } else { 0 },
+    charge => if charge.place == place { charge.matched } else { 0 },
+  )
+}
+
+spec fn pieces_in(unit: Unit, item: Item) -> Int {
+  if unit == :box { item.box_size } else { 1 }
+}
+
+// This is in whole cents, rounded down. A price counts in hundredths of a cent.
+spec fn at_order_price(pieces: Int, item: Item) -> Int {
+  pieces * item.price.units / (pieces_in(item.unit, item) * 100)
+}
+
+// The cents that are payable on a line beyond its payable pieces at the order's price.
+spec fn overcharge(verdict: LineVerdict, order: Order) -> Int {
+  place = order.place_of(verdict.line.item) else return verdict.payable.units
+  max(0, verdict.payable.units - at_order_price(payable_pieces(verdict), order.items[place]))
+}
+
+// Splitting an overcharge across several invoices never gets it past the order's tolerance.
+pub proof fn stays_within_cash_tolerance(journal: Journal, books: Books, order: Order) {
+  require books.agree_with(journal) and journal.orders.has(order)
+
+  claim total_on(books, order.number, it => overcharge(it, order)) <= order.tolerance.cash.units
+
+  spec account = books.ledger.accounts[order.number]
+  prove account.order == order
+  prove every charge in account.charges {
+    order.place_of(charge.terms.line.item) == charge.place
+      and charge.terms.item == order.items[charge.place]
+  }
+
+  prove every charge in account.charges {
+    charge.terms.agreed(charge.matched).units == at_order_price(charge.matched, charge.terms.item)
+  }
+
+  invoices_within_charges(
+    books,
+    books.standings.size,
+    order.number,
+    it => overcharge(it, order),
+    charge => charge.overcharge().units,
+  )
+}
+
+// Payable and held amounts add up to the invoice to the cent, and no more is paid than is payable.
+pub proof fn adds_up(journal: Journal, books: Books, id: Int) {
+  require books.agree_with(journal) and journal.invoice(id) is not none
+
+  claim books.standings.has(id)
+
+  spec lines = books.standings[id].verdict.lines
+  spec payable = lines.sum(line => line.payable.units)
+  spec held = lines.sum(line => line.holds.sum(hold => hold.amount.units))
+  claim payable + held == journal.invoice(id)?.cents()
+  claim paid_on(journal.payments, id) <= payable
+}
+
+// A line is only payable for an item on one of its supplier's orders, for no more pieces than it
+// bills, and at no more than that order's price and percentage.
+pub proof fn pays_only_as_ordered(journal: Journal, books: Books, id: Int, position: Size) {
+  require books.agree_with(journal) and books.standings.has(id)
+  require position < books.standings[id].verdict.lines.size
+
+  spec whole = books.standings[id].verdict
+  spec verdict = whole.lines[position]
+  claim journal.invoice(id)?.lines.get(position) == verdict.line
+  claim verdict.payable == 0
+    or (whole.suspicion is none and any order in journal.orders {
+      is_same_name(order.supplier, whole.invoice.supplier)
+        and any item in order.items { is_paid_as_ordered(verdict, order, item) }
+    })
+
+  if verdict.charge is some(charge) {
+    never_overpays(charge)
+    spec order = books.ledger.accounts[verdict.line.order].order
+    prove books.ledger.order(verdict.line.order) == order
+    prove journal.orders.has(order) and order.items.has(charge.terms.item)
+    prove is_same_name(order.supplier, whole.invoice.supplier)
+    prove is_paid_as_ordered(verdict, order, charge.terms.item)
+  }
+}
+
+spec fn is_paid_as_ordered(verdict: LineVerdict, order: Order, item: Item) -> Bool {
+  line = verdict.line
+  pieces = payable_pieces(verdict)
+  line.order == order.number
+    and line.item == item.code
+    and pieces <= line.quantity * pieces_in(line.unit, item)
+    and verdict.payable.units * 100 * pieces_in(item.unit, item) * 10_000
+      <= pieces * item.price.units * (10_000 + order.tolerance.percent.units)
+}
