@@ -43,8 +43,15 @@ pub spec fn Books.agree_with(self, journal: Journal) -> Bool {
 pub fn Books.of(journal: Journal) -> Books {
   claim if succeeds { result.agree_with(journal) }
   claim if succeeds {
+    every payment in journal.payments { payment.run < journal.next_id }
+  }
+
+  claim if succeeds {
     every id: Int, other: Int { id == other or not journal.is_same_note(id, other) }
   }
+
+  // Or else a new run could share an old one's number, and they'd be taken back together.
+  if journal.payments.any(payment => payment.run >= journal.next_id) { fail Refusal.damaged }
 
   ledger = replay(journal)
   paid = paid_by_invoice(ledger, journal.payments)

@@ -3,7 +3,7 @@
 import time { Date }
 import ./books { Books }
 import ./documents { Order }
-import ./journal { Event, Journal, Payment }
+import ./journal { Event, Journal, Payment, paid_on }
 import ./refusal { Refusal }
 
 pub type Change =
@@ -18,16 +18,44 @@ pub type Change =
 
 pub fn apply(edit journal: Journal, change: Change) {
   claim if fails { identical(journal, old journal) }
+  claim if succeeds { Books.of(journal) succeeds }
+  claim if succeeds { treats_payments_rightly(change, old journal, journal) }
 
   changed = proposed(journal, change)
   _ = Books.of(changed)
   journal = changed
 }
 
+// A payment stands until its own run is taken back, and only paying adds one.
+spec fn treats_payments_rightly(change: Change, before: Journal, after: Journal) -> Bool {
+  match change {
+    :pay(invoices, _) => has_paid(invoices, before, after)
+    :cancel_run(run) => after.payments == before.payments.filter(payment => payment.run != run)
+    else => after.payments == before.payments
+  }
+}
+
+// In a run of its own, each chosen invoice has been paid up to just what's payable, and no other.
+spec fn has_paid(invoices: [Int], before: Journal, after: Journal) -> Bool {
+  run = before.next_id
+  before.payments.is_prefix_of(after.payments)
+    and (every at, payment in after.payments {
+      (payment.run == run) == (at >= before.payments.size)
+    })
+    and if Books.of(before) returns books {
+      every id, standing in books.standings {
+        paid_on(after.payments, id)
+          == if invoices.has(id) { standing.verdict.payable_cents() } else { standing.paid.units }
+      }
+    }
+}
+
 // The books as they would be after a change.
 pub fn foresee(journal: Journal, change: Change) -> Books { Books.of(proposed(journal, change)) }
 
 fn proposed(take journal: Journal, change: Change) -> Journal {
+  claim if succeeds { treats_payments_rightly(change, old journal, result) }
+
   match change {
     :add_order(order) => journal.orders.push(order)
     :amend_order(order) => {
@@ -70,9 +98,25 @@ fn send_to_back(edit events: Map<Int, Event>, id: Int) {
 
 // Pays whatever is due on each of these invoices.
 fn pay(edit journal: Journal, invoices: [Int], date: Date) {
+  claim if succeeds { has_paid(invoices, old journal, journal) }
+
   books = Books.of(journal)
   run = new_id(edit journal)
   for id, standing in books.standings {
+    invariant (old journal.payments).is_prefix_of(journal.payments)
+    invariant every at, payment in journal.payments {
+      (payment.run == run) == (at >= old journal.payments.size)
+    }
+
+    invariant every other, it in books.standings {
+      paid_on(journal.payments, other)
+        == if invoices.has(other) and not _rest.has(other) {
+          it.verdict.payable_cents()
+        } else {
+          it.paid.units
+        }
+    }
+
     amount = standing.due()
     if amount == 0 or not invoices.has(id) { continue }
     invoice = standing.verdict.invoice

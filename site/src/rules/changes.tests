@@ -37,6 +37,23 @@ test "paying again only pays what has cleared since" {
   expect due_and_held(journal) == (0, 0)
 }
 
+test "taking back a run leaves the runs before it and after it" {
+  var journal = part_paid()
+  for day in [5, 6] {
+    apply(edit journal, :enter(:delivery(glove_delivery("DN-{day}", day, day))))
+    apply(edit journal, :pay([2], march(day)))
+  }
+
+  apply(edit journal, :cancel_run(journal.payments[1].run))
+  expect journal.payments.map(payment => payment.amount) == [100, 12]
+  expect due_and_held(journal) == (10, 18)
+}
+
+test "books in which a new run would share an old one's number are refused" {
+  journal = part_paid()
+  expect Books.of(Journal { ..journal, next_id: journal.payments[0].run }) fails Refusal.damaged
+}
+
 test "nothing can take away the pieces that were paid for" {
   var journal = part_paid()
   rejected_late = Event.delivery(glove_delivery("DN-1", 2, 50, rejected: 1))

@@ -35,6 +35,15 @@ test "a payment that's taken back is payable again" {
   expect totals(tab) == ["$7,152.40", "$4,317.40", "$2,835.00"]
 }
 
+test "taking back a run leaves a later one paid" {
+  tab = open_tab("/payments")
+  tab.click("Record all $2,492.40 as paid")
+  tab.click("Take back $1,825.00 on 2027-02-14")
+  tab.click("Take it back")
+  expect tab.texts(css(".run h3")) == ["$2,492.40 on 2027-03-01"]
+  expect tab.is_enabled("Record all $1,825.00 as paid")
+}
+
 test "what one tab has paid, another can't pay again" {
   first = open_tab("/payments")
   second = open_tab("/invoices")
