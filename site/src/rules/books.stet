@@ -42,6 +42,7 @@ pub spec fn Books.agree_with(self, journal: Journal) -> Bool {
 // Fails if the journal contradicts itself, as when a paid invoice has lost its delivery.
 pub fn Books.of(journal: Journal) -> Books {
   claim if succeeds { result.agree_with(journal) }
+  claim if succeeds { not journal.events.has(journal.next_id) }
   claim if succeeds {
     every payment in journal.payments { payment.run < journal.next_id }
   }
@@ -76,7 +77,10 @@ spec fn has_orders(ledger: Ledger, orders: [Order]) -> Bool {
 
 // Orders come first, so an invoice that arrived before its order finds it once that's entered.
 fn replay(journal: Journal) -> Ledger {
-  claim if succeeds { has_orders(result, journal.orders) }
+  claim if succeeds {
+    has_orders(result, journal.orders) and not journal.events.has(journal.next_id)
+  }
+
   claim if succeeds {
     every order: Text, item: Text {
       result.good_pieces(order, item) == journal.good_pieces(order, item)

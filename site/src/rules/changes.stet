@@ -20,10 +20,23 @@ pub fn apply(edit journal: Journal, change: Change) {
   claim if fails { identical(journal, old journal) }
   claim if succeeds { Books.of(journal) succeeds }
   claim if succeeds { treats_payments_rightly(change, old journal, journal) }
+  claim if succeeds { changes_only_its_paper(change, old journal, journal) }
 
   changed = proposed(journal, change)
   _ = Books.of(changed)
   journal = changed
+}
+
+// No other delivery note or invoice is lost, altered or copied.
+spec fn changes_only_its_paper(change: Change, before: Journal, after: Journal) -> Bool {
+  every id: Int {
+    after.events.get(id) == match change {
+      :enter(event) if id == before.next_id => some(event)
+      :correct(corrected, event) if id == corrected => some(event)
+      :remove(removed) if id == removed => none
+      else => before.events.get(id)
+    }
+  }
 }
 
 // A payment stands until its own run is taken back, and only paying adds one.
@@ -55,6 +68,7 @@ pub fn foresee(journal: Journal, change: Change) -> Books { Books.of(proposed(jo
 
 fn proposed(take journal: Journal, change: Change) -> Journal {
   claim if succeeds { treats_payments_rightly(change, old journal, result) }
+  claim if succeeds { changes_only_its_paper(change, old journal, result) }
 
   match change {
     :add_order(order) => journal.orders.push(order)
@@ -91,6 +105,8 @@ fn correct(edit journal: Journal, id: Int, event: Event) {
 
 // An invoice's releases go with it, since one that came before the invoice would release nothing.
 fn send_to_back(edit events: Map<Int, Event>, id: Int) {
+  claim every other: Int { events.get(other) == (old events).get(other) }
+
   moving = events.filter((other, event) => other == id or event.released() == id)
   events.retain((other, _) => not moving.has(other))
   for other, event in moving { events[other] = event }
