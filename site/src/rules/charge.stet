@@ -131,3 +131,23 @@ pub proof fn never_overpays(charge: Charge) {
   claim charge.payable.units * 100 * per * 10_000
     <= at_order_price * (10_000 + charge.terms.percent.units)
 }
+
+// The other harm is to hold what's owed. Matched pieces get their share of the line, up to the
+// order's price. The margin is only for a price within the percentage, which gets it unless the
+// cash ran out.
+pub proof fn pays_what_is_owed(charge: Charge) {
+  spec item = charge.terms.item
+  spec billed = charge.terms.line
+  spec per = if item.unit == :box { item.box_size } else { 1 }
+  spec billed_per = if billed.unit == :box { item.box_size } else { 1 }
+  spec limit = 10_000 + charge.terms.percent.units
+  spec share = billed.amount().units * charge.matched / (billed.quantity * billed_per)
+  spec agreed = charge.matched * item.price.units / (per * 100)
+  spec with_margin = charge.matched * item.price.units * limit / (per * 1_000_000)
+  claim min(share, agreed) <= charge.payable.units <= share
+  claim if billed.price.units * per * 10_000 > item.price.units * billed_per * limit {
+    charge.payable.units <= agreed
+  } else {
+    charge.payable.units + charge.over_cash().units == min(share, with_margin)
+  }
+}

@@ -67,7 +67,11 @@ pub spec fn good_pieces_in(receipts: [Receipt], item: Str) -> Int {
   })
 }
 
-pub fn Line.amount(self) -> Money { extended(@quantity, @price) }
+pub fn Line.amount(self) -> Money {
+  claim -50 < result.units * 100 - @quantity * @price.units <= 50
+
+  extended(@quantity, @price)
+}
 
 // Claims use this total, which can't overflow.
 pub spec fn Invoice.cents(self) -> Int { @lines.sum(line => line.amount().units) }

@@ -32,7 +32,7 @@ pub proof fn pays_once_for_good_pieces(journal: Journal, books: Books, order: Or
   })
 
   claim pieces <= journal.good_pieces(order.number, item.code)
-  claim pieces <= item.pieces()
+  claim pieces <= item.quantity * pieces_in(item.unit, item)
 
   spec account = books.ledger.accounts[order.number]
   spec place = order.place_of(item.code) else 0
