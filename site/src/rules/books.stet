@@ -19,9 +19,11 @@ pub fn Standing.due(self) -> Money {
 
 // `standings` has every invoice, by its id.
 pub type Books { pub readonly ledger: Ledger, pub readonly standings: Map<Int, Standing> }
+  claim every id, _ in @ledger.invoices { @standings.has(id) }
   claim every id, standing in @standings {
     standing.verdict.id == id
       and standing.verdict.is_drawn_from(@ledger)
+      and standing.verdict.skips_no_line(@ledger)
       and @ledger.invoices.get(id)?.invoice == standing.verdict.invoice
       and @ledger.invoices[id].suspicion == standing.verdict.suspicion
   }

@@ -56,6 +56,11 @@ pub spec fn Ledger.has_note(self, order: Str, note: Str) -> Bool {
   @accounts.get(order)?.has_note(note) else false
 }
 
+pub spec fn Ledger.has_place_for(self, supplier: Str, line: Line) -> Bool {
+  order = @order(line.order) else return false
+  is_same_name(order.supplier, supplier) and any item in order.items { item.code == line.item }
+}
+
 // Billing changes nothing about what was ordered or delivered.
 pub spec fn has_same_deliveries(a: Map<Text, Account>, b: Map<Text, Account>) -> Bool {
   (every number: Text { a.has(number) == b.has(number) })

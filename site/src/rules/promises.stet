@@ -5,7 +5,7 @@ import ./books { Books }
 import ./charge { Charge, never_overpays }
 import ./documents { Item, Order, Unit, is_same_name }
 import ./journal { Journal, paid_on }
-import ./verdict { LineVerdict }
+import ./verdict { LineVerdict, Verdict }
 
 part proofs/promises
 
@@ -20,32 +20,54 @@ spec fn total_in(lines: [LineVerdict], order: Str, amount: fn(LineVerdict) -> In
 
 spec fn payable_pieces(verdict: LineVerdict) -> Int { verdict.charge?.matched else 0 }
 
+spec fn pieces_for(verdict: LineVerdict, item: Item) -> Int {
+  if verdict.line.item == item.code { payable_pieces(verdict) } else { 0 }
+}
+
 // No delivered piece is paid for twice, and rejected pieces are never payable.
 pub proof fn pays_once_for_good_pieces(journal: Journal, books: Books, order: Order, item: Item) {
   require books.agree_with(journal)
   require journal.orders.has(order) and order.items.has(item)
 
-  spec pieces = total_on(books, order.number, it => if it.line.item == item.code {
-    payable_pieces(it)
-  } else {
-    0
-  })
+  spec pieces = total_on(books, order.number, it => pieces_for(it, item))
+  spec limit =
+    min(journal.good_pieces(order.number, item.code), item.quantity * pieces_in(item.unit, item))
+  claim pieces <= limit
 
-  claim pieces <= journal.good_pieces(order.number, item.code)
-  claim pieces <= item.quantity * pieces_in(item.unit, item)
+  // Nor is a line kept waiting while there's a good piece to be had.
+  claim pieces == limit or every _, standing in books.standings {
+    every verdict in standing.verdict.lines {
+      not is_waiting(standing.verdict, verdict, order, item)
+    }
+  }
 
   spec account = books.ledger.accounts[order.number]
   spec place = order.place_of(item.code) else 0
   prove order.items[place] == item
   prove books.ledger.good_pieces(order.number, item.code) == account.good_pieces(item.code)
   pays_only_for_kept_pieces(account, place)
-  invoices_within_charges(
+  lines_sum_as_charges(
     books,
-    books.standings.size,
     order.number,
-    it => if it.line.item == item.code { payable_pieces(it) } else { 0 },
+    it => pieces_for(it, item),
     charge => if charge.place == place { charge.matched } else { 0 },
   )
+
+  // A line that waits has a charge that waits, and then the item's stock has nothing to spare.
+  prove every _, standing in books.standings {
+    every verdict in standing.verdict.lines {
+      if is_waiting(standing.verdict, verdict, order, item) { account.stocks[place].spare() == 0 }
+    }
+  }
+}
+
+spec fn is_waiting(whole: Verdict, verdict: LineVerdict, order: Order, item: Item) -> Bool {
+  line = verdict.line
+  whole.suspicion is none
+    and is_same_name(order.supplier, whole.invoice.supplier)
+    and line.order == order.number
+    and line.item == item.code
+    and payable_pieces(verdict) < line.quantity * pieces_in(line.unit, item)
 }
 
 spec fn pieces_in(unit: Unit, item: Item) -> Int {
@@ -80,9 +102,8 @@ pub proof fn stays_within_cash_tolerance(journal: Journal, books: Books, order: 
     charge.terms.agreed(charge.matched).units == at_order_price(charge.matched, charge.terms.item)
   }
 
-  invoices_within_charges(
+  lines_sum_as_charges(
     books,
-    books.standings.size,
     order.number,
     it => overcharge(it, order),
     charge => charge.overcharge().units,

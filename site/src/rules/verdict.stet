@@ -79,10 +79,18 @@ spec fn LineVerdict.is_drawn_from(self, ledger: Ledger, id: Int, position: Int) 
     and account.charges.has(charge)
 }
 
+// Every line that has a place on an order is matched there, unless it's on a probable duplicate.
+pub spec fn Verdict.skips_no_line(self, ledger: Ledger) -> Bool {
+  @suspicion is not none or every line in @lines {
+    line.charge is not none or not ledger.has_place_for(@invoice.supplier, line.line)
+  }
+}
+
 pub fn judge(ledger: Ledger, id: Int, posted: Posted) -> Verdict {
   claim result.id == id and result.invoice == posted.invoice
 
   claim result.suspicion == posted.suspicion and result.is_drawn_from(ledger)
+  claim result.skips_no_line(ledger)
 
   // Nothing is payable on a probable duplicate.
   claim posted.suspicion is none or every line in result.lines { line.payable == 0 }
@@ -99,6 +107,9 @@ fn judge_line(ledger: Ledger, posted: Posted, source: Source) -> LineVerdict {
   claim result.line == posted.invoice.lines[source.position]
   claim posted.suspicion is none or result.payable == 0
   claim result.is_drawn_from(ledger, source.invoice, source.position)
+  claim if posted.suspicion is none and ledger.has_place_for(posted.invoice.supplier, result.line) {
+    result.charge is not none
+  }
 
   line = posted.invoice.lines[source.position]
   if posted.suspicion is not none { return held_whole(line, :duplicate) }
