@@ -153,6 +153,12 @@ pub fn Ledger.post(edit self, id: Int, invoice: Invoice) {
     other == id or @invoices.get(other) == (old @invoices).get(other)
   }
 
+  // It's held as a probable duplicate just when it's like one of the invoices before it.
+  claim @invoices[id].fingerprint == Fingerprint(invoice)
+  claim (@invoices[id].suspicion is none) == every _, other in old @invoices {
+    @invoices[id].fingerprint.likeness(other.fingerprint) is none
+  }
+
   fingerprint = Fingerprint(invoice)
   suspicion = @suspicion_of(fingerprint)
   @invoices[id] = Posted { invoice, fingerprint, suspicion }
@@ -170,6 +176,15 @@ pub fn Ledger.release(edit self, id: Int, dismissed: Suspicion) {
     @invoices.get(other)?.invoice == (old @invoices).get(other)?.invoice
   }
 
+  // It ends the suspicion that the clerk looked into, and none about another twin or invoice.
+  claim every other, was in old @invoices {
+    if other == id and was.suspicion == dismissed { @invoices[other].suspicion is none }
+  }
+
+  claim every other, was in old @invoices {
+    (other == id and was.suspicion?.twin == dismissed.twin) or @invoices[other] == was
+  }
+
   edit posted = @invoices.get(id) else return
   Suspicion { twin, likeness } = copy (posted.suspicion else return)
   if twin != dismissed.twin or Int(likeness) < Int(dismissed.likeness) { return }
@@ -179,6 +194,9 @@ pub fn Ledger.release(edit self, id: Int, dismissed: Suspicion) {
 
 // The earliest of the invoices that it's most like.
 fn Ledger.suspicion_of(self, fingerprint: Fingerprint) -> Suspicion? {
+  claim (result is none)
+    == every _, other in @invoices { fingerprint.likeness(other.fingerprint) is none }
+
   var found = List<Suspicion>()
   for twin, other in @invoices {
     if fingerprint.likeness(other.fingerprint) is some(likeness) {
