@@ -45,3 +45,20 @@ test "two tabs keep one set of books, and neither can undo the other's work" {
   first.click("Invoices")
   expect rows(first, "main").size == 6 and rows(first, "main")[0].starts_with("HP-1 |")
 }
+
+// Saved books are played through today's rules. A rule that's made stricter can leave an invoice
+// overpaid, and then they won't open at all. These are paid to the last cent of their tolerance,
+// and have a release, an invoice that was sent to the back, and two regular bills, 001 and 010.
+const backup: Str = embed "golden/backup.json"
+
+test "books that were saved before still open, with the same figures" {
+  tab = open_tab("/invoices")
+  tab.store(:unsent, "journal", backup)
+  tab.reload()
+  expect rows(tab, "main") == [
+    "007 | Acme | 2026-03-02 | $40.00 | – | $30.00 | $10.00 | Rejected",
+    "010 | Acme | 2026-04-04 | $63.00 | $62.00 | – | $1.00 | Tolerance used up",
+    "010 | Acme | 2026-04-03 | $21.00 | $21.00 | – | – | Paid",
+    "001 | Acme | 2026-03-03 | $21.00 | $21.00 | – | – | Paid",
+  ]
+}

@@ -1,4 +1,5 @@
 // Whole histories of the books, with every kind of change, compared with the model at each step.
+import json
 import ./books { Books, Standing }
 import ./changes { Change, apply }
 import ./clerk { Clerk }
@@ -48,6 +49,19 @@ test "the books agree with the model after every change" (seed: Int) {
     books = Books.of(journal)
     expect books.standings.map((_, it) => outcome_of(books, it)) == model.outcomes(journal)
   }
+}
+
+// The order of the papers decides who's paid, and `==` on a Map ignores it.
+test "any books are saved and read back with their papers in turn" (seed: Int) {
+  var clerk = Clerk(seed)
+  var journal = clerk.opening_journal()
+  for _ in 0..steps {
+    change = clerk.change(journal, Books.of(journal))
+    apply(edit journal, change) catch _ { continue }
+  }
+
+  loaded = json.decode<Journal>(json.encode(journal))
+  expect loaded == journal and loaded.events.keys() == journal.events.keys()
 }
 
 fn kind_of(change: Change) -> Text {
