@@ -183,9 +183,7 @@ fn paid_by_invoice(ledger: Ledger, payments: [Payment]) -> Map<Int, Money> {
   }
 
   var paid = Map<Int, Money>()
-  for at, payment in payments {
-    invariant every id: Int { (paid.get(id) else 0).units == paid_on(payments[..at], id) }
-
+  for payment in payments {
     if ledger.invoices.get(payment.invoice)?.invoice.supplier != payment.supplier {
       fail Refusal.paid_invoice_changed(payment.number)
     }

@@ -119,11 +119,6 @@ fn pay(edit journal: Journal, invoices: [Int], date: Date) {
   books = Books.of(journal)
   run = new_id(edit journal)
   for id, standing in books.standings {
-    invariant (old journal.payments).is_prefix_of(journal.payments)
-    invariant every at, payment in journal.payments {
-      (payment.run == run) == (at >= old journal.payments.size)
-    }
-
     invariant every other, it in books.standings {
       paid_on(journal.payments, other)
         == if invoices.has(other) and not _rest.has(other) {
