@@ -36,9 +36,10 @@ Where it was silent, I decided these:
 - **The percentage** is tested on each line's price. If that's too high, the pieces are payable at the order's price, and the whole difference is held.
 - **The cash tolerance** is one allowance for the whole order. Overcharges that pass the percentage are paid from it until it's gone, and the rest is held. An undercharge doesn't top it up.
 - **Rounding.** A line's amount is rounded to the nearest cent, and the order's price for it is rounded down. So a cent that's gained by rounding counts as an overcharge, and on a very small line it can be held.
-- **A probable duplicate** is from the same supplier as an earlier invoice. It has the same number, apart from punctuation, leading zeros and look-alike letters. Or it has the same total, and either a date within a week or a number with the same digits, two of which may be swapped. It's held whole and draws nothing until you release it.
+- **A probable duplicate** is from the same supplier as an earlier invoice. It has the same number, apart from punctuation, leading zeros and look-alike letters. Or it has the same total, and either a date within a week or a number with the same digits after any leading zeros, in which two neighbors may be swapped. It's held whole and draws nothing until you release it.
 - **A hold that no delivery will clear** ends when you correct the invoice or amend the order.
-- **A payment stands.** A change that would leave an invoice with more paid than payable is refused, until the payment is taken back. A corrected paper keeps its turn, unless that would undercut a payment, and then it goes to the back.
+- **A payment stands.** A change that would leave an invoice with more paid than payable is refused, until the payment is taken back. A corrected paper keeps its turn, unless that would undercut a payment, and then it goes to the back, along with its release if it has one. There it counts as the later of any two invoices that are alike.
+- **Posting.** An invoice is posted only if its lines come to exactly its printed total.
 
 Amounts are in dollars, before tax and freight, and there are no credit notes. A line that isn't on an order is held. The browser's storage holds about 5 MB. With 1,500 invoices the books took 1.2 MB, a key took about 15 ms and a posting 0.2 s.
 
@@ -46,21 +47,43 @@ Amounts are in dollars, before tax and freight, and there are no credit notes. A
 
 These hold for every input, in any call that doesn't overflow and panic. The code is in site/src/rules.
 
-- On any order, the pieces of an item that are payable, over all its invoice lines, are no more than were delivered and not rejected, and no more than were ordered. No delivery gives out more than its good pieces, and none is drawn on while an older one has any left. (stock, account)
-- A line is never payable for more than it bills, for more pieces than it bills, or at more than the order's price plus the percentage. (charge)
-- All of an order's lines together are never payable for more than their pieces at the order's prices plus the cash tolerance. (account)
-- No line waits while pieces that it could draw are unbilled, and a new delivery or invoice line never lowers what's payable on another line of its order. (account)
-- An invoice's payable and held amounts add up to its total, and every hold is more than zero. A line is payable only by its own entry in its order's account, and nothing is payable on a probable duplicate. (verdict)
-- A refused change leaves the journal as it was. (changes)
+**Of the saved papers.** These compare the figures for each invoice with the orders, delivery notes, invoices and payments as they're saved, for any books that open. (promises, books)
 
-That no invoice has more paid than payable is checked on every change, and whenever books are loaded. It's proved that the check can't be skipped in working out an invoice's standing. Adding up its payments is only tested.
+- Over all invoices, the pieces of an item that are payable are no more than its order's delivery notes say came and weren't rejected, and no more than were ordered. If they're fewer than both, no line is waiting for that item, apart from a probable duplicate's or another supplier's.
+- Over all invoices, what's payable on an order beyond its own prices is no more than its cash tolerance. An undercharge on one line doesn't offset another.
+- Every saved invoice is in the books. Its payable and held amounts add up to its total, what's shown as paid is the sum of its payments, and that's no more than is payable.
+- A line is payable only for an item on one of its supplier's orders, for no more pieces than it bills, and at no more than the order's price plus the percentage. Nothing is payable on an invoice while it's held as a probable duplicate.
+- No order has the same delivery note twice, whichever items each is for. A note with nothing on it doesn't count.
+
+**Of a change.** (changes, draft)
+
+- A refused change leaves the journal as it was, and an accepted one leaves books that open. It changes no delivery note or invoice but its own.
+- A payment run pays each chosen invoice just what's due, and pays no other. Taking a run back removes just its payments, and nothing else adds, alters or removes one. Undo and restoring a backup are outside this, since they replace the whole journal.
+- A draft that's ready to post has no half-keyed line, loses no line, and comes to exactly the printed total as that was read.
+
+**Of one order or line.** (stock, charge, account, ledger, verdict)
+
+- No delivery gives out more than its good pieces, and none is drawn on while an older one has any left.
+- A new delivery or invoice line never lowers what's payable on another line of its order.
+- Matched pieces get at least the billed price or the order's, whichever is less, rounded down. A price beyond the percentage gets no more than that. One within it gets the rest too, up to the percentage, unless the cash tolerance is all used.
+- A line is never payable for more than it bills, and every hold is more than zero.
+- An invoice starts out held as a duplicate just when it's like one before it. A release ends the suspicion that it names, and none about another twin or invoice.
+
+## What's checked as it runs
+
+- That no invoice has more paid than payable, and that no note is repeated, are checked on every change and whenever books are loaded. The proofs show that books which fail can't get past those checks.
+- Posting checks that the draft is ready.
 
 ## What's only tested
 
-- Taking each saved paper to the right order and item, once. Generated histories are compared with a model that follows each piece by itself, and others mix in corrections and payments.
-- That a good line is paid in full, which lines pass the percentage test, which waiting line goes first, and which reason each hold is given.
-- Recognizing duplicates, which is a judgment and can be wrong either way. One that's missed still can't draw on pieces that another line has.
-- Reading what's typed, and all that the page shows and does. Page tests read its figures, lists and bars back against sums worked by hand.
+No proof says that a good change is accepted, or reaches the page.
+
+- **Whole histories** are generated, with several orders and suppliers, long invoices and notes, duplicates, releases, corrections, amendments, and payments made and taken back. After each change they're compared with a model that follows each piece by itself. That covers which changes are refused, how orders change, when a corrected paper goes to the back, when a release takes effect, which line gets pieces and tolerance first, and which reason each hold is given.
+- **The grid's figures** are worked out by a short cut. On generated books and drafts, they're compared with the figures that the invoice has once it's posted.
+- **Reading what's typed.** Generated orders, deliveries and invoices are opened in their forms and saved, and have to come back the same.
+- **What counts as alike,** for suppliers, delivery notes and duplicates. The claims use the code's own comparisons. Recognizing a duplicate is a judgment and can be wrong either way, but one that's missed still can't draw on pieces that another line has.
+- **Saving,** and each run's CSV. Saved books are played through today's rules, so a stricter rule could keep them from opening. site/src/golden has a set that must still open with the same figures.
+- **All that the page shows and does,** including its grand totals and Undo. Page tests read its figures, lists and bars back against sums worked by hand.
 
 Tabs share one set of books, but a browser has no lock on its storage. If two tabs save within a few milliseconds, one change can be lost.
 
@@ -68,7 +91,7 @@ Tabs share one set of books, but a browser has no lock on its storage. If two ta
 
 Only the journal (the papers and payments) and the draft in the grid are saved. Everything else is worked out by playing the journal through the rules.
 
-- site/src/rules has no vars or views. Read documents, stock, charge, account, ledger, verdict, books and changes, in that order.
+- site/src/rules has no vars or views. Read documents, stock, charge, account, ledger, verdict, books and changes, in that order. promises states the brief's rules, model.tests is the model, and clerk.tests makes the histories.
 - site/src/store.stet saves and undoes. The views are in screens and parts, each with its tests beside it.
 
 The page uses Stet's look, data_table, combobox, dialog, toasts, shortcuts, uploads, icons and undo. It leaves these:

@@ -88,7 +88,6 @@ pub spec fn Verdict.skips_no_line(self, ledger: Ledger) -> Bool {
 
 pub fn judge(ledger: Ledger, id: Int, posted: Posted) -> Verdict {
   claim result.id == id and result.invoice == posted.invoice
-
   claim result.suspicion == posted.suspicion and result.is_drawn_from(ledger)
   claim result.skips_no_line(ledger)
 
