@@ -127,3 +127,34 @@ test "a payment can't be moved to another supplier's invoice" {
   moved = Event.invoice(Invoice { ..acme_invoice("A-1", 3, lines), supplier: "Apex" })
   expect apply(edit journal, :correct(2, moved)) fails Refusal.paid_invoice_changed("A-1")
 }
+
+// Entry 1 delivers 100 gloves, entry 2 bills 30 at too high a price, and entry 3 is its copy.
+fn with_copy() -> Journal {
+  var journal = Journal.empty()
+  apply(edit journal, :add_order(glove_order()))
+  apply(edit journal, :enter(:delivery(glove_delivery("DN-1", 2, 100))))
+  for number in ["A-1", "A-1 COPY"] {
+    apply(edit journal, :enter(:invoice(acme_invoice(number, 3, [glove_line(3, :box, 22)]))))
+  }
+
+  journal
+}
+
+fn expect_copy_held_after(take journal: Journal, correction: Event) {
+  apply(edit journal, :correct(2, correction)) catch _ {}
+  expect Books.of(journal).standings[3].verdict.reasons() == [:duplicate]
+}
+
+test "correcting a paid invoice's price doesn't make its copy payable" {
+  var journal = with_copy()
+  apply(edit journal, :pay([2], march(4)))
+  expect_copy_held_after(journal, boxes("A-1", 3, 3))
+}
+
+test "an invoice that goes to the back doesn't change places with its copy" {
+  var journal = with_copy()
+  apply(edit journal, :correct(3, boxes("A-1", 3, 3)))
+  apply(edit journal, :enter(boxes("A-2", 20, 7)))
+  apply(edit journal, :pay([4], march(21)))
+  expect_copy_held_after(journal, boxes("A-1", 3, 4))
+}
