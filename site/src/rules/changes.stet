@@ -21,6 +21,11 @@ pub fn apply(edit journal: Journal, change: Change) {
   claim if succeeds { Books.of(journal) succeeds }
   claim if succeeds { treats_payments_rightly(change, old journal, journal) }
   claim if succeeds { changes_only_its_paper(change, old journal, journal) }
+  claim if succeeds and change is :correct(id, _) {
+    if Books.of(old journal) returns before and Books.of(journal) returns after {
+      keeps_duplicates_held(before, after, id)
+    }
+  }
 
   changed = proposed(journal, change)
   _ = Books.of(changed)
@@ -36,6 +41,15 @@ spec fn changes_only_its_paper(change: Change, before: Journal, after: Journal) 
       :remove(removed) if id == removed => none
       else => before.events.get(id)
     }
+  }
+}
+
+// Apart from the corrected paper, whatever was held as a probable duplicate still is.
+spec fn keeps_duplicates_held(before: Books, after: Books, corrected: Int) -> Bool {
+  every id, standing in before.standings {
+    id == corrected
+      or standing.verdict.suspicion is none
+      or after.standings.get(id)?.verdict.suspicion is not none
   }
 }
 

@@ -51,6 +51,32 @@ test "the books agree with the model after every change" (seed: Int) {
   }
 }
 
+// The clerk has dealt with the duplicate itself, or has removed one of the pair.
+fn is_ruling_on(change: Change, id: Int, twin: Int) -> Bool {
+  match change {
+    :enter(:release(release)) => release.invoice == id
+    :correct(corrected, _) => corrected == id
+    :remove(removed) => removed == id or removed == twin
+    else => false
+  }
+}
+
+test "a probable duplicate stays held until the clerk has ruled on it" (seed: Int) {
+  var clerk = Clerk(seed)
+  var journal = clerk.opening_journal(), books = Books.of(journal)
+  for _ in 0..steps {
+    change = clerk.change(journal, books)
+    apply(edit journal, change) catch _ { continue }
+    after = Books.of(journal)
+    for id, standing in books.standings {
+      twin = standing.verdict.suspicion?.twin else continue
+      expect is_ruling_on(change, id, twin) or after.standings[id].verdict.suspicion is not none
+    }
+
+    books = after
+  }
+}
+
 // The order of the papers decides who's paid, and `==` on a Map ignores it.
 test "any books are saved and read back with their papers in turn" (seed: Int) {
   var clerk = Clerk(seed)
