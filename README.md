@@ -36,7 +36,7 @@ Where it was silent, I decided these:
 - **The percentage** is tested on each line's price. If that's too high, the pieces are payable at the order's price, and the whole difference is held.
 - **The cash tolerance** is one allowance for the whole order. Overcharges that pass the percentage are paid from it until it's gone, and the rest is held. An undercharge doesn't top it up.
 - **Rounding.** A line's amount is rounded to the nearest cent, and the order's price for it is rounded down. So a cent that's gained by rounding counts as an overcharge, and on a very small line it can be held.
-- **A probable duplicate** is from the same supplier as an earlier invoice. It has the same number, apart from punctuation, leading zeros and look-alike letters. Or it has the same total, and either a date within a week or a number with the same digits after any leading zeros, in which two neighbors may be swapped. It's held whole and draws nothing until you release it.
+- **A probable duplicate** is from the same supplier as an earlier invoice. It has the same number, apart from punctuation, leading zeros and look-alike letters. Or it has the same total, and either a date within a week or a number with the same digits after any leading zeros, in which two neighbors may be swapped. It's held whole and draws nothing until you release it, correct it, or remove what it's like. A correction to another invoice that would end its hold is refused.
 - **A hold that no delivery will clear** ends when you correct the invoice or amend the order.
 - **A payment stands.** A change that would leave an invoice with more paid than payable is refused, until the payment is taken back. A corrected paper keeps its turn, unless that would undercut a payment, and then it goes to the back, along with its release if it has one. There it counts as the later of any two invoices that are alike.
 - **Posting.** An invoice is posted only if its lines come to exactly its printed total.
@@ -58,6 +58,7 @@ These hold for every input, in any call that doesn't overflow and panic. The cod
 **Of a change.** (changes, draft)
 
 - A refused change leaves the journal as it was, and an accepted one leaves books that open. It changes no delivery note or invoice but its own.
+- Correcting one paper never ends another invoice's hold as a probable duplicate.
 - A payment run pays each chosen invoice just what's due, and pays no other. Taking a run back removes just its payments, and nothing else adds, alters or removes one. Undo and restoring a backup are outside this, since they replace the whole journal.
 - A draft that's ready to post has no half-keyed line, loses no line, and comes to exactly the printed total as that was read.
 
@@ -72,6 +73,7 @@ These hold for every input, in any call that doesn't overflow and panic. The cod
 ## What's checked as it runs
 
 - That no invoice has more paid than payable, and that no note is repeated, are checked on every change and whenever books are loaded. The proofs show that books which fail can't get past those checks.
+- That a correction frees no duplicate is checked on every correction, and the proof shows that one which would is refused.
 - Posting checks that the draft is ready.
 
 ## What's only tested

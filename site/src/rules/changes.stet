@@ -28,8 +28,27 @@ pub fn apply(edit journal: Journal, change: Change) {
   }
 
   changed = proposed(journal, change)
-  _ = Books.of(changed)
+  books = Books.of(changed)
+  if change is :correct(id, _) and freed_duplicate(Books.of(journal), books, id) is some(refusal) {
+    fail refusal
+  }
+
   journal = changed
+}
+
+// Suspicions are worked out afresh, so a correction can leave a copy with nothing to be like. It's
+// no less a copy for that, and only the clerk may say that it isn't one.
+pub fn freed_duplicate(before: Books, after: Books, corrected: Int) -> Refusal? {
+  claim (result is none) == keeps_duplicates_held(before, after, corrected)
+
+  for id, standing in before.standings {
+    if id == corrected or standing.verdict.suspicion is none { continue }
+    if after.standings.get(id)?.verdict.suspicion is none {
+      return :frees_duplicate(standing.verdict.invoice.number)
+    }
+  }
+
+  none
 }
 
 // No other delivery note or invoice is lost, altered or copied.
@@ -77,7 +96,7 @@ spec fn has_paid(invoices: [Int], before: Journal, after: Journal) -> Bool {
     }
 }
 
-// The books as they would be after a change.
+// The books as they would be after a change, even one that would free a duplicate.
 pub fn foresee(journal: Journal, change: Change) -> Books { Books.of(proposed(journal, change)) }
 
 fn proposed(take journal: Journal, change: Change) -> Journal {

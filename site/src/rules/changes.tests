@@ -141,7 +141,7 @@ fn with_copy() -> Journal {
 }
 
 fn expect_copy_held_after(take journal: Journal, correction: Event) {
-  apply(edit journal, :correct(2, correction)) catch _ {}
+  expect apply(edit journal, :correct(2, correction)) fails Refusal.frees_duplicate(_)
   expect Books.of(journal).standings[3].verdict.reasons() == [:duplicate]
 }
 
@@ -157,4 +157,12 @@ test "an invoice that goes to the back doesn't change places with its copy" {
   apply(edit journal, :enter(boxes("A-2", 20, 7)))
   apply(edit journal, :pay([4], march(21)))
   expect_copy_held_after(journal, boxes("A-1", 3, 4))
+}
+
+test "the original can be corrected once its copy is removed or released" {
+  var journal = with_copy()
+  dismissed = Suspicion { twin: 2, likeness: :similar_number }
+  apply(edit journal, each(Change.remove(3), :enter(:release(Release { invoice: 3, dismissed }))))
+  apply(edit journal, :correct(2, boxes("A-1", 3, 3)))
+  expect Books.of(journal).standings[2].verdict.held() == 0
 }

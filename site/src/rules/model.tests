@@ -257,6 +257,11 @@ pub fn after(before: Journal, change: Change) -> Journal? {
         turns = journal.events.map((other, it) => (other, it))
         journal.events = Map.of_pairs(turns.sorted_by(((other, it)) => is_about(id, other, it)))
       }
+
+      still_held = held_as_duplicates(try outcomes(journal))
+      for other in held_as_duplicates(try outcomes(before)) {
+        if other != id and not still_held.has(other) { return none }
+      }
     }
     :remove(id) => journal.events = before.events.filter((other, _) => other != id)
     :pay(ids, date) => {
@@ -279,6 +284,10 @@ pub fn after(before: Journal, change: Change) -> Journal? {
   }
 
   if outcomes(journal) is none { none } else { journal }
+}
+
+fn held_as_duplicates(found: [Outcome]) -> List<Int> {
+  found.filter(outcome => outcome.suspicion is not none).map(outcome => outcome.id)
 }
 
 fn is_about(paper: Int, id: Int, event: Event) -> Bool {

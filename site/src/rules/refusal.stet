@@ -12,6 +12,7 @@ pub type Refusal =
   | delivered_without_item(note: Text, item: Text)
   | overpaid(invoice: Text, paid: Money, payable: Money)
   | paid_invoice_changed(invoice: Text)
+  | frees_duplicate(invoice: Text)
   | missing
   | damaged
 
@@ -25,6 +26,8 @@ pub fn Refusal.message(self) -> Text {
     :overpaid(invoice, paid, payable) => "{dollars(paid)} has been paid on {invoice}, and this would leave only {dollars(payable)} payable."
     :paid_invoice_changed(invoice) =>
       "A payment has been made on {invoice}, so it has to stay, with the same supplier."
+    :frees_duplicate(invoice) =>
+      "{invoice} is held as a probable duplicate of this invoice. Remove or release it first."
     :missing => "That’s no longer in the books."
     :damaged => "These books are damaged."
   }

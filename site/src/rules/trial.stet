@@ -1,7 +1,7 @@
 // What would become of a draft if it were posted now.
 import time { Date }
 import ./books { Books }
-import ./changes { Change, apply }
+import ./changes { Change, foresee, freed_duplicate }
 import ./draft { Draft }
 import ./journal { Journal }
 import ./ledger { Ledger }
@@ -27,7 +27,7 @@ pub fn posting(journal: Journal, draft: Draft, today: Date) -> Change {
 
 pub fn try_out(journal: Journal, books: Books, draft: Draft, today: Date) -> Trial {
   if corrected_id(journal, draft) is some(id) {
-    return try_correction(journal, id, posting(journal, draft, today))
+    return try_correction(journal, books, id, posting(journal, draft, today))
   }
 
   // A new invoice changes nothing before it, so the journal needn't be played again.
@@ -38,19 +38,19 @@ pub fn try_out(journal: Journal, books: Books, draft: Draft, today: Date) -> Tri
 }
 
 // If the payments stand in the way, the clerk still sees how the lines would match without them.
-fn try_correction(journal: Journal, id: Int, change: Change) -> Trial {
-  matched(journal, id, change) catch refusal {
-    unpaid = matched(Journal { ..journal, payments: [] }, id, change) catch _ {
-      panic("only a payment can stop an invoice from being corrected")
+fn try_correction(journal: Journal, books: Books, id: Int, change: Change) -> Trial {
+  after = foresee(journal, change) catch refusal {
+    unpaid = foresee(Journal { ..journal, payments: [] }, change) catch _ {
+      panic("only a payment can keep corrected books from standing")
     }
 
-    Trial { ..unpaid, refusal }
+    return trial_in(unpaid, id, refusal)
   }
+
+  trial_in(after, id, freed_duplicate(books, after, id))
 }
 
-fn matched(take journal: Journal, id: Int, change: Change) -> Trial {
-  apply(edit journal, change)
-  books = Books.of(journal)
+fn trial_in(books: Books, id: Int, refusal: Refusal?) -> Trial {
   standing = books.standings[id]
-  Trial { ledger: books.ledger, verdict: standing.verdict, paid: standing.paid }
+  Trial { ledger: books.ledger, verdict: standing.verdict, paid: standing.paid, refusal }
 }

@@ -1,4 +1,4 @@
-import ./changes { foresee }
+import ./changes { apply }
 import ./clerk { Clerk }
 import ./draft { KeyedLine }
 import ./helpers { march }
@@ -24,8 +24,10 @@ fn expect_as_posted(journal: Journal, books: Books, draft: Draft) {
   trial = try_out(journal, books, draft, march(1))
   var posted = copy journal
   apply(edit posted, posting(journal, draft, march(1))) catch refusal {
-    unpaid = foresee(Journal { ..journal, payments: [] }, posting(journal, draft, march(1)))
-    expect trial.refusal == refusal and trial.verdict == unpaid.standings[trial.verdict.id].verdict
+    if refusal is not :frees_duplicate(_) { posted.payments = [] }
+    standing = foresee(posted, posting(journal, draft, march(1))).standings[trial.verdict.id]
+    expect trial.refusal == refusal and trial.verdict == standing.verdict
+    expect trial.paid == standing.paid
     return
   }
 

@@ -54,10 +54,19 @@ test "a correction replaces the invoice, and isn't taken for its duplicate" {
   key_in(tab, "6.40|")
   tab.type("Printed total", "2160")
   expect holds(tab).size == 2
+
+  // Its copy would no longer have the same total, so that has to be dealt with first.
+  reason = "418-R is held as a probable duplicate of this invoice. Remove or release it first."
+  expect tab.has_text(css(".correcting"), reason)
+  tab.click("Post correction")
+  expect last_toast(tab) == reason
+  tab.visit("/invoices/12")
+  tab.click("Remove")
+  tab.click("Key")
   tab.click("Post correction")
   expect tab.is_visible("Invoice 00418") and totals(tab) == ["$2,160.00", "$1,650.00", "$510.00"]
   tab.click("Invoices")
-  expect rows(tab, "main").size == 5
+  expect rows(tab, "main").size == 4
 }
 
 test "a paid invoice can't be corrected to less than was paid" {
