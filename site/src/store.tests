@@ -26,6 +26,19 @@ test "undoing a posting takes the invoice out of the books and back to the grid"
   expect rows(tab, "main").size == 5
 }
 
+test "one Undo too many in the grid doesn't take back a payment" {
+  tab = open_tab("/payments")
+  tab.click("Record all $2,492.40 as paid")
+  tab.click("Key")
+  tab.click(grid_cell(1, 3))
+  key_in(tab, "20|")
+  tab.press("ctrl+z")
+  tab.press("ctrl+z")
+  tab.press("escape")
+  tab.click("Payments")
+  expect tab.texts(css(".run h3")) == ["$2,492.40 on 2027-03-01", "$1,825.00 on 2027-02-14"]
+}
+
 test "a run of typing is one step" {
   tab = open_tab("/")
   tab.focus("Invoice number")
