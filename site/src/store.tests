@@ -39,6 +39,38 @@ test "one Undo too many in the grid doesn't take back a payment" {
   expect tab.texts(css(".run h3")) == ["$2,492.40 on 2027-03-01", "$1,825.00 on 2027-02-14"]
 }
 
+type Step = pay | undo | redo | take_back | start_empty | post
+
+// The sample's first run is taken back with a yes, so that there's such a step to redo.
+test "no payment is lost unless the clerk says yes" (steps: List<Step>) {
+  tab = open_tab("/payments")
+  tab.click("Take back $1,825.00 on 2027-02-14")
+  tab.click("Take it back")
+  tab.click("Undo")
+  for step in steps[..min(steps.size, 8)] {
+    runs = tab.texts(css(".run h3"))
+    match step {
+      :pay => if tab.is_enabled(css("header .primary")) { tab.click(css("header .primary")) }
+      :undo => tab.press("ctrl+z")
+      :redo => tab.press("ctrl+shift+z")
+      :take_back => tab.click("Take back $1,825.00 on 2027-02-14")
+      :start_empty => {
+        tab.click("Key")
+        tab.click("Post invoice")
+        tab.click("Start your own books")
+      }
+      :post => {
+        tab.click("Key")
+        tab.click("Post invoice")
+      }
+    }
+
+    if tab.count(css("dialog")) > 0 { tab.click("Cancel") }
+    tab.click("Payments")
+    expect runs.all(run => tab.texts(css(".run h3")).has(run))
+  }
+}
+
 test "a run of typing is one step" {
   tab = open_tab("/")
   tab.focus("Invoice number")
