@@ -20,7 +20,7 @@ It opens on sample books, with an invoice in the grid and a few more to try. "St
 3. **Post it** with Ctrl+Enter, once its lines add up to its printed total.
 4. Under **Payments**, record what you've paid, and download the run as CSV.
 
-Any paper can be corrected, and recent steps can be undone until you reload or another tab saves. F1 lists the keys. The books are kept in the browser, and Books downloads or restores a backup.
+Any paper can be corrected, and recent steps can be undone until you reload or another tab saves. Undo asks before it takes back a payment. F1 lists the keys. The books are kept in the browser, and Books downloads or restores a backup.
 
 ## The rules
 
@@ -59,7 +59,7 @@ These hold for every input, in any call that doesn't overflow and panic. The cod
 
 - A refused change leaves the journal as it was, and an accepted one leaves books that open. It changes no delivery note or invoice but its own.
 - Correcting one paper never ends another invoice's hold as a probable duplicate.
-- A payment run pays each chosen invoice just what's due, and pays no other. Taking a run back removes just its payments, and nothing else adds, alters or removes one. Undo and restoring a backup are outside this, since they replace the whole journal.
+- A payment run pays each chosen invoice just what's due, and pays no other. Taking a run back removes just its payments, and nothing else adds, alters or removes one. Undo and restoring a backup are outside this, since they replace the whole journal. That they ask first is only tested.
 - A draft that's ready to post has no half-keyed line, loses no line, and comes to exactly the printed total as that was read.
 
 **Of one order or line.** (stock, charge, account, ledger, verdict)

@@ -26,6 +26,15 @@ pub fn pay(invoices: List<Int>) {
   )
 }
 
+pub fn may_take_back(payments: Str) -> Bool {
+  await dialog.confirm(
+    "Take back {payments}?",
+    "Do this only if the money never went. These amounts will be payable again.",
+    accept: "Take it back",
+    is_destructive: true,
+  )
+}
+
 pub fn may_replace_draft() -> Bool {
   store.draft.is_blank()
     or await dialog.confirm(

@@ -2,6 +2,8 @@
 import router
 import widgets/shortcuts { Command }
 import widgets/toasts
+import ./acts
+import ./rules/money { dollars }
 import ./store
 
 pub type Action =
@@ -57,14 +59,19 @@ pub fn run(action: Action) {
     :payments => router.push("/payments")
     :new_order => @overlay = :new_order("")
     :new_delivery => @overlay = :new_delivery("")
-    :undo => announce("Undid", store.undo())
-    :redo => announce("Redid", store.redo())
+    :undo => retrace(:undo, "Undid")
+    :redo => retrace(:redo, "Redid")
     :books => @overlay = :books
     :palette => @overlay = :palette
     :help => @overlay = :help
   }
 }
 
-fn announce(verb: Str, deed: Text?) {
-  if deed is some(done) { toasts.show("{verb} {done}.", duration: 3s) }
+// Ctrl+Z is pressed too freely to be trusted with a payment, which could then be made again.
+action retrace(direction: store.Direction, verb: Text) {
+  skip if running
+
+  lost = store.payments_lost_by(direction)
+  if lost > 0 and not await acts.may_take_back("{dollars(lost)} of payments") { return }
+  if store.retrace(direction) is some(deed) { toasts.show("{verb} {deed}.", duration: 3s) }
 }

@@ -8,6 +8,7 @@ import ./rules/books { Books }
 import ./rules/changes { Change, apply }
 import ./rules/draft { Draft }
 import ./rules/journal { Journal }
+import ./rules/money { Money }
 import ./rules/trial { posting }
 import ./sample
 
@@ -92,20 +93,27 @@ pub fn type_in_header(next: Draft) {
   @saved_draft.set(next)
 }
 
-// These two return the deed that was undone or redone, if there was one.
-pub fn undo() -> Text? {
-  var state = snapshot()
-  deed = copy state.deed
-  if not @history.undo(edit state) { return none }
+pub type Direction = undo | redo
+
+// Returns the deed that was undone or redone, if there was one.
+pub fn retrace(direction: Direction) -> Text? {
+  now = snapshot()
+  state = try step(edit @history, now, direction)
+  deed = if direction == :undo { now.deed } else { state.deed }
   restore(state)
   deed
 }
 
-pub fn redo() -> Text? {
-  var state = snapshot()
-  if not @history.redo(edit state) { return none }
-  restore(state)
-  state.deed
+// How much that's now recorded as paid would no longer be.
+pub fn payments_lost_by(direction: Direction) -> Money {
+  var steps = copy @history
+  kept = Set.of((step(edit steps, snapshot(), direction) else return 0).journal.payments)
+  @journal.payments.sum(payment => if kept.has(payment) { 0 } else { payment.amount })
+}
+
+fn step(edit steps: History<Snapshot>, take state: Snapshot, direction: Direction) -> Snapshot? {
+  has_moved = if direction == :undo { steps.undo(edit state) } else { steps.redo(edit state) }
+  if has_moved { state } else { none }
 }
 
 fn snapshot() -> Snapshot {

@@ -39,15 +39,27 @@ test "one Undo too many in the grid doesn't take back a payment" {
   expect tab.texts(css(".run h3")) == ["$2,492.40 on 2027-03-01", "$1,825.00 on 2027-02-14"]
 }
 
+test "a payment is undone after a yes, and redone without a question" {
+  tab = open_tab("/payments")
+  tab.click("Record all $2,492.40 as paid")
+  tab.press("ctrl+k")
+  key_in(tab, "undo|")
+  expect tab.is_visible("Take back $2,492.40 of payments?")
+  tab.click("Take it back")
+  expect last_toast(tab) == "Undid paying $2,492.40." and tab.count(css(".run")) == 1
+  tab.click("Redo")
+  expect last_toast(tab) == "Redid paying $2,492.40." and tab.count(css(".run")) == 2
+}
+
 type Step = pay | undo | redo | take_back | start_empty | post
 
 // The sample's first run is taken back with a yes, so that there's such a step to redo.
-test "no payment is lost unless the clerk says yes" (steps: List<Step>) {
+test "no payment is lost unless the clerk says yes" {
   tab = open_tab("/payments")
   tab.click("Take back $1,825.00 on 2027-02-14")
   tab.click("Take it back")
   tab.click("Undo")
-  for step in steps[..min(steps.size, 8)] {
+  for step in [each(Step.all), each(Step.all), :undo, :undo, :redo] {
     runs = tab.texts(css(".run h3"))
     match step {
       :pay => if tab.is_enabled(css("header .primary")) { tab.click(css("header .primary")) }

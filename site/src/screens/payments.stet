@@ -2,7 +2,6 @@
 import browser
 import icons { Icon }
 import extra/data_table { column }
-import widgets/dialog
 import ../acts
 import ../layout { Layout }
 import ../parts/figures { Amount, every_row }
@@ -117,13 +116,7 @@ view PaidRun(run: Run) {
 action take_back(run: Int, name: Text) {
   skip if running
 
-  detail = "Do this only if the money never went. These amounts will be payable again."
-  if await dialog.confirm(
-    "Take back {name}?",
-    detail,
-    accept: "Take it back",
-    is_destructive: true,
-  ) {
+  if await acts.may_take_back(name) {
     acts.attempt(:cancel_run(run), "taking back {name}", "Took back {name}.")
   }
 }
