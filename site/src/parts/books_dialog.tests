@@ -1,5 +1,5 @@
 import test_tabs { BrowserTab, css, open_tab }
-import ../helpers { holds, last_toast, totals }
+import ../helpers { holds, last_toast, rows, totals }
 
 with test_tabs
 
@@ -60,6 +60,20 @@ test "a backup is restored in another browser" {
   other = open_tab("/", browser: "laptop")
   restore_from(other, backup_of(tab))
   expect totals(other) == ["$10,214.20", "$1,825.00", "$5,081.40", "$3,307.80"]
+}
+
+// The turn of a paper decides who gets the pieces, and a correction can change just that.
+test "restoring a backup that only has its papers in other turns can be undone" {
+  tab = open_tab("/invoices")
+  before = backup_of(tab)
+  var journal = json.decode<Journal>(before)
+  journal.events =
+    Map.of_pairs(journal.events.map((id, event) => (id, event)).sorted_by(it => it.0 == 9))
+  restore_from(tab, json.encode(journal))
+  expect rows(tab, "main")[0].ends_with("Probable duplicate")
+    and rows(tab, "main")[0].starts_with("00418")
+  tab.click("Undo")
+  expect rows(tab, "main")[0].starts_with("418-R")
 }
 
 test "a backup that's damaged, or that pays too much, is refused" {
