@@ -127,7 +127,7 @@ fn record(before: Snapshot, deed: Str) {
 }
 
 fn restore(state: Snapshot) {
-  if state.journal.value != @journal { @saved.set(state.journal.value) }
+  if not state.journal.is_identical(@journal) { @saved.set(state.journal.value) }
   @saved_draft.set(state.draft)
   @last_deed = state.deed
   @is_typing = false

@@ -64,7 +64,7 @@ action load_sample() {
 // It only asks if there's something of the clerk's own to lose.
 fn replace(journal: Journal, draft: Draft, deed: Str, next_screen: Href) {
   is_untouched =
-    store.journal == Journal.empty() or store.journal == sample.journal(store.opened_on)
+    store.journal == Journal.empty() or store.journal.is_identical(sample.journal(store.opened_on))
   detail = "All their orders, deliveries, invoices and payments will go."
   if not is_untouched {
     if not await dialog.confirm(
