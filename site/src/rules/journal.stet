@@ -42,7 +42,8 @@ pub fn Journal.empty() -> Journal {
 pub fn Journal.is_identical(self, other: Journal) -> Bool {
   claim result == identical(self, other)
 
-  self == other
+  proof maps_go_by_entries()
+  self == other and @events.keys() == other.events.keys()
 }
 
 pub fn Journal.invoice(self, id: Int) -> Invoice? {
