@@ -88,3 +88,15 @@ test "a delivery can be removed, unless it has been paid for" {
   expect tab.texts(css("dialog [role=alert]"))
     == ["$1,398.00 has been paid on HP-20871, and this would leave only $625.00 payable."]
 }
+
+test "a note that was left open doesn't undo the rejects that another tab has entered" {
+  first = open_tab("/deliveries")
+  second = open_tab("/deliveries")
+  first.click("BW-881")
+  second.click("BW-881")
+  second.type("GLV-NIT rejected", "300")
+  second.click("Save delivery")
+  first.type("Date", "2027-02-18")
+  first.click("Save delivery")
+  expect rows(second, "main")[2].ends_with("| 450 | 300")
+}
