@@ -87,7 +87,7 @@ No proof says that a good change is accepted, or reaches the page.
 - **Saving,** and each run's CSV. Saved books are played through today's rules, so a stricter rule could keep them from opening. site/src/golden has a set that must still open with the same figures.
 - **All that the page shows and does,** including its grand totals and Undo. Page tests read its figures, lists and bars back against sums worked by hand.
 
-Tabs share one set of books, but a browser has no lock on its storage. If two tabs save within a few milliseconds, one change can be lost.
+Tabs share one set of books, and a form won't save over a paper that another tab has changed. But a browser has no lock on its storage. If two tabs save within a few milliseconds, one change can be lost.
 
 ## The code
 

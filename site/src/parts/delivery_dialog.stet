@@ -5,14 +5,15 @@ import ../rules/changes { Change, foresee }
 import ../rules/delivery_form { Clearance, DeliveryForm, Tally, blank_tallies, clearances }
 import ../rules/documents { Delivery, Item, Order }
 import ../rules/money { dollars }
-import ../rules/refusal { Refusal, Slip }
+import ../rules/refusal { Refusal, Slip, refuse_if_changed }
 import ../rules/stock { Stock }
 import ../rules/wording { pieces_text }
 import ../store
 
 // `corrects` is the id of a delivery that has been entered already.
 pub view DeliveryDialog(first_order: Str = "", corrects: Int? = none, on.close) {
-  var number: Text = saved(corrects)?.order else first_order
+  var opened = saved(corrects)
+  var number: Text = @opened?.order else first_order
   var entry = first_entry(@number, corrects)
   var problem = ""
   live account = store.books.ledger.accounts.get(@number)
@@ -26,6 +27,7 @@ pub view DeliveryDialog(first_order: Str = "", corrects: Int? = none, on.close) 
   fn save() {
     @problem = ""
     _ = {
+      refuse_if_changed(@opened, saved(corrects))
       order = @account?.order else fail Slip { message: "Choose the order." }
       delivery = @entry.delivery(order)
       amount = (@cleared else []).sum(it => it.amount)
@@ -43,7 +45,10 @@ pub view DeliveryDialog(first_order: Str = "", corrects: Int? = none, on.close) 
 
   fn remove(id: Int) {
     note = saved(id)?.note else ""
-    store.commit(:remove(id), "removing {note}") catch refusal {
+    _ = {
+      refuse_if_changed(@opened, saved(id))
+      store.commit(:remove(id), "removing {note}")
+    } catch refusal {
       @problem = refusal.message()
       return
     }

@@ -3,20 +3,22 @@ import icons { Icon }
 import widgets/dialog { AlertDialog }
 import widgets/toasts
 import ../rules/changes { Change }
+import ../rules/documents { Order }
 import ../rules/keying { find_order }
 import ../rules/order_form { ItemForm, OrderForm }
-import ../rules/refusal { Refusal, Slip }
+import ../rules/refusal { Refusal, Slip, refuse_if_changed }
 import ../store
 import ./supplier_field { SupplierField }
 
 // With `is_new`, `number` is only a suggestion.
 pub view OrderDialog(number: Str, is_new: Bool, on.close) {
-  var entry = find_order(store.journal.orders, number).map(order => OrderForm.of(order))
-    else OrderForm { number }
+  var opened = saved(number)
+  var entry = @opened.map(order => OrderForm.of(order)) else OrderForm { number }
   var problem = ""
 
   fn save() {
     _ = {
+      if not is_new { refuse_if_changed(@opened, saved(number)) }
       order = @entry.order(store.journal.orders.filter(other => is_new or other.number != number))
       change: Change = if is_new { :add_order(order) } else { :amend_order(order) }
       store.commit(change, "saving {order.number}")
@@ -81,6 +83,8 @@ pub view OrderDialog(number: Str, is_new: Bool, on.close) {
     </form>
   </AlertDialog>
 }
+
+fn saved(number: Str) -> Order? { find_order(store.journal.orders, number) }
 
 view ItemFields(row: Int, edit item: ItemForm) {
   <div>

@@ -4,6 +4,13 @@ import ./money { Money, dollars }
 // Something that's wrong with a form, in words for the clerk.
 pub data Slip { message: Text }
 
+// A form saves its whole paper, so one that's out of date would put old figures back.
+pub fn refuse_if_changed<T: Equal>(opened: T?, now: T?) {
+  claim fails == (opened != now)
+
+  if opened != now { fail Refusal.changed_elsewhere }
+}
+
 pub type Refusal =
   | repeated_order(order: Text)
   | repeated_item(item: Text)
@@ -13,6 +20,7 @@ pub type Refusal =
   | overpaid(invoice: Text, paid: Money, payable: Money)
   | paid_invoice_changed(invoice: Text)
   | frees_duplicate(invoice: Text)
+  | changed_elsewhere
   | missing
   | damaged
 
@@ -28,6 +36,7 @@ pub fn Refusal.message(self) -> Text {
       "A payment has been made on {invoice}, so it has to stay, with the same supplier."
     :frees_duplicate(invoice) =>
       "{invoice} is held as a probable duplicate of this invoice. Remove or release it first."
+    :changed_elsewhere => "This has been changed in another tab. Cancel, and open it again."
     :missing => "That’s no longer in the books."
     :damaged => "These books are damaged."
   }
