@@ -93,3 +93,13 @@ test "an item can be taken off an order, unless it has been delivered" {
   expect tab.texts(css("dialog [role=alert]"))
     == ["Delivery note BW-881 needs GOG-CLR to be on the order."]
 }
+
+// 25 boxes of gloves came, 2 of them bad, and 00418 bills all 40.
+test "amending the size of a box doesn't quietly make boxes payable that never came" {
+  tab = open_tab("/orders/PO-1043")
+  tab.click("Amend")
+  tab.type("Pieces in a box 1", "6")
+  tab.click("Save order")
+  tab.visit("/invoices/9")
+  expect totals(tab) == ["$2,242.50", "$1,650.00", "$592.50"]
+}
