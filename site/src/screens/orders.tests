@@ -103,3 +103,18 @@ test "amending the size of a box doesn't quietly make boxes payable that never c
   tab.visit("/invoices/9")
   expect totals(tab) == ["$2,242.50", "$1,650.00", "$592.50"]
 }
+
+// PO-1041 is given a fifth item, which hasn't come, and then one figure of one item is amended.
+test "the clerk is asked just when an amendment changes how many boxes have come" {
+  tab = open_tab("/orders/PO-1041")
+  tab.click("Amend")
+  fill(tab, [
+    ("Code 5", "new"), ("Pieces in a box 5", "6"), ("Quantity 5", "2"), ("Unit price 5", "9"),
+  ])
+  tab.click("Save order")
+  tab.click("Amend")
+  (field, row) = (each("Pieces in a box", "Quantity"), each(2, 3, 5))
+  tab.type("{field} {row}", each("3", "1,000"))
+  tab.click("Save order")
+  expect tab.is_visible("Change the size") == (field == "Pieces in a box" and row != 5)
+}
