@@ -33,6 +33,7 @@ The brief asks for three things:
 Where it was silent, I decided these:
 
 - **Pieces.** A line draws on the oldest unbilled deliveries, by their dates, and never on more than was ordered. Lines wait their turn in the order of posting. The same delivery note can't be entered twice for one order.
+- **Boxes.** A delivery is saved in pieces, however it was counted. So if you amend the size of a box after some have come, the page asks first, and any note that was counted in boxes is yours to correct.
 - **The percentage** is tested on each line's price. If that's too high, the pieces are payable at the order's price, and the whole difference is held.
 - **The cash tolerance** is one allowance for the whole order. Overcharges that pass the percentage are paid from it until it's gone, and the rest is held. An undercharge doesn't top it up.
 - **Rounding.** A line's amount is rounded to the nearest cent, and the order's price for it is rounded down. So a cent that's gained by rounding counts as an overcharge, and on a very small line it can be held.

@@ -7,6 +7,7 @@ import ../rules/documents { Order }
 import ../rules/keying { find_order }
 import ../rules/order_form { ItemForm, OrderForm }
 import ../rules/refusal { Refusal, Slip, refuse_if_changed }
+import ../rules/wording { explain_recounts }
 import ../store
 import ./supplier_field { SupplierField }
 
@@ -18,8 +19,9 @@ pub view OrderDialog(number: Str, is_new: Bool, on.close) {
 
   fn save() {
     _ = {
-      if not is_new { refuse_if_changed(@opened, saved(number)) }
       order = @entry.order(store.journal.orders.filter(other => is_new or other.number != number))
+      if not await may_resize_boxes(order) { return }
+      if not is_new { refuse_if_changed(@opened, saved(number)) }
       change: Change = if is_new { :add_order(order) } else { :amend_order(order) }
       store.commit(change, "saving {order.number}")
       toasts.show("Saved {order.number}.", kind: :success)
@@ -39,7 +41,7 @@ pub view OrderDialog(number: Str, is_new: Bool, on.close) {
   }
 
   <AlertDialog role="dialog" aria-label="Order" class="entry wide-entry" on.close={on.close()}>
-    <form on.submit={save()} on.input={typed()}>
+    <form on.submit={await save()} on.input={typed()}>
       <h2>
         if is_new { "Enter an order" } else { "Amend {number}" }
       </h2>
@@ -85,6 +87,17 @@ pub view OrderDialog(number: Str, is_new: Bool, on.close) {
 }
 
 fn saved(number: Str) -> Order? { find_order(store.journal.orders, number) }
+
+fn may_resize_boxes(order: Order) -> Bool {
+  recounts = explain_recounts(store.books.ledger.accounts.get(order.number) else return true, order)
+  advice = "If a note was counted in boxes, correct its pieces before you pay."
+  recounts.is_empty()
+    or await dialog.confirm(
+      "Change the size of boxes that have come?",
+      "{recounts.join(" ")} {advice}",
+      accept: "Change the size",
+    )
+}
 
 view ItemFields(row: Int, edit item: ItemForm) {
   <div>

@@ -1,6 +1,7 @@
 // Says in a sentence why something is held.
+import ./account { Account }
 import ./charge { Charge, Terms }
-import ./documents { Unit }
+import ./documents { Order, Unit }
 import ./ledger { Ledger, Suspicion }
 import ./money { Money, Price, dollars, percent_text, price_text }
 import ./verdict { Hold, LineVerdict }
@@ -10,6 +11,17 @@ pub fn pieces_text(count: Int) -> Text {
 }
 
 pub fn rate_text(price: Price, unit: Unit) -> Text { "${price_text(price)} a {unit.name}" }
+
+// A delivery is saved in pieces, however it was counted, so a new size of box changes how many
+// boxes have come. This has a sentence for each item that an amendment would do that to.
+pub fn explain_recounts(account: Account, amended: Order) -> List<Text> {
+  amended.items.filter_map(item => {
+    place = try account.order.place_of(item.code)
+    (was, received) = (account.order.items[place].box_size, account.stocks[place].received())
+    if item.box_size == was or received == 0 { return none }
+    "{item.code} has had {pieces_text(received)} delivered, which would count as boxes of {item.box_size} and not of {was}."
+  })
+}
 
 pub fn explain_suspicion(ledger: Ledger, suspicion: Suspicion) -> Text {
   twin = ledger.invoices[suspicion.twin].invoice

@@ -118,3 +118,17 @@ test "the clerk is asked just when an amendment changes how many boxes have come
   tab.click("Save order")
   expect tab.is_visible("Change the size") == (field == "Pieces in a box" and row != 5)
 }
+
+test "a box's size is changed after a yes, and its pieces stay as they were" {
+  tab = open_tab("/orders/PO-1043")
+  tab.click("Amend")
+  tab.type("Pieces in a box 1", "24")
+  tab.click("Save order")
+  expect tab.has_text(
+    css("body"),
+    "GLV-NIT has had 300 pieces delivered, which would count as boxes of 24 and not of 12.",
+  )
+  tab.click("Change the size")
+  tab.click("00418")
+  expect totals(tab) == ["$2,242.50", "$1,305.00", "$937.50"]
+}
