@@ -101,3 +101,17 @@ test "a correction of an invoice that has since been removed is posted as a new 
   tab.click("Post invoice")
   expect last_toast(tab) == "Posted KF-7745: $842.40 payable, $0.00 held."
 }
+
+// Acme has used the number 010 twice, for $21 and then for $63, and sends the second one again.
+const backup: Str = embed "../golden/backup.json"
+
+test "a duplicate names the invoice that it copies, and not just the first that it's like" {
+  tab = open_tab("/")
+  tab.store(:unsent, "journal", backup)
+  tab.click("Clear")
+  key_in(tab, "acme|010||63|1|g|3||21|")
+  tab.click("Post invoice")
+  tab.visit("/invoices/8")
+  expect tab.has_text(css(".alert"), "010 (2026-04-03, $21.00) has the same number")
+  expect tab.has_text(css(".alert"), "010 (2026-04-04, $63.00) has the same number")
+}
