@@ -17,6 +17,7 @@ body { background: var(--sidebar) }
 .shell > header, main.flow { padding-inline: max(1rem, (100vw - 82rem) / 2) }
 main.flow { max-width: none; padding-top: 1.25rem }
 .alert { max-width: none }
+.twin + .twin { display: block }
 main.flow > * { margin-block: 0 1rem }
 
 .tools { --gap: 0.15rem; flex-wrap: nowrap }

@@ -36,12 +36,16 @@ pub view Holds(ledger: Ledger, verdict: Verdict) {
 }
 
 pub view DuplicateAlert(ledger: Ledger, verdict: Verdict) {
-  if verdict.suspicion is some(suspicion) {
+  if verdict.suspicion is not none {
     <p class="alert danger" role="alert">
       <span>
         <strong>"Probably a duplicate. "</strong>
-        "{explain_suspicion(ledger, suspicion)} "
-        <a href="/invoices/{suspicion.twin}">"Open that one"</a>
+        for suspicion in ledger.twins_of(verdict.id) key suspicion.twin {
+          <span class="twin">
+            "{explain_suspicion(ledger, suspicion)} "
+            <a href="/invoices/{suspicion.twin}">"Open that one"</a>
+          </span>
+        }
       </span>
     </p>
   }

@@ -192,6 +192,18 @@ pub fn Ledger.release(edit self, id: Int, dismissed: Suspicion) {
   bill(edit @accounts, id, posted.invoice)
 }
 
+// One release answers for all of these, so the clerk has to be shown them all.
+pub fn Ledger.twins_of(self, id: Int) -> List<Suspicion> {
+  require @invoices.has(id)
+  claim every twin, other in @invoices {
+    if twin != id and @invoices[id].fingerprint.likeness(other.fingerprint) is some(likeness) {
+      result.has(Suspicion { twin, likeness })
+    }
+  }
+
+  if @invoices[id].suspicion is some(suspicion) { [suspicion] } else { [] }
+}
+
 // The earliest of the invoices that it's most like.
 fn Ledger.suspicion_of(self, fingerprint: Fingerprint) -> Suspicion? {
   claim (result is none)
