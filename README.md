@@ -69,7 +69,7 @@ These hold for every input, in any call that doesn't overflow and panic. The cod
 - A new delivery or invoice line never lowers what's payable on another line of its order.
 - Matched pieces get at least the billed price or the order's, whichever is less, rounded down. A price beyond the percentage gets no more than that. One within it gets the rest too, up to the percentage, unless the cash tolerance is all used.
 - A line is never payable for more than it bills, and every hold is more than zero.
-- An invoice starts out held as a duplicate just when it's like one before it. A release ends the suspicion that it names, and none about another twin or invoice.
+- An invoice starts out held as a duplicate just when it's like one before it. A release ends the hold that it names. It frees no other invoice, nor one that has since become more like a different twin. One release answers for all of an invoice's twins, and the list of them that's given to the page leaves none out.
 
 ## What's checked as it runs
 

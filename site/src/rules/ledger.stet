@@ -201,13 +201,25 @@ pub fn Ledger.twins_of(self, id: Int) -> List<Suspicion> {
     }
   }
 
-  if @invoices[id].suspicion is some(suspicion) { [suspicion] } else { [] }
+  @likenesses(@invoices[id].fingerprint).filter(suspicion => suspicion.twin != id)
 }
 
 // The earliest of the invoices that it's most like.
 fn Ledger.suspicion_of(self, fingerprint: Fingerprint) -> Suspicion? {
   claim (result is none)
     == every _, other in @invoices { fingerprint.likeness(other.fingerprint) is none }
+
+  @likenesses(fingerprint).min_by(suspicion => Int(suspicion.likeness))
+}
+
+fn Ledger.likenesses(self, fingerprint: Fingerprint) -> List<Suspicion> {
+  claim result.is_empty()
+    == every _, other in @invoices { fingerprint.likeness(other.fingerprint) is none }
+  claim every twin, other in @invoices {
+    if fingerprint.likeness(other.fingerprint) is some(likeness) {
+      result.has(Suspicion { twin, likeness })
+    }
+  }
 
   var found = List<Suspicion>()
   for twin, other in @invoices {
@@ -216,7 +228,7 @@ fn Ledger.suspicion_of(self, fingerprint: Fingerprint) -> Suspicion? {
     }
   }
 
-  found.min_by(suspicion => Int(suspicion.likeness))
+  found
 }
 
 pub fn placement(accounts: Map<Text, Account>, supplier: Str, line: Line) -> Placement {
