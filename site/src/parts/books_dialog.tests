@@ -54,6 +54,14 @@ test "books that have been worked in are only replaced after a yes, and that can
   expect totals(tab)[0] == "$10,214.20"
 }
 
+test "starting your own books doesn't throw away the invoice that you've keyed" {
+  tab = open_tab("/")
+  tab.type("Invoice number", "MINE-1")
+  tab.click("Start your own books")
+  tab.visit("/")
+  expect tab.value("Invoice number") == "MINE-1"
+}
+
 test "a backup is restored in another browser" {
   tab = open_tab("/")
   tab.click("Post invoice")
