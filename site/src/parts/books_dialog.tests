@@ -62,6 +62,32 @@ test "starting your own books doesn't throw away the invoice that you've keyed" 
   expect tab.value("Invoice number") == "MINE-1"
 }
 
+test "nothing but Clear replaces a keyed invoice without a yes" {
+  tab = open_tab("/")
+  tab.type("Invoice number", "MINE-1")
+  route = each(
+    "A short delivery",
+    "A creeping price",
+    "An invoice sent twice",
+    "Start your own books",
+    "Books|Start empty books",
+    "Books|Load the sample books",
+    "Invoices|00418|Correct",
+    "a backup",
+  )
+
+  if route == "a backup" {
+    restore_from(tab, backup_of(tab))
+  } else {
+    for target in route.split('|') { tab.click(target) }
+  }
+
+  is_agreed = each(false, true)
+  tab.click(if is_agreed { "Replace" } else { "Cancel" })
+  tab.visit("/")
+  expect (tab.value("Invoice number") == "MINE-1") != is_agreed
+}
+
 test "a backup is restored in another browser" {
   tab = open_tab("/")
   tab.click("Post invoice")
