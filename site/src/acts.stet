@@ -3,6 +3,7 @@ import widgets/dialog
 import widgets/toasts
 import ./rules/changes { Change }
 import ./rules/money { dollars }
+import ./sample
 import ./store
 
 // Returns whether the books took the change. `deed` names it for Undo.
@@ -43,3 +44,6 @@ pub fn may_replace_draft() -> Bool {
       accept: "Replace",
     )
 }
+
+// A sample invoice that hasn't been changed can go without a question.
+pub fn may_replace_own_draft() -> Bool { sample.is_example(store.draft) or await may_replace_draft() }

@@ -44,6 +44,12 @@ pub fn sent_twice(today: Date) -> Draft {
   Draft.of(Invoice { supplier: harbor, number: "HP-20817", date: ago(today, 1), lines }, none)
 }
 
+// Whether this is one of those three, on whichever day it was loaded.
+pub fn is_example(draft: Draft) -> Bool {
+  date = draft.date else return false
+  [short_delivery(date), creeping_price(date), sent_twice(date)].any(it => Draft { ..it, date } == draft)
+}
+
 fn orders() -> List<Order> {
   [
     Order {

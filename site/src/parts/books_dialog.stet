@@ -6,6 +6,7 @@ import router
 import uploads { FileButton }
 import widgets/dialog { Dialog }
 import widgets/toasts
+import ../acts
 import ../commands
 import ../rules/draft { Draft }
 import ../rules/journal { Journal }
@@ -61,23 +62,23 @@ action load_sample() {
   await replace(sample.journal(today), sample.short_delivery(today), "loading the sample", "/")
 }
 
-// It only asks if there's something of the clerk's own to lose.
 fn replace(journal: Journal, draft: Draft, deed: Str, next_screen: Href) {
-  is_untouched =
-    store.journal == Journal.empty() or store.journal.is_identical(sample.journal(store.opened_on))
-  detail = "All their orders, deliveries, invoices and payments will go."
-  if not is_untouched {
-    if not await dialog.confirm(
-      "Replace these books?",
-      detail,
-      accept: "Replace",
-      is_destructive: true,
-    ) {
-      return
-    }
-  }
-
+  if not await may_replace_books() { return }
   store.replace_all(journal, draft, deed)
   commands.close_overlay()
   router.push(next_screen)
+}
+
+// It only asks if there's something of the clerk's own to lose.
+fn may_replace_books() -> Bool {
+  is_untouched =
+    store.journal == Journal.empty() or store.journal.is_identical(sample.journal(store.opened_on))
+  if is_untouched { return await acts.may_replace_own_draft() }
+
+  await dialog.confirm(
+    "Replace these books?",
+    "All their orders, deliveries, invoices and payments will go, and so will what’s in the grid.",
+    accept: "Replace",
+    is_destructive: true,
+  )
 }
