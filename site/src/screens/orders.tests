@@ -132,3 +132,14 @@ test "a box's size is changed after a yes, and its pieces stay as they were" {
   tab.click("00418")
   expect totals(tab) == ["$2,242.50", "$1,305.00", "$937.50"]
 }
+
+test "one Escape too many at the list of suppliers doesn't throw away the order" {
+  tab = open_tab("/orders")
+  tab.click("Enter an order")
+  tab.type("Code 1", "glue")
+  tab.focus(css("#order-supplier"))
+  key_in(tab, "Harbor")
+  tab.press("escape")
+  tab.press("escape")
+  expect tab.value("Code 1") == "glue"
+}
