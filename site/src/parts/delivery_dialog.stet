@@ -1,5 +1,4 @@
 // Enters or corrects a delivery note, and shows which holds it will clear.
-import widgets/dialog { AlertDialog }
 import widgets/toasts
 import ../rules/changes { Change, foresee }
 import ../rules/delivery_form { Clearance, DeliveryForm, Tally, blank_tallies, clearances }
@@ -9,12 +8,14 @@ import ../rules/refusal { Refusal, Slip, refuse_if_changed }
 import ../rules/stock { Stock }
 import ../rules/wording { pieces_text }
 import ../store
+import ./form_dialog { FormDialog }
 
 // `corrects` is the id of a delivery that has been entered already.
 pub view DeliveryDialog(first_order: Str = "", corrects: Int? = none, on.close) {
   var opened = saved(corrects)
   var number: Text = @opened?.order else first_order
   var entry = first_entry(@number, corrects)
+  var as_opened = @entry
   var problem = ""
   live account = store.books.ledger.accounts.get(@number)
   live cleared = if @account is some(found) { preview(@entry, found.order, corrects) } else { none }
@@ -57,7 +58,7 @@ pub view DeliveryDialog(first_order: Str = "", corrects: Int? = none, on.close) 
     on.close()
   }
 
-  <AlertDialog role="dialog" aria-label="Delivery" class="entry" on.close={on.close()}>
+  <FormDialog label="Delivery" has_changes={@entry != @as_opened} on.close={on.close()}>
     <form on.submit={save()} on.input={@problem = ""}>
       <h2>
         if corrects is none { "Enter a delivery" } else { "Correct a delivery" }
@@ -107,7 +108,7 @@ pub view DeliveryDialog(first_order: Str = "", corrects: Int? = none, on.close) 
         <button class="primary">"Save delivery"</button>
       </footer>
     </form>
-  </AlertDialog>
+  </FormDialog>
 }
 
 fn saved(id: Int?) -> Delivery? { store.journal.delivery(try id) }

@@ -1,6 +1,6 @@
 // Enters an order, or amends one.
 import icons { Icon }
-import widgets/dialog { AlertDialog }
+import widgets/dialog
 import widgets/toasts
 import ../rules/changes { Change }
 import ../rules/documents { Order }
@@ -9,12 +9,14 @@ import ../rules/order_form { ItemForm, OrderForm }
 import ../rules/refusal { Refusal, Slip, refuse_if_changed }
 import ../rules/wording { explain_recounts }
 import ../store
+import ./form_dialog { FormDialog }
 import ./supplier_field { SupplierField }
 
 // With `is_new`, `number` is only a suggestion.
 pub view OrderDialog(number: Str, is_new: Bool, on.close) {
   var opened = saved(number)
   var entry = @opened.map(order => OrderForm.of(order)) else OrderForm { number }
+  var as_opened = @entry
   var problem = ""
 
   fn save() {
@@ -40,7 +42,7 @@ pub view OrderDialog(number: Str, is_new: Bool, on.close) {
     if @entry.items.last()?.is_blank() != true { @entry.items.push(ItemForm {}) }
   }
 
-  <AlertDialog role="dialog" aria-label="Order" class="entry wide-entry" on.close={on.close()}>
+  <FormDialog label="Order" is_wide={true} has_changes={@entry != @as_opened} on.close={on.close()}>
     <form on.submit={await save()} on.input={typed()}>
       <h2>
         if is_new { "Enter an order" } else { "Amend {number}" }
@@ -83,7 +85,7 @@ pub view OrderDialog(number: Str, is_new: Bool, on.close) {
         <button class="primary">"Save order"</button>
       </footer>
     </form>
-  </AlertDialog>
+  </FormDialog>
 }
 
 fn saved(number: Str) -> Order? { find_order(store.journal.orders, number) }
