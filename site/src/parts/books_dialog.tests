@@ -130,6 +130,17 @@ test "saved books that can't be read are said to be so" {
   expect tab.has_text(css(".alert"), "can’t be read")
 }
 
+const rescue = "Download the books that couldn’t be read"
+
+test "saved books that can't be read can still be got out" {
+  tab = open_tab("/")
+  tab.store(:unsent, "journal", "[1, 2")
+  tab.reload()
+  tab.click("Books")
+  tab.click(rescue)
+  expect tab.downloads()[0].text() == "[1, 2"
+}
+
 test "work that can't be saved is said to be so, and can still be backed up" {
   tab = open_tab("/")
   tab.set_storage_full(true)
