@@ -141,6 +141,23 @@ test "saved books that can't be read can still be got out" {
   expect tab.downloads()[0].text() == "[1, 2"
 }
 
+// They're cut short, or overpaid by today's rules, and then the clerk goes on in what's shown.
+test "whatever is done next, unreadable books come out just as they were saved" {
+  tab = open_tab("/")
+  good = backup_of(tab)
+  bad = each(good[..100], good.replace("427.00", "427.01"))
+  tab.store(:unsent, "journal", bad)
+  tab.reload()
+  for target in each("Key", "Post invoice|Undo", "Start your own books").split('|') {
+    tab.click(target)
+  }
+
+  if each(false, true) { tab.reload() }
+  tab.click("Books")
+  tab.click(rescue)
+  expect tab.downloads().last()?.text() == bad
+}
+
 test "work that can't be saved is said to be so, and can still be backed up" {
   tab = open_tab("/")
   tab.set_storage_full(true)
