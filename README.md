@@ -20,7 +20,7 @@ It opens on sample books, with an invoice in the grid and a few more to try. "St
 3. **Post it** with Ctrl+Enter, once its lines add up to its printed total.
 4. Under **Payments**, record what you've paid, and download the run as CSV.
 
-Any paper can be corrected, and recent steps can be undone until you reload or another tab saves. Undo asks before it takes back a payment. F1 lists the keys. The books are kept in the browser, and Books downloads or restores a backup.
+Any paper can be corrected, and recent steps can be undone until you reload or another tab saves. Undo asks before it takes back a payment. F1 lists the keys. The books are kept in the browser, and Books downloads or restores a backup. If what was saved can't be read, Books offers that for download too.
 
 ## The rules
 

@@ -59,7 +59,7 @@ view StorageTrouble() {
   } else if store.is_unreadable {
     <p class="alert danger" role="alert">
       "The books that are saved in this browser can’t be read, so these are the sample. "
-      "You can restore a backup from Books."
+      "From Books, you can download them as they are, or restore a backup."
     </p>
   }
 }

@@ -54,6 +54,11 @@ pub fn read_journal(text: Str) -> Journal? {
   found
 }
 
+// The text of books that couldn't be read. The slot moves it aside when it's first saved over.
+pub fn unreadable_text() -> Text? {
+  Storage.get(:unsent, if @is_unreadable { "journal" } else { "journal.unread" })
+}
+
 // Fails with a Refusal if the books won't take the change.
 pub fn commit(change: Change, deed: Str) {
   before = snapshot()

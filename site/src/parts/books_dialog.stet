@@ -14,6 +14,8 @@ import ../sample
 import ../store
 
 pub view BooksDialog(on.close) {
+  var unreadable = store.unreadable_text()
+
   <Dialog aria-label="Books" class="books" on.close={on.close()}>
     <h2>"Books"</h2>
     <p class="muted">
@@ -24,6 +26,11 @@ pub view BooksDialog(on.close) {
       <FileButton accept=".json" multiple={false} on.files={for file in value { restore(file) }}>
         <Icon name={icons.upload}/>"Restore a backup"
       </FileButton>
+      if @unreadable is some(text) {
+        <button on.click={Files.download(File([text], "matchbook-unreadable.json"))}>
+          <Icon name={icons.download}/>"Download the books that couldn’t be read"
+        </button>
+      }
       <button on.click={start_empty()}><Icon name={icons.book}/>"Start empty books"</button>
       <button on.click={load_sample()}>
         <Icon name={icons.rotate_ccw}/>"Load the sample books"

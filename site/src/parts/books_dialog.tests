@@ -134,6 +134,8 @@ const rescue = "Download the books that couldn’t be read"
 
 test "saved books that can't be read can still be got out" {
   tab = open_tab("/")
+  tab.click("Books")
+  expect not tab.is_visible(rescue)
   tab.store(:unsent, "journal", "[1, 2")
   tab.reload()
   tab.click("Books")
