@@ -46,3 +46,9 @@ test "the supplier's own orders are offered first" {
   all = orders() + [Order { ..glove_order(), number: "PO-1042", supplier: "Apex" }]
   expect orders_like(all, "Acme", "104").map(order => order.number) == ["PO-1041", "PO-1042"]
 }
+
+test "a line that's pasted with no unit takes its own item's, and not the old line's" {
+  var draft = keyed([(0, :order, "1041"), (0, :item, "gloves")])
+  paste_rows(edit draft, orders(), 0, 0, [["1041", "GOG-7", "3", "", "20"]])
+  expect draft.lines[0].unit == "piece"
+}
