@@ -52,3 +52,14 @@ test "a line that's pasted with no unit takes its own item's, and not the old li
   paste_rows(edit draft, orders(), 0, 0, [["1041", "GOG-7", "3", "", "20"]])
   expect draft.lines[0].unit == "piece"
 }
+
+test "a whole line is pasted the same, whatever was in its row" (was: KeyedLine) {
+  cells: List<Text> = [
+    each("1041", "PO-9", ""), each("gloves", "GOG-7", "X-1", ""), each("3", ""),
+    each("", "bx", "ea"), "20",
+  ]
+  var over = Draft { lines: [was] }, fresh = Draft {}
+  paste_rows(edit over, orders(), 0, 0, [cells])
+  paste_rows(edit fresh, orders(), 0, 0, [cells])
+  expect over.lines == fresh.lines
+}
