@@ -30,12 +30,20 @@ pub fn paste_rows(edit draft: Draft, orders: [Order], top: Size, left: Size, row
   for down, cells in rows {
     for across, typed in cells {
       field = Field.all.get(left + across) else break
+      is_unit_left_out = field == :unit and typed.is_blank()
+      text = if is_unit_left_out {
+        ordered_unit(draft, orders, top + down)?.name else ""
+      } else {
+        typed
+      }
 
-      // A blank unit leaves the one that the order has filled in.
-      if field == :unit and typed.is_blank() { continue }
-      key_cell(edit draft, orders, top + down, field, typed)
+      key_cell(edit draft, orders, top + down, field, text)
     }
   }
+}
+
+fn ordered_unit(draft: Draft, orders: [Order], row: Int) -> Unit? {
+  ordered_item(orders, try draft.lines.get(row))?.unit
 }
 
 pub fn remove_row(edit draft: Draft, row: Size) {
