@@ -63,3 +63,11 @@ test "a whole line is pasted the same, whatever was in its row" (was: KeyedLine)
   paste_rows(edit fresh, orders(), 0, 0, [cells])
   expect over.lines == fresh.lines
 }
+
+fn on_glove_order(typed: Str) -> Text {
+  var draft = Draft { lines: [KeyedLine { order: "PO-1" }] }
+  key_cell(edit draft, [glove_order()], 0, :item, typed)
+  draft.lines[0].item
+}
+
+test "a dash isn't taken for an order's only item" { expect on_glove_order("-") == "-" }
