@@ -71,3 +71,8 @@ fn on_glove_order(typed: Str) -> Text {
 }
 
 test "a dash isn't taken for an order's only item" { expect on_glove_order("-") == "-" }
+
+test "a key finds an order's only item just when it's a letter of its name" {
+  typed = "{Char(u8(each(33..127)))}"
+  expect (on_glove_order(typed) == "G") == "gloves".contains(typed.lower_ascii())
+}
