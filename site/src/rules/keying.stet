@@ -107,7 +107,7 @@ fn without_prefix(number: Str) -> Text {
 // whole code, or else CTN-4 would be paid for as CTN-40.
 fn find_item(order: Order, typed: Str) -> Item? {
   if order.items.first_where(item => is_same_name(item.code, typed)) is some(item) { return item }
-  if typed.bytes.any(c => c.is_digit()) { return none }
+  if name_key(typed).is_empty() or typed.bytes.any(c => c.is_digit()) { return none }
   [only] = items_like(order, typed) else return none
   only
 }
