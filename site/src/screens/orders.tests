@@ -143,3 +143,27 @@ test "one Escape too many at the list of suppliers doesn't throw away the order"
   tab.press("escape")
   expect tab.value("Code 1") == "glue"
 }
+
+fn enter_order(tab: BrowserTab, number: Str) {
+  tab.type("Order number", number)
+  tab.type(css("#order-supplier"), "Harbor Packaging")
+  fill(tab, [
+    ("Code 1", "glue"), ("Pieces in a box 1", "6"), ("Quantity 1", "2"), ("Unit price 1", "9"),
+  ])
+  tab.click("Save order")
+}
+
+// Gives the holds on a line that was keyed before its order was entered.
+fn holds_when_keyed_as(typed: Str) -> List<Text> {
+  tab = open_tab("/")
+  tab.click(grid_cell(5, 1))
+  key_in(tab, "{typed}|glue|2|b|9|")
+  tab.click("Enter the order")
+  enter_order(tab, "PO-1050")
+  holds(tab)[2..] + tab.texts(css(".order > p"))
+}
+
+test "a line that was keyed as 1050 isn't left waiting in silence for PO-1050" {
+  advice = "There’s no order 1050. If it’s PO-1050, change the line to say so."
+  expect holds_when_keyed_as("1050") == ["GLUE No such order $18.00 {advice}", advice]
+}
