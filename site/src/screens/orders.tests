@@ -167,3 +167,9 @@ test "a line that was keyed as 1050 isn't left waiting in silence for PO-1050" {
   advice = "There’s no order 1050. If it’s PO-1050, change the line to say so."
   expect holds_when_keyed_as("1050") == ["GLUE No such order $18.00 {advice}", advice]
 }
+
+test "a hold names a late order just when keying the line again would find it" {
+  typed = each("po1050", "po 1050", "105", "SO-1050")
+  is_found = typed.starts_with("po")
+  expect holds_when_keyed_as(typed).map(text => text.contains("PO-1050")) == [is_found, is_found]
+}
