@@ -2,6 +2,7 @@
 import ../commands
 import ../rules/ledger { Ledger }
 import ../rules/verdict { Verdict }
+import ../rules/wording { explain_near_order }
 import ../store
 import ./holds { Holds }
 import ./order_panel { OrderPanel }
@@ -13,7 +14,7 @@ pub view Workings(ledger: Ledger, verdict: Verdict, order: Str, item: Str) {
     if ledger.accounts.get(order) is some(account) {
       <OrderPanel ledger={ledger} account={account} viewer={verdict.id} item={item}/>
     } else {
-      <NoOrder order={order}/>
+      <NoOrder ledger={ledger} order={order}/>
     }
     <div class="stack">
       <Holds ledger={ledger} verdict={verdict}/>
@@ -24,12 +25,14 @@ pub view Workings(ledger: Ledger, verdict: Verdict, order: Str, item: Str) {
   </div>
 }
 
-view NoOrder(order: Str) {
+view NoOrder(ledger: Ledger, order: Str) {
   <section class="card stack order">
     <h2>"Order"</h2>
     <p class="muted">
       if order.is_empty() {
         "Key an order number to see what was ordered, delivered, rejected and already billed."
+      } else if explain_near_order(ledger, order) is some(advice) {
+        {advice}
       } else {
         "There’s no order {order}. Its lines are held until it’s entered."
       }

@@ -86,7 +86,7 @@ pub fn pieces_of(keyed: KeyedLine, item: Item) -> Int? {
 
 // "1041" is enough for PO-1041, but "104" isn't, as that could be an order that hasn't been
 // entered.
-fn order_number(orders: [Order], typed: Str) -> Text {
+pub fn order_number(orders: [Order], typed: Str) -> Text {
   if name_key(typed).is_empty() { return typed }
   if orders.first_where(order => is_same_name(order.number, typed)) is some(order) {
     return order.number

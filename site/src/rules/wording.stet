@@ -2,6 +2,7 @@
 import ./account { Account }
 import ./charge { Charge, Terms }
 import ./documents { Order, Unit }
+import ./keying { order_number }
 import ./ledger { Ledger, Suspicion }
 import ./money { Money, Price, dollars, percent_text, price_text }
 import ./verdict { Hold, LineVerdict }
@@ -29,9 +30,17 @@ pub fn explain_suspicion(ledger: Ledger, suspicion: Suspicion) -> Text {
   "This supplier’s invoice {paper} has {suspicion.likeness.description}."
 }
 
+// A line that was keyed before its order may have only the digits, and waiting won't clear that.
+pub fn explain_near_order(ledger: Ledger, keyed: Str) -> Text? {
+  number = order_number(ledger.accounts.map((_, account) => account.order), keyed)
+  if not ledger.accounts.has(number) { return none }
+  "There’s no order {keyed}. If it’s {number}, change the line to say so."
+}
+
 pub fn explain(ledger: Ledger, verdict: LineVerdict, hold: Hold) -> Text {
   line = verdict.line
-  order = ledger.accounts.get(line.order)?.order else return "{line.order} hasn’t been entered."
+  order = ledger.accounts.get(line.order)?.order
+    else return explain_near_order(ledger, line.order) else "{line.order} hasn’t been entered."
   charge = verdict.charge else return match hold.reason {
     :other_supplier => "{line.order} was placed with {order.supplier}."
     :no_item => "{line.order} has no item {line.item}."

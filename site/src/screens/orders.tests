@@ -29,11 +29,8 @@ test "an order that's missing is entered from the grid, and its number may have 
   tab.click(grid_cell(5, 1))
   key_in(tab, "27/5|glue|3|b|9|")
   tab.click("Enter the order")
-  tab.type(css("#order-supplier"), "Harbor Packaging")
-  fill(tab, [
-    ("Code 1", "glue"), ("Pieces in a box 1", "6"), ("Quantity 1", "2"), ("Unit price 1", "9"),
-  ])
-  tab.click("Save order")
+  expect tab.value("Order number") == "27/5"
+  enter_order(tab, "27/5")
   expect holds(tab)[2..] == [
     "GLUE Not delivered $18.00 12 pieces billed, and not yet delivered.",
     "GLUE More than ordered $9.00 6 pieces beyond the 12 ordered, counting other invoices.",
