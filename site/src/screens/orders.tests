@@ -170,3 +170,19 @@ test "a hold names a late order just when keying the line again would find it" {
   is_found = typed.starts_with("po")
   expect holds_when_keyed_as(typed).map(text => text.contains("PO-1050")) == [is_found, is_found]
 }
+
+// Returns whether the number was taken. If it was, the order has to open from the list.
+fn enter_and_open(number: Str) -> Bool {
+  tab = open_tab("/orders")
+  tab.click("Enter an order")
+  enter_order(tab, number)
+  if tab.count(css("dialog [role=alert]")) > 0 { return false }
+  tab.click(number)
+  tab.reload()
+  expect tab.is_visible("Order {number}")
+  true
+}
+
+test "an order isn't given a number that can't be in its address" {
+  expect not enter_and_open("27/./5")
+}
