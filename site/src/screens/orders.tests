@@ -186,3 +186,9 @@ fn enter_and_open(number: Str) -> Bool {
 test "an order isn't given a number that can't be in its address" {
   expect not enter_and_open("27/./5")
 }
+
+test "an order with any mark that means something in an address can be opened, or is refused" {
+  usable: List<Text> = ["A#1?B=2&C", "50%2F", "/A//B/", "A.1/.5/..."]
+  number = each(usable + ["../A", "./A", "A/..", "A/.", `A\..\B`, `.\A`])
+  expect enter_and_open(number) or not usable.has(number)
+}
