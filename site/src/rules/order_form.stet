@@ -48,6 +48,12 @@ pub fn ItemForm.is_blank(self) -> Bool { self == ItemForm { unit: @unit } }
 pub fn OrderForm.order(self, others: [Order]) -> Order {
   number = @number.trim().upper_ascii()
   if name_key(number).is_empty() { fail Slip { message: "Enter the order’s number." } }
+
+  // The number goes in the order's address, where such a part would mean a folder.
+  if number.split('/').list().any(part => part is "." | "..") {
+    fail Slip { message: "An order’s number can’t have only dots next to a slash." }
+  }
+
   if others.first_where(other => is_same_name(other.number, number)) is some(other) {
     fail Slip { message: "There’s already an order {other.number}." }
   }
