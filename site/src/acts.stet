@@ -46,4 +46,6 @@ pub fn may_replace_draft() -> Bool {
 }
 
 // A sample invoice that hasn't been changed can go without a question.
-pub fn may_replace_own_draft() -> Bool { sample.is_example(store.draft) or await may_replace_draft() }
+pub fn may_replace_own_draft() -> Bool {
+  sample.is_example(store.draft) or await may_replace_draft()
+}

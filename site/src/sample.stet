@@ -47,7 +47,9 @@ pub fn sent_twice(today: Date) -> Draft {
 // Whether this is one of those three, on whichever day it was loaded.
 pub fn is_example(draft: Draft) -> Bool {
   date = draft.date else return false
-  [short_delivery(date), creeping_price(date), sent_twice(date)].any(it => Draft { ..it, date } == draft)
+  [short_delivery(date), creeping_price(date), sent_twice(date)].any(
+    it => Draft { ..it, date } == draft
+  )
 }
 
 fn orders() -> List<Order> {

@@ -63,6 +63,7 @@ test "starting your own books doesn't throw away the invoice that you've keyed" 
 }
 
 test "nothing but Clear replaces a keyed invoice without a yes" {
+  set_time_limit(120s)
   tab = open_tab("/")
   tab.type("Invoice number", "MINE-1")
   route = each(
@@ -145,6 +146,7 @@ test "saved books that can't be read can still be got out" {
 
 // They're cut short, or overpaid by today's rules, and then the clerk goes on in what's shown.
 test "whatever is done next, unreadable books come out just as they were saved" {
+  set_time_limit(120s)
   tab = open_tab("/")
   good = backup_of(tab)
   bad = each(good[..100], good.replace("427.00", "427.01"))

@@ -15,7 +15,7 @@ pub view DeliveryDialog(first_order: Str = "", corrects: Int? = none, on.close) 
   var opened = saved(corrects)
   var number: Text = @opened?.order else first_order
   var entry = first_entry(@number, corrects)
-  var as_opened = @entry
+  var untouched = @entry
   var problem = ""
   live account = store.books.ledger.accounts.get(@number)
   live cleared = if @account is some(found) { preview(@entry, found.order, corrects) } else { none }
@@ -58,7 +58,7 @@ pub view DeliveryDialog(first_order: Str = "", corrects: Int? = none, on.close) 
     on.close()
   }
 
-  <FormDialog label="Delivery" has_changes={@entry != @as_opened} on.close={on.close()}>
+  <FormDialog label="Delivery" has_changes={@entry != @untouched} on.close={on.close()}>
     <form on.submit={save()} on.input={@problem = ""}>
       <h2>
         if corrects is none { "Enter a delivery" } else { "Correct a delivery" }

@@ -16,7 +16,7 @@ import ./supplier_field { SupplierField }
 pub view OrderDialog(number: Str, is_new: Bool, on.close) {
   var opened = saved(number)
   var entry = @opened.map(order => OrderForm.of(order)) else OrderForm { number }
-  var as_opened = @entry
+  var untouched = @entry
   var problem = ""
 
   fn save() {
@@ -42,7 +42,7 @@ pub view OrderDialog(number: Str, is_new: Bool, on.close) {
     if @entry.items.last()?.is_blank() != true { @entry.items.push(ItemForm {}) }
   }
 
-  <FormDialog label="Order" is_wide={true} has_changes={@entry != @as_opened} on.close={on.close()}>
+  <FormDialog label="Order" is_wide={true} has_changes={@entry != @untouched} on.close={on.close()}>
     <form on.submit={await save()} on.input={typed()}>
       <h2>
         if is_new { "Enter an order" } else { "Amend {number}" }

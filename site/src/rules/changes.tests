@@ -140,7 +140,7 @@ fn with_copy() -> Journal {
   journal
 }
 
-fn expect_copy_held_after(take journal: Journal, correction: Event) {
+fn expect_refused(take journal: Journal, correction: Event) {
   expect apply(edit journal, :correct(2, correction)) fails Refusal.frees_duplicate(_)
   expect Books.of(journal).standings[3].verdict.reasons() == [:duplicate]
 }
@@ -148,7 +148,7 @@ fn expect_copy_held_after(take journal: Journal, correction: Event) {
 test "correcting a paid invoice's price doesn't make its copy payable" {
   var journal = with_copy()
   apply(edit journal, :pay([2], march(4)))
-  expect_copy_held_after(journal, boxes("A-1", 3, 3))
+  expect_refused(journal, boxes("A-1", 3, 3))
 }
 
 test "an invoice that goes to the back doesn't change places with its copy" {
@@ -156,7 +156,7 @@ test "an invoice that goes to the back doesn't change places with its copy" {
   apply(edit journal, :correct(3, boxes("A-1", 3, 3)))
   apply(edit journal, :enter(boxes("A-2", 20, 7)))
   apply(edit journal, :pay([4], march(21)))
-  expect_copy_held_after(journal, boxes("A-1", 3, 4))
+  expect_refused(journal, boxes("A-1", 3, 4))
 }
 
 test "the original can be corrected once its copy is removed or released" {

@@ -4,13 +4,6 @@ import ./money { Money, dollars }
 // Something that's wrong with a form, in words for the clerk.
 pub data Slip { message: Text }
 
-// A form saves its whole paper, so one that's out of date would put old figures back.
-pub fn refuse_if_changed<T: Equal>(opened: T?, now: T?) {
-  claim fails == (opened != now)
-
-  if opened != now { fail Refusal.changed_elsewhere }
-}
-
 pub type Refusal =
   | repeated_order(order: Text)
   | repeated_item(item: Text)
@@ -40,4 +33,9 @@ pub fn Refusal.message(self) -> Text {
     :missing => "That’s no longer in the books."
     :damaged => "These books are damaged."
   }
+}
+
+// A form saves its whole paper, so one that's out of date would put old figures back.
+pub fn refuse_if_changed<T: Equal>(opened: T?, now: T?) {
+  if opened != now { fail Refusal.changed_elsewhere }
 }

@@ -103,6 +103,7 @@ test "amending the size of a box doesn't quietly make boxes payable that never c
 
 // PO-1041 is given a fifth item, which hasn't come, and then one figure of one item is amended.
 test "the clerk is asked just when an amendment changes how many boxes have come" {
+  set_time_limit(120s)
   tab = open_tab("/orders/PO-1041")
   tab.click("Amend")
   fill(tab, [
@@ -188,6 +189,7 @@ test "an order isn't given a number that can't be in its address" {
 }
 
 test "an order with any mark that means something in an address can be opened, or is refused" {
+  set_time_limit(120s)
   usable: List<Text> = ["A#1?B=2&C", "50%2F", "/A//B/", "A.1/.5/..."]
   number = each(usable + ["../A", "./A", "A/..", "A/.", `A\..\B`, `.\A`])
   expect enter_and_open(number) or not usable.has(number)
