@@ -11,6 +11,18 @@ It's a web page with no server, written in Stet. Stet's pages are experimental, 
 
 A host has to serve site/dist at the top of its site, and answer unknown addresses with index.html.
 
+## Open questions
+
+The brief doesn't settle these, and each can cost money.
+
+1. **How alike is the same delivery note?** Only case, accents, spaces and punctuation are ignored. So DN-5512 can be entered again as 5512 or DN-05512, or with an invisible character pasted into it, and its pieces then count twice, up to the number ordered. The form could warn of the same digits.
+2. **Should duplicates be looked for harder?** 30 and 03, 2026-007 and 2026-7, and INV-1042 and INV-l042 are only caught if their totals match and their dates are within a week. The grid's date starts as today's, which makes that easier to miss. Saved books are played through today's rules, so a stricter rule needs a migration first.
+3. **How far may a paid invoice be corrected?** It can get another number and other orders, if as much stays payable. Its payment goes with it, so the first invoice can then be posted and paid again. Its number and orders could be fixed once it's paid.
+4. **What should give way to a payment?** Pieces that turn out bad once they're paid for can't be recorded as rejected, unless others make up for them. Raising an order's percentage is refused too, if an earlier invoice would then take cash tolerance that a later one was paid from. Credit notes would be the alternative.
+5. **Should a delivery remember that it was counted in boxes?** It would then follow an amended size of box. Today the page only asks.
+6. **Should a word find an item on a pasted line?** A charge for "pallet" becomes the order's Pallet strap, as it does when it's keyed, and draws on its pieces. Pasting could take only whole codes.
+7. **Should a delivery count before its date?** It does today.
+
 ## Using it
 
 It opens on sample books, with an invoice in the grid and a few more to try. "Start your own books" empties them.
@@ -20,7 +32,7 @@ It opens on sample books, with an invoice in the grid and a few more to try. "St
 3. **Post it** with Ctrl+Enter, once its lines add up to its printed total.
 4. Under **Payments**, record what you've paid, and download the run as CSV.
 
-Any paper can be corrected, and recent steps can be undone until you reload or another tab saves. Undo asks before it takes back a payment. F1 lists the keys. The books are kept in the browser, and Books downloads or restores a backup. If what was saved can't be read, Books offers that for download too.
+Any paper can be corrected, and recent steps can be undone until you reload or another tab saves. Undo asks before it takes back a payment. F1 lists the keys. The books are kept in the browser, and Books downloads or restores a backup. If what was saved can't be read, Books offers that for download too. The grid survives a reload, but an order or delivery that hasn't been saved doesn't.
 
 ## The rules
 
@@ -37,12 +49,12 @@ Where it was silent, I decided these:
 - **The percentage** is tested on each line's price. If that's too high, the pieces are payable at the order's price, and the whole difference is held.
 - **The cash tolerance** is one allowance for the whole order. Overcharges that pass the percentage are paid from it until it's gone, and the rest is held. An undercharge doesn't top it up.
 - **Rounding.** A line's amount is rounded to the nearest cent, and the order's price for it is rounded down. So a cent that's gained by rounding counts as an overcharge, and on a very small line it can be held.
-- **A probable duplicate** is from the same supplier as an earlier invoice. It has the same number, apart from punctuation, leading zeros and look-alike letters. Or it has the same total, and either a date within a week or a number with the same digits after any leading zeros, in which two neighbors may be swapped. It's held whole and draws nothing until you release it, correct it, or remove what it's like. A correction to another invoice that would end its hold is refused.
-- **A hold that no delivery will clear** ends when you correct the invoice or amend the order.
+- **A probable duplicate** is from the same supplier as an earlier invoice. It has the same number, apart from punctuation and most leading zeros and look-alike letters (question 2 has those that are missed). Or it has the same total, and either a date within a week or a number with the same digits after any leading zeros, in which two neighbors may be swapped. It's held whole and draws nothing until you release it, correct it, or remove what it's like. A correction to another invoice that would end its hold is refused.
+- **A hold that no delivery will clear** ends when you correct the invoice or amend the order. A line that's keyed before its order is entered needs that order's exact number, and its hold says so if it's near.
 - **A payment stands.** A change that would leave an invoice with more paid than payable is refused, until the payment is taken back. A corrected paper keeps its turn, unless that would undercut a payment, and then it goes to the back, along with its release if it has one. There it counts as the later of any two invoices that are alike.
 - **Posting.** An invoice is posted only if its lines come to exactly its printed total.
 
-Amounts are in dollars, before tax and freight, and there are no credit notes. A line that isn't on an order is held. The browser's storage holds about 5 MB. With 1,500 invoices the books took 1.2 MB, a key took about 15 ms and a posting 0.2 s.
+Amounts are in dollars, before tax and freight, and there are no credit notes. A line that isn't on an order is held. The browser's storage holds about 5 MB. With 1,500 invoices the books took 1.2 MB, a key took about 15 ms, or 80 ms in a correction, and a posting 0.2 s. One order with 2,250 billed lines made a key in a correction take 0.7 s.
 
 ## What's proved
 
@@ -81,7 +93,7 @@ These hold for every input, in any call that doesn't overflow and panic. The cod
 
 No proof says that a good change is accepted, or reaches the page.
 
-- **Whole histories** are generated, with several orders and suppliers, long invoices and notes, duplicates, releases, corrections, amendments, and payments made and taken back. After each change they're compared with a model that follows each piece by itself. That covers which changes are refused, how orders change, when a corrected paper goes to the back, when a release takes effect, which line gets pieces and tolerance first, and which reason each hold is given.
+- **Whole histories** are generated, with several orders and suppliers, long invoices and notes, duplicates, releases, corrections, amendments, and payments made and taken back. After each change they're compared with a model that follows each piece by itself. That covers which changes are refused, how orders change, when a corrected paper goes to the back, when a release takes effect, which line gets pieces and tolerance first, and which reason each hold is given. They also test that a probable duplicate stays held through every other kind of change.
 - **The grid's figures** are worked out by a short cut. On generated books and drafts, they're compared with the figures that the invoice has once it's posted.
 - **Reading what's typed.** Generated orders, deliveries and invoices are opened in their forms and saved, and have to come back the same.
 - **What counts as alike,** for suppliers, delivery notes and duplicates. The claims use the code's own comparisons. Recognizing a duplicate is a judgment and can be wrong either way, but one that's missed still can't draw on pieces that another line has.
