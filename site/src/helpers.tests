@@ -1,5 +1,8 @@
-// Ways to read the page back.
-import test_tabs { BrowserTab, css }
+// Ways to work the page, and to read it back.
+import json
+import test_tabs { BrowserTab, css, open_tab }
+import ./rules/documents { Item, Order, Tolerance }
+import ./rules/journal { Journal }
 
 // The text of each cell in each row of a table, joined by bars.
 pub fn rows(tab: BrowserTab, table: Str) -> List<Text> {
@@ -35,4 +38,51 @@ pub fn lengths(tab: BrowserTab, bar: Str) -> List<Text> {
     style = tab.attribute(css("{bar} > span:nth-child({at + 1})"), "style") else ""
     style.replace("width:", "").replace(";", "").trim()
   })
+}
+
+// It's from Acme, for 10 boxes of GLUE at $10, with 12 pieces in a box.
+pub fn glue_order(number: Str) -> Order {
+  glue = Item { code: "GLUE", name: "Wood glue", box_size: 12, quantity: 10, unit: :box, price: 10 }
+  Order { number, supplier: "Acme", tolerance: Tolerance { percent: 2, cash: 25 }, items: [glue] }
+}
+
+// Opens the page on these books, with an empty grid.
+pub fn open_books(saved: Str) -> BrowserTab {
+  tab = open_tab("/")
+  tab.store(:unsent, "journal", saved)
+  tab.reload()
+  tab.click("Clear")
+  tab
+}
+
+pub fn open_orders(orders: List<Order>) -> BrowserTab {
+  open_books(json.encode(Journal { ..Journal.empty(), orders }))
+}
+
+// Fills in the form for a new delivery, and doesn't save it.
+pub fn type_delivery(tab: BrowserTab, note: Str, boxes: Int, order: Str = "PO-7") {
+  tab.press("alt+n")
+  tab.type("Order", order)
+  tab.type("Delivery note", note)
+  tab.type(css("[aria-label$=received]"), "{boxes}")
+}
+
+pub fn deliver(tab: BrowserTab, note: Str, boxes: Int, order: Str = "PO-7") {
+  type_delivery(tab, note, boxes, order: order)
+  tab.click("Save delivery")
+}
+
+// Posts Acme's invoice for boxes of GLUE on PO-7, at $10.
+pub fn post_glue(tab: BrowserTab, number: Str, boxes: Int) {
+  tab.click("Key")
+  tab.type("Invoice number", number)
+  tab.type("Printed total", "{boxes * 10}")
+  tab.paste(css("[role=grid]"), "PO-7\tGLUE\t{boxes}\tbox\t10")
+  tab.click("Post invoice")
+}
+
+// What's invoiced, paid (if anything is), payable and held, over all the books.
+pub fn grand_totals(tab: BrowserTab) -> List<Text> {
+  tab.click("Invoices")
+  totals(tab)
 }

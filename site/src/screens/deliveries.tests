@@ -1,5 +1,7 @@
 import test_tabs { css, open_tab, role }
-import ../helpers { holds, last_toast, rows, totals }
+import ../helpers {
+  deliver, glue_order, grand_totals, holds, last_toast, open_orders, post_glue, rows, totals,
+}
 
 with test_tabs
 
@@ -99,4 +101,13 @@ test "a note that was left open doesn't undo the rejects that another tab has en
   first.type("Date", "2027-02-18")
   first.click("Save delivery")
   expect rows(second, "main")[2].ends_with("| 450 | 300")
+}
+
+test "a note that's entered again under another spelling doesn't count twice" {
+  tab = open_orders([glue_order("PO-7")])
+  deliver(tab, "DN-5512", 5)
+  post_glue(tab, "A-1", 10)
+  deliver(tab, each("5512", "DN-05512", "DN-55\u{200b}12"), 5)
+  tab.reload()
+  expect grand_totals(tab) == ["$100.00", "$50.00", "$50.00"]
 }
