@@ -2,7 +2,8 @@
 // still stand, so no correction can take away the pieces that a payment was for.
 import time { Date }
 import ./books { Books }
-import ./documents { Order }
+import ./documents { Delivery, Order }
+import ./duplicates { have_same_digits }
 import ./journal { Event, Journal, Payment, paid_on }
 import ./refusal { Refusal }
 
@@ -16,11 +17,13 @@ pub type Change =
   | pay(invoices: List<Int>, date: Date)
   | cancel_run(run: Int)
 
-pub fn apply(edit journal: Journal, change: Change) {
+// `dismissed` has the delivery notes that the clerk has been shown, and has said that this one isn't.
+pub fn apply(edit journal: Journal, change: Change, dismissed: [Delivery] = []) {
   claim if fails { identical(journal, old journal) }
   claim if succeeds { Books.of(journal) succeeds }
   claim if succeeds { treats_payments_rightly(change, old journal, journal) }
   claim if succeeds { changes_only_its_paper(change, old journal, journal) }
+  claim if succeeds { enters_no_note_unasked(old journal, journal, dismissed) }
   claim if succeeds and change is :correct(id, _) {
     if Books.of(old journal) returns before and Books.of(journal) returns after {
       keeps_duplicates_held(before, after, id)
@@ -59,6 +62,18 @@ spec fn changes_only_its_paper(change: Change, before: Journal, after: Journal) 
       :correct(corrected, event) if id == corrected => some(event)
       :remove(removed) if id == removed => none
       else => before.events.get(id)
+    }
+  }
+}
+
+// A note only comes to have the digits of another on its order if the clerk has dismissed that one.
+spec fn enters_no_note_unasked(before: Journal, after: Journal, dismissed: [Delivery]) -> Bool {
+  every id: Int, other: Int {
+    if id != other and after.delivery(id) is some(it) and after.delivery(other) is some(like) {
+      it.order != like.order
+        or not have_same_digits(it.note, like.note)
+        or (before.delivery(id)?.note == it.note and before.delivery(id)?.order == it.order)
+        or dismissed.has(like)
     }
   }
 }

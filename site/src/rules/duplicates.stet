@@ -1,4 +1,4 @@
-// Whether an invoice is probably one that has been posted before.
+// Whether an invoice or a delivery note is probably one that has been entered before.
 import time { Date }
 import ./documents { Invoice, name_key }
 import ./money { Money }
@@ -32,6 +32,12 @@ pub fn Fingerprint.likeness(self, other: Fingerprint) -> Likeness? {
   if are_alike(@digits, other.digits) { return :similar_number }
   if time.days_between(@date, other.date).abs() <= close_days { return :close_date }
   none
+}
+
+// Whether two delivery notes' numbers have digits, and the same ones apart from leading zeros.
+pub fn have_same_digits(a: Str, b: Str) -> Bool {
+  keys = [name_key(a), name_key(b)]
+  keys.all(key => key.bytes.any(c => c.is_digit())) and digits_of(keys[0]) == digits_of(keys[1])
 }
 
 // Evens out the ways to key one number: punctuation, leading zeros, O for 0, and I or L for 1.
