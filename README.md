@@ -15,7 +15,6 @@ A host has to serve site/dist at the top of its site, and answer unknown address
 
 The brief doesn't settle these, and each can cost money.
 
-1. **How alike is the same delivery note?** Only case, accents, spaces and punctuation are ignored. So DN-5512 can be entered again as 5512 or DN-05512, or with an invisible character pasted into it, and its pieces then count twice, up to the number ordered. The form could warn of the same digits.
 2. **Should duplicates be looked for harder?** 30 and 03, 2026-007 and 2026-7, and INV-1042 and INV-l042 are only caught if their totals match and their dates are within a week. The grid's date starts as today's, which makes that easier to miss. Saved books are played through today's rules, so a stricter rule needs a migration first.
 3. **How far may a paid invoice be corrected?** It can get another number and other orders, if as much stays payable. Its payment goes with it, so the first invoice can then be posted and paid again. Its number and orders could be fixed once it's paid.
 4. **What should give way to a payment?** Pieces that turn out bad once they're paid for can't be recorded as rejected, unless others make up for them. Raising an order's percentage is refused too, if an earlier invoice would then take cash tolerance that a later one was paid from. Credit notes would be the alternative.
@@ -44,7 +43,8 @@ The brief asks for three things:
 
 Where it was silent, I decided these:
 
-- **Pieces.** A line draws on the oldest unbilled deliveries, by their dates, and never on more than was ordered. Lines wait their turn in the order of posting. The same delivery note can't be entered twice for one order.
+- **Pieces.** A line draws on the oldest unbilled deliveries, by their dates, and never on more than was ordered. Lines wait their turn in the order of posting.
+- **A delivery note** is refused if its order has one with the same number, apart from case, accents, spaces and punctuation. If it only has the same digits as others on its order, the page lists them and asks, since two depots may share digits. A number's digits are read as one run, without the zeros that begin it. So 5512 and DN-05512 are asked about after DN-5512, but 2026-7 isn't after 2026-007, and nor is a number with no digits. A correction is asked about only if it changes the number, however slightly.
 - **Boxes.** A delivery is saved in pieces, however it was counted. So if you amend the size of a box after some have come, the page asks first, and any note that was counted in boxes is yours to correct.
 - **The percentage** is tested on each line's price. If that's too high, the pieces are payable at the order's price, and the whole difference is held.
 - **The cash tolerance** is one allowance for the whole order. Overcharges that pass the percentage are paid from it until it's gone, and the rest is held. An undercharge doesn't top it up.
@@ -71,6 +71,7 @@ These hold for every input, in any call that doesn't overflow and panic. The cod
 **Of a change.** (changes, draft)
 
 - A refused change leaves the journal as it was, and an accepted one leaves books that open. It changes no delivery note or invoice but its own.
+- A note that's new or renumbered has the digits of another on its order only if the change names that one as dismissed. That the page names it only after your yes is tested.
 - Correcting one paper never ends another invoice's hold as a probable duplicate.
 - A payment run pays each chosen invoice just what's due, and pays no other. Taking a run back removes just its payments, and nothing else adds, alters or removes one. Undo and restoring a backup are outside this, since they replace the whole journal. That they ask first is only tested.
 - A draft that's ready to post has no half-keyed line, loses no line, and comes to exactly the printed total as that was read.
@@ -86,14 +87,14 @@ These hold for every input, in any call that doesn't overflow and panic. The cod
 ## What's checked as it runs
 
 - That no invoice has more paid than payable, and that no note is repeated, are checked on every change and whenever books are loaded. The proofs show that books which fail can't get past those checks.
-- That a correction frees no duplicate is checked on every correction, and the proof shows that one which would is refused.
+- That a correction frees no duplicate, and that no note shares its digits unasked, are checked on every change. The proofs show that a change which would is refused.
 - Posting checks that the draft is ready.
 
 ## What's only tested
 
 No proof says that a good change is accepted, or reaches the page.
 
-- **Whole histories** are generated, with several orders and suppliers, long invoices and notes, duplicates, releases, corrections, amendments, and payments made and taken back. After each change they're compared with a model that follows each piece by itself. That covers which changes are refused, how orders change, when a corrected paper goes to the back, when a release takes effect, which line gets pieces and tolerance first, and which reason each hold is given. They also test that a probable duplicate stays held through every other kind of change.
+- **Whole histories** are generated, with several orders and suppliers, long invoices and notes, duplicates, releases, corrections, amendments, and payments made and taken back. After each change they're compared with a model that follows each piece by itself. That covers which changes are refused or asked about, how orders change, when a corrected paper goes to the back, when a release takes effect, which line gets pieces and tolerance first, and which reason each hold is given. They also test that a probable duplicate stays held through every other kind of change.
 - **The grid's figures** are worked out by a short cut. On generated books and drafts, they're compared with the figures that the invoice has once it's posted.
 - **Reading what's typed.** Generated orders, deliveries and invoices are opened in their forms and saved, and have to come back the same.
 - **What counts as alike,** for suppliers, delivery notes and duplicates. The claims use the code's own comparisons. Recognizing a duplicate is a judgment and can be wrong either way, but one that's missed still can't draw on pieces that another line has.

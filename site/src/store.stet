@@ -6,6 +6,7 @@ import time { Date }
 import extra/undo { History }
 import ./rules/books { Books }
 import ./rules/changes { Change, apply }
+import ./rules/documents { Delivery }
 import ./rules/draft { Draft }
 import ./rules/journal { Journal }
 import ./rules/money { Money }
@@ -60,9 +61,9 @@ pub fn unreadable_text() -> Text? {
 }
 
 // Fails with a Refusal if the books won't take the change.
-pub fn commit(change: Change, deed: Str) {
+pub fn commit(change: Change, deed: Str, dismissed: [Delivery] = []) {
   before = snapshot()
-  @saved.change(it => apply(edit it, change))
+  @saved.change(it => apply(edit it, change, dismissed: dismissed))
   record(before, deed)
 }
 

@@ -1,4 +1,5 @@
 // Enters or corrects a delivery note, and shows which holds it will clear.
+import widgets/dialog
 import widgets/toasts
 import ../rules/changes { Change, foresee }
 import ../rules/delivery_form { Clearance, DeliveryForm, Tally, blank_tallies, clearances }
@@ -25,23 +26,37 @@ pub view DeliveryDialog(first_order: Str = "", corrects: Int? = none, on.close) 
     @entry.tallies = first_entry(order, none).tallies
   }
 
+  // Another tab may change the books while the question is open, so a yes starts the checks again.
   fn save() {
     @problem = ""
-    _ = {
-      refuse_if_changed(@opened, saved(corrects))
-      order = @account?.order else fail Slip { message: "Choose the order." }
-      delivery = @entry.delivery(order)
-      amount = (@cleared else []).sum(it => it.amount)
-      store.commit(change_for(delivery, corrects), "entering {delivery.note}")
-      news = if amount > 0 { " It clears {dollars(amount)} of holds." } else { "" }
-      toasts.show("Entered {delivery.note}.{news}", kind: :success)
-      on.close()
-    } catch e {
-      @problem = match e {
-        Slip(slip) => slip.message
-        Refusal(refusal) => refusal.message()
+    var dismissed = List<Delivery>()
+    loop {
+      enter(dismissed) catch e {
+        match e {
+          Refusal(:same_digits(notes)) => {
+            if not await is_different_delivery(@entry.note.trim(), notes) { return }
+            dismissed = notes
+            continue
+          }
+          Refusal(refusal) => @problem = refusal.message()
+          Slip(slip) => @problem = slip.message
+        }
+
+        return
       }
+
+      return await on.close()
     }
+  }
+
+  fn enter(dismissed: [Delivery]) {
+    refuse_if_changed(@opened, saved(corrects))
+    order = @account?.order else fail Slip { message: "Choose the order." }
+    delivery = @entry.delivery(order)
+    amount = (@cleared else []).sum(it => it.amount)
+    store.commit(change_for(delivery, corrects), "entering {delivery.note}", dismissed: dismissed)
+    news = if amount > 0 { " It clears {dollars(amount)} of holds." } else { "" }
+    toasts.show("Entered {delivery.note}.{news}", kind: :success)
   }
 
   fn remove(id: Int) {
@@ -59,7 +74,7 @@ pub view DeliveryDialog(first_order: Str = "", corrects: Int? = none, on.close) 
   }
 
   <FormDialog label="Delivery" has_changes={@entry != @untouched} on.close={on.close()}>
-    <form on.submit={save()} on.input={@problem = ""}>
+    <form on.submit={await save()} on.input={@problem = ""}>
       <h2>
         if corrects is none { "Enter a delivery" } else { "Correct a delivery" }
       </h2>
@@ -112,6 +127,17 @@ pub view DeliveryDialog(first_order: Str = "", corrects: Int? = none, on.close) 
 }
 
 fn saved(id: Int?) -> Delivery? { store.journal.delivery(try id) }
+
+// A destructive question starts on its no, so a second Enter isn't a yes.
+fn is_different_delivery(note: Text, alike: List<Delivery>) -> Bool {
+  await dialog.confirm(
+    "Is {note} a different delivery?",
+    "{Refusal.same_digits(alike).message()} If it’s the same paper, its pieces would count twice.",
+    accept: "Save it",
+    decline: "Don’t save",
+    is_destructive: true,
+  )
+}
 
 fn first_entry(number: Str, corrects: Int?) -> DeliveryForm {
   blank = DeliveryForm { note: "", date: store.today(), tallies: [] }

@@ -17,7 +17,8 @@ pub type Change =
   | pay(invoices: List<Int>, date: Date)
   | cancel_run(run: Int)
 
-// `dismissed` has the delivery notes that the clerk has been shown, and has said that this one isn't.
+// `dismissed` has the delivery notes that the clerk has been shown, and has said that this one
+// isn't.
 pub fn apply(edit journal: Journal, change: Change, dismissed: [Delivery] = []) {
   claim if fails { identical(journal, old journal) }
   claim if succeeds { Books.of(journal) succeeds }
@@ -36,7 +37,24 @@ pub fn apply(edit journal: Journal, change: Change, dismissed: [Delivery] = []) 
     fail refusal
   }
 
+  // This comes last, so that the clerk isn't asked about a note that would be refused anyway.
+  alike = notes_to_ask_about(journal, change)
+  if not alike.all(note => dismissed.has(note)) { fail Refusal.same_digits(alike) }
+
   journal = changed
+}
+
+// The other notes on its order that have the digits of a new or renumbered note.
+fn notes_to_ask_about(journal: Journal, change: Change) -> List<Delivery> {
+  match change {
+    :enter(:delivery(delivery)) => journal.notes_like(journal.next_id, delivery)
+    :correct(id, :delivery(delivery)) => {
+      was = journal.delivery(id)
+      is_same_number = was?.note == delivery.note and was?.order == delivery.order
+      if is_same_number { [] } else { journal.notes_like(id, delivery) }
+    }
+    else => []
+  }
 }
 
 // Suspicions are worked out afresh, so a correction can leave a copy with nothing to be like. It's

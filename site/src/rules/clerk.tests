@@ -47,7 +47,8 @@ fn Clerk.attempt(edit self, journal: Journal, books: Books) -> Change? {
     23 => {
       id = try @rng.choice(deliveries)
       was = try journal.delivery(id)
-      :correct(id, :delivery(@delivery(books.ledger.accounts[was.order].order)))
+      now = @delivery(books.ledger.accounts[was.order].order)
+      :correct(id, :delivery(Delivery { ..now, note: @pick([was.note, now.note]) }))
     }
     24 => :remove(try @rng.choice(journal.events.keys()))
     25 => :amend_order(@amended(try @rng.choice(journal.orders)))
@@ -95,7 +96,7 @@ fn Clerk.amended(edit self, take order: Order) -> Order {
   order
 }
 
-// With so few notes, some are entered twice, and often with other items.
+// With so few notes, some are entered twice or share their digits, and often with other items.
 fn Clerk.delivery(edit self, order: Order) -> Delivery {
   receipts = @rng.sample(order.items, @rng.between(1, order.items.size)).map(item => {
     received = @rng.between(1, 12)
@@ -103,7 +104,7 @@ fn Clerk.delivery(edit self, order: Order) -> Delivery {
     Receipt { item: item.code, received, rejected }
   })
 
-  note = "{@pick(["DN-", "dn "])}{@rng.below(12)}"
+  note = "{@pick(["DN-", "dn ", "DN-0", "S"])}{@rng.below(12)}"
   Delivery { note, order: order.number, date: @date(5), receipts }
 }
 

@@ -5,6 +5,7 @@ import ./changes { Change, apply }
 import ./clerk { Clerk }
 import ./journal { Journal }
 import ./model { LineOutcome, Outcome }
+import ./refusal { Refusal }
 import ./verdict { LineVerdict, Reason }
 
 const steps = 50
@@ -40,8 +41,17 @@ test "the books agree with the model after every change" (seed: Int) {
   for _ in 0..steps {
     change = clerk.change(journal, books)
     expected = model.after(journal, change)
-    apply(edit journal, change) catch _ {
-      expect expected is none
+    alike = model.asked_about(journal, change)
+    if expected is not none and not alike.is_empty() {
+      expect apply(edit journal, change, dismissed: alike[1..]) fails Refusal.same_digits(alike)
+    }
+
+    apply(
+      edit journal,
+      change,
+      dismissed: if expected is none { [] } else { alike },
+    ) catch refusal {
+      expect expected is none and refusal is not :same_digits(_)
       continue
     }
 
@@ -129,7 +139,7 @@ test "those histories reach every kind of change, refusal and hold" {
   changes = "add_order amend_order remove_order enter release correct remove pay cancel_run"
   refusals = """
     repeated_order repeated_note delivered_without_order delivered_without_item overpaid
-    paid_invoice_changed frees_duplicate
+    paid_invoice_changed frees_duplicate same_digits
     """
   for kind in "{changes} {refusals}".words() { expect seen.has(kind) }
   expect Reason.all.all(reason => seen.has(reason.name))

@@ -3,6 +3,7 @@
 import json { Json }
 import time { Date }
 import ./documents { Delivery, Invoice, Order, is_same_name }
+import ./duplicates { have_same_digits }
 import ./ledger { Suspicion }
 import ./money { Money }
 
@@ -54,6 +55,25 @@ pub fn Journal.invoice(self, id: Int) -> Invoice? {
 pub fn Journal.delivery(self, id: Int) -> Delivery? {
   :delivery(delivery) = try @events.get(id) else return none
   delivery
+}
+
+// The notes on this delivery's order that have its digits, apart from the paper `id`.
+pub fn Journal.notes_like(self, id: Int, delivery: Delivery) -> List<Delivery> {
+  claim every other, event in @events {
+    if other != id and event is :delivery(it) and it.order == delivery.order {
+      not have_same_digits(delivery.note, it.note) or result.has(it)
+    }
+  }
+
+  var found = List<Delivery>()
+  for other, event in @events {
+    :delivery(it) = event else continue
+    if other != id and it.order == delivery.order and have_same_digits(delivery.note, it.note) {
+      found.push(it)
+    }
+  }
+
+  found
 }
 
 // What the delivery notes say came of one order's item, less what they say was rejected.

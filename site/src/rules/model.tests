@@ -236,7 +236,29 @@ pub fn outcomes(journal: Journal) -> List<Outcome>? {
   if found.any(outcome => outcome.due() < 0) { none } else { found }
 }
 
-// The journal after a change, or none if the change has to be refused.
+// The notes that the clerk has to be shown before a change is made.
+pub fn asked_about(journal: Journal, change: Change) -> List<Delivery> {
+  (id, delivery) = match change {
+    :enter(:delivery(it)) => (journal.next_id, it)
+    :correct(corrected, :delivery(it)) => (corrected, it)
+    else => return []
+  }
+
+  if journal.events.get(id) is some(:delivery(was)) and was.note == delivery.note { return [] }
+  serial = serial_of(delivery.note) else return []
+  journal.events.filter_map((other, event) => {
+    :delivery(it) = event else return none
+    if other != id and it.order == delivery.order and serial_of(it.note) == serial {
+      it
+    } else {
+      none
+    }
+  })
+}
+
+fn serial_of(note: Str) -> Int? { note.bytes.filter(c => c.is_digit()).utf8_lossy().to_int() }
+
+// The journal after a change that the clerk says yes to, or none if the change has to be refused.
 pub fn after(before: Journal, change: Change) -> Journal? {
   var journal = copy before
   match change {

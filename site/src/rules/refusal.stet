@@ -1,4 +1,5 @@
 // Why a form can't be read, or the books won't take a change.
+import ./documents { Delivery }
 import ./money { Money, dollars }
 
 // Something that's wrong with a form, in words for the clerk.
@@ -8,6 +9,7 @@ pub type Refusal =
   | repeated_order(order: Text)
   | repeated_item(item: Text)
   | repeated_note(note: Text, order: Text)
+  | same_digits(notes: List<Delivery>)
   | delivered_without_order(note: Text, order: Text)
   | delivered_without_item(note: Text, item: Text)
   | overpaid(invoice: Text, paid: Money, payable: Money)
@@ -22,6 +24,8 @@ pub fn Refusal.message(self) -> Text {
     :repeated_order(order) => "There’s already an order {order}."
     :repeated_item(item) => "{item} is on the order twice."
     :repeated_note(note, order) => "Delivery note {note} has already been entered for {order}."
+    :same_digits(notes) =>
+      notes.map(it => "Delivery note {it.note} ({it.date}) has the same digits.").join(" ")
     :delivered_without_order(note, order) => "Delivery note {note} needs the order {order}."
     :delivered_without_item(note, item) => "Delivery note {note} needs {item} to be on the order."
     :overpaid(invoice, paid, payable) => "{dollars(paid)} has been paid on {invoice}, and this would leave only {dollars(payable)} payable."

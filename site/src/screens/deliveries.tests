@@ -1,6 +1,7 @@
-import test_tabs { css, open_tab, role }
+import test_tabs { BrowserTab, css, open_tab, role }
 import ../helpers {
-  deliver, glue_order, grand_totals, holds, last_toast, open_orders, post_glue, rows, totals,
+  deliver, glue_order, grand_totals, holds, last_toast, open_books, open_orders, type_delivery,
+  post_glue, rows, totals,
 }
 
 with test_tabs
@@ -110,4 +111,112 @@ test "a note that's entered again under another spelling doesn't count twice" {
   deliver(tab, each("5512", "DN-05512", "DN-55\u{200b}12"), 5)
   tab.reload()
   expect grand_totals(tab) == ["$100.00", "$50.00", "$50.00"]
+}
+
+// The notes that the question names, which are none if nothing is asked.
+fn asked_about(tab: BrowserTab) -> List<Text> {
+  question = tab.texts(css("[role=alertdialog]")).join("")
+  question.split_text("Delivery note ").list()[1..].map(it => it.cut_text(" has the same digits").0)
+}
+
+fn answer(tab: BrowserTab, is_yes: Bool) {
+  tab.click(if is_yes { "Save it" } else { "Don’t save" })
+}
+
+test "the clerk is shown the note with the same digits, and a no leaves the form as it was typed" {
+  tab = open_orders([glue_order("PO-7")])
+  type_delivery(tab, "DN-5512", 5)
+  tab.type("Date", "2027-02-20")
+  tab.click("Save delivery")
+  post_glue(tab, "A-1", 10)
+  note = each("5512", "DN-05512", "DN-55\u{200b}12")
+  deliver(tab, note, 5)
+  expect asked_about(tab) == ["DN-5512 (2027-02-20)"]
+  if each(false, true) { tab.press("escape") } else { answer(tab, false) }
+  expect tab.value("Delivery note") == note and tab.value("GLUE received") == "5"
+
+  tab.type("Delivery note", "dn 5512")
+  tab.click("Save delivery")
+  expect asked_about(tab) == []
+  expect tab.texts(css("dialog [role=alert]"))
+    == ["Delivery note dn 5512 has already been entered for PO-7."]
+  tab.click("Cancel")
+  expect grand_totals(tab) == ["$100.00", "$50.00", "$50.00"]
+}
+
+test "no number of Enters is a yes" {
+  tab = open_orders([glue_order("PO-7")])
+  deliver(tab, "DN-5512", 5)
+  before = tab.stored(:unsent, "journal")
+  type_delivery(tab, "5512", 5)
+  for presses in 1..=4 {
+    tab.press("enter")
+    expect asked_about(tab).size == presses % 2 and tab.stored(:unsent, "journal") == before
+  }
+}
+
+test "two depots may share digits, and a correction is asked about only if it changes the number" {
+  tab = open_orders([glue_order("PO-7"), glue_order("PO-8")])
+  deliver(tab, "N-12", 5)
+  deliver(tab, "S-12", 4)
+  answer(tab, true)
+  post_glue(tab, "A-1", 10)
+  expect grand_totals(tab) == ["$100.00", "$90.00", "$10.00"]
+
+  tab.click("Deliveries")
+  tab.click("S-12")
+  tab.type("GLUE received", "60")
+  tab.click("Save delivery")
+  expect grand_totals(tab) == ["$100.00", "$100.00", "$0.00"]
+
+  for (note, order) in [("N-13", "PO-7"), ("S-12", "PO-8"), ("NORTH", "PO-7"), ("SOUTH", "PO-7")] {
+    deliver(tab, note, 1, order: order)
+    expect last_toast(tab) == "Entered {note}."
+  }
+
+  tab.click("Deliveries")
+  tab.click("N-13")
+  tab.type("Delivery note", "W-012")
+  tab.click("Save delivery")
+  expect asked_about(tab) == ["N-12 (2027-03-01)", "S-12 (2027-03-01)"]
+  answer(tab, true)
+  expect tab.is_visible("W-012") and not tab.is_visible("N-13")
+}
+
+test "a yes doesn't answer for a note that another tab entered while the question was open" {
+  first = open_orders([glue_order("PO-7")])
+  second = open_tab("/")
+  deliver(first, "N-12", 2)
+  deliver(first, "S-12", 2)
+  deliver(second, "12", 2)
+  answer(second, true)
+  answer(first, true)
+  expect asked_about(first) == ["N-12 (2027-03-01)", "12 (2027-03-01)"]
+  answer(first, true)
+  first.click("Deliveries")
+  expect rows(first, "main").size == 3
+}
+
+test "a yes doesn't save over what another tab changed while the question was open" {
+  first = open_tab("/deliveries")
+  second = open_tab("/deliveries")
+  first.click("DN-5580")
+  first.type("Delivery note", "5547")
+  first.click("Save delivery")
+  second.click("DN-5580")
+  second.type("CTN-40 rejected", "250")
+  second.click("Save delivery")
+  answer(first, true)
+  expect first.has_text(css("dialog [role=alert]"), "changed in another tab")
+  expect rows(second, "main")[0].ends_with("| 250 | 250")
+}
+
+const note_twice: Str = embed "../golden/note_twice.json"
+
+test "books that already have two notes with the same digits still open, and can be paid" {
+  tab = open_books(note_twice)
+  expect grand_totals(tab) == ["$100.00", "$100.00", "$0.00"]
+  tab.click("A-1")
+  tab.click("Record $100.00 as paid")
+  expect grand_totals(tab) == ["$100.00", "$100.00", "$0.00", "$0.00"]
 }
