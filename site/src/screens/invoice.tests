@@ -1,5 +1,8 @@
-import test_tabs { css, open_tab }
-import ../helpers { grid_cell, holds, key_in, last_toast, rows, totals }
+import test_tabs { BrowserTab, css, open_tab }
+import ../helpers {
+  deliver, glue_order, grand_totals, grid_cell, holds, key_in, last_toast, open_orders, post_glue,
+  rows, totals,
+}
 
 with test_tabs
 
@@ -114,4 +117,37 @@ test "a duplicate names the invoice that it copies, and not just the first that 
   tab.visit("/invoices/8")
   expect tab.has_text(css(".alert"), "010 (2026-04-03, $21.00) has the same number")
   expect tab.has_text(css(".alert"), "010 (2026-04-04, $63.00) has the same number")
+}
+
+fn open_correction(tab: BrowserTab, number: Str) {
+  tab.click("Invoices")
+  tab.click(number)
+  tab.click("Correct")
+}
+
+// Both orders have come in full, and A-100 has been paid for all of PO-7.
+fn correcting_paid_invoice() -> BrowserTab {
+  tab = open_orders([glue_order("PO-7"), glue_order("PO-8")])
+  for order in ["PO-7", "PO-8"] { deliver(tab, "DN-1", 10, order: order) }
+  post_glue(tab, "A-100", 10)
+  tab.click("Payments")
+  tab.click("Record all $100.00 as paid")
+  open_correction(tab, "A-100")
+  tab
+}
+
+fn move_to_other_order(tab: BrowserTab) {
+  tab.click(grid_cell(1, 1))
+  key_in(tab, "PO-8|")
+}
+
+test "a paid invoice can't be corrected into another, and then paid again" {
+  tab = correcting_paid_invoice()
+  tab.type("Invoice number", "B-555")
+  tab.type("Invoice date", "2027-01-05")
+  move_to_other_order(tab)
+  tab.click("Post correction")
+  if tab.address() == "/" { tab.click("Clear") }
+  post_glue(tab, "A-100", 10)
+  expect grand_totals(tab) == ["$200.00", "$100.00", "$0.00", "$100.00"]
 }
