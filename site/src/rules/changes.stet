@@ -2,7 +2,7 @@
 // still stand, so no correction can take away the pieces that a payment was for.
 import time { Date }
 import ./books { Books }
-import ./documents { Delivery, Order }
+import ./documents { Delivery, Order, is_same_name }
 import ./duplicates { have_same_digits }
 import ./journal { Event, Journal, Payment, paid_on }
 import ./refusal { Refusal }
@@ -25,6 +25,7 @@ pub fn apply(edit journal: Journal, change: Change, dismissed: [Delivery] = []) 
   claim if succeeds { treats_payments_rightly(change, old journal, journal) }
   claim if succeeds { changes_only_its_paper(change, old journal, journal) }
   claim if succeeds { enters_no_note_unasked(old journal, journal, dismissed) }
+  claim if succeeds and Books.of(old journal) succeeds { keeps_paid_numbers(old journal, journal) }
   claim if succeeds and change is :correct(id, _) {
     if Books.of(old journal) returns before and Books.of(journal) returns after {
       keeps_duplicates_held(before, after, id)
@@ -93,6 +94,15 @@ spec fn enters_no_note_unasked(before: Journal, after: Journal, dismissed: [Deli
         or (before.delivery(id)?.note == it.note and before.delivery(id)?.order == it.order)
         or dismissed.has(like)
     }
+  }
+}
+
+// An invoice keeps its number for as long as a payment stands on it.
+spec fn keeps_paid_numbers(before: Journal, after: Journal) -> Bool {
+  every payment in before.payments {
+    before.invoice(payment.invoice) is some(was)
+      and after.invoice(payment.invoice) is some(now)
+      and is_same_name(was.number, now.number)
   }
 }
 

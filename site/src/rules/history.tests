@@ -1,8 +1,10 @@
 // Whole histories of the books, with every kind of change, compared with the model at each step.
 import json
 import ./books { Books, Standing }
-import ./changes { Change, apply }
+import ./changes { Change, apply, foresee }
 import ./clerk { Clerk }
+import ./documents { Invoice }
+import ./helpers { march }
 import ./journal { Journal }
 import ./model { LineOutcome, Outcome }
 import ./refusal { Refusal }
@@ -84,6 +86,27 @@ test "a probable duplicate stays held until the clerk has ruled on it" (seed: In
     }
 
     books = after
+  }
+}
+
+test "a number that has been paid is held if it comes again, whatever was done since" (seed: Int) {
+  var clerk = Clerk(seed)
+  var journal = clerk.opening_journal()
+  for _ in 0..steps {
+    change = clerk.change(journal, Books.of(journal))
+    apply(edit journal, change) catch _ { continue }
+  }
+
+  for payment in journal.payments {
+    again = Invoice {
+      supplier: payment.supplier,
+      number: payment.number,
+      date: march(1),
+      lines: [],
+    }
+
+    books = foresee(journal, :enter(:invoice(again)))
+    expect books.standings[journal.next_id].verdict.suspicion?.likeness == :same_number
   }
 }
 
