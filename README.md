@@ -16,7 +16,6 @@ A host has to serve site/dist at the top of its site, and answer unknown address
 The brief doesn't settle these, and each can cost money.
 
 2. **Should duplicates be looked for harder?** 30 and 03, 2026-007 and 2026-7, and INV-1042 and INV-l042 are only caught if their totals match and their dates are within a week. The grid's date starts as today's, which makes that easier to miss. Saved books are played through today's rules, so a stricter rule needs a migration first.
-3. **How far may a paid invoice be corrected?** It can get another number and other orders, if as much stays payable. Its payment goes with it, so the first invoice can then be posted and paid again. Its number and orders could be fixed once it's paid.
 4. **What should give way to a payment?** Pieces that turn out bad once they're paid for can't be recorded as rejected, unless others make up for them. Raising an order's percentage is refused too, if an earlier invoice would then take cash tolerance that a later one was paid from. Credit notes would be the alternative.
 5. **Should a delivery remember that it was counted in boxes?** It would then follow an amended size of box. Today the page only asks.
 6. **Should a word find an item on a pasted line?** A charge for "pallet" becomes the order's Pallet strap, as it does when it's keyed, and draws on its pieces. Pasting could take only whole codes.
@@ -52,6 +51,7 @@ Where it was silent, I decided these:
 - **A probable duplicate** is from the same supplier as an earlier invoice. It has the same number, apart from punctuation and most leading zeros and look-alike letters (question 2 has those that are missed). Or it has the same total, and either a date within a week or a number with the same digits after any leading zeros, in which two neighbors may be swapped. It's held whole and draws nothing until you release it, correct it, or remove what it's like. A correction to another invoice that would end its hold is refused.
 - **A hold that no delivery will clear** ends when you correct the invoice or amend the order. A line that's keyed before its order is entered needs that order's exact number, and its hold says so if it's near.
 - **A payment stands.** A change that would leave an invoice with more paid than payable is refused, until the payment is taken back. A corrected paper keeps its turn, unless that would undercut a payment, and then it goes to the back, along with its release if it has one. There it counts as the later of any two invoices that are alike.
+- **A paid invoice keeps its number,** apart from case, accents, spaces and punctuation, until its payments are taken back. Its date, lines and orders can be corrected.
 - **Posting.** An invoice is posted only if its lines come to exactly its printed total.
 
 Amounts are in dollars, before tax and freight, and there are no credit notes. A line that isn't on an order is held. The browser's storage holds about 5 MB. With 1,500 invoices the books took 1.2 MB, a key took about 15 ms, or 80 ms in a correction, and a posting 0.2 s. One order with 2,250 billed lines made a key in a correction take 0.7 s.
@@ -72,6 +72,7 @@ These hold for every input, in any call that doesn't overflow and panic. The cod
 
 - A refused change leaves the journal as it was, and an accepted one leaves books that open. It changes no delivery note or invoice but its own.
 - A note that's new or renumbered has the digits of another on its order only if the change names that one as dismissed. That the page names it only after your yes is tested.
+- No change alters the number of an invoice that a payment stands on, other than in case, accents, spaces or punctuation.
 - Correcting one paper never ends another invoice's hold as a probable duplicate.
 - A payment run pays each chosen invoice just what's due, and pays no other. Taking a run back removes just its payments, and nothing else adds, alters or removes one. Undo and restoring a backup are outside this, since they replace the whole journal. That they ask first is only tested.
 - A draft that's ready to post has no half-keyed line, loses no line, and comes to exactly the printed total as that was read.
@@ -94,7 +95,7 @@ These hold for every input, in any call that doesn't overflow and panic. The cod
 
 No proof says that a good change is accepted, or reaches the page.
 
-- **Whole histories** are generated, with several orders and suppliers, long invoices and notes, duplicates, releases, corrections, amendments, and payments made and taken back. After each change they're compared with a model that follows each piece by itself. That covers which changes are refused or asked about, how orders change, when a corrected paper goes to the back, when a release takes effect, which line gets pieces and tolerance first, and which reason each hold is given. They also test that a probable duplicate stays held through every other kind of change.
+- **Whole histories** are generated, with several orders and suppliers, long invoices and notes, duplicates, releases, corrections, amendments, and payments made and taken back. After each change they're compared with a model that follows each piece by itself. That covers which changes are refused or asked about, how orders change, when a corrected paper goes to the back, when a release takes effect, which line gets pieces and tolerance first, and which reason each hold is given. They also test that a probable duplicate stays held through every other kind of change, and that a number that has been paid is held if it comes again.
 - **The grid's figures** are worked out by a short cut. On generated books and drafts, they're compared with the figures that the invoice has once it's posted.
 - **Reading what's typed.** Generated orders, deliveries and invoices are opened in their forms and saved, and have to come back the same.
 - **What counts as alike,** for suppliers, delivery notes and duplicates. The claims use the code's own comparisons. Recognizing a duplicate is a judgment and can be wrong either way, but one that's missed still can't draw on pieces that another line has.

@@ -175,6 +175,15 @@ fn new_id(edit journal: Journal) -> Int {
 // that has been paid since. In that case it goes to the back.
 fn correct(edit journal: Journal, id: Int, event: Event) {
   if not journal.events.has(id) { fail Refusal.missing }
+
+  // Or else the number that was paid could be posted and paid again.
+  if journal.invoice(id) is some(was) and event is :invoice(now) {
+    is_paid = journal.payments.any(payment => payment.invoice == id)
+    if is_paid and not is_same_name(was.number, now.number) {
+      fail Refusal.paid_invoice_renumbered(was.number)
+    }
+  }
+
   journal.events[id] = event
   _ = Books.of(journal) catch _ { send_to_back(edit journal.events, id) }
 }

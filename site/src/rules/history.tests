@@ -162,7 +162,7 @@ test "those histories reach every kind of change, refusal and hold" {
   changes = "add_order amend_order remove_order enter release correct remove pay cancel_run"
   refusals = """
     repeated_order repeated_note delivered_without_order delivered_without_item overpaid
-    paid_invoice_changed frees_duplicate same_digits
+    paid_invoice_changed paid_invoice_renumbered frees_duplicate same_digits
     """
   for kind in "{changes} {refusals}".words() { expect seen.has(kind) }
   expect Reason.all.all(reason => seen.has(reason.name))

@@ -274,6 +274,11 @@ pub fn after(before: Journal, change: Change) -> Journal? {
     }
     :correct(id, event) => {
       if not before.events.has(id) { return none }
+      if (before.events[id], event) is (:invoice(was), :invoice(now)) {
+        is_paid = before.payments.any(it => it.invoice == id)
+        if is_paid and plain(was.number) != plain(now.number) { return none }
+      }
+
       journal.events[id] = event
       if outcomes(journal) is none {
         turns = journal.events.map((other, it) => (other, it))

@@ -14,6 +14,7 @@ pub type Refusal =
   | delivered_without_item(note: Text, item: Text)
   | overpaid(invoice: Text, paid: Money, payable: Money)
   | paid_invoice_changed(invoice: Text)
+  | paid_invoice_renumbered(invoice: Text)
   | frees_duplicate(invoice: Text)
   | changed_elsewhere
   | missing
@@ -31,6 +32,7 @@ pub fn Refusal.message(self) -> Text {
     :overpaid(invoice, paid, payable) => "{dollars(paid)} has been paid on {invoice}, and this would leave only {dollars(payable)} payable."
     :paid_invoice_changed(invoice) =>
       "A payment has been made on {invoice}, so it has to stay, with the same supplier."
+    :paid_invoice_renumbered(invoice) => "A payment has been made on {invoice}. To change its number, the payment has to be taken back first."
     :frees_duplicate(invoice) =>
       "{invoice} is held as a probable duplicate of this invoice. Remove or release it first."
     :changed_elsewhere => "This has been changed in another tab. Cancel, and open it again."

@@ -1,7 +1,7 @@
 import test_tabs { BrowserTab, css, open_tab }
 import ../helpers {
-  deliver, glue_order, grand_totals, grid_cell, holds, key_in, last_toast, open_orders, post_glue,
-  rows, totals,
+  deliver, glue_order, grand_totals, grid_cell, holds, key_in, last_toast, open_books, open_orders,
+  post_glue, rows, totals,
 }
 
 with test_tabs
@@ -150,4 +150,59 @@ test "a paid invoice can't be corrected into another, and then paid again" {
   if tab.address() == "/" { tab.click("Clear") }
   post_glue(tab, "A-100", 10)
   expect grand_totals(tab) == ["$200.00", "$100.00", "$0.00", "$100.00"]
+}
+
+const take_back_first =
+  "A payment has been made on A-100. To change its number, the payment has to be taken back first."
+
+test "a paid invoice keeps its number, though its spelling, date and order may be corrected" {
+  tab = correcting_paid_invoice()
+  for number in ["B-555", "A-101", "A-0100"] {
+    tab.type("Invoice number", number)
+    expect tab.has_text(css(".correcting"), take_back_first)
+    tab.click("Post correction")
+    expect last_toast(tab) == take_back_first and tab.address() == "/"
+  }
+
+  tab.type("Invoice number", each("a 100", "Á\u{2013}100"))
+  tab.type("Invoice date", "2027-01-05")
+  move_to_other_order(tab)
+  tab.click("Post correction")
+  expect rows(tab, ".posted-lines")[0].starts_with("PO-8 |")
+  post_glue(tab, "A-100", 10)
+  expect grand_totals(tab) == ["$200.00", "$100.00", "$0.00", "$100.00"]
+  expect rows(tab, "main")[0].ends_with("Probable duplicate")
+}
+
+test "a part-paid invoice can be renumbered once its payment is taken back" {
+  tab = open_orders([glue_order("PO-7")])
+  deliver(tab, "DN-1", 5)
+  post_glue(tab, "A-100", 10)
+  tab.click("Payments")
+  tab.click("Record all $50.00 as paid")
+  open_correction(tab, "A-100")
+  tab.type("Invoice number", "B-555")
+  tab.click("Post correction")
+  expect last_toast(tab) == take_back_first
+
+  tab.click("Payments")
+  tab.click("Take back $50.00 on 2027-03-01")
+  tab.click("Take it back")
+  tab.click("Key")
+  tab.click("Post correction")
+  expect tab.is_visible("Invoice B-555") and totals(tab) == ["$100.00", "$50.00", "$50.00"]
+}
+
+// $40 was paid on A-100, which was then corrected to B-555.
+const renumbered: Str = embed "../golden/renumbered.json"
+
+test "books in which a paid invoice was renumbered still open, and it can be corrected" {
+  tab = open_books(renumbered)
+  expect grand_totals(tab) == ["$40.00", "$40.00", "$0.00", "$0.00"]
+  open_correction(tab, "B-555")
+  tab.click(grid_cell(1, 3))
+  key_in(tab, "5|")
+  tab.type("Printed total", "50")
+  tab.click("Post correction")
+  expect tab.is_visible("Invoice B-555") and totals(tab) == ["$50.00", "$40.00", "$10.00", "$0.00"]
 }
