@@ -206,3 +206,30 @@ test "books in which a paid invoice was renumbered still open, and it can be cor
   tab.click("Post correction")
   expect tab.is_visible("Invoice B-555") and totals(tab) == ["$50.00", "$40.00", "$10.00", "$0.00"]
 }
+
+// 10 boxes have come, and these bill 4 and then 3.
+fn with_two_invoices(first: Str, second: Str) -> BrowserTab {
+  tab = open_orders([glue_order("PO-7")])
+  deliver(tab, "DN-1", 10)
+  post_glue(tab, first, 4)
+  post_glue(tab, second, 3)
+  tab.click("Invoices")
+  tab.click(second)
+  tab
+}
+
+test "the same number is held with another total, whatever its zeros and look-alike letters" {
+  (first, second) = each(("2026-007", "2026-7"), ("INV-1042", "INV-l042"), ("2026-007", "2026/O7"))
+  tab = with_two_invoices(first, second)
+  expect totals(tab) == ["$30.00", "$0.00", "$30.00"]
+  expect tab.has_text(css(".alert"), "{first} (2027-03-01, $40.00) has the same number")
+  tab.click("Not a duplicate")
+  tab.click("Release it")
+  tab.reload()
+  expect totals(tab) == ["$30.00", "$30.00", "$0.00"]
+}
+
+test "numbers that differ in where their zeros are aren't the same" {
+  (first, second) = each(("2026-01-12", "2026-11-02"), ("30", "03"))
+  expect totals(with_two_invoices(first, second)) == ["$30.00", "$30.00", "$0.00"]
+}
