@@ -1,4 +1,5 @@
 import ./documents { Delivery, Invoice, Line, Quantity }
+import ./duplicates { Likeness }
 import ./helpers { acme_invoice, glove_delivery, glove_line, glove_order, march }
 import ./journal { Release }
 import ./ledger { Suspicion }
@@ -165,4 +166,46 @@ test "the original can be corrected once its copy is removed or released" {
   apply(edit journal, each(Change.remove(3), :enter(:release(Release { invoice: 3, dismissed }))))
   apply(edit journal, :correct(2, boxes("A-1", 3, 3)))
   expect Books.of(journal).standings[2].verdict.held() == 0
+}
+
+// One part of an invoice's number, and how it's keyed.
+type Few = Int where 0 <= it <= 3
+type Value = Int where 0 <= it <= 2026
+data Keying { zeros: Few, look_alikes: Few, gap: Few }
+data Part { is_lettered: Bool, value: Value, first: Keying, second: Keying }
+
+fn Part.keyed(self, keying: Keying) -> Text {
+  plain = "0".repeat(keying.zeros) + (if @is_lettered { "X10N" } else { "" }) + "{@value}"
+  text = match keying.look_alikes {
+    0 => plain
+    1 => plain.replace("0", "O").replace("1", "I")
+    2 => plain.replace("1", "L").lower_ascii()
+    else => plain.replace("0", "o").replace("1", "i")
+  }
+
+  text + ["-", " / ", "\u{2013}", "\u{200b}·"][keying.gap]
+}
+
+// What the second is held for, if it's a month later and for another total.
+fn likeness_of(first: Str, second: Str) -> Likeness? {
+  var journal = Journal.empty()
+  apply(edit journal, :enter(boxes(first, 1, 4)))
+  apply(edit journal, :enter(boxes(second, 31, 3)))
+  Books.of(journal).standings[2].verdict.suspicion?.likeness
+}
+
+test "any two ways to key the same parts are the same number" (last: Part, others: List<Part>) {
+  parts = others + [last]
+  first = parts.map(part => part.keyed(part.first)).join("")
+  expect likeness_of(first, parts.map(part => part.keyed(part.second)).join("")) == :same_number
+}
+
+test "the next number in a series isn't the same, however it's keyed" (
+  last: Part,
+  others: List<Part>,
+) {
+  next = Part { ..last, value: last.value % 2026 + 1 }
+  first = (others + [last]).map(part => part.keyed(part.first)).join("")
+  second = (others + [next]).map(part => part.keyed(part.first)).join("")
+  expect likeness_of(first, second) is none
 }
