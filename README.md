@@ -15,7 +15,6 @@ A host has to serve site/dist at the top of its site, and answer unknown address
 
 The brief doesn't settle these, and each can cost money.
 
-2. **Should duplicates be looked for harder?** 30 and 03, 2026-007 and 2026-7, and INV-1042 and INV-l042 are only caught if their totals match and their dates are within a week. The grid's date starts as today's, which makes that easier to miss. Saved books are played through today's rules, so a stricter rule needs a migration first.
 4. **What should give way to a payment?** Pieces that turn out bad once they're paid for can't be recorded as rejected, unless others make up for them. Raising an order's percentage is refused too, if an earlier invoice would then take cash tolerance that a later one was paid from. Credit notes would be the alternative.
 5. **Should a delivery remember that it was counted in boxes?** It would then follow an amended size of box. Today the page only asks.
 6. **Should a word find an item on a pasted line?** A charge for "pallet" becomes the order's Pallet strap, as it does when it's keyed, and draws on its pieces. Pasting could take only whole codes.
@@ -48,7 +47,11 @@ Where it was silent, I decided these:
 - **The percentage** is tested on each line's price. If that's too high, the pieces are payable at the order's price, and the whole difference is held.
 - **The cash tolerance** is one allowance for the whole order. Overcharges that pass the percentage are paid from it until it's gone, and the rest is held. An undercharge doesn't top it up.
 - **Rounding.** A line's amount is rounded to the nearest cent, and the order's price for it is rounded down. So a cent that's gained by rounding counts as an overcharge, and on a very small line it can be held.
-- **A probable duplicate** is from the same supplier as an earlier invoice. It has the same number, apart from punctuation and most leading zeros and look-alike letters (question 2 has those that are missed). Or it has the same total, and either a date within a week or a number with the same digits after any leading zeros, in which two neighbors may be swapped. It's held whole and draws nothing until you release it, correct it, or remove what it's like. A correction to another invoice that would end its hold is refused.
+- **A probable duplicate** is from the same supplier as an earlier invoice. It has the same number, as below. Or it has the same total, and either a date within a week or a number with the same digits after any leading zeros, in which two neighbors may be swapped. It's held whole and draws nothing until you release it, correct it, or remove what it's like. A correction to another invoice that would end its hold is refused.
+- **Two invoice numbers are the same** if they have the same parts between their spaces and punctuation. Case, accents and invisible characters are ignored, O is read as 0 and I or L as 1, and then each part's leading zeros are dropped. So 2026-007, 2026-7 and 2026/O7 are one number, and so are INV-1042 and INV-l042. They're also the same if they match once the spaces and punctuation are taken out, as A-100 and A100 do. That comparison reads the same look-alikes, and drops zeros that don't come after a digit.
+  - 30 and 03 are different numbers, and so are 2026-01-12 and 2026-11-02.
+  - A number is missed if its parts are divided differently and its zeros differ too, as with 2026-7 and 2026007, or if it has another look-alike, such as S for 5. Then only its total can catch it.
+  - An invoice that was first posted before parts were compared is never held for its parts, even once it's corrected, so older books keep their figures. A newer one is compared with old and new alike.
 - **A hold that no delivery will clear** ends when you correct the invoice or amend the order. A line that's keyed before its order is entered needs that order's exact number, and its hold says so if it's near.
 - **A payment stands.** A change that would leave an invoice with more paid than payable is refused, until the payment is taken back. A corrected paper keeps its turn, unless that would undercut a payment, and then it goes to the back, along with its release if it has one. There it counts as the later of any two invoices that are alike.
 - **A paid invoice keeps its number,** apart from case, accents, spaces and punctuation, until its payments are taken back. Its date, lines and orders can be corrected.
@@ -73,6 +76,7 @@ These hold for every input, in any call that doesn't overflow and panic. The cod
 - A refused change leaves the journal as it was, and an accepted one leaves books that open. It changes no delivery note or invoice but its own.
 - A note that's new or renumbered has the digits of another on its order only if the change names that one as dismissed. That the page names it only after your yes is tested.
 - No change alters the number of an invoice that a payment stands on, other than in case, accents, spaces or punctuation.
+- No change moves the line between the older invoices and those that can be held for their numbers' parts. That the books keep to that line is only tested.
 - Correcting one paper never ends another invoice's hold as a probable duplicate.
 - A payment run pays each chosen invoice just what's due, and pays no other. Taking a run back removes just its payments, and nothing else adds, alters or removes one. Undo and restoring a backup are outside this, since they replace the whole journal. That they ask first is only tested.
 - A draft that's ready to post has no half-keyed line, loses no line, and comes to exactly the printed total as that was read.
@@ -99,7 +103,7 @@ No proof says that a good change is accepted, or reaches the page.
 - **The grid's figures** are worked out by a short cut. On generated books and drafts, they're compared with the figures that the invoice has once it's posted.
 - **Reading what's typed.** Generated orders, deliveries and invoices are opened in their forms and saved, and have to come back the same.
 - **What counts as alike,** for suppliers, delivery notes and duplicates. The claims use the code's own comparisons. Recognizing a duplicate is a judgment and can be wrong either way, but one that's missed still can't draw on pieces that another line has.
-- **Saving,** and each run's CSV. Saved books are played through today's rules, so a stricter rule could keep them from opening. site/src/golden has a set that must still open with the same figures.
+- **Saving,** and each run's CSV. Saved books are played through today's rules, so a stricter rule could keep them from opening. site/src/golden has older books that must still open with the same figures.
 - **All that the page shows and does,** including its grand totals and Undo. Page tests read its figures, lists and bars back against sums worked by hand.
 
 Tabs share one set of books, and a form won't save over a paper that another tab has changed. But a browser has no lock on its storage. If two tabs save within a few milliseconds, one change can be lost.

@@ -86,3 +86,16 @@ pub fn grand_totals(tab: BrowserTab) -> List<Text> {
   tab.click("Invoices")
   totals(tab)
 }
+
+pub fn restore_from(tab: BrowserTab, text: Str) {
+  tab.add_file("backup.json", "application/json", text.bytes)
+  tab.click("Books")
+  tab.type(css("input[type=file]"), "backup.json")
+}
+
+pub fn backup_of(tab: BrowserTab) -> Text {
+  tab.click("Books")
+  tab.click("Download a backup")
+  tab.click("Close")
+  tab.downloads()[0].text()
+}

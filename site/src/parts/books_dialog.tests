@@ -1,20 +1,7 @@
-import test_tabs { BrowserTab, css, open_tab }
-import ../helpers { holds, last_toast, rows, totals }
+import test_tabs { css, open_tab }
+import ../helpers { backup_of, holds, last_toast, restore_from, rows, totals }
 
 with test_tabs
-
-fn restore_from(tab: BrowserTab, text: Str) {
-  tab.add_file("backup.json", "application/json", text.bytes)
-  tab.click("Books")
-  tab.type(css("input[type=file]"), "backup.json")
-}
-
-fn backup_of(tab: BrowserTab) -> Text {
-  tab.click("Books")
-  tab.click("Download a backup")
-  tab.click("Close")
-  tab.downloads()[0].text()
-}
 
 test "each sample invoice shows what its button says" {
   tab = open_tab("/")

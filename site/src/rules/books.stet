@@ -56,6 +56,9 @@ pub fn Books.of(journal: Journal) -> Books {
   // Or else a new run could share an old one's number, and they'd be taken back together.
   if journal.payments.any(payment => payment.run >= journal.next_id) { fail Refusal.damaged }
 
+  // Or else a new invoice would be taken for an older one.
+  if journal.first_held_by_parts() > journal.next_id { fail Refusal.damaged }
+
   ledger = replay(journal)
   paid = paid_by_invoice(ledger, journal.payments)
   var standings = Map<Int, Standing>()
@@ -97,7 +100,7 @@ fn replay(journal: Journal) -> Ledger {
     every id: Int, other: Int { id == other or not journal.is_same_note(id, other) }
   }
 
-  var ledger = Ledger()
+  var ledger = Ledger(first_held_by_parts: journal.first_held_by_parts())
   for at, order in journal.orders {
     invariant has_orders(ledger, journal.orders[..at]) and ledger.invoices.is_empty()
     invariant every number: Text, item: Text { ledger.good_pieces(number, item) == 0 }

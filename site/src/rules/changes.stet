@@ -26,6 +26,7 @@ pub fn apply(edit journal: Journal, change: Change, dismissed: [Delivery] = []) 
   claim if succeeds { changes_only_its_paper(change, old journal, journal) }
   claim if succeeds { enters_no_note_unasked(old journal, journal, dismissed) }
   claim if succeeds and Books.of(old journal) succeeds { keeps_paid_numbers(old journal, journal) }
+  claim journal.first_held_by_parts() == old journal.first_held_by_parts()
   claim if succeeds and change is :correct(id, _) {
     if Books.of(old journal) returns before and Books.of(journal) returns after {
       keeps_duplicates_held(before, after, id)
@@ -167,6 +168,7 @@ fn proposed(take journal: Journal, change: Change) -> Journal {
 }
 
 fn new_id(edit journal: Journal) -> Int {
+  journal.parts_from = journal.first_held_by_parts()
   journal.next_id += 1
   journal.next_id - 1
 }

@@ -14,9 +14,17 @@ pub type Clerk { rng: Rng }
 
 pub fn Clerk.new(seed: Int) -> Clerk { Clerk { rng: random.new(seed) } }
 
+// These may have invoices that were saved before numbers were compared by their parts.
 pub fn Clerk.opening_journal(edit self) -> Journal {
   orders: List<Order> = [@order("PO-1", "Acme"), @order("PO-2", "Acme"), @order("PO-3", "Apex")]
-  Journal { ..Journal.empty(), orders }
+  var journal = Journal { ..Journal.empty(), orders }
+  first = @invoice(journal)
+  for _ in 0..@pick([0, 0, 2, 4]) {
+    journal.events[journal.next_id] = :invoice(@resent(first))
+    journal.next_id += 1
+  }
+
+  journal
 }
 
 pub fn Clerk.change(edit self, journal: Journal, books: Books) -> Change {
@@ -126,10 +134,17 @@ pub fn Clerk.invoice(edit self, journal: Journal) -> Invoice {
   Invoice { supplier, number: "N-{@rng.between(11, 99)}", date: @date(30), lines }
 }
 
-// It comes again with the same number, nearly the same number, or another.
+// It comes again with the same number, nearly the same number, or another. The two that begin with
+// a 7 have the same parts.
 pub fn Clerk.resent(edit self, invoice: Invoice) -> Invoice {
-  digits = invoice.number[2..]
-  number = @pick(["n {digits}", "R-{digits[1..]}{digits[..1]}", "N-{@rng.between(11, 99)}"])
+  digits = invoice.number[invoice.number.size - 2..]
+  number = @pick([
+    "n {digits}",
+    "R-{digits[1..]}{digits[..1]}",
+    "N-{@rng.between(11, 99)}",
+    "7-{digits}",
+    "7 O{digits}",
+  ])
   Invoice { ..invoice, number, date: @date(30) }
 }
 

@@ -4,7 +4,7 @@ import ./money { Price }
 fn print(number: Str, day: Int, total: Price, supplier: Str = "Acme Ltd.") -> Fingerprint {
   line = Line { order: "PO-1", item: "B", quantity: 1, unit: :piece, price: total }
   date = Date.of(2026, 3, day) else panic("that's a day in March")
-  Fingerprint(Invoice { supplier, number, date, lines: [line] })
+  Fingerprint(Invoice { supplier, number, date, lines: [line] }, true)
 }
 
 fn likeness_to_first(other: Fingerprint) -> Likeness? { other.likeness(print("INV-04107", 1, 100)) }
@@ -34,6 +34,9 @@ test "next month's regular bill isn't a duplicate, and nor is another supplier's
 
 expect number_key("BILL-007") == number_key("bill 7")
 expect number_key("INV-10") != number_key("INV-100")
+
+expect parts_key("INV-l0\u{200b}42") == parts_key(" inv / 01042.")
+expect parts_key("2026-0-7") != parts_key("2026-7") and parts_key("1-23") != parts_key("12-3")
 
 type Serial = Int where 0 <= it <= 120
 

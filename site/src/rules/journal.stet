@@ -27,17 +27,23 @@ pub data Payment is Json {
   amount: Money,
 } where amount > 0
 
+// Books were once saved without the rule that compares the parts of invoices' numbers, and it
+// mustn't change their figures. `parts_from` is the first id that has been given out since, if any.
 pub data Journal is Json {
   orders: List<Order>,
   events: Map<Int, Event>,
   payments: List<Payment>,
   next_id: Int,
   is_sample: Bool = false,
+  parts_from: Int? = none,
 }
 
 pub fn Journal.empty() -> Journal {
   Journal { orders: [], events: Map(), payments: [], next_id: 1 }
 }
+
+// Invoices from this id on can be held for their numbers' parts. A correction keeps its id.
+pub fn Journal.first_held_by_parts(self) -> Int { @parts_from else @next_id }
 
 // The order of the papers decides who's paid, and `==` on a Map ignores it.
 pub fn Journal.is_identical(self, other: Journal) -> Bool {

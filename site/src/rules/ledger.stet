@@ -19,6 +19,7 @@ pub type Placement = at(place: Size) | no_order | other_supplier | no_item
 pub type Ledger {
   pub readonly accounts: Map<Text, Account> = Map(),
   pub readonly invoices: Map<Int, Posted> = Map(),
+  pub readonly first_held_by_parts: Int,
 }
   claim every number, account in @accounts {
     account.order.number == number and has_distinct_codes(account.order)
@@ -67,10 +68,10 @@ pub spec fn has_same_deliveries(a: Map<Text, Account>, b: Map<Text, Account>) ->
     and every number, account in a { account.has_deliveries_of(b[number]) }
 }
 
-pub fn Ledger.new() -> Ledger {
+pub fn Ledger.new(first_held_by_parts: Int = 0) -> Ledger {
   claim result.accounts.is_empty() and result.invoices.is_empty()
 
-  Ledger {}
+  Ledger { first_held_by_parts }
 }
 
 pub fn Ledger.open(edit self, order: Order) {
@@ -154,12 +155,12 @@ pub fn Ledger.post(edit self, id: Int, invoice: Invoice) {
   }
 
   // It's held as a probable duplicate just when it's like one of the invoices before it.
-  claim @invoices[id].fingerprint == Fingerprint(invoice)
+  claim @invoices[id].fingerprint == Fingerprint(invoice, id >= @first_held_by_parts)
   claim (@invoices[id].suspicion is none) == every _, other in old @invoices {
     @invoices[id].fingerprint.likeness(other.fingerprint) is none
   }
 
-  fingerprint = Fingerprint(invoice)
+  fingerprint = Fingerprint(invoice, id >= @first_held_by_parts)
   suspicion = @suspicion_of(fingerprint)
   @invoices[id] = Posted { invoice, fingerprint, suspicion }
 

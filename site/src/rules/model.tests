@@ -122,10 +122,21 @@ fn digits_in(number: Str) -> List<u8> {
   digits[digits.find_where(c => c != '0') else digits.size..]
 }
 
-// Numbers that differ only by look-alike letters or leading zeros are left to duplicates.tests.
-fn likeness(a: Invoice, b: Invoice) -> Likeness? {
+fn parts_in(number: Str) -> List<Text> {
+  read = number.upper_ascii().replace("O", "0").replace("I", "1").replace("L", "1")
+  var parts = read.replace("-", " ").words().list().map(part => "{part}")
+  for edit part in parts {
+    while part.starts_with("0") { part = "{part[1..]}" }
+  }
+
+  parts
+}
+
+// The zeros and look-alike letters that count for older invoices too are left to duplicates.tests.
+fn likeness(a: Invoice, is_new: Bool, b: Invoice) -> Likeness? {
   if plain(a.supplier) != plain(b.supplier) { return none }
   if plain(a.number) == plain(b.number) { return :same_number }
+  if is_new and parts_in(a.number) == parts_in(b.number) { return :same_number }
   if a.lines.sum(cents) != b.lines.sum(cents) { return none }
 
   digits = digits_in(a.number)
@@ -138,10 +149,10 @@ fn likeness(a: Invoice, b: Invoice) -> Likeness? {
   if time.days_between(a.date, b.date).abs() <= 7 { :close_date } else { none }
 }
 
-fn suspicion_of(invoice: Invoice, earlier: [Entry]) -> Suspicion? {
+fn suspicion_of(invoice: Invoice, is_new: Bool, earlier: [Entry]) -> Suspicion? {
   for sign in [Likeness.same_number, :similar_number, :close_date] {
     for entry in earlier {
-      if likeness(invoice, entry.invoice) == sign {
+      if likeness(invoice, is_new, entry.invoice) == sign {
         return Suspicion { twin: entry.id, likeness: sign }
       }
     }
@@ -207,7 +218,8 @@ pub fn outcomes(journal: Journal) -> List<Outcome>? {
         if not folders[at].deliver(delivery) { return none }
       }
       :invoice(invoice) => {
-        suspicion = suspicion_of(invoice, entries)
+        is_new = journal.parts_from is some(first) and id >= first
+        suspicion = suspicion_of(invoice, is_new, entries)
         entries.push(Entry { id, invoice, suspicion })
         if suspicion is none { join_queues(edit folders, id, invoice) }
       }
@@ -261,6 +273,10 @@ fn serial_of(note: Str) -> Int? { note.bytes.filter(c => c.is_digit()).utf8_loss
 // The journal after a change that the clerk says yes to, or none if the change has to be refused.
 pub fn after(before: Journal, change: Change) -> Journal? {
   var journal = copy before
+  if before.parts_from is none and change is :enter(_) | :pay(_, _) {
+    journal.parts_from = before.next_id
+  }
+
   match change {
     :add_order(order) => journal.orders.push(order)
     :amend_order(order) => {

@@ -1,7 +1,7 @@
 import test_tabs { BrowserTab, css, open_tab }
 import ../helpers {
-  deliver, glue_order, grand_totals, grid_cell, holds, key_in, last_toast, open_books, open_orders,
-  post_glue, rows, totals,
+  backup_of, restore_from, deliver, glue_order, grand_totals, grid_cell, holds, key_in, last_toast,
+  open_books, open_orders, post_glue, rows, totals,
 }
 
 with test_tabs
@@ -232,4 +232,36 @@ test "the same number is held with another total, whatever its zeros and look-al
 test "numbers that differ in where their zeros are aren't the same" {
   (first, second) = each(("2026-01-12", "2026-11-02"), ("30", "03"))
   expect totals(with_two_invoices(first, second)) == ["$30.00", "$30.00", "$0.00"]
+}
+
+// 2026-007 for $40 and 2026-7 for $30 were both paid before numbers were compared by their parts.
+const same_parts: Str = embed "../golden/same_parts.json"
+
+test "older invoices keep their figures, in a new backup too, and a new one is compared with them" {
+  var tab = open_books(same_parts)
+  expect grand_totals(tab) == ["$70.00", "$70.00", "$0.00", "$0.00"]
+  if each(false, true) {
+    open_correction(tab, "2026-7")
+    tab.type("Invoice date", "2026-03-09")
+    tab.click("Post correction")
+    expect tab.is_visible("Acme, 2026-03-09")
+    deliver(tab, "DN-2", 1)
+  }
+
+  tab = restored_elsewhere(tab, "laptop")
+  expect grand_totals(tab) == ["$70.00", "$70.00", "$0.00", "$0.00"]
+  post_glue(tab, "2026-07", 2)
+  expect last_toast(tab) == "Posted 2026-07: $0.00 payable, $20.00 held."
+
+  tab = restored_elsewhere(tab, "phone")
+  expect grand_totals(tab) == ["$90.00", "$70.00", "$0.00", "$20.00"]
+  tab.click("2026-07")
+  expect tab.texts(css(".twin")).map(it => it.cut_text(" (").0)
+    == ["This supplier’s invoice 2026-007", "This supplier’s invoice 2026-7"]
+}
+
+fn restored_elsewhere(tab: BrowserTab, browser: Str) -> BrowserTab {
+  other = open_tab("/", browser: browser)
+  restore_from(other, backup_of(tab))
+  other
 }
