@@ -1,5 +1,6 @@
-import test_tabs { css, open_tab, role }
-import ../helpers { grid_cell, key_in, rows, totals }
+import test_tabs { BrowserTab, css, open_tab, role }
+import ../helpers { deliver, glue_order, grid_cell, key_in, open_orders, rows, totals }
+import ../rules/documents { Item, Order }
 
 with test_tabs
 
@@ -109,4 +110,30 @@ test "on a long invoice, the current cell stays in sight" {
   (cell, box) = (tab.bounding_box(css(".is-current")), tab.bounding_box(css(".lines")))
   expect box.y <= cell.y and cell.y + cell.height <= box.y + box.height
   expect tab.texts(grid_cell(33, 7)) == ["$2.50"]
+}
+
+// 10 boxes of STR-16 have come, and three lines are pasted, each for $30.
+fn with_pallet_pasted() -> BrowserTab {
+  strap = Item {
+    code: "STR-16",
+    name: "Pallet strap",
+    box_size: 4,
+    quantity: 10,
+    unit: :box,
+    price: 20,
+  }
+
+  tab = open_orders([glue_order("PO-7"), Order { ..glue_order("PO-8"), items: [strap] }])
+  deliver(tab, "DN-1", 10, order: "PO-8")
+  lines = ["pallet", "pallet strap", "str 16"].map(item => "PO-8\t{item}\t2\tbox\t15.00\n")
+  tab.click(grid_cell(1, 1))
+  tab.paste(css("[role=grid]"), lines.join(""))
+  tab
+}
+
+test "a pasted charge for a pallet isn't paid as pallet straps" {
+  tab = with_pallet_pasted()
+  expect tab.texts(css(".lines td:nth-child(10)"))[..3]
+    == ["Not on the order", "Matched", "Matched"]
+  expect totals(tab) == ["$90.00", "$60.00", "$30.00"]
 }
