@@ -76,3 +76,36 @@ test "a key finds an order's only item just when it's a letter of its name" {
   typed = "{Char(u8(each(33..127)))}"
   expect (on_glove_order(typed) == "G") == "gloves".contains(typed.lower_ascii())
 }
+
+// Two items share a description, one has none, and one is described by another's code.
+fn stores_order() -> Order {
+  described: List<(Text, Text)> = [
+    ("STR-16", "Pallet strap"), ("CTN-40", "Carton, 40 cm"), ("NUT-6", "Lock nut"),
+    ("NUT-8", "Lock-nut"), ("PIN", ""), ("PEG", "Pin"),
+  ]
+  items = described.map(((code, name)) => Item { ..glove_order().items[0], code, name })
+  Order { ..glove_order(), items }
+}
+
+fn found_by_pasting(text: Str) -> Text? {
+  var draft = Draft {}
+  paste_rows(edit draft, [stores_order()], 0, 0, [["PO-1", "{text}", "2", "box", "15"]])
+  ordered_item([stores_order()], draft.lines[0])?.code
+}
+
+test "no piece of a code or a description finds a pasted item, and all of one does" {
+  wholes: Map<Text, Text> = Map.of_pairs([
+    ("str16", "STR-16"), ("palletstrap", "STR-16"), ("ctn40", "CTN-40"), ("carton40cm", "CTN-40"),
+    ("nut6", "NUT-6"), ("nut8", "NUT-8"), ("pin", "PIN"), ("peg", "PEG"),
+  ])
+  item = each(stores_order().items)
+  text = "{item.code} {item.name}s"
+  for from in 0..text.size {
+    for to in from..=text.size {
+      plain = text[from..to].lower_ascii().replace("-", "").replace(",", "").replace(" ", "")
+      expect found_by_pasting(text[from..to]) == wholes.get(plain)
+    }
+  }
+}
+
+expect found_by_pasting(" PÄLLET\u{a0}\u{2013}Strap. ") == "STR-16"
