@@ -17,7 +17,6 @@ The brief doesn't settle these, and each can cost money.
 
 4. **What should give way to a payment?** Pieces that turn out bad once they're paid for can't be recorded as rejected, unless others make up for them. Raising an order's percentage is refused too, if an earlier invoice would then take cash tolerance that a later one was paid from. Credit notes would be the alternative.
 5. **Should a delivery remember that it was counted in boxes?** It would then follow an amended size of box. Today the page only asks.
-6. **Should a word find an item on a pasted line?** A charge for "pallet" becomes the order's Pallet strap, as it does when it's keyed, and draws on its pieces. Pasting could take only whole codes.
 7. **Should a delivery count before its date?** It does today.
 
 ## Using it
@@ -52,6 +51,7 @@ Where it was silent, I decided these:
   - 30 and 03 are different numbers, and so are 2026-01-12 and 2026-11-02.
   - A number is missed if its parts are divided differently and its zeros differ too, as with 2026-7 and 2026007, or if it has another look-alike, such as S for 5. Then only its total can catch it.
   - An invoice that was first posted before parts were compared is never held for its parts, even once it's corrected, so older books keep their figures. A newer one is compared with old and new alike.
+- **A pasted item** is found only by its whole code, or else by the whole description of just one item on its order, apart from case, accents, spaces and punctuation. Anything else is held as "Not on the order", once its line has a unit. Text that's pasted into a cell while you're editing it counts as keyed.
 - **A hold that no delivery will clear** ends when you correct the invoice or amend the order. A line that's keyed before its order is entered needs that order's exact number, and its hold says so if it's near.
 - **A payment stands.** A change that would leave an invoice with more paid than payable is refused, until the payment is taken back. A corrected paper keeps its turn, unless that would undercut a payment, and then it goes to the back, along with its release if it has one. There it counts as the later of any two invoices that are alike.
 - **A paid invoice keeps its number,** apart from case, accents, spaces and punctuation, until its payments are taken back. Its date, lines and orders can be corrected.
@@ -101,7 +101,7 @@ No proof says that a good change is accepted, or reaches the page.
 
 - **Whole histories** are generated, with several orders and suppliers, long invoices and notes, duplicates, releases, corrections, amendments, and payments made and taken back. After each change they're compared with a model that follows each piece by itself. That covers which changes are refused or asked about, how orders change, when a corrected paper goes to the back, when a release takes effect, which line gets pieces and tolerance first, and which reason each hold is given. They also test that a probable duplicate stays held through every other kind of change, and that a number that has been paid is held if it comes again.
 - **The grid's figures** are worked out by a short cut. On generated books and drafts, they're compared with the figures that the invoice has once it's posted.
-- **Reading what's typed.** Generated orders, deliveries and invoices are opened in their forms and saved, and have to come back the same.
+- **Reading what's typed.** Generated orders, deliveries and invoices are opened in their forms and saved, and have to come back the same. Every piece of some items' codes and descriptions is pasted, and only a whole one may find its item.
 - **What counts as alike,** for suppliers, delivery notes and duplicates. The claims use the code's own comparisons. Recognizing a duplicate is a judgment and can be wrong either way, but one that's missed still can't draw on pieces that another line has.
 - **Saving,** and each run's CSV. Saved books are played through today's rules, so a stricter rule could keep them from opening. site/src/golden has older books that must still open with the same figures.
 - **All that the page shows and does,** including its grand totals and Undo. Page tests read its figures, lists and bars back against sums worked by hand.

@@ -38,7 +38,7 @@ pub view Help(on.close) {
         <h2>"Keying less"</h2>
         <p>
           "An order’s digits are enough, and so are a few letters of an item. A unit is b or p. "
-          "Skip the order to repeat the one above."
+          "Skip the order to repeat the one above. A pasted item needs its whole code or description."
         </p>
       </div>
     </div>

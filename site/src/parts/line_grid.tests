@@ -69,7 +69,7 @@ test "lines are pasted from a spreadsheet, and the grid grows to take them" {
   tab.click(grid_cell(5, 1))
   tab.paste(
     css("[role=grid]"),
-    "1041\tctn-40\t1\tBX\t$31.25\t31.25\n\ttape\t36\tea\t1.80\n1044\tstrap\t1\t\t88\n",
+    "1041\tctn-40\t1\tBX\t$31.25\t31.25\n\tpacking tape 48 mm\t36\tea\t1.80\n1044\tstrap 12\t1\t\t88\n",
   )
   expect tab.texts(css(".lines td:nth-child(7)"))[4..] == ["$31.25", "$64.80", "$88.00", ""]
 }
@@ -104,7 +104,7 @@ test "boxes are shown as pieces before the price is keyed" {
 test "on a long invoice, the current cell stays in sight" {
   tab = open_tab("/")
   tab.click(grid_cell(5, 1))
-  tab.paste(css("[role=grid]"), "1041\tctn\t1\tp\t1.25\n".repeat(30))
+  tab.paste(css("[role=grid]"), "1041\tctn-40\t1\tp\t1.25\n".repeat(30))
   for _ in 0..28 { tab.press("down") }
   key_in(tab, "||2|||||")
   (cell, box) = (tab.bounding_box(css(".is-current")), tab.bounding_box(css(".lines")))
@@ -136,4 +136,17 @@ test "a pasted charge for a pallet isn't paid as pallet straps" {
   expect tab.texts(css(".lines td:nth-child(10)"))[..3]
     == ["Not on the order", "Matched", "Matched"]
   expect totals(tab) == ["$90.00", "$60.00", "$30.00"]
+}
+
+test "keying that word still finds the item, but going through its cell doesn't" {
+  tab = with_pallet_pasted()
+  tab.click(grid_cell(1, 1))
+  key_in(tab, "|")
+  tab.press("f2")
+  key_in(tab, "|")
+  expect totals(tab) == ["$90.00", "$60.00", "$30.00"]
+  tab.click(grid_cell(1, 2))
+  key_in(tab, "pallet|")
+  expect tab.texts(grid_cell(1, 2)) == ["STR-16 Pallet strap"]
+  expect totals(tab) == ["$90.00", "$90.00", "$0.00"]
 }

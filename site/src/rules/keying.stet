@@ -4,13 +4,20 @@ import ./documents { Item, Order, Unit, is_same_name, name_key }
 import ./draft { Draft, Field, KeyedLine, read_quantity }
 import ./money { price_text, read_price }
 
-pub fn key_cell(edit draft: Draft, orders: [Order], row: Size, field: Field, typed: Str) {
+pub fn key_cell(
+  edit draft: Draft,
+  orders: [Order],
+  row: Size,
+  field: Field,
+  typed: Str,
+  is_pasted: Bool = false,
+) {
   while draft.lines.size <= row { draft.lines.push(KeyedLine {}) }
   text = typed.trim()
   var line = draft.lines[row]
   match field {
     :order => line.order = order_number(orders, text)
-    :item => key_item(edit line, orders, order_at(draft, row), text)
+    :item => key_item(edit line, orders, order_at(draft, row), text, is_pasted)
     :quantity => line.quantity = read_quantity(text).map(it => it.with_commas()) else text
     :unit => line.unit = read_unit(text)?.name else text
     :price => line.price = read_price(text).map(price_text) else text
@@ -37,7 +44,7 @@ pub fn paste_rows(edit draft: Draft, orders: [Order], top: Size, left: Size, row
         typed
       }
 
-      key_cell(edit draft, orders, top + down, field, text)
+      key_cell(edit draft, orders, top + down, field, text, is_pasted: true)
     }
   }
 }
@@ -56,11 +63,11 @@ fn drop_blank_end(edit draft: Draft) {
 }
 
 // The price is never filled in from the order, since it's the invoice's price that's being tested.
-fn key_item(edit line: KeyedLine, orders: [Order], order: Str, text: Str) {
+fn key_item(edit line: KeyedLine, orders: [Order], order: Str, text: Str, is_pasted: Bool) {
   line.item = text.upper_ascii()
   if text.is_empty() { return }
   line.order = order
-  item = find_item(find_order(orders, order) else return, text) else return
+  item = find_item(find_order(orders, order) else return, text, is_pasted) else return
   line.item = item.code
   if line.unit.is_empty() { line.unit = item.unit.name }
 }
@@ -104,11 +111,19 @@ fn without_prefix(number: Str) -> Text {
 }
 
 // Takes a whole code, or a few letters that fit only one item. Text with a digit in it has to be a
-// whole code, or else CTN-4 would be paid for as CTN-40.
-fn find_item(order: Order, typed: Str) -> Item? {
+// whole code, or else CTN-4 would be paid for as CTN-40. Nobody watches each cell of a paste, so
+// that takes a whole description in place of a few letters.
+fn find_item(order: Order, typed: Str, is_pasted: Bool) -> Item? {
   if order.items.first_where(item => is_same_name(item.code, typed)) is some(item) { return item }
-  if name_key(typed).is_empty() or typed.bytes.any(c => c.is_digit()) { return none }
-  [only] = items_like(order, typed) else return none
+  if name_key(typed).is_empty() { return none }
+  if not is_pasted and typed.bytes.any(c => c.is_digit()) { return none }
+  fitting = if is_pasted {
+    order.items.filter(item => is_same_name(item.name, typed))
+  } else {
+    items_like(order, typed)
+  }
+
+  [only] = fitting else return none
   only
 }
 

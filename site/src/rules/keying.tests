@@ -55,8 +55,11 @@ test "a line that's pasted with no unit takes its own item's, and not the old li
 
 test "a whole line is pasted the same, whatever was in its row" (was: KeyedLine) {
   cells: List<Text> = [
-    each("1041", "PO-9", ""), each("gloves", "GOG-7", "X-1", ""), each("3", ""),
-    each("", "bx", "ea"), "20",
+    each("1041", "PO-9", ""),
+    each("gloves", "work gloves", "GOG-7", "X-1", ""),
+    each("3", ""),
+    each("", "bx", "ea"),
+    "20",
   ]
   var over = Draft { lines: [was] }, fresh = Draft {}
   paste_rows(edit over, orders(), 0, 0, [cells])
@@ -89,7 +92,7 @@ fn stores_order() -> Order {
 
 fn found_by_pasting(text: Str) -> Text? {
   var draft = Draft {}
-  paste_rows(edit draft, [stores_order()], 0, 0, [["PO-1", "{text}", "2", "box", "15"]])
+  paste_rows(edit draft, [stores_order()], 0, 0, [["PO-1", text, "2", "box", "15"]])
   ordered_item([stores_order()], draft.lines[0])?.code
 }
 
