@@ -32,7 +32,10 @@ pub view CellEditor(sheet: sheet, editing: Editing<LineRow>) {
     offers(Field.from_name(editing.column.field), editing.record.position, editing.text)
   live list = combobox.choices(@offered, on.pick: pick(value))
 
-  task open_list { @list.open() }
+  task begin {
+    sheet.begin_edit()
+    @list.open()
+  }
 
   fn pick(offer: Offer) {
     sheet.cursor.set_text(offer.text)
@@ -56,11 +59,11 @@ pub view CellEditor(sheet: sheet, editing: Editing<LineRow>) {
     autocomplete="off"
     value={editing.text}
     on.input={
-      sheet.cursor.set_text(value)
+      sheet.type_text(value)
       @list.start_over()
     }
     on.keydown={press(event)}
-    on.blur={_ = sheet.cursor.keep()}
+    on.blur={_ = sheet.keep_edit()}
   />
   <Listbox list={@list} popup_class="offers">
     view row(offer) {

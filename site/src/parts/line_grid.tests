@@ -141,12 +141,13 @@ test "a pasted charge for a pallet isn't paid as pallet straps" {
 test "keying that word still finds the item, but going through its cell doesn't" {
   tab = with_pallet_pasted()
   tab.click(grid_cell(1, 1))
-  key_in(tab, "|")
+  key_in(tab, "|pal")
+  tab.press("escape")
   tab.press("f2")
   key_in(tab, "|")
   expect totals(tab) == ["$90.00", "$60.00", "$30.00"]
   tab.click(grid_cell(1, 2))
-  key_in(tab, "pallet|")
+  key_in(tab, each("pallet|", "PALLET|"))
   expect tab.texts(grid_cell(1, 2)) == ["STR-16 Pallet strap"]
   expect totals(tab) == ["$90.00", "$90.00", "$0.00"]
 }

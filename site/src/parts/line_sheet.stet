@@ -2,7 +2,7 @@
 import extra/data_table
 import extra/data_table/cells { Cell }
 import extra/data_table/clipboard_text
-import extra/data_table/grid { Edit }
+import extra/data_table/grid { Edit, Editing }
 import ../rules/draft { Field, KeyedLine }
 import ../rules/keying { key_cell, paste_rows, remove_row }
 import ../rules/verdict { Verdict }
@@ -14,6 +14,8 @@ const fewest_rows = 5
 // `on.finish` is called at a step through an empty line, and `on.back_out` at a step back from
 // the first cell.
 pub helper sheet(verdict: Verdict, on.finish, on.back_out, on.post) {
+  var has_typed = false
+
   pub live table = data_table.table(
     rows_of(store.draft.lines, verdict),
     row => "{row.position}",
@@ -34,7 +36,26 @@ pub helper sheet(verdict: Verdict, on.finish, on.back_out, on.post) {
     Window.focus(@cursor.id)
   }
 
-  fn keep_edit() -> Bool { @cursor.editing is none or @cursor.keep() }
+  pub fn begin_edit() { @has_typed = false }
+
+  pub fn type_text(text: Str) {
+    @cursor.set_text(text)
+    @has_typed = true
+  }
+
+  // The cursor takes text that's as it was for no edit. But a pasted word has to find its item when
+  // it's keyed again.
+  pub fn keep_edit() -> Bool {
+    Editing { record, column, text, .. } = copy (@cursor.editing else return true)
+    if not @cursor.keep() { return false }
+    if @has_typed and column.field == Field.item.name and text == record.item {
+      store.change_lines(
+        draft => key_cell(edit draft, store.journal.orders, record.position, :item, text)
+      )
+    }
+
+    true
+  }
 
   pub fn move_by(lines: Int) {
     Cell { line, column } = copy (@cursor.cell else return)
