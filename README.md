@@ -11,14 +11,6 @@ It's a web page with no server, written in Stet. Stet's pages are experimental, 
 
 A host has to serve site/dist at the top of its site, and answer unknown addresses with index.html.
 
-## Open questions
-
-The brief doesn't settle these, and each can cost money.
-
-4. **What should give way to a payment?** Pieces that turn out bad once they're paid for can't be recorded as rejected, unless others make up for them. Raising an order's percentage is refused too, if an earlier invoice would then take cash tolerance that a later one was paid from. Credit notes would be the alternative.
-5. **Should a delivery remember that it was counted in boxes?** It would then follow an amended size of box. Today the page only asks.
-7. **Should a delivery count before its date?** It does today.
-
 ## Using it
 
 It opens on sample books, with an invoice in the grid and a few more to try. "Start your own books" empties them.
@@ -28,7 +20,7 @@ It opens on sample books, with an invoice in the grid and a few more to try. "St
 3. **Post it** with Ctrl+Enter, once its lines add up to its printed total.
 4. Under **Payments**, record what you've paid, and download the run as CSV.
 
-Any paper can be corrected, and recent steps can be undone until you reload or another tab saves. Undo asks before it takes back a payment. F1 lists the keys. The books are kept in the browser, and Books downloads or restores a backup. If what was saved can't be read, Books offers that for download too. The grid survives a reload, but an order or delivery that hasn't been saved doesn't.
+Any paper can be corrected, and recent steps can be undone until you reload or another tab saves. Undo asks before it takes back a payment. F1 lists the keys. The books are kept in the browser, and Books downloads or restores a backup. If what was saved can't be read, Books offers that for download too.
 
 ## The rules
 
@@ -38,9 +30,9 @@ The brief asks for three things:
 - Payable and held amounts add up to the invoice, to the cent. What has been paid counts as payable here.
 - Splitting an overcharge across several invoices never gets it past the order's tolerance.
 
-Where it was silent, I decided these:
+Where it was silent, these hold:
 
-- **Pieces.** A line draws on the oldest unbilled deliveries, by their dates, and never on more than was ordered. Lines wait their turn in the order of posting.
+- **Pieces.** A line draws on the oldest unbilled deliveries, by their dates, and never on more than was ordered. A delivery counts once it's entered, whatever its date. Lines wait their turn in the order of posting.
 - **A delivery note** is refused if its order has one with the same number, apart from case, accents, spaces and punctuation. If it only has the same digits as others on its order, the page lists them and asks, since two depots may share digits. A number's digits are read as one run, without the zeros that begin it. So 5512 and DN-05512 are asked about after DN-5512, but 2026-7 isn't after 2026-007, and nor is a number with no digits. A correction is asked about only if it changes the number, however slightly.
 - **Boxes.** A delivery is saved in pieces, however it was counted. So if you amend the size of a box after some have come, the page asks first, and any note that was counted in boxes is yours to correct.
 - **The percentage** is tested on each line's price. If that's too high, the pieces are payable at the order's price, and the whole difference is held.
@@ -53,11 +45,17 @@ Where it was silent, I decided these:
   - An invoice that was first posted before parts were compared is never held for its parts, even once it's corrected, so older books keep their figures. A newer one is compared with old and new alike.
 - **A pasted item** is found only by its whole code, or else by the whole description of just one item on its order, apart from case, accents, spaces and punctuation. Anything else is held as "Not on the order", once its line has a unit. Text that's pasted into a cell while you're editing it counts as keyed.
 - **A hold that no delivery will clear** ends when you correct the invoice or amend the order. A line that's keyed before its order is entered needs that order's exact number, and its hold says so if it's near.
-- **A payment stands.** A change that would leave an invoice with more paid than payable is refused, until the payment is taken back. A corrected paper keeps its turn, unless that would undercut a payment, and then it goes to the back, along with its release if it has one. There it counts as the later of any two invoices that are alike.
+- **A payment stands.** A change that would leave an invoice with more paid than payable is refused, until the payment is taken back. That goes for pieces that turn out bad once they're paid for, unless others make up for them, and for a higher percentage that would let an earlier invoice take cash tolerance that a later one was paid from. A corrected paper keeps its turn, unless that would undercut a payment, and then it goes to the back, along with its release if it has one. There it counts as the later of any two invoices that are alike.
 - **A paid invoice keeps its number,** apart from case, accents, spaces and punctuation, until its payments are taken back. Its date, lines and orders can be corrected.
 - **Posting.** An invoice is posted only if its lines come to exactly its printed total.
 
-Amounts are in dollars, before tax and freight, and there are no credit notes. A line that isn't on an order is held. The browser's storage holds about 5 MB. With 1,500 invoices the books took 1.2 MB, a key took about 15 ms, or 80 ms in a correction, and a posting 0.2 s. One order with 2,250 billed lines made a key in a correction take 0.7 s.
+## Limits
+
+- Amounts are in dollars, before tax and freight, and there are no credit notes. A line that isn't on an order is held.
+- The grid survives a reload, but an order or delivery that hasn't been saved doesn't.
+- Tabs share one set of books, and a form won't save over a paper that another tab has changed. But a browser has no lock on its storage. If two tabs save within a few milliseconds, one change can be lost.
+- Where punctuation is ignored, that's a keyboard's marks and the usual dashes and curly quotes. Rarer ones, such as « and ·, count as letters, except between an invoice number's parts.
+- The browser's storage holds about 5 MB. With 1,500 invoices the books took 1.2 MB, a key took about 15 ms, or 80 ms in a correction, and a posting 0.2 s. One order with 2,250 billed lines made a key in a correction take 0.7 s.
 
 ## What's proved
 
@@ -75,7 +73,7 @@ These hold for every input, in any call that doesn't overflow and panic. The cod
 
 - A refused change leaves the journal as it was, and an accepted one leaves books that open. It changes no delivery note or invoice but its own.
 - A note that's new or renumbered has the digits of another on its order only if the change names that one as dismissed. That the page names it only after your yes is tested.
-- No change alters the number of an invoice that a payment stands on, other than in case, accents, spaces or punctuation.
+- In books that open, no change alters the number of an invoice that a payment stands on, other than in case, accents, spaces or punctuation.
 - No change moves the line between the older invoices and those that can be held for their numbers' parts. That the books keep to that line is only tested.
 - Correcting one paper never ends another invoice's hold as a probable duplicate.
 - A payment run pays each chosen invoice just what's due, and pays no other. Taking a run back removes just its payments, and nothing else adds, alters or removes one. Undo and restoring a backup are outside this, since they replace the whole journal. That they ask first is only tested.
@@ -92,7 +90,7 @@ These hold for every input, in any call that doesn't overflow and panic. The cod
 ## What's checked as it runs
 
 - That no invoice has more paid than payable, and that no note is repeated, are checked on every change and whenever books are loaded. The proofs show that books which fail can't get past those checks.
-- That a correction frees no duplicate, and that no note shares its digits unasked, are checked on every change. The proofs show that a change which would is refused.
+- That a correction frees no duplicate and renumbers no paid invoice, and that no note shares its digits unasked, are checked on every change. The proofs show that a change which would is refused.
 - Posting checks that the draft is ready.
 
 ## What's only tested
@@ -102,11 +100,9 @@ No proof says that a good change is accepted, or reaches the page.
 - **Whole histories** are generated, with several orders and suppliers, long invoices and notes, duplicates, releases, corrections, amendments, and payments made and taken back. After each change they're compared with a model that follows each piece by itself. That covers which changes are refused or asked about, how orders change, when a corrected paper goes to the back, when a release takes effect, which line gets pieces and tolerance first, and which reason each hold is given. They also test that a probable duplicate stays held through every other kind of change, and that a number that has been paid is held if it comes again.
 - **The grid's figures** are worked out by a short cut. On generated books and drafts, they're compared with the figures that the invoice has once it's posted.
 - **Reading what's typed.** Generated orders, deliveries and invoices are opened in their forms and saved, and have to come back the same. Every piece of some items' codes and descriptions is pasted, and only a whole one may find its item.
-- **What counts as alike,** for suppliers, delivery notes and duplicates. The claims use the code's own comparisons. Recognizing a duplicate is a judgment and can be wrong either way, but one that's missed still can't draw on pieces that another line has.
+- **What counts as alike,** for suppliers, delivery notes and invoice numbers. The claims use the code's own comparisons, which are tried on generated spellings of a note's digits and of a number's parts. Recognizing a duplicate is a judgment and can be wrong either way, but one that's missed still can't draw on pieces that another line has.
 - **Saving,** and each run's CSV. Saved books are played through today's rules, so a stricter rule could keep them from opening. site/src/golden has older books that must still open with the same figures.
 - **All that the page shows and does,** including its grand totals and Undo. Page tests read its figures, lists and bars back against sums worked by hand.
-
-Tabs share one set of books, and a form won't save over a paper that another tab has changed. But a browser has no lock on its storage. If two tabs save within a few milliseconds, one change can be lost.
 
 ## The code
 
