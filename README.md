@@ -45,13 +45,28 @@ Where it was silent, these hold:
   - An invoice that was first posted before parts were compared is never held for its parts, even once it's corrected, so older books keep their figures. A newer one is compared with old and new alike.
 - **A pasted item** is found only by its whole code, or else by the whole description of just one item on its order, apart from case, accents, spaces and punctuation. Anything else is held as "Not on the order", once its line has a unit. Text that's pasted into a cell while you're editing it counts as keyed.
 - **A hold that no delivery will clear** ends when you correct the invoice or amend the order. A line that's keyed before its order is entered needs that order's exact number, and its hold says so if it's near.
-- **A payment stands.** A change that would leave an invoice with more paid than payable is refused, until the payment is taken back. That goes for pieces that turn out bad once they're paid for, unless others make up for them, and for a higher percentage that would let an earlier invoice take cash tolerance that a later one was paid from. A corrected paper keeps its turn, unless that would undercut a payment, and then it goes to the back, along with its release if it has one. There it counts as the later of any two invoices that are alike.
+- **A payment stands.** A change that would leave an invoice with more paid than payable is refused, until the payment is taken back or a credit note covers it, as below. That goes for pieces that turn out bad once they're paid for, unless others make up for them, and for a higher percentage that would let an earlier invoice take cash tolerance that a later one was paid from. A corrected paper keeps its turn, unless that would undercut a payment, and then it goes to the back, along with its release if it has one. There it counts as the later of any two invoices that are alike.
 - **A paid invoice keeps its number,** apart from case, accents, spaces and punctuation, until its payments are taken back. Its date, lines and orders can be corrected.
 - **Posting.** An invoice is posted only if its lines come to exactly its printed total.
 
+### Credit notes
+
+A credit note settles rejects, returns or a high price on one posted invoice. Credited, payable and held amounts add up to that invoice, to the cent.
+
+- **Entering one.** It has a number, a date, and for any of the invoice's lines an amount above zero, with or without a quantity. The amounts have to come to its printed total. It's refused if its supplier has a credit note with the same number, judged as new invoices' numbers are.
+- **A quantity** is in boxes or pieces, or in the line's own unit if the line isn't on one of its supplier's orders. It's saved as it was keyed, so a credit in boxes follows an amended size of box. While a line is credited in the other unit, it has to stay on its order.
+- **No change may leave a line credited for more** pieces or money than it billed, over all its credit notes. That goes for a smaller size of box too.
+- **An invoice that has a credit note** can't be corrected or removed until its credit notes have been removed.
+- **A credited line** keeps its turn, and is matched as if it billed only the pieces and the amount that are left. Its price is that amount over those pieces, and both tolerances test it. An amount that's left with no pieces is held as "Price too high". An order's billed pieces and amounts leave out what's credited.
+- **What a credit frees** goes to waiting lines in their turn, once all the note's lines have been taken off. A line keeps the pieces and the cash tolerance that it still needs, and gives back its newest pieces first. Entering a credit note never lowers what's payable on another invoice. It doesn't change a delivery either, so pieces that went back count as good until you correct theirs.
+- **Duplicates** are judged on invoices as they were billed. A probable duplicate can be credited, and what's left of it stays held.
+- **Owed back.** A credit note may leave its invoice with more paid than payable, and the supplier owes that back. Only an invoice with a credit note can have such an excess. Only entering, correcting or removing its own credit notes, or taking back a run, can add to it. So for pieces found bad after payment, enter the credit note and then correct the delivery.
+- **A run that pays a supplier** deducts what it owes back, up to the run's total for that supplier, and the rest waits. So a run may come to $0.00. The invoice that was first posted earliest is deducted from first, even if a correction has since sent it to the back.
+- **A deduction** lowers what's paid on the credited invoice. It's a negative row under that invoice's number, after its supplier's payments in the run and its CSV. Taking a run back takes back its deductions too, and is refused if an invoice would have less than nothing paid.
+
 ## Limits
 
-- Amounts are in dollars, before tax and freight, and there are no credit notes. A line that isn't on an order is held.
+- Amounts are in dollars, before tax and freight. There are no cash refunds, and no credit note covers several invoices. A line that isn't on an order is held.
 - The grid survives a reload, but an order or delivery that hasn't been saved doesn't.
 - Tabs share one set of books, and a form won't save over a paper that another tab has changed. But a browser has no lock on its storage. If two tabs save within a few milliseconds, one change can be lost.
 - Where punctuation is ignored, that's a keyboard's marks and the usual dashes and curly quotes. Rarer ones, such as « and ·, count as letters, except between an invoice number's parts.
