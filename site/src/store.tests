@@ -154,3 +154,22 @@ test "books that were saved before still open, with the same figures" {
     "001 | Acme | 2026-03-03 | $21.00 | $21.00 | – | – | Paid",
   ]
 }
+
+// These are the sample books from before there were credit notes, with two more invoices posted.
+const before_credits: Str = embed "golden/before_credits.json"
+
+test "books from before credit notes open with the same figures and holds" {
+  tab = open_tab("/invoices")
+  tab.store(:unsent, "journal", before_credits)
+  tab.reload()
+  expect totals(tab) == ["$10,812.00", "$1,825.00", "$5,674.00", "$3,313.00"]
+  expect rows(tab, "main") == [
+    "KF-7790 | Keystone Fasteners | 2027-02-28 | $597.80 | – | $592.60 | $5.20 | Tolerance used up",
+    "HP-20934 | Harbor Packaging | 2027-02-28 | $3,061.80 | – | $2,589.00 | $472.80 | Rejected Not delivered",
+    "418-R | Brightwell Safety | 2027-02-27 | $2,242.50 | – | – | $2,242.50 | Probable duplicate",
+    "00418 | Brightwell Safety | 2027-02-19 | $2,242.50 | – | $1,650.00 | $592.50 | Rejected Not delivered Price too high",
+    "KF-7745 | Keystone Fasteners | 2027-02-18 | $842.40 | – | $842.40 | – | Ready to pay",
+    "HP-20871 | Harbor Packaging | 2027-02-07 | $1,398.00 | $1,398.00 | – | – | Paid",
+    "KF-7702 | Keystone Fasteners | 2027-02-01 | $427.00 | $427.00 | – | – | Paid",
+  ]
+}
