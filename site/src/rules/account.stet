@@ -1,7 +1,8 @@
 // One order, with everything that has been delivered and billed against it.
 import time { Date }
 import ./charge { Charge, Terms }
-import ./documents { Line, Order, Pieces }
+import ./credit { Credit }
+import ./documents { CreditLine, Line, Order, Pieces }
 import ./money { Money }
 import ./stock { Source, Stock, accepted_in, drawn_from, notes_of }
 
@@ -68,7 +69,7 @@ pub fn Account.new(order: Order) -> Account {
 
 pub fn Account.tolerance_used(self) -> Money { @charges.sum(charge => charge.overcharge()) }
 
-// The pieces of an item that have been billed, whether they're payable or held.
+// The pieces of an item that have been billed and not credited, whether they're payable or held.
 pub fn Account.billed(self, place: Size) -> Int {
   @charges.sum(charge => if charge.place == place { charge.terms.pieces() } else { 0 })
 }
@@ -96,7 +97,13 @@ pub fn Account.receive(
   share_tolerance(edit @charges, @order.tolerance.cash)
 }
 
-pub fn Account.bill(edit self, place: Size, source: Source, line: Line) {
+pub fn Account.bill(
+  edit self,
+  place: Size,
+  source: Source,
+  line: Line,
+  credit: Credit = Credit {},
+) {
   require place < @stocks.size
   proved require every charge in @charges { charge.source != source }
 
@@ -112,10 +119,54 @@ pub fn Account.bill(edit self, place: Size, source: Source, line: Line) {
 
   claim @has_deliveries_of(old self)
 
-  terms = Terms { line, item: @order.items[place], percent: @order.tolerance.percent }
+  terms = Terms { line, item: @order.items[place], percent: @order.tolerance.percent, credit }
   @charges.push(Charge(source, place, terms))
   share_pieces(edit @charges, edit @stocks[place], place)
   share_tolerance(edit @charges, @order.tolerance.cash)
+}
+
+// `credits` are from all the invoice's credit notes. Every line gives up what it no longer needs
+// before any of that is shared out, or else a later invoice could get ahead of one of this
+// invoice's lines.
+pub fn Account.credit(edit self, invoice: Int, credits: [CreditLine]) {
+  claim @has_deliveries_of(old self) and are_credited(@charges, old @charges, invoice)
+
+  places = take_credits(edit @charges, edit @stocks, invoice, credits)
+  for place in places { share_pieces(edit @charges, edit @stocks[place], place) }
+  share_tolerance(edit @charges, @order.tolerance.cash)
+}
+
+// Every line keeps its turn, and those of other invoices lose nothing.
+pub spec fn are_credited(charges: [Charge], before: [Charge], invoice: Int) -> Bool {
+  charges.size == before.size and every i, was in before {
+    now = charges[i]
+    now.source == was.source
+      and now.place == was.place
+      and now.terms.line == was.terms.line
+      and now.terms.item == was.terms.item
+      and now.terms.percent == was.terms.percent
+      and (was.source.invoice == invoice or now.is_later_than(was))
+  }
+}
+
+// Returns the places of the items that the invoice bills.
+fn take_credits(
+  edit charges: List<Charge>,
+  edit stocks: List<Stock>,
+  invoice: Int,
+  credits: [CreditLine],
+) -> Set<Size> {
+  var places = Set<Size>()
+  for at in 0..charges.size {
+    edit charge = charges[at]
+    if charge.source.invoice != invoice { continue }
+    freed =
+      charge.take_credit(Credit.on(credits, charge.source.position, charge.terms.item.box_size))
+    stocks[charge.place].take_back(charge.source, freed)
+    places.add(charge.place)
+  }
+
+  places
 }
 
 // Gives an item's unbilled pieces to the lines that are waiting for it.

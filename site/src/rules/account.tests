@@ -1,4 +1,4 @@
-import ./documents { Item, Quantity, Tolerance }
+import ./documents { Item, Portion, Quantity, Tolerance }
 import ./money { Price }
 
 const day = Date.of(2026, 3, 2) else panic("that's a date")
@@ -58,4 +58,26 @@ test "billing a piece at a time gains nothing from rounding" {
   account.receive(1, "DN-1", day, 100, 0)
   for _ in 0..100 { account.bill_pieces(1, 1, 0.125) }  // Each is billed as $0.13.
   expect account.payables().sum() == 12
+}
+
+test "the pieces that a credit frees go to the line that has waited longest" {
+  var account = fasteners()
+  account.receive(0, "DN-1", day, 100, 0)
+  for quantity in [100, 20, 20] { account.bill_pieces(0, quantity, 1) }
+  portion = Portion { quantity: 3, unit: :box }
+  account.credit(0, [CreditLine { position: 0, amount: 30, portion }])
+  expect account.payables() == [70, 20, 10] and account.billed(0) == 110
+}
+
+// Its first line has all the tolerance, and its second is too dear to be waiting for any.
+test "the tolerance that a note frees on one line goes to its other line before a later invoice" {
+  var account = fasteners()
+  account.receive(0, "DN-1", day, 1000, 0)
+  account.bill_pieces(0, 250, 1.02)
+  dear = Line { order: "PO-1", item: "B", quantity: 200, unit: :piece, price: 1.10 }
+  account.bill(0, Source { invoice: 0, position: 1 }, dear)
+  account.bill_pieces(0, 200, 1.02)
+  expect account.payables() == [255, 200, 200]
+  account.credit(0, [CreditLine { position: 0, amount: 5 }, CreditLine { position: 1, amount: 16 }])
+  expect account.payables() == [250, 204, 201]
 }

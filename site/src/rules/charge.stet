@@ -1,4 +1,5 @@
 // One invoice line set against one line of an order, and the arithmetic of its price.
+import ./credit { Credit }
 import ./documents { Item, Line, Pieces }
 import ./money { Hundredths, Money, Percent }
 import ./stock { Source }
@@ -7,13 +8,29 @@ import ./stock { Source }
 const whole = 10_000
 
 // What an invoice line asks for, and what the order says about that item.
-pub data Terms { line: Line, item: Item, percent: Percent }
+pub data Terms { line: Line, item: Item, percent: Percent, credit: Credit = Credit {} }
+  where credit.pieces <= line.quantity * item.pieces_in(line.unit)
+    and credit.amount <= line.amount()
 
-pub fn Terms.pieces(self) -> Pieces { @line.quantity * @item.pieces_in(@line.unit) }
+// A credited line is matched as if it billed only the pieces and the amount that are left.
+pub fn Terms.pieces(self) -> Pieces {
+  @line.quantity * @item.pieces_in(@line.unit) - @credit.pieces
+}
 
-// The two prices may be in different units, so each is multiplied by the size of the other's.
-fn Terms.prices(self) -> (Int, Int) {
-  (@line.price.units * @item.pieces_in(@item.unit), @item.price.units * @item.pieces_in(@line.unit))
+pub fn Terms.amount(self) -> Money { @line.amount() - @credit.amount }
+
+pub fn Terms.is_credited(self) -> Bool { @credit.amount > 0 }
+
+// The two prices may be for different numbers of pieces, so each is multiplied by the other's
+// number. A credited line's price is the amount that's left, for the pieces that are left.
+fn Terms.prices(self) -> (i128, i128) {
+  (price, per) = if @is_credited() {
+    (@amount().units * 100, Int(@pieces()))
+  } else {
+    (@line.price.units, Int(@item.pieces_in(@line.unit)))
+  }
+
+  (i128(price) * @item.pieces_in(@item.unit), i128(@item.price.units) * per)
 }
 
 pub fn Terms.is_price_tolerated(self) -> Bool {
@@ -26,14 +43,16 @@ pub fn Terms.is_price_tolerated(self) -> Bool {
 pub fn Terms.markup(self) -> Hundredths? {
   (asked, agreed) = @prices()
   if agreed == 0 or asked > agreed * 100 { return none }
-  Hundredths.units(((asked - agreed) * whole).ceil_div(agreed))
+  Hundredths.units(Int(((asked - agreed) * whole + agreed - 1).floor_div(agreed)))
 }
 
-// The part of the line's amount that's for this many of its pieces.
+// The part of the line's amount that's for this many of its pieces. If it has none left, that's
+// the whole amount.
 pub fn Terms.asked(self, pieces: Pieces) -> Money {
   require pieces <= @pieces()
 
-  Money.units(Int(i128(@line.amount().units) * pieces / @pieces()))
+  if @pieces() == 0 { return @amount() }
+  Money.units(Int(i128(@amount().units) * pieces / @pieces()))
 }
 
 // What this many pieces cost at the order's price.
@@ -118,6 +137,22 @@ pub fn Charge.allow(edit self, room: Money) -> Money {
   allowed
 }
 
+// Keeps the pieces and the cash tolerance that the line still needs, and takes no more of either.
+// `credit` is from all its credit notes. Returns how many pieces are freed.
+pub fn Charge.take_credit(edit self, credit: Credit) -> Pieces {
+  claim @source == old @source and @place == old @place
+  claim @terms == Terms { ..old @terms, credit }
+  claim @matched == min(old @matched, @terms.pieces()) and result == old @matched - @matched
+  claim @overcharge() == min(old @overcharge(), @overcharge() + @over_cash())
+
+  terms = Terms { ..@terms, credit }
+  matched: Pieces = min(@matched, terms.pieces())
+  payable = min(terms.ceiling(matched), terms.agreed(matched) + @overcharge())
+  freed = @matched - matched
+  self = Charge { ..self, terms, matched, payable }
+  freed
+}
+
 // The harm that must never happen, in exact arithmetic that doesn't lean on the functions above. A
 // price counts in hundredths of a cent, and `per` is the number of pieces that it's for.
 pub proof fn never_overpays(charge: Charge) {
@@ -125,8 +160,10 @@ pub proof fn never_overpays(charge: Charge) {
   spec per = if item.unit == :box { item.box_size } else { 1 }
   spec at_order_price = charge.matched * item.price.units
   spec billed = charge.terms.line
-  claim charge.matched <= billed.quantity * (if billed.unit == :box { item.box_size } else { 1 })
-  claim 0 <= charge.payable <= charge.terms.line.amount()
+  spec credit = charge.terms.credit
+  claim charge.matched + credit.pieces
+    <= billed.quantity * (if billed.unit == :box { item.box_size } else { 1 })
+  claim 0 <= charge.payable <= billed.amount() - credit.amount
   claim (charge.payable - charge.overcharge()).units * 100 * per <= at_order_price
   claim charge.payable.units * 100 * per * 10_000
     <= at_order_price * (10_000 + charge.terms.percent.units)
@@ -134,18 +171,26 @@ pub proof fn never_overpays(charge: Charge) {
 
 // The other harm is to hold what's owed. Matched pieces get their share of the line, up to the
 // order's price. The margin is only for a price within the percentage, which gets it unless the
-// cash ran out.
+// cash ran out. A credited line's share and its price are those of what's left.
 pub proof fn pays_what_is_owed(charge: Charge) {
   spec item = charge.terms.item
   spec billed = charge.terms.line
   spec per = if item.unit == :box { item.box_size } else { 1 }
   spec billed_per = if billed.unit == :box { item.box_size } else { 1 }
   spec limit = 10_000 + charge.terms.percent.units
-  spec share = billed.amount().units * charge.matched / (billed.quantity * billed_per)
+  spec cents = billed.amount().units - charge.terms.credit.amount.units
+  spec pieces = billed.quantity * billed_per - charge.terms.credit.pieces
+  spec is_too_high = if charge.terms.credit.amount > 0 {
+    cents * 100 * per * 10_000 > item.price.units * pieces * limit
+  } else {
+    billed.price.units * per * 10_000 > item.price.units * billed_per * limit
+  }
+
+  spec share = if pieces == 0 { 0 } else { cents * charge.matched / pieces }
   spec agreed = charge.matched * item.price.units / (per * 100)
   spec with_margin = charge.matched * item.price.units * limit / (per * 1_000_000)
   claim min(share, agreed) <= charge.payable.units <= share
-  claim if billed.price.units * per * 10_000 > item.price.units * billed_per * limit {
+  claim if is_too_high {
     charge.payable.units <= agreed
   } else {
     charge.payable.units + charge.over_cash().units == min(share, with_margin)

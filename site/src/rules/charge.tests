@@ -59,8 +59,33 @@ test "the largest line doesn't overflow" {
   }
 
   expect matched(terms, 10_000_000_000).payable == 1_000_000_000_000
+
+  credited = Terms { ..terms, credit: Credit { pieces: 1, amount: 0.01 } }
+  expect matched(credited, 9_999_999_999).payable == 999_999_999_999.99
 }
 
 test "a price that's only just too high doesn't read as being at the limit" {
   expect gloves(1, :box, 30.6001).markup() == 2.01
+}
+
+test "a credited line's price is the amount that's left, over the pieces that are left" {
+  line = gloves(10, :box, 33)
+  expect Terms { ..line, credit: Credit { amount: 24 } }.is_price_tolerated()
+  expect not Terms { ..line, credit: Credit { amount: 23.99 } }.is_price_tolerated()
+  expect Terms { ..gloves(10, :box, 30), credit: Credit { pieces: 60, amount: 135 } }.markup() == 10
+}
+
+test "a credited line keeps the pieces and the tolerance that it still needs, and takes no more" {
+  var charge = matched(gloves(10, :box, 30.50), 120)
+  expect charge.allow(3) == 3
+  expect charge.take_credit(Credit { pieces: 12, amount: 30 }) == 12
+  expect charge.payable == 273 and charge.over_cash() == 2
+  expect charge.take_credit(Credit { pieces: 12, amount: 34 }) == 0
+  expect charge.payable == 271 and charge.over_cash() == 0
+}
+
+test "nothing is payable on an amount that's left with no pieces" {
+  var charge = matched(gloves(10, :box, 30), 120)
+  expect charge.take_credit(Credit { pieces: 120, amount: 290 }) == 120
+  expect charge.allow(100) == 0 and charge.payable == 0
 }

@@ -1,4 +1,4 @@
-// The three papers that are matched: the order, the delivery note and the invoice.
+// The papers that are matched: the order, the delivery note, the invoice and the credit note.
 import json { Json }
 import text_search
 import time { Date }
@@ -38,6 +38,17 @@ pub data Delivery is Json { note: Text, order: Text, date: Date, receipts: List<
 pub data Line is Json { order: Text, item: Text, quantity: Quantity, unit: Unit, price: Price }
 
 pub data Invoice is Json { supplier: Text, number: Text, date: Date, lines: List<Line> }
+
+// No line bills more than the largest quantity at the highest price.
+pub type CreditAmount = Money where 0 < it <= 1_000_000_000_000
+
+pub data Portion is Json { quantity: Pieces, unit: Unit } where quantity > 0
+
+// What's taken off the invoice's line at `position`. With no portion, it only lowers the price.
+pub data CreditLine is Json { position: Size, amount: CreditAmount, portion: Portion? = none }
+
+// `invoice` is the id of the invoice that this credits.
+pub data CreditNote is Json { invoice: Int, number: Text, date: Date, lines: List<CreditLine> }
 
 pub fn Item.pieces_in(self, unit: Unit) -> BoxSize {
   match unit {
@@ -87,6 +98,11 @@ fn extended(quantity: Quantity, price: Price) -> Money {
   claim -50 < result.units * 100 - quantity * price.units <= 50
 
   Money.units((quantity * price.units + 50) / 100)
+}
+
+pub fn CreditLine.pieces(self, box_size: BoxSize) -> Int {
+  portion = @portion else return 0
+  if portion.unit == :box { portion.quantity * box_size } else { portion.quantity }
 }
 
 pub fn is_same_name(a: Str, b: Str) -> Bool { a == b or name_key(a) == name_key(b) }

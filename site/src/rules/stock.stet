@@ -83,6 +83,38 @@ pub fn Stock.draw(edit self, source: Source, wanted: Pieces) -> Pieces {
   count
 }
 
+// A line that needs fewer pieces keeps its oldest, and gives the rest back.
+pub fn Stock.take_back(edit self, source: Source, count: Pieces) {
+  claim drawn_from(@lots) == drawn_from(old @lots) - count
+  claim accepted_in(@lots) == accepted_in(old @lots) and @ordered == old @ordered
+  claim notes_of(@lots) == notes_of(old @lots)
+
+  var left = count
+  for at in reverse 0..@lots.size {
+    if left == 0 { return }
+    left -= @lots[at].take_back(source, left)
+  }
+
+  if left > 0 { panic("a line's matched pieces were drawn from its stock") }
+}
+
+// Takes back as many of the wanted pieces as the line has, and returns how many that was.
+fn Lot.take_back(edit self, source: Source, wanted: Pieces) -> Pieces {
+  claim result <= wanted and identical(self, Lot { ..old self, draws: @draws })
+  claim @draws.sum(draw => draw.pieces) == (old @draws).sum(draw => draw.pieces) - result
+
+  var left = wanted
+  for at in reverse 0..@draws.size {
+    if @draws[at].source != source { continue }
+    pieces = min(left, @draws[at].pieces)
+    @draws[at].pieces -= pieces
+    left -= pieces
+  }
+
+  @draws.retain(draw => draw.pieces > 0)
+  wanted - left
+}
+
 fn draw_oldest_first(edit lots: List<Lot>, source: Source, count: Pieces) {
   proved require count <= accepted_in(lots) - drawn_from(lots)
   claim drawn_from(lots) == drawn_from(old lots) + count

@@ -29,3 +29,13 @@ test "pieces beyond the order can't be drawn" {
   stock.receive("too many", march(2), 120, 0)
   expect stock.draw(first, 120) == 100
 }
+
+test "a line gives back its newest pieces, and none of another line's" {
+  var stock = Stock(100)
+  stock.receive("older", march(2), 30, 0)
+  stock.receive("newer", march(9), 40, 0)
+  expect stock.draw(first, 45) == 45 and stock.draw(second, 20) == 20
+  stock.take_back(first, 20)
+  expect stock.drawn_by_note() == ["older 25", "newer 20"]
+  expect stock.lots[1].draws == [Draw { source: second, pieces: 20 }]
+}

@@ -166,7 +166,7 @@ fn judge_charge(charge: Charge, short: Shortfall) -> LineVerdict {
     Hold { reason: :undelivered, amount: for_ordered - for_arrived, pieces: short.undelivered },
     Hold {
       reason: :beyond_order,
-      amount: terms.line.amount() - for_ordered,
+      amount: terms.amount() - for_ordered,
       pieces: terms.pieces() - ordered,
     },
     Hold { reason: :over_percent, amount: for_matched - terms.ceiling(charge.matched) },
