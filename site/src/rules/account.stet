@@ -102,7 +102,7 @@ pub fn Account.bill(
   place: Size,
   source: Source,
   line: Line,
-  credit: Credit = Credit {},
+  credits: [CreditLine] = [],
 ) {
   require place < @stocks.size
   proved require every charge in @charges { charge.source != source }
@@ -119,7 +119,9 @@ pub fn Account.bill(
 
   claim @has_deliveries_of(old self)
 
-  terms = Terms { line, item: @order.items[place], percent: @order.tolerance.percent, credit }
+  item = @order.items[place]
+  credit = Credit.on(credits, source.position, item.box_size)
+  terms = Terms { line, item, percent: @order.tolerance.percent, credit }
   @charges.push(Charge(source, place, terms))
   share_pieces(edit @charges, edit @stocks[place], place)
   share_tolerance(edit @charges, @order.tolerance.cash)

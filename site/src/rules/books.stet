@@ -71,6 +71,10 @@ pub fn Books.of(journal: Journal) -> Books {
 
 pub fn Books.due(self) -> Money { @standings.values().sum(standing => standing.due()) }
 
+pub fn Books.credited(self) -> Money {
+  @standings.values().sum(standing => standing.verdict.credited())
+}
+
 pub fn Books.held(self) -> Money { @standings.values().sum(standing => standing.verdict.held()) }
 
 // The ledger has an account for each of these orders, and for no other.
@@ -171,6 +175,7 @@ fn play(edit ledger: Ledger, id: Int, event: Event) {
     :delivery(delivery) => ledger.receive(delivery)
     :invoice(invoice) => ledger.post(id, invoice)
     :release(release) => ledger.release(release.invoice, release.dismissed)
+    :credit(note) => ledger.credit(note)
   }
 }
 

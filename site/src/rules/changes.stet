@@ -159,7 +159,10 @@ fn proposed(take journal: Journal, change: Change) -> Journal {
       journal.events[id] = event
     }
     :correct(id, event) => correct(edit journal, id, event)
-    :remove(id) => journal.events.retain((other, _) => other != id)
+    :remove(id) => {
+      refuse_if_credited(journal, id)
+      journal.events.retain((other, _) => other != id)
+    }
     :pay(invoices, date) => pay(edit journal, invoices, date)
     :cancel_run(run) => journal.payments.retain(payment => payment.run != run)
   }
@@ -173,10 +176,17 @@ fn new_id(edit journal: Journal) -> Int {
   journal.next_id - 1
 }
 
+// A credit note names its invoice's lines by their positions, so those have to stay as they are.
+pub fn refuse_if_credited(journal: Journal, id: Int) {
+  invoice = journal.invoice(id) else return
+  if journal.is_credited(id) { fail Refusal.credited_invoice_changed(invoice.number) }
+}
+
 // A corrected paper keeps its turn, unless it would then take pieces or tolerance from an invoice
 // that has been paid since. In that case it goes to the back.
 fn correct(edit journal: Journal, id: Int, event: Event) {
   if not journal.events.has(id) { fail Refusal.missing }
+  refuse_if_credited(journal, id)
 
   // Or else the number that was paid could be posted and paid again.
   if journal.invoice(id) is some(was) and event is :invoice(now) {

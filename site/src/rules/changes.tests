@@ -1,6 +1,6 @@
-import ./documents { Delivery, Invoice, Line, Quantity }
+import ./documents { CreditNote, Delivery, Invoice, Line, Portion, Quantity }
 import ./duplicates { Likeness }
-import ./helpers { acme_invoice, glove_delivery, glove_line, glove_order, march }
+import ./helpers { acme_invoice, credit_note, glove_delivery, glove_line, glove_order, march }
 import ./journal { Release }
 import ./ledger { Suspicion }
 import ./money { Money }
@@ -230,4 +230,63 @@ test "an older invoice isn't held for its parts, even if a correction puts it be
 
 test "books in which a new invoice would be taken for an older one are refused" {
   expect Books.of(Journal { ..older_books(), parts_from: 4 }) fails Refusal.damaged
+}
+
+fn with_boxes_of(size: Int) -> Change {
+  var order = glove_order()
+  order.items[0].box_size = size
+  :amend_order(order)
+}
+
+test "a smaller box can't leave a line credited for more pieces than it billed" {
+  var journal = part_delivered()
+  portion = Portion { quantity: 35, unit: :piece }
+  apply(edit journal, :enter(:credit(credit_note("CN-1", 2, 70, portion: portion))))
+  expect apply(edit journal, with_boxes_of(4)) fails Refusal.too_many_credited("A-1", 1)
+  apply(edit journal, with_boxes_of(5))
+  expect due_and_held(journal) == (0, 70)
+}
+
+test "a line on no order is credited in its own unit, which its order then counts in pieces" {
+  var journal = Journal.empty()
+  apply(edit journal, :enter(boxes("A-1", 3, 7)))
+  in_pieces = credit_note("CN-1", 1, 2, portion: Portion { quantity: 1, unit: :piece })
+  expect apply(edit journal, :enter(:credit(in_pieces))) fails Refusal.credited_without_order(
+    _, _, _,
+  )
+  too_many = credit_note("CN-1", 1, 40, portion: Portion { quantity: 8, unit: :box })
+  expect apply(edit journal, :enter(:credit(too_many))) fails Refusal.too_many_credited("A-1", 1)
+  in_boxes = credit_note("CN-1", 1, 40, portion: Portion { quantity: 2, unit: :box })
+  apply(edit journal, :enter(:credit(in_boxes)))
+  expect due_and_held(journal) == (0, 100)
+
+  apply(edit journal, :add_order(glove_order()))
+  expect Books.of(journal).ledger.accounts["PO-1"].billed(0) == 50
+  apply(edit journal, :enter(:credit(CreditNote { ..in_pieces, number: "CN-2" })))
+  expect apply(edit journal, :remove_order("PO-1")) fails Refusal.credited_without_order(
+    "CN-2",
+    "G",
+    "PO-1",
+  )
+}
+
+test "a supplier's credit note can't come again on another invoice, but another supplier's can" (
+  last: Part,
+  others: List<Part>,
+) {
+  parts = others + [last]
+  var journal = Journal.empty()
+  for (supplier, number) in [("Acme", "A-1"), ("ACME.", "A-2"), ("Apex", "A-1")] {
+    invoice = acme_invoice(number, 3, [glove_line(1, :box, 20)])
+    apply(edit journal, :enter(:invoice(Invoice { ..invoice, supplier })))
+  }
+
+  first = parts.map(part => part.keyed(part.first)).join("")
+  second = parts.map(part => part.keyed(part.second)).join("")
+  apply(edit journal, :enter(:credit(credit_note(first, 1, 1))))
+  expect apply(
+    edit journal,
+    :enter(:credit(credit_note(second, 2, 2))),
+  ) fails Refusal.repeated_credit(_, _)
+  apply(edit journal, :enter(:credit(credit_note(second, 3, 2))))
 }

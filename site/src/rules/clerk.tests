@@ -3,7 +3,9 @@ import random { Rng }
 import time { Date }
 import ./books { Books }
 import ./changes { Change }
-import ./documents { Delivery, Invoice, Item, Line, Order, Receipt, Tolerance, Unit }
+import ./documents {
+  CreditLine, CreditNote, Delivery, Invoice, Item, Line, Order, Portion, Receipt, Tolerance, Unit,
+}
 import ./helpers { march }
 import ./journal { Event, Journal, Release }
 import ./money { Hundredths, Money, TenThousandths }
@@ -35,7 +37,8 @@ pub fn Clerk.change(edit self, journal: Journal, books: Books) -> Change {
 fn Clerk.attempt(edit self, journal: Journal, books: Books) -> Change? {
   invoices = books.standings.keys()
   deliveries = journal.events.keys().filter(id => journal.delivery(id) is not none)
-  match @rng.below(28) {
+  credit_notes = journal.events.keys().filter(id => journal.credit_note(id) is not none)
+  match @rng.below(36) {
     0..=5 => :enter(:delivery(@delivery(try @rng.choice(journal.orders))))
     6..=9 => :enter(:invoice(@invoice(journal)))
     10..=11 => :enter(:invoice(@resent(try journal.invoice(try @rng.choice(invoices)))))
@@ -61,7 +64,15 @@ fn Clerk.attempt(edit self, journal: Journal, books: Books) -> Change? {
     24 => :remove(try @rng.choice(journal.events.keys()))
     25 => :amend_order(@amended(try @rng.choice(journal.orders)))
     26 => :add_order(@order("PO-{@rng.between(3, 4)}", "Apex"))
-    else => :remove_order("PO-{@rng.between(1, 4)}")
+    27 => :remove_order("PO-{@rng.between(1, 4)}")
+    28..=32 => :enter(:credit(try @credit_note(journal, try @rng.choice(invoices))))
+    33..=34 => {
+      id = try @rng.choice(credit_notes)
+      was = try journal.credit_note(id)
+      now = try @credit_note(journal, was.invoice)
+      :correct(id, :credit(CreditNote { ..now, number: @pick([was.number, now.number]) }))
+    }
+    else => :remove(try @rng.choice(credit_notes))
   }
 }
 
@@ -159,4 +170,28 @@ pub fn Clerk.corrected(edit self, journal: Journal, take invoice: Invoice) -> In
   }
 
   invoice
+}
+
+// With so few numbers, some come twice, and the two that begin with a 7 have the same parts.
+fn Clerk.credit_note(edit self, journal: Journal, invoice: Int) -> CreditNote? {
+  billed = (try journal.invoice(invoice)).lines
+  positions = @rng.sample(List.filled_by(billed.size, at => at), min(billed.size, @pick([1, 1, 3])))
+  lines = positions.map(position => @credit_line(position, billed[position]))
+  number = "{@pick(["CN-", "cn ", "7-", "7 O"])}{@rng.between(1, 9)}"
+  CreditNote { invoice, number, date: @date(30), lines }
+}
+
+// It's for a little off the price, for some or all of the pieces, or for too much of either.
+fn Clerk.credit_line(edit self, position: Size, line: Line) -> CreditLine {
+  billed = line.amount().units
+  quantity = @rng.between(1, line.quantity)
+  share = billed * quantity / line.quantity
+  choice: (Int, Portion?) = match @rng.below(8) {
+    0..=2 => (billed * @pick([5, 10, 20, 30, 60, 500, 1000]) / 1000, none)
+    3..=5 => (share, some(Portion { quantity, unit: line.unit }))
+    6 => (share * @pick([95, 99, 103]) / 100, some(Portion { quantity, unit: line.unit }))
+    else => (300, some(Portion { quantity: 1, unit: @pick(Unit.all) }))
+  }
+
+  CreditLine { position, amount: Money.units(choice.0), portion: choice.1 }
 }

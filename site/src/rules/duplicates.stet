@@ -1,8 +1,9 @@
-// Whether an invoice or a delivery note is probably one that has been entered before.
+// Whether an invoice, a credit note or a delivery note is probably one that has been entered
+// before.
 import text_search
 import time { Date }
 import unicode
-import ./documents { Invoice, name_key }
+import ./documents { CreditNote, Invoice, name_key }
 import ./money { Money }
 
 const close_days = 7
@@ -36,6 +37,11 @@ pub fn Fingerprint.new(invoice: Invoice, is_held_by_parts: Bool) -> Fingerprint 
     date: invoice.date,
     total: invoice.total(),
   }
+}
+
+// A credit note's number is judged as a new invoice's is.
+pub fn Fingerprint.of_credit(supplier: Str, note: CreditNote) -> Fingerprint {
+  Fingerprint(Invoice { supplier, number: note.number, date: note.date, lines: [] }, true)
 }
 
 pub fn Fingerprint.likeness(self, other: Fingerprint) -> Likeness? {

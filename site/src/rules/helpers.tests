@@ -1,7 +1,8 @@
 // Papers for the tests of the rules.
 import time { Date }
 import ./documents {
-  Delivery, Invoice, Item, Line, Order, Pieces, Quantity, Receipt, Tolerance, Unit,
+  CreditAmount, CreditLine, CreditNote, Delivery, Invoice, Item, Line, Order, Pieces, Portion,
+  Quantity, Receipt, Tolerance, Unit,
 }
 import ./money { Price }
 
@@ -25,4 +26,19 @@ pub fn glove_line(quantity: Quantity, unit: Unit, price: Price) -> Line {
 
 pub fn acme_invoice(number: Str, day: Int, lines: List<Line>) -> Invoice {
   Invoice { supplier: "Acme", number, date: march(day), lines }
+}
+
+// It's for the invoice's first line.
+pub fn credit_note(
+  number: Str,
+  invoice: Int,
+  amount: CreditAmount,
+  portion: Portion? = none,
+) -> CreditNote {
+  CreditNote {
+    invoice,
+    number,
+    date: march(9),
+    lines: [CreditLine { position: 0, amount, portion }],
+  }
 }

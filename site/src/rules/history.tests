@@ -10,7 +10,7 @@ import ./model { LineOutcome, Outcome }
 import ./refusal { Refusal }
 import ./verdict { LineVerdict, Reason }
 
-const steps = 50
+const steps = 65
 
 fn notes_drawn(books: Books, verdict: LineVerdict) -> List<Text> {
   charge = verdict.charge else return []
@@ -30,6 +30,7 @@ fn outcome_of(books: Books, standing: Standing) -> Outcome {
   verdict = standing.verdict
   lines = verdict.lines.map(line => LineOutcome {
     notes: notes_drawn(books, line),
+    credited: line.credited.units,
     payable: line.payable.units,
     holds: line.holds.map(hold => (hold.reason, hold.amount.units)),
   })
@@ -89,6 +90,23 @@ test "a probable duplicate stays held until the clerk has ruled on it" (seed: In
   }
 }
 
+test "entering a credit note never lowers what's payable on another invoice" (seed: Int) {
+  var clerk = Clerk(seed)
+  var journal = clerk.opening_journal(), books = Books.of(journal)
+  for _ in 0..steps {
+    change = clerk.change(journal, books)
+    apply(edit journal, change) catch _ { continue }
+    after = Books.of(journal)
+    if change is :enter(:credit(note)) {
+      for id, was in books.standings {
+        expect id == note.invoice or after.standings[id].verdict.payable() >= was.verdict.payable()
+      }
+    }
+
+    books = after
+  }
+}
+
 test "a number that has been paid is held if it comes again, whatever was done since" (seed: Int) {
   var clerk = Clerk(seed)
   var journal = clerk.opening_journal()
@@ -126,6 +144,8 @@ test "any books are saved and read back with their papers in turn" (seed: Int) {
 fn kind_of(change: Change) -> Text {
   match change {
     :enter(:release(_)) => "release"
+    :enter(:credit(_)) => "credit"
+    :correct(_, :credit(_)) => "correct_credit"
     else => "{change}".cut('(').0
   }
 }
@@ -159,10 +179,14 @@ test "those histories reach every kind of change, refusal and hold" {
     }
   }
 
-  changes = "add_order amend_order remove_order enter release correct remove pay cancel_run"
+  changes = """
+    add_order amend_order remove_order enter release correct remove pay cancel_run credit
+    correct_credit
+    """
   refusals = """
     repeated_order repeated_note delivered_without_order delivered_without_item overpaid
-    paid_invoice_changed paid_invoice_renumbered frees_duplicate same_digits
+    paid_invoice_changed paid_invoice_renumbered frees_duplicate same_digits repeated_credit
+    too_much_credited too_many_credited credited_without_order credited_invoice_changed
     """
   for kind in "{changes} {refusals}".words() { expect seen.has(kind) }
   expect Reason.all.all(reason => seen.has(reason.name))

@@ -2,12 +2,12 @@
 // else is worked out from these.
 import json { Json }
 import time { Date }
-import ./documents { Delivery, Invoice, Order, is_same_name }
+import ./documents { CreditLine, CreditNote, Delivery, Invoice, Order, is_same_name }
 import ./duplicates { have_same_digits }
 import ./ledger { Suspicion }
 import ./money { Money }
 
-pub type Event is Json = delivery(Delivery) | invoice(Invoice) | release(Release)
+pub type Event is Json = delivery(Delivery) | invoice(Invoice) | release(Release) | credit(CreditNote)
 
 pub data Release is Json { invoice: Int, dismissed: Suspicion }
 
@@ -15,6 +15,12 @@ pub data Release is Json { invoice: Int, dismissed: Suspicion }
 pub fn Event.released(self) -> Int? {
   :release(release) = self else return none
   release.invoice
+}
+
+// The id of the invoice that this credits.
+pub fn Event.credited(self) -> Int? {
+  :credit(note) = self else return none
+  note.invoice
 }
 
 // The payments that were recorded together share a `run`.
@@ -61,6 +67,24 @@ pub fn Journal.invoice(self, id: Int) -> Invoice? {
 pub fn Journal.delivery(self, id: Int) -> Delivery? {
   :delivery(delivery) = try @events.get(id) else return none
   delivery
+}
+
+pub fn Journal.credit_note(self, id: Int) -> CreditNote? {
+  :credit(note) = try @events.get(id) else return none
+  note
+}
+
+pub fn Journal.is_credited(self, invoice: Int) -> Bool {
+  @events.any((_, event) => event.credited() == invoice)
+}
+
+// The lines of all the credit notes on one invoice.
+pub spec fn Journal.credits(self, invoice: Int) -> [CreditLine] {
+  @events.entry_list().flat_map(entry => entry.value.credits(invoice))
+}
+
+pub spec fn Event.credits(self, invoice: Int) -> [CreditLine] {
+  if self is :credit(note) and note.invoice == invoice { note.lines } else { [] }
 }
 
 // The notes on this delivery's order that have its digits, apart from the paper `id`.

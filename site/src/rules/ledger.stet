@@ -2,7 +2,11 @@
 import json { Json }
 import ./account { Account, are_later }
 import ./charge { Charge }
-import ./documents { Delivery, Invoice, Line, Order, good_pieces_in, is_same_name, name_key }
+import ./credit { Credit }
+import ./documents {
+  BoxSize, CreditLine, CreditNote, Delivery, Invoice, Line, Order, good_pieces_in, is_same_name,
+  name_key,
+}
 import ./duplicates { Fingerprint, Likeness }
 import ./refusal { Refusal }
 import ./stock { Source }
@@ -10,7 +14,13 @@ import ./stock { Source }
 // `twin` is the id of the earlier invoice that this one looks like.
 pub data Suspicion is Json { twin: Int, likeness: Likeness }
 
-pub data Posted { invoice: Invoice, fingerprint: Fingerprint, suspicion: Suspicion? }
+// `credits` has the lines of all its credit notes.
+pub data Posted {
+  invoice: Invoice,
+  fingerprint: Fingerprint,
+  suspicion: Suspicion?,
+  credits: List<CreditLine> = [],
+}
 
 // Where on its order a line belongs, or why it has no place there.
 pub type Placement = at(place: Size) | no_order | other_supplier | no_item
@@ -20,6 +30,7 @@ pub type Ledger {
   pub readonly accounts: Map<Text, Account> = Map(),
   pub readonly invoices: Map<Int, Posted> = Map(),
   pub readonly first_held_by_parts: Int,
+  credit_notes: List<Fingerprint> = [],
 }
   claim every number, account in @accounts {
     account.order.number == number and has_distinct_codes(account.order)
@@ -165,7 +176,7 @@ pub fn Ledger.post(edit self, id: Int, invoice: Invoice) {
   @invoices[id] = Posted { invoice, fingerprint, suspicion }
 
   // A probable duplicate mustn't take the pieces that a real invoice is waiting for.
-  if suspicion is none { bill(edit @accounts, id, invoice) }
+  if suspicion is none { bill(edit @accounts, id, invoice, []) }
 }
 
 // The clerk has looked into a suspicion, and found that the invoice is a different one. It joins
@@ -190,7 +201,58 @@ pub fn Ledger.release(edit self, id: Int, dismissed: Suspicion) {
   Suspicion { twin, likeness } = copy (posted.suspicion else return)
   if twin != dismissed.twin or Int(likeness) < Int(dismissed.likeness) { return }
   posted.suspicion = none
-  bill(edit @accounts, id, posted.invoice)
+  bill(edit @accounts, id, posted.invoice, posted.credits)
+}
+
+// A probable duplicate has no charges yet, and is billed for what's left of it if it's released.
+pub fn Ledger.credit(edit self, note: CreditNote) {
+  edit posted = @invoices.get(note.invoice) else fail Refusal.missing
+  fingerprint = Fingerprint.of_credit(posted.invoice.supplier, note)
+  if @credit_notes.any(other => fingerprint.likeness(other) == :same_number) {
+    fail Refusal.repeated_credit(note.number, posted.invoice.supplier)
+  }
+
+  credits = posted.credits + note.lines
+  for line in note.lines {
+    check_credit(@accounts, posted.invoice, note.number, line, credits)
+  }
+
+  @credit_notes.push(fingerprint)
+  posted.credits = credits
+  for order in Set.of(posted.invoice.lines.map(line => line.order)) {
+    if edit @accounts.get(order) is some(account) { account.credit(note.invoice, credits) }
+  }
+}
+
+// `credited` is a line of the credit note `note`, and `credits` are all its invoice's, with that
+// one.
+fn check_credit(
+  accounts: Map<Text, Account>,
+  invoice: Invoice,
+  note: Str,
+  credited: CreditLine,
+  credits: [CreditLine],
+) {
+  line = invoice.lines.get(credited.position) else fail Refusal.damaged
+  known_size = box_size_of(accounts, invoice.supplier, line)
+  if known_size is none and credited.portion is some(portion) and portion.unit != line.unit {
+    fail Refusal.credited_without_order(note, line.item, line.order)
+  }
+
+  box_size = known_size else 1
+  credit = Credit.on(credits, credited.position, box_size)
+  if credit.pieces > line.quantity * (if line.unit == :box { box_size } else { 1 }) {
+    fail Refusal.too_many_credited(invoice.number, credited.position + 1)
+  }
+
+  if credit.amount > line.amount() {
+    fail Refusal.too_much_credited(
+      invoice.number,
+      credited.position + 1,
+      credit.amount,
+      line.amount(),
+    )
+  }
 }
 
 // One release answers for all of these, so the clerk has to be shown them all.
@@ -238,7 +300,13 @@ pub fn placement(accounts: Map<Text, Account>, supplier: Str, line: Line) -> Pla
   :at(order.place_of(line.item) else return :no_item)
 }
 
-fn bill(edit accounts: Map<Text, Account>, id: Int, invoice: Invoice) {
+// It's none for a line that has no place on an order, which can only be counted in its own unit.
+pub fn box_size_of(accounts: Map<Text, Account>, supplier: Str, line: Line) -> BoxSize? {
+  :at(place) = placement(accounts, supplier, line) else return none
+  accounts[line.order].order.items[place].box_size
+}
+
+fn bill(edit accounts: Map<Text, Account>, id: Int, invoice: Invoice, credits: [CreditLine]) {
   proved require every number, account in accounts {
     account.order.number == number
       and every charge in account.charges { charge.source.invoice != id }
@@ -252,7 +320,7 @@ fn bill(edit accounts: Map<Text, Account>, id: Int, invoice: Invoice) {
     invariant has_added_lines(accounts, old accounts, id, invoice, position)
 
     :at(place) = placement(accounts, invoice.supplier, line) else continue
-    accounts[line.order].bill(place, Source { invoice: id, position }, line)
+    accounts[line.order].bill(place, Source { invoice: id, position }, line, credits: credits)
   }
 }
 

@@ -2,7 +2,7 @@
 // checks, or one slip would change both. It only takes the journal's plain data.
 import time { Date }
 import ./changes { Change }
-import ./documents { Delivery, Invoice, Item, Line, Order, Unit }
+import ./documents { CreditNote, Delivery, Invoice, Item, Line, Order, Unit }
 import ./duplicates { Likeness }
 import ./journal { Event, Journal, Payment }
 import ./ledger { Suspicion }
@@ -10,18 +10,31 @@ import ./money { Money }
 import ./verdict { Reason }
 
 // `notes` has a delivery note for each piece that's payable. Amounts are in cents.
-pub data LineOutcome { notes: List<Text> = [], payable: Int = 0, holds: List<(Reason, Int)> = [] }
+pub data LineOutcome {
+  notes: List<Text> = [],
+  credited: Int = 0,
+  payable: Int = 0,
+  holds: List<(Reason, Int)> = [],
+}
+
 pub data Outcome { id: Int, suspicion: Suspicion?, paid: Int, lines: List<LineOutcome> }
 
 pub fn Outcome.due(self) -> Int { @lines.sum(line => line.payable) - @paid }
 
-data Piece { item: Text, date: Date, note: Text, is_rejected: Bool, is_taken: Bool = false }
+// `holder` is the place in the queue of the line that has it.
+data Piece { item: Text, date: Date, note: Text, is_rejected: Bool, holder: Int? = none }
+
+fn Piece.is_taken(self) -> Bool { @holder is not none }
+
+// What's left of a line after its credit notes. On no order, `count` is in the line's own unit.
+data Left { count: Int, cents: Int }
 
 data Claimant {
   id: Int,
   position: Int,
   line: Line,
   item: Item,
+  left: Left,
   notes: List<Text> = [],
   payable: Int = 0,
 }
@@ -33,7 +46,13 @@ data Folder {
   queue: List<Claimant> = [],
 }
 
-data Entry { id: Int, invoice: Invoice, suspicion: Suspicion? }
+data Entry {
+  id: Int,
+  invoice: Invoice,
+  suspicion: Suspicion?,
+  left: List<Left>,
+  credit_numbers: List<Text> = [],
+}
 
 fn plain(name: Str) -> List<u8> {
   name.lower_ascii().bytes.filter(c => c is 'a'..='z' | '0'..='9')
@@ -45,9 +64,11 @@ fn size_of(unit: Unit, item: Item) -> Int {
 
 fn cents(line: Line) -> Int { (line.quantity * line.price.units + 50) / 100 }
 
-fn Claimant.wanted(self) -> Int { @line.quantity * size_of(@line.unit, @item) }
+fn Claimant.wanted(self) -> Int { @left.count }
 
-fn Claimant.asked(self, pieces: Int) -> Int { cents(@line) * pieces / @wanted() }
+fn Claimant.asked(self, pieces: Int) -> Int {
+  if pieces == 0 { 0 } else { @left.cents * pieces / @wanted() }
+}
 
 // Its pieces at the order's price, with a margin in hundredths of a percent.
 fn Claimant.worth(self, margin: Int) -> Int {
@@ -56,21 +77,27 @@ fn Claimant.worth(self, margin: Int) -> Int {
 
 fn Claimant.most(self, order: Order) -> Int {
   margin = order.tolerance.percent.units
-  is_tolerated = @line.price.units * size_of(@item.unit, @item) * 10_000
-    <= @item.price.units * size_of(@line.unit, @item) * (10_000 + margin)
+  is_tolerated = if @left.cents < cents(@line) {
+    @left.cents * size_of(@item.unit, @item) * 1_000_000
+      <= @item.price.units * @left.count * (10_000 + margin)
+  } else {
+    @line.price.units * size_of(@item.unit, @item) * 10_000
+      <= @item.price.units * size_of(@line.unit, @item) * (10_000 + margin)
+  }
+
   min(@asked(@notes.size), @worth(if is_tolerated { margin } else { 0 }))
 }
 
 fn Folder.settle(edit self) {
   @pieces.sort_by(piece => piece.date)
-  for edit claimant in @queue {
+  for turn, edit claimant in @queue {
     item = copy claimant.item
     var room = item.quantity * size_of(item.unit, item)
-      - @pieces.count(piece => piece.item == item.code and piece.is_taken)
+      - @pieces.count(piece => piece.item == item.code and piece.is_taken())
     for edit piece in @pieces {
       if room == 0 or claimant.notes.size == claimant.wanted() { break }
-      if piece.item != item.code or piece.is_rejected or piece.is_taken { continue }
-      piece.is_taken = true
+      if piece.item != item.code or piece.is_rejected or piece.is_taken() { continue }
+      piece.holder = turn
       claimant.notes.push(piece.note)
       room -= 1
     }
@@ -104,13 +131,73 @@ fn Folder.deliver(edit self, delivery: Delivery) -> Bool {
   true
 }
 
-fn join_queues(edit folders: List<Folder>, id: Int, invoice: Invoice) {
+// The invoice's lines put back their newest pieces and any tolerance that they no longer need.
+fn Folder.shrink(edit self, entry: Entry) {
+  for turn, edit claimant in @queue {
+    if claimant.id != entry.id { continue }
+    tolerance = max(0, claimant.payable - claimant.worth(0))
+    claimant.left = entry.left[claimant.position]
+    while claimant.notes.size > claimant.wanted() {
+      at = @pieces.find_last_where(piece => piece.holder == turn) else panic("it has a piece")
+      @pieces[at].holder = none
+      _ = claimant.notes.remove(claimant.notes.find(@pieces[at].note) else panic("it has its note"))
+    }
+
+    claimant.payable = min(claimant.most(@order), claimant.worth(0) + tolerance)
+  }
+
+  @settle()
+}
+
+fn ordered_item(folders: [Folder], supplier: Str, line: Line) -> Item? {
+  order = (try folders.first_where(folder => folder.order.number == line.order)).order
+  if plain(order.supplier) != plain(supplier) { return none }
+  order.items.first_where(item => item.code == line.item)
+}
+
+fn uncredited(folders: [Folder], invoice: Invoice) -> List<Left> {
+  invoice.lines.map(line => {
+    size = ordered_item(folders, invoice.supplier, line).map(item => size_of(line.unit, item))
+    Left { count: line.quantity * (size else 1), cents: cents(line) }
+  })
+}
+
+// Returns false if the credit note can't be taken.
+fn credit(edit folders: List<Folder>, edit entries: List<Entry>, note: CreditNote) -> Bool {
+  at = entries.find_where(entry => entry.id == note.invoice) else return false
+  invoice = copy entries[at].invoice
+  for other in entries {
+    if plain(other.invoice.supplier) != plain(invoice.supplier) { continue }
+    if other.credit_numbers.any(it => plain(it) == plain(note.number)) { return false }
+    if other.credit_numbers.any(it => parts_in(it) == parts_in(note.number)) { return false }
+  }
+
+  entries[at].credit_numbers.push(note.number)
+  for credited in note.lines {
+    line = invoice.lines[credited.position]
+    edit left = entries[at].left[credited.position]
+    left.cents -= credited.amount.units
+    if credited.portion is some(portion) {
+      item = ordered_item(folders, invoice.supplier, line)
+      if item is none and portion.unit != line.unit { return false }
+      left.count -= portion.quantity * (item.map(it => size_of(portion.unit, it)) else 1)
+    }
+
+    if left.cents < 0 or left.count < 0 { return false }
+  }
+
+  for edit folder in folders { folder.shrink(entries[at]) }
+  true
+}
+
+fn join_queues(edit folders: List<Folder>, entry: Entry) {
+  Entry { id, invoice, .. } = entry
   for position, line in invoice.lines {
     for edit folder in folders {
       if folder.order.number != line.order { continue }
       if plain(folder.order.supplier) != plain(invoice.supplier) { continue }
       item = folder.order.items.first_where(item => item.code == line.item) else continue
-      folder.queue.push(Claimant { id, position, line, item })
+      folder.queue.push(Claimant { id, position, line, item, left: entry.left[position] })
       folder.settle()
     }
   }
@@ -165,9 +252,9 @@ fn suspicion_of(invoice: Invoice, is_new: Bool, earlier: [Entry]) -> Suspicion? 
 fn Folder.waits(self, turn: Int) -> List<Reason> {
   item = @queue[turn].item
   came = @pieces.filter(piece => piece.item == item.code)
-  var row = List.filled(came.count(piece => not piece.is_taken), Reason.rejected)
+  var row = List.filled(came.count(piece => not piece.is_taken()), Reason.rejected)
   row += List.filled(item.quantity * size_of(item.unit, item), Reason.undelivered)
-  row.truncate(item.quantity * size_of(item.unit, item) - came.count(piece => piece.is_taken))
+  row.truncate(item.quantity * size_of(item.unit, item) - came.count(piece => piece.is_taken()))
 
   ahead = @queue[..turn].filter(it => it.item == item).sum(it => it.wanted() - it.notes.size)
   List.filled_by(@queue[turn].wanted() - @queue[turn].notes.size, at => {
@@ -185,26 +272,34 @@ fn Folder.outcome(self, turn: Int) -> LineOutcome {
   }
 
   holds.push((:over_percent, claimant.asked(claimant.notes.size) - claimant.most(@order)))
+  if claimant.wanted() == 0 { holds.push((:over_percent, claimant.left.cents)) }
   holds.push((:over_cash, claimant.most(@order) - claimant.payable))
   holds.retain(((_, amount)) => amount != 0)
-  LineOutcome { notes: claimant.notes.sorted(), payable: claimant.payable, holds }
+  LineOutcome {
+    notes: claimant.notes.sorted(),
+    credited: cents(claimant.line) - claimant.left.cents,
+    payable: claimant.payable,
+    holds,
+  }
 }
 
 fn line_outcome(folders: [Folder], entry: Entry, position: Int) -> LineOutcome {
-  line = entry.invoice.lines[position]
-  if entry.suspicion is not none { return held(line, :duplicate) }
+  (line, left) = (entry.invoice.lines[position], entry.left[position])
+  if entry.suspicion is not none { return held(line, left, :duplicate) }
   folder =
-    folders.first_where(it => it.order.number == line.order) else return held(line, :no_order)
+    folders.first_where(it => it.order.number == line.order) else return held(line, left, :no_order)
   if plain(folder.order.supplier) != plain(entry.invoice.supplier) {
-    return held(line, :other_supplier)
+    return held(line, left, :other_supplier)
   }
 
   turn = folder.queue.find_where(it => it.id == entry.id and it.position == position)
-  folder.outcome(turn else return held(line, :no_item))
+  folder.outcome(turn else return held(line, left, :no_item))
 }
 
-fn held(line: Line, reason: Reason) -> LineOutcome {
-  LineOutcome { holds: [(reason, cents(line))] }
+fn held(line: Line, left: Left, reason: Reason) -> LineOutcome {
+  credited = cents(line) - left.cents
+  if left.cents == 0 { return LineOutcome { credited } }
+  LineOutcome { credited, holds: [(reason, left.cents)] }
 }
 
 // Where each invoice stands, or none if the journal contradicts itself.
@@ -220,15 +315,17 @@ pub fn outcomes(journal: Journal) -> List<Outcome>? {
       :invoice(invoice) => {
         is_new = journal.parts_from is some(first) and id >= first
         suspicion = suspicion_of(invoice, is_new, entries)
-        entries.push(Entry { id, invoice, suspicion })
-        if suspicion is none { join_queues(edit folders, id, invoice) }
+        entry = Entry { id, invoice, suspicion, left: uncredited(folders, invoice) }
+        entries.push(entry)
+        if suspicion is none { join_queues(edit folders, entry) }
       }
+      :credit(note) => if not credit(edit folders, edit entries, note) { return none }
       :release(release) => for edit entry in entries {
         Suspicion { twin, likeness: sign } = copy (entry.suspicion else continue)
         if entry.id != release.invoice or twin != release.dismissed.twin { continue }
         if Int(sign) < Int(release.dismissed.likeness) { continue }
         entry.suspicion = none
-        join_queues(edit folders, entry.id, entry.invoice)
+        join_queues(edit folders, entry)
       }
     }
   }
@@ -289,7 +386,7 @@ pub fn after(before: Journal, change: Change) -> Journal? {
       journal.next_id += 1
     }
     :correct(id, event) => {
-      if not before.events.has(id) { return none }
+      if not before.events.has(id) or has_credit_note(before, id) { return none }
       if (before.events[id], event) is (:invoice(was), :invoice(now)) {
         is_paid = before.payments.any(it => it.invoice == id)
         if is_paid and plain(was.number) != plain(now.number) { return none }
@@ -327,6 +424,10 @@ pub fn after(before: Journal, change: Change) -> Journal? {
   }
 
   if outcomes(journal) is none { none } else { journal }
+}
+
+fn has_credit_note(journal: Journal, id: Int) -> Bool {
+  journal.events.any((_, event) => event is :credit(note) and note.invoice == id)
 }
 
 fn held_as_duplicates(found: [Outcome]) -> List<Int> {

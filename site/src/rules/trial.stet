@@ -37,11 +37,13 @@ pub fn try_out(journal: Journal, books: Books, draft: Draft, today: Date) -> Tri
   Trial { verdict: judge(ledger, id, ledger.invoices[id]), ledger }
 }
 
-// If the payments stand in the way, the clerk still sees how the lines would match without them.
+// If the payments or its credit notes stand in the way, the clerk still sees how the lines would
+// match without them.
 fn try_correction(journal: Journal, books: Books, id: Int, change: Change) -> Trial {
   after = foresee(journal, change) catch refusal {
-    unpaid = foresee(Journal { ..journal, payments: [] }, change) catch _ {
-      panic("only a payment can keep corrected books from standing")
+    events = journal.events.filter((_, event) => event.credited() != id)
+    unpaid = foresee(Journal { ..journal, events, payments: [] }, change) catch _ {
+      panic("only a payment or a credit note can keep corrected books from standing")
     }
 
     return trial_in(unpaid, id, refusal)

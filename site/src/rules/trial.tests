@@ -25,6 +25,10 @@ fn expect_as_posted(journal: Journal, books: Books, draft: Draft) {
   var posted = copy journal
   apply(edit posted, posting(journal, draft, march(1))) catch refusal {
     if refusal is not :frees_duplicate(_) { posted.payments = [] }
+    if refusal is :credited_invoice_changed(_) {
+      posted.events.retain((_, event) => event.credited() != trial.verdict.id)
+    }
+
     standing = foresee(posted, posting(journal, draft, march(1))).standings[trial.verdict.id]
     expect trial.refusal == refusal and trial.verdict == standing.verdict
     expect trial.paid == standing.paid
@@ -41,7 +45,7 @@ fn expect_as_posted(journal: Journal, books: Books, draft: Draft) {
 test "the grid's figures are those that the invoice has once it's posted" (seed: Int) {
   var clerk = Clerk(seed)
   var journal = clerk.opening_journal()
-  for turn in 0..40 {
+  for turn in 0..50 {
     books = Books.of(journal)
     expect_as_posted(journal, books, any_draft(edit clerk, journal, turn))
     change = clerk.change(journal, books)

@@ -1,6 +1,7 @@
 // What can be paid on an invoice, and why the rest is held.
 import ./account { Account }
 import ./charge { Charge }
+import ./credit { Credit }
 import ./documents { Invoice, Line, Pieces }
 import ./ledger { Ledger, Posted, Suspicion, placement }
 import ./money { Money }
@@ -25,11 +26,12 @@ pub data Hold { reason: Reason, amount: Money, pieces: Pieces = 0 }
 pub type LineVerdict {
   pub readonly line: Line,
   pub readonly charge: Charge?,
+  pub readonly credited: Money,
   pub readonly payable: Money,
   pub readonly holds: List<Hold>,
 }
-  claim @payable.units + held_by(@holds) == @line.amount().units
-  claim @payable >= 0 and every hold in @holds { hold.amount > 0 }
+  claim @credited.units + @payable.units + held_by(@holds) == @line.amount().units
+  claim @credited >= 0 and @payable >= 0 and every hold in @holds { hold.amount > 0 }
   claim @payable == (@charge?.payable else 0)
 
 pub type Verdict {
@@ -44,8 +46,16 @@ spec fn held_by(holds: [Hold]) -> Int { holds.sum(hold => hold.amount.units) }
 
 pub fn LineVerdict.held(self) -> Money { Money.units(@holds.sum(hold => hold.amount.units)) }
 
-// Claims use this total, which can't overflow.
+// Claims use these totals, which can't overflow.
 pub spec fn Verdict.payable_cents(self) -> Int { @lines.sum(line => line.payable.units) }
+
+pub spec fn Verdict.credited_cents(self) -> Int { @lines.sum(line => line.credited.units) }
+
+pub fn Verdict.credited(self) -> Money {
+  claim result.units == @credited_cents()
+
+  @lines.sum(line => line.credited)
+}
 
 pub fn Verdict.payable(self) -> Money {
   claim result.units == @payable_cents()
@@ -54,8 +64,8 @@ pub fn Verdict.payable(self) -> Money {
 }
 
 pub fn Verdict.held(self) -> Money {
-  // Payable and held add up to the invoice, to the cent.
-  claim @payable_cents() + result.units == @invoice.cents()
+  // Credited, payable and held add up to the invoice, to the cent.
+  claim @credited_cents() + @payable_cents() + result.units == @invoice.cents()
 
   @lines.sum(line => line.held())
 }
@@ -111,11 +121,12 @@ fn judge_line(ledger: Ledger, posted: Posted, source: Source) -> LineVerdict {
   }
 
   line = posted.invoice.lines[source.position]
-  if posted.suspicion is not none { return held_whole(line, :duplicate) }
+  credited = Credit.on(posted.credits, source.position, 1).amount
+  if posted.suspicion is not none { return held_whole(line, credited, :duplicate) }
   match placement(ledger.accounts, posted.invoice.supplier, line) {
-    :no_order => held_whole(line, :no_order)
-    :other_supplier => held_whole(line, :other_supplier)
-    :no_item => held_whole(line, :no_item)
+    :no_order => held_whole(line, credited, :no_order)
+    :other_supplier => held_whole(line, credited, :other_supplier)
+    :no_item => held_whole(line, credited, :no_item)
     :at(_) => {
       account = ledger.accounts[line.order]
       turn = account.charges.find_where(it => it.source == source and it.terms.line == line)
@@ -125,9 +136,11 @@ fn judge_line(ledger: Ledger, posted: Posted, source: Source) -> LineVerdict {
   }
 }
 
-fn held_whole(line: Line, reason: Reason) -> LineVerdict {
-  holds = with_amounts([Hold { reason, amount: line.amount() }])
-  LineVerdict { line, charge: none, payable: 0, holds }
+fn held_whole(line: Line, credited: Money, reason: Reason) -> LineVerdict {
+  require 0 <= credited <= line.amount()
+
+  holds = with_amounts([Hold { reason, amount: line.amount() - credited }])
+  LineVerdict { line, charge: none, credited, payable: 0, holds }
 }
 
 // Why a line's unmatched pieces aren't matched. Any others are beyond the order.
@@ -172,7 +185,13 @@ fn judge_charge(charge: Charge, short: Shortfall) -> LineVerdict {
     Hold { reason: :over_percent, amount: for_matched - terms.ceiling(charge.matched) },
     Hold { reason: :over_cash, amount: charge.over_cash() },
   ])
-  LineVerdict { line: terms.line, charge, payable: charge.payable, holds }
+  LineVerdict {
+    line: terms.line,
+    charge,
+    credited: terms.credit.amount,
+    payable: charge.payable,
+    holds,
+  }
 }
 
 // Leaves out the holds that come to nothing.

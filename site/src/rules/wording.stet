@@ -65,12 +65,18 @@ fn price_warning(terms: Terms) -> Str {
 }
 
 fn explain_percent(terms: Terms) -> Text {
+  if terms.pieces() == 0 { return "Every piece has been credited, but not the whole amount." }
   limit = percent_text(terms.percent)
   if terms.is_price_tolerated() {
     return "Rounding up to a cent takes it past the {limit} allowed."
   }
 
-  asked = rate_text(terms.line.price, terms.line.unit)
+  asked = if terms.is_credited() {
+    "After credit, {dollars(terms.amount())} for {pieces_text(terms.pieces())}"
+  } else {
+    rate_text(terms.line.price, terms.line.unit)
+  }
+
   agreed = rate_text(terms.item.price, terms.item.unit)
   match terms.markup() {
     some(markup) =>
