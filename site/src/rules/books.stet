@@ -7,15 +7,24 @@ import ./refusal { Refusal }
 import ./verdict { Verdict, judge }
 
 pub type Standing { pub readonly verdict: Verdict, pub readonly paid: Money }
-  // No more has been paid on an invoice than is payable.
-  claim @paid.units <= @verdict.payable_cents()
+  // No more has been paid on an invoice than is payable, unless it has been credited.
+  claim @paid.units <= @verdict.payable_cents() or @verdict.credited_cents() > 0
 
 // What can be paid now.
 pub fn Standing.due(self) -> Money {
-  claim result >= 0 and @paid.units + result.units == @verdict.payable_cents()
+  claim result.units == max(0, @verdict.payable_cents() - @paid.units)
 
-  @verdict.payable() - @paid
+  max(0, @verdict.payable() - @paid)
 }
+
+// What has been paid beyond what's payable, which the supplier owes back.
+pub fn Standing.owed_back(self) -> Money {
+  claim result.units == @excess()
+
+  max(0, @paid - @verdict.payable())
+}
+
+pub spec fn Standing.excess(self) -> Int { max(0, @paid.units - @verdict.payable_cents()) }
 
 // `standings` has every invoice, by its id.
 pub type Books { pub readonly ledger: Ledger, pub readonly standings: Map<Int, Standing> }
@@ -74,6 +83,8 @@ pub fn Books.due(self) -> Money { @standings.values().sum(standing => standing.d
 pub fn Books.credited(self) -> Money {
   @standings.values().sum(standing => standing.verdict.credited())
 }
+
+pub fn Books.owed_back(self) -> Money { @standings.values().sum(standing => standing.owed_back()) }
 
 pub fn Books.held(self) -> Money { @standings.values().sum(standing => standing.verdict.held()) }
 
@@ -206,6 +217,9 @@ fn standing(take verdict: Verdict, paid: Money) -> Standing {
   claim if succeeds { result.verdict == verdict and result.paid == paid }
 
   payable = verdict.payable()
-  if paid > payable { fail Refusal.overpaid(verdict.invoice.number, paid, payable) }
+  if paid > payable and verdict.credited() == 0 {
+    fail Refusal.overpaid(verdict.invoice.number, paid, payable)
+  }
+
   Standing { verdict, paid }
 }

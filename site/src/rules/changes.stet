@@ -33,8 +33,12 @@ pub fn apply(edit journal: Journal, change: Change, dismissed: [Delivery] = []) 
     }
   }
 
+  claim if succeeds and Books.of(old journal) returns before and Books.of(journal) returns after {
+    adds_no_excess(before, after, change, old journal)
+  }
+
   changed = proposed(journal, change)
-  books = Books.of(changed)
+  books = books_after(journal, change, changed)
   if change is :correct(id, _) and freed_duplicate(Books.of(journal), books, id) is some(refusal) {
     fail refusal
   }
@@ -44,6 +48,34 @@ pub fn apply(edit journal: Journal, change: Change, dismissed: [Delivery] = []) 
   if not alike.all(note => dismissed.has(note)) { fail Refusal.same_digits(alike) }
 
   journal = changed
+}
+
+// The books of `changed`, which is what the change has made of `journal`. Books can stand with more
+// paid than payable on a credited invoice, so this also refuses a change that wrongly adds to that.
+fn books_after(journal: Journal, change: Change, changed: Journal) -> Books {
+  books = Books.of(changed)
+  owing = books.standings.filter(
+    (id, it) => it.owed_back() > 0 and not may_add_excess(journal, change, id)
+  )
+  if owing.is_empty() { return books }
+
+  before = Books.of(journal)
+  for id, it in owing {
+    if it.owed_back() > (before.standings.get(id)?.owed_back() else 0) {
+      fail Refusal.overpaid(it.verdict.invoice.number, it.paid, it.verdict.payable())
+    }
+  }
+
+  books
+}
+
+fn may_add_excess(journal: Journal, change: Change, invoice: Int) -> Bool {
+  match change {
+    :enter(event) => event.credited() == invoice
+    :correct(id, _) | :remove(id) => journal.credit_note(id)?.invoice == invoice
+    :cancel_run(_) => true
+    else => false
+  }
 }
 
 // The other notes on its order that have the digits of a new or renumbered note.
@@ -74,7 +106,20 @@ pub fn freed_duplicate(before: Books, after: Books, corrected: Int) -> Refusal? 
   none
 }
 
-// No other delivery note or invoice is lost, altered or copied.
+// Only an invoice's own credit notes, or taking back a run, add to what's owed back on it.
+spec fn adds_no_excess(before: Books, after: Books, change: Change, journal: Journal) -> Bool {
+  every id, standing in after.standings {
+    standing.excess() <= (before.standings.get(id)?.excess() else 0) or match change {
+      :enter(:credit(note)) => note.invoice == id
+      :correct(paper, _) | :remove(paper) =>
+        journal.events.get(paper) is some(:credit(note)) and note.invoice == id
+      :cancel_run(_) => true
+      else => false
+    }
+  }
+}
+
+// No other delivery note, invoice or credit note is lost, altered or copied.
 spec fn changes_only_its_paper(change: Change, before: Journal, after: Journal) -> Bool {
   every id: Int {
     after.events.get(id) == match change {
@@ -141,7 +186,9 @@ spec fn has_paid(invoices: [Int], before: Journal, after: Journal) -> Bool {
 }
 
 // The books as they would be after a change, even one that would free a duplicate.
-pub fn foresee(journal: Journal, change: Change) -> Books { Books.of(proposed(journal, change)) }
+pub fn foresee(journal: Journal, change: Change) -> Books {
+  books_after(journal, change, proposed(journal, change))
+}
 
 fn proposed(take journal: Journal, change: Change) -> Journal {
   claim if succeeds { treats_payments_rightly(change, old journal, result) }
@@ -196,8 +243,11 @@ fn correct(edit journal: Journal, id: Int, event: Event) {
     }
   }
 
+  before = copy journal
   journal.events[id] = event
-  _ = Books.of(journal) catch _ { send_to_back(edit journal.events, id) }
+  _ = books_after(before, :correct(id, event), journal) catch _ {
+    send_to_back(edit journal.events, id)
+  }
 }
 
 // An invoice's releases go with it, since one that came before the invoice would release nothing.

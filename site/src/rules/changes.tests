@@ -290,3 +290,43 @@ test "a supplier's credit note can't come again on another invoice, but another 
   ) fails Refusal.repeated_credit(_, _)
   apply(edit journal, :enter(:credit(credit_note(second, 3, 2))))
 }
+
+// Entry 4 credits 1 of the 7 boxes that entry 2 billed, and half the price of the rest.
+fn owed_back() -> Journal {
+  var journal = part_paid()
+  apply(edit journal, :enter(:credit(credit_note("CN-1", 2, 80, portion: Portion {
+    quantity: 1,
+    unit: :box,
+  }))))
+
+  expect Books.of(journal).owed_back() == 50
+  journal
+}
+
+test "nothing but its own credit notes can add to what's owed back on an invoice" {
+  var journal = owed_back()
+  rejected_late = Event.delivery(glove_delivery("DN-1", 2, 50, rejected: 1))
+  expect apply(edit journal, :correct(1, rejected_late)) fails Refusal.overpaid("A-1", 100, 49)
+  expect apply(edit journal, :remove(1)) fails Refusal.overpaid("A-1", 100, 0)
+  expect apply(edit journal, with_boxes_of(20)) fails Refusal.overpaid("A-1", 100, 25)
+  expect journal == owed_back()
+
+  apply(edit journal, :correct(4, :credit(credit_note("CN-1", 2, 105))))
+  expect Books.of(journal).owed_back() == 75
+}
+
+test "a later delivery lowers what's owed back" {
+  var journal = owed_back()
+  apply(edit journal, :enter(:delivery(glove_delivery("DN-2", 5, 10))))
+  expect Books.of(journal).owed_back() == 40 and due_and_held(journal) == (0, 0)
+}
+
+test "a correction goes behind a paid invoice that has a credit note, too" {
+  var journal = part_delivered()
+  apply(edit journal, :correct(2, boxes("A-1", 3, 2)))
+  apply(edit journal, :enter(boxes("A-2", 3, 3)))
+  apply(edit journal, :pay([3], march(4)))
+  apply(edit journal, :enter(:credit(credit_note("CN-1", 3, 6))))
+  apply(edit journal, :correct(2, boxes("A-1", 3, 4)))
+  expect Books.of(journal).owed_back() == 6 and due_and_held(journal) == (40, 40)
+}

@@ -175,6 +175,7 @@ test "those histories reach every kind of change, refusal and hold" {
 
       for _, standing in books.standings {
         for reason in standing.verdict.reasons() { seen.add(reason.name) }
+        if standing.owed_back() > 0 { seen.add("owed back") }
       }
     }
   }
@@ -191,4 +192,5 @@ test "those histories reach every kind of change, refusal and hold" {
   for kind in "{changes} {refusals}".words() { expect seen.has(kind) }
   expect Reason.all.all(reason => seen.has(reason.name))
   expect seen.has("sent to the back") and seen.has("earlier run taken back")
+  expect seen.has("owed back")
 }

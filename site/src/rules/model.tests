@@ -19,7 +19,9 @@ pub data LineOutcome {
 
 pub data Outcome { id: Int, suspicion: Suspicion?, paid: Int, lines: List<LineOutcome> }
 
-pub fn Outcome.due(self) -> Int { @lines.sum(line => line.payable) - @paid }
+pub fn Outcome.due(self) -> Int { max(0, @lines.sum(line => line.payable) - @paid) }
+
+pub fn Outcome.excess(self) -> Int { max(0, @paid - @lines.sum(line => line.payable)) }
 
 // `holder` is the place in the queue of the line that has it.
 data Piece { item: Text, date: Date, note: Text, is_rejected: Bool, holder: Int? = none }
@@ -342,7 +344,29 @@ pub fn outcomes(journal: Journal) -> List<Outcome>? {
     lines: List.filled_by(entry.invoice.lines.size, at => line_outcome(folders, entry, at)),
   })
 
-  if found.any(outcome => outcome.due() < 0) { none } else { found }
+  if found.any(it => it.excess() > 0 and not has_credit_note(journal, it.id)) {
+    none
+  } else {
+    found
+  }
+}
+
+// Whether the journal stands, with no more owed back than before except where the change may do
+// that.
+fn can_follow(before: Journal, change: Change, journal: Journal) -> Bool {
+  found = outcomes(journal) else return false
+  if change is :cancel_run(_) { return true }
+  paper = match change {
+    :enter(event) | :correct(_, event) => some(event)
+    :remove(id) => before.events.get(id)
+    else => none
+  }
+
+  earlier = outcomes(before) else return false
+  found.all(now => {
+    now.excess() <= earlier.sum(was => if was.id == now.id { was.excess() } else { 0 })
+      or (paper is some(:credit(note)) and note.invoice == now.id)
+  })
 }
 
 // The notes that the clerk has to be shown before a change is made.
@@ -393,7 +417,7 @@ pub fn after(before: Journal, change: Change) -> Journal? {
       }
 
       journal.events[id] = event
-      if outcomes(journal) is none {
+      if not can_follow(before, change, journal) {
         turns = journal.events.map((other, it) => (other, it))
         journal.events = Map.of_pairs(turns.sorted_by(((other, it)) => is_about(id, other, it)))
       }
@@ -423,7 +447,7 @@ pub fn after(before: Journal, change: Change) -> Journal? {
     :cancel_run(run) => journal.payments = before.payments.filter(it => it.run != run)
   }
 
-  if outcomes(journal) is none { none } else { journal }
+  if can_follow(before, change, journal) { journal } else { none }
 }
 
 fn has_credit_note(journal: Journal, id: Int) -> Bool {

@@ -110,7 +110,8 @@ pub proof fn stays_within_cash_tolerance(journal: Journal, books: Books, order: 
   )
 }
 
-// Payable and held amounts add up to the invoice to the cent, and no more is paid than is payable.
+// Credited, payable and held amounts add up to the invoice to the cent. No more is paid than is
+// payable, unless the invoice has a credit note.
 pub proof fn adds_up(journal: Journal, books: Books, id: Int) {
   require books.agree_with(journal) and journal.invoice(id) is not none
 
@@ -119,8 +120,9 @@ pub proof fn adds_up(journal: Journal, books: Books, id: Int) {
   spec lines = books.standings[id].verdict.lines
   spec payable = lines.sum(line => line.payable.units)
   spec held = lines.sum(line => line.holds.sum(hold => hold.amount.units))
-  claim payable + held == journal.invoice(id)?.cents()
-  claim paid_on(journal.payments, id) <= payable
+  spec credited = lines.sum(line => line.credited.units)
+  claim credited + payable + held == journal.invoice(id)?.cents()
+  claim paid_on(journal.payments, id) <= payable or not journal.credits(id).is_empty()
 }
 
 // A line is only payable for an item on one of its supplier's orders, for no more pieces than it
