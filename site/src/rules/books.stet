@@ -9,6 +9,8 @@ import ./verdict { Verdict, judge }
 pub type Standing { pub readonly verdict: Verdict, pub readonly paid: Money }
   // No more has been paid on an invoice than is payable, unless it has been credited.
   claim @paid.units <= @verdict.payable_cents() or @verdict.credited_cents() > 0
+  // No more has been deducted than was paid.
+  claim @paid >= 0
 
 // What can be paid now.
 pub fn Standing.due(self) -> Money {
@@ -216,6 +218,7 @@ fn paid_by_invoice(ledger: Ledger, payments: [Payment]) -> Map<Int, Money> {
 fn standing(take verdict: Verdict, paid: Money) -> Standing {
   claim if succeeds { result.verdict == verdict and result.paid == paid }
 
+  if paid < 0 { fail Refusal.paid_below_zero(verdict.invoice.number, paid) }
   payable = verdict.payable()
   if paid > payable and verdict.credited() == 0 {
     fail Refusal.overpaid(verdict.invoice.number, paid, payable)

@@ -6,6 +6,7 @@ import ./documents { Delivery, Order, is_same_name }
 import ./duplicates { have_same_digits }
 import ./journal { Event, Journal, Payment, paid_on }
 import ./refusal { Refusal }
+import ./runs { Run }
 
 pub type Change =
   | add_order(Order)
@@ -171,6 +172,7 @@ spec fn treats_payments_rightly(change: Change, before: Journal, after: Journal)
 }
 
 // In a run of its own, each chosen invoice has been paid up to just what's payable, and no other.
+// Nothing is deducted beyond what was owed back.
 spec fn has_paid(invoices: [Int], before: Journal, after: Journal) -> Bool {
   run = before.next_id
   before.payments.is_prefix_of(after.payments)
@@ -179,8 +181,12 @@ spec fn has_paid(invoices: [Int], before: Journal, after: Journal) -> Bool {
     })
     and if Books.of(before) returns books {
       every id, standing in books.standings {
-        paid_on(after.payments, id)
-          == if invoices.has(id) { standing.verdict.payable_cents() } else { standing.paid.units }
+        (paid, payable) = (paid_on(after.payments, id), standing.verdict.payable_cents())
+        if standing.excess() > 0 {
+          payable <= paid <= standing.paid.units
+        } else {
+          paid == if invoices.has(id) { payable } else { standing.paid.units }
+        }
       }
     }
 }
@@ -259,26 +265,10 @@ fn send_to_back(edit events: Map<Int, Event>, id: Int) {
   for other, event in moving { events[other] = event }
 }
 
-// Pays whatever is due on each of these invoices.
 fn pay(edit journal: Journal, invoices: [Int], date: Date) {
   claim if succeeds { has_paid(invoices, old journal, journal) }
 
   books = Books.of(journal)
-  run = new_id(edit journal)
-  for id, standing in books.standings {
-    invariant every other, it in books.standings {
-      paid_on(journal.payments, other)
-        == if invoices.has(other) and not _rest.has(other) {
-          it.verdict.payable_cents()
-        } else {
-          it.paid.units
-        }
-    }
-
-    amount = standing.due()
-    if amount == 0 or not invoices.has(id) { continue }
-    invoice = standing.verdict.invoice
-    (supplier, number) = (invoice.supplier, invoice.number)
-    journal.payments.push(Payment { run, date, invoice: id, supplier, number, amount })
-  }
+  id = new_id(edit journal)
+  journal.payments += Run(books, invoices, id, date).payments
 }

@@ -65,7 +65,9 @@ fn Clerk.attempt(edit self, journal: Journal, books: Books) -> Change? {
     25 => :amend_order(@amended(try @rng.choice(journal.orders)))
     26 => :add_order(@order("PO-{@rng.between(3, 4)}", "Apex"))
     27 => :remove_order("PO-{@rng.between(1, 4)}")
-    28..=32 => :enter(:credit(try @credit_note(journal, try @rng.choice(invoices))))
+    28..=30 => :enter(:credit(try @credit_note(journal, try @rng.choice(invoices))))
+    31..=32 =>
+      :enter(:credit(try @credit_note(journal, (try @rng.choice(journal.payments)).invoice)))
     33..=34 => {
       id = try @rng.choice(credit_notes)
       was = try journal.credit_note(id)

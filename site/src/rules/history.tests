@@ -169,6 +169,7 @@ test "those histories reach every kind of change, refusal and hold" {
         seen.add("sent to the back")
       }
 
+      if journal.payments.any(it => it.amount < 0) { seen.add("deduction") }
       if change is :cancel_run(run) and journal.payments.any(it => it.run > run) {
         seen.add("earlier run taken back")
       }
@@ -188,9 +189,10 @@ test "those histories reach every kind of change, refusal and hold" {
     repeated_order repeated_note delivered_without_order delivered_without_item overpaid
     paid_invoice_changed paid_invoice_renumbered frees_duplicate same_digits repeated_credit
     too_much_credited too_many_credited credited_without_order credited_invoice_changed
+    paid_below_zero
     """
   for kind in "{changes} {refusals}".words() { expect seen.has(kind) }
   expect Reason.all.all(reason => seen.has(reason.name))
   expect seen.has("sent to the back") and seen.has("earlier run taken back")
-  expect seen.has("owed back")
+  expect seen.has("owed back") and seen.has("deduction")
 }

@@ -2,7 +2,7 @@
 // else is worked out from these.
 import json { Json }
 import time { Date }
-import ./documents { CreditLine, CreditNote, Delivery, Invoice, Order, is_same_name }
+import ./documents { CreditLine, CreditNote, Delivery, Invoice, Order, is_same_name, name_key }
 import ./duplicates { have_same_digits }
 import ./ledger { Suspicion }
 import ./money { Money }
@@ -23,7 +23,7 @@ pub fn Event.credited(self) -> Int? {
   note.invoice
 }
 
-// The payments that were recorded together share a `run`.
+// The payments that were recorded together share a `run`. A negative one is a deduction.
 pub data Payment is Json {
   run: Int,
   date: Date,
@@ -31,7 +31,7 @@ pub data Payment is Json {
   supplier: Text,
   number: Text,
   amount: Money,
-} where amount > 0
+} where amount != 0
 
 // Books were once saved without the rule that compares the parts of invoices' numbers, and it
 // mustn't change their figures. `parts_from` is the first id that has been given out since, if any.
@@ -123,6 +123,11 @@ pub spec fn Journal.is_same_note(self, id: Int, other: Int) -> Bool {
     and is_same_name(a.note, b.note)
     and not a.receipts.is_empty()
     and not b.receipts.is_empty()
+}
+
+// The cents that these payments send to one supplier, after their deductions.
+pub spec fn sent_to(payments: [Payment], supplier_key: Str) -> Int {
+  payments.sum(payment => if name_key(payment.supplier) == supplier_key { payment.amount.units } else { 0 })
 }
 
 // The cents that these payments put toward one invoice.

@@ -344,6 +344,7 @@ pub fn outcomes(journal: Journal) -> List<Outcome>? {
     lines: List.filled_by(entry.invoice.lines.size, at => line_outcome(folders, entry, at)),
   })
 
+  if found.any(it => it.paid < 0) { return none }
   if found.any(it => it.excess() > 0 and not has_credit_note(journal, it.id)) {
     none
   } else {
@@ -429,25 +430,50 @@ pub fn after(before: Journal, change: Change) -> Journal? {
     }
     :remove(id) => journal.events = before.events.filter((other, _) => other != id)
     :pay(ids, date) => {
-      for outcome in try outcomes(before) {
-        if not ids.has(outcome.id) or outcome.due() == 0 { continue }
-        :invoice(invoice) = before.events[outcome.id] else panic("that's an invoice")
-        journal.payments.push(Payment {
-          run: before.next_id,
-          date,
-          invoice: outcome.id,
-          supplier: invoice.supplier,
-          number: invoice.number,
-          amount: Money.units(outcome.due()),
-        })
-      }
-
+      journal.payments += run_for(before, try outcomes(before), ids, date)
       journal.next_id += 1
     }
     :cancel_run(run) => journal.payments = before.payments.filter(it => it.run != run)
   }
 
   if can_follow(before, change, journal) { journal } else { none }
+}
+
+// Once a supplier's last invoice in the run has been paid, what it owes back comes off its total.
+fn run_for(journal: Journal, found: [Outcome], ids: [Int], date: Date) -> List<Payment> {
+  paying = found.filter(it => ids.has(it.id) and it.due() > 0)
+  var rows = List<Payment>()
+  for at, outcome in paying {
+    rows.push(row_for(journal, outcome.id, outcome.due(), date))
+    supplier = supplier_of(journal, outcome.id)
+    if paying[at + 1..].any(it => supplier_of(journal, it.id) == supplier) { continue }
+    var total = paying.sum(it => if supplier_of(journal, it.id) == supplier { it.due() } else { 0 })
+    for owing in found.sorted_by(it => it.id) {
+      deduction = min(total, owing.excess())
+      if deduction == 0 or supplier_of(journal, owing.id) != supplier { continue }
+      rows.push(row_for(journal, owing.id, -deduction, date))
+      total -= deduction
+    }
+  }
+
+  rows
+}
+
+fn supplier_of(journal: Journal, id: Int) -> List<u8> {
+  :invoice(invoice) = journal.events[id] else panic("that's an invoice")
+  plain(invoice.supplier)
+}
+
+fn row_for(journal: Journal, id: Int, amount: Int, date: Date) -> Payment {
+  :invoice(invoice) = journal.events[id] else panic("that's an invoice")
+  Payment {
+    run: journal.next_id,
+    date,
+    invoice: id,
+    supplier: invoice.supplier,
+    number: invoice.number,
+    amount: Money.units(amount),
+  }
 }
 
 fn has_credit_note(journal: Journal, id: Int) -> Bool {

@@ -122,6 +122,7 @@ pub proof fn adds_up(journal: Journal, books: Books, id: Int) {
   spec held = lines.sum(line => line.holds.sum(hold => hold.amount.units))
   spec credited = lines.sum(line => line.credited.units)
   claim credited + payable + held == journal.invoice(id)?.cents()
+  claim paid_on(journal.payments, id) >= 0
   claim paid_on(journal.payments, id) <= payable or not journal.credits(id).is_empty()
 }
 

@@ -13,6 +13,7 @@ pub type Refusal =
   | delivered_without_order(note: Text, order: Text)
   | delivered_without_item(note: Text, item: Text)
   | overpaid(invoice: Text, paid: Money, payable: Money)
+  | paid_below_zero(invoice: Text, paid: Money)
   | paid_invoice_changed(invoice: Text)
   | paid_invoice_renumbered(invoice: Text)
   | frees_duplicate(invoice: Text)
@@ -35,6 +36,7 @@ pub fn Refusal.message(self) -> Text {
     :delivered_without_order(note, order) => "Delivery note {note} needs the order {order}."
     :delivered_without_item(note, item) => "Delivery note {note} needs {item} to be on the order."
     :overpaid(invoice, paid, payable) => "{dollars(paid)} has been paid on {invoice}, and this would leave only {dollars(payable)} payable."
+    :paid_below_zero(invoice, paid) => "This would leave {dollars(paid)} paid on {invoice}. The runs that deducted from it have to be taken back first."
     :paid_invoice_changed(invoice) =>
       "A payment has been made on {invoice}, so it has to stay, with the same supplier."
     :paid_invoice_renumbered(invoice) => "A payment has been made on {invoice}. To change its number, the payment has to be taken back first."

@@ -2,10 +2,45 @@
 // ledger.
 import csv
 import time { Date }
+import ./books { Books, Standing }
+import ./documents { name_key }
 import ./journal { Payment }
 import ./money { Money }
 
 pub data Run { key id: Int, date: Date, payments: List<Payment> }
+
+// Pays whatever is due on each of these invoices, and deducts what their suppliers owe back.
+pub fn Run.new(books: Books, invoices: [Int], id: Int, date: Date) -> Run {
+  var run = Run { id, date, payments: [] }
+  var sent = Map<Text, Money>()
+  for invoice, standing in books.standings {
+    amount = standing.due()
+    if amount == 0 or not invoices.has(invoice) { continue }
+    run.payments.push(run.payment(standing, amount))
+    sent.get_or_insert(name_key(standing.verdict.invoice.supplier), 0) += amount
+  }
+
+  // Ids are in the order of first posting, which a correction doesn't change.
+  owing = books.standings.keys().filter(it => books.standings[it].owed_back() > 0)
+  for invoice in owing.sorted() {
+    standing = books.standings[invoice]
+    supplier = name_key(standing.verdict.invoice.supplier)
+    amount = min(standing.owed_back(), sent.get(supplier) else 0)
+    if amount == 0 { continue }
+    last = run.payments.find_last_where(it => name_key(it.supplier) == supplier)
+      else panic("a supplier that's sent something has a payment")
+    run.payments.insert(last + 1, run.payment(standing, -amount))
+    sent[supplier] -= amount
+  }
+
+  run
+}
+
+fn Run.payment(self, standing: Standing, amount: Money) -> Payment {
+  invoice = standing.verdict.invoice
+  (supplier, number) = (invoice.supplier, invoice.number)
+  Payment { run: @id, date: @date, invoice: standing.verdict.id, supplier, number, amount }
+}
 
 // The newest comes first.
 pub fn runs_of(payments: [Payment]) -> List<Run> {
