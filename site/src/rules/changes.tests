@@ -1,4 +1,4 @@
-import ./documents { CreditNote, Delivery, Invoice, Line, Portion, Quantity }
+import ./documents { CreditLine, CreditNote, Delivery, Invoice, Line, Portion, Quantity }
 import ./duplicates { Likeness }
 import ./helpers { acme_invoice, credit_note, glove_delivery, glove_line, glove_order, march }
 import ./journal { Release }
@@ -371,4 +371,13 @@ test "a deduction can't be taken back once its credit note has gone and it has b
   apply(edit journal, :pay([2], march(22)))
   expect rows_of_last_run(journal) == [("A-1", 60)]
   expect apply(edit journal, :cancel_run(7)) fails Refusal.overpaid("A-1", 160, 140)
+}
+
+test "books with a credit note that no form could have made are refused" {
+  var journal = owed_back()
+  note = credit_note("CN-1", 2, 1)
+  beyond = CreditLine { position: 1, amount: 1 }
+  lines = each(List<CreditLine>(), note.lines + note.lines, note.lines + [beyond])
+  journal.events[4] = :credit(CreditNote { ..note, lines })
+  expect Books.of(journal) fails Refusal.damaged
 }

@@ -105,6 +105,12 @@ pub fn CreditLine.pieces(self, box_size: BoxSize) -> Int {
   if portion.unit == :box { portion.quantity * box_size } else { portion.quantity }
 }
 
+pub fn CreditNote.total(self) -> Money {
+  claim result.units == @lines.sum(line => line.amount.units)
+
+  Money.units(@lines.sum(line => line.amount.units))
+}
+
 pub fn is_same_name(a: Str, b: Str) -> Bool { a == b or name_key(a) == name_key(b) }
 
 // What's left of a name or a number without its case, accents, spaces and punctuation.

@@ -206,6 +206,10 @@ pub fn Ledger.release(edit self, id: Int, dismissed: Suspicion) {
 
 // A probable duplicate has no charges yet, and is billed for what's left of it if it's released.
 pub fn Ledger.credit(edit self, note: CreditNote) {
+  // Its form has a row for each line, so it couldn't show one that's credited twice.
+  positions = Set.of(note.lines.map(line => line.position))
+  if note.lines.is_empty() or positions.size < note.lines.size { fail Refusal.damaged }
+
   edit posted = @invoices.get(note.invoice) else fail Refusal.missing
   fingerprint = Fingerprint.of_credit(posted.invoice.supplier, note)
   if @credit_notes.any(other => fingerprint.likeness(other) == :same_number) {
