@@ -8,6 +8,7 @@
   --paid: light-dark(#7290ae, #6f95bd);
   --due: var(--success-mark);
   --held: light-dark(#eba63a, #e2a84b);
+  --credited: light-dark(#a48bd0, #9f88cf);
   --rejected: light-dark(#d4503f, #ef7b6b);
   --unbilled: light-dark(#a9dcbb, #35624a);
   --track: var(--accent);
@@ -29,6 +30,7 @@ main.flow > * { margin-block: 0 1rem }
 /* A bar is a track with colored lengths along it. */
 .bar { display: flex; height: 0.6rem; border-radius: 3px; background: var(--track); overflow: hidden }
 .bar > * { flex: none; background: var(--fill); transition: width 0.25s }
+.credited { --fill: var(--credited) }
 .paid { --fill: var(--paid) }
 .due { --fill: var(--due) }
 .held { --fill: var(--held) }
@@ -37,7 +39,7 @@ main.flow > * { margin-block: 0 1rem }
 .totals dl { display: flex; flex-wrap: wrap; gap: 0.5rem 2.75rem; margin: 0 }
 .totals dt { color: var(--muted-foreground); font-size: 0.85rem }
 .totals dd { margin: 0; font-size: 1.5rem; font-weight: 650; font-variant-numeric: tabular-nums }
-.totals :is(.paid, .due, .held) dt::before, .uses > *::before {
+.totals :is(.credited, .paid, .due, .held) dt::before, .uses > *::before {
   content: "";
   display: inline-block;
   width: 0.6rem;
@@ -121,7 +123,7 @@ button.primary kbd { color: inherit; background: none; border-color: currentColo
 .panels { display: grid; grid-template-columns: minmax(0, 2fr) minmax(0, 1fr); align-items: start; gap: 1rem }
 .panels .card { --gap: 0.65rem }
 .panels > .stack { --gap: 1rem }
-.panels h2 { margin: 0; font-size: 1.05rem }
+.panels h2, .credit-notes h2 { margin: 0; font-size: 1.05rem }
 
 .order h2 a { color: inherit }
 .panels :is(h2, h3) .muted { font-size: 0.9rem; font-weight: 400 }
@@ -174,6 +176,10 @@ dialog.entry { width: min(46rem, 100vw - 2rem); max-width: none }
 .tallies { grid-template-columns: minmax(0, 1fr) 6rem 8.5rem 7rem }
 dialog.wide-entry { width: min(56rem, 100vw - 2rem) }
 .order-items { grid-template-columns: 8rem minmax(0, 1fr) 7rem 6.5rem 6.5rem 6.5rem auto }
+.foreseen { --gap: 0.5rem }
+.foreseen h3 { margin: 0; font-size: 0.95rem }
+.foreseen .totals dl { column-gap: 1.5rem }
+.foreseen .totals dd { font-size: 1.1rem }
 .clearances { padding: 0; list-style: none }
 
 .books .choices { display: grid; gap: 0.5rem }

@@ -3,19 +3,22 @@ import widgets/dialog
 import widgets/toasts
 import ./rules/changes { Change }
 import ./rules/money { dollars }
+import ./rules/refusal { Refusal }
 import ./sample
 import ./store
 
 // Returns whether the books took the change. `deed` names it for Undo.
 pub fn attempt(change: Change, deed: Str, news: Str) -> ignorable Bool {
   store.commit(change, deed) catch refusal {
-    toasts.show(refusal.message(), kind: :error, duration: 10s)
+    show_refusal(refusal)
     return false
   }
 
   toasts.show(news, kind: :success)
   true
 }
+
+pub fn show_refusal(refusal: Refusal) { toasts.show(refusal.message(), kind: :error, duration: 10s) }
 
 pub fn pay(invoices: List<Int>) {
   amount = invoices.sum(id => store.books.standings.get(id)?.due() else 0)

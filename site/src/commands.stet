@@ -3,12 +3,14 @@ import router
 import widgets/shortcuts { Command }
 import widgets/toasts
 import ./acts
+import ./rules/documents { Invoice }
 import ./rules/money { dollars }
 import ./store
 
 pub type Action =
   | key
   | new_delivery
+  | new_credit
   | new_order
   | invoices
   | deliveries
@@ -23,6 +25,7 @@ pub type Action =
 pub const commands: List<Command<Action>> = [
   Command { id: :key, label: "Key an invoice", keys: "alt+k" },
   Command { id: :new_delivery, label: "Enter a delivery", keys: "alt+n" },
+  Command { id: :new_credit, label: "Enter a credit note", keys: "alt+c" },
   Command { id: :new_order, label: "Enter an order" },
   Command { id: :invoices, label: "Go to the invoices", keys: "alt+i" },
   Command { id: :deliveries, label: "Go to the deliveries", keys: "alt+d" },
@@ -41,6 +44,7 @@ pub type Overlay =
   | help
   | new_delivery(order: Text)
   | delivery(id: Int)
+  | credit(id: Int, invoice: Invoice, corrects: Int?)
   | new_order(number: Text)
   | order(number: Text)
 
@@ -59,12 +63,28 @@ pub fn run(action: Action) {
     :payments => router.push("/payments")
     :new_order => @overlay = :new_order("")
     :new_delivery => @overlay = :new_delivery("")
+    :new_credit => credit_open_invoice()
     :undo => retrace(:undo, "Undid")
     :redo => retrace(:redo, "Redid")
     :books => @overlay = :books
     :palette => @overlay = :palette
     :help => @overlay = :help
   }
+}
+
+fn credit_open_invoice() {
+  if open_invoice() is some(id) and store.journal.invoice(id) is some(invoice) {
+    @overlay = :credit(id, invoice, none)
+    return
+  }
+
+  router.push("/invoices")
+  toasts.show("Open the invoice that the credit note is for, and enter it there.")
+}
+
+fn open_invoice() -> Int? {
+  ["invoices", id] = router.segments() else return none
+  id.to_int()
 }
 
 // Ctrl+Z is pressed too freely to be trusted with a payment, which could then be made again.

@@ -3,6 +3,7 @@ import json
 import test_tabs { BrowserTab, css, open_tab }
 import ./rules/documents { Item, Order, Tolerance }
 import ./rules/journal { Journal }
+import ./rules/money { Money }
 
 // The text of each cell in each row of a table, joined by bars.
 pub fn rows(tab: BrowserTab, table: Str) -> List<Text> {
@@ -67,18 +68,50 @@ pub fn type_delivery(tab: BrowserTab, note: Str, boxes: Int, order: Str = "PO-7"
   tab.type(css("[aria-label$=received]"), "{boxes}")
 }
 
-pub fn deliver(tab: BrowserTab, note: Str, boxes: Int, order: Str = "PO-7") {
+pub fn deliver(tab: BrowserTab, note: Str, boxes: Int, order: Str = "PO-7", rejected: Int = 0) {
   type_delivery(tab, note, boxes, order: order)
+  if rejected > 0 { tab.type(css("[aria-label$=rejected]"), "{rejected}") }
   tab.click("Save delivery")
 }
 
-// Posts Acme's invoice for boxes of GLUE on PO-7, at $10.
-pub fn post_glue(tab: BrowserTab, number: Str, boxes: Int) {
+// Posts an invoice for boxes of GLUE, from the order's supplier.
+pub fn post_glue(tab: BrowserTab, number: Str, boxes: Int, price: Money = 10, order: Str = "PO-7") {
   tab.click("Key")
   tab.type("Invoice number", number)
-  tab.type("Printed total", "{boxes * 10}")
-  tab.paste(css("[role=grid]"), "PO-7\tGLUE\t{boxes}\tbox\t10")
+  tab.type("Printed total", "{price * boxes}")
+  tab.paste(css("[role=grid]"), "{order}\tGLUE\t{boxes}\tbox\t{price}")
   tab.click("Post invoice")
+}
+
+pub fn open_invoice(tab: BrowserTab, number: Str) {
+  tab.click("Invoices")
+  tab.click(number)
+}
+
+// Fills in a credit note's form for its invoice's first line, and doesn't save it.
+pub fn type_credit(tab: BrowserTab, number: Str, amount: Str, quantity: Str = "", unit: Str = "box") {
+  tab.type("Credit note number", number)
+  tab.type("Printed total", amount)
+  tab.type("Quantity 1", quantity)
+  tab.type("Unit 1", unit)
+  tab.type("Amount 1", amount)
+}
+
+pub fn credit(tab: BrowserTab, invoice: Str, number: Str, amount: Str, quantity: Str = "", unit: Str = "box") {
+  open_invoice(tab, invoice)
+  tab.click("Enter a credit note")
+  type_credit(tab, number, amount, quantity: quantity, unit: unit)
+  tab.click("Save credit note")
+}
+
+// The totals with their names, since some only show when there's any.
+pub fn figures(tab: BrowserTab, within: Str = ".card") -> Text {
+  tab.texts(css("{within} .totals dl > div")).join(", ")
+}
+
+pub fn figures_of(tab: BrowserTab, invoice: Str) -> Text {
+  open_invoice(tab, invoice)
+  figures(tab)
 }
 
 // What's invoiced, paid (if anything is), payable and held, over all the books.

@@ -6,6 +6,7 @@ import widgets/shortcuts { Listener, Palette }
 import widgets/toasts { ToastList }
 import ./commands { run }
 import ./parts/books_dialog { BooksDialog }
+import ./parts/credit_dialog { CreditDialog }
 import ./parts/delivery_dialog { DeliveryDialog }
 import ./parts/help { Help }
 import ./parts/order_dialog { OrderDialog }
@@ -106,6 +107,12 @@ view Overlays() {
       on.close={commands.close_overlay()}
     />
     some(:delivery(id)) => <DeliveryDialog corrects={id} on.close={commands.close_overlay()}/>
+    some(:credit(id, invoice, corrects)) => <CreditDialog
+      id={id}
+      invoice={invoice}
+      corrects={corrects}
+      on.close={commands.close_overlay()}
+    />
     some(:new_order(number)) => <OrderDialog
       number={number}
       is_new={true}

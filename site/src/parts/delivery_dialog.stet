@@ -208,7 +208,7 @@ view TallyRow(item: Item, stock: Stock, edit tally: Tally) {
   </div>
 }
 
-view Clearances(cleared: [Clearance]) {
+pub view Clearances(cleared: [Clearance]) {
   <div class="alert" class.success={cleared.any(it => it.amount > 0)} role="status">
     <ul class="clearances">
       if cleared.is_empty() { <li>"This changes no hold on a posted invoice."</li> }

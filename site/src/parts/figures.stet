@@ -1,5 +1,6 @@
 // Small pieces that several screens show in the same way.
 import extra/data_table { Query }
+import ../rules/books { Standing }
 import ../rules/money { Money, dollars }
 import ../rules/verdict { Reason }
 
@@ -31,25 +32,44 @@ pub fn share(part: Int, whole: Int) -> F64 {
   if whole <= 0 { 0.0 } else { (F64(part) * 10_000.0 / F64(whole)).round() / 100.0 }
 }
 
-// What has been invoiced, split by what has become of it.
-pub view Totals(paid: Money, due: Money, held: Money) {
-  live whole = paid + due + held
+// What has been invoiced, split by what has become of it. What's owed back is part of `paid`.
+pub view Totals(paid: Money, due: Money, held: Money, credited: Money = 0, owed_back: Money = 0) {
+  live whole = credited + paid - owed_back + due + held
 
   <div class="totals">
     <dl>
       <div><dt>"Invoiced"</dt><dd>{dollars(@whole)}</dd></div>
+      if credited > 0 {
+        <div class="credited"><dt>"Credited"</dt><dd>{dollars(credited)}</dd></div>
+      }
       if paid > 0 {
         <div class="paid"><dt>"Paid"</dt><dd>{dollars(paid)}</dd></div>
       }
       <div class="due"><dt>"Payable now"</dt><dd>{dollars(due)}</dd></div>
       <div class="held"><dt>"Held"</dt><dd>{dollars(held)}</dd></div>
+      if owed_back > 0 {
+        <div><dt>"Owed back"</dt><dd class="danger">{dollars(owed_back)}</dd></div>
+      }
     </dl>
     <div class="bar" aria-hidden="true">
-      <span class="paid" style.width="{share(paid.units, @whole.units)}%"></span>
+      if credited > 0 {
+        <span class="credited" style.width="{share(credited.units, @whole.units)}%"></span>
+      }
+      <span class="paid" style.width="{share((paid - owed_back).units, @whole.units)}%"></span>
       <span class="due" style.width="{share(due.units, @whole.units)}%"></span>
       <span class="held" style.width="{share(held.units, @whole.units)}%"></span>
     </div>
   </div>
+}
+
+pub view StandingTotals(standing: Standing) {
+  <Totals
+    paid={standing.paid}
+    due={standing.due()}
+    held={standing.verdict.held()}
+    credited={standing.verdict.credited()}
+    owed_back={standing.owed_back()}
+  />
 }
 
 // For a short table that has no footer to turn its pages with.

@@ -19,6 +19,7 @@ pub data LineRow {
   price: Text,
   pieces: Int? = none,
   amount: Money? = none,
+  credited: Money? = none,
   payable: Money? = none,
   held: Money? = none,
   name: Text = "",
@@ -46,6 +47,7 @@ pub fn LineRow.of(
   LineRow {
     ..row,
     amount: judged.line.amount(),
+    credited: judged.credited,
     payable: judged.payable,
     held: judged.held(),
     reasons: judged.holds.map(hold => hold.reason),
@@ -58,8 +60,8 @@ pub fn LineRow.keyed(self) -> KeyedLine {
 }
 
 // Lines stay in the paper's order, so no column sorts.
-pub fn line_columns() -> List<Column> {
-  [
+pub fn line_columns(is_credited: Bool = false) -> List<Column> {
+  columns: List<Column> = [
     column("order", Field.order.label, sortable: false),
     column("item", Field.item.label, sortable: false),
     column("quantity", Field.quantity.label, sortable: false, numeric: true),
@@ -67,10 +69,12 @@ pub fn line_columns() -> List<Column> {
     column("price", Field.price.label, sortable: false, numeric: true),
     column("pieces", "Pieces", sortable: false, cell_class: "worked"),
     column("amount", "Amount", sortable: false, cell_class: "worked"),
+    column("credited", "Credited", sortable: false, cell_class: "worked"),
     column("payable", "Payable", sortable: false, cell_class: "worked"),
     column("held", "Held", sortable: false, cell_class: "worked"),
     column("match", "Match", cell_class: "worked", has_data: false),
   ]
+  columns.filter(it => is_credited or it.field != "credited")
 }
 
 pub view LineCell(row: LineRow, field: Str) {
@@ -81,6 +85,7 @@ pub view LineCell(row: LineRow, field: Str) {
     }
     "pieces" => if row.pieces is some(pieces) { {pieces.with_commas()} }
     "amount" => if row.amount is some(amount) { <Amount amount={amount}/> }
+    "credited" => if row.credited is some(amount) { <Amount amount={amount}/> }
     "payable" => if row.payable is some(amount) { <Amount amount={amount} tone="success"/> }
     "held" => if row.held is some(amount) { <Amount amount={amount} tone="warning"/> }
     "match" => <Match row={row}/>
@@ -97,6 +102,8 @@ view Match(row: LineRow) {
     </span>
   } else if row.overcharge > 0 {
     <span class="badge primary">"{dollars(row.overcharge)} over, tolerated"</span>
+  } else if row.credited is some(credited) and credited > 0 and credited == row.amount {
+    <span class="badge">"Credited"</span>
   } else if row.amount is not none {
     <span class="badge success"><Icon name={icons.check}/>"Matched"</span>
   }

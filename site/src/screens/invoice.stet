@@ -4,12 +4,15 @@ import router
 import extra/data_table
 import widgets/dialog
 import ../acts
+import ../commands
 import ../layout { Layout }
-import ../parts/figures { Missing, Totals, every_row }
+import ../parts/credit_notes { CreditNotes }
+import ../parts/figures { Missing, StandingTotals, every_row }
 import ../parts/holds { DuplicateAlert }
 import ../parts/line_rows { LineCell, LineRow, line_columns }
 import ../parts/workings { Workings }
 import ../rules/books { Standing }
+import ../rules/changes { refuse_if_credited }
 import ../rules/draft { Draft, KeyedLine }
 import ../rules/journal { Release }
 import ../rules/money { dollars }
@@ -41,8 +44,9 @@ view Posted(standing: Standing) {
   <section class="card stack">
     <DuplicateAlert ledger={store.books.ledger} verdict={@verdict}/>
     <Lines verdict={@verdict} chosen={edit @chosen}/>
-    <Totals paid={standing.paid} due={standing.due()} held={@verdict.held()}/>
+    <StandingTotals standing={standing}/>
   </section>
+  if @verdict.credited() > 0 { <CreditNotes id={@verdict.id} invoice={@invoice}/> }
   <Workings
     ledger={store.books.ledger}
     verdict={@verdict}
@@ -56,7 +60,8 @@ view Lines(verdict: Verdict, edit chosen: Size) {
     LineRow.of(at, KeyedLine.of(verdict.lines[at].line), store.journal.orders, verdict.lines[at])
   })
 
-  live table = data_table.table(@rows, row => "{row.position}", line_columns(), query: every_row())
+  live columns = line_columns(is_credited: verdict.credited() > 0)
+  live table = data_table.table(@rows, row => "{row.position}", @columns, query: every_row())
 
   <data_table.Table table={@table} label="Invoice lines" class="posted-lines">
     view cell(row, field) {
@@ -93,6 +98,9 @@ view Actions(standing: Standing) {
     <button class="ghost" on.click={correct(standing.verdict)}>
       <Icon name={icons.pencil}/>"Correct"
     </button>
+    <button class="ghost" aria-keyshortcuts="Alt+C" on.click={commands.run(:new_credit)}>
+      <Icon name={icons.file_minus}/>"Enter a credit note"
+    </button>
     if standing.verdict.suspicion is some(dismissed) {
       <button on.click={release(@number, Release { invoice: @id, dismissed })}>
         "Not a duplicate"
@@ -121,6 +129,7 @@ action release(number: Text, decision: Release) {
 action correct(verdict: Verdict) {
   skip if running
 
+  refuse_if_credited(store.journal, verdict.id) catch refusal { return acts.show_refusal(refusal) }
   if store.draft.corrects != verdict.id {
     if not await acts.may_replace_draft() { return }
     store.set_draft(Draft.of(verdict.invoice, verdict.id), "opening {verdict.invoice.number}")

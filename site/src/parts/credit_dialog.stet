@@ -1,0 +1,176 @@
+// Enters or corrects a credit note, and shows the figures that it would leave.
+import widgets/toasts
+import ../rules/books { Standing }
+import ../rules/changes { Change, foresee }
+import ../rules/credit_form { CreditForm, CreditRow }
+import ../rules/delivery_form { Clearance, clearances }
+import ../rules/documents { BoxSize, CreditNote, Invoice, Line }
+import ../rules/ledger { box_size_of }
+import ../rules/money { dollars }
+import ../rules/refusal { Refusal, Slip, refuse_if_changed }
+import ../rules/wording { rate_text }
+import ../store
+import ./delivery_dialog { Clearances }
+import ./figures { ReasonBadge, StandingTotals }
+import ./form_dialog { FormDialog }
+
+// `others` are the other invoices that would have more or less payable.
+type Preview = blank | refused(message: Text) | figures(standing: Standing, others: List<Clearance>)
+
+// `invoice` is the invoice `id` as it was when this opened. `corrects` is the id of a credit note
+// that has been entered already.
+pub view CreditDialog(id: Int, invoice: Invoice, corrects: Int?, on.close) {
+  var opened = saved(corrects)
+  var entry =
+    @opened.map(note => CreditForm.of(note, invoice)) else CreditForm.blank(invoice, store.today())
+  var untouched = @entry
+  var problem = ""
+  live foreseen = preview(@entry, id, invoice, corrects)
+
+  fn commit(change: Change, deed: Str, news: Str) {
+    refuse_if_changed(@opened, saved(corrects))
+    refuse_if_changed(invoice, store.journal.invoice(id))
+    store.commit(change, deed)
+    toasts.show(news, kind: :success)
+    on.close()
+  }
+
+  fn save() {
+    _ = {
+      note = @entry.note(id)
+      commit(change_for(note, corrects), "entering {note.number}", "Entered {note.number}.")
+    } catch e {
+      @problem = match e {
+        Slip(slip) => slip.message
+        Refusal(refusal) => refusal.message()
+      }
+    }
+  }
+
+  fn remove(note: Int) {
+    number = copy @untouched.number
+    commit(:remove(note), "removing {number}", "Removed {number}.") catch refusal {
+      @problem = refusal.message()
+    }
+  }
+
+  <FormDialog label="Credit note" has_changes={@entry != @untouched} on.close={on.close()}>
+    <form on.submit={save()} on.input={@problem = ""}>
+      <h2>
+        if corrects is none { "Enter a credit note" } else { "Correct a credit note" }
+        " on {invoice.number}"
+      </h2>
+      <div class="fields">
+        <label>"Credit note number" <input autocomplete="off" value={edit @entry.number}/></label>
+        <label>"Date" <input type="date" value={edit @entry.date}/></label>
+        <label>
+          "Printed total"
+          <input class="numeric" inputmode="decimal" autocomplete="off" value={edit @entry.total}/>
+        </label>
+      </div>
+      <div class="field-rows tallies">
+        <div class="headings" aria-hidden="true">
+          <span>"Line"</span><span>"Quantity, if any"</span><span>"Unit"</span><span>"Amount"</span>
+        </div>
+        for position, line in invoice.lines key position {
+          <RowFields
+            number={position + 1}
+            line={line}
+            box_size={box_size_of(store.books.ledger.accounts, invoice.supplier, line)}
+            row={edit @entry.rows[position]}
+          />
+        }
+      </div>
+      if @problem.is_empty() {
+        <Foreseen preview={@foreseen}/>
+      } else {
+        <p class="alert danger" role="alert">{@problem}</p>
+      }
+      <footer>
+        if corrects is some(note) {
+          <button type="button" class="ghost remove" on.click={remove(note)}>
+            "Remove credit note"
+          </button>
+        }
+        <button type="button" class="ghost" on.click={on.close()}>"Cancel"</button>
+        <button class="primary">"Save credit note"</button>
+      </footer>
+    </form>
+  </FormDialog>
+}
+
+fn saved(id: Int?) -> CreditNote? { store.journal.credit_note(try id) }
+
+fn change_for(note: CreditNote, corrects: Int?) -> Change {
+  if corrects is some(id) { :correct(id, :credit(note)) } else { :enter(:credit(note)) }
+}
+
+// This needs only the rows, so the figures show before the printed total has been keyed.
+fn preview(entry: CreditForm, id: Int, invoice: Invoice, corrects: Int?) -> Preview {
+  if store.journal.invoice(id) != invoice { return :refused(Refusal.changed_elsewhere.message()) }
+  lines = entry.lines() catch _ { return :blank }
+  if lines.is_empty() { return :blank }
+  date = entry.date else store.opened_on
+  note = CreditNote { invoice: id, number: entry.number.trim(), date, lines }
+  after = foresee(store.journal, change_for(note, corrects)) catch refusal {
+    return :refused(refusal.message())
+  }
+
+  :figures(after.standings[id], clearances(store.books, after).filter(it => it.id != id))
+}
+
+view RowFields(number: Int, line: Line, box_size: BoxSize?, edit row: CreditRow) {
+  <div>
+    <span>
+      "{number}. " <span class="code">{line.item}</span> " on {line.order}"
+      <small class="muted">
+        "{line.quantity.with_commas()} at {rate_text(line.price, line.unit)}, {dollars(line.amount())}"
+      </small>
+    </span>
+    <input
+      class="numeric"
+      inputmode="numeric"
+      autocomplete="off"
+      aria-label="Quantity {number}"
+      value={edit @row.quantity}
+    />
+    <select aria-label="Unit {number}" value={edit @row.unit}>
+      if box_size is some(size) {
+        <option value="box">"boxes of {size}"</option>
+        <option value="piece">"pieces"</option>
+      } else {
+        <option value={line.unit.name}>
+          if line.unit == :box { "boxes" } else { "pieces" }
+        </option>
+      }
+    </select>
+    <input
+      class="numeric"
+      inputmode="decimal"
+      autocomplete="off"
+      aria-label="Amount {number}"
+      value={edit @row.amount}
+    />
+  </div>
+}
+
+view Foreseen(preview: Preview) {
+  match preview {
+    :blank => <p class="muted">"Key an amount to see what it would leave."</p>
+    :refused(message) => <p class="alert warning" role="status">{message}</p>
+    :figures(standing, others) => {
+      <div class="stack foreseen" role="status">
+        <h3>"Once it’s saved"</h3>
+        <StandingTotals standing={standing}/>
+        if standing.verdict.held() > 0 {
+          <span class="badges">
+            for reason in standing.verdict.reasons() key reason.name {
+              <ReasonBadge reason={reason}/>
+            }
+          </span>
+        }
+      </div>
+      if not others.is_empty() { <Clearances cleared={others}/> }
+    }
+  }
+}
