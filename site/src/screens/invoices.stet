@@ -1,7 +1,7 @@
 // Every invoice that has been posted.
 import fields
 import time { Date }
-import extra/data_table { DataTable, column }
+import extra/data_table { Column, DataTable, column }
 import ../layout { Layout }
 import ../parts/figures { Amount, ReasonBadge, Totals }
 import ../rules/books { Standing }
@@ -14,9 +14,11 @@ pub data InvoiceRow {
   supplier: Text,
   date: Date,
   total: Money,
+  credited: Money,
   paid: Money,
   due: Money,
   held: Money,
+  owed_back: Money,
   status: Text,
 }
 
@@ -30,13 +32,19 @@ fn row_of(standing: Standing) -> InvoiceRow {
     supplier: verdict.invoice.supplier,
     date: verdict.invoice.date,
     total: verdict.invoice.total(),
+    credited: verdict.credited(),
     paid: standing.paid,
     due: standing.due(),
     held: verdict.held(),
+    owed_back: standing.owed_back(),
     status: if verdict.held() > 0 {
       "Held"
     } else if standing.due() > 0 {
       "Ready to pay"
+    } else if standing.owed_back() > 0 {
+      "Owed back"
+    } else if standing.paid == 0 and verdict.credited() > 0 {
+      "Credited"
     } else {
       "Paid"
     },
@@ -48,18 +56,24 @@ pub fn invoice_rows() -> List<InvoiceRow> {
   store.books.standings.map((_, it) => row_of(it)).reversed()
 }
 
-pub view Invoices() at "/invoices" in Layout {
-  live rows = invoice_rows()
-  live columns = [
+fn invoice_columns(is_any_credited: Bool, is_any_owed_back: Bool) -> List<Column> {
+  var columns: List<Column> = [
     column("number", "Invoice"),
     column("supplier", "Supplier", filter: true),
     column("date", "Date"),
     column("total", "Total"),
-    column("paid", "Paid"),
-    column("due", "Payable now"),
-    column("held", "Held"),
-    column("status", "Status", filter: true, cell_class: "wrap"),
   ]
+  if is_any_credited { columns.push(column("credited", "Credited")) }
+  columns += [column("paid", "Paid"), column("due", "Payable now"), column("held", "Held")]
+  if is_any_owed_back { columns.push(column("owed_back", "Owed back")) }
+  columns + [column("status", "Status", filter: true, cell_class: "wrap")]
+}
+
+pub view Invoices() at "/invoices" in Layout {
+  live rows = invoice_rows()
+  live credited = store.books.credited()
+  live owed_back = store.books.owed_back()
+  live columns = invoice_columns(@credited > 0, @owed_back > 0)
   live table = data_table.table(@rows, row => "{row.id}", @columns)
 
   <title>"Invoices · Matchbook"</title>
@@ -67,7 +81,13 @@ pub view Invoices() at "/invoices" in Layout {
     <hgroup><h1>"Invoices"</h1><p>"Each is matched again whenever a delivery comes in."</p></hgroup>
   </header>
   <section class="card">
-    <Totals paid={@rows.sum(row => row.paid)} due={store.books.due()} held={store.books.held()}/>
+    <Totals
+      paid={@rows.sum(row => row.paid)}
+      due={store.books.due()}
+      held={store.books.held()}
+      credited={@credited}
+      owed_back={@owed_back}
+    />
   </section>
   <section class="card">
     <DataTable table={@table} label="Invoices" empty="No invoices have been posted yet.">
@@ -82,9 +102,11 @@ pub view InvoiceCell(row: InvoiceRow, field: Str) {
     "supplier" => "{row.supplier}"
     "date" => "{row.date}"
     "total" => <Amount amount={row.total}/>
+    "credited" => <Amount amount={row.credited}/>
     "paid" => <Amount amount={row.paid}/>
     "due" => <Amount amount={row.due} tone="success"/>
     "held" => <Amount amount={row.held} tone="warning"/>
+    "owed_back" => <Amount amount={row.owed_back} tone="danger"/>
     else => <Status row={row}/>
   }
 }

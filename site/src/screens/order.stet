@@ -79,7 +79,7 @@ view Billed(account: Account) {
             <a class="code" href="/invoices/{id}">{invoice.number}</a>
             <small>"{invoice.date}"</small>
           </div>
-          <Amount amount={charges.sum(charge => charge.terms.line.amount())}/>
+          <Amount amount={charges.sum(charge => charge.terms.amount())}/>
         </li>
       }
     </ul>

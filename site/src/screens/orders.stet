@@ -22,7 +22,7 @@ data OrderRow {
 OrderRow is fields.Fields
 
 fn row_of(account: Account) -> OrderRow {
-  billed = account.charges.sum(charge => charge.terms.line.amount())
+  billed = account.charges.sum(charge => charge.terms.amount())
   OrderRow {
     number: account.order.number,
     supplier: account.order.supplier,
@@ -48,7 +48,10 @@ pub view Orders() at "/orders" in Layout {
 
   <title>"Orders · Matchbook"</title>
   <header>
-    <hgroup><h1>"Orders"</h1><p>"A probable duplicate isn’t counted as billed."</p></hgroup>
+    <hgroup>
+      <h1>"Orders"</h1>
+      <p>"A probable duplicate isn’t counted as billed, and nor is what’s credited."</p>
+    </hgroup>
     <button class="primary" on.click={commands.run(:new_order)}>
       <Icon name={icons.plus}/>"Enter an order"
     </button>
