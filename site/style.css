@@ -159,6 +159,12 @@ button.primary kbd { color: inherit; background: none; border-color: currentColo
 .run li { display: flex; gap: 0.5rem; margin: 0.15rem 0 0 }
 .run li .amount { margin-inline-start: auto }
 
+.sums { margin: 0; padding: 0 }
+.sums li { display: flex; justify-content: space-between; gap: 0.5rem; margin: 0.15rem 0 0 }
+.sums .net { font-weight: 600 }
+.deductions { max-width: 26rem; padding-top: 0.5rem; border-top: 1px solid var(--border) }
+.deductions h3 { margin: 0 0 0.25rem; font-size: 1rem }
+
 .fields { display: grid; grid-template-columns: repeat(auto-fit, minmax(9rem, 1fr)); gap: 0.75rem 1rem }
 .fields :is(label, input, select) { min-width: 0; width: 100%; max-width: none; margin: 0 }
 

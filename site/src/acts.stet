@@ -2,6 +2,7 @@
 import widgets/dialog
 import widgets/toasts
 import ./rules/changes { Change }
+import ./rules/journal { Payment }
 import ./rules/money { dollars }
 import ./rules/refusal { Refusal }
 import ./sample
@@ -21,19 +22,22 @@ pub fn attempt(change: Change, deed: Str, news: Str) -> ignorable Bool {
 pub fn show_refusal(refusal: Refusal) { toasts.show(refusal.message(), kind: :error, duration: 10s) }
 
 pub fn pay(invoices: List<Int>) {
-  amount = invoices.sum(id => store.books.standings.get(id)?.due() else 0)
-  if amount == 0 { return }
+  run = store.run_for(invoices)
+  if run.payments.is_empty() { return }
+  amount = run.amount()
+  deduction = if run.deducted() > 0 { ", after deducting {dollars(run.deducted())}" } else { "" }
   attempt(
     :pay(invoices, store.today()),
     "paying {dollars(amount)}",
-    "Recorded {dollars(amount)} as paid.",
+    "Recorded {dollars(amount)} as paid{deduction}.",
   )
 }
 
-pub fn may_take_back(payments: Str) -> Bool {
+pub fn may_take_back(name: Str, payments: [Payment]) -> Bool {
+  deductions = if payments.any(it => it.amount < 0) { ", and what was deducted will be owed back" } else { "" }
   await dialog.confirm(
-    "Take back {payments}?",
-    "Do this only if the money never went. These amounts will be payable again.",
+    "Take back {name}?",
+    "Do this only if the money never went. These amounts will be payable again{deductions}.",
     accept: "Take it back",
     is_destructive: true,
   )

@@ -92,6 +92,7 @@ action retrace(direction: store.Direction, verb: Text) {
   skip if running
 
   lost = store.payments_lost_by(direction)
-  if lost > 0 and not await acts.may_take_back("{dollars(lost)} of payments") { return }
+  name = "{dollars(lost.sum(payment => payment.amount))} of payments"
+  if not lost.is_empty() and not await acts.may_take_back(name, lost) { return }
   if store.retrace(direction) is some(deed) { toasts.show("{verb} {deed}.", duration: 3s) }
 }

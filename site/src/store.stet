@@ -8,8 +8,8 @@ import ./rules/books { Books }
 import ./rules/changes { Change, apply }
 import ./rules/documents { Delivery }
 import ./rules/draft { Draft }
-import ./rules/journal { Journal }
-import ./rules/money { Money }
+import ./rules/journal { Journal, Payment }
+import ./rules/runs { Run }
 import ./rules/trial { posting }
 import ./sample
 
@@ -59,6 +59,9 @@ pub fn read_journal(text: Str) -> Journal? {
 pub fn unreadable_text() -> Text? {
   Storage.get(:unsent, if @is_unreadable { "journal" } else { "journal.unread" })
 }
+
+// The run that paying these invoices would record.
+pub fn run_for(invoices: [Int]) -> Run { Run(@books, invoices, @journal.next_id, @opened_on) }
 
 // Fails with a Refusal if the books won't take the change.
 pub fn commit(change: Change, deed: Str, dismissed: [Delivery] = []) {
@@ -110,11 +113,11 @@ pub fn retrace(direction: Direction) -> Text? {
   deed
 }
 
-// How much that's now recorded as paid would no longer be.
-pub fn payments_lost_by(direction: Direction) -> Money {
+// The payments and deductions that are now recorded, and would no longer be.
+pub fn payments_lost_by(direction: Direction) -> List<Payment> {
   var steps = copy @history
-  kept = Set.of((step(edit steps, snapshot(), direction) else return 0).journal.payments)
-  @journal.payments.sum(payment => if kept.has(payment) { 0 } else { payment.amount })
+  kept = Set.of((step(edit steps, snapshot(), direction) else return []).journal.payments)
+  @journal.payments.filter(payment => not kept.has(payment))
 }
 
 fn step(edit steps: History<Snapshot>, take state: Snapshot, direction: Direction) -> Snapshot? {

@@ -4,6 +4,7 @@ import ./helpers { acme_invoice, credit_note, glove_delivery, glove_line, glove_
 import ./journal { Release }
 import ./ledger { Suspicion }
 import ./money { Money }
+import ./runs { Debt, debts_of }
 
 fn boxes(number: Str, day: Int, quantity: Quantity) -> Event {
   :invoice(acme_invoice(number, day, [glove_line(quantity, :box, 20)]))
@@ -351,9 +352,10 @@ test "a run deducts from the invoice that was first posted, however its supplier
   apply(edit journal, :enter(:delivery(glove_delivery("DN-2", 5, 10))))
   shouted = Invoice { ..acme_invoice("A-3", 20, [glove_line(1, :box, 20)]), supplier: "ACME." }
   apply(edit journal, :enter(:invoice(shouted)))
+  expect debts_of(Books.of(journal)) == [Debt { supplier: "Acme", amount: 23 }]
   apply(edit journal, :pay([8], march(21)))
   expect rows_of_last_run(journal) == [("A-3", 20), ("A-1", -8), ("A-2", -12)]
-  expect Books.of(journal).owed_back() == 3
+  expect debts_of(Books.of(journal)) == [Debt { supplier: "Acme", amount: 3 }]
 }
 
 test "a deduction can't be taken back once its credit note has gone and it has been paid again" {

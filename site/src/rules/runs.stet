@@ -58,6 +58,8 @@ pub fn runs_of(payments: [Payment]) -> List<Run> {
 
 pub fn Run.amount(self) -> Money { @payments.sum(payment => payment.amount) }
 
+pub fn Run.deducted(self) -> Money { @payments.sum(payment => max(0, -payment.amount)) }
+
 pub fn Run.csv(self) -> Text {
   var out = csv.Writer.for_people(',')
   out.write_row(["Date", "Supplier", "Invoice", "Amount"])
@@ -66,4 +68,18 @@ pub fn Run.csv(self) -> Text {
   }
 
   out.take_text()
+}
+
+// What one supplier owes back, however its invoices spell its name.
+pub data Debt { supplier: Text, amount: Money = 0 }
+
+pub fn debts_of(books: Books) -> List<Debt> {
+  var debts = Map<Text, Debt>()
+  for _, standing in books.standings {
+    if standing.owed_back() == 0 { continue }
+    supplier = standing.verdict.invoice.supplier
+    debts.get_or_insert(name_key(supplier), Debt { supplier }).amount += standing.owed_back()
+  }
+
+  debts.values()
 }

@@ -7,6 +7,7 @@ import ../acts
 import ../commands
 import ../layout { Layout }
 import ../parts/credit_notes { CreditNotes }
+import ../parts/deductions { Deductions }
 import ../parts/figures { Missing, StandingTotals, every_row }
 import ../parts/holds { DuplicateAlert }
 import ../parts/line_rows { LineCell, LineRow, line_columns }
@@ -16,6 +17,7 @@ import ../rules/changes { refuse_if_credited }
 import ../rules/draft { Draft, KeyedLine }
 import ../rules/journal { Release }
 import ../rules/money { dollars }
+import ../rules/runs { Run }
 import ../rules/verdict { Verdict }
 import ../store
 
@@ -31,6 +33,7 @@ view Posted(standing: Standing) {
   var chosen: Size = 0
   live verdict = standing.verdict
   live invoice = standing.verdict.invoice
+  live run = store.run_for([@verdict.id])
   live line = @invoice.lines.get(@chosen) else @invoice.lines.first()
 
   <title>"{@invoice.number} · Matchbook"</title>
@@ -39,12 +42,13 @@ view Posted(standing: Standing) {
       <h1>"Invoice {@invoice.number}"</h1>
       <p>"{@invoice.supplier}, {@invoice.date}"</p>
     </hgroup>
-    <Actions standing={standing}/>
+    <Actions standing={standing} run={@run}/>
   </header>
   <section class="card stack">
     <DuplicateAlert ledger={store.books.ledger} verdict={@verdict}/>
     <Lines verdict={@verdict} chosen={edit @chosen}/>
     <StandingTotals standing={standing}/>
+    <Deductions title="If you record this as paid" run={@run}/>
   </section>
   if @verdict.credited() > 0 { <CreditNotes id={@verdict.id} invoice={@invoice}/> }
   <Workings
@@ -81,7 +85,7 @@ view Lines(verdict: Verdict, edit chosen: Size) {
   </data_table.Table>
 }
 
-view Actions(standing: Standing) {
+view Actions(standing: Standing, run: Run) {
   live id = standing.verdict.id
   live number = standing.verdict.invoice.number
 
@@ -110,7 +114,7 @@ view Actions(standing: Standing) {
         if standing.due() == 0 {
           "Nothing to pay"
         } else {
-          "Record {dollars(standing.due())} as paid"
+          "Record {dollars(run.amount())} as paid"
         }
       </button>
     }

@@ -4,9 +4,10 @@ import icons { Icon }
 import extra/data_table { column }
 import ../acts
 import ../layout { Layout }
+import ../parts/deductions { Debts, Deductions }
 import ../parts/figures { Amount, every_row }
 import ../rules/money { dollars }
-import ../rules/runs { Run, runs_of }
+import ../rules/runs { Run, debts_of, runs_of }
 import ../store
 import ./invoices { InvoiceCell, invoice_rows }
 
@@ -28,6 +29,9 @@ pub view Payments() at "/payments" in Layout {
     selectable: true,
   )
   live ticked = @table.selected_rows()
+  live whole_run = store.run_for(@rows.map(row => row.id))
+  live ticked_run = store.run_for(@ticked.map(row => row.id))
+  live debts = debts_of(store.books)
 
   // The ticked invoices have a button of their own, or a double click would go on to pay the rest.
   fn pay(chosen: List<Int>) {
@@ -44,7 +48,7 @@ pub view Payments() at "/payments" in Layout {
       if @rows.is_empty() {
         "Nothing to pay"
       } else {
-        "Record all {dollars(store.books.due())} as paid"
+        "Record all {dollars(@whole_run.amount())} as paid"
       }
     </button>
   </header>
@@ -60,7 +64,7 @@ pub view Payments() at "/payments" in Layout {
           if @ticked.is_empty() {
             "Tick to pay only some"
           } else {
-            "Record the ticked {dollars(@ticked.sum(row => row.due))}"
+            "Record the ticked {dollars(@ticked_run.amount())}"
           }
         </button>
       </div>
@@ -72,11 +76,24 @@ pub view Payments() at "/payments" in Layout {
         view cell(row, field) { <InvoiceCell row={row} field={field}/> }
       </data_table.Table>
     </section>
-    <section class="card stack">
-      <h2>"Paid"</h2>
-      if store.journal.payments.is_empty() { <p class="muted">"No payment has been recorded."</p> }
-      for run in runs_of(store.journal.payments) { <PaidRun run={run}/> }
-    </section>
+    <div class="stack">
+      if not @debts.is_empty() {
+        <section class="card stack">
+          <h2>"Owed back"</h2>
+          <p class="muted">"It’s deducted from the next run that pays that supplier."</p>
+          <Debts debts={@debts}/>
+          <Deductions title="If you record the ticked" run={@ticked_run}/>
+          <Deductions title="If you record all" run={@whole_run}/>
+        </section>
+      }
+      <section class="card stack">
+        <h2>"Paid"</h2>
+        if store.journal.payments.is_empty() {
+          <p class="muted">"No payment has been recorded."</p>
+        }
+        for run in runs_of(store.journal.payments) { <PaidRun run={run}/> }
+      </section>
+    </div>
   </div>
 }
 
@@ -93,11 +110,7 @@ view PaidRun(run: Run) {
       >
         <Icon name={icons.download}/>"CSV"
       </button>
-      <button
-        class="ghost small"
-        aria-label="Take back {@name}"
-        on.click={take_back(run.id, @name)}
-      >
+      <button class="ghost small" aria-label="Take back {@name}" on.click={take_back(run, @name)}>
         "Take back"
       </button>
     </div>
@@ -113,10 +126,10 @@ view PaidRun(run: Run) {
   </div>
 }
 
-action take_back(run: Int, name: Text) {
+action take_back(run: Run, name: Text) {
   skip if running
 
-  if await acts.may_take_back(name) {
-    acts.attempt(:cancel_run(run), "taking back {name}", "Took back {name}.")
+  if await acts.may_take_back(name, run.payments) {
+    acts.attempt(:cancel_run(run.id), "taking back {name}", "Took back {name}.")
   }
 }

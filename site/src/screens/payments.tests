@@ -1,5 +1,10 @@
-import test_tabs { css, in_row, open_tab, role }
-import ../helpers { rows, totals }
+import csv
+import test_tabs { BrowserTab, css, in_row, open_tab, role }
+import ../helpers {
+  backup_of, credit, deliver, figures, figures_of, glue_order, last_toast, open_invoice,
+  open_orders, post_glue, restore_from, rows, totals,
+}
+import ../rules/documents { Order }
 
 with test_tabs
 
@@ -50,4 +55,144 @@ test "what one tab has paid, another can't pay again" {
   second.click("00418")
   first.click("Record all $2,492.40 as paid")
   expect second.is_disabled("Nothing to pay")
+}
+
+fn pay_all(tab: BrowserTab, amount: Str) {
+  tab.click("Payments")
+  tab.click("Record all {amount} as paid")
+}
+
+fn debts(tab: BrowserTab) -> List<Text> {
+  tab.click("Payments")
+  tab.texts(css(".debts li"))
+}
+
+fn deductions(tab: BrowserTab) -> List<Text> { tab.texts(css(".deductions :is(h3, li)")) }
+
+// Returns why that was refused, if it was.
+fn correct_rejects(tab: BrowserTab, pieces: Int) -> List<Text> {
+  tab.click("Deliveries")
+  tab.click("DN-1")
+  tab.type("GLUE rejected", "{pieces}")
+  tab.click("Save delivery")
+  refusal = tab.texts(css("dialog [role=alert]"))
+  if not refusal.is_empty() { tab.click("Cancel") }
+  refusal
+}
+
+fn paid_in_full(orders: List<Order>) -> BrowserTab {
+  tab = open_orders(orders)
+  for order in orders { deliver(tab, "DN-1", 10, order: order.number) }
+  post_glue(tab, "A-1", 10)
+  pay_all(tab, "$100.00")
+  tab
+}
+
+test "pieces found bad after payment are credited, rejected and set against their replacements" {
+  tab = paid_in_full([glue_order("PO-7")])
+  paid = "$100.00 has been paid on A-1, and this would leave only"
+  expect correct_rejects(tab, 24) == ["{paid} $80.00 payable."]
+  credit(tab, "A-1", "CN-1", "20", quantity: "2")
+  expect figures(tab)
+    == "Invoiced $100.00, Credited $20.00, Paid $100.00, Payable now $0.00, Held $0.00, Owed back $20.00"
+  expect debts(tab) == ["Acme owes $20.00"] and tab.is_disabled("Nothing to pay")
+
+  expect correct_rejects(tab, 24).is_empty()
+  expect correct_rejects(tab, 36) == ["{paid} $70.00 payable."]
+  open_invoice(tab, "A-1")
+  tab.click("CN-1")
+  tab.click("Remove credit note")
+  expect tab.texts(css("dialog [role=alert]")) == ["{paid} $80.00 payable."]
+  tab.click("Cancel")
+
+  deliver(tab, "DN-2", 2)
+  post_glue(tab, "A-2", 2)
+  pay_all(tab, "$0.00")
+  expect last_toast(tab) == "Recorded $0.00 as paid, after deducting $20.00."
+  expect tab.texts(css(".run h3")) == ["$0.00 on 2027-03-01", "$100.00 on 2027-03-01"]
+  expect tab.texts(css(".run li")) == ["A-2 Acme $20.00", "A-1 Acme −$20.00", "A-1 Acme $100.00"]
+  expect debts(tab).is_empty()
+  tab.click("Invoices")
+  expect figures(tab)
+    == "Invoiced $120.00, Credited $20.00, Paid $100.00, Payable now $0.00, Held $0.00"
+}
+
+test "a supplier's debt is deducted as far as each run goes, and comes back with a run" {
+  orders: List<Order> = [
+    glue_order("PO-7"),
+    glue_order("PO-8"),
+    Order { ..glue_order("PO-9"), supplier: "Apex" },
+  ]
+  var tab = paid_in_full(orders)
+  credit(tab, "A-1", "CN-1", "30", quantity: "3")
+  post_glue(tab, "A-2", 1, order: "PO-8")
+  post_glue(tab, "A-3", 5, order: "PO-8")
+  post_glue(tab, "X-1", 4, order: "PO-9")
+  expect debts(tab) == ["Acme owes $30.00"] and tab.is_enabled("Record all $70.00 as paid")
+  for number in ["A-2", "X-1"] { tab.click(in_row(number, role(:checkbox))) }
+  expect deductions(tab) == [
+    "If you record the ticked",
+    "Payable now $50.00",
+    "Owed back on A-1 Acme −$10.00",
+    "To send $40.00",
+    "If you record all",
+    "Payable now $100.00",
+    "Owed back on A-1 Acme −$30.00",
+    "To send $70.00",
+  ]
+  tab.click("Record the ticked $40.00")
+  expect debts(tab) == ["Acme owes $20.00"]
+
+  backup = backup_of(tab)
+  tab = open_tab("/", browser: "laptop")
+  restore_from(tab, backup)
+  expect debts(tab) == ["Acme owes $20.00"]
+  tab.click("Download $40.00 on 2027-03-01")
+  expect csv.rows(tab.downloads()[0].text(), ',')[1..].map(row => row.join(","))
+    == ["2027-03-01,Acme,A-2,10.00", "2027-03-01,Acme,A-1,-10.00", "2027-03-01,Apex,X-1,40.00"]
+
+  open_invoice(tab, "A-3")
+  expect deductions(tab)[1..]
+    == ["Payable now $50.00", "Owed back on A-1 Acme −$20.00", "To send $30.00"]
+  tab.click("Record $30.00 as paid")
+  expect debts(tab).is_empty()
+
+  tab.click("Take back $100.00 on 2027-03-01")
+  tab.click("Take it back")
+  expect last_toast(tab).starts_with("This would leave −$30.00 paid on A-1.")
+    and tab.count(css(".run")) == 3
+  tab.click("Take back $30.00 on 2027-03-01")
+  tab.click("Take it back")
+  expect debts(tab) == ["Acme owes $20.00"]
+  expect figures_of(tab, "A-3") == "Invoiced $50.00, Payable now $50.00, Held $0.00"
+}
+
+// Acme owes $30 back on A-1, and has A-2 for $20 to be paid.
+fn owing() -> BrowserTab {
+  tab = paid_in_full([glue_order("PO-7"), glue_order("PO-8")])
+  credit(tab, "A-1", "CN-1", "30", quantity: "3")
+  post_glue(tab, "A-2", 2)
+  tab
+}
+
+test "Undo asks before it takes back a run that came to nothing" {
+  tab = owing()
+  pay_all(tab, "$0.00")
+  tab.press("ctrl+z")
+  expect tab.is_visible("Take back $0.00 of payments?")
+  expect tab.has_text(css("dialog"), "what was deducted will be owed back")
+  tab.click("Take it back")
+  expect debts(tab) == ["Acme owes $30.00"]
+}
+
+test "what one tab has deducted, another can't deduct again" {
+  first = owing()
+  post_glue(first, "A-3", 3, order: "PO-8")
+  second = open_tab("/invoices")
+  second.click("A-3")
+  expect second.is_enabled("Record $0.00 as paid")
+  open_invoice(first, "A-2")
+  first.click("Record $0.00 as paid")
+  second.click("Record $20.00 as paid")
+  expect debts(first).is_empty()
 }
