@@ -19,7 +19,9 @@ pub fn attempt(change: Change, deed: Str, news: Str) -> ignorable Bool {
   true
 }
 
-pub fn show_refusal(refusal: Refusal) { toasts.show(refusal.message(), kind: :error, duration: 10s) }
+pub fn show_refusal(refusal: Refusal) {
+  toasts.show(refusal.message(), kind: :error, duration: 10s)
+}
 
 pub fn pay(invoices: List<Int>) {
   run = store.run_for(invoices)
@@ -34,7 +36,12 @@ pub fn pay(invoices: List<Int>) {
 }
 
 pub fn may_take_back(name: Str, payments: [Payment]) -> Bool {
-  deductions = if payments.any(it => it.amount < 0) { ", and what was deducted will be owed back" } else { "" }
+  deductions = if payments.any(it => it.amount < 0) {
+    ", and what was deducted will be owed back"
+  } else {
+    ""
+  }
+
   await dialog.confirm(
     "Take back {name}?",
     "Do this only if the money never went. These amounts will be payable again{deductions}.",

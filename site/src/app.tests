@@ -4,7 +4,16 @@ with test_tabs
 
 test "every screen fits a phone" {
   tab = open_tab(
-    each("/", "/invoices", "/invoices/9", "/deliveries", "/orders", "/orders/PO-1041", "/payments")
+    each(
+      "/",
+      "/invoices",
+      "/invoices/4",
+      "/invoices/9",
+      "/deliveries",
+      "/orders",
+      "/orders/PO-1041",
+      "/payments",
+    )
   )
   tab.resize(390, 800)
   expect tab.count(css(".card")) > 0 and not tab.overflows_horizontally(css("html"))
@@ -25,5 +34,6 @@ test "an address that leads nowhere offers a way back" {
 
 test "no random session makes the page panic" {
   set_time_limit(120s)
-  open_tab(each("/", "/invoices/9", "/orders/PO-1043", "/payments")).run_random_steps(60)
+  open_tab(each("/", "/invoices/4", "/invoices/9", "/orders/PO-1043", "/payments"))
+    .run_random_steps(60)
 }

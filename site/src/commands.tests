@@ -10,7 +10,7 @@ test "the shortcuts work from a field, from the grid and from nowhere" {
   tab.press("alt+k")
   tab.click(grid_cell(1, 3))
   tab.press("f1")
-  expect tab.is_visible("How a line is matched")
+  expect tab.is_visible("How a line is matched") and tab.is_visible("Credit notes")
   tab.press("escape")
   tab.press("alt+i")
   expect tab.address() == "/invoices"
@@ -28,6 +28,8 @@ test "Escape closes a form at once just when nothing has been typed in it" {
     ("/orders", "Enter an order", "Order number"),
     ("/orders/PO-1044", "Amend", "Quantity 1"),
     ("/orders/PO-1044", "Enter a delivery", "STRAP-12 received"),
+    ("/invoices/9", "Enter a credit note", "Amount 2"),
+    ("/invoices/4", "HC-310", "Quantity 1"),
     ("/deliveries", "BW-881", "GLV-NIT rejected"),
   )
   tab = open_tab(address)

@@ -89,7 +89,13 @@ pub fn open_invoice(tab: BrowserTab, number: Str) {
 }
 
 // Fills in a credit note's form for its invoice's first line, and doesn't save it.
-pub fn type_credit(tab: BrowserTab, number: Str, amount: Str, quantity: Str = "", unit: Str = "box") {
+pub fn type_credit(
+  tab: BrowserTab,
+  number: Str,
+  amount: Str,
+  quantity: Str = "",
+  unit: Str = "box",
+) {
   tab.type("Credit note number", number)
   tab.type("Printed total", amount)
   tab.type("Quantity 1", quantity)
@@ -97,7 +103,14 @@ pub fn type_credit(tab: BrowserTab, number: Str, amount: Str, quantity: Str = ""
   tab.type("Amount 1", amount)
 }
 
-pub fn credit(tab: BrowserTab, invoice: Str, number: Str, amount: Str, quantity: Str = "", unit: Str = "box") {
+pub fn credit(
+  tab: BrowserTab,
+  invoice: Str,
+  number: Str,
+  amount: Str,
+  quantity: Str = "",
+  unit: Str = "box",
+) {
   open_invoice(tab, invoice)
   tab.click("Enter a credit note")
   type_credit(tab, number, amount, quantity: quantity, unit: unit)

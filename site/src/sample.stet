@@ -2,7 +2,8 @@
 import time { Date }
 import ./rules/changes { Change, apply }
 import ./rules/documents {
-  BoxSize, Delivery, Invoice, Item, Line, Order, Pieces, Quantity, Receipt, Tolerance, Unit,
+  BoxSize, CreditLine, CreditNote, Delivery, Invoice, Item, Line, Order, Pieces, Quantity, Receipt,
+  Tolerance, Unit,
 }
 import ./rules/draft { Draft }
 import ./rules/journal { Journal }
@@ -119,7 +120,14 @@ fn history(today: Date) -> List<Change> {
     delivery("KD-342", "PO-1042", ago(today, 6), [got("BOLT-M8", 2000)]),
     delivery("DN-5580", "PO-1041", ago(today, 4), [got("CTN-40", 250)]),
     invoice(brightwell, "418-R", ago(today, 2), safety_lines()),
+    :enter(:credit(cheaper_cartons(today))),
   ]
+}
+
+// It takes $0.75 a box off cartons that have been paid for, so Harbor owes that back.
+fn cheaper_cartons(today: Date) -> CreditNote {
+  lines: List<CreditLine> = [CreditLine { position: 0, amount: 18 }]
+  CreditNote { invoice: 4, number: "HC-310", date: ago(today, 2), lines }
 }
 
 fn packing_lines() -> List<Line> {

@@ -84,7 +84,7 @@ fn may_replace_books() -> Bool {
 
   await dialog.confirm(
     "Replace these books?",
-    "All their orders, deliveries, invoices and payments will go, and so will what’s in the grid.",
+    "All their orders, deliveries, invoices, credit notes and payments will go, and so will what’s in the grid.",
     accept: "Replace",
     is_destructive: true,
   )

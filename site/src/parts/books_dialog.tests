@@ -81,7 +81,7 @@ test "a backup is restored in another browser" {
   tab.click("Post invoice")
   other = open_tab("/", browser: "laptop")
   restore_from(other, backup_of(tab))
-  expect totals(other) == ["$10,214.20", "$1,825.00", "$5,081.40", "$3,307.80"]
+  expect totals(other) == ["$10,214.20", "$18.00", "$1,825.00", "$5,081.40", "$3,307.80", "$18.00"]
 }
 
 // The turn of a paper decides who gets the pieces, and a correction can change just that.
@@ -104,8 +104,9 @@ test "a backup that's damaged, or that pays too much, is refused" {
   (right, wrong) = each(
     ("\{", ""),
     ("427.00", "427.01"),
+    (`"amount":18.00`, `"amount":750.01`),
     (`"rejected":24`, `"rejected":301`),
-    (`"next_id":13`, `"next_id":3`),
+    (`"next_id":14`, `"next_id":3`),
   )
   restore_from(tab, good.replace(right, wrong))
   expect last_toast(tab) == "That isn’t a backup that can be read. Nothing has changed."

@@ -5,7 +5,9 @@ import ../rules/runs { Debt, Run }
 pub view Debts(debts: [Debt]) {
   <ul class="sums debts">
     for debt in debts key debt.supplier {
-      <li><span>"{debt.supplier} owes"</span><span class="amount danger">{dollars(debt.amount)}</span></li>
+      <li>
+        <span>"{debt.supplier} owes"</span><span class="amount danger">{dollars(debt.amount)}</span>
+      </li>
     }
   </ul>
 }
@@ -16,7 +18,10 @@ pub view Deductions(title: Str, run: Run) {
     <div class="deductions" role="status">
       <h3>{title}</h3>
       <ul class="sums">
-        <li><span>"Payable now"</span><span class="amount">{dollars(run.amount() + run.deducted())}</span></li>
+        <li>
+          <span>"Payable now"</span>
+          <span class="amount">{dollars(run.amount() + run.deducted())}</span>
+        </li>
         for payment in run.payments.filter(it => it.amount < 0) key payment.invoice {
           <li>
             <span>
@@ -26,7 +31,9 @@ pub view Deductions(title: Str, run: Run) {
             <span class="amount">{dollars(payment.amount)}</span>
           </li>
         }
-        <li class="net"><span>"To send"</span><span class="amount">{dollars(run.amount())}</span></li>
+        <li class="net">
+          <span>"To send"</span><span class="amount">{dollars(run.amount())}</span>
+        </li>
       </ul>
     </div>
   }

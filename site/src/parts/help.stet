@@ -35,6 +35,15 @@ pub view Help(on.close) {
           </li>
           <li>"A later delivery goes to the line that has waited longest."</li>
         </ol>
+        <h2>"Credit notes"</h2>
+        <p>
+          "Open a posted invoice to enter its credit note. Give a quantity for pieces that were rejected or returned, and none for a lower price. "
+          "The line is then matched by the pieces and the amount that are left."
+        </p>
+        <p>
+          "If that leaves more paid than payable, the supplier owes it back, and it’s deducted from the next run that pays them. "
+          "For pieces found bad after payment, enter the credit note and then correct the delivery."
+        </p>
         <h2>"Keying less"</h2>
         <p>
           "An order’s digits are enough, and so are a few letters of an item. A unit is b or p. "

@@ -25,7 +25,8 @@ pub spec fn cents_credited(credits: [CreditLine], position: Int) -> Int {
 
 pub spec fn pieces_credited(credits: [CreditLine], position: Int, box_size: Int) -> Int {
   credits.sum(line => match line.portion {
-    some(it) if line.position == position => it.quantity * (if it.unit == :box { box_size } else { 1 })
+    some(it) if line.position == position =>
+      it.quantity * (if it.unit == :box { box_size } else { 1 })
     else => 0
   })
 }

@@ -7,7 +7,11 @@ import ./duplicates { have_same_digits }
 import ./ledger { Suspicion }
 import ./money { Money }
 
-pub type Event is Json = delivery(Delivery) | invoice(Invoice) | release(Release) | credit(CreditNote)
+pub type Event is Json =
+  | delivery(Delivery)
+  | invoice(Invoice)
+  | release(Release)
+  | credit(CreditNote)
 
 pub data Release is Json { invoice: Int, dismissed: Suspicion }
 
@@ -127,7 +131,11 @@ pub spec fn Journal.is_same_note(self, id: Int, other: Int) -> Bool {
 
 // The cents that these payments send to one supplier, after their deductions.
 pub spec fn sent_to(payments: [Payment], supplier_key: Str) -> Int {
-  payments.sum(payment => if name_key(payment.supplier) == supplier_key { payment.amount.units } else { 0 })
+  payments.sum(payment => if name_key(payment.supplier) == supplier_key {
+    payment.amount.units
+  } else {
+    0
+  })
 }
 
 // The cents that these payments put toward one invoice.

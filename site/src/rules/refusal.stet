@@ -42,11 +42,13 @@ pub fn Refusal.message(self) -> Text {
     :paid_invoice_renumbered(invoice) => "A payment has been made on {invoice}. To change its number, the payment has to be taken back first."
     :frees_duplicate(invoice) =>
       "{invoice} is held as a probable duplicate of this invoice. Remove or release it first."
-    :repeated_credit(note, supplier) => "{supplier} already has a credit note with the same number as {note}."
+    :repeated_credit(note, supplier) =>
+      "{supplier} already has a credit note with the same number as {note}."
     :too_much_credited(invoice, line, credited, billed) => "Line {line} of {invoice} billed {dollars(billed)}, and this would leave it credited for {dollars(credited)}."
     :too_many_credited(invoice, line) => "This would leave line {line} of {invoice} credited for more than the quantity that it billed."
     :credited_without_order(note, item, order) => "Credit note {note} isn’t in the unit that {item} was billed in, so it needs that to be on its supplier’s order {order}."
-    :credited_invoice_changed(invoice) => "{invoice} has a credit note, so it can’t be corrected or removed."
+    :credited_invoice_changed(invoice) =>
+      "{invoice} has a credit note, so it can’t be corrected or removed."
     :changed_elsewhere => "This has been changed in another tab. Cancel, and open it again."
     :missing => "That’s no longer in the books."
     :damaged => "These books are damaged."

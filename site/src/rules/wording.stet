@@ -65,7 +65,10 @@ fn price_warning(terms: Terms) -> Str {
 }
 
 fn explain_percent(terms: Terms) -> Text {
-  if terms.pieces() == 0 { return "Every piece has been credited, but not the whole amount." }
+  if terms.pieces() == 0 {
+    return "Every piece has been credited, but not the whole amount."
+  }
+
   limit = percent_text(terms.percent)
   if terms.is_price_tolerated() {
     return "Rounding up to a cent takes it past the {limit} allowed."

@@ -66,7 +66,7 @@ test "a delivery that's opened and saved keeps its rejected pieces on hold" {
   expect tab.texts(css(".clearances li")) == ["This changes no hold on a posted invoice."]
   tab.click("Save delivery")
   tab.click("Invoices")
-  expect totals(tab) == ["$7,152.40", "$1,825.00", "$2,492.40", "$2,835.00"]
+  expect totals(tab) == ["$7,152.40", "$18.00", "$1,825.00", "$2,492.40", "$2,835.00", "$18.00"]
 }
 
 test "pieces that are rejected later go back on hold" {
@@ -78,7 +78,7 @@ test "pieces that are rejected later go back on hold" {
     == ["Holds another $15.00 on 00418, which leaves $607.50 held."]
   tab.click("Save delivery")
   tab.click("Invoices")
-  expect totals(tab) == ["$7,152.40", "$1,825.00", "$2,477.40", "$2,850.00"]
+  expect totals(tab) == ["$7,152.40", "$18.00", "$1,825.00", "$2,477.40", "$2,850.00", "$18.00"]
 }
 
 test "a delivery can be removed, unless it has been paid for" {
@@ -89,7 +89,7 @@ test "a delivery can be removed, unless it has been paid for" {
   tab.click("DN-5512")
   tab.click("Remove delivery")
   expect tab.texts(css("dialog [role=alert]"))
-    == ["$1,398.00 has been paid on HP-20871, and this would leave only $625.00 payable."]
+    == ["$1,398.00 has been paid on HP-20871, and this would leave only $610.00 payable."]
 }
 
 test "a note that was left open doesn't undo the rejects that another tab has entered" {

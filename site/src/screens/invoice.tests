@@ -43,7 +43,7 @@ test "a duplicate can be removed" {
   tab = open_tab("/invoices")
   tab.click("418-R")
   tab.click("Remove")
-  expect totals(tab) == ["$4,909.90", "$1,825.00", "$2,492.40", "$592.50"]
+  expect totals(tab) == ["$4,909.90", "$18.00", "$1,825.00", "$2,492.40", "$592.50", "$18.00"]
   tab.back()
   expect tab.is_visible("That invoice isn’t in the books")
 }

@@ -13,7 +13,7 @@ test "a whole invoice is keyed and posted without the mouse" {
   expect tab.is_focused("Supplier") and totals(tab) == ["$0.00", "$0.00", "$0.00"]
   tab.click("Invoices")
   expect rows(tab, "main")[0]
-    == "KF-7790 | Keystone Fasteners | 2027-03-01 | $597.80 | – | $592.60 | $5.20 | Tolerance used up"
+    == "KF-7790 | Keystone Fasteners | 2027-03-01 | $597.80 | – | – | $592.60 | $5.20 | – | Tolerance used up"
 }
 
 test "an invoice that doesn't add up isn't posted, and the shortcut keeps the open cell" {

@@ -13,7 +13,7 @@ test "each order shows what's ordered, billed and held" {
     "PO-1044 | Harbor Packaging | $1,320.00 | – | – | $0.00 of $10.00",
     "PO-1043 | Brightwell Safety | $2,160.00 | $2,242.50 | $592.50 | $0.00 of $15.00",
     "PO-1042 | Keystone Fasteners | $2,850.00 | $1,269.40 | – | $15.40 of $20.00",
-    "PO-1041 | Harbor Packaging | $6,234.00 | $1,398.00 | – | $0.00 of $25.00",
+    "PO-1041 | Harbor Packaging | $6,234.00 | $1,380.00 | – | $0.00 of $25.00",
   ]
   tab.click("PO-1042")
   expect tab.texts(css(".lots li")) == [

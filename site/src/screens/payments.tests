@@ -37,7 +37,7 @@ test "a payment that's taken back is payable again" {
   tab.click("Take back $1,825.00 on 2027-02-14")
   tab.click("Take it back")
   tab.click("Invoices")
-  expect totals(tab) == ["$7,152.40", "$4,317.40", "$2,835.00"]
+  expect totals(tab) == ["$7,152.40", "$18.00", "$4,299.40", "$2,835.00"]
 }
 
 test "taking back a run leaves a later one paid" {
@@ -46,7 +46,7 @@ test "taking back a run leaves a later one paid" {
   tab.click("Take back $1,825.00 on 2027-02-14")
   tab.click("Take it back")
   expect tab.texts(css(".run h3")) == ["$2,492.40 on 2027-03-01"]
-  expect tab.is_enabled("Record all $1,825.00 as paid")
+  expect tab.is_enabled("Record all $1,807.00 as paid")
 }
 
 test "what one tab has paid, another can't pay again" {
