@@ -162,7 +162,8 @@ button.primary kbd { color: inherit; background: none; border-color: currentColo
 .sums { margin: 0; padding: 0 }
 .sums li { display: flex; justify-content: space-between; gap: 0.5rem; margin: 0.15rem 0 0 }
 .sums .net { font-weight: 600 }
-.deductions { max-width: 26rem; padding-top: 0.5rem; border-top: 1px solid var(--border) }
+.deductions { max-width: 26rem }
+.panels .deductions { padding-top: 0.5rem; border-top: 1px solid var(--border) }
 .deductions h3 { margin: 0 0 0.25rem; font-size: 1rem }
 
 .fields { display: grid; grid-template-columns: repeat(auto-fit, minmax(9rem, 1fr)); gap: 0.75rem 1rem }

@@ -70,7 +70,7 @@ pub view CreditDialog(id: Int, invoice: Invoice, corrects: Int?, on.close) {
       </div>
       <div class="field-rows tallies">
         <div class="headings" aria-hidden="true">
-          <span>"Line"</span><span>"Quantity, if any"</span><span>"Unit"</span><span>"Amount"</span>
+          <span>"Line"</span><span>"Quantity"</span><span>"Unit"</span><span>"Amount"</span>
         </div>
         for position, line in invoice.lines key position {
           <RowFields
@@ -156,7 +156,7 @@ view RowFields(number: Int, line: Line, box_size: BoxSize?, edit row: CreditRow)
 
 view Foreseen(preview: Preview) {
   match preview {
-    :blank => <p class="muted">"Key an amount to see what it would leave."</p>
+    :blank => <p class="muted">"Key a line’s amount to see what it would leave. A lower price needs no quantity."</p>
     :refused(message) => <p class="alert warning" role="status">{message}</p>
     :figures(standing, others) => {
       <div class="stack foreseen" role="status">

@@ -46,9 +46,9 @@ view Posted(standing: Standing) {
   </header>
   <section class="card stack">
     <DuplicateAlert ledger={store.books.ledger} verdict={@verdict}/>
+    <Deductions title="If you record this as paid" run={@run}/>
     <Lines verdict={@verdict} chosen={edit @chosen}/>
     <StandingTotals standing={standing}/>
-    <Deductions title="If you record this as paid" run={@run}/>
   </section>
   if @verdict.credited() > 0 { <CreditNotes id={@verdict.id} invoice={@invoice}/> }
   <Workings
