@@ -38,8 +38,7 @@ pub fn apply(edit journal: Journal, change: Change, dismissed: [Delivery] = []) 
     adds_no_excess(before, after, change, old journal)
   }
 
-  changed = proposed(journal, change)
-  books = books_after(journal, change, changed)
+  (changed, books) = outcome(journal, change)
   if change is :correct(id, _) and freed_duplicate(Books.of(journal), books, id) is some(refusal) {
     fail refusal
   }
@@ -49,6 +48,20 @@ pub fn apply(edit journal: Journal, change: Change, dismissed: [Delivery] = []) 
   if not alike.all(note => dismissed.has(note)) { fail Refusal.same_digits(alike) }
 
   journal = changed
+}
+
+// The journal after a change, and its books. A corrected paper keeps its turn, unless it would then
+// take pieces or tolerance from an invoice that has been paid since. In that case it goes to the
+// back.
+fn outcome(journal: Journal, change: Change) -> (Journal, Books) {
+  var changed = proposed(journal, change)
+  books = books_after(journal, change, changed) catch refusal {
+    :correct(id, _) = change else fail refusal
+    send_to_back(edit changed.events, id)
+    books_after(journal, change, changed)
+  }
+
+  (changed, books)
 }
 
 // The books of `changed`, which is what the change has made of `journal`. Books can stand with more
@@ -192,9 +205,7 @@ spec fn has_paid(invoices: [Int], before: Journal, after: Journal) -> Bool {
 }
 
 // The books as they would be after a change, even one that would free a duplicate.
-pub fn foresee(journal: Journal, change: Change) -> Books {
-  books_after(journal, change, proposed(journal, change))
-}
+pub fn foresee(journal: Journal, change: Change) -> Books { outcome(journal, change).1 }
 
 fn proposed(take journal: Journal, change: Change) -> Journal {
   claim if succeeds { treats_payments_rightly(change, old journal, result) }
@@ -235,8 +246,6 @@ pub fn refuse_if_credited(journal: Journal, id: Int) {
   if journal.is_credited(id) { fail Refusal.credited_invoice_changed(invoice.number) }
 }
 
-// A corrected paper keeps its turn, unless it would then take pieces or tolerance from an invoice
-// that has been paid since. In that case it goes to the back.
 fn correct(edit journal: Journal, id: Int, event: Event) {
   if not journal.events.has(id) { fail Refusal.missing }
   refuse_if_credited(journal, id)
@@ -249,11 +258,7 @@ fn correct(edit journal: Journal, id: Int, event: Event) {
     }
   }
 
-  before = copy journal
   journal.events[id] = event
-  _ = books_after(before, :correct(id, event), journal) catch _ {
-    send_to_back(edit journal.events, id)
-  }
 }
 
 // An invoice's releases go with it, since one that came before the invoice would release nothing.
