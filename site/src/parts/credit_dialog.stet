@@ -156,7 +156,9 @@ view RowFields(number: Int, line: Line, box_size: BoxSize?, edit row: CreditRow)
 
 view Foreseen(preview: Preview) {
   match preview {
-    :blank => <p class="muted">"Key a line’s amount to see what it would leave. A lower price needs no quantity."</p>
+    :blank => <p class="muted">
+      "Key a line’s amount to see what it would leave. A lower price needs no quantity."
+    </p>
     :refused(message) => <p class="alert warning" role="status">{message}</p>
     :figures(standing, others) => {
       <div class="stack foreseen" role="status">

@@ -110,6 +110,7 @@ pub fn Account.bill(
   claim @charges.size == old @charges.size + 1 and @order == old @order
   claim @charges.last()?.place == place
   claim @charges.last()?.source == source and @charges.last()?.terms.line == line
+  claim @charges[@charges.size - 1].is_credited_by(credits)
 
   // A new line takes nothing from those before it, and brings no pieces with it.
   claim are_later(@charges, old @charges)
@@ -131,15 +132,20 @@ pub fn Account.bill(
 // before any of that is shared out, or else a later invoice could get ahead of one of this
 // invoice's lines.
 pub fn Account.credit(edit self, invoice: Int, credits: [CreditLine]) {
-  claim @has_deliveries_of(old self) and are_credited(@charges, old @charges, invoice)
+  claim @has_deliveries_of(old self) and are_credited(@charges, old @charges, invoice, credits)
 
   places = take_credits(edit @charges, edit @stocks, invoice, credits)
-  for place in places { share_pieces(edit @charges, edit @stocks[place], place) }
+  share_items(edit @charges, edit @stocks, places)
   share_tolerance(edit @charges, @order.tolerance.cash)
 }
 
-// Every line keeps its turn, and those of other invoices lose nothing.
-pub spec fn are_credited(charges: [Charge], before: [Charge], invoice: Int) -> Bool {
+// Every line keeps its turn. The invoice's have their credits, and other invoices' lose nothing.
+pub spec fn are_credited(
+  charges: [Charge],
+  before: [Charge],
+  invoice: Int,
+  credits: [CreditLine],
+) -> Bool {
   charges.size == before.size and every i, was in before {
     now = charges[i]
     now.source == was.source
@@ -147,7 +153,28 @@ pub spec fn are_credited(charges: [Charge], before: [Charge], invoice: Int) -> B
       and now.terms.line == was.terms.line
       and now.terms.item == was.terms.item
       and now.terms.percent == was.terms.percent
-      and (was.source.invoice == invoice or now.is_later_than(was))
+      and if was.source.invoice == invoice {
+        now.is_credited_by(credits)
+      } else {
+        now.is_later_than(was)
+      }
+  }
+}
+
+// The same pieces have come, and as many have been given to lines as have been drawn.
+spec fn are_in_step(
+  charges: [Charge],
+  stocks: [Stock],
+  old_charges: [Charge],
+  old_stocks: [Stock],
+) -> Bool {
+  stocks.size == old_stocks.size and every place, stock in stocks {
+    was = old_stocks[place]
+    stock.ordered == was.ordered
+      and accepted_in(stock.lots) == accepted_in(was.lots)
+      and notes_of(stock.lots) == notes_of(was.lots)
+      and matched_of(charges, place) - drawn_from(stock.lots)
+        == matched_of(old_charges, place) - drawn_from(was.lots)
   }
 }
 
@@ -158,8 +185,33 @@ fn take_credits(
   invoice: Int,
   credits: [CreditLine],
 ) -> Set<Size> {
+  proved require every charge in charges { charge.place < stocks.size }
+  claim are_credited(charges, old charges, invoice, credits)
+  claim are_in_step(charges, stocks, old charges, old stocks)
+  claim overcharge_of(charges) <= overcharge_of(old charges)
+  claim every place in result { place < stocks.size }
+  claim every i, charge in charges {
+    result.has(charge.place) or identical(charge, (old charges)[i])
+  }
+
+  claim every place, stock in stocks { result.has(place) or identical(stock, (old stocks)[place]) }
+
   var places = Set<Size>()
   for at in 0..charges.size {
+    invariant charges.size == old charges.size
+    invariant are_credited(charges[..at], (old charges)[..at], invoice, credits)
+    invariant every i in at..charges.size { identical(charges[i], (old charges)[i]) }
+    invariant are_in_step(charges, stocks, old charges, old stocks)
+    invariant overcharge_of(charges) <= overcharge_of(old charges)
+    invariant every place in places { place < stocks.size }
+    invariant every i, charge in charges {
+      places.has(charge.place) or identical(charge, (old charges)[i])
+    }
+
+    invariant every place, stock in stocks {
+      places.has(place) or identical(stock, (old stocks)[place])
+    }
+
     edit charge = charges[at]
     if charge.source.invoice != invoice { continue }
     freed =
@@ -169,6 +221,28 @@ fn take_credits(
   }
 
   places
+}
+
+fn share_items(edit charges: List<Charge>, edit stocks: List<Stock>, places: Set<Size>) {
+  proved require every place in places { place < stocks.size }
+  proved require every charge in charges { places.has(charge.place) or is_served(charge, stocks) }
+  claim charges.size == old charges.size and are_later(charges, old charges)
+  claim are_in_step(charges, stocks, old charges, old stocks)
+  claim overcharge_of(charges) <= overcharge_of(old charges)
+  claim every charge in charges { is_served(charge, stocks) }
+
+  for place in places {
+    invariant charges.size == old charges.size and are_later(charges, old charges)
+    invariant are_in_step(charges, stocks, old charges, old stocks)
+    invariant overcharge_of(charges) <= overcharge_of(old charges)
+    invariant every charge in charges { _rest.has(charge.place) or is_served(charge, stocks) }
+
+    share_pieces(edit charges, edit stocks[place], place)
+  }
+}
+
+spec fn is_served(charge: Charge, stocks: [Stock]) -> Bool {
+  charge.place < stocks.size and (charge.unmatched() == 0 or stocks[charge.place].spare() == 0)
 }
 
 // Gives an item's unbilled pieces to the lines that are waiting for it.

@@ -35,17 +35,19 @@ pub type Books { pub readonly ledger: Ledger, pub readonly standings: Map<Int, S
     standing.verdict.id == id
       and standing.verdict.is_drawn_from(@ledger)
       and standing.verdict.skips_no_line(@ledger)
+      and standing.verdict.is_credited_by(@ledger.credits(id))
       and @ledger.invoices.get(id)?.invoice == standing.verdict.invoice
       and @ledger.invoices[id].suspicion == standing.verdict.suspicion
   }
 
-// The books have just the journal's orders, good pieces, invoices and payments.
+// The books have just the journal's orders, good pieces, invoices, credits and payments.
 pub spec fn Books.agree_with(self, journal: Journal) -> Bool {
   has_orders(@ledger, journal.orders)
     and (every order: Text, item: Text {
       @ledger.good_pieces(order, item) == journal.good_pieces(order, item)
     })
     and (every id: Int { @standings.get(id)?.verdict.invoice == journal.invoice(id) })
+    and (every id: Int { @ledger.credits(id) == journal.credits(id) })
     and (every id, standing in @standings { standing.paid.units == paid_on(journal.payments, id) })
     and every payment in journal.payments {
       @standings.get(payment.invoice)?.verdict.invoice.supplier == payment.supplier
@@ -114,6 +116,10 @@ fn replay(journal: Journal) -> Ledger {
   }
 
   claim if succeeds {
+    every id: Int { result.credits(id) == journal.credits(id) }
+  }
+
+  claim if succeeds {
     every id: Int, other: Int { id == other or not journal.is_same_note(id, other) }
   }
 
@@ -136,6 +142,11 @@ fn replay(journal: Journal) -> Ledger {
     invariant every other: Int {
       ledger.invoices.get(other)?.invoice
         == if _rest.has(other) { none } else { journal.invoice(other) }
+    }
+
+    invariant every other: Int {
+      ledger.credits(other) + _rest.entry_list().flat_map(entry => entry.value.credits(other))
+        == journal.credits(other)
     }
 
     invariant every other: Int {
@@ -172,6 +183,12 @@ fn play(edit ledger: Ledger, id: Int, event: Event) {
       } else {
         (old ledger.invoices).get(other)?.invoice
       }
+  }
+
+  claim if succeeds {
+    every other: Int {
+      ledger.credits(other) == old ledger.credits(other) + event.credits(other)
+    }
   }
 
   claim every order: Text, note: Text {

@@ -2,11 +2,11 @@
 // still stand, so no correction can take away the pieces that a payment was for.
 import time { Date }
 import ./books { Books }
-import ./documents { Delivery, Order, is_same_name }
+import ./documents { Delivery, Order, is_same_name, name_key }
 import ./duplicates { have_same_digits }
-import ./journal { Event, Journal, Payment, paid_on }
+import ./journal { Event, Journal, paid_on, sent_to }
 import ./refusal { Refusal }
-import ./runs { Run }
+import ./runs { Run, deducts_rightly }
 
 pub type Change =
   | add_order(Order)
@@ -54,6 +54,21 @@ pub fn apply(edit journal: Journal, change: Change, dismissed: [Delivery] = []) 
 // take pieces or tolerance from an invoice that has been paid since. In that case it goes to the
 // back.
 fn outcome(journal: Journal, change: Change) -> (Journal, Books) {
+  claim if succeeds { treats_payments_rightly(change, journal, result.0) }
+  claim if succeeds { changes_only_its_paper(change, journal, result.0) }
+  claim if succeeds and Books.of(journal) succeeds { keeps_paid_numbers(journal, result.0) }
+  claim if succeeds {
+    result.0.first_held_by_parts() == journal.first_held_by_parts()
+  }
+
+  claim if succeeds {
+    Books.of(result.0) returns after and identical(result.1, after)
+  }
+
+  claim if succeeds and Books.of(journal) returns was {
+    adds_no_excess(was, result.1, change, journal)
+  }
+
   var changed = proposed(journal, change)
   books = books_after(journal, change, changed) catch refusal {
     :correct(id, _) = change else fail refusal
@@ -67,15 +82,20 @@ fn outcome(journal: Journal, change: Change) -> (Journal, Books) {
 // The books of `changed`, which is what the change has made of `journal`. Books can stand with more
 // paid than payable on a credited invoice, so this also refuses a change that wrongly adds to that.
 fn books_after(journal: Journal, change: Change, changed: Journal) -> Books {
+  claim if succeeds { Books.of(changed) returns after and identical(result, after) }
+  claim if succeeds and Books.of(journal) returns was {
+    adds_no_excess(was, result, change, journal)
+  }
+
   books = Books.of(changed)
-  owing = books.standings.filter(
-    (id, it) => it.owed_back() > 0 and not may_add_excess(journal, change, id)
-  )
-  if owing.is_empty() { return books }
+  if books.standings.all((id, it) => it.owed_back() == 0 or may_add_excess(journal, change, id)) {
+    return books
+  }
 
   before = Books.of(journal)
-  for id, it in owing {
-    if it.owed_back() > (before.standings.get(id)?.owed_back() else 0) {
+  for id, it in books.standings {
+    is_more = it.owed_back() > (before.standings.get(id)?.owed_back() else 0)
+    if is_more and not may_add_excess(journal, change, id) {
       fail Refusal.overpaid(it.verdict.invoice.number, it.paid, it.verdict.payable())
     }
   }
@@ -185,7 +205,7 @@ spec fn treats_payments_rightly(change: Change, before: Journal, after: Journal)
 }
 
 // In a run of its own, each chosen invoice has been paid up to just what's payable, and no other.
-// Nothing is deducted beyond what was owed back.
+// Nothing is deducted twice, and a supplier that's left owing something back has been sent nothing.
 spec fn has_paid(invoices: [Int], before: Journal, after: Journal) -> Bool {
   run = before.next_id
   before.payments.is_prefix_of(after.payments)
@@ -193,14 +213,18 @@ spec fn has_paid(invoices: [Int], before: Journal, after: Journal) -> Bool {
       (payment.run == run) == (at >= before.payments.size)
     })
     and if Books.of(before) returns books {
-      every id, standing in books.standings {
-        (paid, payable) = (paid_on(after.payments, id), standing.verdict.payable_cents())
-        if standing.excess() > 0 {
-          payable <= paid <= standing.paid.units
-        } else {
-          paid == if invoices.has(id) { payable } else { standing.paid.units }
+      deducts_rightly(after.payments[before.payments.size..], books)
+        and every id, standing in books.standings {
+          (paid, payable) = (paid_on(after.payments, id), standing.verdict.payable_cents())
+          if standing.excess() > 0 {
+            supplier = name_key(standing.verdict.invoice.supplier)
+            payable <= paid <= standing.paid.units
+              and (paid == payable
+                or sent_to(after.payments, supplier) == sent_to(before.payments, supplier))
+          } else {
+            paid == if invoices.has(id) { payable } else { standing.paid.units }
+          }
         }
-      }
     }
 }
 

@@ -1,6 +1,6 @@
 // One invoice line set against one line of an order, and the arithmetic of its price.
-import ./credit { Credit }
-import ./documents { Item, Line, Pieces }
+import ./credit { Credit, cents_credited, pieces_credited }
+import ./documents { CreditLine, Item, Line, Pieces }
 import ./money { Hundredths, Money, Percent }
 import ./stock { Source }
 
@@ -106,6 +106,12 @@ pub fn Charge.overcharge(self) -> Money { max(0, @payable - @terms.agreed(@match
 // The overcharge that has passed the percentage test, and is held only by the cash tolerance.
 pub fn Charge.over_cash(self) -> Money { @terms.ceiling(@matched) - @payable }
 
+// `credits` are the lines of all the credit notes on this charge's invoice.
+pub spec fn Charge.is_credited_by(self, credits: [CreditLine]) -> Bool {
+  @terms.credit.amount.units == cents_credited(credits, @source.position)
+    and @terms.credit.pieces == pieces_credited(credits, @source.position, @terms.item.box_size)
+}
+
 pub spec fn Charge.is_later_than(self, earlier: Charge) -> Bool {
   @source == earlier.source
     and @place == earlier.place
@@ -186,7 +192,7 @@ pub proof fn pays_what_is_owed(charge: Charge) {
     billed.price.units * per * 10_000 > item.price.units * billed_per * limit
   }
 
-  spec share = if pieces == 0 { 0 } else { cents * charge.matched / pieces }
+  spec share = if pieces == 0 { cents } else { cents * charge.matched / pieces }
   spec agreed = charge.matched * item.price.units / (per * 100)
   spec with_margin = charge.matched * item.price.units * limit / (per * 1_000_000)
   claim min(share, agreed) <= charge.payable.units <= share
@@ -195,4 +201,9 @@ pub proof fn pays_what_is_owed(charge: Charge) {
   } else {
     charge.payable.units + charge.over_cash().units == min(share, with_margin)
   }
+
+  prove charge.terms.pieces() == pieces and charge.terms.amount().units == cents
+  prove charge.terms.asked(charge.matched).units == share
+  prove charge.terms.agreed(charge.matched).units == agreed
+  prove charge.terms.is_price_tolerated() != is_too_high
 }

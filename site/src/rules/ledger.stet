@@ -1,6 +1,6 @@
 // Every order's account, and the invoices that have been posted to them.
 import json { Json }
-import ./account { Account, are_later }
+import ./account { Account, are_credited, are_later }
 import ./charge { Charge }
 import ./credit { Credit }
 import ./documents {
@@ -35,14 +35,17 @@ pub type Ledger {
   claim every number, account in @accounts {
     account.order.number == number and has_distinct_codes(account.order)
   }
-  // An order is only charged for lines of posted invoices, and never for a probable duplicate's.
+  // An order is only charged for lines of posted invoices, less their credits, and never for a
+  // probable duplicate's.
   claim every _, account in @accounts {
     every charge in account.charges { is_owed(@invoices, account.order, charge) }
   }
 
 spec fn is_owed(invoices: Map<Int, Posted>, order: Order, charge: Charge) -> Bool {
   posted = invoices.get(charge.source.invoice) else return false
-  posted.suspicion is none and is_line_of(posted.invoice, order, charge)
+  posted.suspicion is none
+    and is_line_of(posted.invoice, order, charge)
+    and charge.is_credited_by(posted.credits)
 }
 
 // The charge is for the line that it names, and that line is for this item of this order.
@@ -66,6 +69,10 @@ pub spec fn Ledger.good_pieces(self, order: Str, item: Str) -> Int {
 
 pub spec fn Ledger.has_note(self, order: Str, note: Str) -> Bool {
   @accounts.get(order)?.has_note(note) else false
+}
+
+pub spec fn Ledger.credits(self, invoice: Int) -> [CreditLine] {
+  @invoices.get(invoice)?.credits else []
 }
 
 pub spec fn Ledger.has_place_for(self, supplier: Str, line: Line) -> Bool {
@@ -160,7 +167,7 @@ pub fn Ledger.receive(edit self, delivery: Delivery) {
 pub fn Ledger.post(edit self, id: Int, invoice: Invoice) {
   require not @invoices.has(id)
   claim has_same_deliveries(@accounts, old @accounts)
-  claim @invoices.get(id)?.invoice == invoice
+  claim @invoices.get(id)?.invoice == invoice and @credits(id).is_empty()
   claim every other: Int {
     other == id or @invoices.get(other) == (old @invoices).get(other)
   }
@@ -186,6 +193,7 @@ pub fn Ledger.release(edit self, id: Int, dismissed: Suspicion) {
   claim has_same_deliveries(@accounts, old @accounts)
   claim every other: Int {
     @invoices.get(other)?.invoice == (old @invoices).get(other)?.invoice
+      and @credits(other) == old @credits(other)
   }
 
   // It ends the suspicion that the clerk looked into, and none about another twin or invoice.
@@ -206,6 +214,25 @@ pub fn Ledger.release(edit self, id: Int, dismissed: Suspicion) {
 
 // A probable duplicate has no charges yet, and is billed for what's left of it if it's released.
 pub fn Ledger.credit(edit self, note: CreditNote) {
+  claim has_same_deliveries(@accounts, old @accounts)
+  claim every id: Int {
+    @invoices.get(id)?.invoice == (old @invoices).get(id)?.invoice
+      and @invoices.get(id)?.suspicion == (old @invoices).get(id)?.suspicion
+  }
+
+  claim if succeeds {
+    every id: Int {
+      @credits(id) == old @credits(id) + (if id == note.invoice { note.lines } else { [] })
+    }
+  }
+
+  // Entering a credit note never lowers what's payable on another invoice.
+  claim every number, was in old @accounts {
+    every turn, charge in was.charges {
+      charge.source.invoice == note.invoice or @accounts[number].charges[turn].is_later_than(charge)
+    }
+  }
+
   // Its form has a row for each line, so it couldn't show one that's credited twice.
   positions = Set.of(note.lines.map(line => line.position))
   if note.lines.is_empty() or positions.size < note.lines.size { fail Refusal.damaged }
@@ -223,8 +250,38 @@ pub fn Ledger.credit(edit self, note: CreditNote) {
 
   @credit_notes.push(fingerprint)
   posted.credits = credits
-  for order in Set.of(posted.invoice.lines.map(line => line.order)) {
-    if edit @accounts.get(order) is some(account) { account.credit(note.invoice, credits) }
+  credit_accounts(edit @accounts, note.invoice, posted.invoice, credits)
+}
+
+fn credit_accounts(
+  edit accounts: Map<Text, Account>,
+  id: Int,
+  invoice: Invoice,
+  credits: [CreditLine],
+) {
+  proved require every number, account in accounts {
+    every charge in account.charges {
+      charge.source.invoice != id or invoice.lines.get(charge.source.position)?.order == number
+    }
+  }
+
+  claim has_same_deliveries(accounts, old accounts)
+  claim every number, account in accounts {
+    are_credited(account.charges, (old accounts)[number].charges, id, credits)
+  }
+
+  orders = Set.of(invoice.lines.map(line => line.order))
+  for order in orders {
+    invariant has_same_deliveries(accounts, old accounts)
+    invariant every number, account in accounts {
+      if orders.has(number) and not _rest.has(number) {
+        are_credited(account.charges, (old accounts)[number].charges, id, credits)
+      } else {
+        identical(account, (old accounts)[number])
+      }
+    }
+
+    if edit accounts.get(order) is some(account) { account.credit(id, credits) }
   }
 }
 
@@ -317,11 +374,11 @@ fn bill(edit accounts: Map<Text, Account>, id: Int, invoice: Invoice, credits: [
   }
 
   claim has_same_deliveries(accounts, old accounts)
-  claim has_added_lines(accounts, old accounts, id, invoice, invoice.lines.size)
+  claim has_added_lines(accounts, old accounts, id, invoice, credits, invoice.lines.size)
 
   for position, line in invoice.lines {
     invariant has_same_deliveries(accounts, old accounts)
-    invariant has_added_lines(accounts, old accounts, id, invoice, position)
+    invariant has_added_lines(accounts, old accounts, id, invoice, credits, position)
 
     :at(place) = placement(accounts, invoice.supplier, line) else continue
     accounts[line.order].bill(place, Source { invoice: id, position }, line, credits: credits)
@@ -335,6 +392,7 @@ spec fn has_added_lines(
   before: Map<Text, Account>,
   id: Int,
   invoice: Invoice,
+  credits: [CreditLine],
   count: Int,
 ) -> Bool {
   every number, account in accounts {
@@ -345,6 +403,7 @@ spec fn has_added_lines(
         charge.source.invoice == id
           and charge.source.position < count
           and is_line_of(invoice, account.order, charge)
+          and charge.is_credited_by(credits)
       }
   }
 }

@@ -3,6 +3,7 @@
 import ./account { pays_only_for_kept_pieces }
 import ./books { Books }
 import ./charge { Charge, never_overpays }
+import ./credit { cents_credited, pieces_credited }
 import ./documents { Item, Order, Unit, is_same_name }
 import ./journal { Journal, paid_on }
 import ./verdict { LineVerdict, Verdict }
@@ -36,8 +37,8 @@ pub proof fn pays_once_for_good_pieces(journal: Journal, books: Books, order: Or
 
   // Nor is a line kept waiting while there's a good piece to be had.
   claim pieces == limit or every _, standing in books.standings {
-    every verdict in standing.verdict.lines {
-      not is_waiting(standing.verdict, verdict, order, item)
+    every position in 0..standing.verdict.lines.size {
+      not is_waiting(journal, standing.verdict, position, order, item)
     }
   }
 
@@ -45,6 +46,10 @@ pub proof fn pays_once_for_good_pieces(journal: Journal, books: Books, order: Or
   spec place = order.place_of(item.code) else 0
   prove order.items[place] == item
   prove books.ledger.good_pieces(order.number, item.code) == account.good_pieces(item.code)
+  prove every charge in account.charges {
+    (charge.terms.line.item == item.code) == (charge.place == place)
+  }
+
   pays_only_for_kept_pieces(account, place)
   lines_sum_as_charges(
     books,
@@ -55,19 +60,30 @@ pub proof fn pays_once_for_good_pieces(journal: Journal, books: Books, order: Or
 
   // A line that waits has a charge that waits, and then the item's stock has nothing to spare.
   prove every _, standing in books.standings {
-    every verdict in standing.verdict.lines {
-      if is_waiting(standing.verdict, verdict, order, item) { account.stocks[place].spare() == 0 }
+    every position in 0..standing.verdict.lines.size {
+      if is_waiting(journal, standing.verdict, position, order, item) {
+        account.stocks[place].spare() == 0
+      }
     }
   }
 }
 
-spec fn is_waiting(whole: Verdict, verdict: LineVerdict, order: Order, item: Item) -> Bool {
+spec fn is_waiting(
+  journal: Journal,
+  whole: Verdict,
+  position: Int,
+  order: Order,
+  item: Item,
+) -> Bool {
+  verdict = whole.lines.get(position) else return false
   line = verdict.line
   whole.suspicion is none
     and is_same_name(order.supplier, whole.invoice.supplier)
     and line.order == order.number
     and line.item == item.code
-    and payable_pieces(verdict) < line.quantity * pieces_in(line.unit, item)
+    and payable_pieces(verdict)
+        + pieces_credited(journal.credits(whole.id), position, item.box_size)
+      < line.quantity * pieces_in(line.unit, item)
 }
 
 spec fn pieces_in(unit: Unit, item: Item) -> Int {
@@ -121,13 +137,18 @@ pub proof fn adds_up(journal: Journal, books: Books, id: Int) {
   spec payable = lines.sum(line => line.payable.units)
   spec held = lines.sum(line => line.holds.sum(hold => hold.amount.units))
   spec credited = lines.sum(line => line.credited.units)
+  claim every position, line in lines {
+    line.credited.units == cents_credited(journal.credits(id), position)
+      and line.credited <= line.line.amount()
+  }
+
   claim credited + payable + held == journal.invoice(id)?.cents()
   claim paid_on(journal.payments, id) >= 0
   claim paid_on(journal.payments, id) <= payable or not journal.credits(id).is_empty()
 }
 
 // A line is only payable for an item on one of its supplier's orders, for no more pieces than it
-// bills, and at no more than that order's price and percentage.
+// bills less those credited, and at no more than that order's price and percentage.
 pub proof fn pays_only_as_ordered(journal: Journal, books: Books, id: Int, position: Size) {
   require books.agree_with(journal) and books.standings.has(id)
   require position < books.standings[id].verdict.lines.size
@@ -137,8 +158,14 @@ pub proof fn pays_only_as_ordered(journal: Journal, books: Books, id: Int, posit
   claim journal.invoice(id)?.lines.get(position) == verdict.line
   claim verdict.payable == 0
     or (whole.suspicion is none and any order in journal.orders {
-      is_same_name(order.supplier, whole.invoice.supplier)
-        and any item in order.items { is_paid_as_ordered(verdict, order, item) }
+      is_same_name(order.supplier, whole.invoice.supplier) and any item in order.items {
+        is_paid_as_ordered(
+          verdict,
+          order,
+          item,
+          pieces_credited(journal.credits(id), position, item.box_size),
+        )
+      }
     })
 
   if verdict.charge is some(charge) {
@@ -147,16 +174,17 @@ pub proof fn pays_only_as_ordered(journal: Journal, books: Books, id: Int, posit
     prove books.ledger.order(verdict.line.order) == order
     prove journal.orders.has(order) and order.items.has(charge.terms.item)
     prove is_same_name(order.supplier, whole.invoice.supplier)
-    prove is_paid_as_ordered(verdict, order, charge.terms.item)
+    prove charge.is_credited_by(journal.credits(id))
+    prove is_paid_as_ordered(verdict, order, charge.terms.item, charge.terms.credit.pieces)
   }
 }
 
-spec fn is_paid_as_ordered(verdict: LineVerdict, order: Order, item: Item) -> Bool {
+spec fn is_paid_as_ordered(verdict: LineVerdict, order: Order, item: Item, credited: Int) -> Bool {
   line = verdict.line
   pieces = payable_pieces(verdict)
   line.order == order.number
     and line.item == item.code
-    and pieces <= line.quantity * pieces_in(line.unit, item)
+    and pieces + credited <= line.quantity * pieces_in(line.unit, item)
     and verdict.payable.units * 100 * pieces_in(item.unit, item) * 10_000
       <= pieces * item.price.units * (10_000 + order.tolerance.percent.units)
 }

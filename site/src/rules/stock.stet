@@ -91,6 +91,8 @@ pub fn Stock.take_back(edit self, source: Source, count: Pieces) {
 
   var left = count
   for at in reverse 0..@lots.size {
+    invariant drawn_from(@lots) - left == drawn_from(old @lots) - count
+
     if left == 0 { return }
     left -= @lots[at].take_back(source, left)
   }

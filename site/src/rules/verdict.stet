@@ -1,8 +1,8 @@
 // What can be paid on an invoice, and why the rest is held.
 import ./account { Account }
 import ./charge { Charge }
-import ./credit { Credit }
-import ./documents { Invoice, Line, Pieces }
+import ./credit { Credit, cents_credited }
+import ./documents { CreditLine, Invoice, Line, Pieces }
 import ./ledger { Ledger, Posted, Suspicion, placement }
 import ./money { Money }
 import ./stock { Source }
@@ -89,6 +89,10 @@ spec fn LineVerdict.is_drawn_from(self, ledger: Ledger, id: Int, position: Int) 
     and account.charges.has(charge)
 }
 
+pub spec fn Verdict.is_credited_by(self, credits: [CreditLine]) -> Bool {
+  every position, line in @lines { line.credited.units == cents_credited(credits, position) }
+}
+
 // Every line that has a place on an order is matched there, unless it's on a probable duplicate.
 pub spec fn Verdict.skips_no_line(self, ledger: Ledger) -> Bool {
   @suspicion is not none or every line in @lines {
@@ -100,6 +104,7 @@ pub fn judge(ledger: Ledger, id: Int, posted: Posted) -> Verdict {
   claim result.id == id and result.invoice == posted.invoice
   claim result.suspicion == posted.suspicion and result.is_drawn_from(ledger)
   claim result.skips_no_line(ledger)
+  claim if ledger.credits(id) == posted.credits { result.is_credited_by(posted.credits) }
 
   // Nothing is payable on a probable duplicate.
   claim posted.suspicion is none or every line in result.lines { line.payable == 0 }
@@ -115,6 +120,10 @@ fn judge_line(ledger: Ledger, posted: Posted, source: Source) -> LineVerdict {
   require source.position < posted.invoice.lines.size
   claim result.line == posted.invoice.lines[source.position]
   claim posted.suspicion is none or result.payable == 0
+  claim if ledger.credits(source.invoice) == posted.credits {
+    result.credited.units == cents_credited(posted.credits, source.position)
+  }
+
   claim result.is_drawn_from(ledger, source.invoice, source.position)
   claim if posted.suspicion is none and ledger.has_place_for(posted.invoice.supplier, result.line) {
     result.charge is not none
@@ -167,6 +176,7 @@ fn shortfall(account: Account, turn: Size) -> Shortfall {
 fn judge_charge(charge: Charge, short: Shortfall) -> LineVerdict {
   require short.rejected + short.undelivered <= charge.unmatched()
   claim result.line == charge.terms.line and result.charge == charge
+  claim result.credited == charge.terms.credit.amount
 
   terms = charge.terms
   arrived = charge.matched + short.rejected
