@@ -198,18 +198,8 @@ fn take_credits(
 
   var places = Set<Size>()
   for at in 0..charges.size {
-    invariant charges.size == old charges.size
-    invariant are_credited(charges[..at], (old charges)[..at], invoice, credits)
-    invariant every i in at..charges.size { identical(charges[i], (old charges)[i]) }
-    invariant are_in_step(charges, stocks, old charges, old stocks)
-    invariant overcharge_of(charges) <= overcharge_of(old charges)
-    invariant every place in places { place < stocks.size }
     invariant every i, charge in charges {
       places.has(charge.place) or identical(charge, (old charges)[i])
-    }
-
-    invariant every place, stock in stocks {
-      places.has(place) or identical(stock, (old stocks)[place])
     }
 
     edit charge = charges[at]

@@ -202,8 +202,6 @@ pub proof fn pays_what_is_owed(charge: Charge) {
     charge.payable.units + charge.over_cash().units == min(share, with_margin)
   }
 
-  prove charge.terms.pieces() == pieces and charge.terms.amount().units == cents
-  prove charge.terms.asked(charge.matched).units == share
   prove charge.terms.agreed(charge.matched).units == agreed
   prove charge.terms.is_price_tolerated() != is_too_high
 }

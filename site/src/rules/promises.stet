@@ -58,6 +58,11 @@ pub proof fn pays_once_for_good_pieces(journal: Journal, books: Books, order: Or
     charge => if charge.place == place { charge.matched } else { 0 },
   )
 
+  // A charge's credit is what the saved credit notes take off its line.
+  prove every charge in account.charges {
+    charge.is_credited_by(journal.credits(charge.source.invoice))
+  }
+
   // A line that waits has a charge that waits, and then the item's stock has nothing to spare.
   prove every _, standing in books.standings {
     every position in 0..standing.verdict.lines.size {
