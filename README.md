@@ -18,7 +18,8 @@ It opens on sample books, with an invoice in the grid and a few more to try. "St
 1. Enter an **order**, with its items, the size of their boxes and its two tolerances. Enter each **delivery** as it comes (Alt+N), with any pieces that were rejected.
 2. **Key an invoice.** Enter or Tab goes from cell to cell. `1041` finds PO-1041, a few letters find an item, a unit is `b` or `p`, and a skipped order repeats the one above. Lines can be pasted from a spreadsheet. Under the grid is the current line's order, with the deliveries that the line draws on.
 3. **Post it** with Ctrl+Enter, once its lines add up to its printed total.
-4. Under **Payments**, record what you've paid, and download the run as CSV.
+4. To enter a **credit note**, open its invoice and press Alt+C. Tab goes from field to field, the new figures show as you key, and Enter saves it. It's then listed on the invoice, where you can correct or remove it. The sample has one on HP-20871.
+5. Under **Payments**, record what you've paid, and download the run as CSV. What a supplier owes back is deducted, and you see that before you record the run.
 
 Any paper can be corrected, and recent steps can be undone until you reload or another tab saves. Undo asks before it takes back a payment. F1 lists the keys. The books are kept in the browser, and Books downloads or restores a backup. If what was saved can't be read, Books offers that for download too.
 
@@ -27,7 +28,7 @@ Any paper can be corrected, and recent steps can be undone until you reload or a
 The brief asks for three things:
 
 - No delivered piece is paid for twice, and rejected pieces are never payable.
-- Payable and held amounts add up to the invoice, to the cent. What has been paid counts as payable here.
+- Payable and held amounts add up to the invoice, to the cent, along with anything that's credited. What has been paid counts as payable here.
 - Splitting an overcharge across several invoices never gets it past the order's tolerance.
 
 Where it was silent, these hold:
@@ -57,7 +58,7 @@ A credit note settles rejects, returns or a high price on one posted invoice. Cr
 - **A quantity** is in boxes or pieces, or in the line's own unit if the line isn't on one of its supplier's orders. It's saved as it was keyed, so a credit in boxes follows an amended size of box. While a line is credited in the other unit, it has to stay on its order.
 - **No change may leave a line credited for more** pieces or money than it billed, over all its credit notes. That goes for a smaller size of box too.
 - **An invoice that has a credit note** can't be corrected or removed until its credit notes have been removed.
-- **A credited line** keeps its turn, and is matched as if it billed only the pieces and the amount that are left. Its price is that amount over those pieces, and both tolerances test it. An amount that's left with no pieces is held as "Price too high". An order's billed pieces and amounts leave out what's credited.
+- **A credited line** keeps its turn, and is matched as if it billed only the pieces and the amount that are left. Its price is that amount over those pieces, and both tolerances test it. An amount that's left with no pieces is held as "Price too high". An order's billed pieces and amounts leave out what's credited. A credit doesn't say which pieces it's for, so if the line is still waiting for others, it's held as "Rejected" for as many as its order has had rejected and not replaced.
 - **What a credit frees** goes to waiting lines in their turn, once all the note's lines have been taken off. A line keeps the pieces and the cash tolerance that it still needs, and gives back its newest pieces first. Entering a credit note never lowers what's payable on another invoice. It doesn't change a delivery either, so pieces that went back count as good until you correct theirs.
 - **Duplicates** are judged on invoices as they were billed. A probable duplicate can be credited, and what's left of it stays held.
 - **Owed back.** A credit note may leave its invoice with more paid than payable, and the supplier owes that back. Only an invoice with a credit note can have such an excess. Only entering, correcting or removing its own credit notes, or taking back a run, can add to it. So for pieces found bad after payment, enter the credit note and then correct the delivery.
@@ -67,67 +68,72 @@ A credit note settles rejects, returns or a high price on one posted invoice. Cr
 ## Limits
 
 - Amounts are in dollars, before tax and freight. There are no cash refunds, and no credit note covers several invoices. A line that isn't on an order is held.
-- The grid survives a reload, but an order or delivery that hasn't been saved doesn't.
+- The grid survives a reload, but an order, delivery or credit note that hasn't been saved doesn't.
 - Tabs share one set of books, and a form won't save over a paper that another tab has changed. But a browser has no lock on its storage. If two tabs save within a few milliseconds, one change can be lost.
 - Where punctuation is ignored, that's a keyboard's marks and the usual dashes and curly quotes. Rarer ones, such as « and ·, count as letters, except between an invoice number's parts.
-- The browser's storage holds about 5 MB. With 1,500 invoices the books took 1.2 MB, a key took about 15 ms, or 80 ms in a correction, and a posting 0.2 s. One order with 2,250 billed lines made a key in a correction take 0.7 s.
+- The browser's storage holds about 5 MB. With 1,500 invoices the books took 1.2 MB, a key took about 15 ms, or 80 ms in a correction, and a posting 0.2 s. One order with 2,250 billed lines made a key in a correction take 0.7 s. A key in a credit note takes about as long as one in a correction.
+- Once books have a credit note or a deduction, a page from before there were any can't read them.
 
 ## What's proved
 
 These hold for every input, in any call that doesn't overflow and panic. The code is in site/src/rules.
 
-**Of the saved papers.** These compare the figures for each invoice with the orders, delivery notes, invoices and payments as they're saved, for any books that open. (promises, books)
+**Of the saved papers.** These compare the figures for each invoice with the orders, delivery notes, invoices, credit notes and payments as they're saved, for any books that open. (promises, books)
 
-- Over all invoices, the pieces of an item that are payable are no more than its order's delivery notes say came and weren't rejected, and no more than were ordered. If they're fewer than both, no line is waiting for that item, apart from a probable duplicate's or another supplier's.
+- Over all invoices, the pieces of an item that are payable are no more than its order's delivery notes say came and weren't rejected, and no more than were ordered. If they're fewer than both, no line is waiting for pieces of that item that haven't been credited, apart from a probable duplicate's or another supplier's.
 - Over all invoices, what's payable on an order beyond its own prices is no more than its cash tolerance. An undercharge on one line doesn't offset another.
-- Every saved invoice is in the books. Its payable and held amounts add up to its total, what's shown as paid is the sum of its payments, and that's no more than is payable.
-- A line is payable only for an item on one of its supplier's orders, for no more pieces than it bills, and at no more than the order's price plus the percentage. Nothing is payable on an invoice while it's held as a probable duplicate.
+- Every saved invoice is in the books. Its credited, payable and held amounts add up to its total. Each line is credited just the money that its credit notes say, and no more than it billed.
+- What's shown as paid on an invoice is its payments less its deductions. That's never less than nothing, and it's no more than is payable unless the invoice has a credit note.
+- A line is payable only for an item on one of its supplier's orders, for no more pieces than it bills less those credited, and at no more than the order's price plus the percentage. Nothing is payable on an invoice while it's held as a probable duplicate.
 - No order has the same delivery note twice, whichever items each is for. A note with nothing on it doesn't count.
 
-**Of a change.** (changes, draft)
+**Of a change.** (changes, runs, draft, credit_form)
 
-- A refused change leaves the journal as it was, and an accepted one leaves books that open. It changes no delivery note or invoice but its own.
+- A refused change leaves the journal as it was, and an accepted one leaves books that open. It changes no delivery note, invoice or credit note but its own.
 - A note that's new or renumbered has the digits of another on its order only if the change names that one as dismissed. That the page names it only after your yes is tested.
 - In books that open, no change alters the number of an invoice that a payment stands on, other than in case, accents, spaces or punctuation.
 - No change moves the line between the older invoices and those that can be held for their numbers' parts. That the books keep to that line is only tested.
 - Correcting one paper never ends another invoice's hold as a probable duplicate.
-- A payment run pays each chosen invoice just what's due, and pays no other. Taking a run back removes just its payments, and nothing else adds, alters or removes one. Undo and restoring a backup are outside this, since they replace the whole journal. That they ask first is only tested.
-- A draft that's ready to post has no half-keyed line, loses no line, and comes to exactly the printed total as that was read.
+- What's owed back on an invoice only grows by a change to one of its own credit notes, or by taking back a run.
+- A payment run pays each chosen invoice just what's due, and pays no other. It deducts no more from an invoice than is owed back on it, and no more from a supplier than its total in the run. If it leaves something owed back on an invoice, it sends that supplier nothing, and deducts from none of their later invoices.
+- Taking a run back removes just its payments and deductions, and nothing else adds, alters or removes one. Undo and restoring a backup are outside this, since they replace the whole journal. That they ask first is only tested.
+- A draft that's ready to post has no half-keyed line, loses no line, and comes to exactly the printed total as that was read. A credit note's form gives a note only if its amounts come to exactly its printed total, too.
 
 **Of one order or line.** (stock, charge, account, ledger, verdict)
 
 - No delivery gives out more than its good pieces, and none is drawn on while an older one has any left.
-- A new delivery or invoice line never lowers what's payable on another line of its order.
-- Matched pieces get at least the billed price or the order's, whichever is less, rounded down. A price beyond the percentage gets no more than that. One within it gets the rest too, up to the percentage, unless the cash tolerance is all used.
+- A new delivery or invoice line never lowers what's payable on another line of its order. Taking a credit note off an invoice leaves every line its turn, and never lowers what's payable on another invoice's. That the books do just this when you enter one is tested.
+- Matched pieces get at least the billed price or the order's, whichever is less, rounded down. A price beyond the percentage gets no more than that. One within it gets the rest too, up to the percentage, unless the cash tolerance is all used. A credited line's price is the amount that's left, over the pieces that are left.
 - A line is never payable for more than it bills, and every hold is more than zero.
 - An invoice starts out held as a duplicate just when it's like one before it. A release ends the hold that it names. It frees no other invoice, nor one that has since become more like a different twin. One release answers for all of an invoice's twins, and the list of them that's given to the page leaves none out.
 
 ## What's checked as it runs
 
-- That no invoice has more paid than payable, and that no note is repeated, are checked on every change and whenever books are loaded. The proofs show that books which fail can't get past those checks.
-- That a correction frees no duplicate and renumbers no paid invoice, and that no note shares its digits unasked, are checked on every change. The proofs show that a change which would is refused.
+- That no invoice has less than nothing paid, or more than payable without a credit note, and that no delivery note is repeated, are checked on every change and whenever books are loaded. The proofs show that books which fail can't get past those checks.
+- That no line is credited for more than it billed, and that no credit note's number is repeated, are checked then too. For a line's pieces and for the numbers, that the checks are right is only tested.
+- That a correction frees no duplicate and renumbers no paid invoice, that only its own credit notes or taking back a run add to what's owed back on an invoice, and that no note shares its digits unasked, are checked on every change. The proofs show that a change which would is refused.
 - Posting checks that the draft is ready.
 
 ## What's only tested
 
 No proof says that a good change is accepted, or reaches the page.
 
-- **Whole histories** are generated, with several orders and suppliers, long invoices and notes, duplicates, releases, corrections, amendments, and payments made and taken back. After each change they're compared with a model that follows each piece by itself. That covers which changes are refused or asked about, how orders change, when a corrected paper goes to the back, when a release takes effect, which line gets pieces and tolerance first, and which reason each hold is given. They also test that a probable duplicate stays held through every other kind of change, and that a number that has been paid is held if it comes again.
+- **Whole histories** are generated, with several orders and suppliers, long invoices and notes, duplicates, releases, credit notes, corrections, amendments, and payments and deductions made and taken back. After each change they're compared with a model that follows each piece by itself. That covers which changes are refused or asked about, how orders change, when a corrected paper goes to the back, when a release takes effect, which pieces a credit frees, where a deduction goes in its run, which line gets pieces and tolerance first, and which reason each hold is given. They also test that a probable duplicate stays held through every other kind of change, and that a number that has been paid is held if it comes again.
 - **The grid's figures** are worked out by a short cut. On generated books and drafts, they're compared with the figures that the invoice has once it's posted.
-- **Reading what's typed.** Generated orders, deliveries and invoices are opened in their forms and saved, and have to come back the same. Every piece of some items' codes and descriptions is pasted, and only a whole one may find its item.
-- **What counts as alike,** for suppliers, delivery notes and invoice numbers. The claims use the code's own comparisons, which are tried on generated spellings of a note's digits and of a number's parts. Recognizing a duplicate is a judgment and can be wrong either way, but one that's missed still can't draw on pieces that another line has.
+- **Reading what's typed.** Generated orders, deliveries, invoices and credit notes are opened in their forms and saved, and have to come back the same. Every piece of some items' codes and descriptions is pasted, and only a whole one may find its item.
+- **What counts as alike,** for suppliers, delivery notes, and the numbers of invoices and credit notes. The claims use the code's own comparisons, which are tried on generated spellings of a note's digits and of a number's parts. Recognizing a duplicate is a judgment and can be wrong either way, but one that's missed still can't draw on pieces that another line has.
 - **Saving,** and each run's CSV. Saved books are played through today's rules, so a stricter rule could keep them from opening. site/src/golden has older books that must still open with the same figures.
-- **All that the page shows and does,** including its grand totals and Undo. Page tests read its figures, lists and bars back against sums worked by hand.
+- **All that the page shows and does,** including its grand totals, each supplier's total owed back, and Undo. Page tests read its figures, lists and bars back against sums worked by hand.
 
 ## The code
 
 Only the journal (the papers and payments) and the draft in the grid are saved. Everything else is worked out by playing the journal through the rules.
 
-- site/src/rules has no vars or views. Read documents, stock, charge, account, ledger, verdict, books and changes, in that order. promises states the brief's rules, model.tests is the model, and clerk.tests makes the histories.
+- site/src/rules has no vars or views. Read documents, stock, credit, charge, account, ledger, verdict, books, runs and changes, in that order. promises states the brief's rules, model.tests is the model, and clerk.tests makes the histories.
 - site/src/store.stet saves and undoes. The views are in screens and parts, each with its tests beside it.
 
 The page uses Stet's look, data_table, combobox, dialog, toasts, shortcuts, uploads, icons and undo. It leaves these:
 
 - data_table's `Grid` view, because there Enter begins an edit and a paste can't add rows. The grid is drawn with that package's cursor and `GridRow` instead.
-- data_table for the rows of fields in the order and delivery forms, where every field is open at once and is checked on saving.
+- data_table for the rows of fields in the order, delivery and credit note forms, where every field is open at once and is checked on saving.
 - tabs and menus, since the screens are links with their own addresses, and Books needs room for a sentence and a file button.
