@@ -59,11 +59,22 @@ A credit note settles rejects, returns or a high price on one posted invoice. Cr
 - **No change may leave a line credited for more** pieces or money than it billed, over all its credit notes. That goes for a smaller size of box too.
 - **An invoice that has a credit note** can't be corrected or removed until its credit notes have been removed.
 - **A credited line** keeps its turn, and is matched as if it billed only the pieces and the amount that are left. Its price is that amount over those pieces, and both tolerances test it. An amount that's left with no pieces is held as "Price too high". An order's billed pieces and amounts leave out what's credited. A credit doesn't say which pieces it's for, so if the line is still waiting for others, it's held as "Rejected" for as many as its order has had rejected and not replaced.
-- **What a credit frees** goes to waiting lines in their turn, once all the note's lines have been taken off. A line keeps the pieces and the cash tolerance that it still needs, and gives back its newest pieces first. Entering a credit note never lowers what's payable on another invoice. It doesn't change a delivery either, so pieces that went back count as good until you correct theirs.
+- **What a credit frees** goes to waiting lines in their turn, once all the note's lines have been taken off. A line keeps the pieces and the cash tolerance that it still needs, and gives back its newest pieces first. Entering a credit note never lowers what's payable on another invoice. Without a tick, pieces that went back count as good until you correct their delivery.
 - **Duplicates** are judged on invoices as they were billed. A probable duplicate can be credited, and what's left of it stays held.
-- **Owed back.** A credit note may leave its invoice with more paid than payable, and the supplier owes that back. Only an invoice with a credit note can have such an excess. Only entering, correcting or removing its own credit notes, or taking back a run, can add to it. So for pieces found bad after payment, enter the credit note and then correct the delivery.
+- **Owed back.** A credit note may leave its invoice with more paid than payable, and the supplier owes that back. Only an invoice with a credit note can have such an excess. Only entering, correcting or removing its own credit notes, or taking back a run, can add to it. So for pieces found bad after payment, enter the credit note and tick them, or enter it and then correct the delivery.
 - **A run that pays a supplier** deducts what it owes back, up to the run's total for that supplier, and the rest waits. So a run may come to $0.00. The invoice that was first posted earliest is deducted from first, even if a correction has since sent it to the back.
 - **A deduction** lowers what's paid on the credited invoice. It's a negative row under that invoice's number, after its supplier's payments in the run and its CSV. Taking a run back takes back its deductions too, and is refused if an invoice would have less than nothing paid.
+
+### Pieces that went back
+
+Each line of a credit note has a tick, "Went back". Pieces that went back aren't payable on any invoice.
+
+- **A ticked line's quantity counts as rejected** on its order, and replacements or spare pieces make up for it. The delivery notes stay as they were keyed. Unticking the line, or removing its credit note, makes the pieces good again.
+- **Tick them or correct their delivery, but not both.** A tick adds to what the delivery notes have as rejected, so pieces that are on both count twice.
+- **A tick needs a quantity, and a line that's on one of its supplier's orders.** While it's ticked, the line has to stay on that order. A probable duplicate's line can be ticked too.
+- **No change may leave more pieces gone back** than the order's delivery notes say came and weren't rejected. That goes for correcting or removing a delivery, and for a larger size of box.
+- **Which pieces.** The credit first frees what its lines no longer need. If too few good pieces are then unbilled, lines give theirs up, the last in turn first, along with the cash tolerance that they no longer need. The oldest unbilled pieces are the ones that went back, and only then do waiting lines get any.
+- **A new credit note is refused if its ticks would lower what's payable on another invoice,** since entering one never does that. It happens when its own invoice is still waiting for the pieces, or is a probable duplicate. Enter it without the tick, and correct the delivery. A correction may lower what's payable on another invoice, as any can, so long as no payment is undercut. That includes adding a tick.
 
 ## Limits
 
