@@ -173,3 +173,18 @@ test "books from before credit notes open with the same figures and holds" {
     "KF-7702 | Keystone Fasteners | 2027-02-01 | $427.00 | $427.00 | – | – | Paid",
   ]
 }
+
+// A-1 has been credited for 29 pieces since it was paid, and they've gone to A-2.
+const before_ticks: Str = embed "golden/before_ticks.json"
+
+test "credit notes from before there were ticks leave their pieces good" {
+  tab = open_tab("/invoices")
+  tab.store(:unsent, "journal", before_ticks)
+  tab.reload()
+  expect rows(tab, "main") == [
+    "A-2 | Acme | 2027-03-01 | $44.00 | $2.00 | – | $24.16 | $17.84 | – | Rejected Not delivered Price too high",
+    "A-1 | Acme | 2027-03-01 | $50.00 | $24.17 | $50.00 | – | – | $24.17 | Owed back",
+  ]
+  tab.visit("/orders/PO-7")
+  expect rows(tab, ".items") == ["GLUE box of 12, $10.00 a box | 120 | 72 | 12 | 79 | "]
+}
