@@ -47,22 +47,24 @@ pub spec fn are_later(charges: [Charge], earlier: [Charge]) -> Bool {
 
 pub spec fn Account.good_pieces(self, item: Str) -> Int {
   place = @order.place_of(item) else return 0
-  accepted_in(@stocks[place].lots)
+  @stocks[place].good()
 }
 
 pub spec fn Account.has_note(self, note: Str) -> Bool {
   any stock in @stocks { notes_of(stock.lots).has(note) }
 }
 
+pub spec fn Account.has_notes_of(self, other: Account) -> Bool {
+  @order == other.order and every note: Text { @has_note(note) == other.has_note(note) }
+}
+
 pub spec fn Account.has_deliveries_of(self, other: Account) -> Bool {
-  @order == other.order
-    and (every note: Text { @has_note(note) == other.has_note(note) })
-    and every item: Text { @good_pieces(item) == other.good_pieces(item) }
+  @has_notes_of(other) and every item: Text { @good_pieces(item) == other.good_pieces(item) }
 }
 
 pub fn Account.new(order: Order) -> Account {
   claim result.order == order and result.charges.is_empty()
-  claim every stock in result.stocks { stock.lots.is_empty() }
+  claim every stock in result.stocks { stock.lots.is_empty() and stock.unplaced == 0 }
 
   Account { order, stocks: order.items.map(item => Stock(item.pieces())), charges: [] }
 }
@@ -83,8 +85,7 @@ pub fn Account.receive(
   rejected: Pieces,
 ) {
   require place < @stocks.size and rejected <= received
-  claim accepted_in(@stocks[place].lots)
-    == accepted_in((old @stocks)[place].lots) + received - rejected
+  claim @stocks[place].good() == (old @stocks)[place].good() + received - rejected
   claim every at, stock in @stocks { at == place or identical(stock, (old @stocks)[at]) }
   claim every other: Text { @has_note(other) == (other == note or old @has_note(other)) }
 
@@ -130,16 +131,30 @@ pub fn Account.bill(
 
 // `credits` are from all the invoice's credit notes. Every line gives up what it no longer needs
 // before any of that is shared out, or else a later invoice could get ahead of one of this
-// invoice's lines.
-pub fn Account.credit(edit self, invoice: Int, credits: [CreditLine]) {
-  claim @has_deliveries_of(old self) and are_credited(@charges, old @charges, invoice, credits)
+// invoice's lines. `returned` has the pieces that go back with the latest note, by their items'
+// places.
+pub fn Account.credit(edit self, invoice: Int, credits: [CreditLine], returned: [Size] = []) {
+  require returned.size <= @stocks.size
+  claim @has_notes_of(old self) and are_credited(@charges, old @charges, invoice, credits)
+  claim every place, stock in @stocks {
+    stock.good() == (old @stocks)[place].good() - (returned.get(place) else 0)
+  }
 
-  places = take_credits(edit @charges, edit @stocks, invoice, credits)
+  claim if returned.all(count => count == 0) { spares_others(@charges, old @charges, invoice) }
+
+  var places = take_credits(edit @charges, edit @stocks, invoice, credits)
+  for place, count in returned {
+    if count == 0 { continue }
+    send_back(edit @charges, edit @stocks[place], place, count)
+    places.add(place)
+  }
+
   share_items(edit @charges, edit @stocks, places)
   share_tolerance(edit @charges, @order.tolerance.cash)
 }
 
-// Every line keeps its turn. The invoice's have their credits, and other invoices' lose nothing.
+// Every line keeps its turn. The invoice's have their credits, and other invoices' are as they
+// were.
 pub spec fn are_credited(
   charges: [Charge],
   before: [Charge],
@@ -156,8 +171,15 @@ pub spec fn are_credited(
       and if was.source.invoice == invoice {
         now.is_credited_by(credits)
       } else {
-        now.is_later_than(was)
+        now.terms == was.terms
       }
+  }
+}
+
+// Other invoices' lines lose nothing.
+pub spec fn spares_others(charges: [Charge], before: [Charge], invoice: Int) -> Bool {
+  charges.size == before.size and every i, was in before {
+    was.source.invoice == invoice or charges[i].is_later_than(was)
   }
 }
 
@@ -172,6 +194,7 @@ spec fn are_in_step(
     was = old_stocks[place]
     stock.ordered == was.ordered
       and accepted_in(stock.lots) == accepted_in(was.lots)
+      and stock.unplaced == was.unplaced
       and notes_of(stock.lots) == notes_of(was.lots)
       and matched_of(charges, place) - drawn_from(stock.lots)
         == matched_of(old_charges, place) - drawn_from(was.lots)
@@ -187,6 +210,7 @@ fn take_credits(
 ) -> Set<Size> {
   proved require every charge in charges { charge.place < stocks.size }
   claim are_credited(charges, old charges, invoice, credits)
+  claim spares_others(charges, old charges, invoice)
   claim are_in_step(charges, stocks, old charges, old stocks)
   claim overcharge_of(charges) <= overcharge_of(old charges)
   claim every place in result { place < stocks.size }
@@ -211,6 +235,22 @@ fn take_credits(
   }
 
   places
+}
+
+// If too few of the item's pieces are unbilled, the lines that are last in turn give theirs up.
+fn send_back(edit charges: List<Charge>, edit stock: Stock, place: Size, count: Size) {
+  var short = count - (stock.accepted() - stock.drawn())
+  for at in reverse 0..charges.size {
+    if short <= 0 { break }
+    edit charge = charges[at]
+    if charge.place != place { continue }
+    pieces: Pieces = min(short, charge.matched)
+    charge.give_up(pieces)
+    stock.take_back(charge.source, pieces)
+    short -= pieces
+  }
+
+  stock.send_back(count)
 }
 
 fn share_items(edit charges: List<Charge>, edit stocks: List<Stock>, places: Set<Size>) {
@@ -252,6 +292,7 @@ fn share_pieces(edit charges: List<Charge>, edit stock: Stock, place: Size) {
   claim overcharge_of(charges) <= overcharge_of(old charges)
   claim stock.ordered == old stock.ordered
     and accepted_in(stock.lots) == accepted_in(old stock.lots)
+    and stock.unplaced == old stock.unplaced
     and notes_of(stock.lots) == notes_of(old stock.lots)
 
   for at in 0..charges.size {

@@ -81,3 +81,26 @@ test "the tolerance that a note frees on one line goes to its other line before 
   account.credit(0, [CreditLine { position: 0, amount: 5 }, CreditLine { position: 1, amount: 16 }])
   expect account.payables() == [250, 204, 201]
 }
+
+fn for_bolts(quantity: Pieces, amount: Money) -> List<CreditLine> {
+  [CreditLine { position: 0, amount, portion: Portion { quantity, unit: :piece } }]
+}
+
+test "pieces that go back aren't given to a waiting line" {
+  var account = fasteners()
+  account.receive(0, "DN-1", day, 100, 0)
+  for quantity in [100, 20] { account.bill_pieces(0, quantity, 1) }
+  account.credit(0, for_bolts(30, 30), returned: [25, 0])
+  expect account.payables() == [70, 5] and account.stocks[0].rejected() == 25
+}
+
+test "a line that's last in turn gives up its pieces, and the tolerance that they had" {
+  var account = fasteners()
+  account.receive(0, "DN-1", day, 250, 0)
+  account.receive(1, "DN-1", day, 1000, 0)
+  for quantity in [50, 400] { account.bill_pieces(0, quantity, 1.02) }
+  account.bill_pieces(1, 1000, 0.127)
+  expect account.payables() == [51, 204, 125]
+  account.credit(1, for_bolts(50, 51), returned: [50, 0])
+  expect account.payables() == [51, 153, 126] and account.tolerance_used() == 5
+}

@@ -159,6 +159,18 @@ pub fn Charge.take_credit(edit self, credit: Credit) -> Pieces {
   freed
 }
 
+// Gives up pieces that went back, and keeps the cash tolerance that the rest still need.
+pub fn Charge.give_up(edit self, pieces: Pieces) {
+  require pieces <= @matched
+  claim @source == old @source and @place == old @place and @terms == old @terms
+  claim @matched == old @matched - pieces
+  claim @overcharge() == min(old @overcharge(), @overcharge() + @over_cash())
+
+  matched: Pieces = @matched - pieces
+  payable = min(@terms.ceiling(matched), @terms.agreed(matched) + @overcharge())
+  self = Charge { ..self, matched, payable }
+}
+
 // The harm that must never happen, in exact arithmetic that doesn't lean on the functions above. A
 // price counts in hundredths of a cent, and `per` is the number of pieces that it's for.
 pub proof fn never_overpays(charge: Charge) {

@@ -7,16 +7,19 @@ pub data Source { invoice: Int, position: Size }
 
 pub data Draw { source: Source, pieces: Pieces }
 
-// The pieces that came with one delivery note.
+// The pieces that came with one delivery note. The returned pieces went back with a credit note,
+// and are among those rejected.
 pub type Lot {
   pub readonly note: Text,
   pub readonly date: Date,
   pub readonly received: Pieces,
   pub readonly rejected: Pieces,
+  pub readonly returned: Pieces = 0,
   pub readonly draws: List<Draw> = [],
 }
   // No piece is drawn twice, and a rejected piece is never drawn.
   claim @draws.sum(draw => draw.pieces) <= @received - @rejected
+  claim @returned <= @rejected
 
 pub fn Lot.accepted(self) -> Pieces { @received - @rejected }
 
@@ -33,7 +36,16 @@ pub spec fn notes_of(lots: [Lot]) -> List<Text> { lots.map(lot => lot.note) }
 
 pub spec fn Stock.spare(self) -> Int { min(@ordered, accepted_in(@lots)) - drawn_from(@lots) }
 
-pub type Stock { pub readonly ordered: Pieces, pub readonly lots: List<Lot> }
+// The pieces that came, less those that were rejected or went back.
+pub spec fn Stock.good(self) -> Int { accepted_in(@lots) - @unplaced }
+
+// A delivery counts wherever it stands in the journal, even behind the credit note that sent its
+// pieces back. Until then they're `unplaced`.
+pub type Stock {
+  pub readonly ordered: Pieces,
+  pub readonly lots: List<Lot>,
+  pub readonly unplaced: Size = 0,
+}
   // Pieces beyond the order aren't drawn, even if they were delivered.
   claim 0 <= drawn_from(@lots) <= min(@ordered, accepted_in(@lots))
   // The oldest delivery comes first.
@@ -46,6 +58,8 @@ pub fn Stock.new(ordered: Pieces) -> Stock { Stock { ordered, lots: [] } }
 pub fn Stock.received(self) -> Int { @lots.sum(lot => lot.received) }
 
 pub fn Stock.rejected(self) -> Int { @lots.sum(lot => lot.rejected) }
+
+pub fn Stock.returned(self) -> Int { @lots.sum(lot => lot.returned) }
 
 pub fn Stock.accepted(self) -> Int { @lots.sum(lot => lot.received - lot.rejected) }
 
@@ -61,14 +75,16 @@ pub fn Stock.available(self) -> Pieces {
 // A note that's entered late still takes its place by its date.
 pub fn Stock.receive(edit self, note: Str, date: Date, received: Pieces, rejected: Pieces) {
   require rejected <= received
-  claim accepted_in(@lots) == accepted_in(old @lots) + received - rejected
+  claim @good() == old @good() + received - rejected
   claim drawn_from(@lots) == drawn_from(old @lots) and @ordered == old @ordered
   claim every other: Text {
     notes_of(@lots).has(other) == (other == note or notes_of(old @lots).has(other))
   }
 
   place = @lots.find_where(lot => lot.date > date) else @lots.size
-  @lots.insert(place, Lot { note, date, received, rejected })
+  returned: Pieces = min(@unplaced, received - rejected)
+  @lots.insert(place, Lot { note, date, received, rejected: rejected + returned, returned })
+  @unplaced -= returned
 }
 
 // Draws as many of the wanted pieces as there are, and returns how many that was.
@@ -76,7 +92,7 @@ pub fn Stock.draw(edit self, source: Source, wanted: Pieces) -> Pieces {
   claim result == min(wanted, old @spare())
   claim drawn_from(@lots) == drawn_from(old @lots) + result
   claim accepted_in(@lots) == accepted_in(old @lots) and @ordered == old @ordered
-  claim notes_of(@lots) == notes_of(old @lots)
+  claim notes_of(@lots) == notes_of(old @lots) and @unplaced == old @unplaced
 
   count = min(wanted, @available())
   draw_oldest_first(edit @lots, source, count)
@@ -87,7 +103,7 @@ pub fn Stock.draw(edit self, source: Source, wanted: Pieces) -> Pieces {
 pub fn Stock.take_back(edit self, source: Source, count: Pieces) {
   claim drawn_from(@lots) == drawn_from(old @lots) - count
   claim accepted_in(@lots) == accepted_in(old @lots) and @ordered == old @ordered
-  claim notes_of(@lots) == notes_of(old @lots)
+  claim notes_of(@lots) == notes_of(old @lots) and @unplaced == old @unplaced
 
   var left = count
   for at in reverse 0..@lots.size {
@@ -98,6 +114,24 @@ pub fn Stock.take_back(edit self, source: Source, count: Pieces) {
   }
 
   if left > 0 { panic("a line's matched pieces were drawn from its stock") }
+}
+
+// The oldest unbilled pieces are the ones that go back.
+pub fn Stock.send_back(edit self, count: Size) {
+  claim @good() == old @good() - count
+  claim drawn_from(@lots) == drawn_from(old @lots) and @ordered == old @ordered
+  claim notes_of(@lots) == notes_of(old @lots)
+
+  var left = count
+  for at in 0..@lots.size {
+    edit lot = @lots[at]
+    pieces = min(left, lot.unbilled())
+    lot.rejected += pieces
+    lot.returned += pieces
+    left -= pieces
+  }
+
+  @unplaced += left
 }
 
 // Takes back as many of the wanted pieces as the line has, and returns how many that was.

@@ -39,3 +39,26 @@ test "a line gives back its newest pieces, and none of another line's" {
   expect stock.drawn_by_note() == ["older 25", "newer 20"]
   expect stock.lots[1].draws == [Draw { source: second, pieces: 20 }]
 }
+
+fn Stock.returned_by_note(self) -> List<Text> { @lots.map(lot => "{lot.note} {lot.returned}") }
+
+test "the oldest unbilled pieces go back, and count as rejected" {
+  var stock = Stock(100)
+  stock.receive("older", march(2), 30, 4)
+  stock.receive("newer", march(9), 40, 0)
+  expect stock.draw(first, 20) == 20
+  stock.send_back(10)
+  expect stock.returned_by_note() == ["older 6", "newer 4"]
+  expect (stock.received(), stock.rejected(), stock.unplaced) == (70, 14, 0)
+  expect stock.draw(second, 50) == 36
+}
+
+test "pieces that went back before their delivery was entered come out of it" {
+  var stock = Stock(100)
+  stock.send_back(10)
+  stock.receive("short", march(2), 8, 2)
+  expect stock.unplaced == 4 and stock.draw(first, 50) == 0
+  stock.receive("rest", march(9), 30, 0)
+  expect stock.returned_by_note() == ["short 6", "rest 4"]
+  expect stock.unplaced == 0 and stock.draw(first, 50) == 26
+}
