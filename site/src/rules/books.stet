@@ -1,4 +1,5 @@
 // The journal played through a ledger, with the payments set against what that makes payable.
+import ./credit { pieces_returned }
 import ./documents { Order, is_same_name }
 import ./journal { Event, Journal, Payment, paid_on }
 import ./ledger { Ledger }
@@ -31,6 +32,7 @@ pub spec fn Standing.excess(self) -> Int { max(0, @paid.units - @verdict.payable
 // `standings` has every invoice, by its id.
 pub type Books { pub readonly ledger: Ledger, pub readonly standings: Map<Int, Standing> }
   claim every id, _ in @ledger.invoices { @standings.has(id) }
+  claim has_placed_returns(@ledger)
   claim every id, standing in @standings {
     standing.verdict.id == id
       and standing.verdict.is_drawn_from(@ledger)
@@ -40,11 +42,20 @@ pub type Books { pub readonly ledger: Ledger, pub readonly standings: Map<Int, S
       and @ledger.invoices[id].suspicion == standing.verdict.suspicion
   }
 
+// Every piece that went back has come out of a delivery.
+spec fn has_placed_returns(ledger: Ledger) -> Bool {
+  every _, account in ledger.accounts {
+    every stock in account.stocks { stock.unplaced == 0 }
+  }
+}
+
 // The books have just the journal's orders, good pieces, invoices, credits and payments.
 pub spec fn Books.agree_with(self, journal: Journal) -> Bool {
   has_orders(@ledger, journal.orders)
     and (every order: Text, item: Text {
-      @ledger.good_pieces(order, item) == journal.good_pieces(order, item)
+      @ledger.good_pieces(order, item)
+        == journal.good_pieces(order, item)
+          - journal.returned_pieces(order, @ledger.item(order, item))
     })
     and (every id: Int { @standings.get(id)?.verdict.invoice == journal.invoice(id) })
     and (every id: Int { @ledger.credits(id) == journal.credits(id) })
@@ -73,6 +84,7 @@ pub fn Books.of(journal: Journal) -> Books {
   if journal.first_held_by_parts() > journal.next_id { fail Refusal.damaged }
 
   ledger = replay(journal)
+  check_returns(ledger)
   paid = paid_by_invoice(ledger, journal.payments)
   var standings = Map<Int, Standing>()
   for id, posted in ledger.invoices {
@@ -107,7 +119,9 @@ fn replay(journal: Journal) -> Ledger {
 
   claim if succeeds {
     every order: Text, item: Text {
-      result.good_pieces(order, item) == journal.good_pieces(order, item)
+      result.good_pieces(order, item)
+        == journal.good_pieces(order, item)
+          - journal.returned_pieces(order, result.item(order, item))
     }
   }
 
@@ -136,7 +150,10 @@ fn replay(journal: Journal) -> Ledger {
     invariant every order: Text, item: Text {
       ledger.good_pieces(order, item)
           + _rest.entry_list().sum(entry => entry.value.good_pieces(order, item))
+          - _rest.entry_list()
+            .sum(entry => entry.value.returned_pieces(journal, order, ledger.item(order, item)))
         == journal.good_pieces(order, item)
+          - journal.returned_pieces(order, ledger.item(order, item))
     }
 
     invariant every other: Int {
@@ -172,9 +189,22 @@ fn play(edit ledger: Ledger, id: Int, event: Event) {
   claim if succeeds {
     every order: Text, item: Text {
       ledger.good_pieces(order, item)
-        == old ledger.good_pieces(order, item) + event.good_pieces(order, item)
+        == old ledger.good_pieces(order, item)
+          + event.good_pieces(order, item)
+          - if event is :credit(note) {
+            pieces_returned(
+              note,
+              ledger.invoices.get(note.invoice)?.invoice,
+              order,
+              ledger.item(order, item),
+            )
+          } else {
+            0
+          }
     }
   }
+
+  claim if succeeds and event is :credit(note) { ledger.invoices.has(note.invoice) }
 
   claim every other: Int {
     ledger.invoices.get(other)?.invoice
@@ -206,6 +236,18 @@ fn play(edit ledger: Ledger, id: Int, event: Event) {
     :invoice(invoice) => ledger.post(id, invoice)
     :release(release) => ledger.release(release.invoice, release.dismissed)
     :credit(note) => ledger.credit(note)
+  }
+}
+
+fn check_returns(ledger: Ledger) {
+  claim succeeds == has_placed_returns(ledger)
+
+  for number, account in ledger.accounts {
+    for place, stock in account.stocks {
+      if stock.unplaced == 0 { continue }
+      (item, kept) = (account.order.items[place], stock.returned())
+      fail Refusal.too_many_returned(item.code, number, kept + stock.unplaced, kept)
+    }
   }
 }
 

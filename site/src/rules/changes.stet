@@ -38,7 +38,18 @@ pub fn apply(edit journal: Journal, change: Change, dismissed: [Delivery] = []) 
     adds_no_excess(before, after, change, old journal)
   }
 
+  claim if succeeds and change is :enter(:credit(note)) {
+    if Books.of(old journal) returns before and Books.of(journal) returns after {
+      lowers_no_other(before, after, note.invoice)
+    }
+  }
+
   (changed, books) = outcome(journal, change)
+  if change is :enter(:credit(note))
+      and lowered_other(Books.of(journal), books, note.invoice) is some(refusal) {
+    fail refusal
+  }
+
   if change is :correct(id, _) and freed_duplicate(Books.of(journal), books, id) is some(refusal) {
     fail refusal
   }
@@ -140,6 +151,29 @@ pub fn freed_duplicate(before: Books, after: Books, corrected: Int) -> Refusal? 
   none
 }
 
+// A new credit note's pieces may go back when they're only to be had from another invoice.
+pub fn lowered_other(before: Books, after: Books, credited: Int) -> Refusal? {
+  claim (result is none) == lowers_no_other(before, after, credited)
+
+  for id, standing in before.standings {
+    if id == credited { continue }
+    if (after.standings.get(id)?.verdict.payable() else 0) < standing.verdict.payable() {
+      return :lowers_other(standing.verdict.invoice.number)
+    }
+  }
+
+  none
+}
+
+// Entering a credit note never lowers what's payable on another invoice.
+spec fn lowers_no_other(before: Books, after: Books, credited: Int) -> Bool {
+  every id, standing in before.standings {
+    id == credited
+      or (after.standings.get(id)?.verdict.payable_cents() else 0)
+        >= standing.verdict.payable_cents()
+  }
+}
+
 // Only an invoice's own credit notes, or taking back a run, add to what's owed back on it.
 spec fn adds_no_excess(before: Books, after: Books, change: Change, journal: Journal) -> Bool {
   every id, standing in after.standings {
@@ -228,7 +262,8 @@ spec fn has_paid(invoices: [Int], before: Journal, after: Journal) -> Bool {
     }
 }
 
-// The books as they would be after a change, even one that would free a duplicate.
+// The books as they would be after a change, even one that would free a duplicate or lower what's
+// payable on another invoice.
 pub fn foresee(journal: Journal, change: Change) -> Books { outcome(journal, change).1 }
 
 fn proposed(take journal: Journal, change: Change) -> Journal {

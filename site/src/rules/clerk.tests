@@ -183,7 +183,8 @@ fn Clerk.credit_note(edit self, journal: Journal, invoice: Int) -> CreditNote? {
   CreditNote { invoice, number, date: @date(30), lines }
 }
 
-// It's for a little off the price, for some or all of the pieces, or for too much of either.
+// It's for a little off the price, for some or all of the pieces, or for too much of either. The
+// pieces may have gone back.
 fn Clerk.credit_line(edit self, position: Size, line: Line) -> CreditLine {
   billed = line.amount().units
   quantity = @rng.between(1, line.quantity)
@@ -195,5 +196,7 @@ fn Clerk.credit_line(edit self, position: Size, line: Line) -> CreditLine {
     else => (300, some(Portion { quantity: 1, unit: @pick(Unit.all) }))
   }
 
-  CreditLine { position, amount: Money.units(choice.0), portion: choice.1 }
+  went_back = @rng.chance(0.4)
+  portion = choice.1.map(it => Portion { ..it, went_back })
+  CreditLine { position, amount: Money.units(choice.0), portion }
 }

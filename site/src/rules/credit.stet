@@ -1,5 +1,5 @@
-// What an invoice's credit notes take off each of its lines.
-import ./documents { BoxSize, CreditLine }
+// What an invoice's credit notes take off each of its lines, and the pieces that they send back.
+import ./documents { BoxSize, CreditLine, CreditNote, Invoice, Item }
 import ./money { Money }
 
 pub data Credit { pieces: Int = 0, amount: Money = 0 } where pieces >= 0 and amount >= 0
@@ -27,6 +27,29 @@ pub spec fn pieces_credited(credits: [CreditLine], position: Int, box_size: Int)
   credits.sum(line => match line.portion {
     some(it) if line.position == position =>
       it.quantity * (if it.unit == :box { box_size } else { 1 })
+    else => 0
+  })
+}
+
+// The pieces of one order's item that went back with a credit note on this invoice.
+pub fn count_returned(note: CreditNote, invoice: Invoice, order: Str, item: Item) -> Size {
+  claim result == pieces_returned(note, invoice, order, item)
+
+  var count: Size = 0
+  for line in note.lines {
+    if not line.went_back() { continue }
+    billed = invoice.lines[line.position]
+    if billed.order == order and billed.item == item.code { count += line.pieces(item.box_size) }
+  }
+
+  count
+}
+
+pub spec fn pieces_returned(note: CreditNote, invoice: Invoice?, order: Str, item: Item?) -> Int {
+  note.lines.sum(line => match (line.portion, invoice?.lines.get(line.position), item) {
+    (some(it), some(billed), some(ordered))
+      if it.went_back and billed.order == order and billed.item == ordered.code =>
+        it.quantity * (if it.unit == :box { ordered.box_size } else { 1 })
     else => 0
   })
 }

@@ -43,3 +43,11 @@ test "a credit note needs a number, a date, a line and its printed total" {
   )
   expect bad.note(4) fails Slip { .. }
 }
+
+test "a tick needs a quantity, even on a row that's otherwise blank" {
+  var form = typed(each("", " "), each("", "20"))
+  form.rows[1].went_back = true
+  expect form.note(4) fails Slip {
+    message: "Line 2 is ticked, so it needs the quantity that went back.",
+  }
+}

@@ -42,7 +42,9 @@ pub data Invoice is Json { supplier: Text, number: Text, date: Date, lines: List
 // No line bills more than the largest quantity at the highest price.
 pub type CreditAmount = Money where 0 < it <= 1_000_000_000_000
 
-pub data Portion is Json { quantity: Pieces, unit: Unit } where quantity > 0
+// Pieces that went back count as rejected on their order.
+pub data Portion is Json { quantity: Pieces, unit: Unit, went_back: Bool = false }
+  where quantity > 0
 
 // What's taken off the invoice's line at `position`. With no portion, it only lowers the price.
 pub data CreditLine is Json { position: Size, amount: CreditAmount, portion: Portion? = none }
@@ -104,6 +106,8 @@ pub fn CreditLine.pieces(self, box_size: BoxSize) -> Int {
   portion = @portion else return 0
   if portion.unit == :box { portion.quantity * box_size } else { portion.quantity }
 }
+
+pub fn CreditLine.went_back(self) -> Bool { @portion?.went_back else false }
 
 pub fn CreditNote.total(self) -> Money {
   claim result.units == @lines.sum(line => line.amount.units)

@@ -153,7 +153,7 @@ fn kind_of(change: Change) -> Text {
 // If the clerk never got somewhere, the test above would pass without having looked there.
 test "those histories reach every kind of change, refusal and hold" {
   var seen = Set<Text>()
-  for seed in 0..40 {
+  for seed in 0..80 {
     var clerk = Clerk(seed)
     var journal = clerk.opening_journal(), books = Books.of(journal)
     for _ in 0..steps {
@@ -170,6 +170,10 @@ test "those histories reach every kind of change, refusal and hold" {
       }
 
       if journal.payments.any(it => it.amount < 0) { seen.add("deduction") }
+      if books.ledger.accounts.any((_, it) => it.stocks.any(stock => stock.returned() > 0)) {
+        seen.add("went back")
+      }
+
       if change is :cancel_run(run) and journal.payments.any(it => it.run > run) {
         seen.add("earlier run taken back")
       }
@@ -189,10 +193,10 @@ test "those histories reach every kind of change, refusal and hold" {
     repeated_order repeated_note delivered_without_order delivered_without_item overpaid
     paid_invoice_changed paid_invoice_renumbered frees_duplicate same_digits repeated_credit
     too_much_credited too_many_credited credited_without_order credited_invoice_changed
-    paid_below_zero
+    paid_below_zero returned_without_order too_many_returned lowers_other
     """
   for kind in "{changes} {refusals}".words() { expect seen.has(kind) }
   expect Reason.all.all(reason => seen.has(reason.name))
   expect seen.has("sent to the back") and seen.has("earlier run taken back")
-  expect seen.has("owed back") and seen.has("deduction")
+  expect seen.has("owed back") and seen.has("deduction") and seen.has("went back")
 }

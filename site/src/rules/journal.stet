@@ -2,7 +2,10 @@
 // else is worked out from these.
 import json { Json }
 import time { Date }
-import ./documents { CreditLine, CreditNote, Delivery, Invoice, Order, is_same_name, name_key }
+import ./credit { pieces_returned }
+import ./documents {
+  CreditLine, CreditNote, Delivery, Invoice, Item, Order, is_same_name, name_key,
+}
 import ./duplicates { have_same_digits }
 import ./ledger { Suspicion }
 import ./money { Money }
@@ -117,6 +120,16 @@ pub spec fn Journal.good_pieces(self, order: Str, item: Str) -> Int {
 
 pub spec fn Event.good_pieces(self, order: Str, item: Str) -> Int {
   if self is :delivery(delivery) { delivery.good_pieces(order, item) } else { 0 }
+}
+
+// What the credit notes say went back of one order's item.
+pub spec fn Journal.returned_pieces(self, order: Str, item: Item?) -> Int {
+  @events.entry_list().sum(entry => entry.value.returned_pieces(self, order, item))
+}
+
+pub spec fn Event.returned_pieces(self, journal: Journal, order: Str, item: Item?) -> Int {
+  :credit(note) = self else return 0
+  pieces_returned(note, journal.invoice(note.invoice), order, item)
 }
 
 // Whether two of the papers are the same delivery note, for the same order, with something on it.

@@ -1,11 +1,11 @@
 // Every order's account, and the invoices that have been posted to them.
 import json { Json }
-import ./account { Account, are_credited, are_later }
+import ./account { Account, are_credited, are_later, spares_others }
 import ./charge { Charge }
-import ./credit { Credit }
+import ./credit { Credit, count_returned, pieces_returned }
 import ./documents {
-  BoxSize, CreditLine, CreditNote, Delivery, Invoice, Line, Order, good_pieces_in, is_same_name,
-  name_key,
+  BoxSize, CreditLine, CreditNote, Delivery, Invoice, Item, Line, Order, good_pieces_in,
+  is_same_name, name_key,
 }
 import ./duplicates { Fingerprint, Likeness }
 import ./refusal { Refusal }
@@ -63,6 +63,14 @@ spec fn has_distinct_codes(order: Order) -> Bool {
 
 pub spec fn Ledger.order(self, number: Str) -> Order? { @accounts.get(number)?.order }
 
+pub spec fn Ledger.item(self, order: Str, code: Str) -> Item? { item_on(@order(order), code) }
+
+spec fn item_on(order: Order?, code: Str) -> Item? {
+  found = try order
+  found.items[try found.place_of(code)]
+}
+
+// Those that went back aren't good.
 pub spec fn Ledger.good_pieces(self, order: Str, item: Str) -> Int {
   @accounts.get(order)?.good_pieces(item) else 0
 }
@@ -84,6 +92,12 @@ pub spec fn Ledger.has_place_for(self, supplier: Str, line: Line) -> Bool {
 pub spec fn has_same_deliveries(a: Map<Text, Account>, b: Map<Text, Account>) -> Bool {
   (every number: Text { a.has(number) == b.has(number) })
     and every number, account in a { account.has_deliveries_of(b[number]) }
+}
+
+// Crediting changes no order or delivery note.
+pub spec fn has_same_notes(a: Map<Text, Account>, b: Map<Text, Account>) -> Bool {
+  (every number: Text { a.has(number) == b.has(number) })
+    and every number, account in a { account.has_notes_of(b[number]) }
 }
 
 pub fn Ledger.new(first_held_by_parts: Int = 0) -> Ledger {
@@ -214,7 +228,18 @@ pub fn Ledger.release(edit self, id: Int, dismissed: Suspicion) {
 
 // A probable duplicate has no charges yet, and is billed for what's left of it if it's released.
 pub fn Ledger.credit(edit self, note: CreditNote) {
-  claim has_same_deliveries(@accounts, old @accounts)
+  claim has_same_notes(@accounts, old @accounts)
+
+  // Each item of each order loses the good pieces that went back, and no others.
+  claim if succeeds {
+    every order: Text, item: Text {
+      @good_pieces(order, item)
+        == old @good_pieces(order, item)
+          - pieces_returned(note, @invoices.get(note.invoice)?.invoice, order, @item(order, item))
+    }
+  }
+
+  claim if succeeds { @invoices.has(note.invoice) }
   claim every id: Int {
     @invoices.get(id)?.invoice == (old @invoices).get(id)?.invoice
       and @invoices.get(id)?.suspicion == (old @invoices).get(id)?.suspicion
@@ -226,8 +251,8 @@ pub fn Ledger.credit(edit self, note: CreditNote) {
     }
   }
 
-  // Entering a credit note never lowers what's payable on another invoice.
-  claim every number, was in old @accounts {
+  // A credit note with no tick never lowers what's payable on another invoice.
+  claim note.lines.any(line => line.went_back()) or every number, was in old @accounts {
     every turn, charge in was.charges {
       charge.source.invoice == note.invoice or @accounts[number].charges[turn].is_later_than(charge)
     }
@@ -250,39 +275,61 @@ pub fn Ledger.credit(edit self, note: CreditNote) {
 
   @credit_notes.push(fingerprint)
   posted.credits = credits
-  credit_accounts(edit @accounts, note.invoice, posted.invoice, credits)
+  credit_accounts(edit @accounts, note, posted.invoice, credits)
 }
 
 fn credit_accounts(
   edit accounts: Map<Text, Account>,
-  id: Int,
+  note: CreditNote,
   invoice: Invoice,
   credits: [CreditLine],
 ) {
   proved require every number, account in accounts {
     every charge in account.charges {
-      charge.source.invoice != id or invoice.lines.get(charge.source.position)?.order == number
+      charge.source.invoice != note.invoice
+        or invoice.lines.get(charge.source.position)?.order == number
     }
   }
 
-  claim has_same_deliveries(accounts, old accounts)
+  claim has_same_notes(accounts, old accounts)
   claim every number, account in accounts {
-    are_credited(account.charges, (old accounts)[number].charges, id, credits)
+    has_taken(account, (old accounts)[number], number, note, invoice, credits)
   }
 
   orders = Set.of(invoice.lines.map(line => line.order))
   for order in orders {
-    invariant has_same_deliveries(accounts, old accounts)
+    invariant has_same_notes(accounts, old accounts)
     invariant every number, account in accounts {
       if orders.has(number) and not _rest.has(number) {
-        are_credited(account.charges, (old accounts)[number].charges, id, credits)
+        has_taken(account, (old accounts)[number], number, note, invoice, credits)
       } else {
         identical(account, (old accounts)[number])
       }
     }
 
-    if edit accounts.get(order) is some(account) { account.credit(id, credits) }
+    edit account = accounts.get(order) else continue
+    returned = account.order.items.map(item => count_returned(note, invoice, order, item))
+    account.credit(note.invoice, credits, returned: returned)
   }
+}
+
+// The invoice's lines have their credits, and the pieces that went back are no longer good.
+spec fn has_taken(
+  account: Account,
+  before: Account,
+  order: Str,
+  note: CreditNote,
+  invoice: Invoice,
+  credits: [CreditLine],
+) -> Bool {
+  are_credited(account.charges, before.charges, note.invoice, credits)
+    and (note.lines.any(line => line.went_back())
+      or spares_others(account.charges, before.charges, note.invoice))
+    and every item: Text {
+      account.good_pieces(item)
+        == before.good_pieces(item)
+          - pieces_returned(note, invoice, order, item_on(before.order, item))
+    }
 }
 
 // `credited` is a line of the credit note `note`, and `credits` are all its invoice's, with that
@@ -296,6 +343,10 @@ fn check_credit(
 ) {
   line = invoice.lines.get(credited.position) else fail Refusal.damaged
   known_size = box_size_of(accounts, invoice.supplier, line)
+  if known_size is none and credited.went_back() {
+    fail Refusal.returned_without_order(note, line.item, line.order)
+  }
+
   if known_size is none and credited.portion is some(portion) and portion.unit != line.unit {
     fail Refusal.credited_without_order(note, line.item, line.order)
   }

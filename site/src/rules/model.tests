@@ -19,14 +19,18 @@ pub data LineOutcome {
 
 pub data Outcome { id: Int, suspicion: Suspicion?, paid: Int, lines: List<LineOutcome> }
 
-pub fn Outcome.due(self) -> Int { max(0, @lines.sum(line => line.payable) - @paid) }
+fn Outcome.payable(self) -> Int { @lines.sum(line => line.payable) }
 
-pub fn Outcome.excess(self) -> Int { max(0, @paid - @lines.sum(line => line.payable)) }
+pub fn Outcome.due(self) -> Int { max(0, @payable() - @paid) }
+
+pub fn Outcome.excess(self) -> Int { max(0, @paid - @payable()) }
 
 // `holder` is the place in the queue of the line that has it.
 data Piece { item: Text, date: Date, note: Text, is_rejected: Bool, holder: Int? = none }
 
 fn Piece.is_taken(self) -> Bool { @holder is not none }
+
+fn Piece.is_free(self) -> Bool { not @is_rejected and not @is_taken() }
 
 // What's left of a line after its credit notes. On no order, `count` is in the line's own unit.
 data Left { count: Int, cents: Int }
@@ -41,11 +45,14 @@ data Claimant {
   payable: Int = 0,
 }
 
+// `going_back` has an item's code for each piece that went back, until a delivered one is found for
+// it.
 data Folder {
   order: Order,
   notes: List<Text> = [],
   pieces: List<Piece> = [],
   queue: List<Claimant> = [],
+  going_back: List<Text> = [],
 }
 
 data Entry {
@@ -92,6 +99,12 @@ fn Claimant.most(self, order: Order) -> Int {
 
 fn Folder.settle(edit self) {
   @pieces.sort_by(piece => piece.date)
+  for edit piece in @pieces {
+    if not piece.is_free() { continue }
+    _ = @going_back.remove(@going_back.find(piece.item) else continue)
+    piece.is_rejected = true
+  }
+
   for turn, edit claimant in @queue {
     item = copy claimant.item
     var room = item.quantity * size_of(item.unit, item)
@@ -133,19 +146,34 @@ fn Folder.deliver(edit self, delivery: Delivery) -> Bool {
   true
 }
 
-// The invoice's lines put back their newest pieces and any tolerance that they no longer need.
-fn Folder.shrink(edit self, entry: Entry) {
-  for turn, edit claimant in @queue {
-    if claimant.id != entry.id { continue }
-    tolerance = max(0, claimant.payable - claimant.worth(0))
-    claimant.left = entry.left[claimant.position]
-    while claimant.notes.size > claimant.wanted() {
-      at = @pieces.find_last_where(piece => piece.holder == turn) else panic("it has a piece")
-      @pieces[at].holder = none
-      _ = claimant.notes.remove(claimant.notes.find(@pieces[at].note) else panic("it has its note"))
-    }
+// A line puts back its newest pieces and any tolerance that it no longer needs.
+fn Folder.cut_down(edit self, turn: Int, left: Left, most_pieces: Int) {
+  edit claimant = @queue[turn]
+  tolerance = max(0, claimant.payable - claimant.worth(0))
+  claimant.left = left
+  while claimant.notes.size > most_pieces {
+    at = @pieces.find_last_where(piece => piece.holder == turn) else panic("it has a piece")
+    @pieces[at].holder = none
+    _ = claimant.notes.remove(claimant.notes.find(@pieces[at].note) else panic("it has its note"))
+  }
 
-    claimant.payable = min(claimant.most(@order), claimant.worth(0) + tolerance)
+  claimant.payable = min(claimant.most(@order), claimant.worth(0) + tolerance)
+}
+
+// The invoice's lines shrink to what's left of them. Then the last lines in the queue give up any
+// pieces that are still needed to go back.
+fn Folder.shrink(edit self, entry: Entry) {
+  for turn in 0..@queue.size {
+    if @queue[turn].id != entry.id { continue }
+    left = entry.left[@queue[turn].position]
+    @cut_down(turn, left, left.count)
+  }
+
+  for turn in reverse 0..@queue.size {
+    Claimant { item, left, notes, .. } = copy @queue[turn]
+    needed = @going_back.count(code => code == item.code)
+      - @pieces.count(piece => piece.item == item.code and piece.is_free())
+    if needed > 0 { @cut_down(turn, left, max(0, notes.size - needed)) }
   }
 
   @settle()
@@ -181,8 +209,14 @@ fn credit(edit folders: List<Folder>, edit entries: List<Entry>, note: CreditNot
     left.cents -= credited.amount.units
     if credited.portion is some(portion) {
       item = ordered_item(folders, invoice.supplier, line)
-      if item is none and portion.unit != line.unit { return false }
-      left.count -= portion.quantity * (item.map(it => size_of(portion.unit, it)) else 1)
+      if item is none and (portion.unit != line.unit or portion.went_back) { return false }
+      count = portion.quantity * (item.map(it => size_of(portion.unit, it)) else 1)
+      left.count -= count
+      for edit folder in folders {
+        if portion.went_back and folder.order.number == line.order {
+          folder.going_back += List.filled(count, line.item)
+        }
+      }
     }
 
     if left.cents < 0 or left.count < 0 { return false }
@@ -332,6 +366,7 @@ pub fn outcomes(journal: Journal) -> List<Outcome>? {
     }
   }
 
+  if folders.any(folder => not folder.going_back.is_empty()) { return none }
   for payment in journal.payments {
     entry = try entries.first_where(entry => entry.id == payment.invoice)
     if entry.invoice.supplier != payment.supplier { return none }
@@ -409,6 +444,12 @@ pub fn after(before: Journal, change: Change) -> Journal? {
     :enter(event) => {
       journal.events[before.next_id] = event
       journal.next_id += 1
+      if event is :credit(note) and note.lines.any(it => it.portion?.went_back == true) {
+        found = try outcomes(journal)
+        for at, was in try outcomes(before) {
+          if was.id != note.invoice and found[at].payable() < was.payable() { return none }
+        }
+      }
     }
     :correct(id, event) => {
       if not before.events.has(id) or has_credit_note(before, id) { return none }

@@ -25,14 +25,16 @@ spec fn pieces_for(verdict: LineVerdict, item: Item) -> Int {
   if verdict.line.item == item.code { payable_pieces(verdict) } else { 0 }
 }
 
-// No delivered piece is paid for twice, and rejected pieces are never payable.
+// No delivered piece is paid for twice, and pieces that were rejected or went back are never
+// payable.
 pub proof fn pays_once_for_good_pieces(journal: Journal, books: Books, order: Order, item: Item) {
   require books.agree_with(journal)
   require journal.orders.has(order) and order.items.has(item)
 
   spec pieces = total_on(books, order.number, it => pieces_for(it, item))
-  spec limit =
-    min(journal.good_pieces(order.number, item.code), item.quantity * pieces_in(item.unit, item))
+  spec kept =
+    journal.good_pieces(order.number, item.code) - journal.returned_pieces(order.number, item)
+  spec limit = min(kept, item.quantity * pieces_in(item.unit, item))
   claim pieces <= limit
 
   // Nor is a line kept waiting while there's a good piece to be had.
