@@ -178,9 +178,11 @@ dialog.entry { width: min(46rem, 100vw - 2rem); max-width: none }
 .field-rows { display: grid; align-items: center; gap: 0.4rem 0.6rem }
 .field-rows > div { display: grid; grid-column: 1 / -1; grid-template-columns: subgrid; align-items: center }
 .field-rows .headings { color: var(--muted-foreground); font-size: 0.9rem }
-.field-rows :is(input, select) { min-width: 0; width: 100% }
+.field-rows :is(input, select):not([type="checkbox"]) { min-width: 0; width: 100% }
 .field-rows small { display: block }
 .tallies { grid-template-columns: minmax(0, 1fr) 6rem 8.5rem 7rem }
+.credit-rows { grid-template-columns: minmax(0, 1fr) 6rem 8.5rem 7rem auto }
+.credit-rows > div > :last-child { justify-self: center }
 dialog.wide-entry { width: min(56rem, 100vw - 2rem) }
 .order-items { grid-template-columns: 8rem minmax(0, 1fr) 7rem 6.5rem 6.5rem 6.5rem auto }
 .foreseen { --gap: 0.5rem }
@@ -219,6 +221,7 @@ dialog.help { width: min(54rem, 100vw - 2rem); max-width: none }
   .lots ul { grid-template-columns: auto auto 1fr }
   .lots .uses { grid-column: 1 / -1 }
   .tallies { grid-template-columns: 1fr 1.4fr 1fr }
+  .credit-rows { grid-template-columns: 1fr 1.6fr 1fr min-content }
   .tallies > div > :first-child { grid-column: 1 / -1 }
   .tallies .headings > :first-child, .order-items > .headings { display: none }
   .order-items { grid-template-columns: repeat(3, 1fr) auto; row-gap: 1rem }

@@ -1,7 +1,7 @@
 // Enters or corrects a credit note, and shows the figures that it would leave.
 import widgets/toasts
 import ../rules/books { Standing }
-import ../rules/changes { Change, foresee }
+import ../rules/changes { Change, foresee, lowered_other }
 import ../rules/credit_form { CreditForm, CreditRow }
 import ../rules/delivery_form { Clearance, clearances }
 import ../rules/documents { BoxSize, CreditNote, Invoice, Line }
@@ -68,9 +68,13 @@ pub view CreditDialog(id: Int, invoice: Invoice, corrects: Int?, on.close) {
           <input class="numeric" inputmode="decimal" autocomplete="off" value={edit @entry.total}/>
         </label>
       </div>
-      <div class="field-rows tallies">
+      <div class="field-rows tallies credit-rows">
         <div class="headings" aria-hidden="true">
-          <span>"Line"</span><span>"Quantity"</span><span>"Unit"</span><span>"Amount"</span>
+          <span>"Line"</span>
+          <span>"Quantity"</span>
+          <span>"Unit"</span>
+          <span>"Amount"</span>
+          <span>"Went back"</span>
         </div>
         for position, line in invoice.lines key position {
           <RowFields
@@ -116,6 +120,10 @@ fn preview(entry: CreditForm, id: Int, invoice: Invoice, corrects: Int?) -> Prev
     return :refused(refusal.message())
   }
 
+  if corrects is none and lowered_other(store.books, after, id) is some(refusal) {
+    return :refused(refusal.message())
+  }
+
   :figures(after.standings[id], clearances(store.books, after).filter(it => it.id != id))
 }
 
@@ -151,13 +159,21 @@ view RowFields(number: Int, line: Line, box_size: BoxSize?, edit row: CreditRow)
       aria-label="Amount {number}"
       value={edit @row.amount}
     />
+    // Another tab may take a ticked line off its order, and the tick can then still be cleared.
+    <input
+      type="checkbox"
+      aria-label="Went back {number}"
+      disabled={box_size is none and not @row.went_back}
+      checked={edit @row.went_back}
+    />
   </div>
 }
 
 view Foreseen(preview: Preview) {
   match preview {
     :blank => <p class="muted">
-      "Key a line’s amount to see what it would leave. A lower price needs no quantity."
+      "Key a line’s amount to see what it would leave. A lower price needs no quantity. "
+      "Tick “Went back” for returned pieces, unless their delivery already has them as rejected."
     </p>
     :refused(message) => <p class="alert warning" role="status">{message}</p>
     :figures(standing, others) => {

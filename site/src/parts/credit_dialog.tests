@@ -1,7 +1,7 @@
 import test_tabs { BrowserTab, css, open_tab }
 import ../helpers {
-  credit, deliver, figures, figures_of, glue_order, holds, key_in, last_toast, lengths,
-  open_invoice, open_orders, post_glue, rows, type_credit,
+  backup_of, credit, deliver, figures, figures_of, glue_order, holds, key_in, last_toast, lengths,
+  open_invoice, open_orders, post_glue, restore_from, rows, type_credit,
 }
 
 with test_tabs
@@ -259,4 +259,171 @@ test "the shortcut asks for an invoice if none is open" {
   tab.press("alt+c")
   expect tab.address() == "/invoices" and tab.count(css("dialog")) == 0
   expect last_toast(tab) == "Open the invoice that the credit note is for, and enter it there."
+}
+
+// The pieces of GLUE that PO-7 shows as delivered and as rejected.
+fn delivered_and_rejected(tab: BrowserTab) -> List<Text> {
+  tab.click("Orders")
+  tab.click("PO-7")
+  tab.texts(css(".items tbody td:is(:nth-child(3), :nth-child(4))"))
+}
+
+test "pieces that went back after payment aren't paid for again, and their replacements are" {
+  tab = delivered(5)
+  post_glue(tab, "A-1", 5)
+  tab.click("Payments")
+  tab.click("Record all $50.00 as paid")
+  post_glue(tab, "A-2", 3)
+  credit(tab, "A-1", "CN-1", "20", quantity: "2", went_back: true)
+  expect figures(tab)
+    == "Invoiced $50.00, Credited $20.00, Paid $50.00, Payable now $0.00, Held $0.00, Owed back $20.00"
+  expect figures_of(tab, "A-2") == "Invoiced $30.00, Payable now $0.00, Held $30.00"
+  tab.click("Payments")
+  expect tab.texts(css(".debts li")) == ["Acme owes $20.00"] and tab.is_disabled("Nothing to pay")
+  expect delivered_and_rejected(tab) == ["60", "24"]
+  tab.click("Deliveries")
+  tab.click("DN-1")
+  expect tab.value("GLUE received") == "60" and tab.value("GLUE rejected") == ""
+  tab.click("Cancel")
+
+  deliver(tab, "DN-2", 3)
+  expect figures_of(tab, "A-2") == "Invoiced $30.00, Payable now $30.00, Held $0.00"
+  tab.click("Payments")
+  tab.click(css("header .primary"))
+  expect tab.texts(css(".run h3")) == ["$10.00 on 2027-03-01", "$50.00 on 2027-03-01"]
+}
+
+test "unticking a credit note or removing it makes its pieces good again" {
+  tab = delivered(5)
+  post_glue(tab, "A-1", 5)
+  post_glue(tab, "A-2", 3)
+  credit(tab, "A-1", "CN-1", "20", quantity: "2", went_back: true)
+  expect figures(tab) == "Invoiced $50.00, Credited $20.00, Payable now $30.00, Held $0.00"
+  all_held = "Invoiced $30.00, Payable now $0.00, Held $30.00"
+  expect figures_of(tab, "A-2") == all_held
+
+  open_invoice(tab, "A-1")
+  tab.click("CN-1")
+  expect tab.is_checked("Went back 1")
+  tab.click("Went back 1")
+  expect tab.texts(css(".clearances li")) == ["Clears $20.00 on A-2, which leaves $10.00 held."]
+  tab.click("Save credit note")
+  expect figures_of(tab, "A-2") == "Invoiced $30.00, Payable now $20.00, Held $10.00"
+  expect delivered_and_rejected(tab) == ["60", "–"]
+  tab.click("Undo")
+  expect figures_of(tab, "A-2") == all_held
+
+  open_invoice(tab, "A-1")
+  tab.click("CN-1")
+  tab.click("Remove credit note")
+  expect figures(tab) == "Invoiced $50.00, Payable now $50.00, Held $0.00"
+  expect figures_of(tab, "A-2") == all_held and delivered_and_rejected(tab) == ["60", "–"]
+}
+
+test "only the credit note that's ticked sends its pieces back" {
+  tab = delivered(10)
+  post_glue(tab, "A-1", 10)
+  credit(tab, "A-1", "CN-1", "4.17", quantity: "5", unit: "piece", went_back: true)
+  credit(tab, "A-1", "CN-2", "10", quantity: "1")
+  expect figures(tab) == "Invoiced $100.00, Credited $14.17, Payable now $85.83, Held $0.00"
+  expect rows(tab, ".credit-notes") == [
+    "CN-1 | 2027-03-01 | Line 1, GLUE: $4.17 for 5 pieces that went back | $4.17",
+    "CN-2 | 2027-03-01 | Line 1, GLUE: $10.00 for 1 box | $10.00",
+  ]
+  expect delivered_and_rejected(tab) == ["120", "5"]
+  post_glue(tab, "A-2", 2)
+  expect figures_of(tab, "A-2") == "Invoiced $20.00, Payable now $10.00, Held $10.00"
+}
+
+test "the tick is set by keyboard, and the figures follow it before it's saved" {
+  tab = delivered(6)
+  post_glue(tab, "A-1", 10)
+  expect figures_of(tab, "A-1") == "Invoiced $100.00, Payable now $60.00, Held $40.00"
+  tab.press("alt+c")
+  type_credit(tab, "CN-1", "20", quantity: "2")
+  expect not tab.is_checked("Went back 1")
+  expect figures(tab, within: "dialog")
+    == "Invoiced $100.00, Credited $20.00, Payable now $60.00, Held $20.00"
+  tab.press_in("Amount 1", "tab")
+  tab.press("space")
+  ticked = "Invoiced $100.00, Credited $20.00, Payable now $40.00, Held $40.00"
+  expect figures(tab, within: "dialog") == ticked
+  tab.press("enter")
+  expect tab.count(css("dialog")) == 0 and figures(tab) == ticked
+  deliver(tab, "DN-2", 4)
+  expect figures(tab) == "Invoiced $100.00, Credited $20.00, Payable now $80.00, Held $0.00"
+}
+
+test "pieces from two deliveries stay gone after a reload, and in a backup" {
+  tab = delivered(4)
+  deliver(tab, "DN-2", 6)
+  post_glue(tab, "A-1", 10)
+  credit(tab, "A-1", "CN-1", "70", quantity: "7", went_back: true)
+  post_glue(tab, "A-2", 7)
+  other = open_tab("/", browser: "other")
+  restore_from(other, backup_of(tab))
+  tab.reload()
+  for it in [tab, other] {
+    expect figures_of(it, "A-1")
+      == "Invoiced $100.00, Credited $70.00, Payable now $30.00, Held $0.00"
+    expect figures_of(it, "A-2") == "Invoiced $70.00, Payable now $0.00, Held $70.00"
+    expect delivered_and_rejected(it) == ["120", "84"]
+  }
+}
+
+test "spare pieces make up for those that went back" {
+  tab = delivered(12)
+  post_glue(tab, "A-1", 10)
+  credit(tab, "A-1", "CN-1", "20", quantity: "2", went_back: true)
+  post_glue(tab, "A-2", 3)
+  expect figures_of(tab, "A-2") == "Invoiced $30.00, Payable now $20.00, Held $10.00"
+  expect tab.texts(css(".holds .badge")) == ["More than ordered"]
+}
+
+test "a tick needs a quantity, and a line that's on its order" {
+  tab = delivered(10)
+  tab.type("Invoice number", "A-1")
+  tab.type("Printed total", "115")
+  tab.paste(css("[role=grid]"), "PO-7\tGLUE\t10\tbox\t10\nPO-7\tFREIGHT\t1\tpiece\t15")
+  tab.click("Post invoice")
+  open_invoice(tab, "A-1")
+  tab.click("Enter a credit note")
+  type_credit(tab, "CN-1", "5")
+  tab.click("Went back 1")
+  expect_refused(
+    tab,
+    "Save credit note",
+    "Line 1 is ticked, so it needs the quantity that went back.",
+  )
+
+  expect tab.is_disabled("Went back 2")
+  tab.click("Went back 1")
+  tab.type("Amount 1", "")
+  tab.type("Printed total", "15")
+  tab.type("Quantity 2", "1")
+  tab.type("Amount 2", "15")
+  tab.click("Save credit note")
+  expect figures(tab) == "Invoiced $115.00, Credited $15.00, Payable now $100.00, Held $0.00"
+}
+
+test "a tick is refused for pieces that never came, or that another invoice has" {
+  tab = delivered(2)
+  post_glue(tab, "A-1", 2)
+  post_glue(tab, "A-2", 5)
+  (quantity, message) = each(
+    (
+      "3",
+      "Credit notes would have 36 of PO-7’s pieces of GLUE going back, and only 24 delivered and not rejected.",
+    ),
+    (
+      "1",
+      "The pieces that went back are payable on A-1, and a new credit note can’t take them from another invoice. Enter it without the tick, and then correct the delivery.",
+    ),
+  )
+  open_invoice(tab, "A-2")
+  tab.click("Enter a credit note")
+  type_credit(tab, "CN-1", "10", quantity: quantity)
+  tab.click("Went back 1")
+  expect tab.texts(css("dialog [role=status]")) == [message]
+  expect_refused(tab, "Save credit note", message)
 }

@@ -29,7 +29,8 @@ fn describe(line: CreditLine, invoice: Invoice) -> Text {
     none => "off the price"
   }
 
-  "Line {line.position + 1}, {invoice.lines[line.position].item}: {dollars(line.amount)} {what}"
+  fate = if line.went_back() { " that went back" } else { "" }
+  "Line {line.position + 1}, {invoice.lines[line.position].item}: {dollars(line.amount)} {what}{fate}"
 }
 
 pub view CreditNotes(id: Int, invoice: Invoice) {
