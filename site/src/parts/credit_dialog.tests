@@ -427,3 +427,18 @@ test "a tick is refused for pieces that never came, or that another invoice has"
   expect tab.texts(css("dialog [role=status]")) == [message]
   expect_refused(tab, "Save credit note", message)
 }
+
+test "the order and its holds tell pieces that went back from those rejected on delivery" {
+  tab = delivered(6, rejected: 5)
+  post_glue(tab, "A-1", 10)
+  credit(tab, "A-1", "CN-1", "20", quantity: "2", went_back: true)
+  expect holds(tab) == [
+    "GLUE Rejected $24.17 29 pieces rejected or sent back, and not yet replaced.",
+    "GLUE Not delivered $20.00 24 pieces billed, and not yet delivered.",
+  ]
+  expect tab.texts(css(".uses span")) == ["43 to this invoice", "5 rejected", "24 went back"]
+  expect delivered_and_rejected(tab) == ["72", "29"]
+  tab.press("alt+n")
+  tab.type("Order", "PO-7")
+  expect tab.is_visible("77 pieces still to come")
+}

@@ -41,8 +41,11 @@ pub view Help(on.close) {
           "The line is then matched by the pieces and the amount that are left."
         </p>
         <p>
-          "If that leaves more paid than payable, the supplier owes it back, and it’s deducted from the next run that pays them. "
-          "For pieces found bad after payment, enter the credit note and then correct the delivery."
+          "If that leaves more paid than payable, the supplier owes it back, and it’s deducted from the next run that pays them."
+        </p>
+        <p>
+          "For pieces that you returned, even after payment, tick “Went back” (Space). They then count as rejected on the order, and aren’t payable on any invoice. "
+          "Or leave the tick off and correct the delivery. Don’t tick pieces that a delivery has as rejected, or they count twice."
         </p>
         <h2>"Keying less"</h2>
         <p>

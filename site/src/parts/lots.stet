@@ -38,8 +38,11 @@ view Uses(ledger: Ledger, lot: Lot, viewer: Int?) {
   if lot.unbilled() > 0 {
     <span class="unbilled">"{lot.unbilled().with_commas()} unbilled"</span>
   }
-  if lot.rejected > 0 {
-    <span class="rejected">"{lot.rejected.with_commas()} rejected"</span>
+  if lot.rejected > lot.returned {
+    <span class="rejected">"{(lot.rejected - lot.returned).with_commas()} rejected"</span>
+  }
+  if lot.returned > 0 {
+    <span class="rejected">"{lot.returned.with_commas()} went back"</span>
   }
 }
 

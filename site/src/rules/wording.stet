@@ -50,6 +50,8 @@ pub fn explain(ledger: Ledger, verdict: LineVerdict, hold: Hold) -> Text {
   terms = charge.terms
   count = pieces_text(hold.pieces)
   match hold.reason {
+    :rejected if ledger.accounts[line.order].stocks[charge.place].returned() > 0 =>
+      "{count} rejected or sent back, and not yet replaced.{price_warning(terms)}"
     :rejected => "{count} rejected on delivery, and not yet replaced.{price_warning(terms)}"
     :undelivered => "{count} billed, and not yet delivered.{price_warning(terms)}"
     :beyond_order =>
