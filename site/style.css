@@ -221,7 +221,7 @@ dialog.help { width: min(54rem, 100vw - 2rem); max-width: none }
   .lots ul { grid-template-columns: auto auto 1fr }
   .lots .uses { grid-column: 1 / -1 }
   .tallies { grid-template-columns: 1fr 1.4fr 1fr }
-  .credit-rows { grid-template-columns: 1fr 1.6fr 1fr min-content }
+  .credit-rows { grid-template-columns: 1fr 8.25rem 1.2fr min-content; column-gap: 0.4rem }
   .tallies > div > :first-child { grid-column: 1 / -1 }
   .tallies .headings > :first-child, .order-items > .headings { display: none }
   .order-items { grid-template-columns: repeat(3, 1fr) auto; row-gap: 1rem }
