@@ -143,12 +143,7 @@ pub fn Account.credit(edit self, invoice: Int, credits: [CreditLine], returned: 
   claim if returned.all(count => count == 0) { spares_others(@charges, old @charges, invoice) }
 
   var places = take_credits(edit @charges, edit @stocks, invoice, credits)
-  for place, count in returned {
-    if count == 0 { continue }
-    send_back(edit @charges, edit @stocks[place], place, count)
-    places.add(place)
-  }
-
+  send_back_items(edit @charges, edit @stocks, edit places, returned)
   share_items(edit @charges, edit @stocks, places)
   share_tolerance(edit @charges, @order.tolerance.cash)
 }
@@ -183,18 +178,19 @@ pub spec fn spares_others(charges: [Charge], before: [Charge], invoice: Int) -> 
   }
 }
 
-// The same pieces have come, and as many have been given to lines as have been drawn.
+// The same pieces are good, less any `returned`, and as many have been given to lines as have been
+// drawn.
 spec fn are_in_step(
   charges: [Charge],
   stocks: [Stock],
   old_charges: [Charge],
   old_stocks: [Stock],
+  returned: [Size],
 ) -> Bool {
   stocks.size == old_stocks.size and every place, stock in stocks {
     was = old_stocks[place]
     stock.ordered == was.ordered
-      and accepted_in(stock.lots) == accepted_in(was.lots)
-      and stock.unplaced == was.unplaced
+      and stock.good() == was.good() - (returned.get(place) else 0)
       and notes_of(stock.lots) == notes_of(was.lots)
       and matched_of(charges, place) - drawn_from(stock.lots)
         == matched_of(old_charges, place) - drawn_from(was.lots)
@@ -211,7 +207,7 @@ fn take_credits(
   proved require every charge in charges { charge.place < stocks.size }
   claim are_credited(charges, old charges, invoice, credits)
   claim spares_others(charges, old charges, invoice)
-  claim are_in_step(charges, stocks, old charges, old stocks)
+  claim are_in_step(charges, stocks, old charges, old stocks, [])
   claim overcharge_of(charges) <= overcharge_of(old charges)
   claim every place in result { place < stocks.size }
   claim every i, charge in charges {
@@ -237,8 +233,56 @@ fn take_credits(
   places
 }
 
+// Adds the places of the items that go back to `places`.
+fn send_back_items(
+  edit charges: List<Charge>,
+  edit stocks: List<Stock>,
+  edit places: Set<Size>,
+  returned: [Size],
+) {
+  proved require returned.size <= stocks.size and are_unsettled_only_at(places, charges, stocks)
+  claim are_unsettled_only_at(places, charges, stocks)
+  claim have_same_terms(charges, old charges)
+    and overcharge_of(charges) <= overcharge_of(old charges)
+  claim are_in_step(charges, stocks, old charges, old stocks, returned)
+  claim if returned.all(count => count == 0) { identical(charges, old charges) }
+
+  for place, count in returned {
+    invariant are_unsettled_only_at(places, charges, stocks)
+    invariant have_same_terms(charges, old charges)
+    invariant overcharge_of(charges) <= overcharge_of(old charges)
+    invariant are_in_step(charges, stocks, old charges, old stocks, returned[..place])
+    invariant if returned.all(it => it == 0) { identical(charges, old charges) }
+
+    if count == 0 { continue }
+    send_back(edit charges, edit stocks[place], place, count)
+    places.add(place)
+  }
+}
+
+spec fn have_same_terms(charges: [Charge], before: [Charge]) -> Bool {
+  charges.size == before.size and every i, was in before {
+    charges[i].source == was.source
+      and charges[i].place == was.place
+      and charges[i].terms == was.terms
+  }
+}
+
 // If too few of the item's pieces are unbilled, the lines that are last in turn give theirs up.
 fn send_back(edit charges: List<Charge>, edit stock: Stock, place: Size, count: Size) {
+  claim have_same_terms(charges, old charges)
+    and overcharge_of(charges) <= overcharge_of(old charges)
+  claim every i, charge in charges { charge.place == place or identical(charge, (old charges)[i]) }
+  claim matched_of(charges, place) - drawn_from(stock.lots)
+    == old (matched_of(charges, place) - drawn_from(stock.lots))
+  claim every other: Int {
+    other == place or matched_of(charges, other) == matched_of(old charges, other)
+  }
+
+  claim stock.ordered == old stock.ordered
+    and stock.good() == old stock.good() - count
+    and notes_of(stock.lots) == notes_of(old stock.lots)
+
   var short = count - (stock.accepted() - stock.drawn())
   for at in reverse 0..charges.size {
     if short <= 0 { break }
@@ -254,21 +298,25 @@ fn send_back(edit charges: List<Charge>, edit stock: Stock, place: Size, count: 
 }
 
 fn share_items(edit charges: List<Charge>, edit stocks: List<Stock>, places: Set<Size>) {
-  proved require every place in places { place < stocks.size }
-  proved require every charge in charges { places.has(charge.place) or is_served(charge, stocks) }
+  proved require are_unsettled_only_at(places, charges, stocks)
   claim charges.size == old charges.size and are_later(charges, old charges)
-  claim are_in_step(charges, stocks, old charges, old stocks)
+  claim are_in_step(charges, stocks, old charges, old stocks, [])
   claim overcharge_of(charges) <= overcharge_of(old charges)
   claim every charge in charges { is_served(charge, stocks) }
 
   for place in places {
     invariant charges.size == old charges.size and are_later(charges, old charges)
-    invariant are_in_step(charges, stocks, old charges, old stocks)
+    invariant are_in_step(charges, stocks, old charges, old stocks, [])
     invariant overcharge_of(charges) <= overcharge_of(old charges)
     invariant every charge in charges { _rest.has(charge.place) or is_served(charge, stocks) }
 
     share_pieces(edit charges, edit stocks[place], place)
   }
+}
+
+spec fn are_unsettled_only_at(places: Set<Size>, charges: [Charge], stocks: [Stock]) -> Bool {
+  (every place in places { place < stocks.size })
+    and every charge in charges { places.has(charge.place) or is_served(charge, stocks) }
 }
 
 spec fn is_served(charge: Charge, stocks: [Stock]) -> Bool {

@@ -145,15 +145,17 @@ fn replay(journal: Journal) -> Ledger {
     ledger.open(order)
   }
 
+  spec opened = ledger
   for id, event in journal.events {
     invariant has_orders(ledger, journal.orders)
+    invariant every number: Text { ledger.order(number) == opened.order(number) }
     invariant every order: Text, item: Text {
       ledger.good_pieces(order, item)
           + _rest.entry_list().sum(entry => entry.value.good_pieces(order, item))
           - _rest.entry_list()
-            .sum(entry => entry.value.returned_pieces(journal, order, ledger.item(order, item)))
+            .sum(entry => entry.value.returned_pieces(journal, order, opened.item(order, item)))
         == journal.good_pieces(order, item)
-          - journal.returned_pieces(order, ledger.item(order, item))
+          - journal.returned_pieces(order, opened.item(order, item))
     }
 
     invariant every other: Int {

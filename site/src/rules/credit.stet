@@ -46,6 +46,10 @@ pub fn count_returned(note: CreditNote, invoice: Invoice, order: Str, item: Item
 }
 
 pub spec fn pieces_returned(note: CreditNote, invoice: Invoice?, order: Str, item: Item?) -> Int {
+  opaque
+
+  claim if item is none { result == 0 }
+
   note.lines.sum(line => match (line.portion, invoice?.lines.get(line.position), item) {
     (some(it), some(billed), some(ordered))
       if it.went_back and billed.order == order and billed.item == ordered.code =>

@@ -72,7 +72,11 @@ spec fn item_on(order: Order?, code: Str) -> Item? {
 
 // Those that went back aren't good.
 pub spec fn Ledger.good_pieces(self, order: Str, item: Str) -> Int {
-  @accounts.get(order)?.good_pieces(item) else 0
+  good_pieces_on(@accounts, order, item)
+}
+
+spec fn good_pieces_on(accounts: Map<Text, Account>, order: Str, item: Str) -> Int {
+  accounts.get(order)?.good_pieces(item) else 0
 }
 
 pub spec fn Ledger.has_note(self, order: Str, note: Str) -> Bool {
@@ -276,6 +280,10 @@ pub fn Ledger.credit(edit self, note: CreditNote) {
   @credit_notes.push(fingerprint)
   posted.credits = credits
   credit_accounts(edit @accounts, note, posted.invoice, credits)
+  prove every number, account in @accounts {
+    account.order == (old @accounts)[number].order
+      and are_credited(account.charges, (old @accounts)[number].charges, note.invoice, credits)
+  }
 }
 
 fn credit_accounts(
@@ -294,6 +302,12 @@ fn credit_accounts(
   claim has_same_notes(accounts, old accounts)
   claim every number, account in accounts {
     has_taken(account, (old accounts)[number], number, note, invoice, credits)
+  }
+
+  claim every order: Text, item: Text {
+    good_pieces_on(accounts, order, item)
+      == good_pieces_on(old accounts, order, item)
+        - pieces_returned(note, invoice, order, item_on(accounts.get(order)?.order, item))
   }
 
   orders = Set.of(invoice.lines.map(line => line.order))

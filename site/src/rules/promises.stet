@@ -48,6 +48,9 @@ pub proof fn pays_once_for_good_pieces(journal: Journal, books: Books, order: Or
   spec place = order.place_of(item.code) else 0
   prove order.items[place] == item
   prove books.ledger.good_pieces(order.number, item.code) == account.good_pieces(item.code)
+  prove books.ledger.item(order.number, item.code) == item
+  prove account.stocks[place].unplaced == 0
+  prove account.good_pieces(item.code) == kept
   prove every charge in account.charges {
     (charge.terms.line.item == item.code) == (charge.place == place)
   }
