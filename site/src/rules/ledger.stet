@@ -301,49 +301,81 @@ fn credit_accounts(
 
   claim has_same_notes(accounts, old accounts)
   claim every number, account in accounts {
-    has_taken(account, (old accounts)[number], number, note, invoice, credits)
+    has_credits(account, (old accounts)[number], note, credits)
   }
 
   claim every order: Text, item: Text {
     good_pieces_on(accounts, order, item)
       == good_pieces_on(old accounts, order, item)
-        - pieces_returned(note, invoice, order, item_on(accounts.get(order)?.order, item))
+        - pieces_returned(note, invoice, order, item_on((old accounts).get(order)?.order, item))
   }
 
   orders = Set.of(invoice.lines.map(line => line.order))
+
+  // The note has nothing to change in the other orders' accounts.
+  prove every number, account in accounts {
+    orders.has(number)
+      or (has_credits(account, account, note, credits)
+        and has_returns(account, account, number, note, invoice))
+  }
+
   for order in orders {
     invariant has_same_notes(accounts, old accounts)
     invariant every number, account in accounts {
       if orders.has(number) and not _rest.has(number) {
-        has_taken(account, (old accounts)[number], number, note, invoice, credits)
+        has_credits(account, (old accounts)[number], note, credits)
+          and has_returns(account, (old accounts)[number], number, note, invoice)
       } else {
         identical(account, (old accounts)[number])
       }
     }
 
-    edit account = accounts.get(order) else continue
-    returned = account.order.items.map(item => count_returned(note, invoice, order, item))
-    account.credit(note.invoice, credits, returned: returned)
+    if edit accounts.get(order) is some(account) {
+      credit_account(edit account, order, note, invoice, credits)
+    }
   }
 }
 
-// The invoice's lines have their credits, and the pieces that went back are no longer good.
-spec fn has_taken(
-  account: Account,
-  before: Account,
+fn credit_account(
+  edit account: Account,
   order: Str,
   note: CreditNote,
   invoice: Invoice,
+  credits: [CreditLine],
+) {
+  claim account.has_notes_of(old account)
+  claim has_credits(account, old account, note, credits)
+  claim has_returns(account, old account, order, note, invoice)
+
+  returned = account.order.items.map(item => count_returned(note, invoice, order, item))
+  account.credit(note.invoice, credits, returned: returned)
+}
+
+// The invoice's lines have their credits. Unless there's a tick, other invoices' lose nothing.
+spec fn has_credits(
+  account: Account,
+  before: Account,
+  note: CreditNote,
   credits: [CreditLine],
 ) -> Bool {
   are_credited(account.charges, before.charges, note.invoice, credits)
     and (note.lines.any(line => line.went_back())
       or spares_others(account.charges, before.charges, note.invoice))
-    and every item: Text {
-      account.good_pieces(item)
-        == before.good_pieces(item)
-          - pieces_returned(note, invoice, order, item_on(before.order, item))
-    }
+}
+
+// The pieces that went back are no longer good.
+spec fn has_returns(
+  account: Account,
+  before: Account,
+  order: Str,
+  note: CreditNote,
+  invoice: Invoice,
+) -> Bool {
+  every item: Text {
+    account.good_pieces(item)
+      == before.good_pieces(item)
+        - pieces_returned(note, invoice, order, item_on(before.order, item))
+  }
 }
 
 // `credited` is a line of the credit note `note`, and `credits` are all its invoice's, with that
