@@ -38,7 +38,8 @@ pub fn apply(edit journal: Journal, change: Change, dismissed: [Delivery] = []) 
     adds_no_excess(before, after, change, old journal)
   }
 
-  claim if succeeds and change is :enter(:credit(note)) {
+  // `Ledger.credit` takes nothing from another invoice for a note with no tick.
+  claim if succeeds and change is :enter(:credit(note)) and note.has_tick() {
     if Books.of(old journal) returns before and Books.of(journal) returns after {
       lowers_no_other(before, after, note.invoice)
     }
@@ -46,6 +47,7 @@ pub fn apply(edit journal: Journal, change: Change, dismissed: [Delivery] = []) 
 
   (changed, books) = outcome(journal, change)
   if change is :enter(:credit(note))
+      and note.has_tick()
       and lowered_other(Books.of(journal), books, note.invoice) is some(refusal) {
     fail refusal
   }
@@ -151,7 +153,7 @@ pub fn freed_duplicate(before: Books, after: Books, corrected: Int) -> Refusal? 
   none
 }
 
-// A new credit note's pieces may go back when they're only to be had from another invoice.
+// If a ticked line is still waiting for its pieces, they may only be had from another invoice.
 pub fn lowered_other(before: Books, after: Books, credited: Int) -> Refusal? {
   claim (result is none) == lowers_no_other(before, after, credited)
 

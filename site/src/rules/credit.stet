@@ -48,7 +48,7 @@ pub fn count_returned(note: CreditNote, invoice: Invoice, order: Str, item: Item
 pub spec fn pieces_returned(note: CreditNote, invoice: Invoice?, order: Str, item: Item?) -> Int {
   opaque
 
-  claim if item is none or not note.lines.any(line => line.went_back()) { result == 0 }
+  claim if item is none or not note.has_tick() { result == 0 }
   claim if invoice is some(it) and not it.lines.any(line => line.order == order) { result == 0 }
 
   note.lines.sum(line => match (line.portion, invoice?.lines.get(line.position), item) {

@@ -109,6 +109,8 @@ pub fn CreditLine.pieces(self, box_size: BoxSize) -> Int {
 
 pub fn CreditLine.went_back(self) -> Bool { @portion?.went_back else false }
 
+pub fn CreditNote.has_tick(self) -> Bool { @lines.any(line => line.went_back()) }
+
 pub fn CreditNote.total(self) -> Money {
   claim result.units == @lines.sum(line => line.amount.units)
 

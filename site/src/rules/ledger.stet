@@ -256,7 +256,7 @@ pub fn Ledger.credit(edit self, note: CreditNote) {
   }
 
   // A credit note with no tick never lowers what's payable on another invoice.
-  claim note.lines.any(line => line.went_back()) or every number, was in old @accounts {
+  claim note.has_tick() or every number, was in old @accounts {
     every turn, charge in was.charges {
       charge.source.invoice == note.invoice or @accounts[number].charges[turn].is_later_than(charge)
     }
@@ -359,8 +359,7 @@ spec fn has_credits(
   credits: [CreditLine],
 ) -> Bool {
   are_credited(account.charges, before.charges, note.invoice, credits)
-    and (note.lines.any(line => line.went_back())
-      or spares_others(account.charges, before.charges, note.invoice))
+    and (note.has_tick() or spares_others(account.charges, before.charges, note.invoice))
 }
 
 // The pieces that went back are no longer good.
