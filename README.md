@@ -18,7 +18,7 @@ It opens on sample books, with an invoice in the grid and a few more to try. "St
 1. Enter an **order**, with its items, the size of their boxes and its two tolerances. Enter each **delivery** as it comes (Alt+N), with any pieces that were rejected.
 2. **Key an invoice.** Enter or Tab goes from cell to cell. `1041` finds PO-1041, a few letters find an item, a unit is `b` or `p`, and a skipped order repeats the one above. Lines can be pasted from a spreadsheet. Under the grid is the current line's order, with the deliveries that the line draws on.
 3. **Post it** with Ctrl+Enter, once its lines add up to its printed total.
-4. To enter a **credit note**, open its invoice and press Alt+C. Tab goes from field to field, the new figures show as you key, and Enter saves it. It's then listed on the invoice, where you can correct or remove it. The sample has one on HP-20871.
+4. To enter a **credit note**, open its invoice and press Alt+C. Tab goes from field to field, the new figures show as you key, and Enter saves it. For pieces that you returned, Space ticks their line's "Went back". The note is then listed on the invoice, where you can correct or remove it. The sample has one on HP-20871.
 5. Under **Payments**, record what you've paid, and download the run as CSV. What a supplier owes back is deducted, and you see that before you record the run.
 
 Any paper can be corrected, and recent steps can be undone until you reload or another tab saves. Undo asks before it takes back a payment. F1 lists the keys. The books are kept in the browser, and Books downloads or restores a backup. If what was saved can't be read, Books offers that for download too.
@@ -58,7 +58,7 @@ A credit note settles rejects, returns or a high price on one posted invoice. Cr
 - **A quantity** is in boxes or pieces, or in the line's own unit if the line isn't on one of its supplier's orders. It's saved as it was keyed, so a credit in boxes follows an amended size of box. While a line is credited in the other unit, it has to stay on its order.
 - **No change may leave a line credited for more** pieces or money than it billed, over all its credit notes. That goes for a smaller size of box too.
 - **An invoice that has a credit note** can't be corrected or removed until its credit notes have been removed.
-- **A credited line** keeps its turn, and is matched as if it billed only the pieces and the amount that are left. Its price is that amount over those pieces, and both tolerances test it. An amount that's left with no pieces is held as "Price too high". An order's billed pieces and amounts leave out what's credited. A credit doesn't say which pieces it's for, so if the line is still waiting for others, it's held as "Rejected" for as many as its order has had rejected and not replaced.
+- **A credited line** keeps its turn, and is matched as if it billed only the pieces and the amount that are left. Its price is that amount over those pieces, and both tolerances test it. An amount that's left with no pieces is held as "Price too high". An order's billed pieces and amounts leave out what's credited. A credit with no tick doesn't say which pieces it's for, so if the line is still waiting for others, it's held as "Rejected" for as many as its order has had rejected and not replaced.
 - **What a credit frees** goes to waiting lines in their turn, once all the note's lines have been taken off. A line keeps the pieces and the cash tolerance that it still needs, and gives back its newest pieces first. Entering a credit note never lowers what's payable on another invoice. Without a tick, pieces that went back count as good until you correct their delivery.
 - **Duplicates** are judged on invoices as they were billed. A probable duplicate can be credited, and what's left of it stays held.
 - **Owed back.** A credit note may leave its invoice with more paid than payable, and the supplier owes that back. Only an invoice with a credit note can have such an excess. Only entering, correcting or removing its own credit notes, or taking back a run, can add to it. So for pieces found bad after payment, enter the credit note and tick them, or enter it and then correct the delivery.
@@ -74,7 +74,7 @@ Each line of a credit note has a tick, "Went back". Pieces that went back aren't
 - **A tick needs a quantity, and a line that's on one of its supplier's orders.** While it's ticked, the line has to stay on that order. A probable duplicate's line can be ticked too.
 - **No change may leave more pieces gone back** than the order's delivery notes say came and weren't rejected. That goes for correcting or removing a delivery, and for a larger size of box.
 - **Which pieces.** The credit first frees what its lines no longer need. If too few good pieces are then unbilled, lines give theirs up, the last in turn first, along with the cash tolerance that they no longer need. The oldest unbilled pieces are the ones that went back, and only then do waiting lines get any.
-- **A new credit note is refused if its ticks would lower what's payable on another invoice,** since entering one never does that. It happens when its own invoice is still waiting for the pieces, or is a probable duplicate. Enter it without the tick, and correct the delivery. A correction may lower what's payable on another invoice, as any can, so long as no payment is undercut. That includes adding a tick.
+- **A new credit note is refused if its ticks would lower what's payable on another invoice,** since entering one never does that. That can happen when its own invoice is still waiting for the pieces, or is a probable duplicate. Enter it without the tick, and correct the delivery. A correction may lower what's payable on another invoice, as any can, so long as no payment is undercut. That includes adding a tick.
 
 ## Limits
 
@@ -83,7 +83,7 @@ Each line of a credit note has a tick, "Went back". Pieces that went back aren't
 - Tabs share one set of books, and a form won't save over a paper that another tab has changed. But a browser has no lock on its storage. If two tabs save within a few milliseconds, one change can be lost.
 - Where punctuation is ignored, that's a keyboard's marks and the usual dashes and curly quotes. Rarer ones, such as « and ·, count as letters, except between an invoice number's parts.
 - The browser's storage holds about 5 MB. With 1,500 invoices the books took 1.2 MB, a key took about 15 ms, or 80 ms in a correction, and a posting 0.2 s. One order with 2,250 billed lines made a key in a correction take 0.7 s. A key in a credit note takes about as long as one in a correction.
-- Once books have a credit note or a deduction, a page from before there were any can't read them.
+- Once books have a credit note or a deduction, a page from before there were any can't read them. A page from before there were ticks ignores them, and drops them if it saves, so reload any tab that was open before that release.
 
 ## What's proved
 
@@ -91,7 +91,7 @@ These hold for every input, in any call that doesn't overflow and panic. The cod
 
 **Of the saved papers.** These compare the figures for each invoice with the orders, delivery notes, invoices, credit notes and payments as they're saved, for any books that open. (promises, books)
 
-- Over all invoices, the pieces of an item that are payable are no more than its order's delivery notes say came and weren't rejected, and no more than were ordered. If they're fewer than both, no line is waiting for pieces of that item that haven't been credited, apart from a probable duplicate's or another supplier's.
+- Over all invoices, the pieces of an item that are payable are no more than its order's delivery notes say came and weren't rejected, less those that credit notes say went back, and no more than were ordered. If they're fewer than both, no line is waiting for pieces of that item that haven't been credited, apart from a probable duplicate's or another supplier's.
 - Over all invoices, what's payable on an order beyond its own prices is no more than its cash tolerance. An undercharge on one line doesn't offset another.
 - Every saved invoice is in the books. Its credited, payable and held amounts add up to its total. Each line is credited just the money that its credit notes say, and no more than it billed.
 - What's shown as paid on an invoice is its payments less its deductions. That's never less than nothing, and it's no more than is payable unless the invoice has a credit note.
@@ -105,6 +105,7 @@ These hold for every input, in any call that doesn't overflow and panic. The cod
 - In books that open, no change alters the number of an invoice that a payment stands on, other than in case, accents, spaces or punctuation.
 - No change moves the line between the older invoices and those that can be held for their numbers' parts. That the books keep to that line is only tested.
 - Correcting one paper never ends another invoice's hold as a probable duplicate.
+- Entering a credit note that has a tick never lowers what's payable on another invoice.
 - What's owed back on an invoice only grows by a change to one of its own credit notes, or by taking back a run.
 - A payment run pays each chosen invoice just what's due, and pays no other. It deducts no more from an invoice than is owed back on it, and no more from a supplier than its total in the run. If it leaves something owed back on an invoice, it sends that supplier nothing, and deducts from none of their later invoices.
 - Taking a run back removes just its payments and deductions, and nothing else adds, alters or removes one. Undo and restoring a backup are outside this, since they replace the whole journal. That they ask first is only tested.
@@ -113,23 +114,23 @@ These hold for every input, in any call that doesn't overflow and panic. The cod
 **Of one order or line.** (stock, charge, account, ledger, verdict)
 
 - No delivery gives out more than its good pieces, and none is drawn on while an older one has any left.
-- A new delivery or invoice line never lowers what's payable on another line of its order. Taking a credit note off an invoice leaves every line its turn, and never lowers what's payable on another invoice's. That the books do just this when you enter one is tested.
+- A new delivery or invoice line never lowers what's payable on another line of its order. Taking a credit note off an invoice leaves every line its turn. If it has no tick, it never lowers what's payable on another invoice's. That the books do just this when you enter one is tested.
 - Matched pieces get at least the billed price or the order's, whichever is less, rounded down. A price beyond the percentage gets no more than that. One within it gets the rest too, up to the percentage, unless the cash tolerance is all used. A credited line's price is the amount that's left, over the pieces that are left.
 - A line is never payable for more than it bills, and every hold is more than zero.
 - An invoice starts out held as a duplicate just when it's like one before it. A release ends the hold that it names. It frees no other invoice, nor one that has since become more like a different twin. One release answers for all of an invoice's twins, and the list of them that's given to the page leaves none out.
 
 ## What's checked as it runs
 
-- That no invoice has less than nothing paid, or more than payable without a credit note, and that no delivery note is repeated, are checked on every change and whenever books are loaded. The proofs show that books which fail can't get past those checks.
-- That no line is credited for more than it billed, and that no credit note's number is repeated, are checked then too. For a line's pieces and for the numbers, that the checks are right is only tested.
-- That a correction frees no duplicate and renumbers no paid invoice, that only its own credit notes or taking back a run add to what's owed back on an invoice, and that no note shares its digits unasked, are checked on every change. The proofs show that a change which would is refused.
+- That no invoice has less than nothing paid, or more than payable without a credit note, that no more pieces went back than came and weren't rejected, and that no delivery note is repeated, are checked on every change and whenever books are loaded. The proofs show that books which fail can't get past those checks.
+- That no line is credited for more than it billed, that a ticked line is on its supplier's order, and that no credit note's number is repeated, are checked then too. For a line's pieces, its order and the numbers, that the checks are right is only tested.
+- That a correction frees no duplicate and renumbers no paid invoice, that only its own credit notes or taking back a run add to what's owed back on an invoice, that a new credit note's ticks lower no other invoice, and that no note shares its digits unasked, are checked on every change. The proofs show that a change which would is refused.
 - Posting checks that the draft is ready.
 
 ## What's only tested
 
 No proof says that a good change is accepted, or reaches the page.
 
-- **Whole histories** are generated, with several orders and suppliers, long invoices and notes, duplicates, releases, credit notes, corrections, amendments, and payments and deductions made and taken back. After each change they're compared with a model that follows each piece by itself. That covers which changes are refused or asked about, how orders change, when a corrected paper goes to the back, when a release takes effect, which pieces a credit frees, where a deduction goes in its run, which line gets pieces and tolerance first, and which reason each hold is given. They also test that a probable duplicate stays held through every other kind of change, and that a number that has been paid is held if it comes again.
+- **Whole histories** are generated, with several orders and suppliers, long invoices and notes, duplicates, releases, credit notes with and without ticks, corrections, amendments, and payments and deductions made and taken back. After each change they're compared with a model that follows each piece by itself. That covers which changes are refused or asked about, how orders change, when a corrected paper goes to the back, when a release takes effect, which pieces a credit frees or sends back, where a deduction goes in its run, which line gets pieces and tolerance first, and which reason each hold is given. They also test that a probable duplicate stays held through every other kind of change, and that a number that has been paid is held if it comes again.
 - **The grid's figures** are worked out by a short cut. On generated books and drafts, they're compared with the figures that the invoice has once it's posted.
 - **Reading what's typed.** Generated orders, deliveries, invoices and credit notes are opened in their forms and saved, and have to come back the same. Every piece of some items' codes and descriptions is pasted, and only a whole one may find its item.
 - **What counts as alike,** for suppliers, delivery notes, and the numbers of invoices and credit notes. The claims use the code's own comparisons, which are tried on generated spellings of a note's digits and of a number's parts. Recognizing a duplicate is a judgment and can be wrong either way, but one that's missed still can't draw on pieces that another line has.
