@@ -87,37 +87,41 @@ Each line of a credit note has a tick, "Went back". Pieces that went back aren't
 
 ## What's proved
 
-These hold for every input, in any call that doesn't overflow and panic. The code is in site/src/rules.
+These hold for every input, unless a sum is too large and the step stops with an error. The code is in site/src/rules.
+
+The proofs take the saved papers at their word. Reading what you type, judging which names and numbers are alike, and showing the figures are only tested. So a delivery that gets in twice under two numbers counts twice, and returned pieces count as good until a paper says otherwise.
 
 **Of the saved papers.** These compare the figures for each invoice with the orders, delivery notes, invoices, credit notes and payments as they're saved, for any books that open. (promises, books)
 
-- Over all invoices, the pieces of an item that are payable are no more than its order's delivery notes say came and weren't rejected, less those that credit notes say went back, and no more than were ordered. If they're fewer than both, no line is waiting for pieces of that item that haven't been credited, apart from a probable duplicate's or another supplier's.
+- Over all invoices, no more pieces of an order's item are payable than were ordered, or than are good. Good pieces are those that came, less those that were rejected or went back.
+- No line waits for pieces while a good one that's within the order is unbilled. That leaves out credited pieces, and the lines of a probable duplicate or of another supplier.
 - Over all invoices, what's payable on an order beyond its own prices is no more than its cash tolerance. An undercharge on one line doesn't offset another.
 - Every saved invoice is in the books. Its credited, payable and held amounts add up to its total. Each line is credited just the money that its credit notes say, and no more than it billed.
 - What's shown as paid on an invoice is its payments less its deductions. That's never less than nothing, and it's no more than is payable unless the invoice has a credit note.
 - A line is payable only for an item on one of its supplier's orders, for no more pieces than it bills less those credited, and at no more than the order's price plus the percentage. Nothing is payable on an invoice while it's held as a probable duplicate.
 - No order has the same delivery note twice, whichever items each is for. A note with nothing on it doesn't count.
 
-**Of a change.** (changes, runs, draft, credit_form)
+**Of a change.** Undo, Redo, and restoring or replacing the books are outside these, since they swap in whole books. That they ask before a payment is lost is only tested. (changes, runs, draft, credit_form)
 
-- A refused change leaves the journal as it was, and an accepted one leaves books that open. It changes no delivery note, invoice or credit note but its own.
-- A note that's new or renumbered has the digits of another on its order only if the change names that one as dismissed. That the page names it only after your yes is tested.
+- A refused change leaves the books as they were. An accepted one leaves books that open, and alters no delivery note, invoice or credit note but its own.
+- A new or renumbered delivery note that has the digits of another on its order is refused, unless it's confirmed as a different one. That only your yes confirms it is tested.
 - In books that open, no change alters the number of an invoice that a payment stands on, other than in case, accents, spaces or punctuation.
-- No change moves the line between the older invoices and those that can be held for their numbers' parts. That the books keep to that line is only tested.
+- No change alters which invoices date from before numbers' parts were compared. That those are never held for their parts is only tested.
 - Correcting one paper never ends another invoice's hold as a probable duplicate.
 - Entering a credit note that has a tick never lowers what's payable on another invoice.
 - What's owed back on an invoice only grows by a change to one of its own credit notes, or by taking back a run.
 - A payment run pays each chosen invoice just what's due, and pays no other. It deducts no more from an invoice than is owed back on it, and no more from a supplier than its total in the run. If it leaves something owed back on an invoice, it sends that supplier nothing, and deducts from none of their later invoices.
-- Taking a run back removes just its payments and deductions, and nothing else adds, alters or removes one. Undo and restoring a backup are outside this, since they replace the whole journal. That they ask first is only tested.
-- A draft that's ready to post has no half-keyed line, loses no line, and comes to exactly the printed total as that was read. A credit note's form gives a note only if its amounts come to exactly its printed total, too.
+- Taking a run back removes just its payments and deductions, and nothing else adds, alters or removes one.
+- An invoice that's ready to post has no half-keyed line, loses no line, and comes to exactly its printed total. A credit note's amounts come to exactly its printed total, too.
 
-**Of one order or line.** (stock, charge, account, ledger, verdict)
+**Of one order or line.** Where these speak of a step, such as a delivery or a release, it's proved by itself. That the books take just those steps for your papers is only tested. (stock, charge, account, ledger, verdict)
 
-- No delivery gives out more than its good pieces, and none is drawn on while an older one has any left.
-- A new delivery or invoice line never lowers what's payable on another line of its order. Taking a credit note off an invoice leaves every line its turn. If it has no tick, it never lowers what's payable on another invoice's. That the books do just this when you enter one is tested.
+- No delivery gives out more than its good pieces. When a line draws pieces, it takes the oldest that are unbilled at that moment. So an older delivery that's entered late can stay unbilled while a newer one is used.
+- A new delivery or invoice line never lowers what's payable on another line of its order.
+- Entering a credit note leaves every line its turn. If it has no tick, it never lowers what's payable on another invoice. Correcting or removing a credit note can.
 - Matched pieces get at least the billed price or the order's, whichever is less, rounded down. A price beyond the percentage gets no more than that. One within it gets the rest too, up to the percentage, unless the cash tolerance is all used. A credited line's price is the amount that's left, over the pieces that are left.
 - A line is never payable for more than it bills, and every hold is more than zero.
-- An invoice starts out held as a duplicate just when it's like one before it. A release ends the hold that it names. It frees no other invoice, nor one that has since become more like a different twin. One release answers for all of an invoice's twins, and the list of them that's given to the page leaves none out.
+- An invoice starts out held as a duplicate just when it's like one before it. A release ends the hold that it was given for. It frees no other invoice, nor this one if it has since become more like a different invoice. One release answers for all the invoices that it's like, and the list of those leaves none out.
 
 ## What's checked as it runs
 
