@@ -36,3 +36,46 @@ These follow from choices or gaps that README.md names, apart from the order for
 7. **Two tabs that save at the same instant lose a payment.** Both said "Recorded", and one invoice was payable again. At 20 ms apart, both payments were kept.
 8. **An invoice at exactly the order's price can be held for a cent,** and not only on a very small line. With both tolerances at zero, 999 pieces at the order's $0.125 come to $124.88, and $0.01 is held as "Price too high".
 9. **A long-running order slows the delivery form,** which README.md's times leave out. With 30 items, 365 deliveries and 52 invoices on one order, each key took 1.4 s and saving took 2.9 s. With 20 items and 52 of each, a key took 0.1 s.
+
+## 2027-01-09, a second review, of 804d53b
+
+The code hasn't changed since the review above, so its bug and its gaps are still open. The cases begin as its cases do. Invoices are Acme's, for GLUE on PO-7 at $10.00 a box, and dated 01/05/2027 unless a case says otherwise.
+
+### What was tried
+
+I read the rules and the views, and worked a release build in Chromium, where the first review hadn't looked: releases that meet corrections, the list of suppliers, leaving a cell half keyed, copying within the grid, a run's CSV, searching and sorting, time zones, a tab that's frozen or comes back by Back, and backups that are cut short or doubled. An invoice of 1,000 lines and books of 5,000 invoices worked, and no step took over about 5 s.
+
+About 1,500 random steps went through the real forms, on two orders of two items, with payments, deductions, amendments, removals and Undo. After each, the list of invoices was checked against separate arithmetic. Every invoice added up, the total payable stayed within the good pieces and the cash tolerances, and nothing panicked.
+
+### Bugs
+
+None of these pays for a piece twice.
+
+**1. A release is forgotten when the first of the invoices that it answered for is corrected or removed. Once the released invoice is paid, that correction or removal is refused.**
+
+- **Input.** Deliver 10 boxes. Post A-1, A-2 and A-3, each for 2 boxes. Mark A-2 and then A-3 "Not a duplicate". A-3's page lists both A-1 and A-2 as what it's like. Then correct A-1's date to 12/05/2026, or remove A-1.
+- **Right answer.** A-3 stays payable. README.md says, under "What's proved", that "One release answers for all the invoices that it's like". Neither A-2 nor A-3 has changed, so they're no more alike than when the clerk answered.
+- **What it did.** A-3 went back to "Probable duplicate", with $20.00 held and no warning. If A-3 is paid first, the correction and the removal are both refused: "$20.00 has been paid on A-3, and this would leave only $0.00 payable." So a wrong, unpaid invoice can't be removed without taking back a real payment on another.
+
+**2. Correcting only an invoice's date lets a released invoice jump the queue and take other invoices' pieces. Once those are paid, the date can't be corrected.**
+
+- **Input.** Deliver 5 boxes. Post A-1 for 2 boxes, A-2 for 2 and A-3 for 3, and then mark A-2 "Not a duplicate". A-1 has $20.00 payable and A-3 has $30.00, and A-2 waits for a delivery. Pay both. Then correct A-1's date to 12/05/2026.
+- **Right answer.** The date changes, and no figure does. README.md says that a paid invoice's date can be corrected, and no quantity, price or delivery has changed.
+- **What it did.** It refused: "$20.00 has been paid on A-1, and this would leave only $0.00 payable." The grid beneath showed A-1 with $20.00 payable and nothing held.
+- **With less paid, it's accepted and moves the money.** If only A-3 is paid, A-1 goes from "Ready to pay" to $20.00 held as "Not delivered", and A-2 becomes payable. If nothing is paid, $20.00 moves from A-3 to A-2, and nothing says so.
+
+**3. The grid ignores the keyboard after a dialog is opened from a half-keyed cell.**
+
+- **Input.** From the Supplier field, type `Acme⏎A-1⏎⏎50⏎7⏎GLUE⏎5`, with no Enter after the 5. Press Alt+N and save a delivery, or press F1 and then Escape. Go on with `⏎⏎10⏎`.
+- **Right answer.** The line is finished at $10.00, as it is when the dialog is opened between cells.
+- **What it did.** Every key was dropped, and the line still said "Needs a price". Enter, an arrow, F2 and typing did nothing until I left the grid with Tab and came back.
+
+### For the owner to decide
+
+Each was seen, and could hurt. The likeliest come first.
+
+1. **Enter saves a delivery before its rejects are keyed.** In the grid, Enter goes on to the next cell. With A-1 waiting for 10 boxes, I typed `10⏎⏎24⏎` from the delivery's Received field, meaning 24 pieces rejected. The first Enter saved it with none, and all $100.00 became payable. README.md says that Enter saves a credit note, but not a delivery.
+2. **Enter swaps a new supplier's name for a known one that contains it.** With an order from Northern Steel, a new order typed as `Steel⏎` was saved as Northern Steel's. If PO-7 is Acme Tools's, an invoice typed as `Acme⏎` is posted as theirs and is payable. Tab keeps what was typed.
+3. **A delivery note that's entered on two of a supplier's orders counts on both, with no question.** DN-1, for 5 boxes of GLUE on the same supplier's PO-7 and PO-8, made $50.00 payable on each. One note may cover two orders, but should it ask when the item and the quantity are the same too?
+4. **A released invoice can be corrected into the likeness of another, and isn't held.** Post A-1 for 2 boxes, dated 11/02/2026, and post and pay A-2 for 3, with 10 delivered. Post another A-1 for 4, and release it for its number. Correct it to 3 boxes. It now has A-2's total and date, and has $30.00 payable, though A-2 was never shown.
+5. **A paid invoice can't be corrected to a date near another with its total.** Post A-1 for 2 boxes, and A-2 for 2 dated 01/06/2026 by a slip, and pay both, with 10 delivered. Mending the year is refused, since A-2 would be a probable duplicate, and there's no way to say that it isn't one.
