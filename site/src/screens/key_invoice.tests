@@ -1,5 +1,8 @@
-import test_tabs { css, open_tab }
-import ../helpers { grid_cell, key_in, last_toast, rows, totals }
+import test_tabs { BrowserTab, css, open_tab }
+import ../helpers {
+  deliver, glue_order, grid_cell, key_in, last_toast, open_invoice, open_orders, post_glue, rows,
+  totals,
+}
 
 with test_tabs
 
@@ -61,4 +64,52 @@ test "a date is keyed a digit at a time" {
   expect tab.is_focused("Printed total")
   tab.reload()
   expect tab.value("Invoice date") == "2026-01-05"
+}
+
+// A-1 is for 5 boxes, and is dated 12/15/2026.
+fn with_first_invoice() -> BrowserTab {
+  tab = open_orders([glue_order("PO-7")])
+  deliver(tab, "DN-1", 10)
+  tab.type("Invoice date", "2026-12-15")
+  post_glue(tab, "A-1", 5)
+  tab
+}
+
+fn expect_date_wanted(tab: BrowserTab) {
+  expect tab.address() == "/" and tab.is_focused("Invoice date")
+  expect tab.has_text(css("#readiness.danger"), "Enter the invoice’s date.")
+}
+
+test "a copy whose date is mistyped isn't posted, and is held once that's mended" {
+  set_time_limit(120s)
+  tab = with_first_invoice()
+  before = tab.stored(:unsent, "journal")
+  (date, is_by_button) = each(("121526", false), ("11312026", true), ("", false))
+  key_in(tab, "Acme|R-77|{date}")
+  if date.is_empty() { tab.press("backspace") }
+  key_in(tab, "|50|7|GLUE|5||10|")
+  if is_by_button { tab.click("Post invoice") } else { tab.press("ctrl+enter") }
+  expect tab.stored(:unsent, "journal") == before
+  expect_date_wanted(tab)
+
+  key_in(tab, "12152026")
+  tab.press("ctrl+enter")
+  expect last_toast(tab) == "Posted R-77: $0.00 payable, $50.00 held."
+}
+
+test "a correction whose date is mistyped isn't posted, even straight from the date field" {
+  set_time_limit(120s)
+  tab = with_first_invoice()
+  before = tab.stored(:unsent, "journal")
+  open_invoice(tab, "A-1")
+  tab.click("Correct")
+  tab.press_in("Invoice number", "enter")
+  key_in(tab, each("120526", "11312026"))
+  tab.press("ctrl+enter")
+  expect tab.stored(:unsent, "journal") == before
+  expect_date_wanted(tab)
+
+  key_in(tab, "12052026")
+  tab.press("ctrl+enter")
+  expect tab.is_visible("Acme, 2026-12-05")
 }
