@@ -1,8 +1,11 @@
+import json
 import test_tabs { BrowserTab, css, open_tab }
+import time { Date }
 import ../helpers {
   deliver, glue_order, grid_cell, key_in, last_toast, open_invoice, open_orders, post_glue, rows,
   totals,
 }
+import ../rules/journal { Journal }
 
 with test_tabs
 
@@ -112,4 +115,32 @@ test "a correction whose date is mistyped isn't posted, even straight from the d
   key_in(tab, "12052026")
   tab.press("ctrl+enter")
   expect tab.is_visible("Acme, 2026-12-05")
+}
+
+// Keys this over the sample invoice's date, and gives the date that it's then posted under, if any.
+fn posted_under(tab: BrowserTab, keys: Str) -> Date? {
+  tab.press_in("Invoice number", "enter")
+  key_in(tab, "{keys}|")
+  tab.press("ctrl+enter")
+  if not tab.value("Invoice number").is_empty() { return none }
+  journal = json.decode<Journal>(tab.stored(:unsent, "journal") else "")
+  tab.click("Undo")
+  journal.invoice(journal.next_id - 1)?.date
+}
+
+// Each is keyed over what the one before it left in the field.
+test "whatever is keyed as its date, an invoice is posted under just that or not at all" {
+  set_time_limit(120s)
+  tab = open_tab("/")
+  (gap, year) = each(("", "2026"), ("/", "2028"), ("", "26"), ("/", "20266"))
+  for month in ["02", "13", "12", "00", "1"] {
+    for day in ["15", "29", "32", "00"] {
+      if gap.is_empty() and month.size == 1 { continue }
+      meant = Date.parse("{year}-{month.pad_start(2, fill: '0')}-{day}")
+      posted = posted_under(tab, [month, day, year].join(gap))
+
+      // A browser may not take a month of one digit.
+      if month.size == 2 or posted is not none { expect posted == meant }
+    }
+  }
 }
