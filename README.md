@@ -48,7 +48,8 @@ Where it was silent, these hold:
 - **A hold that no delivery will clear** ends when you correct the invoice or amend the order. A line that's keyed before its order is entered needs that order's exact number, and its hold says so if it's near.
 - **A payment stands.** A change that would leave an invoice with more paid than payable is refused, until the payment is taken back or a credit note covers it, as below. That goes for pieces that turn out bad once they're paid for, unless others make up for them, and for a higher percentage that would let an earlier invoice take cash tolerance that a later one was paid from. A corrected paper keeps its turn, unless that would undercut a payment, and then it goes to the back, along with its release if it has one. There it counts as the later of any two invoices that are alike.
 - **A paid invoice keeps its number,** apart from case, accents, spaces and punctuation, until its payments are taken back. Its date, lines and orders can be corrected.
-- **Posting.** An invoice is posted only if its lines come to exactly its printed total.
+- **Posting.** An invoice or a correction is posted only if its lines come to exactly its printed total, and only under the date that you keyed, or the one that was offered and you left alone.
+- **A date** has to be a real day, with its year in full. One that isn't counts as missing, on any paper. So does one that the browser would mend unasked, as it makes a 13th month the 12th, or reads 1/15 as 11/5. Any part that you don't key stays as it was offered.
 
 ### Credit notes
 

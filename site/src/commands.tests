@@ -45,3 +45,16 @@ test "Escape closes a form at once just when nothing has been typed in it" {
   tab.click("Discard")
   expect tab.count(css("dialog")) == 0
 }
+
+test "a delivery or a credit note isn't saved under a date that wasn't keyed" {
+  set_time_limit(120s)
+  (address, paper, button) =
+    each(("/deliveries", "BW-881", "Save delivery"), ("/invoices/4", "HC-310", "Save credit note"))
+  tab = open_tab(address)
+  tab.click(paper)
+  before = tab.stored(:unsent, "journal")
+  tab.focus("Date")
+  key_in(tab, each("13052026", "121526"))
+  tab.click(button)
+  expect tab.count(css("dialog")) == 1 and tab.stored(:unsent, "journal") == before
+}

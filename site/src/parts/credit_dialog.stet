@@ -10,6 +10,7 @@ import ../rules/money { dollars }
 import ../rules/refusal { Refusal, Slip, refuse_if_changed }
 import ../rules/wording { rate_text }
 import ../store
+import ./date_field { DateField }
 import ./delivery_dialog { Clearances }
 import ./figures { ReasonBadge, StandingTotals }
 import ./form_dialog { FormDialog }
@@ -62,7 +63,7 @@ pub view CreditDialog(id: Int, invoice: Invoice, corrects: Int?, on.close) {
       </h2>
       <div class="fields">
         <label>"Credit note number" <input autocomplete="off" value={edit @entry.number}/></label>
-        <label>"Date" <input type="date" value={edit @entry.date}/></label>
+        <label>"Date" <DateField date={edit @entry.date}/></label>
         <label>
           "Printed total"
           <input class="numeric" inputmode="decimal" autocomplete="off" value={edit @entry.total}/>

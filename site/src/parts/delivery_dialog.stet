@@ -9,6 +9,7 @@ import ../rules/refusal { Refusal, Slip, refuse_if_changed }
 import ../rules/stock { Stock }
 import ../rules/wording { pieces_text }
 import ../store
+import ./date_field { DateField }
 import ./form_dialog { FormDialog }
 
 // `corrects` is the id of a delivery that has been entered already.
@@ -88,7 +89,7 @@ pub view DeliveryDialog(first_order: Str = "", corrects: Int? = none, on.close) 
             value={edit @entry.note}
           />
         </label>
-        <label>"Date" <input type="date" value={edit @entry.date}/></label>
+        <label>"Date" <DateField date={edit @entry.date}/></label>
       </div>
       if @account is some(account) {
         <div class="field-rows tallies">

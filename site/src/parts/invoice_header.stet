@@ -1,10 +1,20 @@
 // The fields above the grid. Enter goes on from each to the next.
 import ../rules/draft { Draft }
 import ../store
+import ./date_field { DateField }
 import ./supplier_field { SupplierField, is_enter }
 
 pub view InvoiceHeader(on.done) {
   live draft = store.draft
+
+  // A field only keeps a half-keyed date if it's tied to a var.
+  var date = store.draft.date
+
+  task follow_draft {
+    restart on store.draft.date
+
+    @date = store.draft.date
+  }
 
   <div class="invoice-header">
     <SupplierField
@@ -24,14 +34,12 @@ pub view InvoiceHeader(on.done) {
         on.keydown={if is_enter(event) { Window.focus("date") }}
       />
     </label>
-    <label>
+    <label on.keydown={if is_enter(event) { Window.focus("total") }}>
       "Invoice date"
-      <input
+      <DateField
         id="date"
-        type="date"
-        value={@draft.date}
-        on.change={store.type_in_header(Draft { ..store.draft, date: value })}
-        on.keydown={if is_enter(event) { Window.focus("total") }}
+        date={edit @date}
+        on.input={store.type_in_header(Draft { ..store.draft, date: @date })}
       />
     </label>
     <label>

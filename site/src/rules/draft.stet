@@ -153,7 +153,7 @@ pub fn Problem.message(self) -> Text {
   match self {
     :no_supplier => "Enter the supplier."
     :no_number => "Enter the invoice’s number."
-    :no_date => "Enter the invoice’s date."
+    :no_date => "Enter the invoice’s date. It has to be a real day, with its year in full."
     :no_total => "Enter the total that’s printed on the invoice, such as 1,250.00."
     :no_lines => "Key at least one line."
     :unfinished(row, field) => "Line {row + 1} needs {field.wanted}."

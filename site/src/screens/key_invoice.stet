@@ -55,7 +55,11 @@ pub view KeyInvoice() at "/" in Layout {
     match problem {
       :no_supplier => Window.focus("supplier")
       :no_number => Window.focus("number")
-      :no_date => Window.focus("date")
+      :no_date => {
+        // Coming from another field starts the date again at its first part.
+        Window.focus("number")
+        Window.focus("date")
+      }
       :no_total | :unbalanced(_, _) => Window.focus("total")
       :no_lines => @sheet.go_to(0, :order)
       :unfinished(row, field) => @sheet.go_to(row, field)
