@@ -442,3 +442,18 @@ test "the order and its holds tell pieces that went back from those rejected on 
   tab.type("Order", "PO-7")
   expect tab.is_visible("77 pieces still to come")
 }
+
+test "Enter goes on to the tick, and doesn't save the credit note before it" {
+  tab = delivered(10)
+  post_glue(tab, "A-1", 10)
+  open_invoice(tab, "A-1")
+  tab.press("alt+c")
+  tab.type("Credit note number", "CN-1")
+  tab.press_in("Printed total", "2")
+  key_in(tab, "0|2||20|")
+  expect tab.count(css("dialog")) == 1 and tab.is_focused("Went back 1")
+  tab.press("space")
+  key_in(tab, "||")
+  expect rows(tab, ".credit-notes")
+    == ["CN-1 | 2027-03-01 | Line 1, GLUE: $20.00 for 2 boxes that went back | $20.00"]
+}

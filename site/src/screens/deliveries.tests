@@ -1,7 +1,7 @@
 import test_tabs { BrowserTab, css, open_tab, role }
 import ../helpers {
-  deliver, glue_order, grand_totals, holds, last_toast, open_books, open_orders, type_delivery,
-  post_glue, rows, totals,
+  deliver, figures_of, glue_order, grand_totals, holds, key_in, last_toast, open_books, open_orders,
+  type_delivery, post_glue, rows, totals,
 }
 
 with test_tabs
@@ -219,4 +219,40 @@ test "books that already have two notes with the same digits still open, and can
   tab.click("A-1")
   tab.click("Record $100.00 as paid")
   expect grand_totals(tab) == ["$100.00", "$100.00", "$0.00", "$0.00"]
+}
+
+// A-1 is waiting for 10 boxes, A-2 is ready in the grid, and DN-1 has been begun.
+fn at_received() -> BrowserTab {
+  tab = open_orders([glue_order("PO-7")])
+  post_glue(tab, "A-1", 10)
+  key_in(tab, "Acme|A-2|")
+  tab.press_in("Invoice date", "enter")
+  key_in(tab, "10|7|GLUE|1||10|")
+  expect tab.has_text(css("#readiness"), "The lines add up")
+  tab.press("alt+n")
+  tab.type("Order", "PO-7")
+  tab.type("Delivery note", "DN-1")
+  tab.focus("GLUE received")
+  tab
+}
+
+test "Enter goes on to a delivery's rejects, and then to Save" {
+  tab = at_received()
+  before = tab.stored(:unsent, "journal")
+  key_in(tab, "10||24|")
+  expect tab.stored(:unsent, "journal") == before and tab.is_focused("Save delivery")
+  tab.press("enter")
+  expect figures_of(tab, "A-1") == "Invoiced $100.00, Payable now $80.00, Held $20.00"
+  expect tab.texts(css(".holds .badge")) == ["Rejected"]
+}
+
+test "Ctrl+Enter saves a delivery, and doesn't post what's in the grid even if it's held down" {
+  tab = at_received()
+  key_in(tab, "10")
+  tab.key_down("ctrl")
+  tab.key_down("enter")
+  tab.key_repeat("enter")
+  for key in ["enter", "ctrl"] { tab.key_up(key) }
+  expect tab.count(css("dialog")) == 0 and tab.value("Invoice number") == "A-2"
+  expect grand_totals(tab) == ["$100.00", "$100.00", "$0.00"]
 }
