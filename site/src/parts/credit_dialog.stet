@@ -13,7 +13,7 @@ import ../store
 import ./date_field { DateField }
 import ./delivery_dialog { Clearances }
 import ./figures { ReasonBadge, StandingTotals }
-import ./form_dialog { FormDialog }
+import ./form_dialog { FormDialog, KeyedForm }
 
 // `others` are the other invoices that would have more or less payable.
 type Preview = blank | refused(message: Text) | figures(standing: Standing, others: List<Clearance>)
@@ -56,7 +56,7 @@ pub view CreditDialog(id: Int, invoice: Invoice, corrects: Int?, on.close) {
   }
 
   <FormDialog label="Credit note" has_changes={@entry != @untouched} on.close={on.close()}>
-    <form on.submit={save()} on.input={@problem = ""}>
+    <KeyedForm on.save={save()} on.input={@problem = ""}>
       <h2>
         if corrects is none { "Enter a credit note" } else { "Correct a credit note" }
         " on {invoice.number}"
@@ -100,7 +100,7 @@ pub view CreditDialog(id: Int, invoice: Invoice, corrects: Int?, on.close) {
         <button type="button" class="ghost" on.click={on.close()}>"Cancel"</button>
         <button class="primary">"Save credit note"</button>
       </footer>
-    </form>
+    </KeyedForm>
   </FormDialog>
 }
 

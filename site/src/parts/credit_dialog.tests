@@ -38,7 +38,7 @@ test "rejects that are credited by keyboard leave their replacements to the next
 
   credited = "Invoiced $100.00, Credited $20.00, Payable now $80.00, Held $0.00"
   expect figures(tab, within: "dialog") == credited
-  tab.press("enter")
+  tab.press("ctrl+enter")
   expect figures(tab) == credited and holds(tab).is_empty()
   expect lengths(tab, ".totals .bar") == ["20%", "0%", "80%", "0%"]
   expect rows(tab, ".posted-lines")
@@ -348,7 +348,7 @@ test "the tick is set by keyboard, and the figures follow it before it's saved" 
   tab.press("space")
   ticked = "Invoiced $100.00, Credited $20.00, Payable now $40.00, Held $40.00"
   expect figures(tab, within: "dialog") == ticked
-  tab.press("enter")
+  tab.press("ctrl+enter")
   expect tab.count(css("dialog")) == 0 and figures(tab) == ticked
   deliver(tab, "DN-2", 4)
   expect figures(tab) == "Invoiced $100.00, Credited $20.00, Payable now $80.00, Held $0.00"

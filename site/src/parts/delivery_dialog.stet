@@ -10,7 +10,7 @@ import ../rules/stock { Stock }
 import ../rules/wording { pieces_text }
 import ../store
 import ./date_field { DateField }
-import ./form_dialog { FormDialog }
+import ./form_dialog { FormDialog, KeyedForm }
 
 // `corrects` is the id of a delivery that has been entered already.
 pub view DeliveryDialog(first_order: Str = "", corrects: Int? = none, on.close) {
@@ -75,7 +75,7 @@ pub view DeliveryDialog(first_order: Str = "", corrects: Int? = none, on.close) 
   }
 
   <FormDialog label="Delivery" has_changes={@entry != @untouched} on.close={on.close()}>
-    <form on.submit={await save()} on.input={@problem = ""}>
+    <KeyedForm on.save={await save()} on.input={@problem = ""}>
       <h2>
         if corrects is none { "Enter a delivery" } else { "Correct a delivery" }
       </h2>
@@ -123,7 +123,7 @@ pub view DeliveryDialog(first_order: Str = "", corrects: Int? = none, on.close) 
         <button type="button" class="ghost" on.click={on.close()}>"Cancel"</button>
         <button class="primary">"Save delivery"</button>
       </footer>
-    </form>
+    </KeyedForm>
   </FormDialog>
 }
 

@@ -17,6 +17,12 @@ pub view Help(on.close) {
           <Key keys="mod+v">"Paste lines from a spreadsheet"</Key>
           <Key keys="mod+enter">"Post the invoice"</Key>
         </dl>
+        <h2>"In a delivery or a credit note"</h2>
+        <dl class="shortcuts">
+          <Key keys="enter">"Go on to the next field, and then to Save"</Key>
+          <Key keys="shift+enter">"Go back a field"</Key>
+          <Key keys="mod+enter">"Save it"</Key>
+        </dl>
         <h2>"Anywhere"</h2>
         <shortcuts.Sheet commands={commands.commands}/>
       </div>

@@ -104,7 +104,10 @@ pub helper sheet(verdict: Verdict, on.finish, on.back_out, on.post) {
   }
 }
 
-pub fn is_post_key(key: KeyEvent) -> Bool { key.key == "Enter" and (key.ctrl or key.meta) }
+// These keys also save a form, and may still be held down when that has closed.
+pub fn is_post_key(key: KeyEvent) -> Bool {
+  key.key == "Enter" and (key.ctrl or key.meta) and not key.repeat
+}
 
 fn is_remove_key(key: KeyEvent) -> Bool {
   key.key is "Delete" | "Backspace" and (key.ctrl or key.meta)

@@ -149,6 +149,7 @@ test "no number of Enters is a yes" {
   deliver(tab, "DN-5512", 5)
   before = tab.stored(:unsent, "journal")
   type_delivery(tab, "5512", 5)
+  key_in(tab, "|||")
   for presses in 1..=4 {
     tab.press("enter")
     expect asked_about(tab).size == presses % 2 and tab.stored(:unsent, "journal") == before
