@@ -457,3 +457,74 @@ test "Enter goes on to the tick, and doesn't save the credit note before it" {
   expect rows(tab, ".credit-notes")
     == ["CN-1 | 2027-03-01 | Line 1, GLUE: $20.00 for 2 boxes that went back | $20.00"]
 }
+
+// 24 pieces were rejected at the door, the rest are paid for, and CN-1 for those 24 is ticked.
+fn with_rejects_ticked() -> BrowserTab {
+  tab = delivered(10, rejected: 24)
+  post_glue(tab, "A-1", 10)
+  open_invoice(tab, "A-1")
+  tab.click("Record $80.00 as paid")
+  tab.press("alt+c")
+  tab.type("Credit note number", "CN-1")
+  tab.type("Printed total", "20")
+  tab.focus("Quantity 1")
+  key_in(tab, "2||20|")
+  tab.press("space")
+  tab.press("ctrl+enter")
+  expect question(tab).contains("24 pieces of GLUE are already rejected")
+  tab
+}
+
+fn question(tab: BrowserTab) -> Text { tab.texts(css("[role=alertdialog]")).join("") }
+
+test "a tick is asked about if its item has rejects, and Enter is a no" {
+  tab = with_rejects_ticked()
+  tab.press("enter")
+  expect question(tab) == "" and tab.count(css(".credit-notes")) == 0
+  expect tab.value("Quantity 1") == "2" and tab.is_checked("Went back 1")
+  tab.press("space")
+  tab.press("ctrl+enter")
+  expect tab.count(css("dialog")) == 0
+  expect figures(tab)
+    == "Invoiced $100.00, Credited $20.00, Paid $80.00, Payable now $0.00, Held $0.00"
+}
+
+test "a yes counts them as further pieces, and correcting the note's date doesn't ask again" {
+  tab = with_rejects_ticked()
+  tab.click("Save it")
+  further = "Invoiced $100.00, Credited $20.00, Paid $80.00, Payable now $0.00, Held $20.00, Owed back $20.00"
+  expect figures(tab) == further
+  tab.click("CN-1")
+  tab.type("Date", "2027-01-06")
+  tab.click("Save credit note")
+  expect tab.count(css("dialog")) == 0 and figures(tab) == further
+}
+
+test "more rejects on a delivery are asked about if its order has ticked pieces" {
+  tab = delivered(10)
+  post_glue(tab, "A-1", 10)
+  credit(tab, "A-1", "CN-1", "20", quantity: "2", went_back: true)
+  ticked = "Invoiced $100.00, Credited $20.00, Payable now $80.00, Held $0.00"
+  expect figures(tab) == ticked
+
+  tab.click("Deliveries")
+  tab.click("DN-1")
+  tab.type("GLUE rejected", "24")
+  tab.click("Save delivery")
+  expect question(tab).contains("24 pieces of GLUE are already ticked")
+  tab.press("enter")
+  expect tab.value("GLUE rejected") == "24"
+  expect figures(open_tab("/invoices/2")) == ticked
+  tab.click("Save delivery")
+  tab.click("Save it")
+  expect figures_of(tab, "A-1")
+    == "Invoiced $100.00, Credited $20.00, Payable now $60.00, Held $20.00"
+
+  tab.click("Deliveries")
+  tab.click("DN-1")
+  tab.type("Date", "2027-01-06")
+  tab.click("Save delivery")
+  expect tab.count(css("dialog")) == 0
+  deliver(tab, "DN-2", 2, rejected: 12)
+  expect tab.count(css("dialog")) == 0
+}
