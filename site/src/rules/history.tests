@@ -107,6 +107,29 @@ test "entering a credit note never lowers what's payable on another invoice" (se
   }
 }
 
+// A new delivery's rejects can't have gone back before it came, and a new size of box is no new
+// tick.
+test "without a yes, no paper adds ticks to an item's rejects, or rejects to its ticks" (
+  seed: Int,
+) {
+  var clerk = Clerk(seed)
+  var journal = clerk.opening_journal(), books = Books.of(journal)
+  for _ in 0..steps {
+    change = clerk.change(journal, books)
+    apply(edit journal, change) catch _ { continue }
+    before = replace(edit books, Books.of(journal))
+    if change is :enter(:delivery(_)) | :amend_order(_) | :add_order(_) { continue }
+    for number, account in books.ledger.accounts {
+      for place, now in account.stocks {
+        was = before.ledger.accounts[number].stocks[place]
+        (ticks, rejects) = (now.returned(), now.rejected() - now.returned())
+        if ticks > was.returned() { expect rejects == 0 }
+        if rejects > was.rejected() - was.returned() { expect ticks == 0 }
+      }
+    }
+  }
+}
+
 test "a number that has been paid is held if it comes again, whatever was done since" (seed: Int) {
   var clerk = Clerk(seed)
   var journal = clerk.opening_journal()
