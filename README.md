@@ -71,7 +71,9 @@ A credit note settles rejects, returns or a high price on one posted invoice. Cr
 Each line of a credit note has a tick, "Went back". Pieces that went back aren't payable on any invoice.
 
 - **A ticked line's quantity counts as rejected** on its order, and replacements or spare pieces make up for it. The delivery notes stay as they were keyed. Unticking the line, or removing its credit note, makes the pieces good again.
-- **Tick them or correct their delivery, but not both.** A tick adds to what the delivery notes have as rejected, so pieces that are on both count twice.
+- **Tick them or correct their delivery, but not both.** A tick adds to what the delivery notes have as rejected, so pieces that are on both count twice. The page can't tell whether they're the same pieces, so it says how many count already, and asks whether these are further ones. The question starts on no, which saves nothing and leaves the form as it was keyed. It comes:
+  - when a line gains a tick, or more ticked pieces, and its order's delivery notes have rejects of that item;
+  - when a delivery is corrected to have more of an item rejected, and its order has ticked pieces of that item.
 - **A tick needs a quantity, and a line that's on one of its supplier's orders.** While it's ticked, the line has to stay on that order. A probable duplicate's line can be ticked too.
 - **No change may leave more pieces gone back** than the order's delivery notes say came and weren't rejected. That goes for correcting or removing a delivery, and for a larger size of box.
 - **Which pieces.** The credit first frees what its lines no longer need. If too few good pieces are then unbilled, lines give theirs up, the last in turn first, along with the cash tolerance that they no longer need. The oldest unbilled pieces are the ones that went back, and only then do waiting lines get any.
@@ -80,6 +82,7 @@ Each line of a credit note has a tick, "Went back". Pieces that went back aren't
 ## Limits
 
 - Amounts are in dollars, before tax and freight. There are no cash refunds, and no credit note covers several invoices. A line that isn't on an order is held.
+- Pieces that are both ticked and rejected still count twice if you say that they're further ones, or if their rejects are on a new delivery, which isn't asked about. Books that already have both keep their figures.
 - The grid survives a reload, but an order, delivery or credit note that hasn't been saved doesn't.
 - Tabs share one set of books, and a form won't save over a paper that another tab has changed. But a browser has no lock on its storage. If two tabs save within a few milliseconds, one change can be lost.
 - Where punctuation is ignored, that's a keyboard's marks and the usual dashes and curly quotes. Rarer ones, such as « and ·, count as letters, except between an invoice number's parts.

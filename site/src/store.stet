@@ -9,6 +9,7 @@ import ./rules/changes { Change, apply }
 import ./rules/documents { Delivery }
 import ./rules/draft { Draft }
 import ./rules/journal { Journal, Payment }
+import ./rules/refusal { Counted }
 import ./rules/runs { Run }
 import ./rules/trial { posting }
 import ./sample
@@ -64,9 +65,9 @@ pub fn unreadable_text() -> Text? {
 pub fn run_for(invoices: [Int]) -> Run { Run(@books, invoices, @journal.next_id, @opened_on) }
 
 // Fails with a Refusal if the books won't take the change.
-pub fn commit(change: Change, deed: Str, dismissed: [Delivery] = []) {
+pub fn commit(change: Change, deed: Str, dismissed: [Delivery] = [], further_to: [Counted] = []) {
   before = snapshot()
-  @saved.change(it => apply(edit it, change, dismissed: dismissed))
+  @saved.change(it => apply(edit it, change, dismissed: dismissed, further_to: further_to))
   record(before, deed)
 }
 

@@ -7,11 +7,11 @@ import ../rules/delivery_form { Clearance, clearances }
 import ../rules/documents { BoxSize, CreditNote, Invoice, Line }
 import ../rules/ledger { box_size_of }
 import ../rules/money { dollars }
-import ../rules/refusal { Refusal, Slip, refuse_if_changed }
+import ../rules/refusal { Counted, Refusal, Slip, refuse_if_changed }
 import ../rules/wording { rate_text }
 import ../store
 import ./date_field { DateField }
-import ./delivery_dialog { Clearances }
+import ./delivery_dialog { Clearances, are_further_pieces }
 import ./figures { ReasonBadge, StandingTotals }
 import ./form_dialog { FormDialog, KeyedForm }
 
@@ -28,23 +28,41 @@ pub view CreditDialog(id: Int, invoice: Invoice, corrects: Int?, on.close) {
   var problem = ""
   live foreseen = preview(@entry, id, invoice, corrects)
 
-  fn commit(change: Change, deed: Str, news: Str) {
+  fn commit(change: Change, deed: Str, news: Str, further_to: [Counted] = []) {
     refuse_if_changed(@opened, saved(corrects))
     refuse_if_changed(invoice, store.journal.invoice(id))
-    store.commit(change, deed)
+    store.commit(change, deed, further_to: further_to)
     toasts.show(news, kind: :success)
-    on.close()
   }
 
+  // Another tab may change the books while the question is open, so a yes starts the checks again.
   fn save() {
-    _ = {
-      note = @entry.note(id)
-      commit(change_for(note, corrects), "entering {note.number}", "Entered {note.number}.")
-    } catch e {
-      @problem = match e {
-        Slip(slip) => slip.message
-        Refusal(refusal) => refusal.message()
+    @problem = ""
+    var further_to = List<Counted>()
+    loop {
+      _ = {
+        note = @entry.note(id)
+        commit(
+          change_for(note, corrects),
+          "entering {note.number}",
+          "Entered {note.number}.",
+          further_to: further_to,
+        )
+      } catch e {
+        match e {
+          Refusal(:counted_already(counts)) => {
+            if not await are_further_pieces(counts) { return }
+            further_to = counts
+            continue
+          }
+          Refusal(refusal) => @problem = refusal.message()
+          Slip(slip) => @problem = slip.message
+        }
+
+        return
       }
+
+      return await on.close()
     }
   }
 
@@ -52,11 +70,14 @@ pub view CreditDialog(id: Int, invoice: Invoice, corrects: Int?, on.close) {
     number = copy @untouched.number
     commit(:remove(note), "removing {number}", "Removed {number}.") catch refusal {
       @problem = refusal.message()
+      return
     }
+
+    on.close()
   }
 
   <FormDialog label="Credit note" has_changes={@entry != @untouched} on.close={on.close()}>
-    <KeyedForm on.save={save()} on.input={@problem = ""}>
+    <KeyedForm on.save={await save()} on.input={@problem = ""}>
       <h2>
         if corrects is none { "Enter a credit note" } else { "Correct a credit note" }
         " on {invoice.number}"

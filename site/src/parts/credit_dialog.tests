@@ -432,6 +432,7 @@ test "the order and its holds tell pieces that went back from those rejected on 
   tab = delivered(6, rejected: 5)
   post_glue(tab, "A-1", 10)
   credit(tab, "A-1", "CN-1", "20", quantity: "2", went_back: true)
+  tab.click("Save it")
   expect holds(tab) == [
     "GLUE Rejected $24.17 29 pieces rejected or sent back, and not yet replaced.",
     "GLUE Not delivered $20.00 24 pieces billed, and not yet delivered.",
@@ -527,4 +528,11 @@ test "more rejects on a delivery are asked about if its order has ticked pieces"
   expect tab.count(css("dialog")) == 0
   deliver(tab, "DN-2", 2, rejected: 12)
   expect tab.count(css("dialog")) == 0
+}
+
+test "a yes doesn't answer for rejects that another tab entered while the question was open" {
+  first = with_rejects_ticked()
+  deliver(open_tab("/"), "DN-2", 1, rejected: 1)
+  first.click("Save it")
+  expect question(first).contains("25 pieces of GLUE are already rejected on PO-7.")
 }

@@ -5,7 +5,7 @@ import ../rules/changes { Change, foresee }
 import ../rules/delivery_form { Clearance, DeliveryForm, Tally, blank_tallies, clearances }
 import ../rules/documents { Delivery, Item, Order }
 import ../rules/money { dollars }
-import ../rules/refusal { Refusal, Slip, refuse_if_changed }
+import ../rules/refusal { Counted, Refusal, Slip, refuse_if_changed }
 import ../rules/stock { Stock }
 import ../rules/wording { pieces_text }
 import ../store
@@ -30,13 +30,18 @@ pub view DeliveryDialog(first_order: Str = "", corrects: Int? = none, on.close) 
   // Another tab may change the books while the question is open, so a yes starts the checks again.
   fn save() {
     @problem = ""
-    var dismissed = List<Delivery>()
+    var dismissed = List<Delivery>(), further_to = List<Counted>()
     loop {
-      enter(dismissed) catch e {
+      enter(dismissed, further_to) catch e {
         match e {
           Refusal(:same_digits(notes)) => {
             if not await is_different_delivery(@entry.note.trim(), notes) { return }
             dismissed = notes
+            continue
+          }
+          Refusal(:counted_already(counts)) => {
+            if not await are_further_pieces(counts) { return }
+            further_to = counts
             continue
           }
           Refusal(refusal) => @problem = refusal.message()
@@ -50,12 +55,17 @@ pub view DeliveryDialog(first_order: Str = "", corrects: Int? = none, on.close) 
     }
   }
 
-  fn enter(dismissed: [Delivery]) {
+  fn enter(dismissed: [Delivery], further_to: [Counted]) {
     refuse_if_changed(@opened, saved(corrects))
     order = @account?.order else fail Slip { message: "Choose the order." }
     delivery = @entry.delivery(order)
     amount = (@cleared else []).sum(it => it.amount)
-    store.commit(change_for(delivery, corrects), "entering {delivery.note}", dismissed: dismissed)
+    store.commit(
+      change_for(delivery, corrects),
+      "entering {delivery.note}",
+      dismissed: dismissed,
+      further_to: further_to,
+    )
     news = if amount > 0 { " It clears {dollars(amount)} of holds." } else { "" }
     toasts.show("Entered {delivery.note}.{news}", kind: :success)
   }
@@ -134,6 +144,16 @@ fn is_different_delivery(note: Text, alike: List<Delivery>) -> Bool {
   await dialog.confirm(
     "Is {note} a different delivery?",
     "{Refusal.same_digits(alike).message()} If it’s the same paper, its pieces would count twice.",
+    accept: "Save it",
+    decline: "Don’t save",
+    is_destructive: true,
+  )
+}
+
+pub fn are_further_pieces(counts: List<Counted>) -> Bool {
+  await dialog.confirm(
+    "Are these further pieces?",
+    "{Refusal.counted_already(counts).message()} If these are the same pieces, they would count twice.",
     accept: "Save it",
     decline: "Don’t save",
     is_destructive: true,

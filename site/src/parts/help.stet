@@ -51,7 +51,7 @@ pub view Help(on.close) {
         </p>
         <p>
           "For pieces that you returned, even after payment, tick “Went back” (Space). They then count as rejected on the order, and aren’t payable on any invoice. "
-          "Or leave the tick off and correct the delivery. Don’t tick pieces that a delivery has as rejected, or they count twice."
+          "Or leave the tick off and correct the delivery. Pieces that are both ticked and rejected on a delivery count twice, so if an item would have both, you’re asked whether they’re further pieces."
         </p>
         <h2>"Keying less"</h2>
         <p>

@@ -2,10 +2,11 @@
 // still stand, so no correction can take away the pieces that a payment was for.
 import time { Date }
 import ./books { Books }
+import ./counted { rejects_of_ticked, ticks_of_rejected }
 import ./documents { Delivery, Order, is_same_name, name_key }
 import ./duplicates { have_same_digits }
 import ./journal { Event, Journal, paid_on, sent_to }
-import ./refusal { Refusal }
+import ./refusal { Counted, Refusal }
 import ./runs { Run, deducts_rightly }
 
 pub type Change =
@@ -19,8 +20,13 @@ pub type Change =
   | cancel_run(run: Int)
 
 // `dismissed` has the delivery notes that the clerk has been shown, and has said that this one
-// isn't.
-pub fn apply(edit journal: Journal, change: Change, dismissed: [Delivery] = []) {
+// isn't. `further_to` has the pieces that count already, and that they've said this paper's aren't.
+pub fn apply(
+  edit journal: Journal,
+  change: Change,
+  dismissed: [Delivery] = [],
+  further_to: [Counted] = [],
+) {
   claim if fails { identical(journal, old journal) }
   claim if succeeds { Books.of(journal) succeeds }
   claim if succeeds { treats_payments_rightly(change, old journal, journal) }
@@ -56,9 +62,11 @@ pub fn apply(edit journal: Journal, change: Change, dismissed: [Delivery] = []) 
     fail refusal
   }
 
-  // This comes last, so that the clerk isn't asked about a note that would be refused anyway.
+  // These come last, so that the clerk isn't asked about a note that would be refused anyway.
   alike = notes_to_ask_about(journal, change)
   if not alike.all(note => dismissed.has(note)) { fail Refusal.same_digits(alike) }
+  counts = counts_to_ask_about(journal, change, books)
+  if not counts.all(it => further_to.has(it)) { fail Refusal.counted_already(counts) }
 
   journal = changed
 }
@@ -134,6 +142,16 @@ fn notes_to_ask_about(journal: Journal, change: Change) -> List<Delivery> {
       is_same_number = was?.note == delivery.note and was?.order == delivery.order
       if is_same_number { [] } else { journal.notes_like(id, delivery) }
     }
+    else => []
+  }
+}
+
+// The pieces that a change may be counting as rejected for a second time.
+fn counts_to_ask_about(journal: Journal, change: Change, after: Books) -> List<Counted> {
+  match change {
+    :enter(:credit(note)) => rejects_of_ticked(after.ledger, note, none)
+    :correct(id, :credit(note)) => rejects_of_ticked(after.ledger, note, journal.credit_note(id))
+    :correct(id, :delivery(it)) => ticks_of_rejected(after.ledger, it, journal.delivery(id))
     else => []
   }
 }

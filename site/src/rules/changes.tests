@@ -1,4 +1,5 @@
-import ./documents { CreditLine, CreditNote, Delivery, Invoice, Line, Portion, Quantity }
+import ./clerk { insist }
+import ./documents { CreditLine, CreditNote, Delivery, Invoice, Line, Pieces, Portion, Quantity }
 import ./duplicates { Likeness }
 import ./helpers { acme_invoice, credit_note, glove_delivery, glove_line, glove_order, march }
 import ./journal { Release }
@@ -462,7 +463,7 @@ test "corrected papers keep their turns ahead of a credit note that sent pieces 
   expect payables(journal) == [40, 20]
   apply(edit journal, :correct(2, boxes("A-1", 3, 5)))
   expect payables(journal) == [60, 0]
-  apply(edit journal, :correct(1, :delivery(glove_delivery("DN-1", 2, 50, rejected: 10))))
+  insist(edit journal, :correct(1, :delivery(glove_delivery("DN-1", 2, 50, rejected: 10))))
   expect payables(journal) == [40, 0] and journal.events.keys() == [1, 2, 3, 4]
 }
 
@@ -474,4 +475,19 @@ test "a probable duplicate's pieces go back once, whether or not it's released" 
   apply(edit journal, :enter(:release(Release { invoice: 3, dismissed })))
   expect Books.of(journal).ledger.accounts["PO-1"].stocks[0].rejected() == 20
   expect payables(journal) == [60, 20]
+}
+
+test "a corrected tick is asked about just when it's for more pieces, in whichever unit" {
+  var journal = part_delivered()
+  apply(edit journal, :enter(sent_back(2, 2)))
+  apply(edit journal, :enter(:delivery(glove_delivery("DN-2", 5, 10, rejected: 1))))
+  pieces: Pieces = each(19, 20, 21)
+  portion = Portion { quantity: pieces, unit: :piece, went_back: true }
+  change = Change.correct(3, :credit(credit_note("CN-1", 2, 40, portion: portion)))
+  apply(edit journal, change) catch refusal {
+    expect pieces == 21 and refusal.message() == "1 piece of G is already rejected on PO-1."
+    return
+  }
+
+  expect pieces <= 20
 }

@@ -2,7 +2,7 @@
 import random { Rng }
 import time { Date }
 import ./books { Books }
-import ./changes { Change }
+import ./changes { Change, apply }
 import ./documents {
   CreditLine, CreditNote, Delivery, Invoice, Item, Line, Order, Portion, Receipt, Tolerance, Unit,
 }
@@ -29,6 +29,14 @@ pub fn Clerk.opening_journal(edit self) -> Journal {
   journal
 }
 
+// Makes a change, with a yes if it's asked whether these are further pieces.
+pub fn insist(edit journal: Journal, change: Change) {
+  apply(edit journal, change) catch refusal {
+    :counted_already(counts) = refusal else fail refusal
+    apply(edit journal, change, further_to: counts)
+  }
+}
+
 pub fn Clerk.change(edit self, journal: Journal, books: Books) -> Change {
   @attempt(journal, books) else :enter(:invoice(@invoice(journal)))
 }
@@ -38,7 +46,7 @@ fn Clerk.attempt(edit self, journal: Journal, books: Books) -> Change? {
   invoices = books.standings.keys()
   deliveries = journal.events.keys().filter(id => journal.delivery(id) is not none)
   credit_notes = journal.events.keys().filter(id => journal.credit_note(id) is not none)
-  match @rng.below(36) {
+  match @rng.below(38) {
     0..=5 => :enter(:delivery(@delivery(try @rng.choice(journal.orders))))
     6..=9 => :enter(:invoice(@invoice(journal)))
     10..=11 => :enter(:invoice(@resent(try journal.invoice(try @rng.choice(invoices)))))
@@ -74,7 +82,11 @@ fn Clerk.attempt(edit self, journal: Journal, books: Books) -> Change? {
       now = try @credit_note(journal, was.invoice)
       :correct(id, :credit(CreditNote { ..now, number: @pick([was.number, now.number]) }))
     }
-    else => :remove(try @rng.choice(credit_notes))
+    35 => :remove(try @rng.choice(credit_notes))
+    else => {
+      id = try @rng.choice(deliveries)
+      :correct(id, :delivery(@recounted(try journal.delivery(id))))
+    }
   }
 }
 
@@ -127,6 +139,15 @@ fn Clerk.delivery(edit self, order: Order) -> Delivery {
 
   note = "{@pick(["DN-", "dn ", "DN-0", "S"])}{@rng.below(12)}"
   Delivery { note, order: order.number, date: @date(5), receipts }
+}
+
+// Each item has one piece more or less rejected, or as many as before.
+fn Clerk.recounted(edit self, delivery: Delivery) -> Delivery {
+  receipts = delivery.receipts.map(it => {
+    Receipt { ..it, rejected: (it.rejected + @rng.between(-1, 1)).clamp(0, it.received) }
+  })
+
+  Delivery { ..delivery, receipts }
 }
 
 // Most lines are for an item on one of the supplier's orders, at 2% under its price to 6% over.

@@ -2,7 +2,7 @@
 import json
 import ./books { Books, Standing }
 import ./changes { Change, apply, foresee }
-import ./clerk { Clerk }
+import ./clerk { Clerk, insist }
 import ./documents { Invoice }
 import ./helpers { march }
 import ./journal { Journal }
@@ -49,12 +49,23 @@ test "the books agree with the model after every change" (seed: Int) {
       expect apply(edit journal, change, dismissed: alike[1..]) fails Refusal.same_digits(alike)
     }
 
+    counts = if expected is none { [] } else { model.counted_already(journal, change) }
+    if not counts.is_empty() {
+      expect apply(
+        edit journal,
+        change,
+        dismissed: alike,
+        further_to: counts[1..],
+      ) fails Refusal.counted_already(counts)
+    }
+
     apply(
       edit journal,
       change,
       dismissed: if expected is none { [] } else { alike },
+      further_to: counts,
     ) catch refusal {
-      expect expected is none and refusal is not :same_digits(_)
+      expect expected is none and refusal is not :same_digits(_) | :counted_already(_)
       continue
     }
 
@@ -79,7 +90,7 @@ test "a probable duplicate stays held until the clerk has ruled on it" (seed: In
   var journal = clerk.opening_journal(), books = Books.of(journal)
   for _ in 0..steps {
     change = clerk.change(journal, books)
-    apply(edit journal, change) catch _ { continue }
+    insist(edit journal, change) catch _ { continue }
     after = Books.of(journal)
     for id, standing in books.standings {
       twin = standing.verdict.suspicion?.twin else continue
@@ -95,7 +106,7 @@ test "entering a credit note never lowers what's payable on another invoice" (se
   var journal = clerk.opening_journal(), books = Books.of(journal)
   for _ in 0..steps {
     change = clerk.change(journal, books)
-    apply(edit journal, change) catch _ { continue }
+    insist(edit journal, change) catch _ { continue }
     after = Books.of(journal)
     if change is :enter(:credit(note)) {
       for id, was in books.standings {
@@ -135,7 +146,7 @@ test "a number that has been paid is held if it comes again, whatever was done s
   var journal = clerk.opening_journal()
   for _ in 0..steps {
     change = clerk.change(journal, Books.of(journal))
-    apply(edit journal, change) catch _ { continue }
+    insist(edit journal, change) catch _ { continue }
   }
 
   for payment in journal.payments {
@@ -157,7 +168,7 @@ test "any books are saved and read back with their papers in turn" (seed: Int) {
   var journal = clerk.opening_journal()
   for _ in 0..steps {
     change = clerk.change(journal, Books.of(journal))
-    apply(edit journal, change) catch _ { continue }
+    insist(edit journal, change) catch _ { continue }
   }
 
   loaded = json.decode<Journal>(json.encode(journal))
@@ -181,13 +192,17 @@ test "those histories reach every kind of change, refusal and hold" {
     var journal = clerk.opening_journal(), books = Books.of(journal)
     for _ in 0..steps {
       (change, before) = (clerk.change(journal, books), copy journal)
-      apply(edit journal, change) catch refusal {
+      insist(edit journal, change) catch refusal {
         seen.add("{refusal}".cut('(').0)
         continue
       }
 
       books = Books.of(journal)
       if journal != before { seen.add(kind_of(change)) }
+      for it in model.counted_already(before, change) {
+        seen.add(if it.is_ticked { "asked about ticks" } else { "asked about rejects" })
+      }
+
       if change is :correct(_, _) and journal.events.keys() != before.events.keys() {
         seen.add("sent to the back")
       }
@@ -222,4 +237,5 @@ test "those histories reach every kind of change, refusal and hold" {
   expect Reason.all.all(reason => seen.has(reason.name))
   expect seen.has("sent to the back") and seen.has("earlier run taken back")
   expect seen.has("owed back") and seen.has("deduction") and seen.has("went back")
+  expect seen.has("asked about ticks") and seen.has("asked about rejects")
 }

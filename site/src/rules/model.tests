@@ -7,6 +7,7 @@ import ./duplicates { Likeness }
 import ./journal { Event, Journal, Payment }
 import ./ledger { Suspicion }
 import ./money { Money }
+import ./refusal { Counted }
 import ./verdict { Reason }
 
 // `notes` has a delivery note for each piece that's payable. Amounts are in cents.
@@ -426,6 +427,62 @@ pub fn asked_about(journal: Journal, change: Change) -> List<Delivery> {
 }
 
 fn serial_of(note: Str) -> Int? { note.bytes.filter(c => c.is_digit()).utf8_lossy().to_int() }
+
+// The pieces that the clerk has to be told count already, before a change that stands is made.
+pub fn counted_already(journal: Journal, change: Change) -> List<Counted> {
+  (was, now): (Event?, Event) = match change {
+    :enter(:credit(note)) => (none, Event.credit(note))
+    :correct(id, event) => (journal.events.get(id), event)
+    else => return []
+  }
+
+  var found = List<Counted>()
+  for (position, tick) in ticks_on(journal, now) {
+    before = was.map(it => ticks_on(journal, it)) else []
+    if before.any(it => it.0 == position and it.1.pieces >= tick.pieces) { continue }
+    pieces = journal.events.values().sum(it => rejects_on(it, tick.order, tick.item))
+    rejects = Counted { order: tick.order, item: tick.item, pieces }
+    if pieces > 0 and not found.has(rejects) { found.push(rejects) }
+  }
+
+  ticks = journal.events.values().flat_map(it => ticks_on(journal, it)).map(it => it.1)
+  for order in journal.orders {
+    for item in order.items {
+      before = was.map(it => rejects_on(it, order.number, item.code)) else 0
+      pieces =
+        ticks.filter(it => it.order == order.number and it.item == item.code).sum(it => it.pieces)
+      if pieces > 0 and rejects_on(now, order.number, item.code) > before {
+        found.push(Counted { order: order.number, item: item.code, pieces, is_ticked: true })
+      }
+    }
+  }
+
+  found
+}
+
+fn rejects_on(paper: Event, order: Str, item: Str) -> Int {
+  :delivery(it) = paper else return 0
+  it.receipts
+    .filter(receipt => it.order == order and receipt.item == item)
+    .sum(receipt => receipt.rejected)
+}
+
+// The position of each ticked line, and its pieces.
+fn ticks_on(journal: Journal, paper: Event) -> List<(Int, Counted)> {
+  :credit(note) = paper else return []
+  :invoice(invoice) = journal.events[note.invoice] else panic("that's an invoice")
+  folders = journal.orders.map(order => Folder { order })
+  note.lines.filter_map(credited => {
+    (line, portion) = (invoice.lines[credited.position], try credited.portion)
+    if not portion.went_back { return none }
+    pieces =
+      portion.quantity * size_of(portion.unit, try ordered_item(folders, invoice.supplier, line))
+    (
+      Int(credited.position),
+      Counted { order: line.order, item: line.item, pieces, is_ticked: true },
+    )
+  })
+}
 
 // The journal after a change that the clerk says yes to, or none if the change has to be refused.
 pub fn after(before: Journal, change: Change) -> Journal? {

@@ -1,5 +1,5 @@
 import ./changes { apply }
-import ./clerk { Clerk }
+import ./clerk { Clerk, insist }
 import ./draft { KeyedLine }
 import ./helpers { march }
 
@@ -49,6 +49,6 @@ test "the grid's figures are those that the invoice has once it's posted" (seed:
     books = Books.of(journal)
     expect_as_posted(journal, books, any_draft(edit clerk, journal, turn))
     change = clerk.change(journal, books)
-    apply(edit journal, change) catch _ { continue }
+    insist(edit journal, change) catch _ { continue }
   }
 }
