@@ -265,3 +265,16 @@ fn restored_elsewhere(tab: BrowserTab, browser: Str) -> BrowserTab {
   restore_from(other, backup_of(tab))
   other
 }
+
+// A-2 was released, went ahead of A-3 when A-1's date was corrected, and was then paid.
+const before_listed: Str = embed "../golden/before_listed.json"
+
+test "a release from before they had lists keeps its figures and holds" {
+  tab = open_tab("/")
+  restore_from(tab, before_listed)
+  expect rows(tab, "main") == [
+    "A-3 | Acme | 2027-01-05 | $30.00 | – | $10.00 | $20.00 | Not delivered",
+    "A-2 | Acme | 2027-01-05 | $20.00 | $20.00 | – | – | Paid",
+    "A-1 | Acme | 2026-12-05 | $20.00 | – | $20.00 | – | Ready to pay",
+  ]
+}
