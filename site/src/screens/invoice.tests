@@ -1,7 +1,7 @@
 import test_tabs { BrowserTab, css, open_tab }
 import ../helpers {
   backup_of, restore_from, deliver, glue_order, grand_totals, grid_cell, holds, key_in, last_toast,
-  open_books, open_orders, post_glue, rows, totals,
+  open_books, open_invoice, open_orders, post_glue, rows, totals,
 }
 
 with test_tabs
@@ -277,4 +277,74 @@ test "a release from before they had lists keeps its figures and holds" {
     "A-2 | Acme | 2027-01-05 | $20.00 | $20.00 | – | – | Paid",
     "A-1 | Acme | 2026-12-05 | $20.00 | – | $20.00 | – | Ready to pay",
   ]
+}
+
+fn mark_different(tab: BrowserTab, number: Str) {
+  open_invoice(tab, number)
+  tab.click("Not a duplicate")
+  tab.click("Release it")
+}
+
+fn pay(tab: BrowserTab, number: Str) {
+  open_invoice(tab, number)
+  tab.click(css("header .primary"))
+}
+
+fn backdate(tab: BrowserTab, number: Str) {
+  open_correction(tab, number)
+  tab.type("Invoice date", "2026-12-05")
+  tab.click("Post correction")
+  expect tab.is_visible("Acme, 2026-12-05")
+}
+
+// An invoice's total, what's paid (if anything is), what's payable now and what's held.
+fn totals_of(tab: BrowserTab, number: Str) -> Text {
+  open_invoice(tab, number)
+  totals(tab).join(" ")
+}
+
+test "a release still answers for the second invoice once the first is corrected or removed" {
+  tab = open_orders([glue_order("PO-7")])
+  deliver(tab, "DN-1", 10)
+  for number in ["A-1", "A-2", "A-3"] { post_glue(tab, number, 2) }
+  for number in ["A-2", "A-3"] { mark_different(tab, number) }
+  is_paid = each(false, true)
+  if is_paid { pay(tab, "A-3") }
+  if each(false, true) {
+    backdate(tab, "A-1")
+  } else {
+    open_invoice(tab, "A-1")
+    tab.click("Remove")
+    expect last_toast(tab) == "Removed A-1."
+  }
+
+  tab.reload()
+  for it in [tab, restored_elsewhere(tab, "laptop")] {
+    expect totals_of(it, "A-2") == "$20.00 $20.00 $0.00"
+    expect totals_of(it, "A-3")
+      == if is_paid { "$20.00 $20.00 $0.00 $0.00" } else { "$20.00 $20.00 $0.00" }
+  }
+}
+
+// 5 boxes have come. A-2 is like A-1, and was held while A-3 took the last of them.
+fn with_second_held() -> BrowserTab {
+  tab = open_orders([glue_order("PO-7")])
+  deliver(tab, "DN-1", 5)
+  for (number, boxes) in [("A-1", 2), ("A-2", 2), ("A-3", 3)] { post_glue(tab, number, boxes) }
+  tab
+}
+
+test "a released invoice keeps its turn once it's like no other" {
+  tab = with_second_held()
+  mark_different(tab, "A-2")
+  expect ["A-1", "A-2", "A-3"].map(number => totals_of(tab, number))
+    == ["$20.00 $20.00 $0.00", "$20.00 $0.00 $20.00", "$30.00 $30.00 $0.00"]
+  for number in ["A-3", "A-1"][..each(0, 1, 2)] { pay(tab, number) }
+  before = ["A-1", "A-2", "A-3"].map(number => totals_of(tab, number))
+  backdate(tab, "A-1")
+  expect ["A-1", "A-2", "A-3"].map(number => totals_of(tab, number)) == before
+  open_invoice(tab, "A-2")
+  expect tab.texts(css(".holds .badge")) == ["Not delivered"]
+  deliver(tab, "DN-2", 2)
+  expect totals_of(tab, "A-2") == "$20.00 $20.00 $0.00"
 }
