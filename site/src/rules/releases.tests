@@ -1,0 +1,113 @@
+// Histories in which most invoices are alike, and what must become of the clerk's answers in them.
+import random { Rng }
+import ./books { Books }
+import ./changes { Change, apply, foresee }
+import ./documents { Invoice }
+import ./helpers { acme_invoice, glove_delivery, glove_line, glove_order, march }
+import ./journal { Journal, Release }
+import ./ledger { Suspicion }
+import ./money { Money }
+
+const steps = 45
+
+fn any_invoice(edit rng: Rng) -> Invoice {
+  line = glove_line(rng.between(1, 2), :box, 20)
+  acme_invoice("A-{rng.between(1, 6)}", 1 + 6 * rng.below(3), [line])
+}
+
+// Pieces come a few at a time, so that it matters whose turn it is.
+fn any_change(edit rng: Rng, journal: Journal, books: Books) -> Change {
+  other = any_invoice(edit rng)
+  id = rng.choice(books.standings.keys()) else return :enter(:invoice(other))
+  verdict = books.standings[id].verdict
+  match rng.below(12) {
+    0 => :enter(:delivery(glove_delivery("DN-{journal.next_id}", 1, 20)))
+    1 => :pay([id], march(20))
+    2 => :remove(id)
+    3..=4 => :correct(id, :invoice(Invoice { ..verdict.invoice, date: other.date }))
+    5 => :correct(id, :invoice(Invoice { ..verdict.invoice, lines: other.lines }))
+    6 => :correct(id, :invoice(other))
+    else => {
+      held = rng.choice(books.standings.keys().filter(it => suspicion_of(books, it) is not none))
+      if held is none or rng.chance(0.3) { return :enter(:invoice(other)) }
+      dismissed = suspicion_of(books, held else 0) else panic("it's held")
+      :enter(:release(Release { invoice: held else 0, dismissed }))
+    }
+  }
+}
+
+fn suspicion_of(books: Books, id: Int) -> Suspicion? { books.standings.get(id)?.verdict.suspicion }
+
+// The clerk released `invoice` while `shown` was listed on its page.
+data Answer { invoice: Int, shown: Suspicion }
+
+fn Answer.covers(self, id: Int, suspicion: Suspicion) -> Bool {
+  (@invoice, @shown.twin) == (id, suspicion.twin)
+    and Int(@shown.likeness) <= Int(suspicion.likeness)
+}
+
+// An answer is about both invoices, unless the other is being held for just this one.
+fn answers_given(books: Books, change: Change) -> List<Answer> {
+  :enter(:release(release)) = change else return []
+  var answers = List<Answer>()
+  for shown in books.ledger.twins_of(release.invoice) {
+    answers.push(Answer { invoice: release.invoice, shown })
+    if suspicion_of(books, shown.twin)?.twin == release.invoice { continue }
+    answers.push(Answer {
+      invoice: shown.twin,
+      shown: Suspicion { ..shown, twin: release.invoice },
+    })
+  }
+
+  answers
+}
+
+// Payments would turn some of the harm into a refusal.
+fn without_payments(journal: Journal, change: Change) -> Books {
+  foresee(Journal { ..journal, payments: [] }, change)
+}
+
+test "correcting or removing one invoice never undoes an answer about two others" (seed: Int) {
+  var rng = random.new(seed), answers = List<Answer>()
+  var journal = Journal { ..Journal.empty(), orders: [glove_order()] }
+  for _ in 0..steps {
+    before = Books.of(journal)
+    change = any_change(edit rng, journal, before)
+    answers += answers_given(before, change)
+    unpaid = without_payments(journal, change)
+    apply(edit journal, change) catch _ { expect change is :correct(_, _) | :remove(_) }
+    (:correct(changed, _) | :remove(changed)) = change else continue
+    for after in [unpaid, Books.of(journal)] {
+      for id, _ in before.standings {
+        if id == changed or suspicion_of(before, id) is not none { continue }
+        now = suspicion_of(after, id) else continue
+        expect now.twin == changed or not answers.any(it => it.covers(id, now))
+      }
+    }
+  }
+}
+
+fn holds_and_payables(books: Books) -> (List<Bool>, List<Money>) {
+  verdicts = books.standings.map((_, it) => it.verdict)
+  (verdicts.map(it => it.suspicion is none), verdicts.map(it => it.payable()))
+}
+
+test "a new date that leaves the same duplicates held is accepted, and moves no money" (seed: Int) {
+  var rng = random.new(seed)
+  var journal = Journal { ..Journal.empty(), orders: [glove_order()] }
+  for _ in 0..steps {
+    books = Books.of(journal)
+    before = holds_and_payables(books)
+    if rng.choice(books.standings.keys()) is some(id) {
+      dated = Invoice { ..books.standings[id].verdict.invoice, date: march(rng.between(1, 31)) }
+      var changed = copy journal
+      if holds_and_payables(without_payments(journal, :correct(id, :invoice(dated)))).0
+          == before.0 {
+        apply(edit changed, :correct(id, :invoice(dated)))
+        expect holds_and_payables(Books.of(changed)) == before
+      }
+    }
+
+    apply(edit journal, any_change(edit rng, journal, books)) catch _ { continue }
+  }
+}
