@@ -40,6 +40,11 @@ Where it was silent, these hold:
 - **The cash tolerance** is one allowance for the whole order. Overcharges that pass the percentage are paid from it until it's gone, and the rest is held. An undercharge doesn't top it up.
 - **Rounding.** A line's amount is rounded to the nearest cent, and the order's price for it is rounded down. So a cent that's gained by rounding counts as an overcharge, and on a very small line it can be held.
 - **A probable duplicate** is from the same supplier as an earlier invoice. It has the same number, as below. Or it has the same total, and either a date within a week or a number with the same digits after any leading zeros, in which two neighbors may be swapped. It's held whole and draws nothing until you release it, correct it, or remove what it's like. A correction to another invoice that would end its hold is refused.
+- **A release** ("Not a duplicate") answers for every invoice that was listed when you gave it, whatever then becomes of the others. So correcting or removing one invoice never undoes your answer about two others.
+  - The invoice joins the back of the queue, and keeps that turn even once it's like no other.
+  - A new or stronger likeness holds it again, if that's now the first of its strongest. Another release then gives it a new turn, and the earlier answers still stand.
+  - A release frees no other invoice. But if a listed invoice has a release of its own, it isn't later held for the likeness that you were shown, unless it was being held for just that.
+  - A release from before they had lists answers only for the first invoice that it was most like, and gives up its turn if its invoice comes to be like no other. So older books keep their figures.
 - **Two invoice numbers are the same** if they have the same parts between their spaces and punctuation. Case, accents and invisible characters are ignored, O is read as 0 and I or L as 1, and then each part's leading zeros are dropped. So 2026-007, 2026-7 and 2026/O7 are one number, and so are INV-1042 and INV-l042. They're also the same if they match once the spaces and punctuation are taken out, as A-100 and A100 do. That comparison reads the same look-alikes, and drops zeros that don't come after a digit.
   - 30 and 03 are different numbers, and so are 2026-01-12 and 2026-11-02.
   - A number is missed if its parts are divided differently and its zeros differ too, as with 2026-7 and 2026007, or if it has another look-alike, such as S for 5. Then only its total can catch it.

@@ -41,6 +41,11 @@ pub view Help(on.close) {
           </li>
           <li>"A later delivery goes to the line that has waited longest."</li>
         </ol>
+        <h2>"Duplicates"</h2>
+        <p>
+          "“Not a duplicate” answers for every invoice that’s listed, whatever becomes of them. "
+          "The invoice then joins the back of the queue, and keeps that turn. A new or stronger likeness can hold it again."
+        </p>
         <h2>"Credit notes"</h2>
         <p>
           "Open a posted invoice to enter its credit note. Give a quantity for pieces that were rejected or returned, and none for a lower price. "

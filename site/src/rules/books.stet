@@ -5,6 +5,7 @@ import ./journal { Event, Journal, Payment, paid_on }
 import ./ledger { Ledger }
 import ./money { Money }
 import ./refusal { Refusal }
+import ./rulings { Rulings }
 import ./verdict { Verdict, judge }
 
 pub type Standing { pub readonly verdict: Verdict, pub readonly paid: Money }
@@ -145,6 +146,7 @@ fn replay(journal: Journal) -> Ledger {
     ledger.open(order)
   }
 
+  rulings = Rulings.of(journal)
   spec opened = ledger
   for id, event in journal.events {
     invariant has_orders(ledger, journal.orders)
@@ -179,13 +181,13 @@ fn replay(journal: Journal) -> Ledger {
     }
 
     if id >= journal.next_id { fail Refusal.damaged }
-    play(edit ledger, id, event)
+    play(edit ledger, id, event, rulings)
   }
 
   ledger
 }
 
-fn play(edit ledger: Ledger, id: Int, event: Event) {
+fn play(edit ledger: Ledger, id: Int, event: Event, rulings: Rulings) {
   proved require not ledger.invoices.has(id)
   claim every number: Text { ledger.order(number) == old ledger.order(number) }
   claim if succeeds {
@@ -235,8 +237,8 @@ fn play(edit ledger: Ledger, id: Int, event: Event) {
 
   match event {
     :delivery(delivery) => ledger.receive(delivery)
-    :invoice(invoice) => ledger.post(id, invoice)
-    :release(release) => ledger.release(release.invoice, release.dismissed)
+    :invoice(invoice) => ledger.post(id, invoice, held_for: rulings.held_for(id))
+    :release(release) => ledger.release(release.invoice, rulings.dismissed_by(id, release))
     :credit(note) => ledger.credit(note)
   }
 }

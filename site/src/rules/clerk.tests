@@ -51,11 +51,10 @@ fn Clerk.attempt(edit self, journal: Journal, books: Books) -> Change? {
     6..=9 => :enter(:invoice(@invoice(journal)))
     10..=11 => :enter(:invoice(@resent(try journal.invoice(try @rng.choice(invoices)))))
     12..=13 => {
-      suspects = books.standings.filter_map((id, it) => {
-        Release { invoice: id, dismissed: try it.verdict.suspicion }
-      })
-
-      :enter(:release(try @rng.choice(suspects)))
+      // Some are as they were saved before releases had lists.
+      release = try @rng.choice(invoices.filter_map(id => Release.of(books.ledger, id)))
+      older = Release { invoice: release.invoice, dismissed: release.dismissed }
+      :enter(:release(@pick([release, release, older])))
     }
     14..=17 => :pay(invoices.filter(_ => @rng.chance(0.6)), @date(30))
     18 => :cancel_run((try @rng.choice(journal.payments)).run)

@@ -182,7 +182,8 @@ pub fn Ledger.receive(edit self, delivery: Delivery) {
   }
 }
 
-pub fn Ledger.post(edit self, id: Int, invoice: Invoice) {
+// `held_for` keeps it out of the queue even if it's like no other.
+pub fn Ledger.post(edit self, id: Int, invoice: Invoice, held_for: Suspicion? = none) {
   require not @invoices.has(id)
   claim has_same_deliveries(@accounts, old @accounts)
   claim @invoices.get(id)?.invoice == invoice and @credits(id).is_empty()
@@ -190,42 +191,46 @@ pub fn Ledger.post(edit self, id: Int, invoice: Invoice) {
     other == id or @invoices.get(other) == (old @invoices).get(other)
   }
 
-  // It's held as a probable duplicate just when it's like one of the invoices before it.
+  // Otherwise it's held as a probable duplicate just when it's like one of the invoices before it.
   claim @invoices[id].fingerprint == Fingerprint(invoice, id >= @first_held_by_parts)
-  claim (@invoices[id].suspicion is none) == every _, other in old @invoices {
-    @invoices[id].fingerprint.likeness(other.fingerprint) is none
-  }
+  claim (@invoices[id].suspicion is none)
+    == (held_for is none and every _, other in old @invoices {
+      @invoices[id].fingerprint.likeness(other.fingerprint) is none
+    })
 
   fingerprint = Fingerprint(invoice, id >= @first_held_by_parts)
-  suspicion = @suspicion_of(fingerprint)
+  suspicion = if @suspicion_of(fingerprint) is some(found) { some(found) } else { held_for }
   @invoices[id] = Posted { invoice, fingerprint, suspicion }
 
   // A probable duplicate mustn't take the pieces that a real invoice is waiting for.
   if suspicion is none { bill(edit @accounts, id, invoice, []) }
 }
 
-// The clerk has looked into a suspicion, and found that the invoice is a different one. It joins
-// the back of the queue. If a correction has since raised a new or stronger suspicion, it stays
-// held.
-pub fn Ledger.release(edit self, id: Int, dismissed: Suspicion) {
+// The clerk has looked into these suspicions, and found that the invoice is a different one. It
+// joins the back of the queue. If a correction has since raised a new or stronger suspicion, it
+// stays held.
+pub fn Ledger.release(edit self, id: Int, dismissed: [Suspicion]) {
   claim has_same_deliveries(@accounts, old @accounts)
   claim every other: Int {
     @invoices.get(other)?.invoice == (old @invoices).get(other)?.invoice
       and @credits(other) == old @credits(other)
   }
 
-  // It ends the suspicion that the clerk looked into, and none about another twin or invoice.
+  // It ends any suspicion that the clerk looked into, and none about another twin or invoice.
   claim every other, was in old @invoices {
-    if other == id and was.suspicion == dismissed { @invoices[other].suspicion is none }
+    if other == id and (any it in dismissed { was.suspicion == it }) {
+      @invoices[other].suspicion is none
+    }
   }
 
   claim every other, was in old @invoices {
-    (other == id and was.suspicion?.twin == dismissed.twin) or @invoices[other] == was
+    (other == id and (any it in dismissed { was.suspicion?.twin == it.twin }))
+      or @invoices[other] == was
   }
 
   edit posted = @invoices.get(id) else return
   Suspicion { twin, likeness } = copy (posted.suspicion else return)
-  if twin != dismissed.twin or Int(likeness) < Int(dismissed.likeness) { return }
+  if not dismissed.any(it => it.twin == twin and Int(it.likeness) <= Int(likeness)) { return }
   posted.suspicion = none
   bill(edit @accounts, id, posted.invoice, posted.credits)
 }

@@ -62,10 +62,10 @@ test "a probable duplicate draws nothing until it's released, and then joins the
   ledger.post(3, acme_invoice("A-3", 5, [glove_line(2, :box, 20)]))
   expect ledger.matched() == [(1, 30), (3, 20)]
 
-  ledger.release(2, Suspicion { twin: 3, likeness: :close_date })
+  ledger.release(2, [Suspicion { twin: 3, likeness: :close_date }])
   expect ledger.matched() == [(1, 30), (3, 20)]
-  ledger.release(2, Suspicion { twin: 1, likeness: :close_date })
-  ledger.release(2, Suspicion { twin: 1, likeness: :close_date })
+  ledger.release(2, [Suspicion { twin: 1, likeness: :close_date }])
+  ledger.release(2, [Suspicion { twin: 1, likeness: :close_date }])
   expect ledger.matched() == [(1, 30), (3, 20), (2, 20)]
 }
 

@@ -4,7 +4,7 @@ import time { Date }
 import ./changes { Change }
 import ./documents { CreditNote, Delivery, Invoice, Item, Line, Order, Unit }
 import ./duplicates { Likeness }
-import ./journal { Event, Journal, Payment }
+import ./journal { Event, Journal, Payment, Release }
 import ./ledger { Suspicion }
 import ./money { Money }
 import ./refusal { Counted }
@@ -60,6 +60,7 @@ data Entry {
   id: Int,
   invoice: Invoice,
   suspicion: Suspicion?,
+  has_joined: Bool = false,
   left: List<Left>,
   credit_numbers: List<Text> = [],
 }
@@ -285,6 +286,33 @@ fn suspicion_of(invoice: Invoice, is_new: Bool, earlier: [Entry]) -> Suspicion? 
   none
 }
 
+fn releases_in(journal: Journal) -> List<Release> {
+  journal.events.filter_map((_, event) => if event is :release(it) { some(it) } else { none })
+}
+
+// The id of the invoice's last release, unless none of them has a list.
+fn turn_given(journal: Journal, invoice: Int) -> Int? {
+  if not releases_in(journal).any(it => it.invoice == invoice and it.listed.size > 0) {
+    return none
+  }
+
+  journal.events.keys()
+    .last_where(id => journal.events[id] is :release(it) and it.invoice == invoice)
+}
+
+// Whether the clerk was shown these two as being at least this alike, and said that they differ.
+fn answers(release: Release, invoice: Int, held: Suspicion) -> Bool {
+  shown = if release.invoice == invoice {
+    (release.listed + [release.dismissed]).filter(it => it.twin == held.twin)
+  } else {
+    release.listed.filter(it => {
+      release.invoice == held.twin and it.twin == invoice and not release.copies.has(invoice)
+    })
+  }
+
+  shown.any(it => Int(it.likeness) <= Int(held.likeness))
+}
+
 // What each of a line's waiting pieces is held for, when the lines before it have had their turn.
 fn Folder.waits(self, turn: Int) -> List<Reason> {
   item = @queue[turn].item
@@ -352,16 +380,23 @@ pub fn outcomes(journal: Journal) -> List<Outcome>? {
       :invoice(invoice) => {
         is_new = journal.parts_from is some(first) and id >= first
         suspicion = suspicion_of(invoice, is_new, entries)
-        entry = Entry { id, invoice, suspicion, left: uncredited(folders, invoice) }
+        has_joined = suspicion is none and turn_given(journal, id) is none
+        entry = Entry { id, invoice, suspicion, has_joined, left: uncredited(folders, invoice) }
         entries.push(entry)
-        if suspicion is none { join_queues(edit folders, entry) }
+        if has_joined { join_queues(edit folders, entry) }
       }
       :credit(note) => if not credit(edit folders, edit entries, note) { return none }
       :release(release) => for edit entry in entries {
-        Suspicion { twin, likeness: sign } = copy (entry.suspicion else continue)
-        if entry.id != release.invoice or twin != release.dismissed.twin { continue }
-        if Int(sign) < Int(release.dismissed.likeness) { continue }
+        if entry.id != release.invoice or entry.has_joined { continue }
+        turn = turn_given(journal, entry.id)
+        if turn is not none and turn != id { continue }
+        releases = if turn is none { [release] } else { releases_in(journal) }
+        if entry.suspicion is some(held) and not releases.any(it => answers(it, entry.id, held)) {
+          continue
+        }
+
         entry.suspicion = none
+        entry.has_joined = true
         join_queues(edit folders, entry)
       }
     }

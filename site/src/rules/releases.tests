@@ -4,8 +4,9 @@ import ./books { Books }
 import ./changes { Change, apply, foresee }
 import ./documents { Invoice }
 import ./helpers { acme_invoice, glove_delivery, glove_line, glove_order, march }
-import ./journal { Journal, Release }
+import ./journal { Event, Journal, Release }
 import ./ledger { Suspicion }
+import ./model
 import ./money { Money }
 
 const steps = 45
@@ -29,9 +30,12 @@ fn any_change(edit rng: Rng, journal: Journal, books: Books) -> Change {
     6 => :correct(id, :invoice(other))
     else => {
       held = rng.choice(books.standings.keys().filter(it => suspicion_of(books, it) is not none))
-      if held is none or rng.chance(0.3) { return :enter(:invoice(other)) }
-      dismissed = suspicion_of(books, held else 0) else panic("it's held")
-      :enter(:release(Release { invoice: held else 0, dismissed }))
+      release = Release.of(books.ledger, held else id)
+      if release is some(it) and rng.chance(0.7) {
+        :enter(:release(it))
+      } else {
+        :enter(:invoice(other))
+      }
     }
   }
 }
@@ -110,4 +114,73 @@ test "a new date that leaves the same duplicates held is accepted, and moves no 
 
     apply(edit journal, any_change(edit rng, journal, books)) catch _ { continue }
   }
+}
+
+test "the model agrees, and a release frees its own invoice and no other" (seed: Int) {
+  var rng = random.new(seed)
+  var journal = Journal { ..Journal.empty(), orders: [glove_order()] }
+  for _ in 0..steps {
+    before = Books.of(journal)
+    change = any_change(edit rng, journal, before)
+    expected = model.after(journal, change)
+    apply(edit journal, change) catch _ {
+      expect expected is none
+      continue
+    }
+
+    expect journal == expected and journal.events.keys() == expected?.events.keys()
+    after = Books.of(journal)
+    expect after.standings.map((_, it) => (it.verdict.suspicion, it.verdict.payable().units))
+      == model.outcomes(journal)?.map(it => (it.suspicion, it.lines.sum(line => line.payable)))
+    :enter(:release(release)) = change else continue
+    for id, was in before.standings {
+      expect suspicion_of(after, id)
+        == if id == release.invoice { none } else { was.verdict.suspicion }
+    }
+  }
+}
+
+fn box_invoice(number: Str, day: Int) -> Event {
+  :invoice(acme_invoice(number, day, [glove_line(1, :box, 20)]))
+}
+
+fn release(edit journal: Journal, id: Int) {
+  apply(
+    edit journal,
+    :enter(:release(Release.of(Books.of(journal).ledger, id) else panic("it's held"))),
+  )
+}
+
+// A-3 has been released for its likeness to A-1, and A-2 is like neither.
+fn with_third_released() -> Journal {
+  var journal = Journal.empty()
+  for (number, day) in [("A-1", 1), ("A-2", 30), ("A-3", 1)] {
+    apply(edit journal, :enter(box_invoice(number, day)))
+  }
+
+  release(edit journal, 3)
+  journal
+}
+
+test "an answer that was given on the earlier invoice's page stands for the later one too" {
+  var journal = with_third_released()
+  apply(edit journal, :correct(2, box_invoice("A-2", 1)))
+  release(edit journal, 2)
+  apply(edit journal, :remove(1))
+  expect suspicion_of(Books.of(journal), 3) is none
+}
+
+test "a stronger likeness holds a released invoice, and only its own release ends that" {
+  var journal = with_third_released()
+  apply(edit journal, :correct(2, box_invoice("A-3", 1)))
+  release(edit journal, 2)
+  expect suspicion_of(Books.of(journal), 3) == Suspicion { twin: 2, likeness: :same_number }
+  release(edit journal, 3)
+  expect suspicion_of(Books.of(journal), 3) is none
+}
+
+test "a release that a backup has ahead of its invoice releases nothing" {
+  var journal = with_third_released()
+  journal.events = Map.of([4, 2, 3], id => (id, journal.events[id]))
+  expect Books.of(journal).standings[3].verdict.reasons() == [:no_order]
 }

@@ -3,6 +3,7 @@ import icons { Icon }
 import router
 import extra/data_table
 import widgets/dialog
+import widgets/toasts
 import ../acts
 import ../commands
 import ../layout { Layout }
@@ -105,10 +106,8 @@ view Actions(standing: Standing, run: Run) {
     <button class="ghost" aria-keyshortcuts="Alt+C" on.click={commands.run(:new_credit)}>
       <Icon name={icons.file_minus}/>"Enter a credit note"
     </button>
-    if standing.verdict.suspicion is some(dismissed) {
-      <button on.click={release(@number, Release { invoice: @id, dismissed })}>
-        "Not a duplicate"
-      </button>
+    if standing.verdict.suspicion is not none {
+      <button on.click={release(@number, @id)}>"Not a duplicate"</button>
     } else {
       <button class="primary" disabled={standing.due() == 0} on.click={acts.pay([@id])}>
         if standing.due() == 0 {
@@ -121,13 +120,21 @@ view Actions(standing: Standing, run: Run) {
   </div>
 }
 
-action release(number: Text, decision: Release) {
+action release(number: Text, id: Int) {
   skip if running
 
+  decision = Release.of(store.books.ledger, id) else return
   detail = "It will draw on deliveries and become payable like any other invoice."
-  if await dialog.confirm("Is {number} a different invoice?", detail, accept: "Release it") {
-    acts.attempt(:enter(:release(decision)), "releasing {number}", "Released {number}.")
+  if not await dialog.confirm("Is {number} a different invoice?", detail, accept: "Release it") {
+    return
   }
+
+  // If another tab has let it join the queue meanwhile, a release would cost it that turn.
+  if Release.of(store.books.ledger, id) is none {
+    return toasts.show("{number} is no longer held as a duplicate.")
+  }
+
+  acts.attempt(:enter(:release(decision)), "releasing {number}", "Released {number}.")
 }
 
 action correct(verdict: Verdict) {

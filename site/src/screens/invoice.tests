@@ -348,3 +348,16 @@ test "a released invoice keeps its turn once it's like no other" {
   deliver(tab, "DN-2", 2)
   expect totals_of(tab, "A-2") == "$20.00 $20.00 $0.00"
 }
+
+test "a yes that comes after another tab's doesn't cost the invoice its turn" {
+  first = with_second_held()
+  open_invoice(first, "A-2")
+  first.click("Not a duplicate")
+  second = open_tab("/")
+  mark_different(second, "A-2")
+  post_glue(second, "A-4", 1)
+  first.click("Release it")
+  expect last_toast(first) == "A-2 is no longer held as a duplicate."
+  deliver(second, "DN-2", 2)
+  expect totals_of(second, "A-2") == "$20.00 $20.00 $0.00"
+}
