@@ -1,5 +1,7 @@
 import test_tabs { BrowserTab, css, open_tab, role }
-import ../helpers { deliver, glue_order, grid_cell, key_in, open_orders, rows, totals }
+import ../helpers {
+  deliver, glue_order, grid_cell, key_in, open_orders, rows, totals, type_delivery,
+}
 import ../rules/documents { Item, Order }
 
 with test_tabs
@@ -150,4 +152,21 @@ test "keying that word still finds the item, but going through its cell doesn't"
   key_in(tab, each("pallet|", "PALLET|"))
   expect tab.texts(grid_cell(1, 2)) == ["STR-16 Pallet strap"]
   expect totals(tab) == ["$90.00", "$90.00", "$0.00"]
+}
+
+test "a half-keyed cell is kept through a dialog, and keying goes on from it" {
+  tab = open_orders([glue_order("PO-7")])
+  deliver(tab, "DN-1", 5)
+  tab.press_in("Invoice number", "enter")
+  key_in(tab, "|50|7|GLUE|5")
+  if each(false, true) {
+    for key in ["f1", "escape"] { tab.press(key) }
+  } else {
+    type_delivery(tab, "DN-2", 1)
+    tab.press("ctrl+enter")
+  }
+
+  key_in(tab, "||10|")
+  expect rows(tab, ".lines")[0]
+    == "PO-7 | GLUE Wood glue | 5 | box | 10.00 | 60 | $50.00 | $50.00 | – | Matched"
 }
