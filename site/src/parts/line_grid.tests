@@ -170,3 +170,20 @@ test "a half-keyed cell is kept through a dialog, and keying goes on from it" {
   expect rows(tab, ".lines")[0]
     == "PO-7 | GLUE Wood glue | 5 | box | 10.00 | 60 | $50.00 | $50.00 | – | Matched"
 }
+
+test "whichever dialog interrupts whichever cell, the line comes out as it was keyed" {
+  tab = open_orders([glue_order("PO-7")])
+  (shortcut, is_cell_open) = (each("f1", "alt+n", "ctrl+k"), each(true, false))
+  tab.click(grid_cell(1, 1))
+  for typed in ["7", "GLUE", "24", "p", "0.50"] {
+    key_in(tab, if is_cell_open { typed } else { "{typed}|" })
+    tab.press(shortcut)
+    expect tab.count(css("dialog")) == 1
+    tab.press("escape")
+    expect tab.is_focused(css("[role=grid]"))
+    if is_cell_open { tab.press("enter") }
+  }
+
+  expect rows(tab, ".lines")[0]
+    .starts_with("PO-7 | GLUE Wood glue | 24 | piece | 0.50 | 24 | $12.00")
+}
