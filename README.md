@@ -16,7 +16,7 @@ A host has to serve site/dist at the top of its site, and answer unknown address
 It opens on sample books, with an invoice in the grid and a few more to try. "Start your own books" empties them.
 
 1. Enter an **order**, with its items, the size of their boxes and its two tolerances. Enter each **delivery** as it comes (Alt+N), with any pieces that were rejected. In its form, Enter goes on to the next field and then to the Save button, Shift+Enter goes back, and Ctrl+Enter saves from any field.
-2. **Key an invoice.** Enter or Tab goes from cell to cell. `1041` finds PO-1041, a few letters find an item, a unit is `b` or `p`, and a skipped order repeats the one above. Lines can be pasted from a spreadsheet. Under the grid is the current line's order, with the deliveries that the line draws on.
+2. **Key an invoice.** Enter or Tab goes from cell to cell. `1041` finds PO-1041, a few letters find an item, a unit is `b` or `p`, and a skipped order repeats the one above. A dialog keeps the cell that you were keying, and you go on from there. Lines can be pasted from a spreadsheet. Under the grid is the current line's order, with the deliveries that the line draws on.
 3. **Post it** with Ctrl+Enter, once its lines add up to its printed total.
 4. To enter a **credit note**, open its invoice and press Alt+C. Its keys are a delivery's, and the new figures show as you key. For pieces that you returned, Space ticks their line's "Went back". The note is then listed on the invoice, where you can correct or remove it. The sample has one on HP-20871.
 5. Under **Payments**, record what you've paid, and download the run as CSV. What a supplier owes back is deducted, and you see that before you record the run.

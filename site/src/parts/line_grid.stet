@@ -15,6 +15,12 @@ pub view LineGrid(sheet: sheet) {
     if not sheet.press(key) { _ = sheet.cursor.press(key) }
   }
 
+  // A dialog closes the cell that was being keyed, and later gives the focus to that cell, where
+  // the grid wouldn't hear its keys.
+  fn take_focus() {
+    if Window.find(".lines td:focus", "id").size > 0 { Window.focus(sheet.cursor.id) }
+  }
+
   <div class="lines">
     <table
       id={sheet.cursor.id}
@@ -24,6 +30,7 @@ pub view LineGrid(sheet: sheet) {
       aria-multiselectable="true"
       aria-activedescendant={sheet.cursor.cell.map(cell => sheet.cursor.id_of(cell))}
       on.keydown={press(event)}
+      on.focusin={take_focus()}
       on.paste={
         if event.in_text_field { return }
         event.prevent_default()
