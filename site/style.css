@@ -194,13 +194,15 @@ dialog.wide-entry { width: min(56rem, 100vw - 2rem) }
 .books .choices { display: grid; gap: 0.5rem }
 .books .choices button { justify-content: start }
 
-dialog.help { width: min(54rem, 100vw - 2rem); max-width: none }
+dialog.help { width: min(54rem, 100vw - 2rem); max-width: none; padding-bottom: 0 }
 .help .columns { --gap: 1rem 3rem }
 .help .stack { --gap: 0.6rem; align-content: start }
 .help :is(h2, p, ol, dl) { margin: 0 }
 .help h2 { font-size: 1.05rem }
 .help h2:not(:first-child) { margin-top: 0.75rem }
 .help li + li { margin-top: 0.5rem }
+/* Close has the focus, and would otherwise scroll the help to its end. */
+.help footer { position: sticky; bottom: 0; padding-block: 0.75rem; background: inherit }
 
 @media (width < 70rem) {
   .panels { grid-template-columns: minmax(0, 1fr) }

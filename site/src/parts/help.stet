@@ -56,12 +56,13 @@ pub view Help(on.close) {
         </p>
         <p>
           "For pieces that you returned, even after payment, tick “Went back” (Space). They then count as rejected on the order, and aren’t payable on any invoice. "
-          "Or leave the tick off and correct the delivery. Pieces that are both ticked and rejected on a delivery count twice, so if an item would have both, you’re asked whether they’re further pieces."
+          "Or leave the tick off and correct the delivery. Pieces that are both ticked and rejected on a delivery count twice, so you’re asked before a tick or a corrected delivery adds to an item that has the other."
         </p>
         <h2>"Keying less"</h2>
         <p>
           "An order’s digits are enough, and so are a few letters of an item. A unit is b or p. "
-          "Skip the order to repeat the one above. A pasted item needs its whole code or description."
+          "Skip the order to repeat the one above. A pasted item needs its whole code or description. "
+          "A date needs its year in full."
         </p>
       </div>
     </div>
