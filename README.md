@@ -38,7 +38,7 @@ Where it was silent, these hold:
 - **Boxes.** A delivery is saved in pieces, however it was counted. So if you amend the size of a box after some have come, the page asks first, and any note that was counted in boxes is yours to correct.
 - **The percentage** is tested on each line's price. If that's too high, the pieces are payable at the order's price, and the whole difference is held.
 - **The cash tolerance** is one allowance for the whole order. Overcharges that pass the percentage are paid from it until it's gone, and the rest is held. An undercharge doesn't top it up.
-- **Rounding.** A line's amount is rounded to the nearest cent, and the order's price for it is rounded down. So a cent that's gained by rounding counts as an overcharge, and on a very small line it can be held.
+- **Rounding.** A line's amount is rounded to the nearest cent, and the order's price for it is rounded down. So a cent that's gained by rounding counts as an overcharge, and can be held.
 - **A probable duplicate** is from the same supplier as an earlier invoice. It has the same number, as below. Or it has the same total, and either a date within a week or a number with the same digits after any leading zeros, in which two neighbors may be swapped. It's held whole and draws nothing until you release it, correct it, or remove what it's like. A correction to another invoice that would end its hold is refused.
 - **A release** ("Not a duplicate") answers for every invoice that was listed when you gave it, whatever then becomes of the others. So correcting or removing one invoice never undoes your answer about two others.
   - The invoice joins the back of the queue, and keeps that turn even once it's like no other.
@@ -54,7 +54,7 @@ Where it was silent, these hold:
 - **A payment stands.** A change that would leave an invoice with more paid than payable is refused, until the payment is taken back or a credit note covers it, as below. That goes for pieces that turn out bad once they're paid for, unless others make up for them, and for a higher percentage that would let an earlier invoice take cash tolerance that a later one was paid from. A corrected paper keeps its turn, unless that would undercut a payment, and then it goes to the back, along with its release if it has one. There it counts as the later of any two invoices that are alike.
 - **A paid invoice keeps its number,** apart from case, accents, spaces and punctuation, until its payments are taken back. Its date, lines and orders can be corrected.
 - **Posting.** An invoice or a correction is posted only if its lines come to exactly its printed total, and only under the date that you keyed, or the one that was offered and you left alone.
-- **A date** has to be a real day, with its year in full. One that isn't counts as missing, on any paper. So does one that the browser would mend unasked, as it makes a 13th month the 12th, or reads 1/15 as 11/5. Any part that you don't key stays as it was offered.
+- **A date** has to be a real day, with its year in full. One that isn't counts as missing, on any paper. So does one that's keyed straight through and that the browser would mend unasked, as it makes a 13th month the 12th, or reads 1/15 as 11/5. Any part that you don't key stays as it was offered.
 
 ### Credit notes
 
@@ -87,12 +87,21 @@ Each line of a credit note has a tick, "Went back". Pieces that went back aren't
 ## Limits
 
 - Amounts are in dollars, before tax and freight. There are no cash refunds, and no credit note covers several invoices. A line that isn't on an order is held.
+- Returned pieces with no tick are payable on another invoice. Once that has been paid for them, the tick can't be added.
 - Pieces that are both ticked and rejected still count twice if you say that they're further ones, or if their rejects are on a new delivery, which isn't asked about. Books that already have both keep their figures.
+- A paper that's entered again under another spelling can count twice, with no question. That goes for credit notes CN-5512 and 5512, for delivery notes 2026-007 and 2026-7, or DN-5510 and DN-551O, and for invoices 2026-7 and 2026007 with different totals.
+- A delivery note that's entered on two of a supplier's orders counts on both, with no question.
+- Punctuation is ignored even where it tells two things apart, and you can't overrule that. A pasted PIPE-1.5 finds PIPE-15, an order can't have both M8x1.25 and M8x125, and a delivery or credit note 2027/11/2 is refused after 2027/1/12.
+- A keyed code that isn't on the order can find another item, as INK finds "Pink paper".
+- In a Supplier field, Enter takes a known name that contains what you typed, so "Steel" becomes "Northern Steel". Tab keeps what you typed.
+- A released invoice that's corrected into the likeness of another isn't held, so long as the first of its strongest likenesses is one that you've answered for.
+- A paid invoice can't be corrected to a date near another with its total, if either would then be held with a payment on it. There's no way to say first that they differ.
+- An invoice at exactly the order's price can be held for a cent of rounding, if the tolerances don't cover it. With both at zero, 999 pieces at $0.125 have $0.01 held.
 - The grid survives a reload, but an order, delivery or credit note that hasn't been saved doesn't.
 - Tabs share one set of books, and a form won't save over a paper that another tab has changed. But a browser has no lock on its storage. If two tabs save within a few milliseconds, one change can be lost.
 - Where punctuation is ignored, that's a keyboard's marks and the usual dashes and curly quotes. Rarer ones, such as « and ·, count as letters, except between an invoice number's parts.
-- The browser's storage holds about 5 MB. With 1,500 invoices the books took 1.2 MB, a key took about 15 ms, or 80 ms in a correction, and a posting 0.2 s. One order with 2,250 billed lines made a key in a correction take 0.7 s. A key in a credit note takes about as long as one in a correction.
-- Once books have a credit note or a deduction, a page from before there were any can't read them. A page from before there were ticks ignores them, and drops them if it saves, so reload any tab that was open before that release.
+- The browser's storage holds about 5 MB. With 1,500 invoices the books took 1.2 MB, a key took about 15 ms, or 80 ms in a correction, and a posting 0.2 s. One order with 2,250 billed lines made a key in a correction take 0.7 s. A key in a credit note takes about as long as one in a correction. On one order with 30 items, 365 deliveries and 52 invoices, a key in the delivery form took 1.4 s, and saving took 2.9 s.
+- Once books have a credit note or a deduction, a page from before there were any can't read them. A page from before there were ticks ignores them, so returned pieces are payable there, and drops them if it saves. One from before releases had lists does the same to those. So reload any tab that was open before the page was updated.
 
 ## What's proved
 
@@ -130,13 +139,14 @@ The proofs take the saved papers at their word. Reading what you type, judging w
 - Entering a credit note leaves every line its turn. If it has no tick, it never lowers what's payable on another invoice. Correcting or removing a credit note can.
 - Matched pieces get at least the billed price or the order's, whichever is less, rounded down. A price beyond the percentage gets no more than that. One within it gets the rest too, up to the percentage, unless the cash tolerance is all used. A credited line's price is the amount that's left, over the pieces that are left.
 - A line is never payable for more than it bills, and every hold is more than zero.
-- An invoice starts out held as a duplicate just when it's like one before it. A release ends the hold that it was given for. It frees no other invoice, nor this one if it has since become more like a different invoice. One release answers for all the invoices that it's like, and the list of those leaves none out.
+- An invoice that isn't waiting for its release's turn starts out held as a duplicate just when it's like one before it. A release ends a hold for any likeness that it answers for. It frees no other invoice, nor this one if it's held for a twin that it doesn't answer for. The list of the invoices that one is like leaves none out. Saving that list, and gathering each invoice's answers and turn from the saved releases, are only tested.
 
 ## What's checked as it runs
 
 - That no invoice has less than nothing paid, or more than payable without a credit note, that no more pieces went back than came and weren't rejected, and that no delivery note is repeated, are checked on every change and whenever books are loaded. The proofs show that books which fail can't get past those checks.
 - That no line is credited for more than it billed, that a ticked line is on its supplier's order, and that no credit note's number is repeated, are checked then too. For a line's pieces, its order and the numbers, that the checks are right is only tested.
 - That a correction frees no duplicate and renumbers no paid invoice, that only its own credit notes or taking back a run add to what's owed back on an invoice, that a new credit note's ticks lower no other invoice, and that no note shares its digits unasked, are checked on every change. The proofs show that a change which would is refused.
+- Whether to ask about further pieces is worked out on every change. That it's asked just when it should be is only tested.
 - Posting checks that the draft is ready.
 
 ## What's only tested
@@ -144,6 +154,8 @@ The proofs take the saved papers at their word. Reading what you type, judging w
 No proof says that a good change is accepted, or reaches the page.
 
 - **Whole histories** are generated, with several orders and suppliers, long invoices and notes, duplicates, releases, credit notes with and without ticks, corrections, amendments, and payments and deductions made and taken back. After each change they're compared with a model that follows each piece by itself. That covers which changes are refused or asked about, how orders change, when a corrected paper goes to the back, when a release takes effect, which pieces a credit frees or sends back, where a deduction goes in its run, which line gets pieces and tolerance first, and which reason each hold is given. They also test that a probable duplicate stays held through every other kind of change, and that a number that has been paid is held if it comes again.
+- **Releases** also have histories of their own, in which most invoices are alike. Those test that correcting or removing one invoice undoes no answer about two others, and that a new date which leaves the same duplicates held is accepted and moves no money.
+- **Dates and keys.** Good and bad months, days and years are keyed in Chromium, and the invoice has to be posted under just that date or not at all. Enter and Ctrl+Enter are tried in every field of the delivery and credit note forms, and dialogs are opened from every cell of a line.
 - **The grid's figures** are worked out by a short cut. On generated books and drafts, they're compared with the figures that the invoice has once it's posted.
 - **Reading what's typed.** Generated orders, deliveries, invoices and credit notes are opened in their forms and saved, and have to come back the same. Every piece of some items' codes and descriptions is pasted, and only a whole one may find its item.
 - **What counts as alike,** for suppliers, delivery notes, and the numbers of invoices and credit notes. The claims use the code's own comparisons, which are tried on generated spellings of a note's digits and of a number's parts. Recognizing a duplicate is a judgment and can be wrong either way, but one that's missed still can't draw on pieces that another line has.
@@ -154,7 +166,7 @@ No proof says that a good change is accepted, or reaches the page.
 
 Only the journal (the papers and payments) and the draft in the grid are saved. Everything else is worked out by playing the journal through the rules.
 
-- site/src/rules has no vars or views. Read documents, stock, credit, charge, account, ledger, verdict, books, runs and changes, in that order. promises states the brief's rules, model.tests is the model, and clerk.tests makes the histories.
+- site/src/rules has no vars or views. Read documents, stock, credit, charge, account, ledger, verdict, rulings, books, runs, counted and changes, in that order. promises states the brief's rules, model.tests is the model, and clerk.tests makes the histories.
 - site/src/store.stet saves and undoes. The views are in screens and parts, each with its tests beside it.
 
 The page uses Stet's look, data_table, combobox, dialog, toasts, shortcuts, uploads, icons and undo. It leaves these:

@@ -191,7 +191,7 @@ pub fn Ledger.post(edit self, id: Int, invoice: Invoice, held_for: Suspicion? = 
     other == id or @invoices.get(other) == (old @invoices).get(other)
   }
 
-  // Otherwise it's held as a probable duplicate just when it's like one of the invoices before it.
+  // Without that, it's held as a probable duplicate just when it's like an invoice before it.
   claim @invoices[id].fingerprint == Fingerprint(invoice, id >= @first_held_by_parts)
   claim (@invoices[id].suspicion is none)
     == (held_for is none and every _, other in old @invoices {
