@@ -74,6 +74,19 @@ pub fn deliver(tab: BrowserTab, note: Str, boxes: Int, order: Str = "PO-7", reje
   tab.click("Save delivery")
 }
 
+// Opens the page on books that have only PO-7, and its delivery DN-1.
+pub fn open_delivered(boxes: Int, rejected: Int = 0) -> BrowserTab {
+  tab = open_orders([glue_order("PO-7")])
+  deliver(tab, "DN-1", boxes, rejected: rejected)
+  tab
+}
+
+// Opens a delivery's form, to correct it.
+pub fn open_delivery(tab: BrowserTab, note: Str) {
+  tab.click("Deliveries")
+  tab.click(note)
+}
+
 // Posts an invoice for boxes of GLUE, from the order's supplier.
 pub fn post_glue(tab: BrowserTab, number: Str, boxes: Int, price: Money = 10, order: Str = "PO-7") {
   tab.click("Key")
@@ -86,6 +99,28 @@ pub fn post_glue(tab: BrowserTab, number: Str, boxes: Int, price: Money = 10, or
 pub fn open_invoice(tab: BrowserTab, number: Str) {
   tab.click("Invoices")
   tab.click(number)
+}
+
+pub fn open_correction(tab: BrowserTab, number: Str) {
+  open_invoice(tab, number)
+  tab.click("Correct")
+}
+
+pub fn release(tab: BrowserTab, number: Str) {
+  open_invoice(tab, number)
+  tab.click("Not a duplicate")
+  tab.click("Release it")
+}
+
+// Both of these expect the button to show `amount`.
+pub fn pay(tab: BrowserTab, number: Str, amount: Str) {
+  open_invoice(tab, number)
+  tab.click("Record {amount} as paid")
+}
+
+pub fn pay_all(tab: BrowserTab, amount: Str) {
+  tab.click("Payments")
+  tab.click("Record all {amount} as paid")
 }
 
 // Fills in a credit note's form for its invoice's first line, and doesn't save it.
@@ -119,6 +154,23 @@ pub fn credit(
   tab.click("Save credit note")
 }
 
+// The whole text of the question that's open, which is empty if there's none.
+pub fn question(tab: BrowserTab) -> Text { tab.texts(css("[role=alertdialog]")).join("") }
+
+pub fn answer(tab: BrowserTab, is_yes: Bool) {
+  tab.click(if is_yes { "Save it" } else { "Don’t save" })
+}
+
+pub const changed_elsewhere = "This has been changed in another tab. Cancel, and open it again."
+
+// Expects that a form's button is refused with this message, and saves nothing.
+pub fn expect_refused(tab: BrowserTab, button: Str, message: Str) {
+  before = tab.stored(:unsent, "journal")
+  tab.click(button)
+  expect tab.texts(css("dialog [role=alert]")) == [message]
+  expect tab.stored(:unsent, "journal") == before
+}
+
 // The totals with their names, since some only show when there's any.
 pub fn figures(tab: BrowserTab, within: Str = ".card") -> Text {
   tab.texts(css("{within} .totals dl > div")).join(", ")
@@ -146,4 +198,11 @@ pub fn backup_of(tab: BrowserTab) -> Text {
   tab.click("Download a backup")
   tab.click("Close")
   tab.downloads()[0].text()
+}
+
+// Opens another browser, and restores a backup of this one's books there.
+pub fn restored_elsewhere(tab: BrowserTab, browser: Str) -> BrowserTab {
+  other = open_tab("/", browser: browser)
+  restore_from(other, backup_of(tab))
+  other
 }

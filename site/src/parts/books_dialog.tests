@@ -1,5 +1,5 @@
 import test_tabs { css, open_tab }
-import ../helpers { backup_of, holds, last_toast, restore_from, rows, totals }
+import ../helpers { backup_of, holds, last_toast, restore_from, restored_elsewhere, rows, totals }
 
 with test_tabs
 
@@ -79,8 +79,7 @@ test "nothing but Clear replaces a keyed invoice without a yes" {
 test "a backup is restored in another browser" {
   tab = open_tab("/")
   tab.click("Post invoice")
-  other = open_tab("/", browser: "laptop")
-  restore_from(other, backup_of(tab))
+  other = restored_elsewhere(tab, "laptop")
   expect totals(other) == ["$10,214.20", "$18.00", "$1,825.00", "$5,081.40", "$3,307.80", "$18.00"]
 }
 

@@ -1,27 +1,14 @@
 import test_tabs { BrowserTab, css, open_tab }
 import ../helpers {
-  backup_of, credit, deliver, figures, figures_of, glue_order, holds, key_in, last_toast, lengths,
-  open_invoice, open_orders, post_glue, restore_from, rows, type_credit,
+  answer, changed_elsewhere, credit, deliver, expect_refused, figures, figures_of, glue_order,
+  holds, key_in, last_toast, lengths, open_correction, open_delivered, open_delivery, open_invoice,
+  open_orders, pay, pay_all, post_glue, question, restored_elsewhere, rows, type_credit,
 }
 
 with test_tabs
 
-fn delivered(boxes: Int, rejected: Int = 0) -> BrowserTab {
-  tab = open_orders([glue_order("PO-7")])
-  deliver(tab, "DN-1", boxes, rejected: rejected)
-  tab
-}
-
-// Expects that the button is refused with this message, and leaves the form.
-fn expect_refused(tab: BrowserTab, button: Str, message: Str) {
-  before = tab.stored(:unsent, "journal")
-  tab.click(button)
-  expect tab.texts(css("dialog [role=alert]")) == [message]
-  expect tab.stored(:unsent, "journal") == before
-}
-
 test "rejects that are credited by keyboard leave their replacements to the next invoice" {
-  tab = delivered(10, rejected: 24)
+  tab = open_delivered(10, rejected: 24)
   post_glue(tab, "A-1", 10)
   expect figures_of(tab, "A-1") == "Invoiced $100.00, Payable now $80.00, Held $20.00"
 
@@ -55,7 +42,7 @@ test "rejects that are credited by keyboard leave their replacements to the next
 }
 
 test "a price that's credited is tested again, until its credit note is removed" {
-  tab = delivered(10)
+  tab = open_delivered(10)
   post_glue(tab, "A-1", 10, price: 11)
   expect figures_of(tab, "A-1") == "Invoiced $110.00, Payable now $100.00, Held $10.00"
   credit(tab, "A-1", "CN-1", "5")
@@ -98,7 +85,7 @@ test "a credited line doesn't take another's tolerance, but gets what another's 
 }
 
 fn five_pieces_credited() -> BrowserTab {
-  tab = delivered(10)
+  tab = open_delivered(10)
   post_glue(tab, "A-1", 10)
   credit(tab, "A-1", "CN-1", "4.17", quantity: "5", unit: "piece")
   expect figures(tab) == "Invoiced $100.00, Credited $4.17, Payable now $95.83, Held $0.00"
@@ -150,10 +137,9 @@ test "an invoice that has a credit note can't be corrected or removed" {
 }
 
 test "a correction that was begun before the credit note can't be posted" {
-  tab = delivered(10)
+  tab = open_delivered(10)
   post_glue(tab, "A-1", 10)
-  open_invoice(tab, "A-1")
-  tab.click("Correct")
+  open_correction(tab, "A-1")
   credit(tab, "A-1", "CN-1", "5")
   tab.click("Key")
   expect tab.has_text(css(".correcting"), is_locked)
@@ -162,15 +148,14 @@ test "a correction that was begun before the credit note can't be posted" {
 }
 
 test "a credit note stays once the pieces that it freed have been paid for" {
-  tab = delivered(5)
+  tab = open_delivered(5)
   post_glue(tab, "A-1", 5)
   post_glue(tab, "A-2", 3)
   expect figures_of(tab, "A-2") == "Invoiced $30.00, Payable now $0.00, Held $30.00"
   credit(tab, "A-1", "CN-1", "20", quantity: "2")
   expect figures(tab) == "Invoiced $50.00, Credited $20.00, Payable now $30.00, Held $0.00"
   expect figures_of(tab, "A-2") == "Invoiced $30.00, Payable now $20.00, Held $10.00"
-  tab.click("Payments")
-  tab.click("Record all $50.00 as paid")
+  pay_all(tab, "$50.00")
 
   open_invoice(tab, "A-1")
   tab.click("CN-1")
@@ -185,7 +170,7 @@ test "a credit note stays once the pieces that it freed have been paid for" {
 }
 
 test "a probable duplicate stays held, whichever of the two is credited" {
-  tab = delivered(10)
+  tab = open_delivered(10)
   for number in ["A-1", "A-2"] { post_glue(tab, number, 5) }
   credit(tab, "A-1", "CN-1", "10", quantity: "1")
   expect figures_of(tab, "A-2") == "Invoiced $50.00, Payable now $0.00, Held $50.00"
@@ -198,7 +183,7 @@ test "a probable duplicate stays held, whichever of the two is credited" {
 }
 
 test "a note's rows are for its invoice's lines, and one on no order has only its own unit" {
-  tab = delivered(10)
+  tab = open_delivered(10)
   tab.type("Invoice number", "A-1")
   tab.type("Printed total", "65")
   tab.paste(
@@ -226,8 +211,6 @@ test "a note's rows are for its invoice's lines, and one on no order has only it
   ]
 }
 
-const changed_elsewhere = "This has been changed in another tab. Cancel, and open it again."
-
 test "a credit note isn't saved over another tab's correction of it" {
   first = five_pieces_credited()
   first.click("CN-1")
@@ -239,7 +222,7 @@ test "a credit note isn't saved over another tab's correction of it" {
 }
 
 test "a credit note isn't put on an invoice that another tab has corrected or removed" {
-  first = delivered(10)
+  first = open_delivered(10)
   post_glue(first, "A-1", 10)
   open_invoice(first, "A-1")
   first.click("Enter a credit note")
@@ -269,10 +252,9 @@ fn delivered_and_rejected(tab: BrowserTab) -> List<Text> {
 }
 
 test "pieces that went back after payment aren't paid for again, and their replacements are" {
-  tab = delivered(5)
+  tab = open_delivered(5)
   post_glue(tab, "A-1", 5)
-  tab.click("Payments")
-  tab.click("Record all $50.00 as paid")
+  pay_all(tab, "$50.00")
   post_glue(tab, "A-2", 3)
   credit(tab, "A-1", "CN-1", "20", quantity: "2", went_back: true)
   expect figures(tab)
@@ -281,8 +263,7 @@ test "pieces that went back after payment aren't paid for again, and their repla
   tab.click("Payments")
   expect tab.texts(css(".debts li")) == ["Acme owes $20.00"] and tab.is_disabled("Nothing to pay")
   expect delivered_and_rejected(tab) == ["60", "24"]
-  tab.click("Deliveries")
-  tab.click("DN-1")
+  open_delivery(tab, "DN-1")
   expect tab.value("GLUE received") == "60" and tab.value("GLUE rejected") == ""
   tab.click("Cancel")
 
@@ -294,7 +275,7 @@ test "pieces that went back after payment aren't paid for again, and their repla
 }
 
 test "unticking a credit note or removing it makes its pieces good again" {
-  tab = delivered(5)
+  tab = open_delivered(5)
   post_glue(tab, "A-1", 5)
   post_glue(tab, "A-2", 3)
   credit(tab, "A-1", "CN-1", "20", quantity: "2", went_back: true)
@@ -321,7 +302,7 @@ test "unticking a credit note or removing it makes its pieces good again" {
 }
 
 test "only the credit note that's ticked sends its pieces back" {
-  tab = delivered(10)
+  tab = open_delivered(10)
   post_glue(tab, "A-1", 10)
   credit(tab, "A-1", "CN-1", "4.17", quantity: "5", unit: "piece", went_back: true)
   credit(tab, "A-1", "CN-2", "10", quantity: "1")
@@ -336,7 +317,7 @@ test "only the credit note that's ticked sends its pieces back" {
 }
 
 test "the tick is set by keyboard, and the figures follow it before it's saved" {
-  tab = delivered(6)
+  tab = open_delivered(6)
   post_glue(tab, "A-1", 10)
   expect figures_of(tab, "A-1") == "Invoiced $100.00, Payable now $60.00, Held $40.00"
   tab.press("alt+c")
@@ -355,13 +336,12 @@ test "the tick is set by keyboard, and the figures follow it before it's saved" 
 }
 
 test "pieces from two deliveries stay gone after a reload, and in a backup" {
-  tab = delivered(4)
+  tab = open_delivered(4)
   deliver(tab, "DN-2", 6)
   post_glue(tab, "A-1", 10)
   credit(tab, "A-1", "CN-1", "70", quantity: "7", went_back: true)
   post_glue(tab, "A-2", 7)
-  other = open_tab("/", browser: "other")
-  restore_from(other, backup_of(tab))
+  other = restored_elsewhere(tab, "laptop")
   tab.reload()
   for it in [tab, other] {
     expect figures_of(it, "A-1")
@@ -372,7 +352,7 @@ test "pieces from two deliveries stay gone after a reload, and in a backup" {
 }
 
 test "spare pieces make up for those that went back" {
-  tab = delivered(12)
+  tab = open_delivered(12)
   post_glue(tab, "A-1", 10)
   credit(tab, "A-1", "CN-1", "20", quantity: "2", went_back: true)
   post_glue(tab, "A-2", 3)
@@ -381,7 +361,7 @@ test "spare pieces make up for those that went back" {
 }
 
 test "a tick needs a quantity, and a line that's on its order" {
-  tab = delivered(10)
+  tab = open_delivered(10)
   tab.type("Invoice number", "A-1")
   tab.type("Printed total", "115")
   tab.paste(css("[role=grid]"), "PO-7\tGLUE\t10\tbox\t10\nPO-7\tFREIGHT\t1\tpiece\t15")
@@ -407,7 +387,7 @@ test "a tick needs a quantity, and a line that's on its order" {
 }
 
 test "a tick is refused for pieces that never came, or that another invoice has" {
-  tab = delivered(2)
+  tab = open_delivered(2)
   post_glue(tab, "A-1", 2)
   post_glue(tab, "A-2", 5)
   (quantity, message) = each(
@@ -429,10 +409,10 @@ test "a tick is refused for pieces that never came, or that another invoice has"
 }
 
 test "the order and its holds tell pieces that went back from those rejected on delivery" {
-  tab = delivered(6, rejected: 5)
+  tab = open_delivered(6, rejected: 5)
   post_glue(tab, "A-1", 10)
   credit(tab, "A-1", "CN-1", "20", quantity: "2", went_back: true)
-  tab.click("Save it")
+  answer(tab, true)
   expect holds(tab) == [
     "GLUE Rejected $24.17 29 pieces rejected or sent back, and not yet replaced.",
     "GLUE Not delivered $20.00 24 pieces billed, and not yet delivered.",
@@ -445,7 +425,7 @@ test "the order and its holds tell pieces that went back from those rejected on 
 }
 
 test "Enter goes on to the tick, and doesn't save the credit note before it" {
-  tab = delivered(10)
+  tab = open_delivered(10)
   post_glue(tab, "A-1", 10)
   open_invoice(tab, "A-1")
   tab.press("alt+c")
@@ -461,10 +441,9 @@ test "Enter goes on to the tick, and doesn't save the credit note before it" {
 
 // 24 pieces were rejected at the door, the rest are paid for, and CN-1 for those 24 is ticked.
 fn with_rejects_ticked() -> BrowserTab {
-  tab = delivered(10, rejected: 24)
+  tab = open_delivered(10, rejected: 24)
   post_glue(tab, "A-1", 10)
-  open_invoice(tab, "A-1")
-  tab.click("Record $80.00 as paid")
+  pay(tab, "A-1", "$80.00")
   tab.press("alt+c")
   tab.type("Credit note number", "CN-1")
   tab.type("Printed total", "20")
@@ -475,8 +454,6 @@ fn with_rejects_ticked() -> BrowserTab {
   expect question(tab).contains("24 pieces of GLUE are already rejected")
   tab
 }
-
-fn question(tab: BrowserTab) -> Text { tab.texts(css("[role=alertdialog]")).join("") }
 
 test "a tick is asked about if its item has rejects, and Enter is a no" {
   tab = with_rejects_ticked()
@@ -492,7 +469,7 @@ test "a tick is asked about if its item has rejects, and Enter is a no" {
 
 test "a yes counts them as further pieces, and correcting the note's date doesn't ask again" {
   tab = with_rejects_ticked()
-  tab.click("Save it")
+  answer(tab, true)
   further = "Invoiced $100.00, Credited $20.00, Paid $80.00, Payable now $0.00, Held $20.00, Owed back $20.00"
   expect figures(tab) == further
   tab.click("CN-1")
@@ -502,14 +479,13 @@ test "a yes counts them as further pieces, and correcting the note's date doesn'
 }
 
 test "more rejects on a delivery are asked about if its order has ticked pieces" {
-  tab = delivered(10)
+  tab = open_delivered(10)
   post_glue(tab, "A-1", 10)
   credit(tab, "A-1", "CN-1", "20", quantity: "2", went_back: true)
   ticked = "Invoiced $100.00, Credited $20.00, Payable now $80.00, Held $0.00"
   expect figures(tab) == ticked
 
-  tab.click("Deliveries")
-  tab.click("DN-1")
+  open_delivery(tab, "DN-1")
   tab.type("GLUE rejected", "24")
   tab.click("Save delivery")
   expect question(tab).contains("24 pieces of GLUE are already ticked")
@@ -517,12 +493,11 @@ test "more rejects on a delivery are asked about if its order has ticked pieces"
   expect tab.value("GLUE rejected") == "24"
   expect figures(open_tab("/invoices/2")) == ticked
   tab.click("Save delivery")
-  tab.click("Save it")
+  answer(tab, true)
   expect figures_of(tab, "A-1")
     == "Invoiced $100.00, Credited $20.00, Payable now $60.00, Held $20.00"
 
-  tab.click("Deliveries")
-  tab.click("DN-1")
+  open_delivery(tab, "DN-1")
   tab.type("Date", "2027-01-06")
   tab.click("Save delivery")
   expect tab.count(css("dialog")) == 0
@@ -533,6 +508,6 @@ test "more rejects on a delivery are asked about if its order has ticked pieces"
 test "a yes doesn't answer for rejects that another tab entered while the question was open" {
   first = with_rejects_ticked()
   deliver(open_tab("/"), "DN-2", 1, rejected: 1)
-  first.click("Save it")
+  answer(first, true)
   expect question(first).contains("25 pieces of GLUE are already rejected on PO-7.")
 }

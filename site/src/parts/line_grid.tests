@@ -1,6 +1,6 @@
 import test_tabs { BrowserTab, css, open_tab, role }
 import ../helpers {
-  deliver, glue_order, grid_cell, key_in, open_orders, rows, totals, type_delivery,
+  deliver, glue_order, grid_cell, key_in, open_delivered, open_orders, rows, totals, type_delivery,
 }
 import ../rules/documents { Item, Order }
 
@@ -155,8 +155,7 @@ test "keying that word still finds the item, but going through its cell doesn't"
 }
 
 test "a half-keyed cell is kept through a dialog, and keying goes on from it" {
-  tab = open_orders([glue_order("PO-7")])
-  deliver(tab, "DN-1", 5)
+  tab = open_delivered(5)
   tab.press_in("Invoice number", "enter")
   key_in(tab, "|50|7|GLUE|5")
   if each(false, true) {

@@ -1,7 +1,7 @@
 import test_tabs { BrowserTab, css, open_tab, role }
 import ../helpers {
-  deliver, figures_of, glue_order, grand_totals, holds, key_in, last_toast, open_books, open_orders,
-  type_delivery, post_glue, rows, totals,
+  answer, deliver, figures_of, glue_order, grand_totals, holds, key_in, last_toast, open_books,
+  open_delivery, open_orders, post_glue, question, rows, totals, type_delivery,
 }
 
 with test_tabs
@@ -114,13 +114,9 @@ test "a note that's entered again under another spelling doesn't count twice" {
 }
 
 // The notes that the question names, which are none if nothing is asked.
-fn asked_about(tab: BrowserTab) -> List<Text> {
-  question = tab.texts(css("[role=alertdialog]")).join("")
-  question.split_text("Delivery note ").list()[1..].map(it => it.cut_text(" has the same digits").0)
-}
-
-fn answer(tab: BrowserTab, is_yes: Bool) {
-  tab.click(if is_yes { "Save it" } else { "Don’t save" })
+fn notes_named(tab: BrowserTab) -> List<Text> {
+  text = question(tab)
+  text.split_text("Delivery note ").list()[1..].map(it => it.cut_text(" has the same digits").0)
 }
 
 test "the clerk is shown the note with the same digits, and a no leaves the form as it was typed" {
@@ -131,13 +127,13 @@ test "the clerk is shown the note with the same digits, and a no leaves the form
   post_glue(tab, "A-1", 10)
   note = each("5512", "DN-05512", "DN-55\u{200b}12")
   deliver(tab, note, 5)
-  expect asked_about(tab) == ["DN-5512 (2027-02-20)"]
+  expect notes_named(tab) == ["DN-5512 (2027-02-20)"]
   if each(false, true) { tab.press("escape") } else { answer(tab, false) }
   expect tab.value("Delivery note") == note and tab.value("GLUE received") == "5"
 
   tab.type("Delivery note", "dn 5512")
   tab.click("Save delivery")
-  expect asked_about(tab) == []
+  expect notes_named(tab) == []
   expect tab.texts(css("dialog [role=alert]"))
     == ["Delivery note dn 5512 has already been entered for PO-7."]
   tab.click("Cancel")
@@ -152,7 +148,7 @@ test "no number of Enters is a yes" {
   key_in(tab, "|||")
   for presses in 1..=4 {
     tab.press("enter")
-    expect asked_about(tab).size == presses % 2 and tab.stored(:unsent, "journal") == before
+    expect notes_named(tab).size == presses % 2 and tab.stored(:unsent, "journal") == before
   }
 }
 
@@ -164,8 +160,7 @@ test "two depots may share digits, and a correction is asked about only if it ch
   post_glue(tab, "A-1", 10)
   expect grand_totals(tab) == ["$100.00", "$90.00", "$10.00"]
 
-  tab.click("Deliveries")
-  tab.click("S-12")
+  open_delivery(tab, "S-12")
   tab.type("GLUE received", "60")
   tab.click("Save delivery")
   expect grand_totals(tab) == ["$100.00", "$100.00", "$0.00"]
@@ -175,11 +170,10 @@ test "two depots may share digits, and a correction is asked about only if it ch
     expect last_toast(tab) == "Entered {note}."
   }
 
-  tab.click("Deliveries")
-  tab.click("N-13")
+  open_delivery(tab, "N-13")
   tab.type("Delivery note", "W-012")
   tab.click("Save delivery")
-  expect asked_about(tab) == ["N-12 (2027-03-01)", "S-12 (2027-03-01)"]
+  expect notes_named(tab) == ["N-12 (2027-03-01)", "S-12 (2027-03-01)"]
   answer(tab, true)
   expect tab.is_visible("W-012") and not tab.is_visible("N-13")
 }
@@ -192,7 +186,7 @@ test "a yes doesn't answer for a note that another tab entered while the questio
   deliver(second, "12", 2)
   answer(second, true)
   answer(first, true)
-  expect asked_about(first) == ["N-12 (2027-03-01)", "12 (2027-03-01)"]
+  expect notes_named(first) == ["N-12 (2027-03-01)", "12 (2027-03-01)"]
   answer(first, true)
   first.click("Deliveries")
   expect rows(first, "main").size == 3

@@ -1,7 +1,8 @@
 import test_tabs { BrowserTab, css, open_tab }
 import ../helpers {
-  backup_of, restore_from, deliver, glue_order, grand_totals, grid_cell, holds, key_in, last_toast,
-  open_books, open_invoice, open_orders, post_glue, rows, totals,
+  deliver, figures_of, glue_order, grand_totals, grid_cell, holds, key_in, last_toast, open_books,
+  open_correction, open_delivered, open_invoice, open_orders, pay, pay_all, post_glue, release,
+  restore_from, restored_elsewhere, rows, totals,
 }
 
 with test_tabs
@@ -119,19 +120,12 @@ test "a duplicate names the invoice that it copies, and not just the first that 
   expect tab.has_text(css(".alert"), "010 (2026-04-04, $63.00) has the same number")
 }
 
-fn open_correction(tab: BrowserTab, number: Str) {
-  tab.click("Invoices")
-  tab.click(number)
-  tab.click("Correct")
-}
-
 // Both orders have come in full, and A-100 has been paid for all of PO-7.
 fn correcting_paid_invoice() -> BrowserTab {
   tab = open_orders([glue_order("PO-7"), glue_order("PO-8")])
   for order in ["PO-7", "PO-8"] { deliver(tab, "DN-1", 10, order: order) }
   post_glue(tab, "A-100", 10)
-  tab.click("Payments")
-  tab.click("Record all $100.00 as paid")
+  pay_all(tab, "$100.00")
   open_correction(tab, "A-100")
   tab
 }
@@ -175,11 +169,9 @@ test "a paid invoice keeps its number, though its spelling, date and order may b
 }
 
 test "a part-paid invoice can be renumbered once its payment is taken back" {
-  tab = open_orders([glue_order("PO-7")])
-  deliver(tab, "DN-1", 5)
+  tab = open_delivered(5)
   post_glue(tab, "A-100", 10)
-  tab.click("Payments")
-  tab.click("Record all $50.00 as paid")
+  pay_all(tab, "$50.00")
   open_correction(tab, "A-100")
   tab.type("Invoice number", "B-555")
   tab.click("Post correction")
@@ -209,12 +201,10 @@ test "books in which a paid invoice was renumbered still open, and it can be cor
 
 // 10 boxes have come, and these bill 4 and then 3.
 fn with_two_invoices(first: Str, second: Str) -> BrowserTab {
-  tab = open_orders([glue_order("PO-7")])
-  deliver(tab, "DN-1", 10)
+  tab = open_delivered(10)
   post_glue(tab, first, 4)
   post_glue(tab, second, 3)
-  tab.click("Invoices")
-  tab.click(second)
+  open_invoice(tab, second)
   tab
 }
 
@@ -260,12 +250,6 @@ test "older invoices keep their figures, in a new backup too, and a new one is c
     == ["This supplier’s invoice 2026-007", "This supplier’s invoice 2026-7"]
 }
 
-fn restored_elsewhere(tab: BrowserTab, browser: Str) -> BrowserTab {
-  other = open_tab("/", browser: browser)
-  restore_from(other, backup_of(tab))
-  other
-}
-
 // A-2 was released, went ahead of A-3 when A-1's date was corrected, and was then paid.
 const before_listed: Str = embed "../golden/before_listed.json"
 
@@ -279,17 +263,6 @@ test "a release from before they had lists keeps its figures and holds" {
   ]
 }
 
-fn mark_different(tab: BrowserTab, number: Str) {
-  open_invoice(tab, number)
-  tab.click("Not a duplicate")
-  tab.click("Release it")
-}
-
-fn pay(tab: BrowserTab, number: Str) {
-  open_invoice(tab, number)
-  tab.click(css("header .primary"))
-}
-
 fn backdate(tab: BrowserTab, number: Str) {
   open_correction(tab, number)
   tab.type("Invoice date", "2026-12-05")
@@ -297,19 +270,12 @@ fn backdate(tab: BrowserTab, number: Str) {
   expect tab.is_visible("Acme, 2026-12-05")
 }
 
-// An invoice's total, what's paid (if anything is), what's payable now and what's held.
-fn totals_of(tab: BrowserTab, number: Str) -> Text {
-  open_invoice(tab, number)
-  totals(tab).join(" ")
-}
-
 test "a release still answers for the second invoice once the first is corrected or removed" {
-  tab = open_orders([glue_order("PO-7")])
-  deliver(tab, "DN-1", 10)
+  tab = open_delivered(10)
   for number in ["A-1", "A-2", "A-3"] { post_glue(tab, number, 2) }
-  for number in ["A-2", "A-3"] { mark_different(tab, number) }
+  for number in ["A-2", "A-3"] { release(tab, number) }
   is_paid = each(false, true)
-  if is_paid { pay(tab, "A-3") }
+  if is_paid { pay(tab, "A-3", "$20.00") }
   if each(false, true) {
     backdate(tab, "A-1")
   } else {
@@ -319,34 +285,40 @@ test "a release still answers for the second invoice once the first is corrected
   }
 
   tab.reload()
+  payable = "Invoiced $20.00, Payable now $20.00, Held $0.00"
+  paid = "Invoiced $20.00, Paid $20.00, Payable now $0.00, Held $0.00"
   for it in [tab, restored_elsewhere(tab, "laptop")] {
-    expect totals_of(it, "A-2") == "$20.00 $20.00 $0.00"
-    expect totals_of(it, "A-3")
-      == if is_paid { "$20.00 $20.00 $0.00 $0.00" } else { "$20.00 $20.00 $0.00" }
+    expect figures_of(it, "A-2") == payable
+    expect figures_of(it, "A-3") == if is_paid { paid } else { payable }
   }
 }
 
 // 5 boxes have come. A-2 is like A-1, and was held while A-3 took the last of them.
 fn with_second_held() -> BrowserTab {
-  tab = open_orders([glue_order("PO-7")])
-  deliver(tab, "DN-1", 5)
+  tab = open_delivered(5)
   for (number, boxes) in [("A-1", 2), ("A-2", 2), ("A-3", 3)] { post_glue(tab, number, boxes) }
   tab
 }
 
 test "a released invoice keeps its turn once it's like no other" {
   tab = with_second_held()
-  mark_different(tab, "A-2")
-  expect ["A-1", "A-2", "A-3"].map(number => totals_of(tab, number))
-    == ["$20.00 $20.00 $0.00", "$20.00 $0.00 $20.00", "$30.00 $30.00 $0.00"]
-  for number in ["A-3", "A-1"][..each(0, 1, 2)] { pay(tab, number) }
-  before = ["A-1", "A-2", "A-3"].map(number => totals_of(tab, number))
+  release(tab, "A-2")
+  expect ["A-1", "A-2", "A-3"].map(number => figures_of(tab, number)) == [
+    "Invoiced $20.00, Payable now $20.00, Held $0.00",
+    "Invoiced $20.00, Payable now $0.00, Held $20.00",
+    "Invoiced $30.00, Payable now $30.00, Held $0.00",
+  ]
+  for (number, amount) in [("A-3", "$30.00"), ("A-1", "$20.00")][..each(0, 1, 2)] {
+    pay(tab, number, amount)
+  }
+
+  before = ["A-1", "A-2", "A-3"].map(number => figures_of(tab, number))
   backdate(tab, "A-1")
-  expect ["A-1", "A-2", "A-3"].map(number => totals_of(tab, number)) == before
+  expect ["A-1", "A-2", "A-3"].map(number => figures_of(tab, number)) == before
   open_invoice(tab, "A-2")
   expect tab.texts(css(".holds .badge")) == ["Not delivered"]
   deliver(tab, "DN-2", 2)
-  expect totals_of(tab, "A-2") == "$20.00 $20.00 $0.00"
+  expect figures_of(tab, "A-2") == "Invoiced $20.00, Payable now $20.00, Held $0.00"
 }
 
 test "a yes that comes after another tab's doesn't cost the invoice its turn" {
@@ -354,10 +326,10 @@ test "a yes that comes after another tab's doesn't cost the invoice its turn" {
   open_invoice(first, "A-2")
   first.click("Not a duplicate")
   second = open_tab("/")
-  mark_different(second, "A-2")
+  release(second, "A-2")
   post_glue(second, "A-4", 1)
   first.click("Release it")
   expect last_toast(first) == "A-2 is no longer held as a duplicate."
   deliver(second, "DN-2", 2)
-  expect totals_of(second, "A-2") == "$20.00 $20.00 $0.00"
+  expect figures_of(second, "A-2") == "Invoiced $20.00, Payable now $20.00, Held $0.00"
 }

@@ -1,5 +1,5 @@
 import test_tabs { css, open_tab }
-import ../helpers { credit, deliver, figures, glue_order, open_orders, post_glue, rows, totals }
+import ../helpers { credit, figures, open_delivered, pay_all, post_glue, rows, totals }
 
 with test_tabs
 
@@ -16,11 +16,9 @@ test "the sample invoices are listed with what's paid, payable and held" {
 }
 
 test "what's credited and what's owed back are listed once there's any" {
-  tab = open_orders([glue_order("PO-7")])
-  deliver(tab, "DN-1", 8)
+  tab = open_delivered(8)
   post_glue(tab, "A-1", 5)
-  tab.click("Payments")
-  tab.click("Record all $50.00 as paid")
+  pay_all(tab, "$50.00")
   post_glue(tab, "A-2", 1)
   post_glue(tab, "A-3", 4)
   tab.click("Invoices")

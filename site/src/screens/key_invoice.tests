@@ -2,8 +2,7 @@ import json
 import test_tabs { BrowserTab, css, open_tab }
 import time { Date }
 import ../helpers {
-  deliver, glue_order, grid_cell, key_in, last_toast, open_invoice, open_orders, post_glue, rows,
-  totals,
+  grid_cell, key_in, last_toast, open_correction, open_delivered, post_glue, rows, totals,
 }
 import ../rules/journal { Journal }
 
@@ -71,8 +70,7 @@ test "a date is keyed a digit at a time" {
 
 // A-1 is for 5 boxes, and is dated 12/15/2026.
 fn with_first_invoice() -> BrowserTab {
-  tab = open_orders([glue_order("PO-7")])
-  deliver(tab, "DN-1", 10)
+  tab = open_delivered(10)
   tab.type("Invoice date", "2026-12-15")
   post_glue(tab, "A-1", 5)
   tab
@@ -104,8 +102,7 @@ test "a correction whose date is mistyped isn't posted, even straight from the d
   set_time_limit(120s)
   tab = with_first_invoice()
   before = tab.stored(:unsent, "journal")
-  open_invoice(tab, "A-1")
-  tab.click("Correct")
+  open_correction(tab, "A-1")
   tab.press_in("Invoice number", "enter")
   key_in(tab, each("120526", "11312026"))
   tab.press("ctrl+enter")

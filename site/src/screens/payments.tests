@@ -1,8 +1,8 @@
 import csv
 import test_tabs { BrowserTab, css, in_row, open_tab, role }
 import ../helpers {
-  backup_of, credit, deliver, figures, figures_of, glue_order, last_toast, open_invoice,
-  open_orders, post_glue, restore_from, rows, totals,
+  credit, deliver, figures, figures_of, glue_order, last_toast, open_delivery, open_invoice,
+  open_orders, pay, pay_all, post_glue, restored_elsewhere, rows, totals,
 }
 import ../rules/documents { Order }
 
@@ -57,11 +57,6 @@ test "what one tab has paid, another can't pay again" {
   expect second.is_disabled("Nothing to pay")
 }
 
-fn pay_all(tab: BrowserTab, amount: Str) {
-  tab.click("Payments")
-  tab.click("Record all {amount} as paid")
-}
-
 fn debts(tab: BrowserTab) -> List<Text> {
   tab.click("Payments")
   tab.texts(css(".debts li"))
@@ -71,8 +66,7 @@ fn deductions(tab: BrowserTab) -> List<Text> { tab.texts(css(".deductions :is(h3
 
 // Returns why that was refused, if it was.
 fn correct_rejects(tab: BrowserTab, pieces: Int) -> List<Text> {
-  tab.click("Deliveries")
-  tab.click("DN-1")
+  open_delivery(tab, "DN-1")
   tab.type("GLUE rejected", "{pieces}")
   tab.click("Save delivery")
   refusal = tab.texts(css("dialog [role=alert]"))
@@ -143,9 +137,7 @@ test "a supplier's debt is deducted as far as each run goes, and comes back with
   tab.click("Record the ticked $40.00")
   expect debts(tab) == ["Acme owes $20.00"]
 
-  backup = backup_of(tab)
-  tab = open_tab("/", browser: "laptop")
-  restore_from(tab, backup)
+  tab = restored_elsewhere(tab, "laptop")
   expect debts(tab) == ["Acme owes $20.00"]
   tab.click("Download $40.00 on 2027-03-01")
   expect csv.rows(tab.downloads()[0].text(), ',')[1..].map(row => row.join(","))
@@ -191,8 +183,7 @@ test "what one tab has deducted, another can't deduct again" {
   second = open_tab("/invoices")
   second.click("A-3")
   expect second.is_enabled("Record $0.00 as paid")
-  open_invoice(first, "A-2")
-  first.click("Record $0.00 as paid")
+  pay(first, "A-2", "$0.00")
   second.click("Record $20.00 as paid")
   expect debts(first).is_empty()
 }
