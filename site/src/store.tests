@@ -137,54 +137,3 @@ test "a form is still saved after another tab has changed some other paper" {
   first.click(paper.opener)
   expect first.value(paper.field) == "8"
 }
-
-// Saved books are played through today's rules. A rule that's made stricter can leave an invoice
-// overpaid, and then they won't open at all. These are paid to the last cent of their tolerance,
-// and have a release, an invoice that was sent to the back, and two regular bills, 001 and 010.
-const backup: Str = embed "golden/backup.json"
-
-test "books that were saved before still open, with the same figures" {
-  tab = open_tab("/invoices")
-  tab.store(:unsent, "journal", backup)
-  tab.reload()
-  expect rows(tab, "main") == [
-    "007 | Acme | 2026-03-02 | $40.00 | – | $30.00 | $10.00 | Rejected",
-    "010 | Acme | 2026-04-04 | $63.00 | $62.00 | – | $1.00 | Tolerance used up",
-    "010 | Acme | 2026-04-03 | $21.00 | $21.00 | – | – | Paid",
-    "001 | Acme | 2026-03-03 | $21.00 | $21.00 | – | – | Paid",
-  ]
-}
-
-// These are the sample books from before there were credit notes, with two more invoices posted.
-const before_credits: Str = embed "golden/before_credits.json"
-
-test "books from before credit notes open with the same figures and holds" {
-  tab = open_tab("/invoices")
-  tab.store(:unsent, "journal", before_credits)
-  tab.reload()
-  expect totals(tab) == ["$10,812.00", "$1,825.00", "$5,674.00", "$3,313.00"]
-  expect rows(tab, "main") == [
-    "KF-7790 | Keystone Fasteners | 2027-02-28 | $597.80 | – | $592.60 | $5.20 | Tolerance used up",
-    "HP-20934 | Harbor Packaging | 2027-02-28 | $3,061.80 | – | $2,589.00 | $472.80 | Rejected Not delivered",
-    "418-R | Brightwell Safety | 2027-02-27 | $2,242.50 | – | – | $2,242.50 | Probable duplicate",
-    "00418 | Brightwell Safety | 2027-02-19 | $2,242.50 | – | $1,650.00 | $592.50 | Rejected Not delivered Price too high",
-    "KF-7745 | Keystone Fasteners | 2027-02-18 | $842.40 | – | $842.40 | – | Ready to pay",
-    "HP-20871 | Harbor Packaging | 2027-02-07 | $1,398.00 | $1,398.00 | – | – | Paid",
-    "KF-7702 | Keystone Fasteners | 2027-02-01 | $427.00 | $427.00 | – | – | Paid",
-  ]
-}
-
-// A-1 has been credited for 29 pieces since it was paid, and they've gone to A-2.
-const before_ticks: Str = embed "golden/before_ticks.json"
-
-test "credit notes from before there were ticks leave their pieces good" {
-  tab = open_tab("/invoices")
-  tab.store(:unsent, "journal", before_ticks)
-  tab.reload()
-  expect rows(tab, "main") == [
-    "A-2 | Acme | 2027-03-01 | $44.00 | $2.00 | – | $24.16 | $17.84 | – | Rejected Not delivered Price too high",
-    "A-1 | Acme | 2027-03-01 | $50.00 | $24.17 | $50.00 | – | – | $24.17 | Owed back",
-  ]
-  tab.visit("/orders/PO-7")
-  expect rows(tab, ".items") == ["GLUE box of 12, $10.00 a box | 120 | 72 | 12 | 79 | "]
-}

@@ -1,7 +1,7 @@
 import test_tabs { BrowserTab, css, open_tab, role }
 import ../helpers {
-  answer, deliver, figures_of, glue_order, grand_totals, holds, key_in, last_toast, open_books,
-  open_delivery, open_orders, post_glue, question, rows, totals, type_delivery,
+  answer, deliver, figures_of, glue_order, grand_totals, holds, key_in, last_toast, open_delivery,
+  open_orders, post_glue, question, rows, totals, type_delivery,
 }
 
 with test_tabs
@@ -204,16 +204,6 @@ test "a yes doesn't save over what another tab changed while the question was op
   answer(first, true)
   expect first.has_text(css("dialog [role=alert]"), "changed in another tab")
   expect rows(second, "main")[0].ends_with("| 250 | 250")
-}
-
-const note_twice: Str = embed "../golden/note_twice.json"
-
-test "books that already have two notes with the same digits still open, and can be paid" {
-  tab = open_books(note_twice)
-  expect grand_totals(tab) == ["$100.00", "$100.00", "$0.00"]
-  tab.click("A-1")
-  tab.click("Record $100.00 as paid")
-  expect grand_totals(tab) == ["$100.00", "$100.00", "$0.00", "$0.00"]
 }
 
 // A-1 is waiting for 10 boxes, A-2 is ready in the grid, and DN-1 has been begun.

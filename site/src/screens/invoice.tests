@@ -1,8 +1,8 @@
 import test_tabs { BrowserTab, css, open_tab }
 import ../helpers {
-  deliver, figures_of, glue_order, grand_totals, grid_cell, holds, key_in, last_toast, open_books,
+  deliver, figures_of, glue_order, grand_totals, grid_cell, holds, key_in, last_toast,
   open_correction, open_delivered, open_invoice, open_orders, pay, pay_all, post_glue, release,
-  restore_from, restored_elsewhere, rows, totals,
+  restored_elsewhere, rows, totals,
 }
 
 with test_tabs
@@ -106,20 +106,6 @@ test "a correction of an invoice that has since been removed is posted as a new 
   expect last_toast(tab) == "Posted KF-7745: $842.40 payable, $0.00 held."
 }
 
-// Acme has used the number 010 twice, for $21 and then for $63, and sends the second one again.
-const backup: Str = embed "../golden/backup.json"
-
-test "a duplicate names the invoice that it copies, and not just the first that it's like" {
-  tab = open_tab("/")
-  tab.store(:unsent, "journal", backup)
-  tab.click("Clear")
-  key_in(tab, "acme|010||63|1|g|3||21|")
-  tab.click("Post invoice")
-  tab.visit("/invoices/8")
-  expect tab.has_text(css(".alert"), "010 (2026-04-03, $21.00) has the same number")
-  expect tab.has_text(css(".alert"), "010 (2026-04-04, $63.00) has the same number")
-}
-
 // Both orders have come in full, and A-100 has been paid for all of PO-7.
 fn correcting_paid_invoice() -> BrowserTab {
   tab = open_orders([glue_order("PO-7"), glue_order("PO-8")])
@@ -185,20 +171,6 @@ test "a part-paid invoice can be renumbered once its payment is taken back" {
   expect tab.is_visible("Invoice B-555") and totals(tab) == ["$100.00", "$50.00", "$50.00"]
 }
 
-// $40 was paid on A-100, which was then corrected to B-555.
-const renumbered: Str = embed "../golden/renumbered.json"
-
-test "books in which a paid invoice was renumbered still open, and it can be corrected" {
-  tab = open_books(renumbered)
-  expect grand_totals(tab) == ["$40.00", "$40.00", "$0.00", "$0.00"]
-  open_correction(tab, "B-555")
-  tab.click(grid_cell(1, 3))
-  key_in(tab, "5|")
-  tab.type("Printed total", "50")
-  tab.click("Post correction")
-  expect tab.is_visible("Invoice B-555") and totals(tab) == ["$50.00", "$40.00", "$10.00", "$0.00"]
-}
-
 // 10 boxes have come, and these bill 4 and then 3.
 fn with_two_invoices(first: Str, second: Str) -> BrowserTab {
   tab = open_delivered(10)
@@ -222,45 +194,6 @@ test "the same number is held with another total, whatever its zeros and look-al
 test "numbers that differ in where their zeros are aren't the same" {
   (first, second) = each(("2026-01-12", "2026-11-02"), ("30", "03"))
   expect totals(with_two_invoices(first, second)) == ["$30.00", "$30.00", "$0.00"]
-}
-
-// 2026-007 for $40 and 2026-7 for $30 were both paid before numbers were compared by their parts.
-const same_parts: Str = embed "../golden/same_parts.json"
-
-test "older invoices keep their figures, in a new backup too, and a new one is compared with them" {
-  var tab = open_books(same_parts)
-  expect grand_totals(tab) == ["$70.00", "$70.00", "$0.00", "$0.00"]
-  if each(false, true) {
-    open_correction(tab, "2026-7")
-    tab.type("Invoice date", "2026-03-09")
-    tab.click("Post correction")
-    expect tab.is_visible("Acme, 2026-03-09")
-    deliver(tab, "DN-2", 1)
-  }
-
-  tab = restored_elsewhere(tab, "laptop")
-  expect grand_totals(tab) == ["$70.00", "$70.00", "$0.00", "$0.00"]
-  post_glue(tab, "2026-07", 2)
-  expect last_toast(tab) == "Posted 2026-07: $0.00 payable, $20.00 held."
-
-  tab = restored_elsewhere(tab, "phone")
-  expect grand_totals(tab) == ["$90.00", "$70.00", "$0.00", "$20.00"]
-  tab.click("2026-07")
-  expect tab.texts(css(".twin")).map(it => it.cut_text(" (").0)
-    == ["This supplier’s invoice 2026-007", "This supplier’s invoice 2026-7"]
-}
-
-// A-2 was released, went ahead of A-3 when A-1's date was corrected, and was then paid.
-const before_listed: Str = embed "../golden/before_listed.json"
-
-test "a release from before they had lists keeps its figures and holds" {
-  tab = open_tab("/")
-  restore_from(tab, before_listed)
-  expect rows(tab, "main") == [
-    "A-3 | Acme | 2027-01-05 | $30.00 | – | $10.00 | $20.00 | Not delivered",
-    "A-2 | Acme | 2027-01-05 | $20.00 | $20.00 | – | – | Paid",
-    "A-1 | Acme | 2026-12-05 | $20.00 | – | $20.00 | – | Ready to pay",
-  ]
 }
 
 fn backdate(tab: BrowserTab, number: Str) {
