@@ -22,6 +22,10 @@ pub fn key_in(tab: BrowserTab, keys: Str) {
   }
 }
 
+pub fn fill(tab: BrowserTab, fields: [(Str, Str)]) {
+  for (label, text) in fields { tab.type(label, text) }
+}
+
 pub fn grid_cell(line: Int, column: Int) -> Text {
   css(".lines tbody tr:nth-child({line} of :has(td)) td:nth-child({column})")
 }

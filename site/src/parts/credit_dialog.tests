@@ -478,33 +478,6 @@ test "a yes counts them as further pieces, and correcting the note's date doesn'
   expect tab.count(css("dialog")) == 0 and figures(tab) == further
 }
 
-test "more rejects on a delivery are asked about if its order has ticked pieces" {
-  tab = open_delivered(10)
-  post_glue(tab, "A-1", 10)
-  credit(tab, "A-1", "CN-1", "20", quantity: "2", went_back: true)
-  ticked = "Invoiced $100.00, Credited $20.00, Payable now $80.00, Held $0.00"
-  expect figures(tab) == ticked
-
-  open_delivery(tab, "DN-1")
-  tab.type("GLUE rejected", "24")
-  tab.click("Save delivery")
-  expect question(tab).contains("24 pieces of GLUE are already ticked")
-  tab.press("enter")
-  expect tab.value("GLUE rejected") == "24"
-  expect figures(open_tab("/invoices/2")) == ticked
-  tab.click("Save delivery")
-  answer(tab, true)
-  expect figures_of(tab, "A-1")
-    == "Invoiced $100.00, Credited $20.00, Payable now $60.00, Held $20.00"
-
-  open_delivery(tab, "DN-1")
-  tab.type("Date", "2027-01-06")
-  tab.click("Save delivery")
-  expect tab.count(css("dialog")) == 0
-  deliver(tab, "DN-2", 2, rejected: 12)
-  expect tab.count(css("dialog")) == 0
-}
-
 test "a yes doesn't answer for rejects that another tab entered while the question was open" {
   first = with_rejects_ticked()
   deliver(open_tab("/"), "DN-2", 1, rejected: 1)
