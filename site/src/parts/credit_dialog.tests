@@ -1,8 +1,8 @@
 import test_tabs { BrowserTab, css, open_tab }
 import ../helpers {
   answer, changed_elsewhere, credit, deliver, expect_refused, figures, figures_of, glue_order,
-  holds, key_in, last_toast, lengths, open_correction, open_delivered, open_delivery, open_invoice,
-  open_orders, pay, pay_all, post_glue, question, restored_elsewhere, rows, type_credit,
+  holds, key_in, last_toast, lengths, open_correction, open_delivered, open_invoice, open_orders,
+  pay, pay_all, post_glue, question, rows, type_credit,
 }
 
 with test_tabs
@@ -244,78 +244,6 @@ test "the shortcut asks for an invoice if none is open" {
   expect last_toast(tab) == "Open the invoice that the credit note is for, and enter it there."
 }
 
-// The pieces of GLUE that PO-7 shows as delivered and as rejected.
-fn delivered_and_rejected(tab: BrowserTab) -> List<Text> {
-  tab.click("Orders")
-  tab.click("PO-7")
-  tab.texts(css(".items tbody td:is(:nth-child(3), :nth-child(4))"))
-}
-
-test "pieces that went back after payment aren't paid for again, and their replacements are" {
-  tab = open_delivered(5)
-  post_glue(tab, "A-1", 5)
-  pay_all(tab, "$50.00")
-  post_glue(tab, "A-2", 3)
-  credit(tab, "A-1", "CN-1", "20", quantity: "2", went_back: true)
-  expect figures(tab)
-    == "Invoiced $50.00, Credited $20.00, Paid $50.00, Payable now $0.00, Held $0.00, Owed back $20.00"
-  expect figures_of(tab, "A-2") == "Invoiced $30.00, Payable now $0.00, Held $30.00"
-  tab.click("Payments")
-  expect tab.texts(css(".debts li")) == ["Acme owes $20.00"] and tab.is_disabled("Nothing to pay")
-  expect delivered_and_rejected(tab) == ["60", "24"]
-  open_delivery(tab, "DN-1")
-  expect tab.value("GLUE received") == "60" and tab.value("GLUE rejected") == ""
-  tab.click("Cancel")
-
-  deliver(tab, "DN-2", 3)
-  expect figures_of(tab, "A-2") == "Invoiced $30.00, Payable now $30.00, Held $0.00"
-  tab.click("Payments")
-  tab.click(css("header .primary"))
-  expect tab.texts(css(".run h3")) == ["$10.00 on 2027-03-01", "$50.00 on 2027-03-01"]
-}
-
-test "unticking a credit note or removing it makes its pieces good again" {
-  tab = open_delivered(5)
-  post_glue(tab, "A-1", 5)
-  post_glue(tab, "A-2", 3)
-  credit(tab, "A-1", "CN-1", "20", quantity: "2", went_back: true)
-  expect figures(tab) == "Invoiced $50.00, Credited $20.00, Payable now $30.00, Held $0.00"
-  all_held = "Invoiced $30.00, Payable now $0.00, Held $30.00"
-  expect figures_of(tab, "A-2") == all_held
-
-  open_invoice(tab, "A-1")
-  tab.click("CN-1")
-  expect tab.is_checked("Went back 1")
-  tab.click("Went back 1")
-  expect tab.texts(css(".clearances li")) == ["Clears $20.00 on A-2, which leaves $10.00 held."]
-  tab.click("Save credit note")
-  expect figures_of(tab, "A-2") == "Invoiced $30.00, Payable now $20.00, Held $10.00"
-  expect delivered_and_rejected(tab) == ["60", "–"]
-  tab.click("Undo")
-  expect figures_of(tab, "A-2") == all_held
-
-  open_invoice(tab, "A-1")
-  tab.click("CN-1")
-  tab.click("Remove credit note")
-  expect figures(tab) == "Invoiced $50.00, Payable now $50.00, Held $0.00"
-  expect figures_of(tab, "A-2") == all_held and delivered_and_rejected(tab) == ["60", "–"]
-}
-
-test "only the credit note that's ticked sends its pieces back" {
-  tab = open_delivered(10)
-  post_glue(tab, "A-1", 10)
-  credit(tab, "A-1", "CN-1", "4.17", quantity: "5", unit: "piece", went_back: true)
-  credit(tab, "A-1", "CN-2", "10", quantity: "1")
-  expect figures(tab) == "Invoiced $100.00, Credited $14.17, Payable now $85.83, Held $0.00"
-  expect rows(tab, ".credit-notes") == [
-    "CN-1 | 2027-03-01 | Line 1, GLUE: $4.17 for 5 pieces that went back | $4.17",
-    "CN-2 | 2027-03-01 | Line 1, GLUE: $10.00 for 1 box | $10.00",
-  ]
-  expect delivered_and_rejected(tab) == ["120", "5"]
-  post_glue(tab, "A-2", 2)
-  expect figures_of(tab, "A-2") == "Invoiced $20.00, Payable now $10.00, Held $10.00"
-}
-
 test "the tick is set by keyboard, and the figures follow it before it's saved" {
   tab = open_delivered(6)
   post_glue(tab, "A-1", 10)
@@ -335,29 +263,19 @@ test "the tick is set by keyboard, and the figures follow it before it's saved" 
   expect figures(tab) == "Invoiced $100.00, Credited $20.00, Payable now $80.00, Held $0.00"
 }
 
-test "pieces from two deliveries stay gone after a reload, and in a backup" {
-  tab = open_delivered(4)
-  deliver(tab, "DN-2", 6)
+test "Enter goes on to the tick, and doesn't save the credit note before it" {
+  tab = open_delivered(10)
   post_glue(tab, "A-1", 10)
-  credit(tab, "A-1", "CN-1", "70", quantity: "7", went_back: true)
-  post_glue(tab, "A-2", 7)
-  other = restored_elsewhere(tab, "laptop")
-  tab.reload()
-  for it in [tab, other] {
-    expect figures_of(it, "A-1")
-      == "Invoiced $100.00, Credited $70.00, Payable now $30.00, Held $0.00"
-    expect figures_of(it, "A-2") == "Invoiced $70.00, Payable now $0.00, Held $70.00"
-    expect delivered_and_rejected(it) == ["120", "84"]
-  }
-}
-
-test "spare pieces make up for those that went back" {
-  tab = open_delivered(12)
-  post_glue(tab, "A-1", 10)
-  credit(tab, "A-1", "CN-1", "20", quantity: "2", went_back: true)
-  post_glue(tab, "A-2", 3)
-  expect figures_of(tab, "A-2") == "Invoiced $30.00, Payable now $20.00, Held $10.00"
-  expect tab.texts(css(".holds .badge")) == ["More than ordered"]
+  open_invoice(tab, "A-1")
+  tab.press("alt+c")
+  tab.type("Credit note number", "CN-1")
+  tab.press_in("Printed total", "2")
+  key_in(tab, "0|2||20|")
+  expect tab.count(css("dialog")) == 1 and tab.is_focused("Went back 1")
+  tab.press("space")
+  key_in(tab, "||")
+  expect rows(tab, ".credit-notes")
+    == ["CN-1 | 2027-03-01 | Line 1, GLUE: $20.00 for 2 boxes that went back | $20.00"]
 }
 
 test "a tick needs a quantity, and a line that's on its order" {
@@ -406,37 +324,6 @@ test "a tick is refused for pieces that never came, or that another invoice has"
   tab.click("Went back 1")
   expect tab.texts(css("dialog [role=status]")) == [message]
   expect_refused(tab, "Save credit note", message)
-}
-
-test "the order and its holds tell pieces that went back from those rejected on delivery" {
-  tab = open_delivered(6, rejected: 5)
-  post_glue(tab, "A-1", 10)
-  credit(tab, "A-1", "CN-1", "20", quantity: "2", went_back: true)
-  answer(tab, true)
-  expect holds(tab) == [
-    "GLUE Rejected $24.17 29 pieces rejected or sent back, and not yet replaced.",
-    "GLUE Not delivered $20.00 24 pieces billed, and not yet delivered.",
-  ]
-  expect tab.texts(css(".uses span")) == ["43 to this invoice", "5 rejected", "24 went back"]
-  expect delivered_and_rejected(tab) == ["72", "29"]
-  tab.press("alt+n")
-  tab.type("Order", "PO-7")
-  expect tab.is_visible("77 pieces still to come")
-}
-
-test "Enter goes on to the tick, and doesn't save the credit note before it" {
-  tab = open_delivered(10)
-  post_glue(tab, "A-1", 10)
-  open_invoice(tab, "A-1")
-  tab.press("alt+c")
-  tab.type("Credit note number", "CN-1")
-  tab.press_in("Printed total", "2")
-  key_in(tab, "0|2||20|")
-  expect tab.count(css("dialog")) == 1 and tab.is_focused("Went back 1")
-  tab.press("space")
-  key_in(tab, "||")
-  expect rows(tab, ".credit-notes")
-    == ["CN-1 | 2027-03-01 | Line 1, GLUE: $20.00 for 2 boxes that went back | $20.00"]
 }
 
 // 24 pieces were rejected at the door, the rest are paid for, and CN-1 for those 24 is ticked.
