@@ -1,8 +1,8 @@
 // Probable duplicates and their releases, as the clerk meets them on the page.
 import test_tabs { BrowserTab, css, open_tab }
 import ./helpers {
-  deliver, figures_of, last_toast, open_correction, open_delivered, open_invoice, pay, post_glue,
-  release, restored_elsewhere, totals,
+  deliver, figures, figures_of, last_toast, open_correction, open_delivered, open_invoice, pay,
+  post_glue, release, restored_elsewhere, totals,
 }
 
 with test_tabs
@@ -122,4 +122,21 @@ test "a yes that comes after another tab's doesn't cost the invoice its turn" {
   expect last_toast(first) == "A-2 is no longer held as a duplicate."
   deliver(second, "DN-2", 2)
   expect figures_of(second, "A-2") == "Invoiced $20.00, Payable now $20.00, Held $0.00"
+}
+
+test "a release is undone and redone, and then outlasts the invoice that it answered for" {
+  tab = open_delivered(10)
+  for number in ["A-1", "A-2"] { post_glue(tab, number, 2) }
+  release(tab, "A-2")
+  tab.click("Undo")
+  expect last_toast(tab) == "Undid releasing A-2."
+  expect figures(tab) == "Invoiced $20.00, Payable now $0.00, Held $20.00"
+  expect tab.texts(css(".holds .badge")) == ["Probable duplicate"]
+
+  tab.click("Redo")
+  payable = "Invoiced $20.00, Payable now $20.00, Held $0.00"
+  expect figures(tab) == payable
+  open_invoice(tab, "A-1")
+  tab.click("Remove")
+  expect last_toast(tab) == "Removed A-1." and figures_of(tab, "A-2") == payable
 }

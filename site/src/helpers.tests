@@ -64,6 +64,11 @@ pub fn open_orders(orders: List<Order>) -> BrowserTab {
   open_books(json.encode(Journal { ..Journal.empty(), orders }))
 }
 
+pub fn open_order(tab: BrowserTab, number: Str) {
+  tab.click("Orders")
+  tab.click(number)
+}
+
 // Fills in the form for a new delivery, and doesn't save it.
 pub fn type_delivery(tab: BrowserTab, note: Str, boxes: Int, order: Str = "PO-7") {
   tab.press("alt+n")

@@ -1,16 +1,15 @@
 // What the page shows and pays once pieces have been returned with a ticked credit note.
 import test_tabs { BrowserTab, css }
 import ./helpers {
-  answer, credit, deliver, figures, figures_of, holds, open_delivered, open_delivery, open_invoice,
-  pay_all, post_glue, restored_elsewhere, rows,
+  answer, credit, deliver, figures, figures_of, holds, lengths, open_delivered, open_delivery,
+  open_invoice, open_order, pay_all, post_glue, restored_elsewhere, rows,
 }
 
 with test_tabs
 
 // The pieces of GLUE that PO-7 shows as delivered and as rejected.
 fn delivered_and_rejected(tab: BrowserTab) -> List<Text> {
-  tab.click("Orders")
-  tab.click("PO-7")
+  open_order(tab, "PO-7")
   tab.texts(css(".items tbody td:is(:nth-child(3), :nth-child(4))"))
 }
 
@@ -118,4 +117,17 @@ test "the order and its holds tell pieces that went back from those rejected on 
   tab.press("alt+n")
   tab.type("Order", "PO-7")
   expect tab.is_visible("77 pieces still to come")
+}
+
+test "a delivery note keeps its own rejects, and its order counts the returned pieces with them" {
+  tab = open_delivered(4, rejected: 6)
+  post_glue(tab, "A-1", 3)
+  credit(tab, "A-1", "CN-1", "10", quantity: "1", went_back: true)
+  answer(tab, true)
+  tab.click("Deliveries")
+  expect rows(tab, "main") == ["DN-1 | 2027-03-01 | PO-7 | Acme | GLUE | 48 | 6"]
+  open_order(tab, "PO-7")
+  expect rows(tab, ".items") == ["GLUE box of 12, $10.00 a box | 120 | 48 | 18 | 24 | "]
+  expect tab.texts(css(".uses span")) == ["24 to A-1", "6 unbilled", "6 rejected", "12 went back"]
+  expect lengths(tab, ".lots .bar") == ["50%", "0%", "12.5%", "37.5%"]
 }

@@ -1,6 +1,6 @@
 import test_tabs { BrowserTab, css, open_tab }
 import ../helpers {
-  answer, changed_elsewhere, credit, deliver, expect_refused, figures, figures_of, glue_order,
+  answer, changed_elsewhere, credit, deliver, expect_refused, figures, figures_of, fill, glue_order,
   holds, key_in, last_toast, lengths, open_correction, open_delivered, open_invoice, open_orders,
   pay, pay_all, post_glue, question, rows, type_credit,
 }
@@ -370,4 +370,28 @@ test "a yes doesn't answer for rejects that another tab entered while the questi
   deliver(open_tab("/"), "DN-2", 1, rejected: 1)
   answer(first, true)
   expect question(first).contains("25 pieces of GLUE are already rejected on PO-7.")
+}
+
+test "one question names the rejects on each of a note's orders, and one yes answers it" {
+  tab = open_orders([glue_order("PO-7"), glue_order("PO-8")])
+  deliver(tab, "DN-1", 10, rejected: 1)
+  deliver(tab, "DN-1", 10, order: "PO-8", rejected: 24)
+  fill(tab, [("Invoice number", "A-1"), ("Printed total", "100")])
+  tab.paste(css("[role=grid]"), "PO-7\tGLUE\t5\tbox\t10\nPO-8\tGLUE\t5\tbox\t10")
+  tab.click("Post invoice")
+  open_invoice(tab, "A-1")
+  tab.click("Enter a credit note")
+  fill(tab, [("Credit note number", "CN-1"), ("Printed total", "20")])
+  for line in [1, 2] {
+    fill(tab, [("Quantity {line}", "1"), ("Amount {line}", "10")])
+    tab.click("Went back {line}")
+  }
+
+  tab.click("Save credit note")
+  expect question(tab).contains(
+    "1 piece of GLUE is already rejected on PO-7. 24 pieces of GLUE are already rejected on PO-8."
+  )
+  answer(tab, true)
+  expect question(tab) == "" and last_toast(tab) == "Entered CN-1."
+  expect figures(tab) == "Invoiced $100.00, Credited $20.00, Payable now $80.00, Held $0.00"
 }

@@ -226,6 +226,32 @@ test "more rejects on a delivery are asked about if its order has ticked pieces"
   expect tab.count(css("dialog")) == 0
 }
 
+test "a correction that raises both questions needs both yeses, and a no forgets the first" {
+  tab = open_delivered(5)
+  deliver(tab, "DN-2", 5)
+  post_glue(tab, "A-1", 10)
+  credit(tab, "A-1", "CN-1", "20", quantity: "2", went_back: true)
+  before = tab.stored(:unsent, "journal")
+  open_delivery(tab, "DN-2")
+  tab.type("Delivery note", "S-1")
+  tab.type("GLUE rejected", "12")
+  for is_further in [false, true] {
+    expect tab.stored(:unsent, "journal") == before
+    expect tab.value("Delivery note") == "S-1" and tab.value("GLUE rejected") == "12"
+    expect figures_of(open_tab("/"), "A-1")
+      == "Invoiced $100.00, Credited $20.00, Payable now $80.00, Held $0.00"
+    tab.click("Save delivery")
+    expect question(tab).starts_with("Is S-1 a different delivery?")
+    answer(tab, true)
+    expect question(tab).starts_with("Are these further pieces?")
+    answer(tab, is_further)
+  }
+
+  expect last_toast(tab) == "Entered S-1."
+  expect figures_of(tab, "A-1")
+    == "Invoiced $100.00, Credited $20.00, Payable now $70.00, Held $10.00"
+}
+
 // A-1 is waiting for 10 boxes, A-2 is ready in the grid, and DN-1 has been begun.
 fn at_received() -> BrowserTab {
   tab = open_orders([glue_order("PO-7")])

@@ -1,5 +1,7 @@
 import test_tabs { css, open_tab }
-import ../helpers { fill, key_in, totals }
+import ../helpers {
+  figures, figures_of, fill, key_in, last_toast, open_delivered, open_order, post_glue, totals,
+}
 
 with test_tabs
 
@@ -29,6 +31,21 @@ test "agreeing a higher price clears a price hold" {
   tab.click("Save order")
   tab.click("00418")
   expect totals(tab) == ["$2,242.50", "$1,732.50", "$510.00"]
+}
+
+test "Enter saves an order at once, and Undo brings back the hold that it cleared" {
+  tab = open_delivered(10)
+  post_glue(tab, "A-1", 10, price: 11)
+  held = "Invoiced $110.00, Payable now $100.00, Held $10.00"
+  expect figures_of(tab, "A-1") == held
+  open_order(tab, "PO-7")
+  tab.click("Amend")
+  tab.type("Unit price 1", "11")
+  tab.press_in("Unit price 1", "enter")
+  expect tab.count(css("dialog")) == 0 and last_toast(tab) == "Saved PO-7."
+  expect figures_of(tab, "A-1") == "Invoiced $110.00, Payable now $110.00, Held $0.00"
+  tab.click("Undo")
+  expect last_toast(tab) == "Undid saving PO-7." and figures(tab) == held
 }
 
 test "a tolerance can't be cut below what has been paid from it" {

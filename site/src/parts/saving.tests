@@ -1,4 +1,9 @@
+import json
 import test_tabs { BrowserTab, css, open_tab }
+import ../helpers {
+  changed_elsewhere, expect_refused, last_toast, open_delivered, open_delivery, rows,
+}
+import ../rules/journal { Journal }
 
 with test_tabs
 
@@ -34,4 +39,28 @@ test "a form is still saved after another tab has changed some other paper" {
   first.click(paper.saver)
   first.click(paper.opener)
   expect first.value(paper.field) == "8"
+}
+
+test "a delivery that another tab has removed can't be saved or removed, and stays removed" {
+  first = open_delivered(10)
+  open_delivery(first, "DN-1")
+  second = open_tab("/")
+  open_delivery(second, "DN-1")
+  second.click("Remove delivery")
+  expect last_toast(second) == "Removed DN-1."
+  expect_refused(first, each("Save delivery", "Remove delivery"), changed_elsewhere)
+  expect rows(second, "main").is_empty()
+}
+
+// Each of these forms also has a slip in it.
+test "a delivery's form tells of another tab's change first, and a credit note's of its slip" {
+  first = open_tab("/deliveries")
+  first.click("DN-5580")
+  first.type("Delivery note", "")
+  second = open_tab("/invoices/4")
+  second.click("HC-310")
+  second.type("Credit note number", "")
+  open_tab("/").store(:unsent, "journal", json.encode(Journal.empty()))
+  expect_refused(first, "Save delivery", changed_elsewhere)
+  expect_refused(second, "Save credit note", "Enter the credit note’s number.")
 }

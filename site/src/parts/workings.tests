@@ -1,5 +1,9 @@
 import test_tabs { css, open_tab }
-import ../helpers { grid_cell, holds, key_in, lengths, rows, totals }
+import ../helpers {
+  deliver, figures, glue_order, grid_cell, holds, key_in, lengths, open_delivered, open_orders,
+  rows, totals,
+}
+import ../rules/documents { Tolerance }
 
 with test_tabs
 
@@ -75,4 +79,31 @@ test "the meter shows which invoices have used the tolerance" {
   expect tab.texts(css(".tolerance p"))
     == ["Used: $7.00 by KF-7702, $8.40 by KF-7745, $1.40 by this invoice. $3.20 is left."]
   expect lengths(tab, ".tolerance .bar") == ["35%", "42%", "7%"]
+}
+
+test "a price's hold gives its percentage up to a hundred times the order's, and no further" {
+  tab = open_delivered(10)
+  (price, hold) = each(
+    (
+      "1,000.00",
+      "$990.00 $1,000.00 a box is 9,900% above the order’s $10.00 a box. The limit is 2%.",
+    ),
+    ("1,000.01", "$990.01 $1,000.01 a box is far above the order’s $10.00 a box."),
+  )
+  tab.focus("Supplier")
+  key_in(tab, "||||7|GLUE|1||{price}|")
+  expect holds(tab) == ["GLUE Price too high {hold}"]
+}
+
+test "a cent that's gained by rounding is held if there's no tolerance for it" {
+  var order = glue_order("PO-7")
+  order.items[0].price = 0.125
+  order.tolerance = Tolerance { percent: 0, cash: 0 }
+  tab = open_orders([order])
+  deliver(tab, "DN-1", 10)
+  tab.focus("Supplier")
+  key_in(tab, "||||7|GLUE|3||0.125|")
+  expect figures(tab) == "Invoiced $0.38, Payable now $0.37, Held $0.01"
+  expect holds(tab)
+    == ["GLUE Price too high $0.01 Rounding up to a cent takes it past the 0% allowed."]
 }

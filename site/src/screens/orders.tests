@@ -1,5 +1,8 @@
 import test_tabs { BrowserTab, css, open_tab }
-import ../helpers { fill, grid_cell, holds, key_in, rows }
+import ../helpers {
+  fill, glue_order, grid_cell, holds, key_in, last_toast, open_invoice, open_order, open_orders,
+  post_glue, rows,
+}
 
 with test_tabs
 
@@ -39,6 +42,18 @@ test "an order with no deliveries can be removed" {
   tab = open_tab("/orders/PO-1044")
   tab.click("Remove")
   expect rows(tab, "main").size == 3
+}
+
+test "removing an order holds its invoice for that, until it's undone" {
+  tab = open_orders([glue_order("PO-7")])
+  post_glue(tab, "A-1", 5)
+  open_order(tab, "PO-7")
+  tab.click("Remove")
+  open_invoice(tab, "A-1")
+  expect holds(tab) == ["GLUE No such order $50.00 PO-7 hasn’t been entered."]
+  tab.click("Undo")
+  expect last_toast(tab) == "Undid removing PO-7."
+  expect holds(tab) == ["GLUE Not delivered $50.00 60 pieces billed, and not yet delivered."]
 }
 
 fn enter_order(tab: BrowserTab, number: Str) {
