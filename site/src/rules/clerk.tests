@@ -9,15 +9,61 @@ import ./documents {
 import ./helpers { march }
 import ./journal { Event, Journal, Release }
 import ./money { Hundredths, Money, TenThousandths }
+import ./refusal { Refusal }
 
 const codes: List<Text> = ["A", "B", "C", "D", "E", "F"]
+
+pub data State { journal: Journal, books: Books }
+
+// If the change was refused, `after` is the same as `before`.
+pub data Step { before: Frozen<State>, change: Change, refusal: Refusal?, after: Frozen<State> }
+
+// Has `choose` pick one change after another, and `make` make each or fail with its refusal.
+pub fn steps_from(
+  take journal: Journal,
+  count: Int,
+  choose: fn(Journal, Books) -> Change,
+  make: fn(edit Journal, Change) fails Refusal,
+) -> List<Step> {
+  var steps = List<Step>(), now = Frozen.of(State { journal, books: Books.of(journal) })
+  for _ in 0..count {
+    var step = Step { before: now, change: choose(journal, now.books), refusal: none, after: now }
+    _ = make(edit journal, step.change) catch refusal { step.refusal = refusal }
+    if step.refusal is none { now = Frozen.of(State { journal, books: Books.of(journal) }) }
+    step.after = now
+    steps.push(step)
+  }
+
+  steps
+}
+
+// What the clerk with this seed does, from the opening of the books.
+pub fn history(
+  seed: Int,
+  make: fn(edit Journal, Change) fails Refusal,
+  count: Int = 65,
+) -> List<Step> {
+  var clerk = Clerk(seed)
+  opening = clerk.opening_journal()
+  steps_from(opening, count, (journal, books) => clerk.change(journal, books), make)
+}
+
+pub fn apply_without_yes(edit journal: Journal, change: Change) { apply(edit journal, change) }
+
+// Makes a change, with a yes if it's asked whether these are further pieces.
+pub fn insist(edit journal: Journal, change: Change) {
+  apply(edit journal, change) catch refusal {
+    :counted_already(counts) = refusal else fail refusal
+    apply(edit journal, change, further_to: counts)
+  }
+}
 
 pub type Clerk { rng: Rng }
 
 pub fn Clerk.new(seed: Int) -> Clerk { Clerk { rng: random.new(seed) } }
 
 // These may have invoices that were saved before numbers were compared by their parts.
-pub fn Clerk.opening_journal(edit self) -> Journal {
+fn Clerk.opening_journal(edit self) -> Journal {
   orders: List<Order> = [@order("PO-1", "Acme"), @order("PO-2", "Acme"), @order("PO-3", "Apex")]
   var journal = Journal { ..Journal.empty(), orders }
   first = @invoice(journal)
@@ -29,15 +75,7 @@ pub fn Clerk.opening_journal(edit self) -> Journal {
   journal
 }
 
-// Makes a change, with a yes if it's asked whether these are further pieces.
-pub fn insist(edit journal: Journal, change: Change) {
-  apply(edit journal, change) catch refusal {
-    :counted_already(counts) = refusal else fail refusal
-    apply(edit journal, change, further_to: counts)
-  }
-}
-
-pub fn Clerk.change(edit self, journal: Journal, books: Books) -> Change {
+fn Clerk.change(edit self, journal: Journal, books: Books) -> Change {
   @attempt(journal, books) else :enter(:invoice(@invoice(journal)))
 }
 

@@ -2,15 +2,13 @@
 import json
 import ./books { Books, Standing }
 import ./changes { Change, apply, foresee }
-import ./clerk { Clerk, insist }
+import ./clerk { State, apply_without_yes, history, insist }
 import ./documents { Invoice }
 import ./helpers { march }
 import ./journal { Journal }
 import ./model { LineOutcome, Outcome }
 import ./refusal { Refusal }
 import ./verdict { LineVerdict, Reason }
-
-const steps = 65
 
 fn notes_drawn(books: Books, verdict: LineVerdict) -> List<Text> {
   charge = verdict.charge else return []
@@ -38,39 +36,41 @@ fn outcome_of(books: Books, standing: Standing) -> Outcome {
   Outcome { id: verdict.id, suspicion: verdict.suspicion, paid: standing.paid.units, lines }
 }
 
-test "the books agree with the model after every change" (seed: Int) {
-  var clerk = Clerk(seed)
-  var journal = clerk.opening_journal(), books = Books.of(journal)
-  for _ in 0..steps {
-    change = clerk.change(journal, books)
-    expected = model.after(journal, change)
-    alike = model.asked_about(journal, change)
-    if expected is not none and not alike.is_empty() {
-      expect apply(edit journal, change, dismissed: alike[1..]) fails Refusal.same_digits(alike)
+// Makes a change, and expects just the questions, the refusal or the journal that the model gives.
+fn apply_as_modeled(edit journal: Journal, change: Change) {
+  expected = model.after(journal, change)
+  if expected is none {
+    apply(edit journal, change) catch refusal {
+      expect refusal is not :same_digits(_) | :counted_already(_)
+      fail refusal
     }
 
-    counts = if expected is none { [] } else { model.counted_already(journal, change) }
-    if not counts.is_empty() {
-      expect apply(
-        edit journal,
-        change,
-        dismissed: alike,
-        further_to: counts[1..],
-      ) fails Refusal.counted_already(counts)
-    }
+    panic("the model refuses this change")
+  }
 
-    apply(
+  alike = model.asked_about(journal, change)
+  if not alike.is_empty() {
+    expect apply(edit journal, change, dismissed: alike[1..]) fails Refusal.same_digits(alike)
+  }
+
+  counts = model.counted_already(journal, change)
+  if not counts.is_empty() {
+    expect apply(
       edit journal,
       change,
-      dismissed: if expected is none { [] } else { alike },
-      further_to: counts,
-    ) catch refusal {
-      expect expected is none and refusal is not :same_digits(_) | :counted_already(_)
-      continue
-    }
+      dismissed: alike,
+      further_to: counts[1..],
+    ) fails Refusal.counted_already(counts)
+  }
 
-    expect journal == expected and journal.events.keys() == expected?.events.keys()
-    books = Books.of(journal)
+  expect apply(edit journal, change, dismissed: alike, further_to: counts) succeeds
+  expect journal == expected and journal.events.keys() == expected?.events.keys()
+}
+
+test "the books agree with the model after every change" (seed: Int) {
+  for step in history(seed, apply_as_modeled) {
+    if step.refusal is not none { continue }
+    State { journal, books } = step.after
     expect books.standings.map((_, it) => outcome_of(books, it)) == model.outcomes(journal)
   }
 }
@@ -86,35 +86,22 @@ fn is_ruling_on(change: Change, id: Int, twin: Int) -> Bool {
 }
 
 test "a probable duplicate stays held until the clerk has ruled on it" (seed: Int) {
-  var clerk = Clerk(seed)
-  var journal = clerk.opening_journal(), books = Books.of(journal)
-  for _ in 0..steps {
-    change = clerk.change(journal, books)
-    insist(edit journal, change) catch _ { continue }
-    after = Books.of(journal)
-    for id, standing in books.standings {
+  for step in history(seed, insist) {
+    for id, standing in step.before.books.standings {
       twin = standing.verdict.suspicion?.twin else continue
-      expect is_ruling_on(change, id, twin) or after.standings[id].verdict.suspicion is not none
+      expect is_ruling_on(step.change, id, twin)
+        or step.after.books.standings[id].verdict.suspicion is not none
     }
-
-    books = after
   }
 }
 
 test "entering a credit note never lowers what's payable on another invoice" (seed: Int) {
-  var clerk = Clerk(seed)
-  var journal = clerk.opening_journal(), books = Books.of(journal)
-  for _ in 0..steps {
-    change = clerk.change(journal, books)
-    insist(edit journal, change) catch _ { continue }
-    after = Books.of(journal)
-    if change is :enter(:credit(note)) {
-      for id, was in books.standings {
-        expect id == note.invoice or after.standings[id].verdict.payable() >= was.verdict.payable()
-      }
+  for step in history(seed, insist) {
+    :enter(:credit(note)) = step.change else continue
+    for id, was in step.before.books.standings {
+      now = step.after.books.standings[id]
+      expect id == note.invoice or now.verdict.payable() >= was.verdict.payable()
     }
-
-    books = after
   }
 }
 
@@ -123,16 +110,11 @@ test "entering a credit note never lowers what's payable on another invoice" (se
 test "without a yes, no paper adds ticks to an item's rejects, or rejects to its ticks" (
   seed: Int,
 ) {
-  var clerk = Clerk(seed)
-  var journal = clerk.opening_journal(), books = Books.of(journal)
-  for _ in 0..steps {
-    change = clerk.change(journal, books)
-    apply(edit journal, change) catch _ { continue }
-    before = replace(edit books, Books.of(journal))
-    if change is :enter(:delivery(_)) | :amend_order(_) | :add_order(_) { continue }
-    for number, account in books.ledger.accounts {
+  for step in history(seed, apply_without_yes) {
+    if step.change is :enter(:delivery(_)) | :amend_order(_) | :add_order(_) { continue }
+    for number, account in step.after.books.ledger.accounts {
       for place, now in account.stocks {
-        was = before.ledger.accounts[number].stocks[place]
+        was = step.before.books.ledger.accounts[number].stocks[place]
         (ticks, rejects) = (now.returned(), now.rejected() - now.returned())
         if ticks > was.returned() { expect rejects == 0 }
         if rejects > was.rejected() - was.returned() { expect ticks == 0 }
@@ -141,14 +123,12 @@ test "without a yes, no paper adds ticks to an item's rejects, or rejects to its
   }
 }
 
-test "a number that has been paid is held if it comes again, whatever was done since" (seed: Int) {
-  var clerk = Clerk(seed)
-  var journal = clerk.opening_journal()
-  for _ in 0..steps {
-    change = clerk.change(journal, Books.of(journal))
-    insist(edit journal, change) catch _ { continue }
-  }
+fn last_journal(seed: Int) -> Journal {
+  history(seed, insist).last()?.after.journal else panic("a history has steps")
+}
 
+test "a number that has been paid is held if it comes again, whatever was done since" (seed: Int) {
+  journal = last_journal(seed)
   for payment in journal.payments {
     again = Invoice {
       supplier: payment.supplier,
@@ -164,13 +144,7 @@ test "a number that has been paid is held if it comes again, whatever was done s
 
 // The order of the papers decides who's paid, and `==` on a Map ignores it.
 test "any books are saved and read back with their papers in turn" (seed: Int) {
-  var clerk = Clerk(seed)
-  var journal = clerk.opening_journal()
-  for _ in 0..steps {
-    change = clerk.change(journal, Books.of(journal))
-    insist(edit journal, change) catch _ { continue }
-  }
-
+  journal = last_journal(seed)
   loaded = json.decode<Journal>(json.encode(journal))
   expect loaded == journal and loaded.events.keys() == journal.events.keys()
 }
@@ -184,20 +158,18 @@ fn kind_of(change: Change) -> Text {
   }
 }
 
-// If the clerk never got somewhere, the test above would pass without having looked there.
+// If the clerk never got somewhere, the tests above would pass without having looked there.
 test "those histories reach every kind of change, refusal and hold" {
   var seen = Set<Text>()
   for seed in 0..80 {
-    var clerk = Clerk(seed)
-    var journal = clerk.opening_journal(), books = Books.of(journal)
-    for _ in 0..steps {
-      (change, before) = (clerk.change(journal, books), copy journal)
-      insist(edit journal, change) catch refusal {
+    for step in history(seed, insist) {
+      if step.refusal is some(refusal) {
         seen.add("{refusal}".cut('(').0)
         continue
       }
 
-      books = Books.of(journal)
+      (change, before) = (step.change, step.before.journal)
+      State { journal, books } = step.after
       if journal != before { seen.add(kind_of(change)) }
       for it in model.counted_already(before, change) {
         seen.add(if it.is_ticked { "asked about ticks" } else { "asked about rejects" })

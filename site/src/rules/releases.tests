@@ -2,14 +2,13 @@
 import random { Rng }
 import ./books { Books }
 import ./changes { Change, apply, foresee }
+import ./clerk { State, Step, apply_without_yes, steps_from }
 import ./documents { Invoice }
 import ./helpers { acme_invoice, glove_delivery, glove_line, glove_order, march }
 import ./journal { Event, Journal, Release }
 import ./ledger { Suspicion }
 import ./model
 import ./money { Money }
-
-const steps = 45
 
 fn any_invoice(edit rng: Rng) -> Invoice {
   line = glove_line(rng.between(1, 2), :box, 20)
@@ -38,6 +37,17 @@ fn any_change(edit rng: Rng, journal: Journal, books: Books) -> Change {
       }
     }
   }
+}
+
+fn history_of_twins(seed: Int) -> List<Step> {
+  var rng = random.new(seed)
+  opening = Journal { ..Journal.empty(), orders: [glove_order()] }
+  steps_from(
+    opening,
+    45,
+    (journal, books) => any_change(edit rng, journal, books),
+    apply_without_yes,
+  )
 }
 
 fn suspicion_of(books: Books, id: Int) -> Suspicion? { books.standings.get(id)?.verdict.suspicion }
@@ -72,16 +82,13 @@ fn without_payments(journal: Journal, change: Change) -> Books {
 }
 
 test "correcting or removing one invoice never undoes an answer about two others" (seed: Int) {
-  var rng = random.new(seed), answers = List<Answer>()
-  var journal = Journal { ..Journal.empty(), orders: [glove_order()] }
-  for _ in 0..steps {
-    before = Books.of(journal)
-    change = any_change(edit rng, journal, before)
-    answers += answers_given(before, change)
-    unpaid = without_payments(journal, change)
-    apply(edit journal, change) catch _ { expect change is :correct(_, _) | :remove(_) }
-    (:correct(changed, _) | :remove(changed)) = change else continue
-    for after in [unpaid, Books.of(journal)] {
+  var answers = List<Answer>()
+  for step in history_of_twins(seed) {
+    before = step.before.books
+    answers += answers_given(before, step.change)
+    expect step.refusal is none or step.change is :correct(_, _) | :remove(_)
+    (:correct(changed, _) | :remove(changed)) = step.change else continue
+    for after in [without_payments(step.before.journal, step.change), step.after.books] {
       for id, _ in before.standings {
         if id == changed or suspicion_of(before, id) is not none { continue }
         now = suspicion_of(after, id) else continue
@@ -98,43 +105,31 @@ fn holds_and_payables(books: Books) -> (List<Bool>, List<Money>) {
 
 test "a new date that leaves the same duplicates held is accepted, and moves no money" (seed: Int) {
   var rng = random.new(seed)
-  var journal = Journal { ..Journal.empty(), orders: [glove_order()] }
-  for _ in 0..steps {
-    books = Books.of(journal)
-    before = holds_and_payables(books)
-    if rng.choice(books.standings.keys()) is some(id) {
-      dated = Invoice { ..books.standings[id].verdict.invoice, date: march(rng.between(1, 31)) }
-      var changed = copy journal
-      if holds_and_payables(without_payments(journal, :correct(id, :invoice(dated)))).0
-          == before.0 {
-        apply(edit changed, :correct(id, :invoice(dated)))
-        expect holds_and_payables(Books.of(changed)) == before
-      }
-    }
-
-    apply(edit journal, any_change(edit rng, journal, books)) catch _ { continue }
+  for step in history_of_twins(seed) {
+    State { journal, books } = step.before
+    id = rng.choice(books.standings.keys()) else continue
+    dated = Invoice { ..books.standings[id].verdict.invoice, date: march(rng.between(1, 31)) }
+    (change, before) = (Change.correct(id, :invoice(dated)), holds_and_payables(books))
+    if holds_and_payables(without_payments(journal, change)).0 != before.0 { continue }
+    var changed = copy journal
+    apply(edit changed, change)
+    expect holds_and_payables(Books.of(changed)) == before
   }
 }
 
 test "the model agrees, and a release frees its own invoice and no other" (seed: Int) {
-  var rng = random.new(seed)
-  var journal = Journal { ..Journal.empty(), orders: [glove_order()] }
-  for _ in 0..steps {
-    before = Books.of(journal)
-    change = any_change(edit rng, journal, before)
-    expected = model.after(journal, change)
-    apply(edit journal, change) catch _ {
-      expect expected is none
-      continue
-    }
+  for step in history_of_twins(seed) {
+    expected = model.after(step.before.journal, step.change)
+    expect (expected is none) == (step.refusal is not none)
+    if expected is none { continue }
 
+    State { journal, books } = step.after
     expect journal == expected and journal.events.keys() == expected?.events.keys()
-    after = Books.of(journal)
-    expect after.standings.map((_, it) => (it.verdict.suspicion, it.verdict.payable().units))
+    expect books.standings.map((_, it) => (it.verdict.suspicion, it.verdict.payable().units))
       == model.outcomes(journal)?.map(it => (it.suspicion, it.lines.sum(line => line.payable)))
-    :enter(:release(release)) = change else continue
-    for id, was in before.standings {
-      expect suspicion_of(after, id)
+    :enter(:release(release)) = step.change else continue
+    for id, was in step.before.books.standings {
+      expect suspicion_of(books, id)
         == if id == release.invoice { none } else { was.verdict.suspicion }
     }
   }

@@ -1,5 +1,5 @@
 import ./changes { apply }
-import ./clerk { Clerk, insist }
+import ./clerk { Clerk, State, history, insist }
 import ./draft { KeyedLine }
 import ./helpers { march }
 
@@ -44,11 +44,8 @@ fn expect_as_posted(journal: Journal, books: Books, draft: Draft) {
 
 test "the grid's figures are those that the invoice has once it's posted" (seed: Int) {
   var clerk = Clerk(seed)
-  var journal = clerk.opening_journal()
-  for turn in 0..50 {
-    books = Books.of(journal)
+  for turn, step in history(seed, insist, count: 50) {
+    State { journal, books } = step.before
     expect_as_posted(journal, books, any_draft(edit clerk, journal, turn))
-    change = clerk.change(journal, books)
-    insist(edit journal, change) catch _ { continue }
   }
 }
