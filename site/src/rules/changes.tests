@@ -1,35 +1,13 @@
 import ./clerk { insist }
 import ./documents { CreditLine, CreditNote, Delivery, Invoice, Line, Pieces, Portion, Quantity }
 import ./duplicates { Likeness }
-import ./helpers { acme_invoice, credit_note, glove_delivery, glove_line, glove_order, march }
-import ./journal { Release }
+import ./helpers {
+  acme_invoice, boxes, credit_note, due_and_held, glove_delivery, glove_line, glove_order, march,
+  part_delivered, part_paid, release_in_each_form, with_copy,
+}
 import ./ledger { Suspicion }
 import ./money { Money }
 import ./runs { Debt, debts_of }
-
-fn boxes(number: Str, day: Int, quantity: Quantity) -> Event {
-  :invoice(acme_invoice(number, day, [glove_line(quantity, :box, 20)]))
-}
-
-// Entry 1 delivers 50 gloves, and entry 2 bills 70.
-fn part_delivered() -> Journal {
-  var journal = Journal.empty()
-  apply(edit journal, :add_order(glove_order()))
-  apply(edit journal, :enter(:delivery(glove_delivery("DN-1", 2, 50))))
-  apply(edit journal, :enter(boxes("A-1", 3, 7)))
-  journal
-}
-
-fn part_paid() -> Journal {
-  var journal = part_delivered()
-  apply(edit journal, :pay([2], march(4)))
-  journal
-}
-
-fn due_and_held(journal: Journal) -> (Money, Money) {
-  books = Books.of(journal)
-  (books.due(), books.held())
-}
 
 test "paying again only pays what has cleared since" {
   var journal = part_paid()
@@ -90,8 +68,7 @@ test "a correction goes behind an invoice that has been paid" {
 test "a released invoice is held again if it's corrected to its twin's number" {
   var journal = part_delivered()
   apply(edit journal, :enter(boxes("A-2", 4, 7)))
-  dismissed = Suspicion { twin: 2, likeness: :close_date }
-  apply(edit journal, :enter(:release(Release { invoice: 3, dismissed })))
+  release_in_each_form(edit journal, 3, Suspicion { twin: 2, likeness: :close_date })
   expect Books.of(journal).standings[3].verdict.suspicion is none
   apply(edit journal, :correct(3, boxes("A-1", 4, 7)))
   expect Books.of(journal).standings[3].verdict.suspicion is not none
@@ -101,8 +78,7 @@ test "a released invoice stays released when a correction sends it to the back" 
   var journal = part_delivered()
   apply(edit journal, :correct(2, boxes("A-1", 3, 1)))
   apply(edit journal, :enter(boxes("A-1", 4, 1)))
-  dismissed = Suspicion { twin: 2, likeness: :same_number }
-  apply(edit journal, :enter(:release(Release { invoice: 3, dismissed })))
+  release_in_each_form(edit journal, 3, Suspicion { twin: 2, likeness: :same_number })
   apply(edit journal, :enter(boxes("A-2", 20, 3)))
   apply(edit journal, :pay([2, 3, 5], march(21)))
   apply(edit journal, :correct(3, boxes("A-1", 4, 2)))
@@ -131,18 +107,6 @@ test "a payment can't be moved to another supplier's invoice" {
   expect apply(edit journal, :correct(2, moved)) fails Refusal.paid_invoice_changed("A-1")
 }
 
-// Entry 1 delivers 100 gloves, entry 2 bills 30 at too high a price, and entry 3 is its copy.
-fn with_copy() -> Journal {
-  var journal = Journal.empty()
-  apply(edit journal, :add_order(glove_order()))
-  apply(edit journal, :enter(:delivery(glove_delivery("DN-1", 2, 100))))
-  for number in ["A-1", "A-1 COPY"] {
-    apply(edit journal, :enter(:invoice(acme_invoice(number, 3, [glove_line(3, :box, 22)]))))
-  }
-
-  journal
-}
-
 fn expect_refused(take journal: Journal, correction: Event) {
   expect apply(edit journal, :correct(2, correction)) fails Refusal.frees_duplicate(_)
   expect Books.of(journal).standings[3].verdict.reasons() == [:duplicate]
@@ -164,8 +128,12 @@ test "an invoice that goes to the back doesn't change places with its copy" {
 
 test "the original can be corrected once its copy is removed or released" {
   var journal = with_copy()
-  dismissed = Suspicion { twin: 2, likeness: :similar_number }
-  apply(edit journal, each(Change.remove(3), :enter(:release(Release { invoice: 3, dismissed }))))
+  if each(false, true) {
+    apply(edit journal, :remove(3))
+  } else {
+    release_in_each_form(edit journal, 3, Suspicion { twin: 2, likeness: :similar_number })
+  }
+
   apply(edit journal, :correct(2, boxes("A-1", 3, 3)))
   expect Books.of(journal).standings[2].verdict.held() == 0
 }
@@ -222,8 +190,7 @@ fn older_books() -> Journal {
 test "an older invoice isn't held for its parts, even if a correction puts it behind a newer" {
   var journal = older_books()
   apply(edit journal, :enter(boxes("2026-7", 20, 3)))
-  dismissed = Suspicion { twin: 2, likeness: :same_number }
-  apply(edit journal, :enter(:release(Release { invoice: 3, dismissed })))
+  release_in_each_form(edit journal, 3, Suspicion { twin: 2, likeness: :same_number })
   apply(edit journal, :pay([2, 3], march(21)))
   apply(edit journal, :correct(2, boxes("2026-007", 3, 4)))
   expect journal.events.keys() == [1, 3, 4, 2]
@@ -471,8 +438,7 @@ test "a probable duplicate's pieces go back once, whether or not it's released" 
   var journal = with_copy()
   apply(edit journal, :enter(sent_back(3, 2)))
   expect Books.of(journal).ledger.accounts["PO-1"].stocks[0].rejected() == 20
-  dismissed = Suspicion { twin: 2, likeness: :similar_number }
-  apply(edit journal, :enter(:release(Release { invoice: 3, dismissed })))
+  release_in_each_form(edit journal, 3, Suspicion { twin: 2, likeness: :similar_number })
   expect Books.of(journal).ledger.accounts["PO-1"].stocks[0].rejected() == 20
   expect payables(journal) == [60, 20]
 }

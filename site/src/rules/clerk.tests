@@ -6,7 +6,7 @@ import ./changes { Change, apply }
 import ./documents {
   CreditLine, CreditNote, Delivery, Invoice, Item, Line, Order, Portion, Receipt, Tolerance, Unit,
 }
-import ./helpers { march }
+import ./helpers { in_older_form, march }
 import ./journal { Event, Journal, Release }
 import ./money { Hundredths, Money, TenThousandths }
 import ./refusal { Refusal }
@@ -89,10 +89,8 @@ fn Clerk.attempt(edit self, journal: Journal, books: Books) -> Change? {
     6..=9 => :enter(:invoice(@invoice(journal)))
     10..=11 => :enter(:invoice(@resent(try journal.invoice(try @rng.choice(invoices)))))
     12..=13 => {
-      // Some are as they were saved before releases had lists.
       release = try @rng.choice(invoices.filter_map(id => Release.of(books.ledger, id)))
-      older = Release { invoice: release.invoice, dismissed: release.dismissed }
-      :enter(:release(@pick([release, release, older])))
+      :enter(:release(@pick([release, release, in_older_form(release)])))
     }
     14..=17 => :pay(invoices.filter(_ => @rng.chance(0.6)), @date(30))
     18 => :cancel_run((try @rng.choice(journal.payments)).run)

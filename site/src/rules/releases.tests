@@ -4,8 +4,8 @@ import ./books { Books }
 import ./changes { Change, apply, foresee }
 import ./clerk { State, Step, apply_without_yes, steps_from }
 import ./documents { Invoice }
-import ./helpers { acme_invoice, glove_delivery, glove_line, glove_order, march }
-import ./journal { Event, Journal, Release }
+import ./helpers { acme_invoice, boxes, glove_delivery, glove_line, glove_order, march, release_of }
+import ./journal { Journal, Release }
 import ./ledger { Suspicion }
 import ./model
 import ./money { Money }
@@ -135,42 +135,31 @@ test "the model agrees, and a release frees its own invoice and no other" (seed:
   }
 }
 
-fn box_invoice(number: Str, day: Int) -> Event {
-  :invoice(acme_invoice(number, day, [glove_line(1, :box, 20)]))
-}
-
-fn release(edit journal: Journal, id: Int) {
-  apply(
-    edit journal,
-    :enter(:release(Release.of(Books.of(journal).ledger, id) else panic("it's held"))),
-  )
-}
-
 // A-3 has been released for its likeness to A-1, and A-2 is like neither.
 fn with_third_released() -> Journal {
   var journal = Journal.empty()
   for (number, day) in [("A-1", 1), ("A-2", 30), ("A-3", 1)] {
-    apply(edit journal, :enter(box_invoice(number, day)))
+    apply(edit journal, :enter(boxes(number, day, 1)))
   }
 
-  release(edit journal, 3)
+  apply(edit journal, :enter(:release(release_of(journal, 3))))
   journal
 }
 
 test "an answer that was given on the earlier invoice's page stands for the later one too" {
   var journal = with_third_released()
-  apply(edit journal, :correct(2, box_invoice("A-2", 1)))
-  release(edit journal, 2)
+  apply(edit journal, :correct(2, boxes("A-2", 1, 1)))
+  apply(edit journal, :enter(:release(release_of(journal, 2))))
   apply(edit journal, :remove(1))
   expect suspicion_of(Books.of(journal), 3) is none
 }
 
 test "a stronger likeness holds a released invoice, and only its own release ends that" {
   var journal = with_third_released()
-  apply(edit journal, :correct(2, box_invoice("A-3", 1)))
-  release(edit journal, 2)
+  apply(edit journal, :correct(2, boxes("A-3", 1, 1)))
+  apply(edit journal, :enter(:release(release_of(journal, 2))))
   expect suspicion_of(Books.of(journal), 3) == Suspicion { twin: 2, likeness: :same_number }
-  release(edit journal, 3)
+  apply(edit journal, :enter(:release(release_of(journal, 3))))
   expect suspicion_of(Books.of(journal), 3) is none
 }
 
