@@ -4,7 +4,10 @@ import ./books { Books }
 import ./changes { Change, apply, foresee }
 import ./clerk { State, Step, apply_without_yes, steps_from }
 import ./documents { Invoice }
-import ./helpers { acme_invoice, boxes, glove_delivery, glove_line, glove_order, march, release_of }
+import ./helpers {
+  acme_invoice, boxes, due_and_held, glove_delivery, glove_line, glove_order, march, part_delivered,
+  release_in_each_form, release_of,
+}
 import ./journal { Journal, Release }
 import ./ledger { Suspicion }
 import ./model
@@ -167,4 +170,25 @@ test "a release that a backup has ahead of its invoice releases nothing" {
   var journal = with_third_released()
   journal.events = Map.of([4, 2, 3], id => (id, journal.events[id]))
   expect Books.of(journal).standings[3].verdict.reasons() == [:no_order]
+}
+
+test "a released invoice is held again if it's corrected to its twin's number" {
+  var journal = part_delivered()
+  apply(edit journal, :enter(boxes("A-2", 4, 7)))
+  release_in_each_form(edit journal, 3, Suspicion { twin: 2, likeness: :close_date })
+  expect Books.of(journal).standings[3].verdict.suspicion is none
+  apply(edit journal, :correct(3, boxes("A-1", 4, 7)))
+  expect Books.of(journal).standings[3].verdict.suspicion is not none
+}
+
+test "a released invoice stays released when a correction sends it to the back" {
+  var journal = part_delivered()
+  apply(edit journal, :correct(2, boxes("A-1", 3, 1)))
+  apply(edit journal, :enter(boxes("A-1", 4, 1)))
+  release_in_each_form(edit journal, 3, Suspicion { twin: 2, likeness: :same_number })
+  apply(edit journal, :enter(boxes("A-2", 20, 3)))
+  apply(edit journal, :pay([2, 3, 5], march(21)))
+  apply(edit journal, :correct(3, boxes("A-1", 4, 2)))
+  expect Books.of(journal).standings[3].verdict.reasons() == [:undelivered]
+  expect due_and_held(journal) == (0, 20)
 }
