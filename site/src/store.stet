@@ -6,10 +6,9 @@ import time { Date }
 import extra/undo { History }
 import ./rules/books { Books }
 import ./rules/changes { Change, apply }
-import ./rules/documents { Delivery }
 import ./rules/draft { Draft }
 import ./rules/journal { Journal, Payment }
-import ./rules/refusal { Counted }
+import ./rules/question { Yeses }
 import ./rules/runs { Run }
 import ./rules/trial { posting }
 import ./sample
@@ -65,9 +64,9 @@ pub fn unreadable_text() -> Text? {
 pub fn run_for(invoices: [Int]) -> Run { Run(@books, invoices, @journal.next_id, @opened_on) }
 
 // Fails with a Refusal if the books won't take the change.
-pub fn commit(change: Change, deed: Str, dismissed: [Delivery] = [], further_to: [Counted] = []) {
+pub fn commit(change: Change, deed: Str, yeses: Yeses = Yeses {}) {
   before = snapshot()
-  @saved.change(it => apply(edit it, change, dismissed: dismissed, further_to: further_to))
+  @saved.change(it => apply(edit it, change, yeses: yeses))
   record(before, deed)
 }
 

@@ -1,5 +1,4 @@
 // Enters or corrects a credit note, and shows the figures that it would leave.
-import widgets/toasts
 import ../rules/books { Standing }
 import ../rules/changes { Change, foresee, lowered_other }
 import ../rules/credit_form { CreditForm, CreditRow }
@@ -7,13 +6,14 @@ import ../rules/delivery_form { Clearance, clearances }
 import ../rules/documents { BoxSize, CreditNote, Invoice, Line }
 import ../rules/ledger { box_size_of }
 import ../rules/money { dollars }
-import ../rules/refusal { Counted, Refusal, Slip, refuse_if_changed }
+import ../rules/refusal { Refusal }
 import ../rules/wording { rate_text }
 import ../store
 import ./date_field { DateField }
-import ./delivery_dialog { Clearances, are_further_pieces }
+import ./delivery_dialog { Clearances }
 import ./figures { ReasonBadge, StandingTotals }
 import ./form_dialog { FormDialog, KeyedForm }
+import ./saving { Filled }
 
 // `others` are the other invoices that would have more or less payable.
 type Preview = blank | refused(message: Text) | figures(standing: Standing, others: List<Clearance>)
@@ -21,63 +21,27 @@ type Preview = blank | refused(message: Text) | figures(standing: Standing, othe
 // `invoice` is the invoice `id` as it was when this opened. `corrects` is the id of a credit note
 // that has been entered already.
 pub view CreditDialog(id: Int, invoice: Invoice, corrects: Int?, on.close) {
-  var opened = saved(corrects)
-  var entry =
-    @opened.map(note => CreditForm.of(note, invoice)) else CreditForm.blank(invoice, store.today())
+  live is_stale = store.journal.invoice(id) != invoice
+  live saver = saving.saver(corrects, is_stale: @is_stale, on.close: await on.close())
+  var entry = match @saver.opened {
+    some(:credit(note)) => CreditForm.of(note, invoice)
+    else => CreditForm.blank(invoice, store.today())
+  }
+
   var untouched = @entry
-  var problem = ""
-  live foreseen = preview(@entry, id, invoice, corrects)
-
-  fn commit(change: Change, deed: Str, news: Str, further_to: [Counted] = []) {
-    refuse_if_changed(@opened, saved(corrects))
-    refuse_if_changed(invoice, store.journal.invoice(id))
-    store.commit(change, deed, further_to: further_to)
-    toasts.show(news, kind: :success)
+  live foreseen: Preview = if @is_stale {
+    :refused(Refusal.changed_elsewhere.message())
+  } else {
+    preview(@entry, id, corrects)
   }
 
-  // Another tab may change the books while the question is open, so a yes starts the checks again.
-  fn save() {
-    @problem = ""
-    var further_to = List<Counted>()
-    loop {
-      _ = {
-        note = @entry.note(id)
-        commit(
-          change_for(note, corrects),
-          "entering {note.number}",
-          "Entered {note.number}.",
-          further_to: further_to,
-        )
-      } catch e {
-        match e {
-          Refusal(:counted_already(counts)) => {
-            if not await are_further_pieces(counts) { return }
-            further_to = counts
-            continue
-          }
-          Refusal(refusal) => @problem = refusal.message()
-          Slip(slip) => @problem = slip.message
-        }
-
-        return
-      }
-
-      return await on.close()
-    }
-  }
-
-  fn remove(note: Int) {
-    number = copy @untouched.number
-    commit(:remove(note), "removing {number}", "Removed {number}.") catch refusal {
-      @problem = refusal.message()
-      return
-    }
-
-    on.close()
+  fn read_form() -> Filled {
+    note = @entry.note(id)
+    Filled { paper: :credit(note), number: note.number }
   }
 
   <FormDialog label="Credit note" has_changes={@entry != @untouched} on.close={on.close()}>
-    <KeyedForm on.save={await save()} on.input={@problem = ""}>
+    <KeyedForm on.save={await @saver.save(() => read_form())} on.input={@saver.clear_problem()}>
       <h2>
         if corrects is none { "Enter a credit note" } else { "Correct a credit note" }
         " on {invoice.number}"
@@ -107,14 +71,18 @@ pub view CreditDialog(id: Int, invoice: Invoice, corrects: Int?, on.close) {
           />
         }
       </div>
-      if @problem.is_empty() {
-        <Foreseen preview={@foreseen}/>
+      if @saver.problem is some(problem) {
+        <p class="alert danger" role="alert">{problem}</p>
       } else {
-        <p class="alert danger" role="alert">{@problem}</p>
+        <Foreseen preview={@foreseen}/>
       }
       <footer>
         if corrects is some(note) {
-          <button type="button" class="ghost remove" on.click={remove(note)}>
+          <button
+            type="button"
+            class="ghost remove"
+            on.click={@saver.remove(note, @untouched.number)}
+          >
             "Remove credit note"
           </button>
         }
@@ -125,20 +93,13 @@ pub view CreditDialog(id: Int, invoice: Invoice, corrects: Int?, on.close) {
   </FormDialog>
 }
 
-fn saved(id: Int?) -> CreditNote? { store.journal.credit_note(try id) }
-
-fn change_for(note: CreditNote, corrects: Int?) -> Change {
-  if corrects is some(id) { :correct(id, :credit(note)) } else { :enter(:credit(note)) }
-}
-
 // This needs only the rows, so the figures show before the printed total has been keyed.
-fn preview(entry: CreditForm, id: Int, invoice: Invoice, corrects: Int?) -> Preview {
-  if store.journal.invoice(id) != invoice { return :refused(Refusal.changed_elsewhere.message()) }
+fn preview(entry: CreditForm, id: Int, corrects: Int?) -> Preview {
   lines = entry.lines() catch _ { return :blank }
   if lines.is_empty() { return :blank }
   date = entry.date else store.opened_on
   note = CreditNote { invoice: id, number: entry.number.trim(), date, lines }
-  after = foresee(store.journal, change_for(note, corrects)) catch refusal {
+  after = foresee(store.journal, Change.saving(:credit(note), corrects)) catch refusal {
     return :refused(refusal.message())
   }
 

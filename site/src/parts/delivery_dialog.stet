@@ -1,24 +1,23 @@
 // Enters or corrects a delivery note, and shows which holds it will clear.
-import widgets/dialog
-import widgets/toasts
 import ../rules/changes { Change, foresee }
 import ../rules/delivery_form { Clearance, DeliveryForm, Tally, blank_tallies, clearances }
 import ../rules/documents { Delivery, Item, Order }
+import ../rules/journal { Event }
 import ../rules/money { dollars }
-import ../rules/refusal { Counted, Refusal, Slip, refuse_if_changed }
+import ../rules/refusal { Slip }
 import ../rules/stock { Stock }
 import ../rules/wording { pieces_text }
 import ../store
 import ./date_field { DateField }
 import ./form_dialog { FormDialog, KeyedForm }
+import ./saving { Filled }
 
 // `corrects` is the id of a delivery that has been entered already.
 pub view DeliveryDialog(first_order: Str = "", corrects: Int? = none, on.close) {
-  var opened = saved(corrects)
-  var number: Text = @opened?.order else first_order
-  var entry = first_entry(@number, corrects)
+  live saver = saving.saver(corrects, on.close: await on.close())
+  var number: Text = if @saver.opened is some(:delivery(it)) { it.order } else { first_order }
+  var entry = first_entry(@number, @saver.opened)
   var untouched = @entry
-  var problem = ""
   live account = store.books.ledger.accounts.get(@number)
   live cleared = if @account is some(found) { preview(@entry, found.order, corrects) } else { none }
 
@@ -27,65 +26,18 @@ pub view DeliveryDialog(first_order: Str = "", corrects: Int? = none, on.close) 
     @entry.tallies = first_entry(order, none).tallies
   }
 
-  // Another tab may change the books while the question is open, so a yes starts the checks again.
-  fn save() {
-    @problem = ""
-    var dismissed = List<Delivery>(), further_to = List<Counted>()
-    loop {
-      enter(dismissed, further_to) catch e {
-        match e {
-          Refusal(:same_digits(notes)) => {
-            if not await is_different_delivery(@entry.note.trim(), notes) { return }
-            dismissed = notes
-            continue
-          }
-          Refusal(:counted_already(counts)) => {
-            if not await are_further_pieces(counts) { return }
-            further_to = counts
-            continue
-          }
-          Refusal(refusal) => @problem = refusal.message()
-          Slip(slip) => @problem = slip.message
-        }
-
-        return
-      }
-
-      return await on.close()
-    }
-  }
-
-  fn enter(dismissed: [Delivery], further_to: [Counted]) {
-    refuse_if_changed(@opened, saved(corrects))
+  fn read_form() -> Filled {
+    // This comes first, since what another tab changed may be why the form can't be read.
+    @saver.refuse_if_stale()
     order = @account?.order else fail Slip { message: "Choose the order." }
     delivery = @entry.delivery(order)
     amount = (@cleared else []).sum(it => it.amount)
-    store.commit(
-      change_for(delivery, corrects),
-      "entering {delivery.note}",
-      dismissed: dismissed,
-      further_to: further_to,
-    )
     news = if amount > 0 { " It clears {dollars(amount)} of holds." } else { "" }
-    toasts.show("Entered {delivery.note}.{news}", kind: :success)
-  }
-
-  fn remove(id: Int) {
-    note = saved(id)?.note else ""
-    _ = {
-      refuse_if_changed(@opened, saved(id))
-      store.commit(:remove(id), "removing {note}")
-    } catch refusal {
-      @problem = refusal.message()
-      return
-    }
-
-    toasts.show("Removed {note}.", kind: :success)
-    on.close()
+    Filled { paper: :delivery(delivery), number: delivery.note, news }
   }
 
   <FormDialog label="Delivery" has_changes={@entry != @untouched} on.close={on.close()}>
-    <KeyedForm on.save={await save()} on.input={@problem = ""}>
+    <KeyedForm on.save={await @saver.save(() => read_form())} on.input={@saver.clear_problem()}>
       <h2>
         if corrects is none { "Enter a delivery" } else { "Correct a delivery" }
       </h2>
@@ -119,14 +71,14 @@ pub view DeliveryDialog(first_order: Str = "", corrects: Int? = none, on.close) 
           }
         </div>
       }
-      if @problem.is_empty() {
-        if @cleared is some(cleared) { <Clearances cleared={cleared}/> }
-      } else {
-        <p class="alert danger" role="alert">{@problem}</p>
+      if @saver.problem is some(problem) {
+        <p class="alert danger" role="alert">{problem}</p>
+      } else if @cleared is some(cleared) {
+        <Clearances cleared={cleared}/>
       }
       <footer>
         if corrects is some(id) {
-          <button type="button" class="ghost remove" on.click={remove(id)}>
+          <button type="button" class="ghost remove" on.click={@saver.remove(id, @untouched.note)}>
             "Remove delivery"
           </button>
         }
@@ -137,38 +89,12 @@ pub view DeliveryDialog(first_order: Str = "", corrects: Int? = none, on.close) 
   </FormDialog>
 }
 
-fn saved(id: Int?) -> Delivery? { store.journal.delivery(try id) }
-
-// A destructive question starts on its no, so a second Enter isn't a yes.
-fn is_different_delivery(note: Text, alike: List<Delivery>) -> Bool {
-  await dialog.confirm(
-    "Is {note} a different delivery?",
-    "{Refusal.same_digits(alike).message()} If it’s the same paper, its pieces would count twice.",
-    accept: "Save it",
-    decline: "Don’t save",
-    is_destructive: true,
-  )
-}
-
-pub fn are_further_pieces(counts: List<Counted>) -> Bool {
-  await dialog.confirm(
-    "Are these further pieces?",
-    "{Refusal.counted_already(counts).message()} If these are the same pieces, they would count twice.",
-    accept: "Save it",
-    decline: "Don’t save",
-    is_destructive: true,
-  )
-}
-
-fn first_entry(number: Str, corrects: Int?) -> DeliveryForm {
+fn first_entry(number: Str, opened: Event?) -> DeliveryForm {
   blank = DeliveryForm { note: "", date: store.today(), tallies: [] }
   order = store.books.ledger.accounts.get(number)?.order else return blank
-  delivery = saved(corrects) else return DeliveryForm { ..blank, tallies: blank_tallies(order) }
+  some(:delivery(delivery)) = opened
+    else return DeliveryForm { ..blank, tallies: blank_tallies(order) }
   DeliveryForm.of(delivery, order)
-}
-
-fn change_for(delivery: Delivery, corrects: Int?) -> Change {
-  if corrects is some(id) { :correct(id, :delivery(delivery)) } else { :enter(:delivery(delivery)) }
 }
 
 // This needs only the quantities. It's none while there are none, or while they'd be refused.
@@ -182,7 +108,10 @@ fn preview(entry: DeliveryForm, order: Order, corrects: Int?) -> List<Clearance>
     receipts,
   }
 
-  after = foresee(store.journal, change_for(delivery, corrects)) catch _ { return none }
+  after = foresee(store.journal, Change.saving(:delivery(delivery), corrects)) catch _ {
+    return none
+  }
+
   clearances(store.books, after)
 }
 

@@ -6,10 +6,11 @@ import ../rules/changes { Change }
 import ../rules/documents { Order }
 import ../rules/keying { find_order }
 import ../rules/order_form { ItemForm, OrderForm }
-import ../rules/refusal { Refusal, Slip, refuse_if_changed }
+import ../rules/refusal { refuse_if_changed }
 import ../rules/wording { explain_recounts }
 import ../store
 import ./form_dialog { FormDialog }
+import ./saving { problem_in }
 import ./supplier_field { SupplierField }
 
 // With `is_new`, `number` is only a suggestion.
@@ -17,28 +18,25 @@ pub view OrderDialog(number: Str, is_new: Bool, on.close) {
   var opened = saved(number)
   var entry = @opened.map(order => OrderForm.of(order)) else OrderForm { number }
   var untouched = @entry
-  var problem = ""
+  var problem: Text? = none
 
   fn save() {
-    _ = {
-      order = @entry.order(store.journal.orders.filter(other => is_new or other.number != number))
-      if not await may_resize_boxes(order) { return }
-      if not is_new { refuse_if_changed(@opened, saved(number)) }
-      change: Change = if is_new { :add_order(order) } else { :amend_order(order) }
-      store.commit(change, "saving {order.number}")
-      toasts.show("Saved {order.number}.", kind: :success)
-      on.close()
-    } catch e {
-      @problem = match e {
-        Slip(slip) => slip.message
-        Refusal(refusal) => refusal.message()
-      }
-    }
+    if await problem_in(() => enter()) is some(problem) { @problem = problem }
+  }
+
+  fn enter() {
+    order = @entry.order(store.journal.orders.filter(other => is_new or other.number != number))
+    if not await may_resize_boxes(order) { return }
+    if not is_new { refuse_if_changed(@opened, saved(number)) }
+    change: Change = if is_new { :add_order(order) } else { :amend_order(order) }
+    store.commit(change, "saving {order.number}")
+    toasts.show("Saved {order.number}.", kind: :success)
+    on.close()
   }
 
   // There's always an empty row to go on to.
   fn typed() {
-    @problem = ""
+    @problem = none
     if @entry.items.last()?.is_blank() != true { @entry.items.push(ItemForm {}) }
   }
 
@@ -79,7 +77,7 @@ pub view OrderDialog(number: Str, is_new: Bool, on.close) {
         </div>
         for at, _ in @entry.items key at { <ItemFields row={at + 1} item={edit @entry.items[at]}/> }
       </div>
-      if not @problem.is_empty() { <p class="alert danger" role="alert">{@problem}</p> }
+      if @problem is some(problem) { <p class="alert danger" role="alert">{problem}</p> }
       <footer>
         <button type="button" class="ghost" on.click={on.close()}>"Cancel"</button>
         <button class="primary">"Save order"</button>

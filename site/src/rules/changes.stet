@@ -6,7 +6,8 @@ import ./counted { rejects_of_ticked, ticks_of_rejected }
 import ./documents { Delivery, Order, is_same_name, name_key }
 import ./duplicates { have_same_digits }
 import ./journal { Event, Journal, paid_on, sent_to }
-import ./refusal { Counted, Refusal }
+import ./question { Question, Yeses }
+import ./refusal { Refusal }
 import ./runs { Run, deducts_rightly }
 
 pub type Change =
@@ -19,19 +20,17 @@ pub type Change =
   | pay(invoices: List<Int>, date: Date)
   | cancel_run(run: Int)
 
-// `dismissed` has the delivery notes that the clerk has been shown, and has said that this one
-// isn't. `further_to` has the pieces that count already, and that they've said this paper's aren't.
-pub fn apply(
-  edit journal: Journal,
-  change: Change,
-  dismissed: [Delivery] = [],
-  further_to: [Counted] = [],
-) {
+// Enters a paper, or puts it in the place of the one that it `corrects`.
+pub fn Change.saving(paper: Event, corrects: Int?) -> Change {
+  if corrects is some(id) { :correct(id, paper) } else { :enter(paper) }
+}
+
+pub fn apply(edit journal: Journal, change: Change, yeses: Yeses = Yeses {}) {
   claim if fails { identical(journal, old journal) }
   claim if succeeds { Books.of(journal) succeeds }
   claim if succeeds { treats_payments_rightly(change, old journal, journal) }
   claim if succeeds { changes_only_its_paper(change, old journal, journal) }
-  claim if succeeds { enters_no_note_unasked(old journal, journal, dismissed) }
+  claim if succeeds { enters_no_note_unasked(old journal, journal, yeses.notes) }
   claim if succeeds and Books.of(old journal) succeeds { keeps_paid_numbers(old journal, journal) }
   claim journal.first_held_by_parts() == old journal.first_held_by_parts()
   claim if succeeds and change is :correct(id, _) {
@@ -63,10 +62,8 @@ pub fn apply(
   }
 
   // These come last, so that the clerk isn't asked about a note that would be refused anyway.
-  alike = notes_to_ask_about(journal, change)
-  if not alike.all(note => dismissed.has(note)) { fail Refusal.same_digits(alike) }
-  counts = counts_to_ask_about(journal, change, books)
-  if not counts.all(it => further_to.has(it)) { fail Refusal.counted_already(counts) }
+  refuse_without_yes(yeses, question_of_digits(journal, change))
+  refuse_without_yes(yeses, question_of_counts(journal, change, books))
 
   journal = changed
 }
@@ -133,27 +130,33 @@ fn may_add_excess(journal: Journal, change: Change, invoice: Int) -> Bool {
   }
 }
 
-// The other notes on its order that have the digits of a new or renumbered note.
-fn notes_to_ask_about(journal: Journal, change: Change) -> List<Delivery> {
+fn refuse_without_yes(yeses: Yeses, question: Question?) {
+  if question is some(it) and not yeses.cover(it) { fail Refusal.unanswered(it) }
+}
+
+// A new or renumbered note is asked about if others on its order have its digits.
+fn question_of_digits(journal: Journal, change: Change) -> Question? {
   match change {
-    :enter(:delivery(delivery)) => journal.notes_like(journal.next_id, delivery)
-    :correct(id, :delivery(delivery)) => {
+    :enter(:delivery(it)) => :same_digits(it.note, journal.notes_like(journal.next_id, it))
+    :correct(id, :delivery(it)) => {
       was = journal.delivery(id)
-      is_same_number = was?.note == delivery.note and was?.order == delivery.order
-      if is_same_number { [] } else { journal.notes_like(id, delivery) }
+      is_same_number = was?.note == it.note and was?.order == it.order
+      if is_same_number { none } else { :same_digits(it.note, journal.notes_like(id, it)) }
     }
-    else => []
+    else => none
   }
 }
 
-// The pieces that a change may be counting as rejected for a second time.
-fn counts_to_ask_about(journal: Journal, change: Change, after: Books) -> List<Counted> {
-  match change {
+// A change is asked about if it may be counting pieces as bad for a second time.
+fn question_of_counts(journal: Journal, change: Change, after: Books) -> Question? {
+  counts = match change {
     :enter(:credit(note)) => rejects_of_ticked(after.ledger, note, none)
     :correct(id, :credit(note)) => rejects_of_ticked(after.ledger, note, journal.credit_note(id))
     :correct(id, :delivery(it)) => ticks_of_rejected(after.ledger, it, journal.delivery(id))
-    else => []
+    else => return none
   }
+
+  :counted_already(counts)
 }
 
 // Suspicions are worked out afresh, so a correction can leave a copy with nothing to be like. It's

@@ -7,8 +7,9 @@ import ./documents {
   CreditLine, CreditNote, Delivery, Invoice, Item, Line, Order, Portion, Receipt, Tolerance, Unit,
 }
 import ./helpers { in_older_form, march }
-import ./journal { Event, Journal, Release }
+import ./journal { Journal, Release }
 import ./money { Hundredths, Money, TenThousandths }
+import ./question { Yeses }
 import ./refusal { Refusal }
 
 const codes: List<Text> = ["A", "B", "C", "D", "E", "F"]
@@ -53,8 +54,8 @@ pub fn apply_without_yes(edit journal: Journal, change: Change) { apply(edit jou
 // Makes a change, with a yes if it's asked whether these are further pieces.
 pub fn insist(edit journal: Journal, change: Change) {
   apply(edit journal, change) catch refusal {
-    :counted_already(counts) = refusal else fail refusal
-    apply(edit journal, change, further_to: counts)
+    :unanswered(:counted_already(counts)) = refusal else fail refusal
+    apply(edit journal, change, yeses: Yeses { counts })
   }
 }
 

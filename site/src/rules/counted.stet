@@ -3,7 +3,7 @@
 // in it already, and `was` is what that corrects.
 import ./documents { BoxSize, CreditLine, CreditNote, Delivery }
 import ./ledger { Ledger, placement }
-import ./refusal { Counted }
+import ./question { Counted }
 
 // The rejects of each item for which a line has gained a tick, or more ticked pieces.
 pub fn rejects_of_ticked(ledger: Ledger, note: CreditNote, was: CreditNote?) -> List<Counted> {

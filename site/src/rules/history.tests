@@ -6,9 +6,10 @@ import ./clerk { State, apply_without_yes, history, insist }
 import ./documents { Invoice }
 import ./helpers { march }
 import ./journal { Journal }
-import ./model { LineOutcome, Outcome }
+import ./question { Question, Yeses }
 import ./refusal { Refusal }
 import ./verdict { LineVerdict, Reason }
+import ./model { LineOutcome, Outcome }
 
 fn notes_drawn(books: Books, verdict: LineVerdict) -> List<Text> {
   charge = verdict.charge else return []
@@ -36,34 +37,38 @@ fn outcome_of(books: Books, standing: Standing) -> Outcome {
   Outcome { id: verdict.id, suspicion: verdict.suspicion, paid: standing.paid.units, lines }
 }
 
+fn expect_asked(edit journal: Journal, change: Change, yeses: Yeses, question: Question) {
+  expect apply(edit journal, change, yeses: yeses) fails Refusal.unanswered(question)
+}
+
 // Makes a change, and expects just the questions, the refusal or the journal that the model gives.
 fn apply_as_modeled(edit journal: Journal, change: Change) {
   expected = model.after(journal, change)
   if expected is none {
     apply(edit journal, change) catch refusal {
-      expect refusal is not :same_digits(_) | :counted_already(_)
+      expect refusal is not :unanswered(_)
       fail refusal
     }
 
     panic("the model refuses this change")
   }
 
-  alike = model.asked_about(journal, change)
-  if not alike.is_empty() {
-    expect apply(edit journal, change, dismissed: alike[1..]) fails Refusal.same_digits(alike)
+  (notes, counts) = (model.asked_about(journal, change), model.counted_already(journal, change))
+  if not notes.is_empty() {
+    (:enter(:delivery(it)) | :correct(_, :delivery(it))) = change else panic("it's a delivery")
+    expect_asked(edit journal, change, Yeses { notes: notes[1..] }, :same_digits(it.note, notes))
   }
 
-  counts = model.counted_already(journal, change)
   if not counts.is_empty() {
-    expect apply(
+    expect_asked(
       edit journal,
       change,
-      dismissed: alike,
-      further_to: counts[1..],
-    ) fails Refusal.counted_already(counts)
+      Yeses { notes, counts: counts[1..] },
+      :counted_already(counts),
+    )
   }
 
-  expect apply(edit journal, change, dismissed: alike, further_to: counts) succeeds
+  expect apply(edit journal, change, yeses: Yeses { notes, counts }) succeeds
   expect journal == expected and journal.events.keys() == expected?.events.keys()
 }
 
@@ -164,7 +169,8 @@ test "those histories reach every kind of change, refusal and hold" {
   for seed in 0..80 {
     for step in history(seed, insist) {
       if step.refusal is some(refusal) {
-        seen.add("{refusal}".cut('(').0)
+        name = if refusal is :unanswered(question) { "{question}" } else { "{refusal}" }
+        seen.add(name.cut('(').0)
         continue
       }
 

@@ -7,7 +7,7 @@ import ./duplicates { Likeness }
 import ./journal { Event, Journal, Payment, Release }
 import ./ledger { Suspicion }
 import ./money { Money }
-import ./refusal { Counted }
+import ./question { Counted }
 import ./verdict { Reason }
 
 // `notes` has a delivery note for each piece that's payable. Amounts are in cents.

@@ -1,25 +1,15 @@
 // Why a form can't be read, or the books won't take a change.
-import ./documents { Delivery }
 import ./money { Money, dollars }
+import ./question { Question }
 
 // Something that's wrong with a form, in words for the clerk.
 pub data Slip { message: Text }
-
-// Pieces that count as rejected already, by their order's delivery notes or else by its ticks.
-pub data Counted { order: Text, item: Text, pieces: Int, is_ticked: Bool = false }
-
-fn Counted.sentence(self) -> Text {
-  verb = if @pieces == 1 { "is" } else { "are" }
-  how = if @is_ticked { "ticked as gone back" } else { "rejected" }
-  "{@pieces.with_noun("piece", "pieces")} of {@item} {verb} already {how} on {@order}."
-}
 
 pub type Refusal =
   | repeated_order(order: Text)
   | repeated_item(item: Text)
   | repeated_note(note: Text, order: Text)
-  | same_digits(notes: List<Delivery>)
-  | counted_already(counts: List<Counted>)
+  | unanswered(Question)
   | delivered_without_order(note: Text, order: Text)
   | delivered_without_item(note: Text, item: Text)
   | overpaid(invoice: Text, paid: Money, payable: Money)
@@ -44,9 +34,7 @@ pub fn Refusal.message(self) -> Text {
     :repeated_order(order) => "There’s already an order {order}."
     :repeated_item(item) => "{item} is on the order twice."
     :repeated_note(note, order) => "Delivery note {note} has already been entered for {order}."
-    :same_digits(notes) =>
-      notes.map(it => "Delivery note {it.note} ({it.date}) has the same digits.").join(" ")
-    :counted_already(counts) => counts.map(it => it.sentence()).join(" ")
+    :unanswered(question) => question.facts()
     :delivered_without_order(note, order) => "Delivery note {note} needs the order {order}."
     :delivered_without_item(note, item) => "Delivery note {note} needs {item} to be on the order."
     :overpaid(invoice, paid, payable) => "{dollars(paid)} has been paid on {invoice}, and this would leave only {dollars(payable)} payable."

@@ -19,10 +19,7 @@ pub fn corrected_id(journal: Journal, draft: Draft) -> Int? {
 }
 
 pub fn posting(journal: Journal, draft: Draft, today: Date) -> Change {
-  match corrected_id(journal, draft) {
-    some(id) => :correct(id, :invoice(draft.invoice(today)))
-    none => :enter(:invoice(draft.invoice(today)))
-  }
+  Change.saving(:invoice(draft.invoice(today)), corrected_id(journal, draft))
 }
 
 pub fn try_out(journal: Journal, books: Books, draft: Draft, today: Date) -> Trial {
