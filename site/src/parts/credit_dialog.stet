@@ -1,16 +1,16 @@
 // Enters or corrects a credit note, and shows the figures that it would leave.
 import ../rules/books { Standing }
 import ../rules/changes { Change, foresee, lowered_other }
+import ../rules/clearance { Clearance, clearances }
 import ../rules/credit_form { CreditForm, CreditRow }
-import ../rules/delivery_form { Clearance, clearances }
 import ../rules/documents { BoxSize, CreditNote, Invoice, Line }
 import ../rules/ledger { box_size_of }
 import ../rules/money { dollars }
 import ../rules/refusal { Refusal }
 import ../rules/wording { rate_text }
 import ../store
+import ./clearance_list { Clearances }
 import ./date_field { DateField }
-import ./delivery_dialog { Clearances }
 import ./figures { ReasonBadge, StandingTotals }
 import ./form_dialog { FormDialog, KeyedForm }
 import ./saving { Filled }

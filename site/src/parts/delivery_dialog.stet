@@ -1,6 +1,7 @@
 // Enters or corrects a delivery note, and shows which holds it will clear.
 import ../rules/changes { Change, foresee }
-import ../rules/delivery_form { Clearance, DeliveryForm, Tally, blank_tallies, clearances }
+import ../rules/clearance { Clearance, clearances }
+import ../rules/delivery_form { DeliveryForm, Tally, blank_tallies }
 import ../rules/documents { Delivery, Item, Order }
 import ../rules/journal { Event }
 import ../rules/money { dollars }
@@ -8,6 +9,7 @@ import ../rules/refusal { Slip }
 import ../rules/stock { Stock }
 import ../rules/wording { pieces_text }
 import ../store
+import ./clearance_list { Clearances }
 import ./date_field { DateField }
 import ./form_dialog { FormDialog, KeyedForm }
 import ./saving { Filled }
@@ -155,18 +157,5 @@ view TallyRow(item: Item, stock: Stock, edit tally: Tally) {
       aria-label="{item.code} rejected"
       value={edit @tally.rejected}
     />
-  </div>
-}
-
-pub view Clearances(cleared: [Clearance]) {
-  <div class="alert" class.success={cleared.any(it => it.amount > 0)} role="status">
-    <ul class="clearances">
-      if cleared.is_empty() { <li>"This changes no hold on a posted invoice."</li> }
-      for it in cleared {
-        verb = if it.amount > 0 { "Clears" } else { "Holds another" }
-        rest = if it.still_held == 0 { "nothing" } else { dollars(it.still_held) }
-        <li>"{verb} {dollars(it.amount.abs())} on {it.number}, which leaves {rest} held."</li>
-      }
-    </ul>
   </div>
 }

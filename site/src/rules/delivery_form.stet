@@ -1,8 +1,7 @@
-// A delivery note as it's being typed, and the holds that it would clear.
+// A delivery note as it's being typed.
 import time { Date }
-import ./books { Books }
 import ./documents { Delivery, Item, Order, Pieces, Receipt, Unit, name_key }
-import ./money { Money, read_count }
+import ./money { read_count }
 import ./refusal { Slip }
 
 // `received` is in `unit`. `rejected` is always in pieces, since often only part of a box is bad.
@@ -67,19 +66,4 @@ fn read_tally(tally: Tally, item: Item) -> Receipt {
 fn read_pieces(typed: Str, size: Int) -> Pieces? {
   if typed.is_blank() { return 0 }
   Pieces.of(try (try read_count(typed)).checked_mul(size))
-}
-
-// How much more is payable on an invoice. It's negative if a correction takes pieces away.
-pub data Clearance { key id: Int, number: Text, amount: Money, still_held: Money }
-
-pub fn clearances(before: Books, after: Books) -> List<Clearance> {
-  var found = List<Clearance>()
-  for id, standing in after.standings {
-    verdict = standing.verdict
-    amount = verdict.payable() - (before.standings.get(id) else continue).verdict.payable()
-    if amount == 0 { continue }
-    found.push(Clearance { id, number: verdict.invoice.number, amount, still_held: verdict.held() })
-  }
-
-  found
 }
