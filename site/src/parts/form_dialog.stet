@@ -2,6 +2,7 @@
 // that's keyed as the grid is.
 import browser
 import widgets/dialog { AlertDialog }
+import ./keys { is_field_step, is_save_key }
 
 pub view FormDialog(
   label: Str,
@@ -39,19 +40,15 @@ pub view FormDialog(
 // saves.
 pub view KeyedForm(on.save, on.input, children: view()) {
   fn press(key: KeyEvent) {
-    if key.ctrl or key.meta {
+    if is_save_key(key) {
       key.prevent_default()
       await on.save()
-    } else {
+    } else if is_field_step(key) {
       step(key)
     }
   }
 
-  <form
-    on.submit={await on.save()}
-    on.input={on.input()}
-    on.keydown={if event.key == "Enter" { await press(event) }}
-  >
+  <form on.submit={await on.save()} on.input={on.input()} on.keydown={await press(event)}>
     children()
   </form>
 }

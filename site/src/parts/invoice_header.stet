@@ -2,7 +2,8 @@
 import ../rules/draft { Draft }
 import ../store
 import ./date_field { DateField }
-import ./supplier_field { SupplierField, is_enter }
+import ./keys { is_field_step }
+import ./supplier_field { SupplierField }
 
 pub view InvoiceHeader(on.done) {
   live draft = store.draft
@@ -31,10 +32,10 @@ pub view InvoiceHeader(on.done) {
         autocomplete="off"
         value={@draft.number}
         on.input={store.type_in_header(Draft { ..store.draft, number: value })}
-        on.keydown={if is_enter(event) { Window.focus("date") }}
+        on.keydown={if is_field_step(event) { Window.focus("date") }}
       />
     </label>
-    <label on.keydown={if is_enter(event) { Window.focus("total") }}>
+    <label on.keydown={if is_field_step(event) { Window.focus("total") }}>
       "Invoice date"
       <DateField
         id="date"
@@ -52,7 +53,7 @@ pub view InvoiceHeader(on.done) {
         placeholder="0.00"
         value={@draft.total}
         on.input={store.type_in_header(Draft { ..store.draft, total: value })}
-        on.keydown={if is_enter(event) { on.done() }}
+        on.keydown={if is_field_step(event) { on.done() }}
       />
     </label>
   </div>

@@ -7,6 +7,7 @@ import ../rules/draft { Field, KeyedLine }
 import ../rules/keying { key_cell, paste_rows, remove_row }
 import ../rules/verdict { Verdict }
 import ../store
+import ./keys { is_cell_step, is_post_key, is_remove_key }
 import ./line_rows { LineRow, line_columns }
 
 const fewest_rows = 5
@@ -66,7 +67,7 @@ pub helper sheet(verdict: Verdict, on.finish, on.back_out, on.post) {
 
   // Returns whether the key was one of the sheet's own.
   pub fn press(key: KeyEvent) -> Bool {
-    if is_step(key) {
+    if is_cell_step(key) {
       step(key.shift)
     } else if is_post_key(key) {
       if keep_edit() { on.post() }
@@ -102,19 +103,6 @@ pub helper sheet(verdict: Verdict, on.finish, on.back_out, on.post) {
     if place < 0 { return on.back_out() }
     go_to(place / width, Field.all[place % width])
   }
-}
-
-// These keys also save a form, and may still be held down when that has closed.
-pub fn is_post_key(key: KeyEvent) -> Bool {
-  key.key == "Enter" and (key.ctrl or key.meta) and not key.repeat
-}
-
-fn is_remove_key(key: KeyEvent) -> Bool {
-  key.key is "Delete" | "Backspace" and (key.ctrl or key.meta)
-}
-
-fn is_step(key: KeyEvent) -> Bool {
-  key.key is "Enter" | "Tab" and not (key.ctrl or key.meta or key.alt)
 }
 
 // There's always an empty row to go on to. The verdict has only the lines that are complete.

@@ -3,6 +3,7 @@ import text_search
 import widgets/combobox { Combobox }
 import ../rules/documents { is_same_name }
 import ../store
+import ./keys { is_field_step }
 
 // Offers the suppliers that have orders, and takes any other name too.
 pub view SupplierField(id: HtmlName, name: Str, autofocus: Bool = false, on.input: Text, on.done) {
@@ -11,7 +12,7 @@ pub view SupplierField(id: HtmlName, name: Str, autofocus: Bool = false, on.inpu
   live options = @found.sorted_by(other => not is_same_name(other, name))
 
   fn press(key: KeyEvent) {
-    if not is_enter(key) { return }
+    if not is_field_step(key) { return }
     key.prevent_default()
     on.done()
   }
@@ -34,5 +35,3 @@ pub view SupplierField(id: HtmlName, name: Str, autofocus: Bool = false, on.inpu
     </Combobox>
   </label>
 }
-
-pub fn is_enter(key: KeyEvent) -> Bool { key.key == "Enter" and not key.ctrl and not key.meta }

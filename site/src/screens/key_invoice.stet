@@ -7,8 +7,9 @@ import ../layout { Layout }
 import ../parts/figures { Totals }
 import ../parts/holds { DuplicateAlert }
 import ../parts/invoice_header { InvoiceHeader }
+import ../parts/keys { is_post_key }
 import ../parts/line_grid { LineGrid }
-import ../parts/line_sheet { is_post_key }
+import ../parts/line_sheet
 import ../parts/sample_bar { SampleBar }
 import ../parts/workings { Workings }
 import ../rules/draft { Problem }
