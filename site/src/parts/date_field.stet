@@ -1,6 +1,6 @@
 // A field for a date, which gives none unless it has a real date that's just as it was keyed.
 import time { Date }
-import ../rules/keying { spells }
+import ../rules/keyed_date { is_keyed_as }
 
 pub view DateField(edit date: Date?, id: HtmlName? = none, on.input) {
   // What has been typed since the clerk last moved into the field, or about in it.
@@ -16,7 +16,7 @@ pub view DateField(edit date: Date?, id: HtmlName? = none, on.input) {
 
   // A browser makes a 13th month the 12th, and reads 1/15 as 11/5.
   fn take_input() {
-    if @date is some(date) and not spells(@typed, date) { @date = none }
+    if @date is some(date) and not is_keyed_as(date, @typed) { @date = none }
     on.input()
   }
 

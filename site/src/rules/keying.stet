@@ -1,6 +1,5 @@
 // Turns the few keys that a clerk presses into a whole cell, and fills in what follows from it.
 import text_search
-import time { Date }
 import ./documents { Item, Order, Unit, is_same_name, name_key }
 import ./draft { Draft, Field, KeyedLine, read_quantity }
 import ./money { price_text, read_price }
@@ -147,20 +146,4 @@ fn read_unit(typed: Str) -> Unit? {
     "p" | "pc" | "pcs" | "piece" | "pieces" | "e" | "ea" | "each" => :piece
     else => none
   }
-}
-
-// Whether this text is some of the date's parts, each one whole, in any order and with any marks
-// between them.
-pub fn spells(typed: Str, date: Date) -> Bool { has_only(typed, [date.month, date.day, date.year]) }
-
-fn has_only(typed: [u8], parts: [Int]) -> Bool {
-  rest = typed[typed.find_where(c => c.is_digit()) else return true..]
-  for at, part in parts {
-    for digits in ["{part}", part.zero_pad(2)] {
-      after = rest.strip_prefix(digits) else continue
-      if has_only(after, parts[..at] + parts[at + 1..]) { return true }
-    }
-  }
-
-  false
 }

@@ -1,4 +1,4 @@
-import ./helpers { glove_order, march }
+import ./helpers { glove_order }
 
 fn orders() -> List<Order> {
   gloves = glove_order().items[0]
@@ -112,13 +112,3 @@ test "no piece of a code or a description finds a pasted item, and all of one do
 }
 
 expect found_by_pasting(" PÄLLET\u{a0}\u{2013}Strap. ") == "STR-16"
-
-test "a date is spelled by its whole parts, in the order of any language" {
-  for typed in ["", "3", "0305", "352026", "03/05/2026", "5.3.2026", "2026-03-05"] {
-    expect spells(typed, march(5))
-  }
-
-  for typed in ["0", "030526", "0303", "0/3", "13", "003", "030520266"] {
-    expect not spells(typed, march(5))
-  }
-}
