@@ -3,7 +3,7 @@ import time { Date }
 import ./documents {
   CreditAmount, CreditLine, CreditNote, Invoice, Pieces, Portion, Unit, name_key,
 }
-import ./money { dollars, read_count, read_money }
+import ./money { amount_text, dollars, read_count, read_money }
 import ./refusal { Slip }
 
 // `quantity` is in `unit`, and is left blank if only the price is lowered.
@@ -19,10 +19,10 @@ pub fn CreditForm.blank(invoice: Invoice, today: Date) -> CreditForm {
 pub fn CreditForm.of(note: CreditNote, invoice: Invoice) -> CreditForm {
   var form = CreditForm.blank(invoice, note.date)
   form.number = note.number
-  form.total = dollars(note.total())[1..]
+  form.total = amount_text(note.total())
   for line in note.lines {
     edit row = form.rows[line.position]
-    row.amount = dollars(line.amount)[1..]
+    row.amount = amount_text(line.amount)
     portion = line.portion else continue
     row.quantity = portion.quantity.with_commas()
     row.unit = portion.unit

@@ -2,7 +2,7 @@
 import json { Json }
 import time { Date }
 import ./documents { Invoice, Line, Quantity, Unit, name_key }
-import ./money { Money, dollars, price_text, read_count, read_money, read_price }
+import ./money { Money, amount_text, dollars, price_text, read_count, read_money, read_price }
 
 // The cells that are keyed, from left to right.
 pub table Field | label: Str   | wanted: Str {
@@ -87,7 +87,7 @@ pub fn Draft.of(invoice: Invoice, corrects: Int?) -> Draft {
     supplier: invoice.supplier,
     number: invoice.number,
     date: invoice.date,
-    total: dollars(invoice.total())[1..],
+    total: amount_text(invoice.total()),
     lines: invoice.lines.map(KeyedLine.of),
     corrects,
   }

@@ -9,9 +9,15 @@ pub type Price = TenThousandths where 0 <= it <= 1_000_000
 pub type Percent = Hundredths where 0 <= it <= 100
 
 pub fn dollars(amount: Money) -> Text {
-  cents = amount.units.abs()
   sign = if amount < 0 { "−" } else { "" }
-  "{sign}${(cents / 100).with_commas()}.{(cents % 100).zero_pad(2)}"
+  "{sign}${amount_text(amount.abs())}"
+}
+
+// An amount as it's keyed in a field, which has no dollar sign.
+pub fn amount_text(amount: Money) -> Text {
+  require amount >= 0
+
+  "{(amount.units / 100).with_commas()}.{(amount.units % 100).zero_pad(2)}"
 }
 
 // Shows two places, and the other two only where they're needed.

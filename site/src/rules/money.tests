@@ -1,6 +1,7 @@
 expect dollars(1234.5) == "$1,234.50"
 expect dollars(0) == "$0.00"
 expect dollars(-0.07) == "−$0.07"
+expect amount_text(1234.5) == "1,234.50"
 expect price_text(1200) == "1,200.00"
 expect price_text(0.0475) == "0.0475"
 expect price_text(0.125) == "0.125"

@@ -2,7 +2,7 @@
 import ./documents { BoxSize, Item, Order, Tolerance, Unit, is_same_name, name_key }
 import ./draft { read_quantity }
 import ./money {
-  dollars, percent_text, price_text, read_count, read_money, read_percent, read_price,
+  amount_text, percent_text, price_text, read_count, read_money, read_percent, read_price,
 }
 import ./refusal { Slip }
 
@@ -37,7 +37,7 @@ pub fn OrderForm.of(order: Order) -> OrderForm {
     number: order.number,
     supplier: order.supplier,
     percent: percent_text(order.tolerance.percent).replace("%", ""),
-    cash: dollars(order.tolerance.cash)[1..],
+    cash: amount_text(order.tolerance.cash),
     items: items + [ItemForm {}],
   }
 }
