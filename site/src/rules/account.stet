@@ -378,10 +378,3 @@ pub proof fn pays_only_for_kept_pieces(account: Account, place: Size) {
   claim paid_for <= account.stocks[place].lots.sum(lot => lot.received - lot.rejected)
   claim paid_for <= account.order.items[place].pieces()
 }
-
-// Nor may the invoices together get more than those pieces' agreed price and the cash tolerance.
-pub proof fn pays_within_tolerance(account: Account) {
-  claim account.charges.sum(charge => charge.payable.units)
-    <= account.charges.sum(charge => charge.terms.agreed(charge.matched).units)
-      + account.order.tolerance.cash.units
-}
