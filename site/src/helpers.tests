@@ -154,12 +154,12 @@ pub fn credit(
   amount: Str,
   quantity: Str = "",
   unit: Str = "box",
-  went_back: Bool = false,
+  is_return: Bool = false,
 ) {
   open_invoice(tab, invoice)
   tab.click("Enter a credit note")
   type_credit(tab, number, amount, quantity: quantity, unit: unit)
-  if went_back { tab.click("Went back 1") }
+  if is_return { tab.click("Went back 1") }
   tab.click("Save credit note")
 }
 

@@ -18,7 +18,7 @@ test "pieces that went back after payment aren't paid for again, and their repla
   post_glue(tab, "A-1", 5)
   pay_all(tab, "$50.00")
   post_glue(tab, "A-2", 3)
-  credit(tab, "A-1", "CN-1", "20", quantity: "2", went_back: true)
+  credit(tab, "A-1", "CN-1", "20", quantity: "2", is_return: true)
   expect figures(tab)
     == "Invoiced $50.00, Credited $20.00, Paid $50.00, Payable now $0.00, Held $0.00, Owed back $20.00"
   expect figures_of(tab, "A-2") == "Invoiced $30.00, Payable now $0.00, Held $30.00"
@@ -40,7 +40,7 @@ test "unticking a credit note or removing it makes its pieces good again" {
   tab = open_delivered(5)
   post_glue(tab, "A-1", 5)
   post_glue(tab, "A-2", 3)
-  credit(tab, "A-1", "CN-1", "20", quantity: "2", went_back: true)
+  credit(tab, "A-1", "CN-1", "20", quantity: "2", is_return: true)
   expect figures(tab) == "Invoiced $50.00, Credited $20.00, Payable now $30.00, Held $0.00"
   all_held = "Invoiced $30.00, Payable now $0.00, Held $30.00"
   expect figures_of(tab, "A-2") == all_held
@@ -66,7 +66,7 @@ test "unticking a credit note or removing it makes its pieces good again" {
 test "only the credit note that's ticked sends its pieces back" {
   tab = open_delivered(10)
   post_glue(tab, "A-1", 10)
-  credit(tab, "A-1", "CN-1", "4.17", quantity: "5", unit: "piece", went_back: true)
+  credit(tab, "A-1", "CN-1", "4.17", quantity: "5", unit: "piece", is_return: true)
   credit(tab, "A-1", "CN-2", "10", quantity: "1")
   expect figures(tab) == "Invoiced $100.00, Credited $14.17, Payable now $85.83, Held $0.00"
   expect rows(tab, ".credit-notes") == [
@@ -82,7 +82,7 @@ test "pieces from two deliveries stay gone after a reload, and in a backup" {
   tab = open_delivered(4)
   deliver(tab, "DN-2", 6)
   post_glue(tab, "A-1", 10)
-  credit(tab, "A-1", "CN-1", "70", quantity: "7", went_back: true)
+  credit(tab, "A-1", "CN-1", "70", quantity: "7", is_return: true)
   post_glue(tab, "A-2", 7)
   other = restored_elsewhere(tab, "laptop")
   tab.reload()
@@ -97,7 +97,7 @@ test "pieces from two deliveries stay gone after a reload, and in a backup" {
 test "spare pieces make up for those that went back" {
   tab = open_delivered(12)
   post_glue(tab, "A-1", 10)
-  credit(tab, "A-1", "CN-1", "20", quantity: "2", went_back: true)
+  credit(tab, "A-1", "CN-1", "20", quantity: "2", is_return: true)
   post_glue(tab, "A-2", 3)
   expect figures_of(tab, "A-2") == "Invoiced $30.00, Payable now $20.00, Held $10.00"
   expect tab.texts(css(".holds .badge")) == ["More than ordered"]
@@ -106,7 +106,7 @@ test "spare pieces make up for those that went back" {
 test "the order and its holds tell pieces that went back from those rejected on delivery" {
   tab = open_delivered(6, rejected: 5)
   post_glue(tab, "A-1", 10)
-  credit(tab, "A-1", "CN-1", "20", quantity: "2", went_back: true)
+  credit(tab, "A-1", "CN-1", "20", quantity: "2", is_return: true)
   answer(tab, true)
   expect holds(tab) == [
     "GLUE Rejected $24.17 29 pieces rejected or sent back, and not yet replaced.",
@@ -122,7 +122,7 @@ test "the order and its holds tell pieces that went back from those rejected on 
 test "a delivery note keeps its own rejects, and its order counts the returned pieces with them" {
   tab = open_delivered(4, rejected: 6)
   post_glue(tab, "A-1", 3)
-  credit(tab, "A-1", "CN-1", "10", quantity: "1", went_back: true)
+  credit(tab, "A-1", "CN-1", "10", quantity: "1", is_return: true)
   answer(tab, true)
   tab.click("Deliveries")
   expect rows(tab, "main") == ["DN-1 | 2027-03-01 | PO-7 | Acme | GLUE | 48 | 6"]

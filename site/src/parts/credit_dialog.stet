@@ -146,8 +146,8 @@ view RowFields(number: Int, line: Line, box_size: BoxSize?, edit row: CreditRow)
     <input
       type="checkbox"
       aria-label="Went back {number}"
-      disabled={box_size is none and not @row.went_back}
-      checked={edit @row.went_back}
+      disabled={box_size is none and not @row.is_return}
+      checked={edit @row.is_return}
     />
   </div>
 }

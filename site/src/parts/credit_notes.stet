@@ -29,7 +29,7 @@ fn describe(line: CreditLine, invoice: Invoice) -> Text {
     none => "off the price"
   }
 
-  fate = if line.went_back() { " that went back" } else { "" }
+  fate = if line.is_return() { " that went back" } else { "" }
   "Line {line.position + 1}, {invoice.lines[line.position].item}: {dollars(line.amount)} {what}{fate}"
 }
 

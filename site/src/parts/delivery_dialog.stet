@@ -132,7 +132,7 @@ view OrderSelect(number: Str, is_fixed: Bool, on.choose: Text) {
 }
 
 view TallyRow(item: Item, stock: Stock, edit tally: Tally) {
-  live to_come = max(0, stock.ordered - stock.accepted())
+  live to_come = max(0, stock.ordered - stock.good_in_lots())
 
   <div>
     <span>

@@ -202,7 +202,7 @@ test "a yes doesn't save over what another tab changed while the question was op
 test "more rejects on a delivery are asked about if its order has ticked pieces" {
   tab = open_delivered(10)
   post_glue(tab, "A-1", 10)
-  credit(tab, "A-1", "CN-1", "20", quantity: "2", went_back: true)
+  credit(tab, "A-1", "CN-1", "20", quantity: "2", is_return: true)
   ticked = "Invoiced $100.00, Credited $20.00, Payable now $80.00, Held $0.00"
   expect figures(tab) == ticked
 
@@ -230,7 +230,7 @@ test "a correction that raises both questions needs both yeses, and a no forgets
   tab = open_delivered(5)
   deliver(tab, "DN-2", 5)
   post_glue(tab, "A-1", 10)
-  credit(tab, "A-1", "CN-1", "20", quantity: "2", went_back: true)
+  credit(tab, "A-1", "CN-1", "20", quantity: "2", is_return: true)
   before = tab.stored(:unsent, "journal")
   open_delivery(tab, "DN-2")
   tab.type("Delivery note", "S-1")

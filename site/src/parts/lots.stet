@@ -38,8 +38,8 @@ view Uses(ledger: Ledger, lot: Lot, viewer: Int?) {
   if lot.unbilled() > 0 {
     <span class="unbilled">"{lot.unbilled().with_commas()} unbilled"</span>
   }
-  if lot.rejected > lot.returned {
-    <span class="rejected">"{(lot.rejected - lot.returned).with_commas()} rejected"</span>
+  if lot.rejected > 0 {
+    <span class="rejected">"{lot.rejected.with_commas()} rejected"</span>
   }
   if lot.returned > 0 {
     <span class="rejected">"{lot.returned.with_commas()} went back"</span>
@@ -54,6 +54,6 @@ pub view UsageBar(lots: [Lot], viewer: Int?, whole: Int) {
     <span class="others" style.width="{share(@usage.others, whole)}%"></span>
     <span class="own" style.width="{share(@usage.own, whole)}%"></span>
     <span class="unbilled" style.width="{share(@usage.unbilled, whole)}%"></span>
-    <span class="rejected" style.width="{share(@usage.rejected, whole)}%"></span>
+    <span class="rejected" style.width="{share(@usage.rejected_or_returned, whole)}%"></span>
   </span>
 }

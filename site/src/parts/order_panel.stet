@@ -10,13 +10,13 @@ import ../rules/wording { rate_text }
 import ./figures { Count, every_row }
 import ./lots { Lots, UsageBar }
 
-// Every count is in pieces.
+// Every count is in pieces. The "Rejected" column has the returned pieces too.
 data ItemRow {
   place: Size,
   code: Text,
   ordered: Int,
   delivered: Int,
-  rejected: Int,
+  rejected_or_returned: Int,
   billed: Int,
   own: Int,
 }
@@ -31,7 +31,7 @@ fn item_row(account: Account, place: Size, viewer: Int?) -> ItemRow {
     code: account.order.items[place].code,
     ordered: stock.ordered,
     delivered: stock.received(),
-    rejected: stock.rejected(),
+    rejected_or_returned: stock.rejected() + stock.returned(),
     billed: account.billed(place) - own,
     own,
   }
@@ -42,7 +42,7 @@ fn item_columns(has_viewer: Bool) -> List<Column> {
     column("code", "In pieces", sortable: false),
     column("ordered", "Ordered", sortable: false),
     column("delivered", "Delivered", sortable: false),
-    column("rejected", "Rejected", sortable: false),
+    column("rejected_or_returned", "Rejected", sortable: false),
     column("billed", "Already billed", sortable: false),
     column("own", "This invoice", sortable: false),
     column("usage", "Deliveries", cell_class: "wide-only", has_data: false),
@@ -87,7 +87,7 @@ pub view Items(account: Account, viewer: Int? = none, current: Str = "") {
         }
         "ordered" => <Count pieces={row.ordered}/>
         "delivered" => <Count pieces={row.delivered}/>
-        "rejected" => <Count pieces={row.rejected}/>
+        "rejected_or_returned" => <Count pieces={row.rejected_or_returned}/>
         "billed" => <Count pieces={row.billed}/>
         "own" => <Count pieces={row.own}/>
         else => <UsageBar

@@ -4,7 +4,7 @@ import ./charge { Charge, Terms }
 import ./credit { Credit }
 import ./documents { CreditLine, Line, Order, Pieces }
 import ./money { Money }
-import ./stock { Source, Stock, accepted_in, drawn_from, notes_of }
+import ./stock { Source, Stock, good_in, drawn_from, notes_of }
 
 // `stocks` has one entry for each of the order's items. `charges` is in the order of posting, which
 // is also the order in which they get pieces and tolerance.
@@ -115,9 +115,7 @@ pub fn Account.bill(
 
   // A new line takes nothing from those before it, and brings no pieces with it.
   claim are_later(@charges, old @charges)
-  claim every at, stock in @stocks {
-    accepted_in(stock.lots) == accepted_in((old @stocks)[at].lots)
-  }
+  claim every at, stock in @stocks { good_in(stock.lots) == good_in((old @stocks)[at].lots) }
 
   claim @has_deliveries_of(old self)
 
@@ -131,7 +129,7 @@ pub fn Account.bill(
 
 // `credits` are from all the invoice's credit notes. Every line gives up what it no longer needs
 // before any of that is shared out, or else a later invoice could get ahead of one of this
-// invoice's lines. `returned` has the pieces that go back with the latest note, by their items'
+// invoice's lines. `returned` has the pieces that the latest note returns, by their items'
 // places.
 pub fn Account.credit(edit self, invoice: Int, credits: [CreditLine], returned: [Size] = []) {
   require returned.size <= @stocks.size
@@ -143,7 +141,7 @@ pub fn Account.credit(edit self, invoice: Int, credits: [CreditLine], returned: 
   claim if returned.all(count => count == 0) { spares_others(@charges, old @charges, invoice) }
 
   var places = take_credits(edit @charges, edit @stocks, invoice, credits)
-  send_back_items(edit @charges, edit @stocks, edit places, returned)
+  return_items(edit @charges, edit @stocks, edit places, returned)
   share_items(edit @charges, edit @stocks, places)
   share_tolerance(edit @charges, @order.tolerance.cash)
 }
@@ -233,8 +231,8 @@ fn take_credits(
   places
 }
 
-// Adds the places of the items that go back to `places`.
-fn send_back_items(
+// Adds the places of the items that are returned to `places`.
+fn return_items(
   edit charges: List<Charge>,
   edit stocks: List<Stock>,
   edit places: Set<Size>,
@@ -255,7 +253,7 @@ fn send_back_items(
     invariant if returned.all(it => it == 0) { identical(charges, old charges) }
 
     if count == 0 { continue }
-    send_back(edit charges, edit stocks[place], place, count)
+    return_pieces(edit charges, edit stocks[place], place, count)
     places.add(place)
   }
 }
@@ -269,7 +267,7 @@ spec fn have_same_terms(charges: [Charge], before: [Charge]) -> Bool {
 }
 
 // If too few of the item's pieces are unbilled, the lines that are last in turn give theirs up.
-fn send_back(edit charges: List<Charge>, edit stock: Stock, place: Size, count: Size) {
+fn return_pieces(edit charges: List<Charge>, edit stock: Stock, place: Size, count: Size) {
   claim have_same_terms(charges, old charges)
     and overcharge_of(charges) <= overcharge_of(old charges)
   claim every i, charge in charges { charge.place == place or identical(charge, (old charges)[i]) }
@@ -283,7 +281,7 @@ fn send_back(edit charges: List<Charge>, edit stock: Stock, place: Size, count: 
     and stock.good() == old stock.good() - count
     and notes_of(stock.lots) == notes_of(old stock.lots)
 
-  var short = count - (stock.accepted() - stock.drawn())
+  var short = count - (stock.good_in_lots() - stock.drawn())
   for at in reverse 0..charges.size {
     if short <= 0 { break }
     edit charge = charges[at]
@@ -294,7 +292,7 @@ fn send_back(edit charges: List<Charge>, edit stock: Stock, place: Size, count: 
     short -= pieces
   }
 
-  stock.send_back(count)
+  stock.return_pieces(count)
 }
 
 fn share_items(edit charges: List<Charge>, edit stocks: List<Stock>, places: Set<Size>) {
@@ -339,7 +337,7 @@ fn share_pieces(edit charges: List<Charge>, edit stock: Stock, place: Size) {
 
   claim overcharge_of(charges) <= overcharge_of(old charges)
   claim stock.ordered == old stock.ordered
-    and accepted_in(stock.lots) == accepted_in(old stock.lots)
+    and good_in(stock.lots) == good_in(old stock.lots)
     and stock.unplaced == old stock.unplaced
     and notes_of(stock.lots) == notes_of(old stock.lots)
 
@@ -369,12 +367,13 @@ fn share_tolerance(edit charges: List<Charge>, cash: Money) {
   }
 }
 
-// The harm that must never happen: paying for more pieces than were ordered, or than were kept.
-pub proof fn pays_only_for_kept_pieces(account: Account, place: Size) {
+// The harm that must never happen: paying for more pieces than were ordered, or than are good.
+pub proof fn pays_only_for_good_pieces(account: Account, place: Size) {
   require place < account.stocks.size
 
   spec paid_for =
     account.charges.sum(charge => if charge.place == place { charge.matched } else { 0 })
-  claim paid_for <= account.stocks[place].lots.sum(lot => lot.received - lot.rejected)
+  claim paid_for
+    <= account.stocks[place].lots.sum(lot => lot.received - lot.rejected - lot.returned)
   claim paid_for <= account.order.items[place].pieces()
 }

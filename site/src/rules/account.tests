@@ -91,7 +91,7 @@ test "pieces that go back aren't given to a waiting line" {
   account.receive(0, "DN-1", day, 100, 0)
   for quantity in [100, 20] { account.bill_pieces(0, quantity, 1) }
   account.credit(0, for_bolts(30, 30), returned: [25, 0])
-  expect account.payables() == [70, 5] and account.stocks[0].rejected() == 25
+  expect account.payables() == [70, 5] and account.stocks[0].returned() == 25
 }
 
 test "a line that's last in turn gives up its pieces, and the tolerance that they had" {

@@ -43,7 +43,7 @@ pub type Books { pub readonly ledger: Ledger, pub readonly standings: Map<Int, S
       and @ledger.invoices[id].suspicion == standing.verdict.suspicion
   }
 
-// Every piece that went back has come out of a delivery.
+// Every returned piece has come out of a delivery.
 spec fn has_placed_returns(ledger: Ledger) -> Bool {
   every _, account in ledger.accounts {
     every stock in account.stocks { stock.unplaced == 0 }
@@ -55,7 +55,7 @@ pub spec fn Books.agree_with(self, journal: Journal) -> Bool {
   has_orders(@ledger, journal.orders)
     and (every order: Text, item: Text {
       @ledger.good_pieces(order, item)
-        == journal.good_pieces(order, item)
+        == journal.accepted_pieces(order, item)
           - journal.returned_pieces(order, @ledger.item(order, item))
     })
     and (every id: Int { @standings.get(id)?.verdict.invoice == journal.invoice(id) })
@@ -121,7 +121,7 @@ fn replay(journal: Journal) -> Ledger {
   claim if succeeds {
     every order: Text, item: Text {
       result.good_pieces(order, item)
-        == journal.good_pieces(order, item)
+        == journal.accepted_pieces(order, item)
           - journal.returned_pieces(order, result.item(order, item))
     }
   }
@@ -153,10 +153,10 @@ fn replay(journal: Journal) -> Ledger {
     invariant every number: Text { ledger.order(number) == opened.order(number) }
     invariant every order: Text, item: Text {
       ledger.good_pieces(order, item)
-          + _rest.entry_list().sum(entry => entry.value.good_pieces(order, item))
+          + _rest.entry_list().sum(entry => entry.value.accepted_pieces(order, item))
           - _rest.entry_list()
             .sum(entry => entry.value.returned_pieces(journal, order, opened.item(order, item)))
-        == journal.good_pieces(order, item)
+        == journal.accepted_pieces(order, item)
           - journal.returned_pieces(order, opened.item(order, item))
     }
 
@@ -194,7 +194,7 @@ fn play(edit ledger: Ledger, id: Int, event: Event, rulings: Rulings) {
     every order: Text, item: Text {
       ledger.good_pieces(order, item)
         == old ledger.good_pieces(order, item)
-          + event.good_pieces(order, item)
+          + event.accepted_pieces(order, item)
           - if event is :credit(note) {
             pieces_returned(
               note,
@@ -249,8 +249,10 @@ fn check_returns(ledger: Ledger) {
   for number, account in ledger.accounts {
     for place, stock in account.stocks {
       if stock.unplaced == 0 { continue }
-      (item, kept) = (account.order.items[place], stock.returned())
-      fail Refusal.too_many_returned(item.code, number, kept + stock.unplaced, kept)
+
+      // Every piece that was accepted has been returned, and these are still wanted.
+      (item, accepted) = (account.order.items[place], stock.returned())
+      fail Refusal.too_many_returned(item.code, number, accepted + stock.unplaced, accepted)
     }
   }
 }

@@ -2,7 +2,7 @@
 // still stand, so no correction can take away the pieces that a payment was for.
 import time { Date }
 import ./books { Books }
-import ./counted { rejects_of_ticked, ticks_of_rejected }
+import ./counted { rejects_of_returned, returns_of_rejected }
 import ./documents { Delivery, Order, is_same_name, name_key }
 import ./duplicates { have_same_digits }
 import ./journal { Event, Journal, paid_on, sent_to }
@@ -43,8 +43,8 @@ pub fn apply(edit journal: Journal, change: Change, yeses: Yeses = Yeses {}) {
     adds_no_excess(before, after, change, old journal)
   }
 
-  // `Ledger.credit` takes nothing from another invoice for a note with no tick.
-  claim if succeeds and change is :enter(:credit(note)) and note.has_tick() {
+  // `Ledger.credit` takes nothing from another invoice for a note with no return.
+  claim if succeeds and change is :enter(:credit(note)) and note.has_return() {
     if Books.of(old journal) returns before and Books.of(journal) returns after {
       lowers_no_other(before, after, note.invoice)
     }
@@ -52,7 +52,7 @@ pub fn apply(edit journal: Journal, change: Change, yeses: Yeses = Yeses {}) {
 
   (changed, books) = outcome(journal, change)
   if change is :enter(:credit(note))
-      and note.has_tick()
+      and note.has_return()
       and lowered_other(Books.of(journal), books, note.invoice) is some(refusal) {
     fail refusal
   }
@@ -90,7 +90,7 @@ fn outcome(journal: Journal, change: Change) -> (Journal, Books) {
   var changed = proposed(journal, change)
   books = books_after(journal, change, changed) catch refusal {
     :correct(id, _) = change else fail refusal
-    send_to_back(edit changed.events, id)
+    give_last_turn(edit changed.events, id)
     books_after(journal, change, changed)
   }
 
@@ -150,9 +150,9 @@ fn question_of_digits(journal: Journal, change: Change) -> Question? {
 // A change is asked about if it may be counting pieces as bad for a second time.
 fn question_of_counts(journal: Journal, change: Change, after: Books) -> Question? {
   counts = match change {
-    :enter(:credit(note)) => rejects_of_ticked(after.ledger, note, none)
-    :correct(id, :credit(note)) => rejects_of_ticked(after.ledger, note, journal.credit_note(id))
-    :correct(id, :delivery(it)) => ticks_of_rejected(after.ledger, it, journal.delivery(id))
+    :enter(:credit(note)) => rejects_of_returned(after.ledger, note, none)
+    :correct(id, :credit(note)) => rejects_of_returned(after.ledger, note, journal.credit_note(id))
+    :correct(id, :delivery(it)) => returns_of_rejected(after.ledger, it, journal.delivery(id))
     else => return none
   }
 
@@ -174,7 +174,8 @@ pub fn freed_duplicate(before: Books, after: Books, corrected: Int) -> Refusal? 
   none
 }
 
-// If a ticked line is still waiting for its pieces, they may only be had from another invoice.
+// If a line with a return is still waiting for its pieces, they may only be had from another
+// invoice.
 pub fn lowered_other(before: Books, after: Books, credited: Int) -> Refusal? {
   claim (result is none) == lowers_no_other(before, after, credited)
 
@@ -344,7 +345,7 @@ fn correct(edit journal: Journal, id: Int, event: Event) {
 }
 
 // An invoice's releases go with it, since one that came before the invoice would release nothing.
-fn send_to_back(edit events: Map<Int, Event>, id: Int) {
+fn give_last_turn(edit events: Map<Int, Event>, id: Int) {
   claim every other: Int { events.get(other) == (old events).get(other) }
 
   moving = events.filter((other, event) => other == id or event.released() == id)

@@ -159,7 +159,7 @@ pub fn Charge.take_credit(edit self, credit: Credit) -> Pieces {
   freed
 }
 
-// Gives up pieces that went back, and keeps the cash tolerance that the rest still need.
+// Gives up returned pieces, and keeps the cash tolerance that the rest still need.
 pub fn Charge.give_up(edit self, pieces: Pieces) {
   require pieces <= @matched
   claim @source == old @source and @place == old @place and @terms == old @terms

@@ -1,4 +1,4 @@
-// What an invoice's credit notes take off each of its lines, and the pieces that they send back.
+// What an invoice's credit notes take off each of its lines, and the pieces that they return.
 import ./documents { BoxSize, CreditLine, CreditNote, Invoice, Item }
 import ./money { Money }
 
@@ -31,13 +31,13 @@ pub spec fn pieces_credited(credits: [CreditLine], position: Int, box_size: Int)
   })
 }
 
-// The pieces of one order's item that went back with a credit note on this invoice.
+// The pieces of one order's item that a credit note on this invoice returns.
 pub fn count_returned(note: CreditNote, invoice: Invoice, order: Str, item: Item) -> Size {
   claim result == pieces_returned(note, invoice, order, item)
 
   var count: Size = 0
   for line in note.lines {
-    if not line.went_back() { continue }
+    if not line.is_return() { continue }
     billed = invoice.lines[line.position]
     if billed.order == order and billed.item == item.code { count += line.pieces(item.box_size) }
   }
@@ -48,7 +48,7 @@ pub fn count_returned(note: CreditNote, invoice: Invoice, order: Str, item: Item
 pub spec fn pieces_returned(note: CreditNote, invoice: Invoice?, order: Str, item: Item?) -> Int {
   opaque
 
-  claim if item is none or not note.has_tick() { result == 0 }
+  claim if item is none or not note.has_return() { result == 0 }
   claim if invoice is some(it) and not it.lines.any(line => line.order == order) { result == 0 }
 
   note.lines.sum(line => match (line.portion, invoice?.lines.get(line.position), item) {

@@ -98,8 +98,8 @@ test "books with a credit note that no form could have made are refused" {
 }
 
 // It's for boxes of the invoice's first line, at their full price.
-fn sent_back(invoice: Int, quantity: Quantity, went_back: Bool = true) -> Event {
-  portion = Portion { quantity, unit: :box, went_back }
+fn box_credit(invoice: Int, quantity: Quantity, is_return: Bool = true) -> Event {
+  portion = Portion { quantity, unit: :box, went_back: is_return }
   :credit(credit_note("CN-1", invoice, Money.units(quantity * 2000), portion: portion))
 }
 
@@ -109,13 +109,13 @@ fn payables(journal: Journal) -> List<Money> {
 
 test "no change leaves more pieces gone back than came and weren't rejected" {
   var journal = part_delivered()
-  expect apply(edit journal, :enter(sent_back(2, 6))) fails Refusal.too_many_returned(
+  expect apply(edit journal, :enter(box_credit(2, 6))) fails Refusal.too_many_returned(
     "G",
     "PO-1",
     60,
     50,
   )
-  apply(edit journal, :enter(sent_back(2, 5)))
+  apply(edit journal, :enter(box_credit(2, 5)))
   rejected_too = Event.delivery(glove_delivery("DN-1", 2, 50, rejected: 1))
   expect apply(edit journal, :correct(1, rejected_too)) fails Refusal.too_many_returned(
     _,
@@ -130,7 +130,7 @@ test "no change leaves more pieces gone back than came and weren't rejected" {
 
 test "a delivery that's entered after a credit note can stand in for the one before it" {
   var journal = part_delivered()
-  apply(edit journal, :enter(sent_back(2, 2)))
+  apply(edit journal, :enter(box_credit(2, 2)))
   apply(edit journal, :enter(:delivery(glove_delivery("DN-2", 2, 50))))
   apply(edit journal, :remove(1))
   expect due_and_held(journal) == (60, 40)
@@ -140,10 +140,10 @@ test "a ticked line has to be on its supplier's order, and stay there" {
   var journal = Journal.empty()
   apply(edit journal, :enter(boxes("A-1", 3, 7)))
   off_order = Refusal.returned_without_order("CN-1", "G", "PO-1")
-  expect apply(edit journal, :enter(sent_back(1, 2))) fails off_order
+  expect apply(edit journal, :enter(box_credit(1, 2))) fails off_order
   apply(edit journal, :add_order(glove_order()))
   apply(edit journal, :enter(:delivery(glove_delivery("DN-1", 2, 50))))
-  apply(edit journal, :enter(sent_back(1, 2)))
+  apply(edit journal, :enter(box_credit(1, 2)))
   expect apply(edit journal, :amend_order(Order {
     ..glove_order(),
     supplier: "Apex",
@@ -153,25 +153,25 @@ test "a ticked line has to be on its supplier's order, and stay there" {
 test "a new credit note can't send back another invoice's pieces, though a correction can" {
   var journal = part_delivered()
   apply(edit journal, :enter(boxes("A-2", 20, 3)))
-  expect apply(edit journal, :enter(sent_back(3, 2))) fails Refusal.lowers_other("A-1")
-  apply(edit journal, :enter(sent_back(3, 2, went_back: false)))
-  apply(edit journal, :correct(4, sent_back(3, 2)))
+  expect apply(edit journal, :enter(box_credit(3, 2))) fails Refusal.lowers_other("A-1")
+  apply(edit journal, :enter(box_credit(3, 2, is_return: false)))
+  apply(edit journal, :correct(4, box_credit(3, 2)))
   expect payables(journal) == [60, 0]
 }
 
 test "no tick takes the pieces that another invoice was paid for" {
   var journal = part_paid()
   apply(edit journal, :enter(boxes("A-2", 20, 3)))
-  expect apply(edit journal, :enter(sent_back(4, 2))) fails Refusal.overpaid("A-1", 100, 60)
-  apply(edit journal, :enter(sent_back(4, 2, went_back: false)))
-  expect apply(edit journal, :correct(5, sent_back(4, 2))) fails Refusal.overpaid("A-1", 100, 60)
+  expect apply(edit journal, :enter(box_credit(4, 2))) fails Refusal.overpaid("A-1", 100, 60)
+  apply(edit journal, :enter(box_credit(4, 2, is_return: false)))
+  expect apply(edit journal, :correct(5, box_credit(4, 2))) fails Refusal.overpaid("A-1", 100, 60)
 }
 
 test "corrected papers keep their turns ahead of a credit note that sent pieces back" {
   var journal = part_delivered()
   apply(edit journal, :correct(2, boxes("A-1", 3, 2)))
   apply(edit journal, :enter(boxes("A-2", 20, 3)))
-  apply(edit journal, :enter(sent_back(3, 2)))
+  apply(edit journal, :enter(box_credit(3, 2)))
   expect payables(journal) == [40, 20]
   apply(edit journal, :correct(2, boxes("A-1", 3, 5)))
   expect payables(journal) == [60, 0]
@@ -181,16 +181,16 @@ test "corrected papers keep their turns ahead of a credit note that sent pieces 
 
 test "a probable duplicate's pieces go back once, whether or not it's released" {
   var journal = with_copy()
-  apply(edit journal, :enter(sent_back(3, 2)))
-  expect Books.of(journal).ledger.accounts["PO-1"].stocks[0].rejected() == 20
+  apply(edit journal, :enter(box_credit(3, 2)))
+  expect Books.of(journal).ledger.accounts["PO-1"].stocks[0].returned() == 20
   release_in_each_form(edit journal, 3, Suspicion { twin: 2, likeness: :similar_number })
-  expect Books.of(journal).ledger.accounts["PO-1"].stocks[0].rejected() == 20
+  expect Books.of(journal).ledger.accounts["PO-1"].stocks[0].returned() == 20
   expect payables(journal) == [60, 20]
 }
 
 test "a corrected tick is asked about just when it's for more pieces, in whichever unit" {
   var journal = part_delivered()
-  apply(edit journal, :enter(sent_back(2, 2)))
+  apply(edit journal, :enter(box_credit(2, 2)))
   apply(edit journal, :enter(:delivery(glove_delivery("DN-2", 5, 10, rejected: 1))))
   pieces: Pieces = each(19, 20, 21)
   portion = Portion { quantity: pieces, unit: :piece, went_back: true }

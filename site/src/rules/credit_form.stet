@@ -7,7 +7,7 @@ import ./money { amount_text, dollars, read_count, read_money }
 import ./refusal { Slip }
 
 // `quantity` is in `unit`, and is left blank if only the price is lowered.
-pub data CreditRow { quantity: Text = "", unit: Unit, amount: Text = "", went_back: Bool = false }
+pub data CreditRow { quantity: Text = "", unit: Unit, amount: Text = "", is_return: Bool = false }
 
 // `total` is the one printed on the paper. `rows` has one for each of the invoice's lines.
 pub data CreditForm { number: Text = "", date: Date?, total: Text = "", rows: List<CreditRow> }
@@ -26,7 +26,7 @@ pub fn CreditForm.of(note: CreditNote, invoice: Invoice) -> CreditForm {
     portion = line.portion else continue
     row.quantity = portion.quantity.with_commas()
     row.unit = portion.unit
-    row.went_back = portion.went_back
+    row.is_return = portion.went_back
   }
 
   form
@@ -36,7 +36,7 @@ pub fn CreditForm.of(note: CreditNote, invoice: Invoice) -> CreditForm {
 pub fn CreditForm.lines(self) -> List<CreditLine> {
   var lines = List<CreditLine>()
   for position, row in @rows {
-    if row.quantity.is_blank() and row.amount.is_blank() and not row.went_back { continue }
+    if row.quantity.is_blank() and row.amount.is_blank() and not row.is_return { continue }
     lines.push(read_row(row, position))
   }
 
@@ -67,7 +67,7 @@ pub fn CreditForm.note(self, invoice: Int) -> CreditNote {
 }
 
 fn read_row(row: CreditRow, position: Size) -> CreditLine {
-  if row.went_back and row.quantity.is_blank() {
+  if row.is_return and row.quantity.is_blank() {
     fail Slip { message: "Line {position + 1} is ticked, so it needs the quantity that went back." }
   }
 
@@ -86,6 +86,6 @@ fn read_portion(row: CreditRow) -> Portion? {
   if quantity == 0 {
     none
   } else {
-    Portion { quantity, unit: row.unit, went_back: row.went_back }
+    Portion { quantity, unit: row.unit, went_back: row.is_return }
   }
 }

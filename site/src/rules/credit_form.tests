@@ -46,7 +46,7 @@ test "a credit note needs a number, a date, a line and its printed total" {
 
 test "a tick needs a quantity, even on a row that's otherwise blank" {
   var form = typed(each("", " "), each("", "20"))
-  form.rows[1].went_back = true
+  form.rows[1].is_return = true
   expect form.note(4) fails Slip {
     message: "Line 2 is ticked, so it needs the quantity that went back.",
   }

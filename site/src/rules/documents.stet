@@ -42,7 +42,8 @@ pub data Invoice is Json { supplier: Text, number: Text, date: Date, lines: List
 // No line bills more than the largest quantity at the highest price.
 pub type CreditAmount = Money where 0 < it <= 1_000_000_000_000
 
-// Pieces that went back count as rejected on their order.
+// `went_back` is the form's tick. It makes the line a return, whose pieces are no longer good. The
+// code calls these pieces returned, and only this field has the page's words, since it's saved.
 pub data Portion is Json { quantity: Pieces, unit: Unit, went_back: Bool = false }
   where quantity > 0
 
@@ -67,12 +68,13 @@ pub fn Order.amount(self) -> Money { @items.sum(item => item.amount()) }
 
 pub fn Order.place_of(self, code: Str) -> Size? { @items.find_where(item => item.code == code) }
 
-// The pieces of one order's item that this note says came and weren't rejected.
-pub spec fn Delivery.good_pieces(self, order: Str, item: Str) -> Int {
-  if @order == order { good_pieces_in(@receipts, item) } else { 0 }
+// The pieces of one order's item that this note says came and weren't rejected. They're good unless
+// a credit note has returned them.
+pub spec fn Delivery.accepted_pieces(self, order: Str, item: Str) -> Int {
+  if @order == order { accepted_pieces_in(@receipts, item) } else { 0 }
 }
 
-pub spec fn good_pieces_in(receipts: [Receipt], item: Str) -> Int {
+pub spec fn accepted_pieces_in(receipts: [Receipt], item: Str) -> Int {
   receipts.sum(receipt => if receipt.item == item {
     receipt.received - receipt.rejected
   } else {
@@ -107,9 +109,9 @@ pub fn CreditLine.pieces(self, box_size: BoxSize) -> Int {
   if portion.unit == :box { portion.quantity * box_size } else { portion.quantity }
 }
 
-pub fn CreditLine.went_back(self) -> Bool { @portion?.went_back else false }
+pub fn CreditLine.is_return(self) -> Bool { @portion?.went_back else false }
 
-pub fn CreditNote.has_tick(self) -> Bool { @lines.any(line => line.went_back()) }
+pub fn CreditNote.has_return(self) -> Bool { @lines.any(line => line.is_return()) }
 
 pub fn CreditNote.total(self) -> Money {
   claim result.units == @lines.sum(line => line.amount.units)

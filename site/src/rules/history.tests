@@ -120,9 +120,8 @@ test "without a yes, no paper adds ticks to an item's rejects, or rejects to its
     for number, account in step.after.books.ledger.accounts {
       for place, now in account.stocks {
         was = step.before.books.ledger.accounts[number].stocks[place]
-        (ticks, rejects) = (now.returned(), now.rejected() - now.returned())
-        if ticks > was.returned() { expect rejects == 0 }
-        if rejects > was.rejected() - was.returned() { expect ticks == 0 }
+        if now.returned() > was.returned() { expect now.rejected() == 0 }
+        if now.rejected() > was.rejected() { expect now.returned() == 0 }
       }
     }
   }
@@ -178,7 +177,7 @@ test "those histories reach every kind of change, refusal and hold" {
       State { journal, books } = step.after
       if journal != before { seen.add(kind_of(change)) }
       for it in model.counted_already(before, change) {
-        seen.add(if it.is_ticked { "asked about ticks" } else { "asked about rejects" })
+        seen.add(if it.is_returned { "asked about ticks" } else { "asked about rejects" })
       }
 
       if change is :correct(_, _) and journal.events.keys() != before.events.keys() {

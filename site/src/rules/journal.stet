@@ -129,15 +129,15 @@ pub fn Journal.notes_like(self, id: Int, delivery: Delivery) -> List<Delivery> {
 }
 
 // What the delivery notes say came of one order's item, less what they say was rejected.
-pub spec fn Journal.good_pieces(self, order: Str, item: Str) -> Int {
-  @events.entry_list().sum(entry => entry.value.good_pieces(order, item))
+pub spec fn Journal.accepted_pieces(self, order: Str, item: Str) -> Int {
+  @events.entry_list().sum(entry => entry.value.accepted_pieces(order, item))
 }
 
-pub spec fn Event.good_pieces(self, order: Str, item: Str) -> Int {
-  if self is :delivery(delivery) { delivery.good_pieces(order, item) } else { 0 }
+pub spec fn Event.accepted_pieces(self, order: Str, item: Str) -> Int {
+  if self is :delivery(delivery) { delivery.accepted_pieces(order, item) } else { 0 }
 }
 
-// What the credit notes say went back of one order's item.
+// What the credit notes say was returned of one order's item.
 pub spec fn Journal.returned_pieces(self, order: Str, item: Item?) -> Int {
   @events.entry_list().sum(entry => entry.value.returned_pieces(self, order, item))
 }

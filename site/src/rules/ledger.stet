@@ -4,7 +4,7 @@ import ./account { Account, are_credited, are_later, spares_others }
 import ./charge { Charge }
 import ./credit { Credit, count_returned, pieces_returned }
 import ./documents {
-  BoxSize, CreditLine, CreditNote, Delivery, Invoice, Item, Line, Order, good_pieces_in,
+  BoxSize, CreditLine, CreditNote, Delivery, Invoice, Item, Line, Order, accepted_pieces_in,
   is_same_name, name_key,
 }
 import ./duplicates { Fingerprint, Likeness }
@@ -70,7 +70,7 @@ spec fn item_on(order: Order?, code: Str) -> Item? {
   found.items[try found.place_of(code)]
 }
 
-// Those that went back aren't good.
+// Those that came, less those that were rejected or returned.
 pub spec fn Ledger.good_pieces(self, order: Str, item: Str) -> Int {
   good_pieces_on(@accounts, order, item)
 }
@@ -132,11 +132,11 @@ pub fn Ledger.open(edit self, order: Order) {
 
 // A note that's entered twice would let its pieces be paid for twice, so it's refused.
 pub fn Ledger.receive(edit self, delivery: Delivery) {
-  // Each item of each order gains the good pieces that the note has for it, and no others.
+  // Each item of each order gains the pieces that the note accepts of it, and no others.
   claim if succeeds {
     every number: Text, item: Text {
       @good_pieces(number, item)
-        == old @good_pieces(number, item) + delivery.good_pieces(number, item)
+        == old @good_pieces(number, item) + delivery.accepted_pieces(number, item)
     }
   }
 
@@ -173,7 +173,8 @@ pub fn Ledger.receive(edit self, delivery: Delivery) {
     }
 
     invariant every item: Text {
-      account.good_pieces(item) == before.good_pieces(item) + good_pieces_in(receipts[..at], item)
+      account.good_pieces(item)
+        == before.good_pieces(item) + accepted_pieces_in(receipts[..at], item)
     }
 
     place = account.order.place_of(receipt.item)
@@ -239,7 +240,7 @@ pub fn Ledger.release(edit self, id: Int, dismissed: [Suspicion]) {
 pub fn Ledger.credit(edit self, note: CreditNote) {
   claim has_same_notes(@accounts, old @accounts)
 
-  // Each item of each order loses the good pieces that went back, and no others.
+  // Each item of each order loses the good pieces that are returned, and no others.
   claim if succeeds {
     every order: Text, item: Text {
       @good_pieces(order, item)
@@ -260,8 +261,8 @@ pub fn Ledger.credit(edit self, note: CreditNote) {
     }
   }
 
-  // A credit note with no tick never lowers what's payable on another invoice.
-  claim note.has_tick() or every number, was in old @accounts {
+  // A credit note with no return never lowers what's payable on another invoice.
+  claim note.has_return() or every number, was in old @accounts {
     every turn, charge in was.charges {
       charge.source.invoice == note.invoice or @accounts[number].charges[turn].is_later_than(charge)
     }
@@ -356,7 +357,7 @@ fn credit_account(
   account.credit(note.invoice, credits, returned: returned)
 }
 
-// The invoice's lines have their credits. Unless there's a tick, other invoices' lose nothing.
+// The invoice's lines have their credits. Unless there's a return, other invoices' lose nothing.
 spec fn has_credits(
   account: Account,
   before: Account,
@@ -364,10 +365,10 @@ spec fn has_credits(
   credits: [CreditLine],
 ) -> Bool {
   are_credited(account.charges, before.charges, note.invoice, credits)
-    and (note.has_tick() or spares_others(account.charges, before.charges, note.invoice))
+    and (note.has_return() or spares_others(account.charges, before.charges, note.invoice))
 }
 
-// The pieces that went back are no longer good.
+// The returned pieces are no longer good.
 spec fn has_returns(
   account: Account,
   before: Account,
@@ -393,7 +394,7 @@ fn check_credit(
 ) {
   line = invoice.lines.get(credited.position) else fail Refusal.damaged
   known_size = box_size_of(accounts, invoice.supplier, line)
-  if known_size is none and credited.went_back() {
+  if known_size is none and credited.is_return() {
     fail Refusal.returned_without_order(note, line.item, line.order)
   }
 

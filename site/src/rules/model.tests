@@ -487,7 +487,7 @@ pub fn counted_already(journal: Journal, change: Change) -> List<Counted> {
       pieces =
         ticks.filter(it => it.order == order.number and it.item == item.code).sum(it => it.pieces)
       if pieces > 0 and rejects_on(now, order.number, item.code) > before {
-        found.push(Counted { order: order.number, item: item.code, pieces, is_ticked: true })
+        found.push(Counted { order: order.number, item: item.code, pieces, is_returned: true })
       }
     }
   }
@@ -514,7 +514,7 @@ fn ticks_on(journal: Journal, paper: Event) -> List<(Int, Counted)> {
       portion.quantity * size_of(portion.unit, try ordered_item(folders, invoice.supplier, line))
     (
       Int(credited.position),
-      Counted { order: line.order, item: line.item, pieces, is_ticked: true },
+      Counted { order: line.order, item: line.item, pieces, is_returned: true },
     )
   })
 }

@@ -6,7 +6,7 @@ import ./money { Money }
 import ./stock { Lot }
 
 // What has become of some delivered pieces. The four add up to what was received.
-pub data Usage { others: Int, own: Int, unbilled: Int, rejected: Int }
+pub data Usage { others: Int, own: Int, unbilled: Int, rejected_or_returned: Int }
 
 pub fn usage_of(lots: [Lot], viewer: Int?) -> Usage {
   drawn = lots.flat_map(lot => lot.draws)
@@ -14,7 +14,7 @@ pub fn usage_of(lots: [Lot], viewer: Int?) -> Usage {
     others: drawn.sum(draw => if draw.source.invoice == viewer { 0 } else { draw.pieces }),
     own: drawn.sum(draw => if draw.source.invoice == viewer { draw.pieces } else { 0 }),
     unbilled: lots.sum(lot => lot.unbilled()),
-    rejected: lots.sum(lot => lot.rejected),
+    rejected_or_returned: lots.sum(lot => lot.rejected + lot.returned),
   }
 }
 

@@ -1,6 +1,6 @@
 // The brief's rules, as the clerk would put them: about the saved papers, and about the figures
 // that the books give for each invoice. They hold of every journal that the books accept.
-import ./account { pays_only_for_kept_pieces }
+import ./account { pays_only_for_good_pieces }
 import ./books { Books }
 import ./charge { Charge, never_overpays }
 import ./credit { cents_credited, pieces_credited }
@@ -25,16 +25,16 @@ spec fn pieces_for(verdict: LineVerdict, item: Item) -> Int {
   if verdict.line.item == item.code { payable_pieces(verdict) } else { 0 }
 }
 
-// No delivered piece is paid for twice, and pieces that were rejected or went back are never
+// No delivered piece is paid for twice, and pieces that were rejected or returned are never
 // payable.
 pub proof fn pays_once_for_good_pieces(journal: Journal, books: Books, order: Order, item: Item) {
   require books.agree_with(journal)
   require journal.orders.has(order) and order.items.has(item)
 
   spec pieces = total_on(books, order.number, it => pieces_for(it, item))
-  spec kept =
-    journal.good_pieces(order.number, item.code) - journal.returned_pieces(order.number, item)
-  spec limit = min(kept, item.quantity * pieces_in(item.unit, item))
+  spec good =
+    journal.accepted_pieces(order.number, item.code) - journal.returned_pieces(order.number, item)
+  spec limit = min(good, item.quantity * pieces_in(item.unit, item))
   claim pieces <= limit
 
   // Nor is a line kept waiting while there's a good piece to be had.
@@ -50,12 +50,12 @@ pub proof fn pays_once_for_good_pieces(journal: Journal, books: Books, order: Or
   prove books.ledger.good_pieces(order.number, item.code) == account.good_pieces(item.code)
   prove books.ledger.item(order.number, item.code) == item
   prove account.stocks[place].unplaced == 0
-  prove account.good_pieces(item.code) == kept
+  prove account.good_pieces(item.code) == good
   prove every charge in account.charges {
     (charge.terms.line.item == item.code) == (charge.place == place)
   }
 
-  pays_only_for_kept_pieces(account, place)
+  pays_only_for_good_pieces(account, place)
   lines_sum_as_charges(
     books,
     order.number,

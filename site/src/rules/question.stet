@@ -1,12 +1,12 @@
 // What only the clerk can say before a paper is saved, and the yeses that they've given.
 import ./documents { Delivery }
 
-// Pieces that count as rejected already, by their order's delivery notes or else by its ticks.
-pub data Counted { order: Text, item: Text, pieces: Int, is_ticked: Bool = false }
+// Pieces that their order has as rejected already, or else as returned.
+pub data Counted { order: Text, item: Text, pieces: Int, is_returned: Bool = false }
 
 fn Counted.sentence(self) -> Text {
   verb = if @pieces == 1 { "is" } else { "are" }
-  how = if @is_ticked { "ticked as gone back" } else { "rejected" }
+  how = if @is_returned { "ticked as gone back" } else { "rejected" }
   "{@pieces.with_noun("piece", "pieces")} of {@item} {verb} already {how} on {@order}."
 }
 

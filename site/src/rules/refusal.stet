@@ -23,7 +23,7 @@ pub type Refusal =
   | credited_without_order(note: Text, item: Text, order: Text)
   | credited_invoice_changed(invoice: Text)
   | returned_without_order(note: Text, item: Text, order: Text)
-  | too_many_returned(item: Text, order: Text, returned: Int, kept: Int)
+  | too_many_returned(item: Text, order: Text, returned: Int, accepted: Int)
   | lowers_other(invoice: Text)
   | changed_elsewhere
   | missing
@@ -52,7 +52,7 @@ pub fn Refusal.message(self) -> Text {
     :credited_invoice_changed(invoice) =>
       "{invoice} has a credit note, so it can’t be corrected or removed."
     :returned_without_order(note, item, order) => "Credit note {note} says that {item} went back, so it needs that to be on its supplier’s order {order}."
-    :too_many_returned(item, order, returned, kept) => "Credit notes would have {returned.with_commas()} of {order}’s pieces of {item} going back, and only {kept.with_commas()} delivered and not rejected."
+    :too_many_returned(item, order, returned, accepted) => "Credit notes would have {returned.with_commas()} of {order}’s pieces of {item} going back, and only {accepted.with_commas()} delivered and not rejected."
     :lowers_other(invoice) => "The pieces that went back are payable on {invoice}, and a new credit note can’t take them from another invoice. Enter it without the tick, and then correct the delivery."
     :changed_elsewhere => "This has been changed in another tab. Cancel, and open it again."
     :missing => "That’s no longer in the books."

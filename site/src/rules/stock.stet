@@ -7,8 +7,8 @@ pub data Source { invoice: Int, position: Size }
 
 pub data Draw { source: Source, pieces: Pieces }
 
-// The pieces that came with one delivery note. The returned pieces went back with a credit note,
-// and are among those rejected.
+// The pieces that came with one delivery note. `rejected` is what that note says, and `returned`
+// are further pieces that credit notes have returned. The rest are good.
 pub type Lot {
   pub readonly note: Text,
   pub readonly date: Date,
@@ -17,37 +17,40 @@ pub type Lot {
   pub readonly returned: Pieces = 0,
   pub readonly draws: List<Draw> = [],
 }
-  // No piece is drawn twice, and a rejected piece is never drawn.
-  claim @draws.sum(draw => draw.pieces) <= @received - @rejected
-  claim @returned <= @rejected
+  // No piece is drawn twice, and a rejected or returned piece is never drawn.
+  claim @draws.sum(draw => draw.pieces) <= @received - @rejected - @returned
 
-pub fn Lot.accepted(self) -> Pieces { @received - @rejected }
+fn Lot.good(self) -> Pieces { @received - @rejected - @returned }
 
-pub fn Lot.unbilled(self) -> Pieces { @accepted() - @draws.sum(draw => draw.pieces) }
+pub fn Lot.unbilled(self) -> Pieces { @good() - @draws.sum(draw => draw.pieces) }
 
-spec fn Lot.is_used_up(self) -> Bool { @draws.sum(draw => draw.pieces) == @received - @rejected }
+spec fn Lot.is_used_up(self) -> Bool {
+  @draws.sum(draw => draw.pieces) == @received - @rejected - @returned
+}
 
 // Claims use these totals, which can't overflow.
-pub spec fn accepted_in(lots: [Lot]) -> Int { lots.sum(lot => lot.received - lot.rejected) }
+pub spec fn good_in(lots: [Lot]) -> Int {
+  lots.sum(lot => lot.received - lot.rejected - lot.returned)
+}
 
 pub spec fn drawn_from(lots: [Lot]) -> Int { lots.sum(lot => lot.draws.sum(draw => draw.pieces)) }
 
 pub spec fn notes_of(lots: [Lot]) -> List<Text> { lots.map(lot => lot.note) }
 
-pub spec fn Stock.spare(self) -> Int { min(@ordered, accepted_in(@lots)) - drawn_from(@lots) }
+pub spec fn Stock.spare(self) -> Int { min(@ordered, good_in(@lots)) - drawn_from(@lots) }
 
-// The pieces that came, less those that were rejected or went back.
-pub spec fn Stock.good(self) -> Int { accepted_in(@lots) - @unplaced }
+// The pieces that came, less those that were rejected or returned.
+pub spec fn Stock.good(self) -> Int { good_in(@lots) - @unplaced }
 
-// A delivery counts wherever it stands in the journal, even behind the credit note that sent its
-// pieces back. Until then they're `unplaced`.
+// A delivery counts wherever it stands in the journal, even behind the credit note that returned
+// its pieces. Until then they're `unplaced`.
 pub type Stock {
   pub readonly ordered: Pieces,
   pub readonly lots: List<Lot>,
   pub readonly unplaced: Size = 0,
 }
   // Pieces beyond the order aren't drawn, even if they were delivered.
-  claim 0 <= drawn_from(@lots) <= min(@ordered, accepted_in(@lots))
+  claim 0 <= drawn_from(@lots) <= min(@ordered, good_in(@lots))
   // The oldest delivery comes first.
   claim every later in 0..@lots.size {
     every earlier in 0..later { @lots[earlier].date <= @lots[later].date }
@@ -61,7 +64,10 @@ pub fn Stock.rejected(self) -> Int { @lots.sum(lot => lot.rejected) }
 
 pub fn Stock.returned(self) -> Int { @lots.sum(lot => lot.returned) }
 
-pub fn Stock.accepted(self) -> Int { @lots.sum(lot => lot.received - lot.rejected) }
+// This is all the good pieces, unless some returned ones are still unplaced.
+pub fn Stock.good_in_lots(self) -> Int {
+  @lots.sum(lot => lot.received - lot.rejected - lot.returned)
+}
 
 pub fn Stock.drawn(self) -> Int { @lots.sum(lot => lot.draws.sum(draw => draw.pieces)) }
 
@@ -69,7 +75,7 @@ pub fn Stock.drawn(self) -> Int { @lots.sum(lot => lot.draws.sum(draw => draw.pi
 pub fn Stock.available(self) -> Pieces {
   claim result == @spare()
 
-  min(@ordered, @accepted()) - @drawn()
+  min(@ordered, @good_in_lots()) - @drawn()
 }
 
 // A note that's entered late still takes its place by its date.
@@ -83,7 +89,7 @@ pub fn Stock.receive(edit self, note: Str, date: Date, received: Pieces, rejecte
 
   place = @lots.find_where(lot => lot.date > date) else @lots.size
   returned: Pieces = min(@unplaced, received - rejected)
-  @lots.insert(place, Lot { note, date, received, rejected: rejected + returned, returned })
+  @lots.insert(place, Lot { note, date, received, rejected, returned })
   @unplaced -= returned
 }
 
@@ -91,7 +97,7 @@ pub fn Stock.receive(edit self, note: Str, date: Date, received: Pieces, rejecte
 pub fn Stock.draw(edit self, source: Source, wanted: Pieces) -> Pieces {
   claim result == min(wanted, old @spare())
   claim drawn_from(@lots) == drawn_from(old @lots) + result
-  claim accepted_in(@lots) == accepted_in(old @lots) and @ordered == old @ordered
+  claim good_in(@lots) == good_in(old @lots) and @ordered == old @ordered
   claim notes_of(@lots) == notes_of(old @lots) and @unplaced == old @unplaced
 
   count = min(wanted, @available())
@@ -102,7 +108,7 @@ pub fn Stock.draw(edit self, source: Source, wanted: Pieces) -> Pieces {
 // A line that needs fewer pieces keeps its oldest, and gives the rest back.
 pub fn Stock.take_back(edit self, source: Source, count: Pieces) {
   claim drawn_from(@lots) == drawn_from(old @lots) - count
-  claim accepted_in(@lots) == accepted_in(old @lots) and @ordered == old @ordered
+  claim good_in(@lots) == good_in(old @lots) and @ordered == old @ordered
   claim notes_of(@lots) == notes_of(old @lots) and @unplaced == old @unplaced
 
   var left = count
@@ -116,8 +122,8 @@ pub fn Stock.take_back(edit self, source: Source, count: Pieces) {
   if left > 0 { panic("a line's matched pieces were drawn from its stock") }
 }
 
-// The oldest unbilled pieces are the ones that go back.
-pub fn Stock.send_back(edit self, count: Size) {
+// The oldest unbilled pieces are the ones that are returned.
+pub fn Stock.return_pieces(edit self, count: Size) {
   claim @good() == old @good() - count
   claim drawn_from(@lots) == drawn_from(old @lots) and @ordered == old @ordered
   claim notes_of(@lots) == notes_of(old @lots)
@@ -126,7 +132,6 @@ pub fn Stock.send_back(edit self, count: Size) {
   for at in 0..@lots.size {
     edit lot = @lots[at]
     pieces = min(left, lot.unbilled())
-    lot.rejected += pieces
     lot.returned += pieces
     left -= pieces
   }
@@ -152,9 +157,9 @@ fn Lot.take_back(edit self, source: Source, wanted: Pieces) -> Pieces {
 }
 
 fn draw_oldest_first(edit lots: List<Lot>, source: Source, count: Pieces) {
-  proved require count <= accepted_in(lots) - drawn_from(lots)
+  proved require count <= good_in(lots) - drawn_from(lots)
   claim drawn_from(lots) == drawn_from(old lots) + count
-  claim accepted_in(lots) == accepted_in(old lots) and notes_of(lots) == notes_of(old lots)
+  claim good_in(lots) == good_in(old lots) and notes_of(lots) == notes_of(old lots)
   claim lots.size == old lots.size and every i, lot in lots { lot.date == (old lots)[i].date }
 
   // A delivery is only drawn on once every older one is used up.
@@ -167,7 +172,7 @@ fn draw_oldest_first(edit lots: List<Lot>, source: Source, count: Pieces) {
     invariant lots.size == old lots.size and every i, lot in lots { lot.date == (old lots)[i].date }
     invariant every i in at..lots.size { identical(lots[i], (old lots)[i]) }
     invariant every i in 0..at { lots[i].is_used_up() }
-    invariant accepted_in(lots) == accepted_in(old lots) and notes_of(lots) == notes_of(old lots)
+    invariant good_in(lots) == good_in(old lots) and notes_of(lots) == notes_of(old lots)
     invariant drawn_from(lots) + left == drawn_from(old lots) + count
 
     pieces = min(left, lots[at].unbilled())
@@ -176,5 +181,5 @@ fn draw_oldest_first(edit lots: List<Lot>, source: Source, count: Pieces) {
     if left == 0 { return }
   }
 
-  prove drawn_from(lots) == accepted_in(lots)
+  prove drawn_from(lots) == good_in(lots)
 }

@@ -42,20 +42,20 @@ test "a line gives back its newest pieces, and none of another line's" {
 
 fn Stock.returned_by_note(self) -> List<Text> { @lots.map(lot => "{lot.note} {lot.returned}") }
 
-test "the oldest unbilled pieces go back, and count as rejected" {
+test "the oldest unbilled pieces are returned, and are no longer good" {
   var stock = Stock(100)
   stock.receive("older", march(2), 30, 4)
   stock.receive("newer", march(9), 40, 0)
   expect stock.draw(first, 20) == 20
-  stock.send_back(10)
+  stock.return_pieces(10)
   expect stock.returned_by_note() == ["older 6", "newer 4"]
-  expect (stock.received(), stock.rejected(), stock.unplaced) == (70, 14, 0)
+  expect (stock.received(), stock.rejected(), stock.returned(), stock.unplaced) == (70, 4, 10, 0)
   expect stock.draw(second, 50) == 36
 }
 
 test "pieces that went back before their delivery was entered come out of it" {
   var stock = Stock(100)
-  stock.send_back(10)
+  stock.return_pieces(10)
   stock.receive("short", march(2), 8, 2)
   expect stock.unplaced == 4 and stock.draw(first, 50) == 0
   stock.receive("rest", march(9), 30, 0)
