@@ -1,4 +1,5 @@
 // The list of what's held on an invoice, and why.
+import ../rules/duplicates { twins_of }
 import ../rules/ledger { Ledger }
 import ../rules/verdict { Verdict }
 import ../rules/wording { explain, explain_suspicion }
@@ -40,7 +41,7 @@ pub view DuplicateAlert(ledger: Ledger, verdict: Verdict) {
     <p class="alert danger" role="alert">
       <span>
         <strong>"Probably a duplicate. "</strong>
-        for suspicion in ledger.twins_of(verdict.id) key suspicion.twin {
+        for suspicion in twins_of(ledger.invoices, verdict.id) key suspicion.twin {
           <span class="twin">
             "{explain_suspicion(ledger, suspicion)} "
             <a href="/invoices/{suspicion.twin}">"Open that one"</a>

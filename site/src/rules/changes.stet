@@ -4,8 +4,8 @@ import time { Date }
 import ./books { Books }
 import ./counted { rejects_of_returned, returns_of_rejected }
 import ./documents { Delivery, Order, is_same_name, name_key }
-import ./duplicates { have_same_digits }
 import ./journal { Event, Journal, paid_on, sent_to }
+import ./numbers { have_same_digits }
 import ./question { Question, Yeses }
 import ./refusal { Refusal }
 import ./runs { Run, deducts_rightly }

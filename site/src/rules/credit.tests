@@ -2,12 +2,12 @@ import ./books { Books }
 import ./changes { Change, apply }
 import ./clerk { insist }
 import ./documents { Order, Pieces, Portion, Quantity }
+import ./duplicates { Suspicion }
 import ./helpers {
   boxes, credit_note, due_and_held, glove_delivery, glove_order, march, part_delivered, part_paid,
   release_in_each_form, with_copy,
 }
 import ./journal { Event, Journal }
-import ./ledger { Suspicion }
 import ./refusal { Refusal }
 
 fn with_boxes_of(size: Int) -> Change {

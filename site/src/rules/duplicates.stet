@@ -1,10 +1,11 @@
-// Whether an invoice, a credit note or a delivery note is probably one that has been entered
-// before.
-import text_search
+// Whether an invoice is probably one that has been posted before, and which ones it's like. The
+// clerk's answer to that is in releases.stet.
+import json { Json }
 import time { Date }
-import unicode
-import ./documents { CreditNote, Invoice, name_key }
+import ./documents { Invoice, name_key }
+import ./ledger { Posted }
 import ./money { Money }
+import ./numbers { Number, are_alike, digits_of }
 
 const close_days = 7
 
@@ -15,11 +16,19 @@ pub table Likeness | description: Str {
   close_date       | "the same total and a date within a week"
 }
 
+// `twin` is the id of an invoice that another looks like. An invoice is only held for a twin that's
+// ahead of it in the journal, but its page and its release also list those behind it.
+pub data Suspicion is Json { twin: Int, likeness: Likeness }
+
+// A clerk who has looked into a likeness has also answered for any weaker one to the same twin.
+pub fn Suspicion.covers(self, other: Suspicion) -> Bool {
+  @twin == other.twin and Int(@likeness) <= Int(other.likeness)
+}
+
 // What's compared. It's worked out once for each invoice, since each is compared with many.
 pub type Fingerprint {
   supplier: Text,
-  number: Text,
-  parts: Text,
+  number: Number,
   is_held_by_parts: Bool,
   digits: Text,
   date: Date,
@@ -30,8 +39,7 @@ pub type Fingerprint {
 pub fn Fingerprint.new(invoice: Invoice, is_held_by_parts: Bool) -> Fingerprint {
   Fingerprint {
     supplier: name_key(invoice.supplier),
-    number: number_key(invoice.number),
-    parts: parts_key(invoice.number),
+    number: Number(invoice.number),
     is_held_by_parts,
     digits: digits_of(invoice.number),
     date: invoice.date,
@@ -39,77 +47,56 @@ pub fn Fingerprint.new(invoice: Invoice, is_held_by_parts: Bool) -> Fingerprint 
   }
 }
 
-// A credit note's number is judged as a new invoice's is.
-pub fn Fingerprint.of_credit(supplier: Str, note: CreditNote) -> Fingerprint {
-  Fingerprint(Invoice { supplier, number: note.number, date: note.date, lines: [] }, true)
-}
-
 pub fn Fingerprint.likeness(self, other: Fingerprint) -> Likeness? {
   if @supplier != other.supplier { return none }
-  if @number == other.number { return :same_number }
-  if @is_held_by_parts and @parts == other.parts { return :same_number }
+  is_same_number = if @is_held_by_parts {
+    @number.is_same(other.number)
+  } else {
+    @number.is_same_whole(other.number)
+  }
+
+  if is_same_number { return :same_number }
   if @total != other.total { return none }
   if are_alike(@digits, other.digits) { return :similar_number }
   if time.days_between(@date, other.date).abs() <= close_days { return :close_date }
   none
 }
 
-// Whether two delivery notes' numbers have digits, and the same ones apart from leading zeros.
-pub fn have_same_digits(a: Str, b: Str) -> Bool {
-  keys = [name_key(a), name_key(b)]
-  keys.all(key => key.bytes.any(c => c.is_digit())) and digits_of(keys[0]) == digits_of(keys[1])
-}
-
-// Evens out punctuation, and some leading zeros and look-alike letters. Saved books depend on just
-// which, so `parts_key` catches the others.
-fn number_key(number: Str) -> Text {
-  var key = "", is_after_digit = false
-  for c in name_key(number).replace("o", "0").chars {
-    if c == '0' and not is_after_digit { continue }
-    is_after_digit = c is '0'..='9' or (is_after_digit and c is 'i' | 'l')
-    key.push_char(if c is 'i' | 'l' { '1' } else { c })
-  }
-
-  key
-}
-
-// The parts between a number's spaces and punctuation, each with a dash after it. O is read as 0,
-// I or L as 1, and then each part loses its leading zeros.
-fn parts_key(number: Str) -> Text {
-  var key = "", part = ""
-  for c in "{text_search.fold(number)} ".chars {
-    if unicode.is_default_ignorable(c) { continue }
-    if unicode.is_word_char(c) {
-      part.push_char(match c {
-        'o' => '0'
-        'i' | 'l' => '1'
-        else => c
-      })
-    } else if not part.is_empty() {
-      key.add("{part[part.bytes.find_where(it => it != '0') else part.size..]}-")
-      part.clear()
+// One release answers for all of these, so the clerk has to be shown them all.
+pub fn twins_of(invoices: Map<Int, Posted>, id: Int) -> List<Suspicion> {
+  require invoices.has(id)
+  claim every twin, other in invoices {
+    if twin != id and invoices[id].fingerprint.likeness(other.fingerprint) is some(likeness) {
+      result.has(Suspicion { twin, likeness })
     }
   }
 
-  key
+  suspicions(invoices, invoices[id].fingerprint).filter(suspicion => suspicion.twin != id)
 }
 
-// A number's digits, which survive a dropped prefix or an added "COPY".
-fn digits_of(number: Str) -> Text {
-  var digits = ""
-  for c in number.chars {
-    if c is '1'..='9' or (c == '0' and not digits.is_empty()) { digits.push_char(c) }
+// The earliest of the invoices that it's most like.
+pub fn strongest_suspicion(invoices: Map<Int, Posted>, fingerprint: Fingerprint) -> Suspicion? {
+  claim (result is none)
+    == every _, other in invoices { fingerprint.likeness(other.fingerprint) is none }
+
+  suspicions(invoices, fingerprint).min_by(suspicion => Int(suspicion.likeness))
+}
+
+fn suspicions(invoices: Map<Int, Posted>, fingerprint: Fingerprint) -> List<Suspicion> {
+  claim result.is_empty()
+    == every _, other in invoices { fingerprint.likeness(other.fingerprint) is none }
+  claim every twin, other in invoices {
+    if fingerprint.likeness(other.fingerprint) is some(likeness) {
+      result.has(Suspicion { twin, likeness })
+    }
   }
 
-  digits
-}
+  var found = List<Suspicion>()
+  for twin, other in invoices {
+    if fingerprint.likeness(other.fingerprint) is some(likeness) {
+      found.push(Suspicion { twin, likeness })
+    }
+  }
 
-// They're the same, or two neighbors are swapped. One changed digit doesn't count, since that's how
-// a supplier numbers a regular bill.
-fn are_alike(a: [u8], b: [u8]) -> Bool {
-  if a.is_empty() or a.size != b.size { return false }
-  var at = 0
-  while at < a.size and a[at] == b[at] { at += 1 }
-  if at == a.size { return true }
-  at + 1 < a.size and a[at] == b[at + 1] and a[at + 1] == b[at] and a[at + 2..] == b[at + 2..]
+  found
 }

@@ -6,8 +6,8 @@ import ./documents {
   CreditAmount, CreditLine, CreditNote, Delivery, Invoice, Item, Line, Order, Pieces, Portion,
   Quantity, Receipt, Tolerance, Unit,
 }
+import ./duplicates { Suspicion }
 import ./journal { Event, Journal, Release }
-import ./ledger { Suspicion }
 import ./money { Money, Price }
 
 pub fn march(day: Int) -> Date { Date.of(2026, 3, day) else panic("that's a day in March") }

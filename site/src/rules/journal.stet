@@ -6,9 +6,10 @@ import ./credit { pieces_returned }
 import ./documents {
   CreditLine, CreditNote, Delivery, Invoice, Item, Order, is_same_name, name_key,
 }
-import ./duplicates { have_same_digits }
-import ./ledger { Ledger, Suspicion }
+import ./duplicates { Suspicion, twins_of }
+import ./ledger { Ledger }
 import ./money { Money }
+import ./numbers { have_same_digits }
 
 pub type Event is Json =
   | delivery(Delivery)
@@ -28,7 +29,7 @@ pub data Release is Json {
 // It's none unless the invoice is held as a probable duplicate.
 pub fn Release.of(ledger: Ledger, invoice: Int) -> Release? {
   dismissed = try ledger.invoices.get(invoice)?.suspicion
-  listed = ledger.twins_of(invoice)
+  listed = twins_of(ledger.invoices, invoice)
   copies = listed.map(it => it.twin).filter(it => ledger.invoices[it].suspicion?.twin == invoice)
   Release { invoice, dismissed, listed, copies }
 }

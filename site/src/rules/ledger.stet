@@ -1,5 +1,4 @@
 // Every order's account, and the invoices that have been posted to them.
-import json { Json }
 import ./account { Account, are_credited, are_later, spares_others }
 import ./charge { Charge }
 import ./credit { Credit, count_returned, pieces_returned }
@@ -7,12 +6,10 @@ import ./documents {
   BoxSize, CreditLine, CreditNote, Delivery, Invoice, Item, Line, Order, accepted_pieces_in,
   is_same_name, name_key,
 }
-import ./duplicates { Fingerprint, Likeness }
+import ./duplicates { Fingerprint, Suspicion, strongest_suspicion }
+import ./numbers { Number }
 import ./refusal { Refusal }
 import ./stock { Source }
-
-// `twin` is the id of the earlier invoice that this one looks like.
-pub data Suspicion is Json { twin: Int, likeness: Likeness }
 
 // `credits` has the lines of all its credit notes.
 pub data Posted {
@@ -30,7 +27,7 @@ pub type Ledger {
   pub readonly accounts: Map<Text, Account> = Map(),
   pub readonly invoices: Map<Int, Posted> = Map(),
   pub readonly first_held_by_parts: Int,
-  credit_notes: List<Fingerprint> = [],
+  credit_numbers: Map<Text, List<Number>> = Map(),  // These are kept by their supplier's name key.
 }
   claim every number, account in @accounts {
     account.order.number == number and has_distinct_codes(account.order)
@@ -200,7 +197,12 @@ pub fn Ledger.post(edit self, id: Int, invoice: Invoice, held_for: Suspicion? = 
     })
 
   fingerprint = Fingerprint(invoice, id >= @first_held_by_parts)
-  suspicion = if @suspicion_of(fingerprint) is some(found) { some(found) } else { held_for }
+  suspicion = if strongest_suspicion(@invoices, fingerprint) is some(found) {
+    some(found)
+  } else {
+    held_for
+  }
+
   @invoices[id] = Posted { invoice, fingerprint, suspicion }
 
   // A probable duplicate mustn't take the pieces that a real invoice is waiting for.
@@ -230,8 +232,8 @@ pub fn Ledger.release(edit self, id: Int, dismissed: [Suspicion]) {
   }
 
   edit posted = @invoices.get(id) else return
-  Suspicion { twin, likeness } = copy (posted.suspicion else return)
-  if not dismissed.any(it => it.twin == twin and Int(it.likeness) <= Int(likeness)) { return }
+  held_for = copy (posted.suspicion else return)
+  if not dismissed.any(it => it.covers(held_for)) { return }
   posted.suspicion = none
   bill(edit @accounts, id, posted.invoice, posted.credits)
 }
@@ -273,8 +275,8 @@ pub fn Ledger.credit(edit self, note: CreditNote) {
   if note.lines.is_empty() or positions.size < note.lines.size { fail Refusal.damaged }
 
   edit posted = @invoices.get(note.invoice) else fail Refusal.missing
-  fingerprint = Fingerprint.of_credit(posted.invoice.supplier, note)
-  if @credit_notes.any(other => fingerprint.likeness(other) == :same_number) {
+  (supplier, note_number) = (name_key(posted.invoice.supplier), Number(note.number))
+  if @credit_numbers.get(supplier) is some(used) and used.any(it => it.is_same(note_number)) {
     fail Refusal.repeated_credit(note.number, posted.invoice.supplier)
   }
 
@@ -283,7 +285,7 @@ pub fn Ledger.credit(edit self, note: CreditNote) {
     check_credit(@accounts, posted.invoice, note.number, line, credits)
   }
 
-  @credit_notes.push(fingerprint)
+  @credit_numbers.get_or_insert(supplier, []).push(note_number)
   posted.credits = credits
   credit_accounts(edit @accounts, note, posted.invoice, credits)
   prove every number, account in @accounts {
@@ -416,45 +418,6 @@ fn check_credit(
       line.amount(),
     )
   }
-}
-
-// One release answers for all of these, so the clerk has to be shown them all.
-pub fn Ledger.twins_of(self, id: Int) -> List<Suspicion> {
-  require @invoices.has(id)
-  claim every twin, other in @invoices {
-    if twin != id and @invoices[id].fingerprint.likeness(other.fingerprint) is some(likeness) {
-      result.has(Suspicion { twin, likeness })
-    }
-  }
-
-  @likenesses(@invoices[id].fingerprint).filter(suspicion => suspicion.twin != id)
-}
-
-// The earliest of the invoices that it's most like.
-fn Ledger.suspicion_of(self, fingerprint: Fingerprint) -> Suspicion? {
-  claim (result is none)
-    == every _, other in @invoices { fingerprint.likeness(other.fingerprint) is none }
-
-  @likenesses(fingerprint).min_by(suspicion => Int(suspicion.likeness))
-}
-
-fn Ledger.likenesses(self, fingerprint: Fingerprint) -> List<Suspicion> {
-  claim result.is_empty()
-    == every _, other in @invoices { fingerprint.likeness(other.fingerprint) is none }
-  claim every twin, other in @invoices {
-    if fingerprint.likeness(other.fingerprint) is some(likeness) {
-      result.has(Suspicion { twin, likeness })
-    }
-  }
-
-  var found = List<Suspicion>()
-  for twin, other in @invoices {
-    if fingerprint.likeness(other.fingerprint) is some(likeness) {
-      found.push(Suspicion { twin, likeness })
-    }
-  }
-
-  found
 }
 
 pub fn placement(accounts: Map<Text, Account>, supplier: Str, line: Line) -> Placement {

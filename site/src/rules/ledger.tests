@@ -1,4 +1,4 @@
-import ./documents { Item, Receipt }
+import ./documents { Receipt }
 import ./helpers { acme_invoice, glove_delivery, glove_line, glove_order }
 
 fn with_order() -> Ledger {

@@ -3,9 +3,8 @@
 import time { Date }
 import ./changes { Change }
 import ./documents { CreditNote, Delivery, Invoice, Item, Line, Order, Unit }
-import ./duplicates { Likeness }
+import ./duplicates { Likeness, Suspicion }
 import ./journal { Event, Journal, Payment, Release }
-import ./ledger { Suspicion }
 import ./money { Money }
 import ./question { Counted }
 import ./verdict { Reason }

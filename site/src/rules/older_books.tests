@@ -2,9 +2,9 @@
 // tested wherever `release_in_each_form` or `in_older_form` is used.
 import ./books { Books }
 import ./changes { apply }
+import ./duplicates { Suspicion }
 import ./helpers { boxes, march, part_delivered, release_in_each_form }
 import ./journal { Journal }
-import ./ledger { Suspicion }
 import ./refusal { Refusal }
 
 // Entry 1 delivers 50 gloves, and entry 2 is 2026-007, from before numbers had parts.

@@ -4,12 +4,12 @@ import ./books { Books }
 import ./changes { Change, apply, foresee }
 import ./clerk { State, Step, apply_without_yes, steps_from }
 import ./documents { Invoice }
+import ./duplicates { Suspicion, twins_of }
 import ./helpers {
   acme_invoice, boxes, due_and_held, glove_delivery, glove_line, glove_order, march, part_delivered,
   release_in_each_form, release_of,
 }
 import ./journal { Journal, Release }
-import ./ledger { Suspicion }
 import ./model
 import ./money { Money }
 
@@ -67,7 +67,7 @@ fn Answer.covers(self, id: Int, suspicion: Suspicion) -> Bool {
 fn answers_given(books: Books, change: Change) -> List<Answer> {
   :enter(:release(release)) = change else return []
   var answers = List<Answer>()
-  for shown in books.ledger.twins_of(release.invoice) {
+  for shown in twins_of(books.ledger.invoices, release.invoice) {
     answers.push(Answer { invoice: release.invoice, shown })
     if suspicion_of(books, shown.twin)?.twin == release.invoice { continue }
     answers.push(Answer {

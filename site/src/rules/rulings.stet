@@ -1,7 +1,7 @@
 // What all the releases in a journal say about each invoice. Likenesses are worked out afresh
 // whenever the journal is played, but these stand whatever has become of the invoices since.
+import ./duplicates { Suspicion }
 import ./journal { Journal, Release }
-import ./ledger { Suspicion }
 
 // Both are kept by an invoice's id. `last_releases` leaves out an invoice whose releases all date
 // from before they had lists. Those answer for just one twin, and only while it's suspected.

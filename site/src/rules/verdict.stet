@@ -3,7 +3,8 @@ import ./account { Account }
 import ./charge { Charge }
 import ./credit { Credit, cents_credited }
 import ./documents { CreditLine, Invoice, Line, Pieces }
-import ./ledger { Ledger, Posted, Suspicion, placement }
+import ./duplicates { Suspicion }
+import ./ledger { Ledger, Posted, placement }
 import ./money { Money }
 import ./stock { Source }
 

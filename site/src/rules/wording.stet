@@ -2,8 +2,9 @@
 import ./account { Account }
 import ./charge { Charge, Terms }
 import ./documents { Order, Unit }
+import ./duplicates { Suspicion }
 import ./keying { order_number }
-import ./ledger { Ledger, Suspicion }
+import ./ledger { Ledger }
 import ./money { Money, Price, dollars, percent_text, price_text }
 import ./verdict { Hold, LineVerdict }
 
