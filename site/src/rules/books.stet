@@ -5,7 +5,7 @@ import ./journal { Event, Journal, Payment, paid_on }
 import ./ledger { Ledger }
 import ./money { Money }
 import ./refusal { Refusal }
-import ./rulings { Rulings }
+import ./releases { Rulings }
 import ./verdict { Verdict, judge }
 
 pub type Standing { pub readonly verdict: Verdict, pub readonly paid: Money }
@@ -237,8 +237,10 @@ fn play(edit ledger: Ledger, id: Int, event: Event, rulings: Rulings) {
 
   match event {
     :delivery(delivery) => ledger.receive(delivery)
-    :invoice(invoice) => ledger.post(id, invoice, held_for: rulings.held_for(id))
-    :release(release) => ledger.release(release.invoice, rulings.dismissed_by(id, release))
+    :invoice(invoice) => ledger.post(id, invoice, awaits_turn: rulings.has_later_turn(id))
+    :release(release) => if rulings.dismissed_by(id, release) is some(dismissed) {
+      ledger.release(release.invoice, dismissed)
+    }
     :credit(note) => ledger.credit(note)
   }
 }

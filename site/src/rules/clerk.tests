@@ -7,10 +7,11 @@ import ./documents {
   CreditLine, CreditNote, Delivery, Invoice, Item, Line, Order, Portion, Receipt, Tolerance, Unit,
 }
 import ./helpers { in_older_form, march }
-import ./journal { Journal, Release }
+import ./journal { Journal }
 import ./money { Hundredths, Money, TenThousandths }
 import ./question { Yeses }
 import ./refusal { Refusal }
+import ./releases { Release }
 
 const codes: List<Text> = ["A", "B", "C", "D", "E", "F"]
 

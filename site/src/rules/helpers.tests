@@ -7,8 +7,9 @@ import ./documents {
   Quantity, Receipt, Tolerance, Unit,
 }
 import ./duplicates { Suspicion }
-import ./journal { Event, Journal, Release }
+import ./journal { Event, Journal }
 import ./money { Money, Price }
+import ./releases { Release }
 
 pub fn march(day: Int) -> Date { Date.of(2026, 3, day) else panic("that's a day in March") }
 

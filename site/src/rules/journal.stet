@@ -6,33 +6,15 @@ import ./credit { pieces_returned }
 import ./documents {
   CreditLine, CreditNote, Delivery, Invoice, Item, Order, is_same_name, name_key,
 }
-import ./duplicates { Suspicion, twins_of }
-import ./ledger { Ledger }
 import ./money { Money }
 import ./numbers { have_same_digits }
+import ./releases { Release }
 
 pub type Event is Json =
   | delivery(Delivery)
   | invoice(Invoice)
   | release(Release)
   | credit(CreditNote)
-
-// The invoice was held for `dismissed`. `listed` has all that it was shown to be like, and is empty
-// in older books. `copies` are those that were held for being like it, and need their own releases.
-pub data Release is Json {
-  invoice: Int,
-  dismissed: Suspicion,
-  listed: List<Suspicion> = [],
-  copies: List<Int> = [],
-}
-
-// It's none unless the invoice is held as a probable duplicate.
-pub fn Release.of(ledger: Ledger, invoice: Int) -> Release? {
-  dismissed = try ledger.invoices.get(invoice)?.suspicion
-  listed = twins_of(ledger.invoices, invoice)
-  copies = listed.map(it => it.twin).filter(it => ledger.invoices[it].suspicion?.twin == invoice)
-  Release { invoice, dismissed, listed, copies }
-}
 
 // The id of the invoice that this releases.
 pub fn Event.released(self) -> Int? {

@@ -11,13 +11,17 @@ import ./numbers { Number }
 import ./refusal { Refusal }
 import ./stock { Source }
 
-// `credits` has the lines of all its credit notes.
+// An invoice isn't billed to its orders while it has a `suspicion`, or while it `awaits_turn` at a
+// release that's later in the journal. `credits` has the lines of all its credit notes.
 pub data Posted {
   invoice: Invoice,
   fingerprint: Fingerprint,
   suspicion: Suspicion?,
+  awaits_turn: Bool,
   credits: List<CreditLine> = [],
 }
+
+fn Posted.is_billed(self) -> Bool { @suspicion is none and not @awaits_turn }
 
 // Where on its order a line belongs, or why it has no place there.
 pub type Placement = at(place: Size) | no_order | other_supplier | no_item
@@ -32,8 +36,8 @@ pub type Ledger {
   claim every number, account in @accounts {
     account.order.number == number and has_distinct_codes(account.order)
   }
-  // An order is only charged for lines of posted invoices, less their credits, and never for a
-  // probable duplicate's.
+  // An order is only charged for lines of posted invoices, less their credits, and never for
+  // those of a probable duplicate or of an invoice that awaits its turn.
   claim every _, account in @accounts {
     every charge in account.charges { is_owed(@invoices, account.order, charge) }
   }
@@ -41,6 +45,7 @@ pub type Ledger {
 spec fn is_owed(invoices: Map<Int, Posted>, order: Order, charge: Charge) -> Bool {
   posted = invoices.get(charge.source.invoice) else return false
   posted.suspicion is none
+    and not posted.awaits_turn
     and is_line_of(posted.invoice, order, charge)
     and charge.is_credited_by(posted.credits)
 }
@@ -180,8 +185,7 @@ pub fn Ledger.receive(edit self, delivery: Delivery) {
   }
 }
 
-// `held_for` keeps it out of the queue even if it's like no other.
-pub fn Ledger.post(edit self, id: Int, invoice: Invoice, held_for: Suspicion? = none) {
+pub fn Ledger.post(edit self, id: Int, invoice: Invoice, awaits_turn: Bool = false) {
   require not @invoices.has(id)
   claim has_same_deliveries(@accounts, old @accounts)
   claim @invoices.get(id)?.invoice == invoice and @credits(id).is_empty()
@@ -189,24 +193,20 @@ pub fn Ledger.post(edit self, id: Int, invoice: Invoice, held_for: Suspicion? = 
     other == id or @invoices.get(other) == (old @invoices).get(other)
   }
 
-  // Without that, it's held as a probable duplicate just when it's like an invoice before it.
-  claim @invoices[id].fingerprint == Fingerprint(invoice, id >= @first_held_by_parts)
-  claim (@invoices[id].suspicion is none)
-    == (held_for is none and every _, other in old @invoices {
-      @invoices[id].fingerprint.likeness(other.fingerprint) is none
-    })
+  claim @invoices[id].awaits_turn == awaits_turn
 
-  fingerprint = Fingerprint(invoice, id >= @first_held_by_parts)
-  suspicion = if strongest_suspicion(@invoices, fingerprint) is some(found) {
-    some(found)
-  } else {
-    held_for
+  // It's held as a probable duplicate just when it's like an invoice before it.
+  claim @invoices[id].fingerprint == Fingerprint(invoice, id >= @first_held_by_parts)
+  claim (@invoices[id].suspicion is none) == every _, other in old @invoices {
+    @invoices[id].fingerprint.likeness(other.fingerprint) is none
   }
 
-  @invoices[id] = Posted { invoice, fingerprint, suspicion }
+  fingerprint = Fingerprint(invoice, id >= @first_held_by_parts)
+  suspicion = strongest_suspicion(@invoices, fingerprint)
+  @invoices[id] = Posted { invoice, fingerprint, suspicion, awaits_turn }
 
   // A probable duplicate mustn't take the pieces that a real invoice is waiting for.
-  if suspicion is none { bill(edit @accounts, id, invoice, []) }
+  if @invoices[id].is_billed() { bill(edit @accounts, id, invoice, []) }
 }
 
 // The clerk has looked into these suspicions, and found that the invoice is a different one. It
@@ -219,22 +219,25 @@ pub fn Ledger.release(edit self, id: Int, dismissed: [Suspicion]) {
       and @credits(other) == old @credits(other)
   }
 
-  // It ends any suspicion that the clerk looked into, and none about another twin or invoice.
+  // It ends any suspicion that the clerk looked into, and the wait of an invoice that has none.
   claim every other, was in old @invoices {
-    if other == id and (any it in dismissed { was.suspicion == it }) {
-      @invoices[other].suspicion is none
+    if other == id and (was.suspicion is none or (any it in dismissed { was.suspicion == it })) {
+      @invoices[other].suspicion is none and not @invoices[other].awaits_turn
     }
   }
 
+  // It changes no other invoice, nor this one if it's billed already or is held for another twin.
   claim every other, was in old @invoices {
-    (other == id and (any it in dismissed { was.suspicion?.twin == it.twin }))
+    (other == id and was.suspicion is none and was.awaits_turn)
+      or (other == id and (any it in dismissed { was.suspicion?.twin == it.twin }))
       or @invoices[other] == was
   }
 
   edit posted = @invoices.get(id) else return
-  held_for = copy (posted.suspicion else return)
-  if not dismissed.any(it => it.covers(held_for)) { return }
+  if posted.is_billed() { return }
+  if posted.suspicion is some(held) and not dismissed.any(it => it.covers(held)) { return }
   posted.suspicion = none
+  posted.awaits_turn = false
   bill(edit @accounts, id, posted.invoice, posted.credits)
 }
 
@@ -255,6 +258,7 @@ pub fn Ledger.credit(edit self, note: CreditNote) {
   claim every id: Int {
     @invoices.get(id)?.invoice == (old @invoices).get(id)?.invoice
       and @invoices.get(id)?.suspicion == (old @invoices).get(id)?.suspicion
+      and @invoices.get(id)?.awaits_turn == (old @invoices).get(id)?.awaits_turn
   }
 
   claim if succeeds {

@@ -69,6 +69,16 @@ test "a probable duplicate draws nothing until it's released, and then joins the
   expect ledger.matched() == [(1, 30), (3, 20), (2, 20)]
 }
 
+test "an invoice that awaits its turn draws nothing until its release, though it's like no other" {
+  var ledger = with_order()
+  ledger.receive(glove_delivery("DN-1", 2, 40))
+  ledger.post(1, acme_invoice("A-1", 3, [glove_line(3, :box, 20)]), awaits_turn: true)
+  ledger.post(2, acme_invoice("A-2", 4, [glove_line(2, :box, 20)]))
+  expect ledger.matched() == [(2, 20)] and ledger.invoices[1].suspicion is none
+  for id in [1, 1, 2] { ledger.release(id, []) }
+  expect ledger.matched() == [(2, 20), (1, 20)]
+}
+
 test "the twin is the invoice with the strongest likeness" {
   var ledger = with_order()
   ledger.post(1, acme_invoice("A-1", 3, [glove_line(3, :box, 20)]))

@@ -4,9 +4,10 @@ import time { Date }
 import ./changes { Change }
 import ./documents { CreditNote, Delivery, Invoice, Item, Line, Order, Unit }
 import ./duplicates { Likeness, Suspicion }
-import ./journal { Event, Journal, Payment, Release }
+import ./journal { Event, Journal, Payment }
 import ./money { Money }
 import ./question { Counted }
+import ./releases { Release }
 import ./verdict { Reason }
 
 // `notes` has a delivery note for each piece that's payable. Amounts are in cents.

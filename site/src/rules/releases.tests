@@ -4,12 +4,10 @@ import ./books { Books }
 import ./changes { Change, apply, foresee }
 import ./clerk { State, Step, apply_without_yes, steps_from }
 import ./documents { Invoice }
-import ./duplicates { Suspicion, twins_of }
 import ./helpers {
   acme_invoice, boxes, due_and_held, glove_delivery, glove_line, glove_order, march, part_delivered,
   release_in_each_form, release_of,
 }
-import ./journal { Journal, Release }
 import ./model
 import ./money { Money }
 

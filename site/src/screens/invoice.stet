@@ -16,8 +16,8 @@ import ../parts/workings { Workings }
 import ../rules/books { Standing }
 import ../rules/changes { refuse_if_credited }
 import ../rules/draft { Draft, KeyedLine }
-import ../rules/journal { Release }
 import ../rules/money { dollars }
+import ../rules/releases { Release }
 import ../rules/runs { Run }
 import ../rules/verdict { Verdict }
 import ../store
