@@ -1,7 +1,7 @@
 // Every order's account, and the invoices that have been posted to them.
 import ./account { Account, are_credited, are_later, spares_others }
 import ./charge { Charge }
-import ./credit { Credit, count_returned, pieces_returned }
+import ./credit { check_credit, count_returned, pieces_returned }
 import ./documents {
   BoxSize, CreditLine, CreditNote, Delivery, Invoice, Item, Line, Order, accepted_pieces_in,
   is_same_name, name_key,
@@ -10,6 +10,8 @@ import ./duplicates { Fingerprint, Suspicion, strongest_suspicion }
 import ./numbers { Number }
 import ./refusal { Refusal }
 import ./stock { Source }
+
+part crediting
 
 // An invoice isn't billed to its orders while it has a `suspicion`, or while it `awaits_turn` at a
 // release that's later in the journal. `credits` has the lines of all its credit notes.
@@ -241,128 +243,6 @@ pub fn Ledger.release(edit self, id: Int, dismissed: [Suspicion]) {
   bill(edit @accounts, id, posted.invoice, posted.credits)
 }
 
-// A probable duplicate has no charges yet, and is billed for what's left of it if it's released.
-pub fn Ledger.credit(edit self, note: CreditNote) {
-  claim has_same_notes(@accounts, old @accounts)
-
-  // Each item of each order loses the good pieces that are returned, and no others.
-  claim if succeeds {
-    every order: Text, item: Text {
-      @good_pieces(order, item)
-        == old @good_pieces(order, item)
-          - pieces_returned(note, @invoices.get(note.invoice)?.invoice, order, @item(order, item))
-    }
-  }
-
-  claim if succeeds { @invoices.has(note.invoice) }
-  claim every id: Int {
-    @invoices.get(id)?.invoice == (old @invoices).get(id)?.invoice
-      and @invoices.get(id)?.suspicion == (old @invoices).get(id)?.suspicion
-      and @invoices.get(id)?.awaits_turn == (old @invoices).get(id)?.awaits_turn
-  }
-
-  claim if succeeds {
-    every id: Int {
-      @credits(id) == old @credits(id) + (if id == note.invoice { note.lines } else { [] })
-    }
-  }
-
-  // A credit note with no return never lowers what's payable on another invoice.
-  claim note.has_return() or every number, was in old @accounts {
-    every turn, charge in was.charges {
-      charge.source.invoice == note.invoice or @accounts[number].charges[turn].is_later_than(charge)
-    }
-  }
-
-  // Its form has a row for each line, so it couldn't show one that's credited twice.
-  positions = Set.of(note.lines.map(line => line.position))
-  if note.lines.is_empty() or positions.size < note.lines.size { fail Refusal.damaged }
-
-  edit posted = @invoices.get(note.invoice) else fail Refusal.missing
-  (supplier, note_number) = (name_key(posted.invoice.supplier), Number(note.number))
-  if @credit_numbers.get(supplier) is some(used) and used.any(it => it.is_same(note_number)) {
-    fail Refusal.repeated_credit(note.number, posted.invoice.supplier)
-  }
-
-  credits = posted.credits + note.lines
-  for line in note.lines {
-    check_credit(@accounts, posted.invoice, note.number, line, credits)
-  }
-
-  @credit_numbers.get_or_insert(supplier, []).push(note_number)
-  posted.credits = credits
-  credit_accounts(edit @accounts, note, posted.invoice, credits)
-  prove every number, account in @accounts {
-    account.order == (old @accounts)[number].order
-      and are_credited(account.charges, (old @accounts)[number].charges, note.invoice, credits)
-  }
-}
-
-fn credit_accounts(
-  edit accounts: Map<Text, Account>,
-  note: CreditNote,
-  invoice: Invoice,
-  credits: [CreditLine],
-) {
-  proved require every number, account in accounts {
-    every charge in account.charges {
-      charge.source.invoice != note.invoice
-        or invoice.lines.get(charge.source.position)?.order == number
-    }
-  }
-
-  claim has_same_notes(accounts, old accounts)
-  claim every number, account in accounts {
-    has_credits(account, (old accounts)[number], note, credits)
-  }
-
-  claim every order: Text, item: Text {
-    good_pieces_on(accounts, order, item)
-      == good_pieces_on(old accounts, order, item)
-        - pieces_returned(note, invoice, order, item_on((old accounts).get(order)?.order, item))
-  }
-
-  orders = Set.of(invoice.lines.map(line => line.order))
-
-  // The note has nothing to change in the other orders' accounts.
-  prove every number, account in accounts {
-    orders.has(number)
-      or (has_credits(account, account, note, credits)
-        and has_returns(account, account, number, note, invoice))
-  }
-
-  for order in orders {
-    invariant has_same_notes(accounts, old accounts)
-    invariant every number, account in accounts {
-      if orders.has(number) and not _rest.has(number) {
-        has_credits(account, (old accounts)[number], note, credits)
-          and has_returns(account, (old accounts)[number], number, note, invoice)
-      } else {
-        identical(account, (old accounts)[number])
-      }
-    }
-
-    if edit accounts.get(order) is some(account) {
-      credit_account(edit account, order, note, invoice, credits)
-    }
-  }
-}
-
-fn credit_account(
-  edit account: Account,
-  order: Str,
-  note: CreditNote,
-  invoice: Invoice,
-  credits: [CreditLine],
-) {
-  claim account.has_notes_of(old account)
-  claim has_credits(account, old account, note, credits)
-  claim has_returns(account, old account, order, note, invoice)
-
-  returned = account.order.items.map(item => count_returned(note, invoice, order, item))
-  account.credit(note.invoice, credits, returned: returned)
-}
-
 // The invoice's lines have their credits. Unless there's a return, other invoices' lose nothing.
 spec fn has_credits(
   account: Account,
@@ -386,41 +266,6 @@ spec fn has_returns(
     account.good_pieces(item)
       == before.good_pieces(item)
         - pieces_returned(note, invoice, order, item_on(before.order, item))
-  }
-}
-
-// `credited` is a line of the credit note `note`, and `credits` are all its invoice's, with that
-// one.
-fn check_credit(
-  accounts: Map<Text, Account>,
-  invoice: Invoice,
-  note: Str,
-  credited: CreditLine,
-  credits: [CreditLine],
-) {
-  line = invoice.lines.get(credited.position) else fail Refusal.damaged
-  known_size = box_size_of(accounts, invoice.supplier, line)
-  if known_size is none and credited.is_return() {
-    fail Refusal.returned_without_order(note, line.item, line.order)
-  }
-
-  if known_size is none and credited.portion is some(portion) and portion.unit != line.unit {
-    fail Refusal.credited_without_order(note, line.item, line.order)
-  }
-
-  box_size = known_size else 1
-  credit = Credit.on(credits, credited.position, box_size)
-  if credit.pieces > line.quantity * (if line.unit == :box { box_size } else { 1 }) {
-    fail Refusal.too_many_credited(invoice.number, credited.position + 1)
-  }
-
-  if credit.amount > line.amount() {
-    fail Refusal.too_much_credited(
-      invoice.number,
-      credited.position + 1,
-      credit.amount,
-      line.amount(),
-    )
   }
 }
 

@@ -1,7 +1,7 @@
 // What can be paid on an invoice, and why the rest is held.
 import ./account { Account }
 import ./charge { Charge }
-import ./credit { Credit, cents_credited }
+import ./credit { amount_credited, cents_credited }
 import ./documents { CreditLine, Invoice, Line, Pieces }
 import ./duplicates { Suspicion }
 import ./ledger { Ledger, Posted, placement }
@@ -131,7 +131,7 @@ fn judge_line(ledger: Ledger, posted: Posted, source: Source) -> LineVerdict {
   }
 
   line = posted.invoice.lines[source.position]
-  credited = Credit.on(posted.credits, source.position, 1).amount
+  credited = amount_credited(posted.credits, source.position)
   if posted.suspicion is not none { return held_whole(line, credited, :duplicate) }
   match placement(ledger.accounts, posted.invoice.supplier, line) {
     :no_order => held_whole(line, credited, :no_order)
