@@ -1,6 +1,6 @@
 // Enters or corrects a credit note, and shows the figures that it would leave.
 import ../rules/books { Standing }
-import ../rules/changes { Change, foresee, lowered_other }
+import ../rules/changes { Change, foresee }
 import ../rules/clearance { Clearance, clearances }
 import ../rules/credit_form { CreditForm, CreditRow }
 import ../rules/documents { BoxSize, CreditNote, Invoice, Line }
@@ -99,15 +99,11 @@ fn preview(entry: CreditForm, id: Int, corrects: Int?) -> Preview {
   if lines.is_empty() { return :blank }
   date = entry.date else store.opened_on
   note = CreditNote { invoice: id, number: entry.number.trim(), date, lines }
-  after = foresee(store.journal, Change.saving(:credit(note), corrects)) catch refusal {
-    return :refused(refusal.message())
+  match foresee(store.journal, store.books, Change.saving(:credit(note), corrects)) {
+    :accepted(after) =>
+      :figures(after.standings[id], clearances(store.books, after).filter(it => it.id != id))
+    :refused(refusal, _) => :refused(refusal.message())
   }
-
-  if corrects is none and lowered_other(store.books, after, id) is some(refusal) {
-    return :refused(refusal.message())
-  }
-
-  :figures(after.standings[id], clearances(store.books, after).filter(it => it.id != id))
 }
 
 view RowFields(number: Int, line: Line, box_size: BoxSize?, edit row: CreditRow) {

@@ -110,10 +110,8 @@ fn preview(entry: DeliveryForm, order: Order, corrects: Int?) -> List<Clearance>
     receipts,
   }
 
-  after = foresee(store.journal, Change.saving(:delivery(delivery), corrects)) catch _ {
-    return none
-  }
-
+  change = Change.saving(:delivery(delivery), corrects)
+  :accepted(after) = foresee(store.journal, store.books, change) else return none
   clearances(store.books, after)
 }
 

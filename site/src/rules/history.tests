@@ -1,7 +1,7 @@
 // Whole histories of the books, with every kind of change, compared with the model at each step.
 import json
 import ./books { Books, Standing }
-import ./changes { Change, apply, foresee }
+import ./changes { Change, apply, edit_and_play, foresee }
 import ./clerk { State, apply_without_yes, history, insist }
 import ./documents { Invoice }
 import ./helpers { march }
@@ -80,6 +80,16 @@ test "the books agree with the model after every change" (seed: Int) {
   }
 }
 
+test "a forecast has the books or the refusal that making the change gives" (seed: Int) {
+  for step in history(seed, insist) {
+    if step.refusal is some(:unanswered(_)) { continue }
+    match foresee(step.before.journal, step.before.books, step.change) {
+      :accepted(books) => expect step.refusal is none and books == step.after.books
+      :refused(refusal, _) => expect step.refusal == refusal
+    }
+  }
+}
+
 // The clerk has dealt with the duplicate itself, or has removed one of the pair.
 fn is_ruling_on(change: Change, id: Int, twin: Int) -> Bool {
   match change {
@@ -141,7 +151,7 @@ test "a number that has been paid is held if it comes again, whatever was done s
       lines: [],
     }
 
-    books = foresee(journal, :enter(:invoice(again)))
+    books = edit_and_play(journal, :enter(:invoice(again))).1
     expect books.standings[journal.next_id].verdict.suspicion?.likeness == :same_number
   }
 }

@@ -1,7 +1,7 @@
 // Histories in which most invoices are alike, and what must become of the clerk's answers in them.
 import random { Rng }
 import ./books { Books }
-import ./changes { Change, apply, foresee }
+import ./changes { Change, apply, edit_and_play }
 import ./clerk { State, Step, apply_without_yes, steps_from }
 import ./documents { Invoice }
 import ./helpers {
@@ -79,7 +79,7 @@ fn answers_given(books: Books, change: Change) -> List<Answer> {
 
 // Payments would turn some of the harm into a refusal.
 fn without_payments(journal: Journal, change: Change) -> Books {
-  foresee(Journal { ..journal, payments: [] }, change)
+  edit_and_play(Journal { ..journal, payments: [] }, change).1
 }
 
 test "correcting or removing one invoice never undoes an answer about two others" (seed: Int) {

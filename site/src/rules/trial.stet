@@ -1,7 +1,7 @@
 // What would become of a draft if it were posted now.
 import time { Date }
 import ./books { Books }
-import ./changes { Change, foresee, freed_duplicate }
+import ./changes { Change, edit_and_play, foresee }
 import ./draft { Draft }
 import ./journal { Journal }
 import ./ledger { Ledger }
@@ -34,19 +34,21 @@ pub fn try_out(journal: Journal, books: Books, draft: Draft, today: Date) -> Tri
   Trial { verdict: judge(ledger, id, ledger.invoices[id]), ledger }
 }
 
+fn try_correction(journal: Journal, books: Books, id: Int, change: Change) -> Trial {
+  match foresee(journal, books, change) {
+    :accepted(after) => trial_in(after, id, none)
+    :refused(refusal, some(after)) => trial_in(after, id, refusal)
+    :refused(refusal, none) => trial_in(unhindered_books(journal, id, change), id, refusal)
+  }
+}
+
 // If the payments or its credit notes stand in the way, the clerk still sees how the lines would
 // match without them.
-fn try_correction(journal: Journal, books: Books, id: Int, change: Change) -> Trial {
-  after = foresee(journal, change) catch refusal {
-    events = journal.events.filter((_, event) => event.credited() != id)
-    unpaid = foresee(Journal { ..journal, events, payments: [] }, change) catch _ {
-      panic("only a payment or a credit note can keep corrected books from standing")
-    }
-
-    return trial_in(unpaid, id, refusal)
+fn unhindered_books(journal: Journal, id: Int, change: Change) -> Books {
+  events = journal.events.filter((_, event) => event.credited() != id)
+  (edit_and_play(Journal { ..journal, events, payments: [] }, change).1) catch _ {
+    panic("only a payment or a credit note can keep corrected books from standing")
   }
-
-  trial_in(after, id, freed_duplicate(books, after, id))
 }
 
 fn trial_in(books: Books, id: Int, refusal: Refusal?) -> Trial {

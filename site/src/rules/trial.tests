@@ -29,7 +29,8 @@ fn expect_as_posted(journal: Journal, books: Books, draft: Draft) {
       posted.events.retain((_, event) => event.credited() != trial.verdict.id)
     }
 
-    standing = foresee(posted, posting(journal, draft, march(1))).standings[trial.verdict.id]
+    (_, unhindered) = edit_and_play(posted, posting(journal, draft, march(1)))
+    standing = unhindered.standings[trial.verdict.id]
     expect trial.refusal == refusal and trial.verdict == standing.verdict
     expect trial.paid == standing.paid
     return
