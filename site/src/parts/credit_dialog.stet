@@ -21,19 +21,14 @@ type Preview = blank | refused(message: Text) | figures(standing: Standing, othe
 // `invoice` is the invoice `id` as it was when this opened. `corrects` is the id of a credit note
 // that has been entered already.
 pub view CreditDialog(id: Int, invoice: Invoice, corrects: Int?, on.close) {
-  live is_stale = store.journal.invoice(id) != invoice
-  live saver = saving.saver(corrects, is_stale: @is_stale, on.close: await on.close())
+  live saver = saving.saver(corrects, rests_on: id, on.close: await on.close())
   var entry = match @saver.opened {
     some(:credit(note)) => CreditForm.of(note, invoice)
     else => CreditForm.blank(invoice, store.today())
   }
 
   var untouched = @entry
-  live foreseen: Preview = if @is_stale {
-    :refused(Refusal.changed_elsewhere.message())
-  } else {
-    preview(@entry, id, corrects)
-  }
+  live foreseen = preview(@entry, id, invoice, corrects)
 
   fn read_form() -> Filled {
     note = @entry.note(id)
@@ -94,7 +89,8 @@ pub view CreditDialog(id: Int, invoice: Invoice, corrects: Int?, on.close) {
 }
 
 // This needs only the rows, so the figures show before the printed total has been keyed.
-fn preview(entry: CreditForm, id: Int, corrects: Int?) -> Preview {
+fn preview(entry: CreditForm, id: Int, invoice: Invoice, corrects: Int?) -> Preview {
+  if store.journal.invoice(id) != invoice { return :refused(Refusal.changed_elsewhere.message()) }
   lines = entry.lines() catch _ { return :blank }
   if lines.is_empty() { return :blank }
   date = entry.date else store.opened_on

@@ -23,16 +23,18 @@ pub fn problem_in(work: fn() fails Slip | Refusal) -> Text? {
 pub data Filled { paper: Event, number: Text, news: Text = "" }
 
 // Saves the form of a delivery or a credit note. `corrects` is the id of one that has been entered
-// already. `is_stale` says that another tab has changed some other paper that the form rests on.
-pub helper saver(corrects: Int?, is_stale: Bool = false, on.close) {
+// already, and `rests_on` is the id of any other paper that the form is about.
+pub helper saver(corrects: Int?, rests_on: Int? = none, on.close) {
   pub var opened = saved(corrects)
+  var basis = saved(rests_on)
   pub var problem: Text? = none
 
   pub fn clear_problem() { @problem = none }
 
+  // This reads the books itself, since a parameter wouldn't change while a question is open.
   pub fn refuse_if_stale() {
     refuse_if_changed(@opened, saved(corrects))
-    if is_stale { fail Refusal.changed_elsewhere }
+    refuse_if_changed(@basis, saved(rests_on))
   }
 
   pub fn save(read_form: fn() -> Filled fails Slip | Refusal) {

@@ -1,7 +1,8 @@
 import json
 import test_tabs { BrowserTab, css, open_tab }
 import ../helpers {
-  changed_elsewhere, expect_refused, last_toast, open_delivered, open_delivery, rows,
+  changed_elsewhere, credit, expect_refused, last_toast, open_correction, open_delivered,
+  open_delivery, post_glue, question, rows,
 }
 import ../rules/journal { Journal }
 
@@ -63,4 +64,16 @@ test "a delivery's form tells of another tab's change first, and a credit note's
   open_tab("/").store(:unsent, "journal", json.encode(Journal.empty()))
   expect_refused(first, "Save delivery", changed_elsewhere)
   expect_refused(second, "Save credit note", "Enter the credit note’s number.")
+}
+
+test "a yes doesn't credit an invoice that was corrected while the question was open" {
+  first = open_delivered(10, rejected: 24)
+  post_glue(first, "A-1", 10)
+  credit(first, "A-1", "CN-1", "20", quantity: "2", is_return: true)
+  expect question(first).starts_with("Are these further pieces?")
+  second = open_tab("/")
+  open_correction(second, "A-1")
+  second.type("Invoice number", "B-5")
+  second.click("Post correction")
+  expect_refused(first, "Save it", changed_elsewhere)
 }

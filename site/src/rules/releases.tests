@@ -1,4 +1,5 @@
-// Histories in which most invoices are alike, and what must become of the clerk's answers in them.
+// What must become of the clerk's answers, in generated histories in which most invoices are alike,
+// and then in a few that are made by hand.
 import random { Rng }
 import ./books { Books }
 import ./changes { Change, apply, edit_and_play }
